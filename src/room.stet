@@ -1,0 +1,20 @@
+// A room, as it's saved.
+import time
+import ../share/units { Lux, LuxHours }
+
+pub type RoomName = Text
+  where not it.is_blank() and it.char_count() <= 60, "Enter a name of up to 60 characters."
+
+pub type Remark = Text where it.char_count() <= 500, "Keep this to 500 characters."
+
+// `fabrics` tells the guides what the shutters protect.
+pub data RoomDetails { name: RoomName, fabrics: Remark, usual_lux: Lux }
+
+pub data Allowance { lux_hours: LuxHours, set_on: time.Date, set_by: Text, reason: Remark }
+
+// A room keeps every allowance that it has had, oldest first. One that's retired takes no more
+// sheets.
+pub data Room { details: RoomDetails, allowances: List<Allowance>, is_retired: Bool = false }
+  where allowances.size > 0
+
+pub fn Room.allowance(self) -> LuxHours { @allowances[@allowances.size - 1].lux_hours }

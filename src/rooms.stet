@@ -1,0 +1,54 @@
+// Listing the rooms, and the conservator's changes to them.
+import calls
+import time
+import unicode
+import server/backend { Staff, Tx, User }
+import ../share/units { LuxHours }
+import ./room { Allowance, Room, RoomDetails }
+import ./state { State }
+
+pub data ListedRoom { key id: Text, details: RoomDetails, allowance: LuxHours, is_retired: Bool }
+
+fn listed(id: Str, saved: Room) -> ListedRoom {
+  ListedRoom {
+    id,
+    details: saved.details,
+    allowance: saved.allowance(),
+    is_retired: saved.is_retired,
+  }
+}
+
+// Gives the rooms in the order that they were added.
+export query list(_: User, db: State) -> List<ListedRoom> {
+  db.rooms.all().map(row => listed(row.key(), row.value()))
+}
+
+export mutation add(
+  conservator: Staff,
+  edit db: State,
+  edit tx: Tx,
+  details: RoomDetails,
+  allowance: LuxHours,
+) -> Text {
+  id = tx.new_id()
+  check_name_is_free(db, id, details.name)
+  first = Allowance {
+    lux_hours: allowance,
+    set_on: time.date(tx.now),
+    set_by: conservator.id,
+    reason: "",
+  }
+
+  db.rooms.insert(id, Room { details, allowances: [first] })
+  id
+}
+
+// Guides choose a room by its name, so two with the same one would split its light between them.
+fn check_name_is_free(db: State, id: Str, name: Str) {
+  wanted = unicode.name_key(name)
+  for row in db.rooms.all() {
+    if row.key() != id and unicode.name_key(row.value().details.name) == wanted {
+      fail calls.invalid("There's already a room with that name.", field: "name")
+    }
+  }
+}
