@@ -1,0 +1,101 @@
+// Works out the light that fell in one room on one day, from reports that may overlap.
+import ./units { Lux }
+
+pub const minutes_in_day = 1_440
+
+// A time of day, counted from midnight.
+pub type Minute = Int where 0 <= it <= minutes_in_day
+
+// The shutters were open from the start of the minute `from` until the start of `to`.
+pub data Spell { from: Minute, to: Minute, lux: Lux } where from < to
+
+pub fn Spell.minutes(self) -> Int { @to - @from }
+
+// Light is kept in lux-minutes, which are exact. It's only rounded to lux-hours to be shown.
+pub fn Spell.lux_minutes(self) -> Int { @lux * @minutes() }
+
+// The highest reading for this minute, or 0 if nobody reported the shutters open.
+fn brightest(spells: [Spell], minute: Int) -> Int {
+  claim every spell in spells {
+    if spell.from <= minute < spell.to { spell.lux <= result }
+  }
+
+  claim result == 0
+    or any spell in spells { spell.from <= minute < spell.to and spell.lux == result }
+
+  var lux = 0
+  for spell in spells {
+    if spell.from <= minute < spell.to { lux = max(lux, spell.lux) }
+  }
+
+  lux
+}
+
+// The rule in the brief: each minute before `end` counts once, at its brightest reading.
+spec fn light_before(spells: [Spell], end: Int) -> Int {
+  range_list(0, end).sum(minute => brightest(spells, minute))
+}
+
+// The first time after `minute` at which a spell begins or ends, or else midnight.
+fn next_change(spells: [Spell], minute: Minute) -> Minute {
+  require minute < minutes_in_day
+  claim result > minute
+  claim every spell in spells {
+    not (minute < spell.from < result) and not (minute < spell.to < result)
+  }
+
+  var next: Minute = minutes_in_day
+  for spell in spells {
+    if minute < spell.from < next { next = spell.from }
+    if minute < spell.to < next { next = spell.to }
+  }
+
+  next
+}
+
+// The day as it's counted: spells in order, none overlapping, each at the brightest reading.
+pub fn merged(spells: [Spell]) -> List<Spell> {
+  claim result.sum(spell => spell.lux_minutes()) == light_before(spells, minutes_in_day)
+
+  var counted = List<Spell>(), from: Minute = 0
+  while from < minutes_in_day {
+    invariant counted.sum(spell => spell.lux_minutes()) == light_before(spells, from)
+
+    (to, lux) = (next_change(spells, from), brightest(spells, from))
+    proof steady_light(spells, from, to)
+    if lux > 0 { counted.push(Spell { from, to, lux }) }
+    from = to
+  }
+
+  counted
+}
+
+// While no spell begins or ends, every minute is as bright as the first.
+proof fn steady_light(spells: [Spell], from: Int, to: Int) {
+  require 0 <= from <= to <= minutes_in_day
+  require every spell in spells { not (from < spell.from < to) and not (from < spell.to < to) }
+  claim light_before(spells, to)
+    == light_before(spells, from) + brightest(spells, from) * (to - from)
+
+  if from < to { steady_light(spells, from, to - 1) }
+}
+
+// The day's light, in lux-minutes.
+pub fn dose(spells: [Spell]) -> Int {
+  claim result == light_before(spells, minutes_in_day)
+
+  merged(spells).sum(spell => spell.lux_minutes())
+}
+
+// No report can hide light that another has reported, and one that repeats what's known adds
+// nothing. That also means that the order of the reports makes no difference.
+pub proof fn more_reports_never_mean_less_light(some_spells: [Spell], all_spells: [Spell]) {
+  require every spell in some_spells { all_spells.has(spell) }
+  claim light_before(some_spells, minutes_in_day) <= light_before(all_spells, minutes_in_day)
+
+  sum_le(
+    range_list(0, minutes_in_day),
+    minute => brightest(some_spells, minute),
+    minute => brightest(all_spells, minute),
+  )
+}
