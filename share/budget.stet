@@ -1,0 +1,57 @@
+// Shares what's left of a room's allowance among the open days that are left.
+import ./light { Minute }
+import ./units { Lux, LuxHours }
+
+const quarter_hour = 15
+
+// `accepted` is the light on the accepted sheets, in lux-minutes. `reported` is the light on those
+// and the waiting ones together, which is less than their sum wherever they overlap.
+pub data Budget {
+  allowance: LuxHours,
+  accepted: Int,
+  reported: Int,
+  usual_lux: Lux,
+  days_left: Size,
+  visiting_minutes: Minute,
+}
+
+// The year's light, if the shutters are open this long on each day that's left.
+spec fn Budget.total_with(self, minutes: Int) -> Int {
+  @reported + minutes * @usual_lux * @days_left
+}
+
+// How long the shutters may be open on each day that's left, or none once the season is over.
+pub fn Budget.daily_minutes(self) -> Minute? {
+  claim (result is none) == (@days_left == 0)
+
+  // Keeping to it never overspends the allowance, and a room that's already over gets nothing.
+  claim if result is some(minutes) { minutes == 0 or @total_with(minutes) <= @allowance * 60 }
+
+  // It's the whole visiting day, or else the most quarters of an hour that the room can afford.
+  claim if result is some(minutes) and minutes != @visiting_minutes {
+    minutes < @visiting_minutes
+      and minutes % 15 == 0
+      and @total_with(minutes + 15) > @allowance * 60
+  }
+
+  if @days_left == 0 { return none }
+  left = max(0, @allowance * 60 - @reported)
+  affordable = left / (@usual_lux * @days_left)
+  if affordable >= @visiting_minutes { return @visiting_minutes }
+  affordable - affordable % quarter_hour
+}
+
+// Light is rounded up to be shown, so that no figure makes a room look safer than it is.
+pub fn in_lux_hours(lux_minutes: Int) -> Int { lux_minutes.ceil_div(60) }
+
+// A budget in whole lux-hours. `left` is below zero for a room that's overspent.
+pub data Figures { used: Int, waiting: Int, left: Int }
+
+pub fn Budget.figures(self) -> Figures {
+  claim result.used + result.waiting + result.left == @allowance
+  claim result.used * 60 >= @accepted and result.left * 60 <= @allowance * 60 - @reported
+  claim (result.left < 0) == (@reported > @allowance * 60)
+
+  (used, reported) = (in_lux_hours(@accepted), in_lux_hours(@reported))
+  Figures { used, waiting: reported - used, left: @allowance - reported }
+}

@@ -1,0 +1,31 @@
+// A room at 200 lux, with ten open days of seven hours to go.
+fn budget(allowance: Int, reported: Int = 0) -> Budget {
+  Budget { allowance, accepted: 0, reported, usual_lux: 200, days_left: 10, visiting_minutes: 420 }
+}
+
+test "the hours are rounded down to a quarter, even when they're a single lux-minute short" {
+  expect budget(6_000).daily_minutes() == 180
+  expect budget(6_000, reported: 1).daily_minutes() == 165
+  expect budget(6_499).daily_minutes() == 180
+  expect budget(499).daily_minutes() == 0
+}
+
+test "a room that has spent its allowance, or more, or has none, stays shut" {
+  expect budget(6_000, reported: each(360_000, 9_000_000)).daily_minutes() == 0
+  expect budget(0).daily_minutes() == 0
+}
+
+test "the hours are never longer than the visiting day, which needn't be whole quarters" {
+  expect budget(100_000_000).daily_minutes() == 420
+  expect Budget { ..budget(100_000), visiting_minutes: 380 }.daily_minutes() == 380
+  expect Budget { ..budget(12_600), visiting_minutes: 380 }.daily_minutes() == 375
+}
+
+test "there are no hours to suggest once the season is over" {
+  expect Budget { ..budget(6_000), days_left: 0 }.daily_minutes() is none
+}
+
+test "the figures round light up and what's left down" {
+  shown = Budget { ..budget(100, reported: 181), accepted: 61 }.figures()
+  expect shown == Figures { used: 2, waiting: 2, left: 96 }
+}
