@@ -1,4 +1,5 @@
 // The days of one year on which the house opens, and for how long.
+import json { Json }
 import time { Date, TimeOfDay }
 import ./light { Minute }
 
@@ -14,8 +15,14 @@ pub data Season {
   doors_close: TimeOfDay,
   exceptions: List<Exception> = [],
 }
+  where first_day <= last_day, "The season can't end before it begins.",
+    minute_of(doors_open) < minute_of(doors_close), "The doors have to open before they close.",
+    1 <= weekdays.size <= 7, "Choose the days of the week on which the house opens."
 
 pub data Exception { date: Date, is_open: Bool }
+
+// Everyone sees all of a season, and a conservator sets all of it.
+pub Season is Json
 
 pub fn new_year(year: time.Year) -> Date { Date { year, month: 1, day: 1 } }
 pub fn year_end(year: time.Year) -> Date { Date { year, month: 12, day: 31 } }
@@ -48,4 +55,12 @@ pub fn Season.open_days_from(self, start: Date) -> List<Date> {
   new_year(year).through(year_end(year)).filter(date => date >= start and @opens(date))
 }
 
-pub fn Season.visiting_minutes(self) -> Int { minute_of(@doors_close) - minute_of(@doors_open) }
+// Returns the exceptions as they'd be with this day switched between open and closed.
+pub fn Season.exceptions_switching(self, date: Date) -> List<Exception> {
+  var exceptions = @exceptions.filter(it => it.date != date)
+  is_open = not @opens(date)
+  if is_open != @usually_opens(date) { exceptions.push(Exception { date, is_open }) }
+  exceptions
+}
+
+pub fn Season.visiting_minutes(self) -> Minute { minute_of(@doors_close) - minute_of(@doors_open) }

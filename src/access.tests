@@ -13,6 +13,7 @@ test "each route keeps users apart" with scenarios {
     :shared("/_calls/account/join"),
     :shared("/_calls/reset/*"),
     :shared("/_calls/rooms/list"),
+    :shared("/_calls/calendar/of_year"),
   ])
 }
 
@@ -40,7 +41,11 @@ fn set_up_users(name: Str) -> Customer {
   Customer {
     people: [user],
     staff: [copy admin],  // They may see every user's data.
-    staff_only: ["/_calls/people/*", "/_calls/rooms/* except /_calls/rooms/list"],
+    staff_only: [
+      "/_calls/people/*",
+      "/_calls/rooms/* except /_calls/rooms/list",
+      "/_calls/calendar/* except /_calls/calendar/of_year",
+    ],
     refused: [(signed_out, "/_calls/account/me")],
     leavers: [(leaver, admin.new_call(Server.people.set_disabled(leaver_id, true)))],
   }

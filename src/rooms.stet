@@ -1,6 +1,5 @@
 // Listing the rooms, and the conservator's changes to them.
 import calls
-import time
 import unicode
 import server/backend { Staff, Tx, User }
 import ../share/units { LuxHours }
@@ -34,7 +33,7 @@ export mutation add(
   check_name_is_free(db, id, details.name)
   first = Allowance {
     lux_hours: allowance,
-    set_on: time.date(tx.now),
+    set_on: db.today(tx.now),
     set_by: conservator.id,
     reason: "",
   }

@@ -33,6 +33,9 @@ pub view Shell(children: view()) in Layout {
       <a class="brand" href="/"><Icon name={icons.sun}/>"Year of Light"</a>
       <nav>
         <NavLink href="/" section=""><Icon name={icons.door_open}/>"Rooms"</NavLink>
+        <NavLink href="/season" section="season">
+          <Icon name={icons.calendar_days}/>"Season"
+        </NavLink>
         if @me.is_conservator {
           <NavLink href="/people" section="people"><Icon name={icons.users}/>"People"</NavLink>
         }
@@ -67,4 +70,19 @@ pub view Field(label: Str, hint: Str = "", ...input) {
     <label>{label} <input .../></label>
     if not hint.is_empty() { <small class="muted">{hint}</small> }
   </div>
+}
+
+// Links to the screen at `path` for each of these years.
+pub view YearLinks(path: Href, years: [Int], current: Int) {
+  <nav class="years" aria-label="Year">
+    for year in years {
+      <a
+        class="button ghost"
+        href="{path}?year={year}"
+        aria-current={if year == current { "page" }}
+      >
+        "{year}"
+      </a>
+    }
+  </nav>
 }
