@@ -4,6 +4,8 @@ import server/two_worlds
 import ./account { joined, signed_in }
 import ./main { play }
 import ./people { invited }
+import ./rooms { add_room }
+import ./sheets { hand_in_as, report_of }
 
 // This fails if a guide can see or change what's another's, or use what's only for conservators. It
 // finds each export by itself. What the whole house shares is listed here.
@@ -13,6 +15,8 @@ test "each route keeps users apart" with scenarios {
     :shared("/_calls/account/join"),
     :shared("/_calls/reset/*"),
     :shared("/_calls/rooms/list"),
+    :shared("/_calls/register/*"),
+    :shared_input("/_calls/sheets/*", "room_id"),
     :shared("/_calls/calendar/of_year"),
   ])
 }
@@ -32,12 +36,29 @@ test "only a conservator can tell what a guide's email address is" with scenario
   })
 }
 
+test "nothing that one guide can call tells them what another wrote in a note" with scenarios {
+  set_time_limit(5m)
+  two_worlds.run(play, worlds => {
+    (library, ann, bo) =
+      (add_room(signed_in("admin"), "Library", 200, 150_000), joined("ann"), joined("bo"))
+    report = report_of(library, "2027-03-01", [("10:00", "12:00", 180)])
+    _ = worlds.secretly_either(
+      owner: ann,
+      outsiders: [bo, anonymous()],
+      () => ann.post_call(Server.sheets.hand_in(report, "I forgot")),
+      () => ann.post_call(Server.sheets.hand_in(report, "Bo forgot")),
+    )
+  })
+}
+
 // This is called for each of two users, on one server. If the test can't make an export work, it
 // prints a line to add here, and a release waits for that.
 fn set_up_users(name: Str) -> Customer {
   (user, signed_out, admin) = (joined(name), joined("old-{name}"), signed_in("admin"))
   expect signed_out.post("/_calls/sign_out", "").status() == 204
   (leaver, leaver_id) = invited("left-{name}", :conservator)
+  room_id = add_room(admin, "Room of {name}", 200, 150_000)
+  _ = hand_in_as(user, room_id, "2027-03-01", [("10:00", "12:00", 180)], note: "From {name}")
   Customer {
     people: [user],
     staff: [copy admin],  // They may see every user's data.

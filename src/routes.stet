@@ -5,8 +5,10 @@ import ./account
 import ./account_mail
 import ./calendar
 import ./people
+import ./register
 import ./reset
 import ./rooms
+import ./sheets
 import ./state { database }
 
 pub fn config() -> http.Config {
@@ -20,8 +22,10 @@ pub fn add(edit router: backend.Router) {
   account.add_routes(edit router)
   calendar.add_routes(edit router)
   people.add_routes(edit router)
+  register.add_routes(edit router)
   reset.add_routes(edit router)
   rooms.add_routes(edit router)
+  sheets.add_routes(edit router)
   backend.add_sign_out(edit router, database)
   router.background(() => account_mail.send_codes(database))
   router.background(() => account_mail.send_links(database))

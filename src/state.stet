@@ -3,11 +3,14 @@
 import time
 import tzdata
 import server/members
+import server/private_rows { Private }
 import server/saved_state
 import server/store
+import ../share/report { Step }
 import ../share/season { Season }
 import ./roles { Role }
-import ./room { Room }
+import ./room { Remark, Room }
+import ./sheet { Event, Sheet, SheetIndexes }
 
 // A form shows the message that follows each `where`.
 pub type UserName = Text
@@ -16,7 +19,11 @@ pub type UserName = Text
 pub type State {
   // By user id. Show these to others, and not email addresses.
   pub names: store.Table<Text, UserName> = store.Table(),
-  pub rooms: store.Table<Text, Room> = store.Table(),     // by id
+  pub rooms: store.Table<Text, Room> = store.Table(),                                  // by id
+  pub sheets: store.Table<Text, Sheet, store.InMemory, SheetIndexes> = store.Table(),  // by id
+
+  // By the sheet's id and its revision. Each row is private to that sheet's guide.
+  pub history: store.Table<(Text, Int), Private<Event>> = store.Table(),
   pub seasons: store.Table<Int, Season> = store.Table(),  // by year
   pub time_zone: Text = "UTC",
 }
@@ -28,6 +35,21 @@ pub fn State.today(self, now: Moment) -> time.Date {
 
 pub fn State.season(self, year: time.Year) -> Season {
   @seasons.get(year) else Season.all_year(year)
+}
+
+// Saves a sheet as a step has left it, and adds that step to its history.
+pub fn State.record(
+  edit self,
+  tx: saved_state.Tx,
+  id: Str,
+  sheet: Sheet,
+  step: Step,
+  remark: Remark,
+) {
+  revision = sheet.revision + 1
+  event = Event { step, user_id: tx.user_id, at: tx.now, remark }
+  @history.insert((id, revision), Private(sheet.guide_id, event))
+  @sheets.put(id, Sheet { ..sheet, revision })
 }
 
 pub State is store.Tables
@@ -52,7 +74,7 @@ pub State is saved_state.Stored {
   // This runs after every change, whichever mutation, job or sign-up made it. If a rule is broken,
   // nothing is saved. Each `proved require` has `stet prove` show that no mutation breaks its rule.
   fn rules(before: State, after: State, edit tx: saved_state.Tx) {
-    State { names, rooms, seasons, time_zone } = after
+    State { names, rooms, sheets, history, seasons, time_zone } = after
     is_conservator = roles.is_conservator(tx.role)
 
     only_own_name = names.all_changes(before.names, (member_id, _, _) => member_id == tx.user_id)
@@ -68,5 +90,49 @@ pub State is saved_state.Stored {
     kept_calendar =
       tx.keeps_rule("only a conservator can change the season or the clock", calendar_is_guarded)
     proved require kept_calendar
+
+    only_own_words = sheets.all_changes(before.sheets, (_, old_sheet, new_sheet) => {
+      sheet = new_sheet else return true
+      previous = old_sheet else return sheet.guide_id == tx.user_id
+      sheet.guide_id == previous.guide_id
+        and (sheet.report == previous.report or sheet.guide_id == tx.user_id)
+    })
+
+    kept_own_words = tx.keeps_rule("only its guide can write on a sheet", only_own_words)
+    proved require kept_own_words
+
+    has_happened = sheets.all_new_values(
+      before.sheets,
+      sheet => sheet.report.date,
+      date => date <= before.today(tx.now),
+    )
+    kept_dates = tx.keeps_rule("no sheet is for a day that hasn't come", has_happened)
+    proved require kept_dates
+
+    is_recorded = sheets.all_changes(before.sheets, (id, _, new_sheet) => {
+      new_sheet is some(sheet)
+        and not before.history.has((id, sheet.revision))
+        and history.get((id, sheet.revision))?.owner == sheet.guide_id
+    })
+
+    kept_record =
+      tx.keeps_rule("a sheet is never deleted, and each step is added to its history", is_recorded)
+    proved require kept_record
+
+    history_is_fixed = history.all_old_rows(before.history, _ => false)
+    kept_history = tx.keeps_rule("a sheet's history is never rewritten", history_is_fixed)
+    proved require kept_history
+  }
+
+  // These are also tested on all the rows that a new release starts with.
+  fn invariants(before: State, after: State, edit checks: saved_state.Checks) {
+    State { rooms, sheets, .. } = after
+    rooms_exist = sheets.all_new_values(
+      before.sheets,
+      sheet => sheet.report.room_id,
+      id => rooms.has(id),
+    ) and rooms.all_changes(before.rooms, (id, _, _) => rooms.has(id))
+    kept_rooms = checks.keeps_rule("a sheet's room exists, and no room is deleted", rooms_exist)
+    proved require kept_rooms
   }
 }

@@ -1,9 +1,12 @@
 // These tests break each rule in `State.rules` on purpose. The mutations never do, so nothing else
 // would notice if a rule were weakened or removed.
 import time
+import ../share/report { Report, Status }
 import ./room { Allowance, RoomDetails }
 
-const today = time.Date { year: 2027, month: 6, day: 1 }
+const yesterday = time.Date { year: 2027, month: 6, day: 1 }
+const today = time.Date { year: 2027, month: 6, day: 2 }
+const tomorrow = time.Date { year: 2027, month: 6, day: 3 }
 
 fn room_allowed(amounts: [Int]) -> Room {
   Room {
@@ -17,11 +20,22 @@ fn room_allowed(amounts: [Int]) -> Room {
   }
 }
 
-// Returns whether the rules let `user_id` make this edit, in a house that has a library. Cora is
-// the conservator, and everyone else is a guide.
-fn is_allowed(user_id: Str, make_edit: fn(edit State)) -> Bool {
+fn sheet_by(guide_id: Str, room_id: Str = "library", date: time.Date = today) -> Sheet {
+  Sheet { report: Report { room_id, date, readings: [] }, guide_id, status: :waiting, revision: 0 }
+}
+
+// Saves a sheet and a line of its history, with none of the mutations' checks.
+fn save(edit db: State, id: Str, sheet: Sheet) {
+  revision = db.sheets.get(id)?.revision else 0
+  db.record(saved_state.fake_tx("", Moment.epoch()), id, Sheet { ..sheet, revision }, :correct, "")
+}
+
+// Returns whether the rules let `user_id` make this edit, in a house that has a library and a
+// sheet of Ann's for it. Cora is the conservator, and everyone else is a guide.
+fn is_allowed(user_id: Str, status: Status = :waiting, make_edit: fn(edit State)) -> Bool {
   var before = State {}
   before.rooms.insert("library", room_allowed([1_000]))
+  save(edit before, "first", Sheet { ..sheet_by("ann"), status })
   role: Role = if user_id == "cora" { :conservator } else { :guide }
   var after = copy before, tx = saved_state.fake_tx(user_id, today.start_of_day(), role.rank())
   make_edit(edit after)
@@ -45,4 +59,35 @@ test "only a conservator can change the season or the clock" {
   expect is_allowed(user_id, db => db.seasons.put(2027, Season.all_year(2027)))
     == (user_id == "cora")
   expect is_allowed(user_id, db => { db.time_zone = "Europe/London" }) == (user_id == "cora")
+}
+
+test "only its guide can write on a sheet" {
+  id = each("first", "second")
+  expect is_allowed("ann", db => save(edit db, id, sheet_by("ann", date: yesterday)))
+  expect not is_allowed(
+    each("bo", "cora"),
+    db => save(edit db, id, sheet_by("ann", date: yesterday)),
+  )
+  expect not is_allowed("bo", db => save(edit db, "first", sheet_by("bo")))
+}
+
+test "no sheet is for a day that hasn't come" {
+  id = each("first", "second")
+  expect not is_allowed("ann", db => save(edit db, id, sheet_by("ann", date: tomorrow)))
+}
+
+test "a sheet is never deleted, and each step is added to its history" {
+  expect not is_allowed(each("ann", "cora"), db => db.sheets.remove("first"))
+  expect not is_allowed("ann", db => db.sheets.put("second", sheet_by("ann")))
+  unrecorded = Sheet { ..sheet_by("ann", date: yesterday), revision: 1 }
+  expect not is_allowed("ann", db => db.sheets.put("first", unrecorded))
+}
+
+test "a sheet's history is never rewritten" {
+  expect not is_allowed(each("ann", "cora"), db => db.history.remove(("first", 1)))
+}
+
+test "a sheet's room exists, and no room is deleted" {
+  expect not is_allowed("ann", db => save(edit db, "second", sheet_by("ann", room_id: "attic")))
+  expect not is_allowed("cora", db => db.rooms.remove("library"))
 }

@@ -1,0 +1,29 @@
+// What a guide writes on a sheet.
+import time { Date, TimeOfDay }
+import ./light { minutes_in_day, Spell }
+import ./season { minute_of }
+import ./units { Lux }
+
+// `id` only tells one row of a form from another.
+pub data Reading { key id: Int, opened: TimeOfDay, closed: TimeOfDay, lux: Lux }
+  where minute_of(opened) < closing_minute(closed), "The shutters have to open before they close."
+
+// A clock has no 24:00, so closing at 00:00 means at the end of the day.
+fn closing_minute(closed: TimeOfDay) -> light.Minute {
+  if minute_of(closed) == 0 { minutes_in_day } else { minute_of(closed) }
+}
+
+pub fn Reading.spell(self) -> Spell {
+  Spell { from: minute_of(@opened), to: closing_minute(@closed), lux: @lux }
+}
+
+// One room on one day. With no readings, it says that the shutters stayed closed.
+pub data Report { room_id: Text, date: Date, readings: List<Reading> }
+  where readings.size <= 48, "A sheet has room for 48 readings. Put the rest on another."
+
+pub fn Report.spells(self) -> List<Spell> { @readings.map(reading => reading.spell()) }
+
+pub type Status = waiting | accepted | returned | withdrawn
+
+// Something that's done to a sheet.
+pub type Step = hand_in | correct | withdraw | accept | send_back

@@ -1,0 +1,39 @@
+// What a guide does with a sheet.
+import calls
+import server/backend { Tx, User }
+import ../share/report { Report }
+import ./room { Remark }
+import ./sheet { Sheet }
+import ./state { State }
+
+export mutation hand_in(
+  user: User,
+  edit db: State,
+  edit tx: Tx,
+  report: Report,
+  note: Remark,
+) -> Text {
+  check_report(db, tx.now, report)
+  id = tx.new_id()
+  if db.sheets.has(id) { panic("a new id isn't in use") }
+  sheet = Sheet { report, guide_id: user.id, status: :waiting, revision: 0 }
+  db.record(tx, id, sheet, :hand_in, note)
+  id
+}
+
+fn check_report(db: State, now: Moment, report: Report) {
+  saved = db.rooms.get(report.room_id) else fail calls.invalid("Choose a room.", field: "room_id")
+  if saved.is_retired {
+    fail calls.invalid("That room has been retired, so it takes no more sheets.", field: "room_id")
+  }
+
+  today = db.today(now)
+  if report.date > today {
+    fail calls.invalid("That day hasn't come yet.", field: "date")
+  }
+
+  // An older date is far more likely to be a slip, which would hide the light from this year.
+  if report.date.year < today.year - 1 {
+    fail calls.invalid("A sheet has to be for this year or last year.", field: "date")
+  }
+}
