@@ -3,6 +3,7 @@
 import calls
 import server/backend { User }
 import server/private_rows { Private }
+import ../share/report { Status, Step }
 import ./roles
 import ./room { Room }
 import ./sheet { Event, Sheet }
@@ -14,6 +15,33 @@ pub fn room(db: State, id: Str) -> Room {
 
 pub fn sheet(db: State, id: Str) -> Sheet {
   db.sheets.get(id) else fail calls.not_found("There's no such sheet.")
+}
+
+// Returns why `user` may not take this step with a sheet, or none if they may. The screens ask this
+// too, so they offer only what the server would allow.
+pub fn refusal(user: User, saved: Sheet, step: Step) -> Str? {
+  is_conservator = roles.is_conservator(user.role)
+  step_rules(step, saved.status, is_own: saved.guide_id == user.id, is_conservator: is_conservator)
+}
+
+// The first row that matches wins.
+table step_rules(step: Step, status: Status, is_own: Bool, is_conservator: Bool) -> Str? {
+  :accept or :send_back | _          | _     | false => "Only a conservator can accept or return a sheet."
+  :correct or :withdraw | _          | false | _     => "Only the guide who handed in this sheet can change it."
+  _                     | :withdrawn | _     | _     => "This sheet has been withdrawn."
+  :hand_in              | _          | _     | _     => "This sheet has already been handed in."
+  :accept               | :accepted  | _     | _     => "This sheet has already been accepted."
+  :send_back            | :returned  | _     | _     => "This sheet has already been returned."
+  :correct or :withdraw | :accepted  | _     | _     => "This sheet has been accepted. Ask the conservator to return it first."
+  _                     | _          | _     | _     => none
+}
+
+// Returns the sheet if `user` may take this step with it. Otherwise the page shows why they may
+// not.
+pub fn sheet_for(db: State, user: User, id: Str, step: Step) -> Sheet {
+  saved = sheet(db, id)
+  if refusal(user, saved, step) is some(reason) { fail calls.forbidden(reason) }
+  saved
 }
 
 // An event belongs to the guide whose sheet it's about.

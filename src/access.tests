@@ -4,6 +4,7 @@ import server/two_worlds
 import ./account { joined, signed_in }
 import ./main { play }
 import ./people { invited }
+import ./review { withdraw_as }
 import ./rooms { add_room }
 import ./sheets { hand_in_as, report_of }
 
@@ -59,11 +60,13 @@ fn set_up_users(name: Str) -> Customer {
   (leaver, leaver_id) = invited("left-{name}", :conservator)
   room_id = add_room(admin, "Room of {name}", 200, 150_000)
   _ = hand_in_as(user, room_id, "2027-03-01", [("10:00", "12:00", 180)], note: "From {name}")
+  withdraw_as(user, hand_in_as(user, room_id, "2027-02-28", []))
   Customer {
     people: [user],
     staff: [copy admin],  // They may see every user's data.
     staff_only: [
       "/_calls/people/*",
+      "/_calls/review/*",
       "/_calls/rooms/* except /_calls/rooms/list",
       "/_calls/calendar/* except /_calls/calendar/of_year",
     ],

@@ -1,10 +1,25 @@
 // Reading the sheets that have been handed in.
+import calls { Seen }
 import server/backend { User }
 import ../share/report { Report, Status, Step }
 import ./access
 import ./account
 import ./sheet { Sheet }
 import ./state { State }
+
+// A sheet as someone saw it. Their screen may be out of date, so the page passes this back in place
+// of an id, and a decision is refused if anything has happened to the sheet since.
+pub data Version { id: Text, revision: Int }
+
+pub fn sheet_as_seen(db: State, user: User, seen: Seen<Version>, step: Step) -> Sheet {
+  id = seen.value.id
+  saved = access.sheet_for(db, user, id, step)
+  seen.check_unchanged(
+    Version { id, revision: saved.revision },
+    message: "That sheet has changed since you saw it. Please look again.",
+  )
+  saved
+}
 
 // What everyone in the house may see of a sheet.
 pub data ShownSheet {
@@ -29,12 +44,15 @@ pub fn shown(db: State, id: Str, saved: Sheet) -> ShownSheet {
 
 pub data ShownEvent { step: Step, name: Text, at: Moment, remark: Text }
 
-// `history` is empty for a guide who is looking at someone else's sheet.
-pub data SheetPage { sheet: ShownSheet, history: List<ShownEvent> }
+// `history` is empty for a guide who is looking at someone else's sheet. `steps` are those that
+// the user may take.
+pub data SheetPage { sheet: ShownSheet, history: List<ShownEvent>, steps: List<Step> }
 
 export query one(user: User, db: State, id: Text) -> SheetPage {
+  saved = access.sheet(db, id)
   SheetPage {
-    sheet: shown(db, id, access.sheet(db, id)),
+    sheet: shown(db, id, saved),
+    steps: Step.all.filter(step => access.refusal(user, saved, step) is none),
     history: access.history(db, user, id).map(event => ShownEvent {
       step: event.step,
       name: account.name_of(db, event.user_id),

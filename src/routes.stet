@@ -7,6 +7,7 @@ import ./calendar
 import ./people
 import ./register
 import ./reset
+import ./review
 import ./rooms
 import ./sheets
 import ./state { database }
@@ -24,6 +25,7 @@ pub fn add(edit router: backend.Router) {
   people.add_routes(edit router)
   register.add_routes(edit router)
   reset.add_routes(edit router)
+  review.add_routes(edit router)
   rooms.add_routes(edit router)
   sheets.add_routes(edit router)
   backend.add_sign_out(edit router, database)

@@ -1,7 +1,9 @@
 // What a guide does with a sheet.
-import calls
+import calls { Edit, Seen }
 import server/backend { Tx, User }
 import ../share/report { Report }
+import ./access
+import ./register { Version }
 import ./room { Remark }
 import ./sheet { Sheet }
 import ./state { State }
@@ -19,6 +21,28 @@ export mutation hand_in(
   sheet = Sheet { report, guide_id: user.id, status: :waiting, revision: 0 }
   db.record(tx, id, sheet, :hand_in, note)
   id
+}
+
+// A corrected sheet waits for the conservator again. The readings may be left as they were, since a
+// note can be all the answer that's needed.
+export mutation correct(
+  user: User,
+  edit db: State,
+  edit tx: Tx,
+  id: Text,
+  change: Edit<Report>,
+  note: Remark,
+) -> Report {
+  saved = access.sheet_for(db, user, id, :correct)
+  report = change.over(saved.report)
+  check_report(db, tx.now, report)
+  db.record(tx, id, Sheet { ..saved, report, status: :waiting }, :correct, note)
+  report
+}
+
+export mutation withdraw(user: User, edit db: State, edit tx: Tx, seen: Seen<Version>) {
+  saved = register.sheet_as_seen(db, user, seen, :withdraw)
+  db.record(tx, seen.value.id, Sheet { ..saved, status: :withdrawn }, :withdraw, "")
 }
 
 fn check_report(db: State, now: Moment, report: Report) {

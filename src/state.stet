@@ -101,6 +101,27 @@ pub State is saved_state.Stored {
     kept_own_words = tx.keeps_rule("only its guide can write on a sheet", only_own_words)
     proved require kept_own_words
 
+    only_conservator_decides = sheets.all_changes(before.sheets, (_, old_sheet, new_sheet) => {
+      is_conservator
+        or (old_sheet?.status != :accepted
+          and new_sheet?.status != :accepted
+          and new_sheet?.status != :returned)
+    })
+
+    kept_decisions = tx.keeps_rule(
+      "only a conservator can accept or return a sheet, or take back an acceptance",
+      only_conservator_decides,
+    )
+    proved require kept_decisions
+
+    accepted_is_fixed = sheets.all_changes(before.sheets, (_, old_sheet, new_sheet) => {
+      (old_sheet?.status != :accepted and new_sheet?.status != :accepted)
+        or old_sheet?.report == new_sheet?.report
+    })
+
+    kept_accepted = tx.keeps_rule("an accepted sheet's readings can't change", accepted_is_fixed)
+    proved require kept_accepted
+
     has_happened = sheets.all_new_values(
       before.sheets,
       sheet => sheet.report.date,

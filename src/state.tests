@@ -30,17 +30,27 @@ fn save(edit db: State, id: Str, sheet: Sheet) {
   db.record(saved_state.fake_tx("", Moment.epoch()), id, Sheet { ..sheet, revision }, :correct, "")
 }
 
-// Returns whether the rules let `user_id` make this edit, in a house that has a library and a
-// sheet of Ann's for it. Cora is the conservator, and everyone else is a guide.
-fn is_allowed(user_id: Str, status: Status = :waiting, make_edit: fn(edit State)) -> Bool {
-  var before = State {}
-  before.rooms.insert("library", room_allowed([1_000]))
-  save(edit before, "first", Sheet { ..sheet_by("ann"), status })
+fn house_with(first: Sheet) -> State {
+  var db = State {}
+  db.rooms.insert("library", room_allowed([1_000]))
+  save(edit db, "first", first)
+  db
+}
+
+// Cora is the conservator, and everyone else is a guide.
+fn keeps_rules(user_id: Str, before: State, after: State) -> Bool {
   role: Role = if user_id == "cora" { :conservator } else { :guide }
-  var after = copy before, tx = saved_state.fake_tx(user_id, today.start_of_day(), role.rank())
-  make_edit(edit after)
+  var tx = saved_state.fake_tx(user_id, today.start_of_day(), role.rank())
   saved_state.run_rules(before, after, edit tx)
   tx.broken_rule is none
+}
+
+// Returns whether the rules let `user_id` make this edit, in a house that has a sheet of Ann's.
+fn is_allowed(user_id: Str, status: Status = :waiting, make_edit: fn(edit State)) -> Bool {
+  before = house_with(Sheet { ..sheet_by("ann"), status })
+  var after = copy before
+  make_edit(edit after)
+  keeps_rules(user_id, before, after)
 }
 
 test "only a conservator can set someone else's name" {
@@ -90,4 +100,27 @@ test "a sheet's history is never rewritten" {
 test "a sheet's room exists, and no room is deleted" {
   expect not is_allowed("ann", db => save(edit db, "second", sheet_by("ann", room_id: "attic")))
   expect not is_allowed("cora", db => db.rooms.remove("library"))
+}
+
+test "only a conservator can accept or return a sheet, or take back an acceptance" {
+  (from, to): (Status, Status) = each(
+    (:waiting, :accepted),
+    (:waiting, :returned),
+    (:accepted, :returned),
+    (:accepted, :withdrawn),
+  )
+  user_id = each("cora", "ann", "bo")
+  decided = Sheet { ..sheet_by("ann"), status: to }
+  expect is_allowed(user_id, from, db => save(edit db, "first", decided)) == (user_id == "cora")
+}
+
+test "an accepted sheet's readings can't change, even if it's the conservator's own" {
+  before = house_with(Sheet { ..sheet_by("cora"), status: :accepted })
+  var after = copy before
+  save(edit after, "first", Sheet {
+    ..sheet_by("cora", date: yesterday),
+    status: each(:accepted, :waiting),
+  })
+
+  expect not keeps_rules("cora", before, after)
 }

@@ -1,0 +1,124 @@
+import calls { Edit, ExportCall }
+import tasks
+import server/scenarios { TestClient }
+import ../share/report { Status, Step }
+import ./account { joined, signed_in }
+import ./main { play }
+import ./rooms { add_room }
+import ./sheets { hand_in_as, report_of }
+
+with scenarios
+
+pub fn as_seen(reader: TestClient, id: Str) -> Seen<Version> {
+  Seen.of(Version { id, revision: reader.send(Server.register.one(id)).sheet.revision })
+}
+
+pub fn accept_as(conservator: TestClient, id: Str) {
+  conservator.send(Server.review.accept(as_seen(conservator, id)))
+}
+
+pub fn return_as(conservator: TestClient, id: Str, reason: Str = "Check the meter.") {
+  conservator.send(Server.review.send_back(as_seen(conservator, id), reason))
+}
+
+pub fn withdraw_as(guide: TestClient, id: Str) {
+  guide.send(Server.sheets.withdraw(as_seen(guide, id)))
+}
+
+// A call that changes a sheet to one reading, from 10:00 to 12:00.
+pub fn correction(guide: TestClient, id: Str, lux: Int) -> ExportCall<report.Report> {
+  saved = guide.send(Server.register.one(id)).sheet.report
+  corrected = report_of(saved.room_id, "{saved.date}", [("10:00", "12:00", lux)])
+  Server.sheets.correct(id, Edit.of(saved, corrected), "")
+}
+
+// Returns the conservator, Ann, and the id of a sheet of hers that's waiting.
+fn with_one_sheet() -> (TestClient, TestClient, Text) {
+  (cora, ann) = (signed_in("admin"), joined("ann"))
+  id = hand_in_as(ann, add_room(cora, "Library", 200, 150_000), "2027-03-01", [
+    ("10:00", "12:00", 80),
+  ])
+  (cora, ann, id)
+}
+
+fn take_step(person: TestClient, id: Str, step: Step) {
+  match step {
+    :hand_in | :correct => _ = person.send(correction(person, id, 90))
+    :withdraw => withdraw_as(person, id)
+    :accept => accept_as(person, id)
+    :send_back => return_as(person, id)
+  }
+}
+
+test "a sheet is returned, corrected and accepted, and its history tells the story" {
+  play(() => {
+    (cora, ann, id) = with_one_sheet()
+    expect return_as(cora, id, reason: " ") fails e and e.field == "reason"
+    return_as(cora, id)
+    _ = ann.send(correction(ann, id, 180))
+    accept_as(cora, id)
+    page = ann.send(Server.register.one(id))
+    expect page.sheet.status is :accepted and page.sheet.report.readings[0].lux == 180
+    expect page.history.map(it => "{it.name} {it.step.name} {it.remark}") == [
+      "ann hand_in ",
+      "Conservator send_back Check the meter.",
+      "ann correct ",
+      "Conservator accept ",
+    ]
+  })
+}
+
+test "each person is offered just their own steps, and the server refuses the rest" {
+  play(() => {
+    (cora, ann, id) = with_one_sheet()
+    status = each(Status.waiting, :accepted, :returned, :withdrawn)
+    (for_ann, for_cora): (List<Step>, List<Step>) = match status {
+      :waiting => ([:correct, :withdraw], [:accept, :send_back])
+      :accepted => {
+        accept_as(cora, id)
+        ([], [:send_back])
+      }
+      :returned => {
+        return_as(cora, id)
+        ([:correct, :withdraw], [:accept])
+      }
+      :withdrawn => {
+        withdraw_as(ann, id)
+        ([], [])
+      }
+    }
+
+    for (person, offered) in [(ann, for_ann), (cora, for_cora), (joined("bo"), List<Step>())] {
+      expect person.send(Server.register.one(id)).steps == offered
+      for step in [Step.correct, :withdraw, :accept, :send_back] {
+        if offered.has(step) { continue }
+        expect take_step(person, id, step) fails e and e.kind is :forbidden
+      }
+    }
+  })
+}
+
+test "a sheet isn't decided on if it has been corrected since the conservator saw it" {
+  play(() => {
+    (cora, ann, id) = with_one_sheet()
+    seen = as_seen(cora, id)
+    _ = ann.send(correction(ann, id, 8_000))
+    expect cora.send(Server.review.accept(seen)) fails e and e.message.contains("has changed since")
+    expect cora.send(Server.review.send_back(seen, "Too dim.")) fails e
+      and e.code == "changed_elsewhere"
+  })
+}
+
+test "if a correction and an acceptance race, exactly one of them happens" {
+  play(() => {
+    (cora, ann, id) = with_one_sheet()
+    (accepting, correcting) = (Server.review.accept(as_seen(cora, id)), correction(ann, id, 8_000))
+    replies = simulate(only: [], () => tasks.map_index(2, i => {
+      if i == 0 { cora.post_call(accepting) } else { ann.post_call(correcting) }
+    }))
+
+    expect replies.count(reply => reply.status() == 200) == 1
+    saved = ann.send(Server.register.one(id)).sheet
+    expect (saved.status is :accepted) == (saved.report.readings[0].lux == 80)
+  })
+}
