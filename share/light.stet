@@ -63,11 +63,23 @@ pub fn merged(spells: [Spell]) -> List<Spell> {
 
     (to, lux) = (next_change(spells, from), brightest(spells, from))
     proof steady_light(spells, from, to)
-    if lux > 0 { counted.push(Spell { from, to, lux }) }
+    if lux > 0 { add_spell(edit counted, Spell { from, to, lux }) }
     from = to
   }
 
   counted
+}
+
+// A spell that carries on from the last at the same reading is joined to it.
+fn add_spell(edit spells: List<Spell>, next: Spell) {
+  claim spells.sum(it => it.lux_minutes())
+    == (old spells).sum(it => it.lux_minutes()) + next.lux_minutes()
+
+  if spells.last() is some(last) and last.to == next.from and last.lux == next.lux {
+    spells[spells.size - 1].to = next.to
+  } else {
+    spells.push(next)
+  }
 }
 
 // While no spell begins or ends, every minute is as bright as the first.

@@ -2,7 +2,7 @@ fn hours(from: Int, to: Int, lux: Int) -> Spell { Spell { from: from * 60, to: t
 
 test "overlapping minutes count once, at the brighter reading" {
   (ann, bo) = (hours(10, 13, 100), hours(12, 14, 300))
-  expect merged([ann, bo]) == [hours(10, 12, 100), hours(12, 13, 300), hours(13, 14, 300)]
+  expect merged([ann, bo]) == [hours(10, 12, 100), hours(12, 14, 300)]
   expect dose([ann, bo]) == 800 * 60 and dose([bo, ann]) == 800 * 60
 }
 

@@ -25,5 +25,8 @@ pub fn Report.spells(self) -> List<Spell> { @readings.map(reading => reading.spe
 
 pub type Status = waiting | accepted | returned | withdrawn
 
+// Whether a sheet's light has to be allowed for.
+pub fn Status.counts(self) -> Bool { self is :waiting | :accepted }
+
 // Something that's done to a sheet.
 pub type Step = hand_in | correct | withdraw | accept | send_back

@@ -12,6 +12,9 @@
 
 h1 { font-size: 2.1rem }
 h2 { font-size: 1.4rem }
+h2, h3 { font-family: var(--font-heading) }
+.alert, .season-form { max-width: none }
+.season-form fieldset .row { --gap: .5rem 1.5rem }
 
 .sign-in { width: 100%; max-width: 24rem; margin-inline: auto }
 .signed-out { visibility: hidden }
@@ -24,3 +27,10 @@ fieldset[name=code] { display: contents }
 .fields { display: grid; grid-template-columns: repeat(auto-fit, minmax(9.5rem, 1fr)); gap: 1rem; align-items: start }
 .years { display: flex; flex-wrap: wrap; gap: .25rem }
 .years [aria-current] { background: var(--selected); color: var(--primary-text) }
+
+.sheet-form { display: grid; grid-template-columns: repeat(auto-fit, minmax(min(24rem, 100%), 1fr)); gap: 2rem; align-items: start; max-width: none }
+
+.shade-dim { --shade: #f6e3a8; --on-shade: #3b2a05 }
+.shade-usual { --shade: #efb93f; --on-shade: #3b2a05 }
+.shade-bright { --shade: #e07f22; --on-shade: #2a1500 }
+.shade-glaring { --shade: #b3361c; --on-shade: white }

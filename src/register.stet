@@ -1,5 +1,6 @@
 // Reading the sheets that have been handed in.
 import calls { Seen }
+import time
 import server/backend { User }
 import ../share/report { Report, Status, Step }
 import ./access
@@ -35,11 +36,21 @@ pub fn shown(db: State, id: Str, saved: Sheet) -> ShownSheet {
   ShownSheet {
     id,
     revision: saved.revision,
-    room: access.room(db, saved.report.room_id).details.name,
+    room: db.room_of(saved).details.name,
     guide: account.name_of(db, saved.guide_id),
     report: saved.report,
     status: saved.status,
   }
+}
+
+// The waiting and accepted sheets for one room and day, oldest first.
+pub fn counted_on(db: State, room_id: Str, date: time.Date) -> List<ShownSheet> {
+  of_day = db.sheets.all_with_key(it => it.room_day, (room_id, date))
+  of_day.map(row => shown(db, row.key(), row.value())).filter(sheet => sheet.status.counts())
+}
+
+export query on_day(_: User, db: State, room_id: Text, date: time.Date) -> List<ShownSheet> {
+  counted_on(db, room_id, date)
 }
 
 pub data ShownEvent { step: Step, name: Text, at: Moment, remark: Text }

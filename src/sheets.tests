@@ -1,4 +1,5 @@
-import server/scenarios { TestClient, anonymous, kill, start }
+import test_tabs { BrowserTab, css }
+import server/scenarios { TestClient, anonymous, kill, start, wait }
 import ../share/report { Reading }
 import ../share/season { clock, day }
 import ./account { joined, signed_in }
@@ -69,4 +70,65 @@ test "a note is read by its guide and the conservator, and not by another guide"
 test "shutters that close at 00:00 were open until midnight" {
   spells = report_of("library", "2027-03-01", [("22:30", "00:00", 40)]).spells()
   expect spells.map(spell => spell.minutes()) == [90]
+}
+
+// ## Through the page
+
+pub fn type_reading(tab: BrowserTab, number: Int, reading: (Str, Str, Str)) {
+  row: Text = "[aria-label='Reading {number}']"
+  for i, typed in [reading.0, reading.1, reading.2] {
+    tab.type(css("{row} > div:nth-of-type({i + 1}) input"), typed)
+  }
+}
+
+test "a guide sees how their readings overlap another's, and hands them in" with test_tabs {
+  play(() => {
+    (library, ann) = (add_room(signed_in("admin"), "Library", 200, 150_000), joined("ann"))
+    _ = hand_in_as(joined("bo"), library, "2027-03-01", [("12:00", "15:00", 300)])
+    tab = ann.open_tab("/hand-in")
+    tab.type("Room", "Library")
+    type_reading(tab, 1, ("09:00", "13:00", "100"))
+    tab.click("Add a reading")
+    expect tab.value(css("[aria-label='Reading 2'] > div:first-child input")) == "13:00"
+    type_reading(tab, 2, ("14:30", "16:00", "500"))
+
+    // Together that's 3 h at 100 lux, 2.5 h at 300 and 1.5 h at 500.
+    expect tab.texts(css(".lane small")) == ["1,150 lux-hours", "900 lux-hours", "1,800 lux-hours"]
+    expect tab.texts(css(".together .spell")) == ["100", "300", "500"]
+    expect tab.count(css(".together [aria-label='12:00 PM to 2:30 PM at 300 lux']")) == 1
+
+    tab.click("Hand it in")
+    saved = ann.send(Server.register.on_day(library, day("2027-03-01")))
+    expect saved[1].report.readings.map(it => it.lux) == [100, 500] and tab.address() == "/"
+  })
+}
+
+test "each mistake on a sheet is explained, and what was typed stays" with test_tabs {
+  play(() => {
+    library = add_room(signed_in("admin"), "Library", 200, 150_000)
+    tab = joined("ann").open_tab("/hand-in?room={library}")
+    (date, reading, message) = each(
+      ("2027-03-01", ("14:00", "11:00", "90"), "The shutters have to open before they close."),
+      ("2027-03-01", ("10:00", "11:00", "0"), "Enter a whole number of lux, from 1 to 150,000."),
+      ("2027-03-02", ("10:00", "11:00", "90"), "That day hasn't come yet."),
+    )
+
+    tab.type("Day", date)
+    type_reading(tab, 1, reading)
+    tab.click("Hand it in")
+    expect tab.has_text(css("main"), message) and tab.value("Opened") == reading.0
+  })
+}
+
+test "a sheet for a closed day is saved once, whatever the network does" with test_tabs {
+  play(() => {
+    (library, ann) = (add_room(signed_in("admin"), "Library", 200, 150_000), joined("ann"))
+    tab = ann.open_tab("/hand-in?room={library}&date=2027-02-20")
+    tab.click("They stayed closed")
+    tab.set_network(each(:lost_request(1), :lost_reply(1), :repeat(5s)))
+    tab.click("Hand it in")
+    wait(45s)
+    saved = ann.send(Server.register.on_day(library, day("2027-02-20")))
+    expect saved.size == 1 and saved[0].report.readings.is_empty()
+  })
 }

@@ -37,6 +37,10 @@ pub fn State.season(self, year: time.Year) -> Season {
   @seasons.get(year) else Season.all_year(year)
 }
 
+pub fn State.room_of(self, sheet: Sheet) -> Room {
+  @rooms.get(sheet.report.room_id) else panic("a sheet's room exists")
+}
+
 // Saves a sheet as a step has left it, and adds that step to its history.
 pub fn State.record(
   edit self,

@@ -8,6 +8,7 @@ import ./people_screen
 import ./reset_screens
 import ./rooms_screen
 import ./season_screen
+import ./sheet_form
 import ./sign_in { SignInForm }
 
 // The page's settings, which an ordinary app leaves as they are.

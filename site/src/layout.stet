@@ -4,6 +4,7 @@ import icons { Icon }
 import router
 import widgets/dialog
 import widgets/toasts
+import widgets/tooltips
 import ../../src/account
 import ./sign_in { SignInAgain }
 
@@ -33,6 +34,9 @@ pub view Shell(children: view()) in Layout {
       <a class="brand" href="/"><Icon name={icons.sun}/>"Year of Light"</a>
       <nav>
         <NavLink href="/" section=""><Icon name={icons.door_open}/>"Rooms"</NavLink>
+        <NavLink href="/hand-in" section="hand-in">
+          <Icon name={icons.pencil_line}/>"Hand in"
+        </NavLink>
         <NavLink href="/season" section="season">
           <Icon name={icons.calendar_days}/>"Season"
         </NavLink>
@@ -52,6 +56,7 @@ pub view Shell(children: view()) in Layout {
   </div>
   <dialog.ConfirmDialog/>
   <toasts.ToastList/>
+  <tooltips.Tooltips/>
 }
 
 // `section` is how the addresses of this link's screens begin.
