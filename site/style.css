@@ -34,3 +34,5 @@ fieldset[name=code] { display: contents }
 .shade-usual { --shade: #efb93f; --on-shade: #3b2a05 }
 .shade-bright { --shade: #e07f22; --on-shade: #2a1500 }
 .shade-glaring { --shade: #b3361c; --on-shade: white }
+
+.remark { margin: .4rem 0 0; padding: 0 0 0 .75rem; border-inline-start: 3px solid var(--light-soft); white-space: pre-line; overflow-wrap: anywhere }

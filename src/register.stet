@@ -53,16 +53,30 @@ export query on_day(_: User, db: State, room_id: Text, date: time.Date) -> List<
   counted_on(db, room_id, date)
 }
 
+// The other sheets whose times may overlap this one's.
+pub fn counted_with(db: State, id: Str, saved: Sheet) -> List<ShownSheet> {
+  if not saved.status.counts() { return [] }
+  counted_on(db, saved.report.room_id, saved.report.date).filter(other => other.id != id)
+}
+
 pub data ShownEvent { step: Step, name: Text, at: Moment, remark: Text }
 
 // `history` is empty for a guide who is looking at someone else's sheet. `steps` are those that
 // the user may take.
-pub data SheetPage { sheet: ShownSheet, history: List<ShownEvent>, steps: List<Step> }
+pub data SheetPage {
+  sheet: ShownSheet,
+  usual_lux: Int,
+  others: List<ShownSheet>,
+  history: List<ShownEvent>,
+  steps: List<Step>,
+}
 
 export query one(user: User, db: State, id: Text) -> SheetPage {
   saved = access.sheet(db, id)
   SheetPage {
     sheet: shown(db, id, saved),
+    usual_lux: db.room_of(saved).details.usual_lux,
+    others: counted_with(db, id, saved),
     steps: Step.all.filter(step => access.refusal(user, saved, step) is none),
     history: access.history(db, user, id).map(event => ShownEvent {
       step: event.step,

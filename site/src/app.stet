@@ -9,6 +9,7 @@ import ./reset_screens
 import ./rooms_screen
 import ./season_screen
 import ./sheet_form
+import ./sheet_screen
 import ./sign_in { SignInForm }
 
 // The page's settings, which an ordinary app leaves as they are.
