@@ -18,3 +18,10 @@ pub data Room { details: RoomDetails, allowances: List<Allowance>, is_retired: B
   where allowances.size > 0
 
 pub fn Room.allowance(self) -> LuxHours { @allowances[@allowances.size - 1].lux_hours }
+
+pub fn Room.added_on(self) -> time.Date { @allowances[0].set_on }
+
+// A year keeps the allowance that it ended with. One from before the room was added has its first.
+pub fn Room.allowance_in(self, year: Int) -> LuxHours {
+  (@allowances.last_where(it => it.set_on.year <= year) else @allowances[0]).lux_hours
+}

@@ -1,0 +1,82 @@
+import server/saved_state
+import ../share/report { Status }
+import ../share/season { day, march_weekends }
+import ./room { Allowance, RoomDetails }
+import ./sheets { report_of }
+
+fn allowance(lux_hours: Int, set_on: Str) -> Allowance {
+  Allowance { lux_hours, set_on: day(set_on), set_by: "cora", reason: "" }
+}
+
+fn library() -> Room {
+  Room {
+    details: RoomDetails { name: "Library", fabrics: "", usual_lux: 200 },
+    allowances: [
+      allowance(9_000, "2026-05-01"), allowance(8_000, "2026-12-31"),
+      allowance(5_000, "2027-01-01"),
+    ],
+  }
+}
+
+fn add_sheet(edit db: State, room_id: Str, date: Str, status: Status, readings: [(Str, Str, Int)]) {
+  report = report_of(room_id, date, readings)
+  db.sheets.insert("{db.sheets.size()}", Sheet { report, guide_id: "ann", status, revision: 1 })
+}
+
+fn house() -> State {
+  var db = State {}
+  db.seasons.put(2027, march_weekends())
+  add_sheet(edit db, "library", "2026-12-31", :accepted, [("10:00", "11:00", 70)])
+  add_sheet(edit db, "library", "2027-01-01", :accepted, [("10:00", "11:00", 50)])
+  add_sheet(edit db, "library", "2027-03-06", :accepted, [("10:00", "13:00", 100)])
+  add_sheet(edit db, "library", "2027-03-06", :accepted, [("12:00", "14:00", 300)])
+  add_sheet(edit db, "library", "2027-03-06", :waiting, [("13:00", "15:00", 200)])
+  add_sheet(edit db, "library", "2027-03-07", :returned, [("10:00", "16:00", 9_000)])
+  add_sheet(edit db, "library", "2027-03-07", :withdrawn, [("10:00", "16:00", 9_000)])
+  add_sheet(edit db, "library", "2027-03-13", :waiting, [])
+  add_sheet(edit db, "hall", "2027-03-06", :accepted, [("10:00", "16:00", 9_000)])
+  db
+}
+
+test "a year has only its own room's accepted and waiting light, with each minute counted once" {
+  budget = of_room(house(), "library", library(), 2027, day("2027-03-20")).budget
+  expect budget.accepted == (50 + 200 + 600) * 60 and budget.reported == (850 + 200) * 60
+
+  // That leaves 3,950 lux-hours for four days at 200 lux, which is 4 h 56 min a day.
+  expect budget.days_left == 4 and budget.daily_minutes() == 285
+}
+
+test "a past year keeps the allowance that it ended with, and has no days left" {
+  budget = of_room(house(), "library", library(), 2026, day("2027-03-20")).budget
+  expect budget.allowance == 8_000 and budget.accepted == 70 * 60 and budget.days_left == 0
+  expect library().allowance_in(2025) == 9_000
+}
+
+test "a past open day is a gap unless a sheet counts for it, even one that says it stayed shut" {
+  today = day("2027-03-20")
+  expect of_room(house(), "library", library(), 2027, today).gaps
+    == [day("2027-03-07"), day("2027-03-14")]
+  expect of_room(house(), "library", library(), 2026, today).gaps.is_empty()
+
+  newer = Room { ..library(), allowances: [allowance(5_000, "2027-03-14")] }
+  expect of_room(house(), "attic", newer, 2027, today).gaps == [day("2027-03-14")]
+}
+
+// This plays a season through, so it would notice a mistake in the days, the sums or the units.
+test "guides who keep to each day's suggestion never overspend" (lux_hours: u16, usual_lux: u8) {
+  var db = State {}, room = library()
+  db.seasons.put(2027, march_weekends())
+  room.allowances = [allowance(lux_hours / 8, "2027-01-01")]
+  room.details.usual_lux = Int(usual_lux) + 1
+  var spent = 0
+  for date in march_weekends().open_days_from(new_year(2027)) {
+    minutes =
+      of_room(db, "library", room, 2027, date).budget.daily_minutes() else panic("it's open")
+    if minutes == 0 { continue }
+    closed: Text = "{10 + minutes / 60}:{(minutes % 60).zero_pad(2)}"
+    add_sheet(edit db, "library", "{date}", :waiting, [("10:00", closed, room.details.usual_lux)])
+    spent += minutes * room.details.usual_lux
+  }
+
+  expect spent <= room.allowance() * 60
+}
