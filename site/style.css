@@ -36,3 +36,5 @@ fieldset[name=code] { display: contents }
 .shade-glaring { --shade: #b3361c; --on-shade: white }
 
 .remark { margin: .4rem 0 0; padding: 0 0 0 .75rem; border-inline-start: 3px solid var(--light-soft); white-space: pre-line; overflow-wrap: anywhere }
+
+@media print { .screen-only { display: none !important } }

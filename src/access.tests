@@ -15,6 +15,7 @@ test "each route keeps users apart" with scenarios {
   access_test.run(play, set_up_users, [
     :shared("/_calls/account/join"),
     :shared("/_calls/reset/*"),
+    :shared("/_calls/board/today"),
     :shared("/_calls/rooms/list"),
     :shared("/_calls/register/*"),
     :shared_input("/_calls/sheets/*", "room_id"),

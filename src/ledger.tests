@@ -1,4 +1,3 @@
-import server/saved_state
 import ../share/report { Status }
 import ../share/season { day, march_weekends }
 import ./room { Allowance, RoomDetails }

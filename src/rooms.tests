@@ -13,6 +13,7 @@ test "a conservator adds a room, but not a second with the same name" with test_
   play(() => {
     tab = signed_in("admin").open_tab("/")
     for name in ["Library", " library"] {
+      tab.click("Add a room")
       tab.type("Name", name)
       tab.type("Usual brightness, in lux", "200")
       tab.type("Yearly allowance, in lux-hours", "150000")
@@ -20,7 +21,7 @@ test "a conservator adds a room, but not a second with the same name" with test_
     }
 
     expect tab.is_visible("There's already a room with that name.")
-    expect tab.texts(css("main li")) == ["Library: 150,000 lux-hours a year"]
+    expect tab.texts(css(".meter small")) == ["0 of 150,000 lux-hours used"]
   })
 }
 

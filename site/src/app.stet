@@ -4,9 +4,9 @@ import calls { CallError }
 import site
 import ./layout { Doorstep }
 import ./account_screen
+import ./board_screen
 import ./people_screen
 import ./reset_screens
-import ./rooms_screen
 import ./season_screen
 import ./sheet_form
 import ./sheet_screen

@@ -29,11 +29,19 @@ pub view Shell(children: view()) in Layout {
 
   task live { await Server.follow_changes() }
 
+  // Midnight changes the figures without saving anything, and a page may be left open all night.
+  task follow_the_date {
+    loop {
+      await sleep(30m)
+      Server.refresh()
+    }
+  }
+
   <div class="shell">
     <header>
       <a class="brand" href="/"><Icon name={icons.sun}/>"Year of Light"</a>
       <nav>
-        <NavLink href="/" section=""><Icon name={icons.door_open}/>"Rooms"</NavLink>
+        <NavLink href="/" section="rooms"><Icon name={icons.door_open}/>"Rooms"</NavLink>
         <NavLink href="/hand-in" section="hand-in">
           <Icon name={icons.pencil_line}/>"Hand in"
         </NavLink>
@@ -61,7 +69,7 @@ pub view Shell(children: view()) in Layout {
 
 // `section` is how the addresses of this link's screens begin.
 view NavLink(section: Str, children: view(), ...a) {
-  live is_current = (router.segments().first() else "") == section
+  live is_current = (router.segments().first() else "rooms") == section
 
   <a aria-current={if @is_current { "page" }} ...>
     children()

@@ -1,0 +1,27 @@
+.room-cards {
+  display: grid;
+  grid-template-columns: repeat(auto-fill, minmax(min(20rem, 100%), 1fr));
+  gap: 1.1rem;
+  max-width: none;
+  padding: 0;
+  list-style: none;
+}
+
+.room-card {
+  display: grid;
+  grid-template: auto 1fr auto auto / 4.6rem minmax(0, 1fr);
+  gap: .5rem 1.1rem;
+  margin: 0;
+  break-inside: avoid;
+}
+.room-card > :global(.window) { grid-row: span 2 }
+.room-card > :global(.daily-hours) { align-self: end }
+.room-card > :global(.meter), footer { grid-column: 1 / -1; margin-top: .4rem }
+
+.heading { overflow-wrap: anywhere }
+.heading h2 { margin: 0; font-size: 1.3rem }
+.heading a { color: inherit; text-decoration-color: var(--border) }
+.heading a:hover { text-decoration-color: currentColor }
+
+footer { display: flex; justify-content: space-between; align-items: center; gap: 1rem; min-height: 3.3rem; padding-top: .7rem; border-top: 1px solid var(--border) }
+.news { display: grid }

@@ -1,0 +1,100 @@
+// The first screen, with a card for each room.
+import icons { Icon }
+import locale
+import time { Date }
+import ../../src/account
+import ../../src/board { Board, RoomToday }
+import ./layout { Shell }
+import ./ration { DailyHours, Meter, ShutteredWindow }
+import ./room_forms { NewRoomDialog }
+import ./words
+
+view BoardScreen() at "/" in Shell {
+  live me = await Server.account.me()
+  live shown = await Server.board.today()
+  var is_adding = false
+
+  <title>"Shutter hours"</title>
+  <header>
+    <hgroup>
+      <h1>"Shutter hours"</h1>
+      <p>"{locale.date(@shown.today, :full)}. {season_news(@shown.today, @shown.open_days)}"</p>
+    </hgroup>
+    if @me.is_conservator {
+      <button class="screen-only" on.click={@is_adding = true}>
+        <Icon name={icons.plus}/>"Add a room"
+      </button>
+    }
+  </header>
+  <Notices shown={@shown} is_conservator={@me.is_conservator}/>
+  if @shown.rooms.is_empty() {
+    <p class="empty">
+      if @me.is_conservator {
+        "Add the first room, with its usual brightness and its yearly allowance of light."
+      } else {
+        "The conservator hasn't added any rooms yet."
+      }
+    </p>
+  }
+  <ul class="room-cards">
+    for room in @shown.rooms { <RoomCard room={room}/> }
+  </ul>
+  if @is_adding { <NewRoomDialog on.close={@is_adding = false}/> }
+}
+
+fn season_news(today: Date, open_days: [Date]) -> Text {
+  next = open_days.first() else return "The season is over."
+  left = open_days.size.with_noun("open day", "open days")
+  if next == today { return "{left} left, counting today." }
+  "The house next opens on {words.day(next)}, with {left} left."
+}
+
+view Notices(shown: Board, is_conservator: Bool) {
+  if not shown.is_season_set {
+    <div class="alert warning">
+      <p>
+        "This year's season hasn't been set, so the light is spread over every day that's left. "
+        if is_conservator { <a href="/season">"Set the season"</a> }
+      </p>
+    </div>
+  }
+  for sheet in shown.returned {
+    <div class="alert danger screen-only">
+      <p>
+        "Your sheet for {sheet.room}, {words.day(sheet.report.date)} was returned. "
+        <a href="/sheets/{sheet.id}">"See why"</a>
+      </p>
+    </div>
+  }
+}
+
+view RoomCard(room: RoomToday) {
+  live name = room.details.name
+
+  <li class="card room-card">
+    <ShutteredWindow budget={room.budget}/>
+    <div class="heading">
+      <h2><a href="/rooms/{room.id}">{@name}</a></h2>
+      <small class="muted">{room.details.fabrics}</small>
+    </div>
+    <DailyHours budget={room.budget}/>
+    <Meter budget={room.budget}/>
+    <footer class="screen-only">
+      <div class="news">
+        <small>
+          match room.minutes_today {
+            none => "No sheet yet today"
+            some(0) => "Closed all day today"
+            some(minutes) => "Open {words.duration(minutes)} today"
+          }
+        </small>
+        if room.gap_count > 0 {
+          <small class="warning">"{room.gap_count.with_noun("day", "days")} without a sheet"</small>
+        }
+      </div>
+      <a class="button" href="/hand-in?room={room.id}" aria-label="Hand in a sheet for {@name}">
+        "Hand in"
+      </a>
+    </footer>
+  </li>
+}

@@ -1,0 +1,65 @@
+// Three ways of showing a room's budget: in words, as a window, and as a bar.
+import ../../share/budget { Budget }
+import ./words
+
+// The headline, and the small print under it.
+fn advice(budget: Budget) -> (Text, Text) {
+  left = budget.figures().left
+  if left < 0 {
+    return ("Keep shut", "{words.lux_hours(-left)} over the allowance")
+  }
+
+  minutes = budget.daily_minutes() else return ("Season over", "{words.lux_hours(left)} to spare")
+  usual = words.lux(budget.usual_lux)
+  if minutes == 0 { return ("Keep shut", "not even 15 min a day at {usual}") }
+  if minutes == budget.visiting_minutes {
+    return (words.duration(minutes), "the whole visiting day, at {usual}")
+  }
+
+  (words.duration(minutes), "a day, at {usual}")
+}
+
+pub view DailyHours(budget: Budget) {
+  live text = advice(budget)
+
+  <p class="daily-hours" class.shut={budget.daily_minutes() == 0 or budget.figures().left < 0}>
+    <strong>{@text.0}</strong>
+    <span>{@text.1}</span>
+  </p>
+}
+
+// The shutters stand open by the share of the visiting day that the room can afford.
+pub view ShutteredWindow(budget: Budget) {
+  live open_share = F64(budget.daily_minutes() else 0) / F64(max(1, budget.visiting_minutes))
+  live leaf_width = 26.0 - 21.0 * @open_share
+
+  <svg class="window" viewBox="0 0 64 100" aria-hidden="true">
+    <rect class="glass" x="6" y="34" width="52" height="58"/>
+    <path class="fanlight" class.lit={@open_share > 0.0} d="M6 32a26 26 0 0 1 52 0z"/>
+    <path class="bars" d="M32 6v86M6 53h52M6 72h52M32 32 14 14M32 32l18-18"/>
+    for side, x in [6.0, 58.0 - @leaf_width] key side {
+      <rect class="leaf" x={x} y="34" width={@leaf_width} height="58"/>
+      for y in 40..90 by 6 {
+        <line class="slat" x1={x + 2.0} x2={x + @leaf_width - 2.0} y1={y} y2={y}/>
+      }
+    }
+    <path class="frame" d="M5 93V32a27 27 0 0 1 54 0v61M5 33h54M1 94h62"/>
+  </svg>
+}
+
+// The whole bar is the allowance, or all the light if that's more.
+pub view Meter(budget: Budget) {
+  live figures = budget.figures()
+  live whole = F64(max(1, max(budget.allowance, @figures.used + @figures.waiting)))
+
+  <div class="meter" class.over={@figures.left < 0}>
+    <div class="bar" aria-hidden="true">
+      <span class="used" style.width="{100.0 * F64(@figures.used) / @whole}%"></span>
+      <span class="waiting" style.width="{100.0 * F64(@figures.waiting) / @whole}%"></span>
+    </div>
+    <small>
+      "{@figures.used.with_commas()} of {words.lux_hours(budget.allowance)} used"
+      if @figures.waiting > 0 { ", {@figures.waiting.with_commas()} waiting" }
+    </small>
+  </div>
+}

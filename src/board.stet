@@ -1,0 +1,53 @@
+// The first screen: how long each room's shutters may be open today.
+import time { Date }
+import server/backend { Now, User }
+import ../share/budget { Budget }
+import ../share/light
+import ./ledger
+import ./register { ShownSheet }
+import ./room { Room, RoomDetails }
+import ./state { State }
+
+// `minutes_today` is how long the shutters were open, or none if there's no sheet for today yet.
+pub data RoomToday {
+  key id: Text,
+  details: RoomDetails,
+  budget: Budget,
+  minutes_today: Int?,
+  gap_count: Int,
+}
+
+// `open_days` are those that are left, and `returned` are the user's own sheets.
+pub data Board {
+  today: Date,
+  open_days: List<Date>,
+  is_season_set: Bool,
+  rooms: List<RoomToday>,
+  returned: List<ShownSheet>,
+}
+
+export query today(user: User, db: State, now: Now) -> Board {
+  date = db.today(now)
+  in_use = db.rooms.all().to_list().filter(((_, room)) => not room.is_retired)
+  Board {
+    today: date,
+    open_days: db.season(date.year).open_days_from(date),
+    is_season_set: db.seasons.has(date.year),
+    rooms: in_use.map(((id, room)) => room_today(db, id, room, date)),
+    returned: db.sheets
+      .all_with_key(it => it.returned_to, user.id)
+      .map(row => register.shown(db, row.key(), row.value())),
+  }
+}
+
+fn room_today(db: State, id: Str, room: Room, date: Date) -> RoomToday {
+  year = ledger.of_room(db, id, room, date.year, date)
+  so_far = year.days.last_where(day => day.date == date)
+  RoomToday {
+    id,
+    details: room.details,
+    budget: year.budget,
+    minutes_today: so_far.map(day => light.merged(day.reported).sum(spell => spell.minutes())),
+    gap_count: year.gaps.size,
+  }
+}

@@ -1,0 +1,93 @@
+import test_tabs { css }
+import server/scenarios { TestClient, becomes_true, kill, start, wait }
+import ../share/season { march_weekends }
+import ./account { joined, signed_in }
+import ./calendar { save_season }
+import ./main { play }
+import ./review { accept_as, return_as }
+import ./rooms { add_room }
+import ./sheets { hand_in_as }
+
+with scenarios, test_tabs
+
+// Returns the conservator and a guide, with eight open days of 5 h 30 min to come.
+pub fn before_march_weekends() -> (TestClient, TestClient) {
+  cora = signed_in("admin")
+  save_season(cora, march_weekends())
+  (cora, joined("ann"))
+}
+
+test "each room shows the hours that it can afford, and the light that it has used" {
+  play(() => {
+    (cora, ann) = before_march_weekends()
+    library = add_room(cora, "Library", 200, 6_000)
+    _ = add_room(cora, "Hall", 100, 90_000)
+    _ = add_room(cora, "Closet", 200, 399)
+    bedroom = add_room(cora, "Bedroom", 50, 100)
+    accept_as(cora, hand_in_as(ann, library, "2027-03-01", [("10:00", "13:00", 100)]))
+    accept_as(cora, hand_in_as(joined("bo"), library, "2027-03-01", [("12:00", "14:00", 300)]))
+    _ = hand_in_as(ann, library, "2027-02-27", [("10:00", "12:30", 200)])
+    accept_as(cora, hand_in_as(ann, bedroom, "2027-02-27", [("10:00", "12:00", 80)]))
+
+    // The library has 4,700 lux-hours for eight days at 200 lux, which is 2 h 56 min a day.
+    tab = ann.open_tab("/")
+    expect tab.texts(css(".daily-hours strong"))
+      == ["2 h 45 min", "5 h 30 min", "Keep shut", "Keep shut"]
+    expect tab.texts(css(".daily-hours span")) == [
+      "a day, at 200 lux",
+      "the whole visiting day, at 100 lux",
+      "not even 15 min a day at 200 lux",
+      "60 lux-hours over the allowance",
+    ]
+    expect tab.texts(css(".meter small"))[0] == "800 of 6,000 lux-hours used, 500 waiting"
+    expect tab.texts(css(".news"))[..2] == ["Open 4 h today", "No sheet yet today"]
+    expect tab.has_text(css("hgroup"), "next opens on Sat, Mar 6, with 8 open days left.")
+
+    // Half of its visiting day leaves each shutter halfway between 26 wide and 5.
+    expect tab.attribute(css(".room-card:first-child .leaf:nth-of-type(2)"), "width") == "15.5"
+  })
+}
+
+test "a waiting sheet is set aside at once, and given back to the room if it's returned" {
+  play(() => {
+    (cora, ann) = before_march_weekends()
+    library = add_room(cora, "Library", 200, 6_400)
+    (tab, other) = (ann.open_tab("/"), joined("bo").open_tab("/"))
+    expect tab.is_visible("4 h")
+    id = hand_in_as(ann, library, "2027-03-01", [("10:00", "11:00", 3_200)])
+    expect becomes_true(15s, () => tab.is_visible("2 h"))
+    return_as(cora, id)
+    expect becomes_true(15s, () => tab.is_visible("4 h") and other.is_visible("4 h"))
+    expect not other.is_visible("See why")
+    tab.click("See why")
+    expect tab.is_visible("Check the meter.")
+  })
+}
+
+test "the hours follow the days that are left, through a restart, until the season is over" {
+  play(() => {
+    (cora, _) = before_march_weekends()
+    _ = add_room(cora, "Library", 200, 800)
+    kill()
+    wait(24h * 26)
+    start([])
+    tab = signed_in("ann").open_tab("/")
+    expect tab.is_visible("2 h") and tab.is_visible("6 days without a sheet")
+    expect tab.has_text(css("hgroup"), "2 open days left, counting today.")
+
+    // A page that's left open overnight catches up by itself.
+    wait(16h)
+    expect tab.is_visible("4 h")
+    wait(24h)
+    expect tab.is_visible("Season over") and tab.is_visible("800 lux-hours to spare")
+  })
+}
+
+test "a new house says what to do first" {
+  play(() => {
+    (office, tab) = (signed_in("admin").open_tab("/"), joined("ann").open_tab("/"))
+    expect office.is_visible("Set the season") and office.is_visible("Add a room")
+    expect not tab.is_visible("Set the season") and not tab.is_visible("Add a room")
+    expect tab.is_visible("The conservator hasn't added any rooms yet.")
+  })
+}
