@@ -25,6 +25,8 @@ h2, h3 { font-family: var(--font-heading) }
 fieldset[name=code] { display: contents }
 
 .fields { display: grid; grid-template-columns: repeat(auto-fit, minmax(9.5rem, 1fr)); gap: 1rem; align-items: start }
+.cards { display: grid; grid-template-columns: repeat(auto-fill, minmax(min(20rem, 100%), 1fr)); gap: 1.1rem; max-width: none; padding: 0; list-style: none }
+.cards > li { margin: 0; break-inside: avoid }
 .years { display: flex; flex-wrap: wrap; gap: .25rem }
 .years [aria-current] { background: var(--selected); color: var(--primary-text) }
 

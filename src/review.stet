@@ -1,14 +1,76 @@
 // The conservator's decisions about sheets.
 import calls { Seen }
 import server/backend { Staff, Tx, User }
-import ./register { Version }
+import ../share/light
+import ./access
+import ./register { ShownSheet, Version }
 import ./room { Remark }
 import ./sheet { Sheet }
 import ./state { State }
 
+// `adds` is the light that accepting it would add to what's been used, in lux-minutes. `notes` are
+// the guide's, since it was last returned.
+pub data WaitingSheet {
+  sheet: ShownSheet,
+  usual_lux: Int,
+  others: List<ShownSheet>,
+  adds: Int,
+  notes: List<Text>,
+}
+
+pub data Pile { count: Int, oldest: List<WaitingSheet> }
+
+const most_shown = 60
+
+export query waiting_count(_: Staff, db: State) -> Int {
+  db.sheets.all_by(it => it.waiting).count()
+}
+
+export query pile(conservator: Staff, db: State) -> Pile {
+  user = User.of_staff(conservator)
+  oldest = db.sheets.all_by(it => it.waiting).limit(most_shown).to_list()
+  Pile {
+    count: db.sheets.all_by(it => it.waiting).count(),
+    oldest: oldest.map(((id, saved)) => waiting_sheet(db, user, id, saved)),
+  }
+}
+
+fn waiting_sheet(db: State, user: User, id: Str, saved: Sheet) -> WaitingSheet {
+  others = register.counted_with(db, id, saved)
+  accepted = others.filter(it => it.status is :accepted).flat_map(it => it.report.spells())
+  history = access.history(db, user, id)
+  unread = history[(history.find_last_where(it => it.step is :send_back) else -1) + 1..]
+  WaitingSheet {
+    sheet: register.shown(db, id, saved),
+    usual_lux: db.room_of(saved).details.usual_lux,
+    others,
+    adds: light.dose(accepted + saved.report.spells()) - light.dose(accepted),
+    notes: unread.filter(it => not it.remark.is_blank()).map(it => Text(it.remark)),
+  }
+}
+
 export mutation accept(conservator: Staff, edit db: State, edit tx: Tx, seen: Seen<Version>) {
   saved = register.sheet_as_seen(db, User.of_staff(conservator), seen, :accept)
   db.record(tx, seen.value.id, Sheet { ..saved, status: :accepted }, :accept, "")
+}
+
+// If any of them has changed, none is accepted. Returns how many there were.
+export mutation accept_all(
+  conservator: Staff,
+  edit db: State,
+  edit tx: Tx,
+  seen: Seen<List<Version>>,
+) -> Int {
+  for version in seen.value {
+    // The history only grows, so a step that's new here was new when this change began.
+    invariant every key: (Text, Int) {
+      if (old db).history.row(key) is not none { db.history.row(key) is not none }
+    }
+
+    accept(conservator, edit db, edit tx, Seen.of(version))
+  }
+
+  seen.value.size
 }
 
 // An accepted sheet can be returned too, since a mistake may only be noticed later.

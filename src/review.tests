@@ -1,5 +1,6 @@
 import calls { Edit, ExportCall }
 import tasks
+import test_tabs { css }
 import server/scenarios { TestClient }
 import ../share/report { Status, Step }
 import ./account { joined, signed_in }
@@ -120,5 +121,61 @@ test "if a correction and an acceptance race, exactly one of them happens" {
     expect replies.count(reply => reply.status() == 200) == 1
     saved = ann.send(Server.register.one(id)).sheet
     expect (saved.status is :accepted) == (saved.report.readings[0].lux == 80)
+  })
+}
+
+test "accepting several sheets accepts none if one of them has changed" {
+  play(() => {
+    (cora, ann, first) = with_one_sheet()
+    second = hand_in_as(ann, add_room(cora, "Hall", 200, 9_000), "2027-03-01", [])
+    both =
+      Server.review.accept_all(Seen.of([as_seen(cora, first).value, as_seen(cora, second).value]))
+    expect ann.send(both) fails e and e.kind is :forbidden
+    _ = ann.send(correction(ann, second, 8_000))
+    expect cora.send(both) fails e and e.code == "changed_elsewhere"
+    expect cora.send(Server.review.waiting_count()) == 2
+  })
+}
+
+// ## Through the page
+
+test "the pile says what each sheet adds, and Accept all leaves those that are unusual"
+    with test_tabs {
+  play(() => {
+    (cora, ann) = (signed_in("admin"), joined("ann"))
+    library = add_room(cora, "Library", 200, 150_000)
+    accept_as(cora, hand_in_as(joined("bo"), library, "2027-03-01", [("10:00", "13:00", 100)]))
+    _ = hand_in_as(ann, library, "2027-03-01", [("12:00", "14:00", 300)])
+    _ = hand_in_as(ann, library, "2027-03-01", [("14:00", "15:00", 400)])
+    _ = hand_in_as(ann, library, "2027-02-27", [("10:00", "11:00", 401)], note: "Snow outside")
+    _ = hand_in_as(ann, library, "2027-02-26", [("10:00", "10:30", 100)])
+
+    tab = cora.open_tab("/review")
+    expect tab.texts(css("nav .badge")) == ["4"]
+    expect tab.texts(css("#flagged .badge"))
+      == ["Over twice the usual brightness", "Has a note", "Overlaps another sheet"]
+    expect tab.texts(css("#flagged .adds")) == ["Adds 401 lux-hours", "Adds 500 lux-hours"]
+    expect tab.texts(css("#routine .adds")) == ["Adds 50 lux-hours", "Adds 400 lux-hours"]
+    expect tab.texts(css(".remark")) == ["Snow outside"]
+
+    tab.click("Accept all 2")
+    tab.click("Accept ann's sheet for Library, Sat, Feb 27")
+    expect tab.is_visible("1 sheet is waiting.")
+      and tab.texts(css(".adds")) == ["Adds 500 lux-hours"]
+  })
+}
+
+test "Accept is stopped once if the sheet was corrected while the pile was open" with test_tabs {
+  play(() => {
+    (cora, ann, id) = with_one_sheet()
+    _ = ann.send(correction(ann, id, 90))
+    tab = cora.open_tab("/review")
+    tab.hide()
+    _ = ann.send(correction(ann, id, 390))
+    tab.show()
+    tab.click("Accept ann's sheet for Library, Mon, Mar 1")
+    expect tab.has_text(css("body"), "has changed since") and tab.is_visible("Adds 780 lux-hours")
+    tab.click("Accept ann's sheet for Library, Mon, Mar 1")
+    expect tab.is_visible("Sheets will appear here as the guides hand them in.")
   })
 }

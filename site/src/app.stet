@@ -7,6 +7,7 @@ import ./account_screen
 import ./board_screen
 import ./people_screen
 import ./reset_screens
+import ./review_screen
 import ./season_screen
 import ./sheet_form
 import ./sheet_screen

@@ -1,18 +1,7 @@
-.room-cards {
-  display: grid;
-  grid-template-columns: repeat(auto-fill, minmax(min(20rem, 100%), 1fr));
-  gap: 1.1rem;
-  max-width: none;
-  padding: 0;
-  list-style: none;
-}
-
 .room-card {
   display: grid;
   grid-template: auto 1fr auto auto / 4.6rem minmax(0, 1fr);
   gap: .5rem 1.1rem;
-  margin: 0;
-  break-inside: avoid;
 }
 .room-card > :global(.window) { grid-row: span 2 }
 .room-card > :global(.daily-hours) { align-self: end }

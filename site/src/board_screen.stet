@@ -36,7 +36,7 @@ view BoardScreen() at "/" in Shell {
       }
     </p>
   }
-  <ul class="room-cards">
+  <ul class="cards">
     for room in @shown.rooms { <RoomCard room={room}/> }
   </ul>
   if @is_adding { <NewRoomDialog on.close={@is_adding = false}/> }

@@ -6,6 +6,7 @@ import widgets/dialog
 import widgets/toasts
 import widgets/tooltips
 import ../../src/account
+import ../../src/review
 import ./sign_in { SignInAgain }
 
 // Goes around every screen.
@@ -45,6 +46,7 @@ pub view Shell(children: view()) in Layout {
         <NavLink href="/hand-in" section="hand-in">
           <Icon name={icons.pencil_line}/>"Hand in"
         </NavLink>
+        if @me.is_conservator { <ReviewLink/> }
         <NavLink href="/season" section="season">
           <Icon name={icons.calendar_days}/>"Season"
         </NavLink>
@@ -65,6 +67,16 @@ pub view Shell(children: view()) in Layout {
   <dialog.ConfirmDialog/>
   <toasts.ToastList/>
   <tooltips.Tooltips/>
+}
+
+view ReviewLink() {
+  live waiting = Server.review.waiting_count()
+
+  <NavLink href="/review" section="review">
+    <Icon name={icons.inbox}/>
+    "Review"
+    if @waiting is some(count) and count > 0 { <span class="badge warning">"{count}"</span> }
+  </NavLink>
 }
 
 // `section` is how the addresses of this link's screens begin.
