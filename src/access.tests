@@ -16,6 +16,7 @@ test "each route keeps users apart" with scenarios {
     :shared("/_calls/account/join"),
     :shared("/_calls/reset/*"),
     :shared("/_calls/board/today"),
+    :shared("/_calls/room_year/get"),
     :shared("/_calls/rooms/list"),
     :shared("/_calls/register/*"),
     :shared_input("/_calls/sheets/*", "room_id"),

@@ -8,7 +8,7 @@ import ./state { State }
 
 pub data ListedRoom { key id: Text, details: RoomDetails, allowance: LuxHours, is_retired: Bool }
 
-fn listed(id: Str, saved: Room) -> ListedRoom {
+pub fn listed(id: Str, saved: Room) -> ListedRoom {
   ListedRoom {
     id,
     details: saved.details,

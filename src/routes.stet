@@ -9,6 +9,7 @@ import ./people
 import ./register
 import ./reset
 import ./review
+import ./room_year
 import ./rooms
 import ./sheets
 import ./state { database }
@@ -28,6 +29,7 @@ pub fn add(edit router: backend.Router) {
   register.add_routes(edit router)
   reset.add_routes(edit router)
   review.add_routes(edit router)
+  room_year.add_routes(edit router)
   rooms.add_routes(edit router)
   sheets.add_routes(edit router)
   backend.add_sign_out(edit router, database)

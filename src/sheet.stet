@@ -7,7 +7,11 @@ import ./room { Remark }
 // `revision` goes up with each step, and is the key of that step's Event.
 pub data Sheet { report: Report, guide_id: Text, status: Status, revision: Int }
 
-pub data SheetIndexes { room_day: store.Index<(Text, time.Date)>, waiting: store.Index<time.Date>, returned_to: store.Index<Text> }
+pub data SheetIndexes {
+  room_day: store.Index<(Text, time.Date)>,
+  waiting: store.Index<time.Date>,
+  returned_to: store.Index<Text>,
+}
 
 pub SheetIndexes is store.Indexes<Text, Sheet> {
   fn add_keys(edit self, _id: Text, sheet: Sheet) {

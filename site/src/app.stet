@@ -8,6 +8,7 @@ import ./board_screen
 import ./people_screen
 import ./reset_screens
 import ./review_screen
+import ./room_screen
 import ./season_screen
 import ./sheet_form
 import ./sheet_screen

@@ -12,10 +12,10 @@ import ./words
 
 // A reason to read a sheet before accepting it.
 table Caution | label: Str {
-  glaring | "Over twice the usual brightness"
-  overlap | "Overlaps another sheet"
-  note | "Has a note"
-  corrected | "Corrected"
+  glaring     | "Over twice the usual brightness"
+  overlap     | "Overlaps another sheet"
+  note        | "Has a note"
+  corrected   | "Corrected"
 }
 
 fn overlap(a: Spell, b: Spell) -> Bool { a.from < b.to and b.from < a.to }
@@ -24,13 +24,17 @@ fn applies(caution: Caution, waiting: WaitingSheet) -> Bool {
   spells = waiting.sheet.report.spells()
   match caution {
     :glaring => spells.any(spell => brightness.shade(spell.lux, waiting.usual_lux) is :glaring)
-    :overlap => waiting.others.flat_map(it => it.report.spells()).any(other => spells.any(spell => overlap(spell, other)))
+    :overlap => waiting.others
+      .flat_map(it => it.report.spells())
+      .any(other => spells.any(spell => overlap(spell, other)))
     :note => not waiting.notes.is_empty()
     :corrected => waiting.sheet.revision > 1
   }
 }
 
-fn cautions(waiting: WaitingSheet) -> List<Caution> { Caution.all.filter(it => applies(it, waiting)) }
+fn cautions(waiting: WaitingSheet) -> List<Caution> {
+  Caution.all.filter(it => applies(it, waiting))
+}
 
 view ReviewScreen() at "/review" in Shell {
   live pile = await Server.review.pile()
@@ -45,7 +49,9 @@ view ReviewScreen() at "/review" in Shell {
       if @pile.count > @pile.oldest.size { " These are the oldest {@pile.oldest.size}." }
     </p>
   </hgroup>
-  if @pile.count == 0 { <p class="empty">"Sheets will appear here as the guides hand them in."</p> }
+  if @pile.count == 0 {
+    <p class="empty">"Sheets will appear here as the guides hand them in."</p>
+  }
   if not @flagged.is_empty() {
     <section id="flagged">
       <h2>"Worth a closer look"</h2>
@@ -56,7 +62,8 @@ view ReviewScreen() at "/review" in Shell {
 }
 
 view Routine(sheets: List<WaitingSheet>) {
-  live decision = calls.deciding_on(sheets.map(it => Version { id: it.sheet.id, revision: it.sheet.revision }))
+  live decision =
+    calls.deciding_on(sheets.map(it => Version { id: it.sheet.id, revision: it.sheet.revision }))
 
   <section id="routine">
     <header>
@@ -90,14 +97,23 @@ view Card(waiting: WaitingSheet) {
   <li class="card stack">
     <div>
       <h3><a href="/sheets/{@sheet.id}">{@sheet.room}</a></h3>
-      <small class="muted">"{words.day(@sheet.report.date)} · {@sheet.guide} · usually {words.lux(waiting.usual_lux)}"</small>
+      <small class="muted">
+        "{words.day(@sheet.report.date)} · {@sheet.guide} · usually {words.lux(waiting.usual_lux)}"
+      </small>
     </div>
     if not cautions(waiting).is_empty() {
       <div class="row">
-        for caution in cautions(waiting) key caution { <span class="badge warning">{caution.label}</span> }
+        for caution in cautions(waiting) key caution {
+          <span class="badge warning">{caution.label}</span>
+        }
       </div>
     }
-    <DayStrip label="This sheet" spells={@spells} others={waiting.others} usual_lux={waiting.usual_lux}/>
+    <DayStrip
+      label="This sheet"
+      spells={@spells}
+      others={waiting.others}
+      usual_lux={waiting.usual_lux}
+    />
     <ul class="spells">
       for i, spell in @spells key i { <li>{words.spell(spell)}</li> }
       if @spells.is_empty() { <li>"The shutters stayed closed all day."</li> }

@@ -1,0 +1,141 @@
+// One room's year: what it has used, and how its daily hours come about.
+import locale
+import time { Date }
+import ../../share/budget { Budget }
+import ../../share/light
+import ../../src/ledger { Day }
+import ../../src/room_year { ShownAllowance }
+import ./layout { Shell, YearLinks }
+import ./ration { DailyHours, ShutteredWindow }
+import ./words
+
+view RoomScreen(id: Text, year: time.Year? = none) at "/rooms/{id}" in Shell {
+  live shown = await Server.room_year.get(id, year)
+  live room = @shown.room
+
+  <title>{@room.details.name}</title>
+  <header>
+    <hgroup>
+      <h1>{@room.details.name}</h1>
+      <p>{@room.details.fabrics}</p>
+    </hgroup>
+    <div class="row screen-only">
+      if @shown.years.size > 1 {
+        <YearLinks path="/rooms/{id}" years={@shown.years} current={@shown.year}/>
+      }
+      if not @room.is_retired {
+        <a class="button primary" href="/hand-in?room={id}">"Hand in a sheet"</a>
+      }
+    </div>
+  </header>
+  if @room.is_retired {
+    <p class="alert">
+      "This room has been retired. Its record is kept, but it takes no more sheets."
+    </p>
+  } else if @shown.year == @shown.today.year {
+    <Advice budget={@shown.ledger.budget} days={@shown.ledger.days}/>
+  }
+  <Figures budget={@shown.ledger.budget} year={@shown.year}/>
+  <div class="columns">
+    <Gaps room_id={id} gaps={@shown.ledger.gaps}/>
+    <Allowances allowances={@shown.allowances}/>
+  </div>
+}
+
+// The average of the accepted readings, weighted by how long each lasted.
+fn measured_lux(budget: Budget, days: [Day]) -> Int? {
+  minutes = days.sum(day => light.merged(day.accepted).sum(spell => spell.minutes()))
+  if minutes == 0 { none } else { (budget.accepted + minutes / 2) / minutes }
+}
+
+view Advice(budget: Budget, days: List<Day>) {
+  live left = budget.figures().left
+
+  <div class="card advice">
+    <ShutteredWindow budget={budget}/>
+    <DailyHours budget={budget}/>
+    <div class="working">
+      if budget.days_left > 0 and @left >= 0 {
+        <p>
+          "That's the {words.lux_hours(@left)} left, shared over {budget.days_left.with_noun("open day", "open days")} "
+          "at {words.lux(budget.usual_lux)}, "
+          if budget.daily_minutes() == budget.visiting_minutes {
+            "with enough to open for as long as the house does."
+          } else {
+            "and rounded down to a quarter of an hour."
+          }
+        </p>
+      }
+      if measured_lux(budget, days) is some(lux) {
+        is_brighter = lux * 10 > budget.usual_lux * 11
+        <p class.warning={is_brighter}>
+          "This year's accepted readings average {words.lux(lux)}."
+          if is_brighter {
+            " That's brighter than the usual figure, so the light will run out sooner than these hours suggest."
+          }
+        </p>
+      }
+    </div>
+  </div>
+}
+
+view Figures(budget: Budget, year: Int) {
+  live figures = budget.figures()
+
+  <dl class="stats">
+    <Figure label="Allowance for {year}" amount={budget.allowance}/>
+    <Figure label="Used" amount={@figures.used}/>
+    <Figure label="Waiting for review" amount={@figures.waiting}/>
+    <Figure
+      label={if @figures.left < 0 { "Overspent" } else { "Left" }}
+      amount={@figures.left.abs()}
+      class.danger={@figures.left < 0}
+    />
+  </dl>
+}
+
+view Figure(label: Str, amount: Int, ...dd) {
+  <div><dt>{label}</dt><dd ...>{amount.with_commas()}</dd><dd class="muted">"lux-hours"</dd></div>
+}
+
+const most_gaps_shown = 24
+
+view Gaps(room_id: Str, gaps: List<Date>) {
+  <section>
+    <h2>"Open days without a sheet"</h2>
+    if gaps.is_empty() {
+      <p class="muted">"There are none."</p>
+    } else {
+      <p class="muted">
+        "Any light on these days hasn't been counted. Choose one to hand in its sheet."
+      </p>
+      <div class="row gaps">
+        for date in gaps[max(0, gaps.size - most_gaps_shown)..].reversed() key date {
+          <a class="button small" href="/hand-in?room={room_id}&date={date}">{words.day(date)}</a>
+        }
+        if gaps.size > most_gaps_shown {
+          <span class="muted">"and {gaps.size - most_gaps_shown} earlier"</span>
+        }
+      </div>
+    }
+  </section>
+}
+
+view Allowances(allowances: List<ShownAllowance>) {
+  <section>
+    <h2>"The allowance's history"</h2>
+    <ol class="list allowances">
+      for i, allowance in allowances key i {
+        <li>
+          <div>
+            <p>"{words.lux_hours(allowance.lux_hours)} a year"</p>
+            <small>"{allowance.name}, {locale.date(allowance.set_on)}"</small>
+            if not allowance.reason.is_empty() {
+              <blockquote class="remark">{allowance.reason}</blockquote>
+            }
+          </div>
+        </li>
+      }
+    </ol>
+  </section>
+}

@@ -1,0 +1,44 @@
+// Everything that a room's screen shows about one year.
+import time { Date }
+import server/backend { Now, User }
+import ./access
+import ./account
+import ./ledger { Ledger }
+import ./rooms { ListedRoom }
+import ./state { State }
+
+pub data ShownAllowance { lux_hours: Int, set_on: Date, name: Text, reason: Text }
+
+// `open_days` are all of that year's, and `allowances` are newest first.
+pub data RoomYear {
+  room: ListedRoom,
+  year: time.Year,
+  years: List<Int>,
+  today: Date,
+  ledger: Ledger,
+  open_days: List<Date>,
+  allowances: List<ShownAllowance>,
+}
+
+export query get(_: User, db: State, now: Now, id: Text, asked: time.Year?) -> RoomYear {
+  (saved, today) = (access.room(db, id), db.today(now))
+  year = min(asked else today.year, today.year)
+  earliest = db.sheets.all_by(it => it.room_day).under(id).limit(1).values()
+  first_year = min(saved.added_on().year, earliest.first()?.report.date.year else today.year)
+  var years = List<Int>()
+  for past in first_year..=today.year { years.push(past) }
+  RoomYear {
+    room: rooms.listed(id, saved),
+    year,
+    years,
+    today,
+    ledger: ledger.of_room(db, id, saved, year, today),
+    open_days: db.season(year).open_days_from(Date { year, month: 1, day: 1 }),
+    allowances: saved.allowances.reversed().map(it => ShownAllowance {
+      lux_hours: it.lux_hours,
+      set_on: it.set_on,
+      name: account.name_of(db, it.set_by),
+      reason: it.reason,
+    }),
+  }
+}
