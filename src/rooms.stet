@@ -1,9 +1,10 @@
 // Listing the rooms, and the conservator's changes to them.
-import calls
+import calls { Edit }
 import unicode
-import server/backend { Staff, Tx, User }
+import server/backend { Now, Staff, Tx, User }
 import ../share/units { LuxHours }
-import ./room { Allowance, Room, RoomDetails }
+import ./access
+import ./room { Allowance, Remark, Room, RoomDetails }
 import ./state { State }
 
 pub data ListedRoom { key id: Text, details: RoomDetails, allowance: LuxHours, is_retired: Bool }
@@ -40,6 +41,50 @@ export mutation add(
 
   db.rooms.insert(id, Room { details, allowances: [first] })
   id
+}
+
+export mutation set_details(
+  _: Staff,
+  edit db: State,
+  id: Text,
+  change: Edit<RoomDetails>,
+) -> RoomDetails {
+  saved = access.room(db, id)
+  details = change.over(saved.details)
+  check_name_is_free(db, id, details.name)
+  db.rooms.put(id, Room { ..saved, details })
+  details
+}
+
+// The new allowance is for the whole of this year, and for the years after it.
+export mutation set_allowance(
+  conservator: Staff,
+  edit db: State,
+  now: Now,
+  id: Text,
+  change: Edit<LuxHours>,
+  reason: Remark,
+) -> LuxHours {
+  var saved = access.room(db, id)
+  lux_hours = change.over(saved.allowance())
+  if lux_hours == saved.allowance() { return lux_hours }
+  if reason.is_blank() {
+    fail calls.invalid("Say why, for the record.", field: "reason")
+  }
+
+  saved.allowances.push(Allowance {
+    lux_hours,
+    set_on: db.today(now),
+    set_by: conservator.id,
+    reason,
+  })
+
+  db.rooms.put(id, saved)
+  lux_hours
+}
+
+export mutation set_retired(_: Staff, edit db: State, id: Text, is_retired: Bool) {
+  db.rooms.put(id, Room { ..access.room(db, id), is_retired })
 }
 
 // Guides choose a room by its name, so two with the same one would split its light between them.

@@ -1,7 +1,11 @@
 import test_tabs { css }
 import server/scenarios { TestClient, anonymous }
 import ./account { joined, signed_in }
+import ./board { before_march_weekends }
 import ./main { play }
+import ./people { invited }
+import ./review { correction }
+import ./sheets { hand_in_as }
 
 with scenarios
 
@@ -25,9 +29,73 @@ test "a conservator adds a room, but not a second with the same name" with test_
   })
 }
 
-test "a guide can't add a room, and a visitor can't see any" {
+test "a guide can't add or change a room or its allowance, and a visitor can't see any" {
   play(() => {
-    expect add_room(joined("ann"), "Library", 200, 150_000) fails e and e.kind is :forbidden
+    (id, ann) = (add_room(signed_in("admin"), "Library", 200, 6_000), joined("ann"))
+    details = ann.send(Server.rooms.list())[0].details
+    dimmer = Edit.of(details, RoomDetails { ..details, usual_lux: 1 })
+    expect add_room(ann, "Hall", 200, 150_000) fails e and e.kind is :forbidden
+    expect ann.send(Server.rooms.set_allowance(id, Edit.of(6_000, 9_000), "It's gloomy")) fails e
+      and e.kind is :forbidden
+    expect ann.send(Server.rooms.set_details(id, dimmer)) fails e and e.kind is :forbidden
+    expect ann.send(Server.rooms.set_retired(id, true)) fails e and e.kind is :forbidden
     expect anonymous().send(Server.rooms.list()) fails e and e.kind is :signed_out
+  })
+}
+
+test "a new allowance needs a reason, and it and the usual brightness change the hours"
+    with test_tabs {
+  play(() => {
+    (cora, ann) = before_march_weekends()
+    address: Text = "/rooms/{add_room(cora, "Library", 200, 6_400)}"
+    office = cora.open_tab(address)
+    office.click("Change")
+    office.click("Allowance…")
+    office.type("Yearly allowance, in lux-hours", "3200")
+    office.click("Save")
+    expect office.is_visible("Say why, for the record.")
+    office.type("Reason", "The fringe is splitting.")
+    office.click("Save")
+    expect office.is_visible("2 h")
+    office.click("Change")
+    office.click("Name and usual brightness…")
+    office.type("Usual brightness, in lux", "400")
+    office.click("Save")
+
+    tab = ann.open_tab(address)
+    expect tab.is_visible("1 h") and not tab.is_visible("Change")
+    expect tab.texts(css(".allowances p")) == ["3,200 lux-hours a year", "6,400 lux-hours a year"]
+    expect tab.is_visible("The fringe is splitting.")
+  })
+}
+
+test "one conservator's allowance doesn't overwrite another's unseen" {
+  play(() => {
+    (cora, (di, _)) = (signed_in("admin"), invited("di", :conservator))
+    id = add_room(cora, "Library", 200, 6_000)
+    _ = di.send(Server.rooms.set_allowance(id, Edit.of(6_000, 3_000), "Fading"))
+    expect cora.send(Server.rooms.set_allowance(id, Edit.of(6_000, 7_000), "New blinds")) fails e
+      and e.code == "changed_elsewhere"
+    expect cora.send(Server.rooms.list())[0].allowance == 3_000
+  })
+}
+
+test "a retired room takes no new sheet, though an old one can be corrected" with test_tabs {
+  play(() => {
+    (cora, ann) = (signed_in("admin"), joined("ann"))
+    id = add_room(cora, "Library", 200, 6_000)
+    earlier = hand_in_as(ann, id, "2027-03-01", [])
+    office = cora.open_tab("/rooms/{id}")
+    office.click("Change")
+    office.click("Retire this room")
+    expect hand_in_as(ann, id, "2027-03-01", []) fails e and e.message.contains("retired")
+    _ = ann.send(correction(ann, earlier, 90))
+
+    office.click("Rooms")
+    expect office.count(css(".room-card")) == 0
+    office.click("Library")
+    office.click("Change")
+    office.click("Bring this room back")
+    _ = hand_in_as(ann, id, "2027-03-01", [])
   })
 }

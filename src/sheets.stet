@@ -1,5 +1,6 @@
 // What a guide does with a sheet.
 import calls { Edit, Seen }
+import time { Date }
 import server/backend { Tx, User }
 import ../share/report { Report }
 import ./access
@@ -15,7 +16,8 @@ export mutation hand_in(
   report: Report,
   note: Remark,
 ) -> Text {
-  check_report(db, tx.now, report)
+  check_room(db, report.room_id)
+  check_date(report.date, db.today(tx.now))
   id = tx.new_id()
   if db.sheets.has(id) { panic("a new id isn't in use") }
   sheet = Sheet { report, guide_id: user.id, status: :waiting, revision: 0 }
@@ -35,7 +37,8 @@ export mutation correct(
 ) -> Report {
   saved = access.sheet_for(db, user, id, :correct)
   report = change.over(saved.report)
-  check_report(db, tx.now, report)
+  if report.room_id != saved.report.room_id { check_room(db, report.room_id) }
+  if report.date != saved.report.date { check_date(report.date, db.today(tx.now)) }
   db.record(tx, id, Sheet { ..saved, report, status: :waiting }, :correct, note)
   report
 }
@@ -45,19 +48,20 @@ export mutation withdraw(user: User, edit db: State, edit tx: Tx, seen: Seen<Ver
   db.record(tx, seen.value.id, Sheet { ..saved, status: :withdrawn }, :withdraw, "")
 }
 
-fn check_report(db: State, now: Moment, report: Report) {
-  saved = db.rooms.get(report.room_id) else fail calls.invalid("Choose a room.", field: "room_id")
+fn check_room(db: State, id: Str) {
+  saved = db.rooms.get(id) else fail calls.invalid("Choose a room.", field: "room_id")
   if saved.is_retired {
     fail calls.invalid("That room has been retired, so it takes no more sheets.", field: "room_id")
   }
+}
 
-  today = db.today(now)
-  if report.date > today {
+fn check_date(date: Date, today: Date) {
+  if date > today {
     fail calls.invalid("That day hasn't come yet.", field: "date")
   }
 
   // An older date is far more likely to be a slip, which would hide the light from this year.
-  if report.date.year < today.year - 1 {
+  if date.year < today.year - 1 {
     fail calls.invalid("A sheet has to be for this year or last year.", field: "date")
   }
 }

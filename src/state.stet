@@ -89,6 +89,15 @@ pub State is saved_state.Stored {
       tx.keeps_rule("only a conservator can change a room or its allowance", rooms_are_guarded)
     proved require kept_rooms
 
+    allowances_are_kept = rooms.all_changes(before.rooms, (_, old_room, new_room) => {
+      (some(previous), some(room)) = (old_room, new_room) else return true
+      count = previous.allowances.size
+      room.allowances.size >= count and room.allowances[..count] == previous.allowances
+    })
+
+    kept_allowances = tx.keeps_rule("a room's earlier allowances are kept", allowances_are_kept)
+    proved require kept_allowances
+
     calendar_is_guarded = seasons.all_changes(before.seasons, (_, _, _) => is_conservator)
       and (time_zone == before.time_zone or is_conservator)
     kept_calendar =

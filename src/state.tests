@@ -64,6 +64,11 @@ test "only a conservator can change a room or its allowance" {
   expect not is_allowed(each("ann", ""), db => db.rooms.put(id, room_allowed([1_000, 2_000])))
 }
 
+test "a room's earlier allowances are kept" {
+  expect not is_allowed("cora", db => db.rooms.put("library", room_allowed([2_000])))
+  expect not is_allowed("cora", db => db.rooms.put("library", room_allowed([2_000, 1_000])))
+}
+
 test "only a conservator can change the season or the clock" {
   user_id = each("cora", "ann")
   expect is_allowed(user_id, db => db.seasons.put(2027, Season.all_year(2027)))

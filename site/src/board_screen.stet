@@ -4,6 +4,7 @@ import locale
 import time { Date }
 import ../../src/account
 import ../../src/board { Board, RoomToday }
+import ../../src/rooms
 import ./layout { Shell }
 import ./ration { DailyHours, Meter, ShutteredWindow }
 import ./room_forms { NewRoomDialog }
@@ -12,6 +13,8 @@ import ./words
 view BoardScreen() at "/" in Shell {
   live me = await Server.account.me()
   live shown = await Server.board.today()
+  live all_rooms = await Server.rooms.list()
+  live retired = @all_rooms.filter(room => room.is_retired)
   var is_adding = false
 
   <title>"Shutter hours"</title>
@@ -27,7 +30,7 @@ view BoardScreen() at "/" in Shell {
     }
   </header>
   <Notices shown={@shown} is_conservator={@me.is_conservator}/>
-  if @shown.rooms.is_empty() {
+  if @all_rooms.is_empty() {
     <p class="empty">
       if @me.is_conservator {
         "Add the first room, with its usual brightness and its yearly allowance of light."
@@ -39,6 +42,12 @@ view BoardScreen() at "/" in Shell {
   <ul class="cards">
     for room in @shown.rooms { <RoomCard room={room}/> }
   </ul>
+  if not @retired.is_empty() {
+    <p class="row muted screen-only">
+      "Retired:"
+      for room in @retired { <a href="/rooms/{room.id}">{room.details.name}</a> }
+    </p>
+  }
   if @is_adding { <NewRoomDialog on.close={@is_adding = false}/> }
 }
 

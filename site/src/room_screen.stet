@@ -3,13 +3,16 @@ import locale
 import time { Date }
 import ../../share/budget { Budget }
 import ../../share/light
+import ../../src/account
 import ../../src/ledger { Day }
 import ../../src/room_year { ShownAllowance }
 import ./layout { Shell, YearLinks }
 import ./ration { DailyHours, ShutteredWindow }
+import ./room_forms { RoomMenu }
 import ./words
 
 view RoomScreen(id: Text, year: time.Year? = none) at "/rooms/{id}" in Shell {
+  live me = await Server.account.me()
   live shown = await Server.room_year.get(id, year)
   live room = @shown.room
 
@@ -23,6 +26,7 @@ view RoomScreen(id: Text, year: time.Year? = none) at "/rooms/{id}" in Shell {
       if @shown.years.size > 1 {
         <YearLinks path="/rooms/{id}" years={@shown.years} current={@shown.year}/>
       }
+      if @me.is_conservator { <RoomMenu room={@room}/> }
       if not @room.is_retired {
         <a class="button primary" href="/hand-in?room={id}">"Hand in a sheet"</a>
       }
