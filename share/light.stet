@@ -99,6 +99,8 @@ pub fn dose(spells: [Spell]) -> Int {
   merged(spells).sum(spell => spell.lux_minutes())
 }
 
+pub fn minutes_open(spells: [Spell]) -> Int { merged(spells).sum(spell => spell.minutes()) }
+
 // No report can hide light that another has reported, and one that repeats what's known adds
 // nothing. That also means that the order of the reports makes no difference.
 pub proof fn more_reports_never_mean_less_light(some_spells: [Spell], all_spells: [Spell]) {

@@ -27,6 +27,8 @@ fieldset[name=code] { display: contents }
 .fields { display: grid; grid-template-columns: repeat(auto-fit, minmax(9.5rem, 1fr)); gap: 1rem; align-items: start }
 .cards { display: grid; grid-template-columns: repeat(auto-fill, minmax(min(20rem, 100%), 1fr)); gap: 1.1rem; max-width: none; padding: 0; list-style: none }
 .cards > li { margin: 0; break-inside: avoid }
+.legend { display: flex; flex-wrap: wrap; gap: .25rem 1.25rem; max-width: none; padding: 0; font-size: .85rem; print-color-adjust: exact }
+.legend li { display: flex; align-items: center; gap: .4rem; margin: 0 }
 .years { display: flex; flex-wrap: wrap; gap: .25rem }
 .years [aria-current] { background: var(--selected); color: var(--primary-text) }
 

@@ -47,7 +47,7 @@ fn room_today(db: State, id: Str, room: Room, date: Date) -> RoomToday {
     id,
     details: room.details,
     budget: year.budget,
-    minutes_today: so_far.map(day => light.merged(day.reported).sum(spell => spell.minutes())),
+    minutes_today: so_far.map(day => light.minutes_open(day.reported)),
     gap_count: year.gaps.size,
   }
 }

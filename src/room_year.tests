@@ -1,4 +1,4 @@
-import test_tabs { css }
+import test_tabs { BrowserTab, css }
 import server/scenarios { kill, start, wait }
 import ./account { signed_in }
 import ./board { before_march_weekends }
@@ -48,5 +48,58 @@ test "a day without a sheet leads to a form for that room and day" {
     tab.click("Hand it in")
     tab.click("Library")
     expect tab.texts(css(".gaps a")) == ["Sun, Mar 7"]
+  })
+}
+
+// ## The charts
+
+// The library is allowed 8,000 lux-hours. It used 800 on January 11 and 1,200 on February 1, and
+// has 400 waiting for February 2. That leaves 3 h 30 min on each of the eight open days.
+fn charted_library() -> BrowserTab {
+  (cora, ann) = before_march_weekends()
+  library = add_room(cora, "Library", 200, 8_000)
+  accept_as(cora, hand_in_as(ann, library, "2027-01-11", [("09:00", "12:00", 100)]))
+  accept_as(cora, hand_in_as(ann, library, "2027-01-11", [("11:00", "13:00", 300)]))
+  accept_as(cora, hand_in_as(ann, library, "2027-02-01", [("15:00", "17:00", 600)]))
+  _ = hand_in_as(ann, library, "2027-02-02", [("10:00", "12:00", 200)])
+  ann.open_tab("/rooms/{library}")
+}
+
+fn points_of(tab: BrowserTab, line: Str) -> Text {
+  tab.attribute(css("polyline.{line}"), "points") else ""
+}
+
+test "the running total climbs on the right days, and the suggested hours end at the allowance" {
+  play(() => {
+    tab = charted_library()
+    expect tab.texts(css(".rule"))[..5] == ["0", "2,000", "4,000", "6,000", "8,000"]
+    expect points_of(tab, "used")
+      == "0,100.0 10,100.0 11,90.0 31,90.0 32,75.0 32,75.0 33,75.0 60,75.0"
+    expect points_of(tab, "reported").ends_with("32,75.0 33,70.0 60,70.0")
+    expect points_of(tab, "ahead").starts_with("59,70.0 64,70.0 65,61.")
+    expect points_of(tab, "ahead").ends_with(" 87,0.0")
+    expect points_of(tab, "even").starts_with("0,100.0 64,100.0 65,87.5 ")
+    expect tab.attribute(css("line.limit"), "y1") == "0.0"
+    expect tab.texts(css("tbody td, tbody th"))
+      == ["January", "4 h", "800", "February", "2 h", "1,200"]
+  })
+}
+
+test "the year of light draws each counted spell at its day, time and brightness" {
+  play(() => {
+    tab = charted_library()
+    expect tab.count(css("rect.spell")) == 4
+    for (shade, place) in [
+      ("dim", "[x='10'][y='0.0'][height='22.2']"),
+      ("bright", "[x='10'][y='22.2'][height='22.2']"),
+      ("glaring", "[x='31'][y='66.7'][height='22.2']"),
+      ("usual", "[x='32'][y='11.1'][height='22.2']"),
+    ] {
+      expect tab.count(css("rect.shade-{shade}{place}")) == 1
+    }
+
+    tab.point_at(css("[aria-label^='Running total']"), 10.5, 50.0)
+    expect tab.texts(css(".readout"))
+      == ["800 lux-hours used by Mon, Jan 11.", "Mon, Jan 11: open 4 h, for 800 lux-hours."]
   })
 }

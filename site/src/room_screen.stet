@@ -8,6 +8,7 @@ import ../../src/ledger { Day }
 import ../../src/room_year { ShownAllowance }
 import ./layout { Shell, YearLinks }
 import ./ration { DailyHours, ShutteredWindow }
+import ./room_charts { MonthTable, RoomCharts }
 import ./room_forms { RoomMenu }
 import ./words
 
@@ -40,7 +41,9 @@ view RoomScreen(id: Text, year: time.Year? = none) at "/rooms/{id}" in Shell {
     <Advice budget={@shown.ledger.budget} days={@shown.ledger.days}/>
   }
   <Figures budget={@shown.ledger.budget} year={@shown.year}/>
+  <RoomCharts shown={@shown} key={@shown.year}/>
   <div class="columns">
+    <MonthTable days={@shown.ledger.days}/>
     <Gaps room_id={id} gaps={@shown.ledger.gaps}/>
     <Allowances allowances={@shown.allowances}/>
   </div>
@@ -48,7 +51,7 @@ view RoomScreen(id: Text, year: time.Year? = none) at "/rooms/{id}" in Shell {
 
 // The average of the accepted readings, weighted by how long each lasted.
 fn measured_lux(budget: Budget, days: [Day]) -> Int? {
-  minutes = days.sum(day => light.merged(day.accepted).sum(spell => spell.minutes()))
+  minutes = days.sum(day => light.minutes_open(day.accepted))
   if minutes == 0 { none } else { (budget.accepted + minutes / 2) / minutes }
 }
 
