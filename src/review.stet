@@ -1,8 +1,10 @@
 // The conservator's decisions about sheets.
 import calls { Seen }
-import server/backend { Staff, Tx, User }
+import time
+import server/backend { Now, Staff, Tx, User }
 import ../share/light
 import ./access
+import ./ledger
 import ./register { ShownSheet, Version }
 import ./room { Remark }
 import ./sheet { Sheet }
@@ -14,6 +16,7 @@ pub data WaitingSheet {
   sheet: ShownSheet,
   usual_lux: Int,
   others: List<ShownSheet>,
+  is_overspent: Bool,
   adds: Int,
   notes: List<Text>,
 }
@@ -26,16 +29,28 @@ export query waiting_count(_: Staff, db: State) -> Int {
   db.sheets.all_by(it => it.waiting).count()
 }
 
-export query pile(conservator: Staff, db: State) -> Pile {
+export query pile(conservator: Staff, db: State, now: Now) -> Pile {
   user = User.of_staff(conservator)
   oldest = db.sheets.all_by(it => it.waiting).limit(most_shown).to_list()
+  overspent = overspent_rooms(db, db.today(now))
   Pile {
     count: db.sheets.all_by(it => it.waiting).count(),
-    oldest: oldest.map(((id, saved)) => waiting_sheet(db, user, id, saved)),
+    oldest: oldest.map(((id, saved)) => waiting_sheet(db, user, id, saved, overspent)),
   }
 }
 
-fn waiting_sheet(db: State, user: User, id: Str, saved: Sheet) -> WaitingSheet {
+// The ids of the rooms that are over this year's allowance, counting the sheets that wait.
+fn overspent_rooms(db: State, today: time.Date) -> List<Text> {
+  db.rooms.all().to_list().filter_map(((id, room)) => {
+    if ledger.of_room(db, id, room, today.year, today).budget.figures().left < 0 {
+      copy id
+    } else {
+      none
+    }
+  })
+}
+
+fn waiting_sheet(db: State, user: User, id: Str, saved: Sheet, overspent: [Text]) -> WaitingSheet {
   others = register.counted_with(db, id, saved)
   accepted = others.filter(it => it.status is :accepted).flat_map(it => it.report.spells())
   history = access.history(db, user, id)
@@ -44,6 +59,7 @@ fn waiting_sheet(db: State, user: User, id: Str, saved: Sheet) -> WaitingSheet {
     sheet: register.shown(db, id, saved),
     usual_lux: db.room_of(saved).details.usual_lux,
     others,
+    is_overspent: overspent.has(saved.report.room_id),
     adds: light.dose(accepted + saved.report.spells()) - light.dose(accepted),
     notes: unread.filter(it => not it.remark.is_blank()).map(it => Text(it.remark)),
   }

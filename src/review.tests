@@ -179,3 +179,16 @@ test "Accept is stopped once if the sheet was corrected while the pile was open"
     expect tab.is_visible("Sheets will appear here as the guides hand them in.")
   })
 }
+
+test "light in a room that's over its allowance is flagged, and a closed day there isn't"
+    with test_tabs {
+  play(() => {
+    (cora, ann, _) = with_one_sheet()
+    closet = add_room(cora, "Closet", 200, 199)
+    _ = hand_in_as(ann, closet, "2027-02-27", [("10:00", "11:00", 200)])
+    _ = hand_in_as(ann, closet, "2027-02-28", [])
+    tab = cora.open_tab("/review")
+    expect tab.texts(css("#flagged .badge")) == ["Room is over its allowance"]
+    expect tab.texts(css("#routine h3")) == ["Closet", "Library"]
+  })
+}

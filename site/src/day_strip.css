@@ -13,6 +13,7 @@
   background: var(--shade);
   color: var(--on-shade);
   font-size: .8rem;
+  box-shadow: 1px 0 var(--card), -1px 0 var(--card);
   container-type: inline-size;
 }
 

@@ -14,6 +14,7 @@ import ./words
 table Caution | label: Str {
   glaring     | "Over twice the usual brightness"
   overlap     | "Overlaps another sheet"
+  overspent   | "Room is over its allowance"
   note        | "Has a note"
   corrected   | "Corrected"
 }
@@ -27,6 +28,7 @@ fn applies(caution: Caution, waiting: WaitingSheet) -> Bool {
     :overlap => waiting.others
       .flat_map(it => it.report.spells())
       .any(other => spells.any(spell => overlap(spell, other)))
+    :overspent => waiting.is_overspent and not spells.is_empty()
     :note => not waiting.notes.is_empty()
     :corrected => waiting.sheet.revision > 1
   }
