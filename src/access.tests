@@ -18,6 +18,7 @@ test "each route keeps users apart" with scenarios {
     :shared("/_calls/board/today"),
     :shared("/_calls/room_year/get"),
     :shared("/_calls/rooms/list"),
+    :shared("/_calls/sheet_list/find"),
     :shared("/_calls/register/*"),
     :shared_input("/_calls/sheets/*", "room_id"),
     :shared("/_calls/calendar/of_year"),

@@ -11,6 +11,7 @@ import ./reset
 import ./review
 import ./room_year
 import ./rooms
+import ./sheet_list
 import ./sheets
 import ./state { database }
 
@@ -31,6 +32,7 @@ pub fn add(edit router: backend.Router) {
   review.add_routes(edit router)
   room_year.add_routes(edit router)
   rooms.add_routes(edit router)
+  sheet_list.add_routes(edit router)
   sheets.add_routes(edit router)
   backend.add_sign_out(edit router, database)
   router.background(() => account_mail.send_codes(database))

@@ -12,6 +12,7 @@ import ./room_screen
 import ./season_screen
 import ./sheet_form
 import ./sheet_screen
+import ./sheets_screen
 import ./sign_in { SignInForm }
 
 // The page's settings, which an ordinary app leaves as they are.

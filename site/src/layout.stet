@@ -46,6 +46,7 @@ pub view Shell(children: view()) in Layout {
         <NavLink href="/hand-in" section="hand-in">
           <Icon name={icons.pencil_line}/>"Hand in"
         </NavLink>
+        <NavLink href="/sheets" section="sheets"><Icon name={icons.scroll_text}/>"Sheets"</NavLink>
         if @me.is_conservator { <ReviewLink/> }
         <NavLink href="/season" section="season">
           <Icon name={icons.calendar_days}/>"Season"
