@@ -15,6 +15,7 @@ test "each route keeps users apart" with scenarios {
   access_test.run(play, set_up_users, [
     :shared("/_calls/account/join"),
     :shared("/_calls/reset/*"),
+    :shared("/downloads/*"),
     :shared("/_calls/board/today"),
     :shared("/_calls/room_year/get"),
     :shared("/_calls/rooms/list"),

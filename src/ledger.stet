@@ -53,7 +53,7 @@ pub fn of_room(db: State, id: Str, room: Room, year: time.Year, today: Date) -> 
   Ledger { budget, days, gaps: due.filter(date => not covered.has(date)) }
 }
 
-fn days_of(db: State, room_id: Str, year: time.Year) -> List<Day> {
+pub fn days_of(db: State, room_id: Str, year: time.Year) -> List<Day> {
   new_year(year).through(year_end(year)).filter_map(date => {
     sheets = db.sheets.all_with_key(it => it.room_day, (room_id, date)).values()
     if sheets.any(sheet => sheet.status.counts()) { Day.from_sheets(date, sheets) } else { none }

@@ -5,6 +5,7 @@ import ./account
 import ./account_mail
 import ./board
 import ./calendar
+import ./download
 import ./people
 import ./register
 import ./reset
@@ -26,6 +27,7 @@ pub fn add(edit router: backend.Router) {
   account.add_routes(edit router)
   board.add_routes(edit router)
   calendar.add_routes(edit router)
+  download.add(edit router)
   people.add_routes(edit router)
   register.add_routes(edit router)
   reset.add_routes(edit router)

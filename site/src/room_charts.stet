@@ -74,13 +74,13 @@ fn months_of(days: [Day]) -> List<MonthRow> {
   rows
 }
 
-pub view MonthTable(days: List<Day>) {
+pub view MonthTable(shown: RoomYear) {
   live columns = [
     data_table.column("month", "Month", sortable: false),
     data_table.column("minutes", "Open"),
     data_table.column("lux_hours", "Lux-hours"),
   ]
-  live table = data_table.table(months_of(days), row => row.month, @columns)
+  live table = data_table.table(months_of(shown.ledger.days), row => row.month, @columns)
 
   <section>
     <h2>"Month by month"</h2>
@@ -98,5 +98,10 @@ pub view MonthTable(days: List<Day>) {
         }
       }
     </data_table.Table>
+    <p class="screen-only">
+      <a href="/downloads/{shown.room.id}/{shown.year}" rel="external" download>
+        "Download {shown.year} as a spreadsheet"
+      </a>
+    </p>
   </section>
 }

@@ -43,7 +43,7 @@ view RoomScreen(id: Text, year: time.Year? = none) at "/rooms/{id}" in Shell {
   <Figures budget={@shown.ledger.budget} year={@shown.year}/>
   <RoomCharts shown={@shown} key={@shown.year}/>
   <div class="columns">
-    <MonthTable days={@shown.ledger.days}/>
+    <MonthTable shown={@shown}/>
     <Gaps room_id={id} gaps={@shown.ledger.gaps}/>
     <Allowances allowances={@shown.allowances}/>
   </div>
