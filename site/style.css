@@ -17,6 +17,9 @@ h2, h3 { font-family: var(--font-heading) }
 .season-form fieldset .row { --gap: .5rem 1.5rem }
 
 .sign-in { width: 100%; max-width: 24rem; margin-inline: auto }
+.sign-in .window { width: 5rem; margin-inline: auto }
+.sign-in hgroup { text-align: center }
+.sign-in h1 { font-size: 1.7rem }
 .signed-out { visibility: hidden }
 .sign-in-again { width: 26rem; border: 0; background: none; box-shadow: none }
 .sign-in-again[open] { display: grid; gap: 1rem }

@@ -54,6 +54,15 @@ test "signing in takes the right password, which its owner can change" with scen
   })
 }
 
+test "the first conservator can give their own name" with scenarios, test_tabs {
+  play(() => {
+    tab = signed_in("admin").open_tab("/account")
+    tab.type("Your name", "Cora Lindqvist")
+    tab.click("Change name")
+    expect signed_in("admin").send(Server.account.me()).name == "Cora Lindqvist"
+  })
+}
+
 test "nobody joins without the code that was mailed to their address" with scenarios {
   play(() => {
     since = checkpoint()

@@ -15,7 +15,6 @@ import ./sheet_screen
 import ./sheets_screen
 import ./sign_in { SignInForm }
 
-// The page's settings, which an ordinary app leaves as they are.
 const config = site.Config {}
 
 // This takes a screen's place if there's no such address, or if a query that the screen awaits is
@@ -26,6 +25,6 @@ view ErrorPage(error: CallError) at else in Doorstep {
     <SignInForm/>
   } else {
     <h1>{error.message}</h1>
-    <a href="/">"Go to the first page"</a>
+    <a href="/">"Go to the rooms"</a>
   }
 }

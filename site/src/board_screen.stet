@@ -81,7 +81,7 @@ view RoomCard(room: RoomToday) {
   live name = room.details.name
 
   <li class="card room-card">
-    <ShutteredWindow budget={room.budget}/>
+    <ShutteredWindow open_share={ration.affordable_share(room.budget)}/>
     <div class="heading">
       <h2><a href="/rooms/{room.id}">{@name}</a></h2>
       <small class="muted">{room.details.fabrics}</small>

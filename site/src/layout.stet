@@ -112,3 +112,10 @@ pub view YearLinks(path: Href, years: [Int], current: Int) {
     }
   </nav>
 }
+
+pub view DialogButtons(label: Str, on.cancel) {
+  <footer>
+    <button type="button" on.click={on.cancel()}>"Cancel"</button>
+    <button class="primary">{label}</button>
+  </footer>
+}

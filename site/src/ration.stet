@@ -28,14 +28,17 @@ pub view DailyHours(budget: Budget) {
   </p>
 }
 
-// The shutters stand open by the share of the visiting day that the room can afford.
-pub view ShutteredWindow(budget: Budget) {
-  live open_share = F64(budget.daily_minutes() else 0) / F64(max(1, budget.visiting_minutes))
-  live leaf_width = 26.0 - 21.0 * @open_share
+// The share of the visiting day that a room can afford, from 0 to 1.
+pub fn affordable_share(budget: Budget) -> F64 {
+  F64(budget.daily_minutes() else 0) / F64(budget.visiting_minutes)
+}
+
+pub view ShutteredWindow(open_share: F64) {
+  live leaf_width = 26.0 - 21.0 * open_share
 
   <svg class="window" viewBox="0 0 64 100" aria-hidden="true">
     <rect class="glass" x="6" y="34" width="52" height="58"/>
-    <path class="fanlight" class.lit={@open_share > 0.0} d="M6 32a26 26 0 0 1 52 0z"/>
+    <path class="fanlight" class.lit={open_share > 0.0} d="M6 32a26 26 0 0 1 52 0z"/>
     <path class="bars" d="M32 6v86M6 53h52M6 72h52M32 32 14 14M32 32l18-18"/>
     for side, x in [6.0, 58.0 - @leaf_width] key side {
       <rect class="leaf" x={x} y="34" width={@leaf_width} height="58"/>

@@ -4,7 +4,7 @@ import icons { Icon }
 import widgets/dialog
 import widgets/menus
 import ../../src/rooms { ListedRoom }
-import ./layout { Field }
+import ./layout { DialogButtons, Field }
 
 const allowance_hint = "Lux multiplied by hours. An hour at 200 lux spends 200."
 const usual_hint = "What the meter reads on an ordinary day, with the shutters open."
@@ -35,16 +35,9 @@ pub view NewRoomDialog(on.close) {
         inputmode="numeric"
         required
       />
-      <Buttons label="Add the room" on.cancel={on.close()}/>
+      <DialogButtons label="Add the room" on.cancel={on.close()}/>
     </form>
   </dialog.Dialog>
-}
-
-view Buttons(label: Str, on.cancel) {
-  <footer>
-    <button type="button" on.click={on.cancel()}>"Cancel"</button>
-    <button class="primary">{label}</button>
-  </footer>
 }
 
 type Subject = allowance | details
@@ -91,7 +84,7 @@ view AllowanceDialog(room: ListedRoom, on.close) {
         autofocus
       />
       <Field label="Reason" hint="The guides can read this." name="reason"/>
-      <Buttons label="Save" on.cancel={on.close()}/>
+      <DialogButtons label="Save" on.cancel={on.close()}/>
     </form>
   </dialog.Dialog>
 }
@@ -118,7 +111,7 @@ view DetailsDialog(room: ListedRoom, on.close) {
         inputmode="numeric"
         required
       />
-      <Buttons label="Save" on.cancel={on.close()}/>
+      <DialogButtons label="Save" on.cancel={on.close()}/>
     </form>
   </dialog.Dialog>
 }

@@ -59,7 +59,7 @@ view Advice(budget: Budget, days: List<Day>) {
   live left = budget.figures().left
 
   <div class="card advice">
-    <ShutteredWindow budget={budget}/>
+    <ShutteredWindow open_share={ration.affordable_share(budget)}/>
     <DailyHours budget={budget}/>
     <div class="working">
       if budget.days_left > 0 and @left >= 0 {

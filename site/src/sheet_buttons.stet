@@ -6,6 +6,7 @@ import ../../share/report { Status, Step }
 import ../../src/register { ShownSheet, Version }
 import ../../src/review
 import ../../src/sheets
+import ./layout { DialogButtons }
 import ./words
 
 table tone(status: Status) -> Literal {
@@ -74,10 +75,7 @@ pub view SheetButtons(sheet: ShownSheet, steps: List<Step>) {
         <div>
           <label>"What needs putting right?" <textarea name="reason" autofocus></textarea></label>
         </div>
-        <footer>
-          <button type="button" on.click={@is_returning = false}>"Cancel"</button>
-          <button class="primary">"Return it"</button>
-        </footer>
+        <DialogButtons label="Return it" on.cancel={@is_returning = false}/>
       </form>
     </dialog.Dialog>
   }
