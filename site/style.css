@@ -14,12 +14,15 @@ h1 { font-size: 2.1rem }
 h2 { font-size: 1.4rem }
 h2, h3 { font-family: var(--font-heading) }
 .alert, .season-form { max-width: none }
+.time-zone-form { max-width: 32rem }
+h1 a { color: inherit; text-decoration-color: var(--border) }
 .season-form fieldset .row { --gap: .5rem 1.5rem }
 
 .sign-in { width: 100%; max-width: 24rem; margin-inline: auto }
 .sign-in .window { width: 5rem; margin-inline: auto }
 .sign-in hgroup { text-align: center }
 .sign-in h1 { font-size: 1.7rem }
+.dead-end { display: grid; gap: 1rem; padding: 4rem 1rem; text-align: center }
 .signed-out { visibility: hidden }
 .sign-in-again { width: 26rem; border: 0; background: none; box-shadow: none }
 .sign-in-again[open] { display: grid; gap: 1rem }

@@ -40,7 +40,7 @@ test "each room shows the hours that it can afford, and the light that it has us
       "60 lux-hours over the allowance",
     ]
     expect tab.texts(css(".meter small"))[0] == "800 of 6,000 lux-hours used, 500 waiting"
-    expect tab.texts(css(".news"))[..2] == ["Open 4 h today", "No sheet yet today"]
+    expect tab.texts(css(".news"))[..2] == ["Open 4 h today", "No visitors today"]
     expect tab.has_text(css("hgroup"), "next opens on Sat, Mar 6, with 8 open days left.")
 
     // Half of its visiting day leaves each shutter halfway between 26 wide and 5.
@@ -73,6 +73,7 @@ test "the hours follow the days that are left, through a restart, until the seas
     start([])
     tab = signed_in("ann").open_tab("/")
     expect tab.is_visible("2 h") and tab.is_visible("6 days without a sheet")
+    expect tab.is_visible("No sheet yet today")
     expect tab.has_text(css("hgroup"), "2 open days left, counting today.")
 
     // A page that's left open overnight catches up by itself.

@@ -132,3 +132,14 @@ test "a sheet for a closed day is saved once, whatever the network does" with te
     expect saved.size == 1 and saved[0].report.readings.is_empty()
   })
 }
+
+test "a sheet that's being written at midnight keeps its day and its readings" with test_tabs {
+  play(() => {
+    (library, ann) = (add_room(signed_in("admin"), "Library", 200, 150_000), joined("ann"))
+    wait(14h + 50m)
+    tab = ann.open_tab("/hand-in?room={library}")
+    type_reading(tab, 1, ("19:00", "21:00", "40"))
+    wait(1h)
+    expect tab.value("Day") == "2027-03-01" and tab.value("Lux") == "40"
+  })
+}

@@ -40,7 +40,9 @@ view BoardScreen() at "/" in Shell {
     </p>
   }
   <ul class="cards">
-    for room in @shown.rooms { <RoomCard room={room}/> }
+    for room in @shown.rooms {
+      <RoomCard room={room} is_open_day={@shown.open_days.has(@shown.today)}/>
+    }
   </ul>
   if not @retired.is_empty() {
     <p class="row muted screen-only">
@@ -77,7 +79,7 @@ view Notices(shown: Board, is_conservator: Bool) {
   }
 }
 
-view RoomCard(room: RoomToday) {
+view RoomCard(room: RoomToday, is_open_day: Bool) {
   live name = room.details.name
 
   <li class="card room-card">
@@ -92,7 +94,8 @@ view RoomCard(room: RoomToday) {
       <div class="news">
         <small>
           match room.minutes_today {
-            none => "No sheet yet today"
+            none if is_open_day => "No sheet yet today"
+            none => "No visitors today"
             some(0) => "Closed all day today"
             some(minutes) => "Open {words.duration(minutes)} today"
           }

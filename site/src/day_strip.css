@@ -1,5 +1,5 @@
 .day-strip { display: grid; gap: .6rem }
-.lane p { display: flex; justify-content: space-between; gap: 1rem; margin: 0 0 .15rem; font-size: .9rem }
+.lane p { display: flex; justify-content: space-between; gap: 1rem; max-width: none; margin: 0 0 .15rem; font-size: .9rem }
 .lane small { color: var(--muted-foreground); white-space: nowrap }
 .together { padding-top: .6rem; border-top: 1px dashed var(--input); font-weight: 600 }
 .track { position: relative; height: 1.7rem; border-radius: 4px; background: var(--secondary); overflow: hidden }

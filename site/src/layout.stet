@@ -10,7 +10,7 @@ import ../../src/review
 import ./sign_in { SignInAgain }
 
 // Goes around every screen.
-view Layout(children: view()) {
+pub view Layout(children: view()) {
   <title>"A Room's Year of Light"</title>
   if Server.session_ended { <SignInAgain/> }
 
@@ -40,7 +40,9 @@ pub view Shell(children: view()) in Layout {
 
   <div class="shell">
     <header>
-      <a class="brand" href="/"><Icon name={icons.sun}/>"Year of Light"</a>
+      <a class="brand" href="/" aria-label="Year of Light">
+        <Icon name={icons.sun}/><span>"Year of Light"</span>
+      </a>
       <nav>
         <NavLink href="/" section="rooms"><Icon name={icons.door_open}/>"Rooms"</NavLink>
         <NavLink href="/hand-in" section="hand-in">
@@ -58,7 +60,7 @@ pub view Shell(children: view()) in Layout {
       <div class="row">
         <a class="button ghost" href="/account" aria-label="Your account">
           <Avatar name={@me.name}/>
-          <span class="wide-only">{@me.name}</span>
+          <span class="own-name">{@me.name}</span>
         </a>
         <button class="ghost" on.click={Server.sign_out("/")}>"Sign out"</button>
       </div>
@@ -76,7 +78,7 @@ view ReviewLink() {
   <NavLink href="/review" section="review">
     <Icon name={icons.inbox}/>
     "Review"
-    if @waiting is some(count) and count > 0 { <span class="badge warning">"{count}"</span> }
+    if @waiting is some(count) and count > 0 { <span class="badge">"{count}"</span> }
   </NavLink>
 }
 

@@ -74,7 +74,7 @@ view SeasonForm(shown: CalendarYear) {
         </p>
       </div>
     </div>
-    if @draft.value() is some(season) {
+    if @draft.value() is some(season) and season.first_day.year == shown.year {
       <YearCalendar
         season={season}
         today={shown.today}
@@ -97,7 +97,7 @@ view TimeZoneForm(name: Text) {
   live found = Server.calendar.time_zones(@search)
 
   <form
-    class="row"
+    class="row time-zone-form"
     edits={edit @draft}
     key="time zone"
     on.submit={

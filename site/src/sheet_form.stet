@@ -30,7 +30,7 @@ view HandInScreen(room: Text = "", date: Date? = none) at "/hand-in" in Shell {
   <form
     class="sheet-form"
     edits={edit @draft}
-    key="{room} {date else @this_year.today}"
+    key={(room, date)}
     on.submit={
       _ = await Server.sheets.hand_in(form)
       form.reset()

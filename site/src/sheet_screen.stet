@@ -21,7 +21,7 @@ view SheetScreen(id: Text) at "/sheets/{id}" in Shell {
   <title>"{@sheet.room}, {words.day(@sheet.report.date)}"</title>
   <header>
     <hgroup>
-      <h1>{@sheet.room}</h1>
+      <h1><a href="/rooms/{@sheet.report.room_id}">{@sheet.room}</a></h1>
       <p>
         "{@sheet.guide}'s sheet for {locale.date(@sheet.report.date, :full)} "
         <StatusBadge status={@sheet.status}/>
