@@ -78,6 +78,9 @@ export mutation accept_all(
   seen: Seen<List<Version>>,
 ) -> Int {
   for version in seen.value {
+    // Accepting a sheet leaves what's written on it alone.
+    invariant every id: Text { db.sheets.row(id)?.report == (old db).sheets.row(id)?.report }
+
     // The history only grows, so a step that's new here was new when this change began.
     invariant every key: (Text, Int) {
       if (old db).history.row(key) is not none { db.history.row(key) is not none }

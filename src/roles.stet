@@ -9,7 +9,12 @@ pub table Role.rank(self) -> Int {
   :conservator => 5
 }
 
-pub fn is_conservator(rank: Int) -> Bool { rank >= Role.conservator.rank() }
+pub fn is_conservator(rank: Int) -> Bool {
+  // The rules and the code both call this, so only this claim would notice a mistake in it.
+  claim if rank == Role.guide.rank() { not result }
+
+  rank >= Role.conservator.rank()
+}
 
 pub fn with_rank(rank: Int) -> Role {
   if is_conservator(rank) { :conservator } else { :guide }

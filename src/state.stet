@@ -10,6 +10,7 @@ import ../share/report { Step }
 import ../share/season { Season }
 import ./roles { Role }
 import ./room { Remark, Room }
+import ./rules
 import ./sheet { Event, Sheet, SheetIndexes }
 
 // A form shows the message that follows each `where`.
@@ -78,95 +79,74 @@ pub State is saved_state.Stored {
   // This runs after every change, whichever mutation, job or sign-up made it. If a rule is broken,
   // nothing is saved. Each `proved require` has `stet prove` show that no mutation breaks its rule.
   fn rules(before: State, after: State, edit tx: saved_state.Tx) {
-    State { names, rooms, sheets, history, seasons, time_zone } = after
+    // A new table won't compile until it's listed here, which is a reminder to give it a rule.
+    State { names, history, rooms: _, sheets: _, seasons: _, time_zone: _ } = after
     is_conservator = roles.is_conservator(tx.role)
 
     only_own_name = names.all_changes(before.names, (member_id, _, _) => member_id == tx.user_id)
     tx.guard_rule("only a conservator can set someone else's name", only_own_name or is_conservator)
 
-    rooms_are_guarded = rooms.all_changes(before.rooms, (_, _, _) => is_conservator)
-    kept_rooms =
-      tx.keeps_rule("only a conservator can change a room or its allowance", rooms_are_guarded)
+    kept_rooms = tx.keeps_rule(
+      "only a conservator can change a room or its allowance",
+      is_conservator or rules.rooms_are_untouched(before, after),
+    )
     proved require kept_rooms
 
-    allowances_are_kept = rooms.all_changes(before.rooms, (_, old_room, new_room) => {
-      (some(previous), some(room)) = (old_room, new_room) else return true
-      count = previous.allowances.size
-      room.allowances.size >= count and room.allowances[..count] == previous.allowances
-    })
-
-    kept_allowances = tx.keeps_rule("a room's earlier allowances are kept", allowances_are_kept)
+    kept_allowances = tx.keeps_rule(
+      "a room's earlier allowances are kept",
+      rules.earlier_allowances_are_kept(before, after),
+    )
     proved require kept_allowances
 
-    calendar_is_guarded = seasons.all_changes(before.seasons, (_, _, _) => is_conservator)
-      and (time_zone == before.time_zone or is_conservator)
-    kept_calendar =
-      tx.keeps_rule("only a conservator can change the season or the clock", calendar_is_guarded)
+    kept_calendar = tx.keeps_rule(
+      "only a conservator can change the season or the clock",
+      is_conservator or rules.calendar_is_untouched(before, after),
+    )
     proved require kept_calendar
 
-    only_own_words = sheets.all_changes(before.sheets, (_, old_sheet, new_sheet) => {
-      sheet = new_sheet else return true
-      previous = old_sheet else return sheet.guide_id == tx.user_id
-      sheet.guide_id == previous.guide_id
-        and (sheet.report == previous.report or sheet.guide_id == tx.user_id)
-    })
-
-    kept_own_words = tx.keeps_rule("only its guide can write on a sheet", only_own_words)
+    kept_own_words = tx.keeps_rule(
+      "only its guide can write on a sheet",
+      rules.writes_only_on_own_sheets(before, after, tx.user_id),
+    )
     proved require kept_own_words
-
-    only_conservator_decides = sheets.all_changes(before.sheets, (_, old_sheet, new_sheet) => {
-      is_conservator
-        or (old_sheet?.status != :accepted
-          and new_sheet?.status != :accepted
-          and new_sheet?.status != :returned)
-    })
 
     kept_decisions = tx.keeps_rule(
       "only a conservator can accept or return a sheet, or take back an acceptance",
-      only_conservator_decides,
+      is_conservator or rules.makes_no_decision(before, after),
     )
     proved require kept_decisions
 
-    accepted_is_fixed = sheets.all_changes(before.sheets, (_, old_sheet, new_sheet) => {
-      (old_sheet?.status != :accepted and new_sheet?.status != :accepted)
-        or old_sheet?.report == new_sheet?.report
-    })
-
-    kept_accepted = tx.keeps_rule("an accepted sheet's readings can't change", accepted_is_fixed)
+    kept_accepted = tx.keeps_rule(
+      "an accepted sheet's readings can't change",
+      rules.accepted_readings_are_fixed(before, after),
+    )
     proved require kept_accepted
 
-    has_happened = sheets.all_new_values(
-      before.sheets,
-      sheet => sheet.report.date,
-      date => date <= before.today(tx.now),
+    kept_dates = tx.keeps_rule(
+      "no sheet is for a day that hasn't come",
+      rules.dates_have_come(before, after, tx.now),
     )
-    kept_dates = tx.keeps_rule("no sheet is for a day that hasn't come", has_happened)
     proved require kept_dates
 
-    is_recorded = sheets.all_changes(before.sheets, (id, _, new_sheet) => {
-      new_sheet is some(sheet)
-        and not before.history.has((id, sheet.revision))
-        and history.get((id, sheet.revision))?.owner == sheet.guide_id
-    })
-
-    kept_record =
-      tx.keeps_rule("a sheet is never deleted, and each step is added to its history", is_recorded)
+    kept_record = tx.keeps_rule(
+      "a sheet is never deleted, and each step is added to its history",
+      rules.each_step_is_recorded(before, after),
+    )
     proved require kept_record
 
-    history_is_fixed = history.all_old_rows(before.history, _ => false)
-    kept_history = tx.keeps_rule("a sheet's history is never rewritten", history_is_fixed)
+    kept_history = tx.keeps_rule(
+      "a sheet's history is never rewritten",
+      history.all_old_rows(before.history, _ => false),
+    )
     proved require kept_history
   }
 
-  // These are also tested on all the rows that a new release starts with.
+  // This is also tested on all the rows that a new release starts with.
   fn invariants(before: State, after: State, edit checks: saved_state.Checks) {
-    State { rooms, sheets, .. } = after
-    rooms_exist = sheets.all_new_values(
-      before.sheets,
-      sheet => sheet.report.room_id,
-      id => rooms.has(id),
-    ) and rooms.all_changes(before.rooms, (id, _, _) => rooms.has(id))
-    kept_rooms = checks.keeps_rule("a sheet's room exists, and no room is deleted", rooms_exist)
+    kept_rooms = checks.keeps_rule(
+      "a sheet's room exists, and no room is deleted",
+      rules.rooms_exist(before, after),
+    )
     proved require kept_rooms
   }
 }
