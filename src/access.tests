@@ -1,12 +1,16 @@
+import calls { Edit }
 import server/access_test { Customer }
-import server/scenarios { anonymous }
+import server/scenarios { TestClient, anonymous }
 import server/two_worlds
+import ../share/season { day }
 import ./account { joined, signed_in }
 import ./main { play }
 import ./people { invited }
 import ./review { withdraw_as }
 import ./rooms { add_room }
 import ./sheets { hand_in_as, report_of }
+import ./register
+import ./calendar
 
 // This fails if a guide can see or change what's another's, or use what's only for conservators. It
 // finds each export by itself. What the whole house shares is listed here.
@@ -38,6 +42,8 @@ test "only a conservator can tell what a guide's email address is" with scenario
       () => admin.post_call(Server.people.invite("Ann", "ann@example.com", :guide)),
       () => admin.post_call(Server.people.invite("Ann", "amy@example.com", :guide)),
     )
+
+    try_the_rest(bo, "library")
   })
 }
 
@@ -53,7 +59,19 @@ test "nothing that one guide can call tells them what another wrote in a note" w
       () => ann.post_call(Server.sheets.hand_in(report, "I forgot")),
       () => ann.post_call(Server.sheets.hand_in(report, "Bo forgot")),
     )
+
+    try_the_rest(bo, library)
   })
+}
+
+// These are the calls whose arguments two_worlds can't find by itself.
+fn try_the_rest(guide: TestClient, room_id: Str) {
+  new_zone: Edit<Text?> = Edit.of(some("UTC"), some("Europe/London"))
+  for outsider in [copy guide, anonymous()] {
+    _ = outsider.post_call(Server.register.on_day(room_id, day("2027-03-01")))
+    _ = outsider.post_call(Server.calendar.set_time_zone(new_zone))
+    _ = outsider.get("/downloads/{room_id}/2027")
+  }
 }
 
 // This is called for each of two users, on one server. If the test can't make an export work, it

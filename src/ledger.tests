@@ -79,3 +79,8 @@ test "guides who keep to each day's suggestion never overspend" (lux_hours: u16,
 
   expect spent <= room.allowance() * 60
 }
+
+test "on New Year's Day a room starts afresh, with the same allowance and every day open" {
+  budget = of_room(house(), "library", library(), 2028, day("2028-01-01")).budget
+  expect budget.reported == 0 and budget.allowance == 5_000 and budget.days_left == 366
+}

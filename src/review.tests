@@ -7,6 +7,7 @@ import ./account { joined, signed_in }
 import ./main { play }
 import ./rooms { add_room }
 import ./sheets { hand_in_as, report_of }
+import ./board
 
 with scenarios
 
@@ -66,6 +67,7 @@ test "a sheet is returned, corrected and accepted, and its history tells the sto
       "ann correct ",
       "Conservator accept ",
     ]
+    expect joined("bo").send(Server.register.one(id)).history.is_empty()
   })
 }
 
@@ -134,6 +136,33 @@ test "accepting several sheets accepts none if one of them has changed" {
     _ = ann.send(correction(ann, second, 8_000))
     expect cora.send(both) fails e and e.code == "changed_elsewhere"
     expect cora.send(Server.review.waiting_count()) == 2
+  })
+}
+
+test "a sheet is accepted once, even if the server crashes or its disk fails" {
+  play(() => {
+    (cora, ann, id) = with_one_sheet()
+    same_call = cora.with_header("idempotency-key", "accept")
+    accepting = Server.review.accept(as_seen(cora, id))
+    _ = simulate(() => same_call.post_call(accepting))
+    same_call.send(accepting)
+    expect ann.send(Server.register.one(id)).history.map(it => it.step) == [:hand_in, :accept]
+    expect ann.send(Server.board.today()).rooms[0].budget.accepted == 160 * 60
+  })
+}
+
+test "three guides hand in overlapping times at once, and each minute counts once" {
+  play(() => {
+    library = add_room(signed_in("admin"), "Library", 200, 150_000)
+    guides = ["ann", "bo", "cy"].map(name => joined(name))
+    readings = [("10:00", "12:00", 100), ("11:00", "13:00", 300), ("12:00", "14:00", 200)]
+    _ = simulate(
+      only: [],
+      () => tasks.map_index(3, i => hand_in_as(guides[i], library, "2027-03-01", [readings[i]])),
+    )
+
+    // That's an hour at 100 lux, two at 300 and one at 200.
+    expect guides[0].send(Server.board.today()).rooms[0].budget.reported == 900 * 60
   })
 }
 
