@@ -29,3 +29,19 @@ The brief is silent on these. Each has the answer that the app gives today.
 - The times and readings on an accepted sheet can't change. A conservator has to return it first.
 - No sheet is for a day that hasn't come yet, or for a room that doesn't exist.
 - No room or sheet is ever deleted, and a sheet's history is never rewritten.
+
+## Other rules that people will notice
+- The daily hours are never longer than the visiting day. An open day counts as one that's left until midnight, even once its sheet is in.
+- Until a year's season is set, every day counts as open, from 10:00 to 17:00. The seasons of last year, this year and next year can be set.
+- The house's clock is UTC until a conservator sets its time zone. Times on a sheet are read off the wall clock, with no allowance for the night when the clocks change.
+- Light on a day when the house is closed counts like any other.
+- Light is rounded up to a whole lux-hour to be shown, and what's left is rounded down. The daily hours come from the exact figures.
+- A new allowance applies to the whole of this year and to later ones. A past year keeps the one that it ended with.
+- A sheet is for one room and one day, this year or last, and has up to 48 readings of 1 to 150,000 lux. Closing at 00:00 means at the end of the day. A sheet with no readings says that the shutters stayed closed.
+- A guide can correct or withdraw a sheet that's waiting or returned. A correction waits for the conservator again, and a withdrawal is final.
+- Returning a sheet needs a reason. A conservator can return one that they've accepted, or accept one that they've returned.
+- Review shows the oldest 60 waiting sheets. "Accept all" leaves out any that has a note, was corrected, overlaps another, reads over twice the usual brightness or lets light into an overspent room. If one of the rest has changed meanwhile, it accepts none.
+- Once the season is set, a past open day with no waiting or accepted sheet is listed as missing, from the day that the room was added or its first sheet that year. No light is assumed for it.
+- A room's page warns when its accepted readings average more than a tenth above its usual brightness.
+- No two rooms have the same name. A retired room leaves the first screen and takes no new sheets, but keeps its record and can be brought back.
+- A room's spreadsheet has its accepted light, with the overlaps settled.
