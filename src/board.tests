@@ -43,6 +43,13 @@ test "each room shows the hours that it can afford, and the light that it has us
     expect tab.texts(css(".news"))[..2] == ["Open 4 h today", "No visitors today"]
     expect tab.has_text(css("hgroup"), "next opens on Sat, Mar 6, with 8 open days left.")
 
+    expect (tab.attribute(css(".room-card:first-child .used"), "style") else "").contains(
+      "width: 13.3"
+    )
+    expect (tab.attribute(css(".room-card:first-child .waiting"), "style") else "").contains(
+      "width: 8.3"
+    )
+
     // Half of its visiting day leaves each shutter halfway between 26 wide and 5.
     expect tab.attribute(css(".room-card:first-child .leaf:nth-of-type(2)"), "width") == "15.5"
   })

@@ -27,6 +27,9 @@ test "a conservator sets the season with a holiday, and a guide sees its days" w
     expect guide.texts(css(".summary")) == ["4 open days, from 10:00 AM to 4:00 PM"]
     expect guide.texts(css(".day[aria-pressed=true]")) == ["6", "13", "14", "29"]
     expect guide.is_disabled("Mar 6")
+
+    // January 2027 begins on a Friday, so four blanks come before it.
+    expect guide.count(css(".month:first-child > span")) == 4
   })
 }
 

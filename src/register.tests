@@ -27,6 +27,7 @@ test "a sheet goes back with a reason, is corrected, and is accepted" {
     phone.click("Correct")
     expect phone.is_visible("Conservator returned this: “Was it 180?”")
     phone.type("Lux", "180")
+    expect phone.texts(css(".lane small")) == ["450 lux-hours"]
     phone.type("Note for the conservator (optional)", "It was.")
     phone.click("Hand it in again")
     expect phone.texts(css(".readings li > div")) == ["10:00 AM to 12:30 PM at 180 lux"]
@@ -68,6 +69,7 @@ test "a guide who is correcting a sheet is told if it has just been accepted" {
     ])
     tab = ann.open_tab("/sheets/{id}/correct")
     tab.type("Lux", "120")
+    expect tab.texts(css(".lane small")) == ["240 lux-hours"]
     accept_as(cora, id)
     tab.click("Hand it in again")
     expect tab.is_visible("This sheet has been accepted. Ask the conservator to return it first.")

@@ -221,3 +221,14 @@ test "light in a room that's over its allowance is flagged, and a closed day the
     expect tab.texts(css("#routine h3")) == ["Closet", "Library"]
   })
 }
+
+test "the pile shows a guide's answer to a return, and not what came before it" {
+  play(() => {
+    (cora, ann) = (signed_in("admin"), joined("ann"))
+    report = report_of(add_room(cora, "Library", 200, 9_000), "2027-03-01", [])
+    id = ann.send(Server.sheets.hand_in(report, "Shut for filming"))
+    return_as(cora, id)
+    _ = ann.send(Server.sheets.correct(id, Edit.of(report, report), "It really was shut"))
+    expect cora.send(Server.review.pile()).oldest[0].notes == ["It really was shut"]
+  })
+}

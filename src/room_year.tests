@@ -17,7 +17,7 @@ test "a room's screen shows its figures and its working, and last year's apart" 
       ("10:00", "13:00", 100), ("13:00", "14:00", 620),
     ]))
     accept_as(cora, hand_in_as(ann, library, "2026-12-31", [("10:00", "17:00", 1_000)]))
-    _ = hand_in_as(ann, library, "2027-03-01", [("10:00", "11:00", 280)])
+    _ = hand_in_as(ann, library, "2027-02-01", [("15:00", "16:00", 280)])
 
     tab = ann.open_tab("/")
     tab.click("Library")
@@ -28,6 +28,8 @@ test "a room's screen shows its figures and its working, and last year's apart" 
       "the 4,800 lux-hours left, shared over 8 open days at 200 lux",
     )
     expect tab.has_text(css(".working .warning"), "accepted readings average 230 lux.")
+
+    expect tab.texts(css("tbody tr > *")) == ["February", "4 h", "920"]
 
     tab.click("2026")
     expect tab.texts(css(".stats dd:first-of-type")) == ["6,000", "7,000", "0", "1,000"]
@@ -43,6 +45,7 @@ test "a day without a sheet leads to a form for that room and day" {
     start([])
     tab = signed_in("ann").open_tab("/rooms/{library}")
     expect tab.texts(css(".gaps a")) == ["Sun, Mar 7", "Sat, Mar 6"]
+    expect tab.count(css("rect.gap[x='64'], rect.gap[x='65']")) == 2
     tab.click("Sat, Mar 6")
     tab.click("They stayed closed")
     tab.click("Hand it in")
