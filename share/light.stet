@@ -14,6 +14,8 @@ pub fn Spell.minutes(self) -> Int { @to - @from }
 // Light is kept in lux-minutes, which are exact. It's only rounded to lux-hours to be shown.
 pub fn Spell.lux_minutes(self) -> Int { @lux * @minutes() }
 
+pub spec fn Spell.covers(self, minute: Int) -> Bool { @from <= minute < @to }
+
 // The highest reading for this minute, or 0 if nobody reported the shutters open.
 fn brightest(spells: [Spell], minute: Int) -> Int {
   claim every spell in spells {
@@ -53,13 +55,52 @@ fn next_change(spells: [Spell], minute: Minute) -> Minute {
   next
 }
 
+// Each spell ends before any later one begins, or just as it does.
+pub spec fn are_in_order(spells: [Spell]) -> Bool {
+  every i, earlier in spells {
+    every j, later in spells {
+      if i < j { earlier.to <= later.from }
+    }
+  }
+}
+
+// How many of the minutes before `end` someone reported the shutters open for.
+spec fn minutes_lit_before(spells: [Spell], end: Int) -> Int {
+  range_list(0, end).count(minute => brightest(spells, minute) > 0)
+}
+
 // The day as it's counted: spells in order, none overlapping, each at the brightest reading.
 pub fn merged(spells: [Spell]) -> List<Spell> {
   claim result.sum(spell => spell.lux_minutes()) == light_before(spells, minutes_in_day)
+  claim result.sum(spell => spell.minutes()) == minutes_lit_before(spells, minutes_in_day)
+  claim are_in_order(result)
+
+  // Every minute of a counted spell is at its brightest reading.
+  claim every spell in result {
+    every minute in spell.from..spell.to { spell.lux == brightest(spells, minute) }
+  }
+
+  // No minute that anyone reported is left out, or counted as dimmer than they said.
+  claim every reported in spells {
+    every minute in reported.from..reported.to {
+      any spell in result { spell.covers(minute) and spell.lux >= reported.lux }
+    }
+  }
 
   var counted = List<Spell>(), from: Minute = 0
   while from < minutes_in_day {
     invariant counted.sum(spell => spell.lux_minutes()) == light_before(spells, from)
+    invariant counted.sum(spell => spell.minutes()) == minutes_lit_before(spells, from)
+    invariant are_in_order(counted) and every spell in counted { spell.to <= from }
+    invariant every spell in counted {
+      every minute in spell.from..spell.to { spell.lux == brightest(spells, minute) }
+    }
+
+    invariant every minute in 0..from {
+      if brightest(spells, minute) > 0 {
+        any spell in counted { spell.covers(minute) }
+      }
+    }
 
     (to, lux) = (next_change(spells, from), brightest(spells, from))
     proof steady_light(spells, from, to)
@@ -74,6 +115,7 @@ pub fn merged(spells: [Spell]) -> List<Spell> {
 fn add_spell(edit spells: List<Spell>, next: Spell) {
   claim spells.sum(it => it.lux_minutes())
     == (old spells).sum(it => it.lux_minutes()) + next.lux_minutes()
+  claim spells.sum(it => it.minutes()) == (old spells).sum(it => it.minutes()) + next.minutes()
 
   if spells.last() is some(last) and last.to == next.from and last.lux == next.lux {
     spells[spells.size - 1].to = next.to
@@ -88,6 +130,9 @@ proof fn steady_light(spells: [Spell], from: Int, to: Int) {
   require every spell in spells { not (from < spell.from < to) and not (from < spell.to < to) }
   claim light_before(spells, to)
     == light_before(spells, from) + brightest(spells, from) * (to - from)
+  claim minutes_lit_before(spells, to)
+    == minutes_lit_before(spells, from) + if brightest(spells, from) > 0 { to - from } else { 0 }
+  claim every minute in from..to { brightest(spells, minute) == brightest(spells, from) }
 
   if from < to { steady_light(spells, from, to - 1) }
 }
@@ -99,7 +144,12 @@ pub fn dose(spells: [Spell]) -> Int {
   merged(spells).sum(spell => spell.lux_minutes())
 }
 
-pub fn minutes_open(spells: [Spell]) -> Int { merged(spells).sum(spell => spell.minutes()) }
+// How long the shutters were open, counting a minute once however many reports cover it.
+pub fn minutes_open(spells: [Spell]) -> Int {
+  claim result == minutes_lit_before(spells, minutes_in_day)
+
+  merged(spells).sum(spell => spell.minutes())
+}
 
 // No report can hide light that another has reported, and one that repeats what's known adds
 // nothing. That also means that the order of the reports makes no difference.

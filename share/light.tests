@@ -16,6 +16,12 @@ test "spells that only touch both count in full, and the same spell twice counts
   expect dose([hours(10, 11, 100), hours(10, 11, 100)]) == 100 * 60
 }
 
+test "reports in any order give spells in order, joined only where they touch at one reading" {
+  reports = [hours(15, 16, 100), hours(11, 13, 100), hours(13, 14, 200), hours(10, 11, 100)]
+  expect merged(reports) == [hours(10, 13, 100), hours(13, 14, 200), hours(15, 16, 100)]
+  expect minutes_open(reports + [hours(12, 14, 50)]) == 5 * 60
+}
+
 test "a day can be dark, or lit from midnight to midnight" {
   expect dose([]) == 0
   expect dose([hours(0, 24, 150_000)]) == 3_600_000 * 60
@@ -32,4 +38,5 @@ test "the merged spells match a day that's painted minute by minute" (spells: Li
   }
 
   expect drawn == painted and dose(spells) == painted.sum()
+  expect minutes_open(spells) == painted.count(lux => lux > 0)
 }
