@@ -13,7 +13,17 @@ fn closing_minute(closed: TimeOfDay) -> light.Minute {
   if minute_of(closed) == 0 { minutes_in_day } else { minute_of(closed) }
 }
 
+// Whether the shutters were open for this minute of the day, going by just what the guide wrote.
+pub spec fn Reading.covers(self, minute: Int) -> Bool {
+  closes_at_midnight = @closed.hour == 0 and @closed.minute == 0
+  @opened.hour * 60 + @opened.minute <= minute
+    and minute < if closes_at_midnight { 24 * 60 } else { @closed.hour * 60 + @closed.minute }
+}
+
 pub fn Reading.spell(self) -> Spell {
+  claim result.lux == @lux
+  claim every minute: Int { result.covers(minute) == @covers(minute) }
+
   Spell { from: minute_of(@opened), to: closing_minute(@closed), lux: @lux }
 }
 

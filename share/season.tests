@@ -35,3 +35,15 @@ test "a year with no season is open on every day, including a leap day" {
   expect Season.all_year(2027).open_days_from(new_year(2027)).size == 365
   expect Season.all_year(2028).open_days_from(new_year(2028)).size == 366
 }
+
+test "a day that's listed twice among the exceptions is still one day, and the first decides it" {
+  (christmas, first_day) = (day("2027-12-25"), day("2027-03-06"))
+  var season = march_weekends()
+  season.exceptions = [
+    (christmas, true),
+    (first_day, true),
+    (christmas, true),
+    (first_day, false),
+  ].map(((date, is_open)) => Exception { date, is_open })
+  expect season.open_days_from(new_year(2027)).size == 9
+}

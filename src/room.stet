@@ -23,5 +23,11 @@ pub fn Room.added_on(self) -> time.Date { @allowances[0].set_on }
 
 // A year keeps the allowance that it ended with. One from before the room was added has its first.
 pub fn Room.allowance_in(self, year: Int) -> LuxHours {
+  claim every i, allowance in @allowances {
+    is_set_in_time = i == 0 or allowance.set_on.year <= year
+    is_replaced = any later in @allowances[i + 1..] { later.set_on.year <= year }
+    if is_set_in_time and not is_replaced { result == allowance.lux_hours }
+  }
+
   (@allowances.last_where(it => it.set_on.year <= year) else @allowances[0]).lux_hours
 }

@@ -72,6 +72,11 @@ test "shutters that close at 00:00 were open until midnight" {
   expect spells.map(spell => spell.minutes()) == [90]
 }
 
+test "seconds are dropped from a reading's times" {
+  spells = report_of("library", "2027-03-01", [("10:00:59", "10:30:01", 40)]).spells()
+  expect spells.map(spell => (spell.from, spell.to)) == [(600, 630)]
+}
+
 // ## Through the page
 
 pub fn type_reading(tab: BrowserTab, number: Int, reading: (Str, Str, Str)) {
