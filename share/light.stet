@@ -17,7 +17,7 @@ pub fn Spell.lux_minutes(self) -> Int { @lux * @minutes() }
 pub spec fn Spell.covers(self, minute: Int) -> Bool { @from <= minute < @to }
 
 // The highest reading for this minute, or 0 if nobody reported the shutters open.
-fn brightest(spells: [Spell], minute: Int) -> Int {
+pub fn brightest(spells: [Spell], minute: Int) -> Int {
   claim every spell in spells {
     if spell.from <= minute < spell.to { spell.lux <= result }
   }
@@ -34,7 +34,7 @@ fn brightest(spells: [Spell], minute: Int) -> Int {
 }
 
 // The rule in the brief: each minute before `end` counts once, at its brightest reading.
-spec fn light_before(spells: [Spell], end: Int) -> Int {
+pub spec fn light_before(spells: [Spell], end: Int) -> Int {
   range_list(0, end).sum(minute => brightest(spells, minute))
 }
 

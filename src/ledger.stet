@@ -1,8 +1,10 @@
 // Adds up a room's year from its sheets. Nothing here is saved, so no total can go out of date.
 import time { Date }
 import ../share/budget { Budget }
-import ../share/light { Spell }
-import ../share/season { new_year, year_end }
+import ../share/light { brightest, light_before, minutes_in_day, Spell }
+import ../share/report { Reading }
+import ../share/season { are_in_order, dates_in }
+import ./audit { Tally }
 import ./room { Room }
 import ./sheet { Sheet }
 import ./state { State }
@@ -35,6 +37,9 @@ fn Day.from_sheets(date: Date, sheets: [Sheet]) -> Day {
 pub data Ledger { budget: Budget, days: List<Day>, gaps: List<Date> }
 
 pub fn of_room(db: State, id: Str, room: Room, year: time.Year, today: Date) -> Ledger {
+  claim result.budget.accepted == audit.light_in_year(db, id, year, :accepted)
+  claim result.budget.reported == audit.light_in_year(db, id, year, :reported)
+
   (days, season) = (days_of(db, id, year), db.season(year))
   budget = Budget {
     allowance: room.allowance_in(year),
@@ -53,9 +58,121 @@ pub fn of_room(db: State, id: Str, room: Room, year: time.Year, today: Date) -> 
   Ledger { budget, days, gaps: due.filter(date => not covered.has(date)) }
 }
 
+// The days of one year that have a waiting or an accepted sheet.
 pub fn days_of(db: State, room_id: Str, year: time.Year) -> List<Day> {
-  new_year(year).through(year_end(year)).filter_map(date => {
-    sheets = db.sheets.all_with_key(it => it.room_day, (room_id, date)).values()
-    if sheets.any(sheet => sheet.status.counts()) { Day.from_sheets(date, sheets) } else { none }
-  })
+  claim every day in result { day.matches_sheets(db, room_id) }
+  claim every date: Date {
+    result.any(day => day.date == date)
+      == (date.year == year and audit.has_sheet(db, room_id, date))
+  }
+
+  claim are_in_order(result.map(day => day.date))
+  claim every tally: Tally {
+    result.sum(day => day.light(tally)) == audit.light_in_year(db, room_id, year, tally)
+  }
+
+  dates = dates_in(year)
+  var days = List<Day>()
+  for done, date in dates {
+    invariant every day in days { day.matches_sheets(db, room_id) }
+    invariant days.map(day => day.date)
+      == dates[..done].filter(it => audit.has_sheet(db, room_id, it))
+    invariant every tally: Tally {
+      days.sum(day => day.light(tally))
+        == dates[..done].sum(it => audit.light_on(db, room_id, it, tally))
+    }
+
+    if day_of(db, room_id, date) is some(day) { days.push(day) }
+  }
+
+  days
+}
+
+fn day_of(db: State, room_id: Str, date: Date) -> Day? {
+  claim (result is not none) == audit.has_sheet(db, room_id, date)
+  claim if result is some(day) { day.date == date and day.matches_sheets(db, room_id) }
+  claim every tally: Tally {
+    audit.light_on(db, room_id, date, tally) == (result?.light(tally) else 0)
+  }
+
+  sheets = sheets_on(db, room_id, date)
+  prove every tally: Tally {
+    every reading: Reading {
+      audit.readings_on(db, room_id, date, tally).has(reading)
+        == any sheet in sheets { tally.includes(sheet) and sheet.report.readings.has(reading) }
+    }
+  }
+
+  if not sheets.any(sheet => sheet.status.counts()) { return none }
+  day = Day.from_sheets(date, sheets)
+  proof same_light(sheets, :accepted, audit.readings_on(db, room_id, date, :accepted), day.accepted)
+  proof same_light(sheets, :reported, audit.readings_on(db, room_id, date, :reported), day.reported)
+  day
+}
+
+// The index finds just the sheets that a look at every one would.
+fn sheets_on(db: State, room_id: Str, date: Date) -> List<Sheet> {
+  claim every sheet: Sheet {
+    result.has(sheet) == audit.sheets_on(db, room_id, date).has(sheet)
+  }
+
+  sheets = db.sheets.all_with_key(it => it.room_day, (room_id, date)).values()
+  prove every sheet in sheets {
+    any id: Text { db.sheets.row(id) == sheet }
+  }
+
+  sheets
+}
+
+spec fn Day.spells(self, tally: Tally) -> [Spell] {
+  if tally is :accepted { @accepted } else { @reported }
+}
+
+spec fn Day.light(self, tally: Tally) -> Int { light_before(@spells(tally), minutes_in_day) }
+
+// Each of its minutes is as bright as the saved sheets say.
+spec fn Day.matches_sheets(self, db: State, room_id: Str) -> Bool {
+  every tally: Tally {
+    every minute: Int {
+      brightest(@spells(tally), minute)
+        == audit.lux_at(audit.readings_on(db, room_id, @date, tally), minute)
+    }
+  }
+}
+
+// Readings and spells that come from the same sheets agree about every minute.
+proof fn same_light(sheets: [Sheet], tally: Tally, readings: [Reading], spells: [Spell]) {
+  require spells.size <= Size.max_items()
+  require every reading: Reading {
+    readings.has(reading)
+      == any sheet in sheets { tally.includes(sheet) and sheet.report.readings.has(reading) }
+  }
+
+  require every spell: Spell {
+    spells.has(spell)
+      == any sheet in sheets { tally.includes(sheet) and sheet.report.spells().has(spell) }
+  }
+
+  claim every minute: Int { brightest(spells, minute) == audit.lux_at(readings, minute) }
+  claim light_before(spells, minutes_in_day)
+    == range_list(0, minutes_in_day).sum(minute => audit.lux_at(readings, minute))
+
+  prove every sheet in sheets {
+    every spell in sheet.report.spells() {
+      any reading in sheet.report.readings { reading.spell() == spell }
+    }
+  }
+
+  prove every sheet in sheets {
+    if tally.includes(sheet) {
+      every reading in sheet.report.readings { readings.has(reading) }
+    }
+  }
+
+  prove every reading in readings { spells.has(reading.spell()) }
+  prove every spell in spells {
+    any reading in readings { reading.spell() == spell }
+  }
+
+  prove every minute: Int { brightest(spells, minute) == audit.lux_at(readings, minute) }
 }

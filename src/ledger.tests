@@ -1,5 +1,5 @@
 import ../share/report { Status }
-import ../share/season { day, march_weekends }
+import ../share/season { day, march_weekends, new_year }
 import ./room { Allowance, RoomDetails }
 import ./sheets { report_of }
 
