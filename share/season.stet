@@ -97,8 +97,8 @@ pub fn Season.open_days_from(self, start: Date) -> List<Date> {
     result.has(date) == (date.year == @first_day.year and date >= start and @opens(date))
   }
 
-  // No day is listed twice, so the list's size is the number of open days.
   claim are_in_order(result)
+  claim result.size == dates_in(@first_day.year).count(date => date >= start and @opens(date))
 
   dates_in(@first_day.year).filter(date => date >= start and @opens(date))
 }

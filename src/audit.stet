@@ -1,8 +1,10 @@
-// A room's light, worked out the slow and obvious way from every saved sheet. None of this is
+// A room's year, worked out the slow and obvious way from all that's saved. None of this is
 // built. The ledger is proved to agree with it, so don't have either call the other.
 import time { Date }
+import ../share/budget { Budget }
 import ../share/report { Reading }
 import ../share/season { dates_in }
+import ./room { Room }
 import ./sheet { Sheet }
 import ./state { State }
 
@@ -47,6 +49,58 @@ pub spec fn light_on(db: State, room_id: Str, date: Date, tally: Tally) -> Int {
   range_list(0, 24 * 60).sum(minute => lux_at(readings_on(db, room_id, date, tally), minute))
 }
 
+pub spec fn minutes_open_on(db: State, room_id: Str, date: Date) -> Int {
+  range_list(0, 24 * 60)
+    .count(minute => lux_at(readings_on(db, room_id, date, :reported), minute) > 0)
+}
+
 pub spec fn light_in_year(db: State, room_id: Str, year: time.Year, tally: Tally) -> Int {
   dates_in(year).sum(date => light_on(db, room_id, date, tally))
+}
+
+// Every day is open in a year whose season hasn't been set.
+pub spec fn is_open(db: State, date: Date) -> Bool {
+  db.seasons.row(date.year)?.opens(date) else true
+}
+
+// Today counts as one that's left.
+pub spec fn open_days_left(db: State, year: time.Year, today: Date) -> Int {
+  dates_in(year).count(date => date >= today and is_open(db, date))
+}
+
+pub spec fn is_missing(db: State, room_id: Str, date: Date, today: Date) -> Bool {
+  date < today and is_open(db, date) and not has_sheet(db, room_id, date)
+}
+
+pub spec fn is_budget_of(
+  budget: Budget,
+  db: State,
+  room_id: Str,
+  room: Room,
+  year: time.Year,
+  today: Date,
+) -> Bool {
+  budget.allowance == room.allowance_in(year)
+    and budget.accepted == light_in_year(db, room_id, year, :accepted)
+    and budget.reported == light_in_year(db, room_id, year, :reported)
+    and budget.usual_lux == room.details.usual_lux
+    and budget.days_left == open_days_left(db, year, today)
+    and budget.visiting_minutes == (db.seasons.row(year)?.visiting_minutes() else (7 * 60))
+}
+
+// The rule in the brief, about what's saved. Either the hours that `budget` suggests are none at
+// all, or the room stays within the year's allowance if it keeps to them on every open day that's
+// left.
+pub spec fn never_overspends(
+  budget: Budget,
+  db: State,
+  room_id: Str,
+  year: time.Year,
+  today: Date,
+) -> Bool {
+  room = db.rooms.row(room_id) else return false
+  minutes = budget.daily_minutes() else 0
+  to_come = minutes * room.details.usual_lux * open_days_left(db, year, today)
+  minutes == 0
+    or light_in_year(db, room_id, year, :reported) + to_come <= room.allowance_in(year) * 60
 }

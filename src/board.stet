@@ -3,6 +3,7 @@ import time { Date }
 import server/backend { Now, User }
 import ../share/budget { Budget }
 import ../share/light
+import ./audit
 import ./ledger
 import ./register { ShownSheet }
 import ./room { Room, RoomDetails }
@@ -27,6 +28,21 @@ pub data Board {
 }
 
 export query today(user: User, db: State, now: Now) -> Board {
+  claim succeeds and result.today == db.today(now)
+  claim succeeds and every shown in result.rooms {
+    audit.never_overspends(shown.budget, db, shown.id, result.today.year, result.today)
+  }
+
+  claim succeeds and every shown in result.rooms {
+    db.rooms.row(shown.id) is some(room)
+      and audit.is_budget_of(shown.budget, db, shown.id, room, result.today.year, result.today)
+  }
+
+  // It has just the rooms that are in use.
+  claim succeeds and every id: Text {
+    result.rooms.any(shown => shown.id == id) == (db.rooms.row(id)?.is_retired == false)
+  }
+
   date = db.today(now)
   in_use = db.rooms.all().to_list().filter(((_, room)) => not room.is_retired)
   Board {
@@ -41,6 +57,10 @@ export query today(user: User, db: State, now: Now) -> Board {
 }
 
 fn room_today(db: State, id: Str, room: Room, date: Date) -> RoomToday {
+  claim result.id == id and audit.is_budget_of(result.budget, db, id, room, date.year, date)
+  claim (result.minutes_today is not none) == audit.has_sheet(db, id, date)
+  claim if result.minutes_today is some(minutes) { minutes == audit.minutes_open_on(db, id, date) }
+
   year = ledger.of_room(db, id, room, date.year, date)
   so_far = year.days.last_where(day => day.date == date)
   RoomToday {

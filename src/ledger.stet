@@ -37,8 +37,17 @@ fn Day.from_sheets(date: Date, sheets: [Sheet]) -> Day {
 pub data Ledger { budget: Budget, days: List<Day>, gaps: List<Date> }
 
 pub fn of_room(db: State, id: Str, room: Room, year: time.Year, today: Date) -> Ledger {
-  claim result.budget.accepted == audit.light_in_year(db, id, year, :accepted)
-  claim result.budget.reported == audit.light_in_year(db, id, year, :reported)
+  claim audit.is_budget_of(result.budget, db, id, room, year, today)
+  claim are_days_of(result.days, db, id, year)
+
+  // Only a past open day with no sheet is a gap. If the season is set and the room is in use, then
+  // every such day since it was added is one.
+  claim every date in result.gaps { date.year == year and audit.is_missing(db, id, date, today) }
+  claim if db.seasons.row(year) is not none and not room.is_retired {
+    every date in dates_in(year) {
+      if date >= room.added_on() and audit.is_missing(db, id, date, today) { result.gaps.has(date) }
+    }
+  }
 
   (days, season) = (days_of(db, id, year), db.season(year))
   budget = Budget {
@@ -50,23 +59,30 @@ pub fn of_room(db: State, id: Str, room: Room, year: time.Year, today: Date) -> 
     visiting_minutes: season.visiting_minutes(),
   }
 
+  prove days.sum(day => light.dose(day.accepted)) == days.sum(day => day.light(:accepted))
+  prove days.sum(day => light.dose(day.reported)) == days.sum(day => day.light(:reported))
+  prove every date in dates_in(year) { season.opens(date) == audit.is_open(db, date) }
+  prove season.open_days_from(today).size
+    == dates_in(year).count(date => date >= today and season.opens(date))
+  prove budget.days_left == audit.open_days_left(db, year, today)
+
   // Until the season has been set, nobody knows on which days a sheet was due.
   is_watched = db.seasons.has(year) and not room.is_retired
   start = min(room.added_on(), days.first()?.date else today)
   due = season.open_days_from(start).filter(date => is_watched and date < today)
   covered = Set.of(days.map(day => day.date))
+  prove start <= room.added_on()
+  prove every date in dates_in(year) { covered.has(date) == audit.has_sheet(db, id, date) }
+  prove every date in dates_in(year) {
+    due.has(date) == (is_watched and start <= date < today and audit.is_open(db, date))
+  }
+
   Ledger { budget, days, gaps: due.filter(date => not covered.has(date)) }
 }
 
 // The days of one year that have a waiting or an accepted sheet.
 pub fn days_of(db: State, room_id: Str, year: time.Year) -> List<Day> {
-  claim every day in result { day.matches_sheets(db, room_id) }
-  claim every date: Date {
-    result.any(day => day.date == date)
-      == (date.year == year and audit.has_sheet(db, room_id, date))
-  }
-
-  claim are_in_order(result.map(day => day.date))
+  claim are_days_of(result, db, room_id, year)
   claim every tally: Tally {
     result.sum(day => day.light(tally)) == audit.light_in_year(db, room_id, year, tally)
   }
@@ -129,6 +145,16 @@ spec fn Day.spells(self, tally: Tally) -> [Spell] {
 }
 
 spec fn Day.light(self, tally: Tally) -> Int { light_before(@spells(tally), minutes_in_day) }
+
+// They're just the year's days that have a sheet, in order, and each has that day's light.
+pub spec fn are_days_of(days: [Day], db: State, room_id: Str, year: time.Year) -> Bool {
+  are_in_order(days.map(day => day.date))
+    and days.all(day => day.matches_sheets(db, room_id))
+    and every date: Date {
+      days.any(day => day.date == date)
+        == (date.year == year and audit.has_sheet(db, room_id, date))
+    }
+}
 
 // Each of its minutes is as bright as the saved sheets say.
 spec fn Day.matches_sheets(self, db: State, room_id: Str) -> Bool {

@@ -3,6 +3,7 @@ import time { Date }
 import server/backend { Now, User }
 import ./access
 import ./account
+import ./audit
 import ./ledger { Ledger }
 import ./rooms { ListedRoom }
 import ./state { State }
@@ -21,6 +22,20 @@ pub data RoomYear {
 }
 
 export query get(_: User, db: State, now: Now, id: Text, asked: time.Year?) -> RoomYear {
+  claim succeeds == (db.rooms.row(id) is not none)
+  claim if succeeds {
+    result.today == db.today(now)
+      and result.year == min(asked else result.today.year, result.today.year)
+  }
+
+  claim if succeeds {
+    audit.never_overspends(result.ledger.budget, db, id, result.year, result.today)
+  }
+
+  claim if succeeds and db.rooms.row(id) is some(room) {
+    audit.is_budget_of(result.ledger.budget, db, id, room, result.year, result.today)
+  }
+
   (saved, today) = (access.room(db, id), db.today(now))
   year = min(asked else today.year, today.year)
   earliest = db.sheets.all_by(it => it.room_day).under(id).limit(1).values()

@@ -68,3 +68,13 @@ pub fn rooms_exist(before: State, after: State) -> Bool {
     id => after.rooms.has(id),
   ) and after.rooms.all_changes(before.rooms, (id, _, _) => after.rooms.has(id))
 }
+
+// An open day outside its season's year would never be counted among those that are left.
+pub fn seasons_are_in_their_years(before: State, after: State) -> Bool {
+  after.seasons.all_changes(before.seasons, (year, _, new_season) => {
+    season = new_season else return true
+    season.first_day.year == year
+      and season.last_day.year == year
+      and season.exceptions.all(it => it.date.year == year)
+  })
+}

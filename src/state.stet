@@ -35,7 +35,9 @@ pub fn State.today(self, now: Moment) -> time.Date {
 }
 
 pub fn State.season(self, year: time.Year) -> Season {
-  @seasons.get(year) else Season.all_year(year)
+  season = @seasons.get(year) else return Season.all_year(year)
+  if season.first_day.year != year { panic("a season is saved under its own year") }
+  season
 }
 
 pub fn State.room_of(self, sheet: Sheet) -> Room {
@@ -148,5 +150,11 @@ pub State is saved_state.Stored {
       rules.rooms_exist(before, after),
     )
     proved require kept_rooms
+
+    kept_seasons = checks.keeps_rule(
+      "a season lies within its own year",
+      rules.seasons_are_in_their_years(before, after),
+    )
+    proved require kept_seasons
   }
 }

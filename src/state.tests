@@ -2,6 +2,7 @@
 // would notice if a rule were weakened or removed.
 import time
 import ../share/report { Report, Status }
+import ../share/season { Exception }
 import ./room { Allowance, RoomDetails }
 
 const yesterday = time.Date { year: 2027, month: 6, day: 1 }
@@ -74,6 +75,16 @@ test "only a conservator can change the season or the clock" {
   expect is_allowed(user_id, db => db.seasons.put(2027, Season.all_year(2027)))
     == (user_id == "cora")
   expect is_allowed(user_id, db => { db.time_zone = "Europe/London" }) == (user_id == "cora")
+}
+
+test "a season lies within its own year" {
+  (this_year, next_day) = (Season.all_year(2027), time.Date { year: 2028, month: 1, day: 1 })
+  astray = each(
+    Season.all_year(2026),
+    Season { ..this_year, last_day: next_day },
+    Season { ..this_year, exceptions: [Exception { date: next_day, is_open: true }] },
+  )
+  expect not is_allowed("cora", db => db.seasons.put(2027, astray))
 }
 
 test "only its guide can write on a sheet" {
