@@ -28,7 +28,9 @@ The brief is silent on these. Each has the answer that the app gives today.
 ### The record
 - The times and readings on an accepted sheet can't change. A conservator has to return it first.
 - No sheet is for a day that hasn't come yet, or for a room that doesn't exist.
+- Only its guide can correct or withdraw a sheet, and a withdrawal is final.
 - No room or sheet is ever deleted, and a sheet's history is never rewritten.
+- Each change to a sheet adds one step to its history, which says who really made it, when, and what they did. Nothing else is added there.
 
 ## Other rules that people will notice
 - The daily hours are never longer than the visiting day. An open day counts as one that's left until midnight, even once its sheet is in.
@@ -38,7 +40,7 @@ The brief is silent on these. Each has the answer that the app gives today.
 - Light is rounded up to a whole lux-hour to be shown, and what's left is rounded down. The daily hours come from the exact figures.
 - A new allowance applies to the whole of this year and to later ones. A past year keeps the one that it ended with.
 - A sheet is for one room and one day, this year or last, and has up to 48 readings of 1 to 150,000 lux. Its times are to the minute, and any seconds are dropped. Closing at 00:00 means at the end of the day. A sheet with no readings says that the shutters stayed closed.
-- A guide can correct or withdraw a sheet that's waiting or returned. A correction waits for the conservator again, and a withdrawal is final.
+- A guide can correct or withdraw a sheet that's waiting or returned. A correction waits for the conservator again.
 - Returning a sheet needs a reason. A conservator can return one that they've accepted, or accept one that they've returned.
 - Review shows the oldest 60 waiting sheets. "Accept all" leaves out any that has a note, was corrected, overlaps another, reads over twice the usual brightness or lets light into an overspent room. If one of the rest has changed meanwhile, it accepts none.
 - Once the season is set, a past open day with no waiting or accepted sheet is listed as missing, from the day that the room was added or its first sheet that year. No light is assumed for it.

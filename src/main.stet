@@ -17,8 +17,8 @@ import ./people
 import ./routes
 import ./state { database }
 
-// Only access.event can look inside a sheet's history.
-claim never uses private_rows.read_as except [access.event]
+// Only access.event can look inside a sheet's history, apart from the rules, which send no reply.
+claim never uses private_rows.read_as except [access.event, state.State.rules]
 
 fn main() {
   system.private_file_modes()  // so that this machine's other users can't read what it saves

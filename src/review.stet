@@ -2,12 +2,13 @@
 import calls { Seen }
 import time
 import server/backend { Now, Staff, Tx, User }
+import server/private_rows { Private }
 import ../share/light
 import ./access
 import ./ledger
 import ./register { ShownSheet, Version }
 import ./room { Remark }
-import ./sheet { Sheet }
+import ./sheet { Event, Sheet }
 import ./state { State }
 
 // `adds` is the light that accepting it would add to what's been used, in lux-minutes. `notes` are
@@ -78,8 +79,28 @@ export mutation accept_all(
   seen: Seen<List<Version>>,
 ) -> Int {
   for version in seen.value {
-    // Accepting a sheet leaves what's written on it alone.
-    invariant every id: Text { db.sheets.row(id)?.report == (old db).sheets.row(id)?.report }
+    // A sheet that's listed twice is refused the second time, so none takes more than one step.
+    invariant every id: Text {
+      identical(db.sheets.row(id), (old db).sheets.row(id))
+        or is_just_accepted((old db).sheets.row(id), db.sheets.row(id))
+    }
+
+    // Each new event is the acceptance of one of those.
+    invariant every key: (Text, Int) {
+      identical(db.history.row(key), (old db).history.row(key))
+        or db.sheets.row(key.0) is some(sheet)
+          and key.1 == sheet.revision
+          and is_just_accepted((old db).sheets.row(key.0), sheet)
+          and identical(
+            db.history.row(key),
+            some(Private(sheet.guide_id, Event {
+              step: :accept,
+              user_id: tx.user_id,
+              at: tx.now,
+              remark: "",
+            })),
+          )
+    }
 
     // The history only grows, so a step that's new here was new when this change began.
     invariant every key: (Text, Int) {
@@ -90,6 +111,15 @@ export mutation accept_all(
   }
 
   seen.value.size
+}
+
+spec fn is_just_accepted(before: Sheet?, after: Sheet?) -> Bool {
+  (some(previous), some(sheet)) = (before, after) else return false
+  previous.status is :waiting | :returned
+    and sheet.status is :accepted
+    and sheet.revision == previous.revision + 1
+    and sheet.guide_id == previous.guide_id
+    and sheet.report == previous.report
 }
 
 // An accepted sheet can be returned too, since a mistake may only be noticed later.

@@ -1,5 +1,7 @@
 // What has to be true of every change, from the State `before` it to the State `after`. state.stet
 // enforces these. Each looks only at the rows that changed.
+import server/private_rows
+import ./sheet { Event, Sheet }
 import ./state { State }
 
 pub fn rooms_are_untouched(before: State, after: State) -> Bool {
@@ -37,6 +39,27 @@ pub fn makes_no_decision(before: State, after: State) -> Bool {
   })
 }
 
+// A sheet only comes to be waiting or withdrawn by its own guide's hand, and never from accepted.
+pub fn corrects_and_withdraws_only_own_sheets(before: State, after: State, user_id: Str) -> Bool {
+  after.sheets.all_changes(before.sheets, (_, old_sheet, new_sheet) => {
+    sheet = new_sheet else return true
+    sheet.status is :accepted | :returned
+      or (sheet.guide_id == user_id and old_sheet?.status != :accepted)
+  })
+}
+
+pub fn withdrawn_sheets_are_untouched(before: State, after: State) -> Bool {
+  after.sheets.all_old_rows(before.sheets, sheet => sheet.status is not :withdrawn)
+}
+
+pub fn retired_rooms_get_no_sheets(before: State, after: State) -> Bool {
+  after.sheets.all_new_values(
+    before.sheets,
+    sheet => sheet.report.room_id,
+    id => after.rooms.get(id)?.is_retired != true,
+  )
+}
+
 pub fn accepted_readings_are_fixed(before: State, after: State) -> Bool {
   after.sheets.all_changes(before.sheets, (_, old_sheet, new_sheet) => {
     (old_sheet?.status != :accepted and new_sheet?.status != :accepted)
@@ -52,13 +75,41 @@ pub fn dates_have_come(before: State, after: State, now: Moment) -> Bool {
   )
 }
 
-// Each sheet that changed is still there, and has a new event that's private to its guide.
+// Each sheet that changed is still there, and has a new event that's private to its guide. Its
+// revision is the next, so it can't be mistaken for a version that someone saw earlier.
 pub fn each_step_is_recorded(before: State, after: State) -> Bool {
-  after.sheets.all_changes(before.sheets, (id, _, new_sheet) => {
+  after.sheets.all_changes(before.sheets, (id, old_sheet, new_sheet) => {
     new_sheet is some(sheet)
+      and sheet.revision == (old_sheet?.revision else 0) + 1
       and not before.history.has((id, sheet.revision))
       and after.history.get((id, sheet.revision))?.owner == sheet.guide_id
   })
+}
+
+// Each new event is about a sheet that has just changed, and says who changed it, when and how.
+// This reads private rows, so main.stet lets only `State.rules` call it.
+pub fn new_events_are_true(before: State, after: State, user_id: Str, now: Moment) -> Bool {
+  after.history.all_changes(before.history, ((id, revision), _, new_row) => {
+    stored = new_row else return true
+    (previous, some(sheet)) = (before.sheets.get(id), after.sheets.get(id)) else return false
+    event = stored.read(private_rows.read_as(sheet.guide_id)) else return false
+    revision == sheet.revision
+      and previous?.revision != revision
+      and event.user_id == user_id
+      and event.at == now
+      and describes(event, previous, sheet)
+  })
+}
+
+fn describes(event: Event, previous: Sheet?, sheet: Sheet) -> Bool {
+  reads_the_same = previous?.report == sheet.report
+  match event.step {
+    :hand_in => sheet.status is :waiting and previous is none
+    :correct => sheet.status is :waiting and previous is not none
+    :withdraw => sheet.status is :withdrawn and reads_the_same
+    :accept => sheet.status is :accepted and reads_the_same
+    :send_back => sheet.status is :returned and reads_the_same and not event.remark.is_blank()
+  }
 }
 
 pub fn rooms_exist(before: State, after: State) -> Bool {

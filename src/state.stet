@@ -118,6 +118,22 @@ pub State is saved_state.Stored {
     )
     proved require kept_decisions
 
+    kept_own_steps = tx.keeps_rule(
+      "only its guide can correct or withdraw a sheet, and not while it's accepted",
+      rules.corrects_and_withdraws_only_own_sheets(before, after, tx.user_id),
+    )
+    proved require kept_own_steps
+
+    kept_withdrawals =
+      tx.keeps_rule("a withdrawal is final", rules.withdrawn_sheets_are_untouched(before, after))
+    proved require kept_withdrawals
+
+    kept_retired = tx.keeps_rule(
+      "a retired room takes no new sheets",
+      rules.retired_rooms_get_no_sheets(before, after),
+    )
+    proved require kept_retired
+
     kept_accepted = tx.keeps_rule(
       "an accepted sheet's readings can't change",
       rules.accepted_readings_are_fixed(before, after),
@@ -135,6 +151,12 @@ pub State is saved_state.Stored {
       rules.each_step_is_recorded(before, after),
     )
     proved require kept_record
+
+    kept_events = tx.keeps_rule(
+      "a step in a sheet's history says who really took it, when, and what they did",
+      rules.new_events_are_true(before, after, tx.user_id, tx.now),
+    )
+    proved require kept_events
 
     kept_history = tx.keeps_rule(
       "a sheet's history is never rewritten",

@@ -1,6 +1,8 @@
 // These tests break each rule in `State.rules` on purpose. The mutations never do, so nothing else
-// would notice if a rule were weakened or removed.
+// would notice if a rule were weakened or removed. Each says which rule has to refuse the change,
+// since another might hide that this one is gone.
 import time
+import server/saved_state { Tx }
 import ../share/report { Report, Status }
 import ../share/season { Exception }
 import ./room { Allowance, RoomDetails }
@@ -21,122 +23,222 @@ fn room_allowed(amounts: [Int]) -> Room {
   }
 }
 
-fn sheet_by(guide_id: Str, room_id: Str = "library", date: time.Date = today) -> Sheet {
-  Sheet { report: Report { room_id, date, readings: [] }, guide_id, status: :waiting, revision: 0 }
-}
-
-// Saves a sheet and a line of its history, with none of the mutations' checks.
-fn save(edit db: State, id: Str, sheet: Sheet) {
-  revision = db.sheets.get(id)?.revision else 0
-  db.record(saved_state.fake_tx("", Moment.epoch()), id, Sheet { ..sheet, revision }, :correct, "")
-}
-
-fn house_with(first: Sheet) -> State {
-  var db = State {}
-  db.rooms.insert("library", room_allowed([1_000]))
-  save(edit db, "first", first)
-  db
+fn sheet_by(
+  guide_id: Str,
+  status: Status = :waiting,
+  room_id: Str = "library",
+  date: time.Date = today,
+) -> Sheet {
+  Sheet { report: Report { room_id, date, readings: [] }, guide_id, status, revision: 0 }
 }
 
 // Cora is the conservator, and everyone else is a guide.
-fn keeps_rules(user_id: Str, before: State, after: State) -> Bool {
+fn tx_of(user_id: Str) -> Tx {
   role: Role = if user_id == "cora" { :conservator } else { :guide }
-  var tx = saved_state.fake_tx(user_id, today.start_of_day(), role.rank())
-  saved_state.run_rules(before, after, edit tx)
-  tx.broken_rule is none
+  saved_state.fake_tx(user_id, today.start_of_day(), role.rank())
 }
 
-// Returns whether the rules let `user_id` make this edit, in a house that has a sheet of Ann's.
-fn is_allowed(user_id: Str, status: Status = :waiting, make_edit: fn(edit State)) -> Bool {
-  before = house_with(Sheet { ..sheet_by("ann"), status })
+// Saves a sheet and a true line of its history, with none of the mutations' checks.
+fn save(edit db: State, tx: Tx, id: Str, sheet: Sheet) {
+  revision = db.sheets.get(id)?.revision else 0
+  step: Step = match sheet.status {
+    :waiting => if revision == 0 { :hand_in } else { :correct }
+    :accepted => :accept
+    :returned => :send_back
+    :withdrawn => :withdraw
+  }
+
+  db.record(tx, id, Sheet { ..sheet, revision }, step, "A remark")
+}
+
+// Makes an edit as `user_id`, in a house with one sheet. Returns the name of the first rule that it
+// breaks, or "allowed".
+fn verdict(user_id: Str, first: Sheet = sheet_by("ann"), make_edit: fn(edit State, Tx)) -> Text {
+  var before = State {}, tx = tx_of(user_id)
+  before.rooms.insert("library", room_allowed([1_000]))
+  before.rooms.insert("cellar", Room { ..room_allowed([1_000]), is_retired: true })
+  save(edit before, tx_of(first.guide_id), "first", first)
   var after = copy before
-  make_edit(edit after)
-  keeps_rules(user_id, before, after)
+  make_edit(edit after, tx)
+  saved_state.run_rules(before, after, edit tx)
+  if tx.broken_rule is some(rule) { "{rule.text()}" } else { "allowed" }
+}
+
+// The verdict on replacing that sheet.
+fn verdict_on_step(user_id: Str, from: Sheet, to: Sheet) -> Text {
+  verdict(user_id, from, (db, tx) => save(edit db, tx, "first", to))
 }
 
 test "only a conservator can set someone else's name" {
-  expect is_allowed(each("ann", "cora"), db => db.names.put("ann", "Ann"))
-  expect not is_allowed("bo", db => db.names.put("ann", "Ann"))
+  expect verdict(each("ann", "cora"), (db, _) => db.names.put("ann", "Ann")) == "allowed"
+  expect verdict("bo", (db, _) => db.names.put("ann", "Ann")).contains("someone else's name")
 }
 
 test "only a conservator can change a room or its allowance" {
-  id = each("library", "hall")
-  expect is_allowed("cora", db => db.rooms.put(id, room_allowed([1_000, 2_000])))
-  expect not is_allowed(each("ann", ""), db => db.rooms.put(id, room_allowed([1_000, 2_000])))
+  (id, room) = (each("library", "hall"), room_allowed([1_000, 2_000]))
+  expect verdict("cora", (db, _) => db.rooms.put(id, room)) == "allowed"
+  expect verdict(each("ann", ""), (db, _) => db.rooms.put(id, room)).contains("change a room")
 }
 
 test "a room's earlier allowances are kept" {
-  expect not is_allowed("cora", db => db.rooms.put("library", room_allowed([2_000])))
-  expect not is_allowed("cora", db => db.rooms.put("library", room_allowed([2_000, 1_000])))
+  room = each(room_allowed([2_000]), room_allowed([2_000, 1_000]))
+  expect verdict("cora", (db, _) => db.rooms.put("library", room)).contains("earlier allowances")
 }
 
 test "only a conservator can change the season or the clock" {
-  user_id = each("cora", "ann")
-  expect is_allowed(user_id, db => db.seasons.put(2027, Season.all_year(2027)))
-    == (user_id == "cora")
-  expect is_allowed(user_id, db => { db.time_zone = "Europe/London" }) == (user_id == "cora")
+  (user_id, expected) = each(("cora", "allowed"), ("ann", "the season or the clock"))
+  expect verdict(user_id, (db, _) => db.seasons.put(2027, Season.all_year(2027))).contains(expected)
+  expect verdict(user_id, (db, _) => { db.time_zone = "Europe/London" }).contains(expected)
 }
 
 test "a season lies within its own year" {
   (this_year, next_day) = (Season.all_year(2027), time.Date { year: 2028, month: 1, day: 1 })
   astray = each(
+    Season { ..this_year, first_day: time.Date { year: 2026, month: 12, day: 31 } },
     Season.all_year(2026),
     Season { ..this_year, last_day: next_day },
     Season { ..this_year, exceptions: [Exception { date: next_day, is_open: true }] },
   )
-  expect not is_allowed("cora", db => db.seasons.put(2027, astray))
+  expect verdict("cora", (db, _) => db.seasons.put(2027, astray)).contains("its own year")
 }
 
 test "only its guide can write on a sheet" {
-  id = each("first", "second")
-  expect is_allowed("ann", db => save(edit db, id, sheet_by("ann", date: yesterday)))
-  expect not is_allowed(
-    each("bo", "cora"),
-    db => save(edit db, id, sheet_by("ann", date: yesterday)),
-  )
-  expect not is_allowed("bo", db => save(edit db, "first", sheet_by("bo")))
+  (id, anns) = (each("first", "second"), sheet_by("ann", date: yesterday))
+  expect verdict("ann", (db, tx) => save(edit db, tx, id, anns)) == "allowed"
+  expect verdict(each("bo", "cora"), (db, tx) => save(edit db, tx, id, anns)).contains("can write")
+  expect verdict_on_step("bo", sheet_by("ann"), sheet_by("bo")).contains("can write")
 }
 
 test "no sheet is for a day that hasn't come" {
-  id = each("first", "second")
-  expect not is_allowed("ann", db => save(edit db, id, sheet_by("ann", date: tomorrow)))
+  (id, early) = (each("first", "second"), sheet_by("ann", date: tomorrow))
+  expect verdict("ann", (db, tx) => save(edit db, tx, id, early)).contains("hasn't come")
 }
 
 test "a sheet is never deleted, and each step is added to its history" {
-  expect not is_allowed(each("ann", "cora"), db => db.sheets.remove("first"))
-  expect not is_allowed("ann", db => db.sheets.put("second", sheet_by("ann")))
-  unrecorded = Sheet { ..sheet_by("ann", date: yesterday), revision: 1 }
-  expect not is_allowed("ann", db => db.sheets.put("first", unrecorded))
+  rule = "a sheet is never deleted, and each step is added to its history"
+  expect verdict(each("ann", "cora"), (db, _) => db.sheets.remove("first")) == rule
+  expect verdict("ann", (db, _) => db.sheets.put("second", sheet_by("ann"))) == rule
+  unrecorded = Sheet { ..sheet_by("ann", date: yesterday), revision: each(1, 2) }
+  expect verdict("ann", (db, _) => db.sheets.put("first", unrecorded)) == rule
+}
+
+test "a sheet's revisions go up one at a time" {
+  skipping = Sheet { ..sheet_by("ann"), revision: each(-1, 2) }
+  expect verdict("ann", (db, tx) => db.record(tx, "first", skipping, :correct, ""))
+    .contains("each step is added")
 }
 
 test "a sheet's history is never rewritten" {
-  expect not is_allowed(each("ann", "cora"), db => db.history.remove(("first", 1)))
+  expect verdict(each("ann", "cora"), (db, _) => db.history.remove(("first", 1)))
+    .contains("never rewritten")
 }
 
 test "a sheet's room exists, and no room is deleted" {
-  expect not is_allowed("ann", db => save(edit db, "second", sheet_by("ann", room_id: "attic")))
-  expect not is_allowed("cora", db => db.rooms.remove("library"))
+  rule = "a sheet's room exists, and no room is deleted"
+  expect verdict("ann", (db, tx) => save(edit db, tx, "second", sheet_by("ann", room_id: "attic")))
+    == rule
+  expect verdict("cora", (db, _) => db.rooms.remove(each("library", "cellar"))) == rule
 }
+
+test "a retired room takes no new sheets, though one that it has can be corrected" {
+  (id, retired) = (each("first", "second"), sheet_by("ann", room_id: "cellar"))
+  expect verdict("ann", (db, tx) => save(edit db, tx, id, retired)).contains("retired room")
+  expect verdict_on_step("ann", retired, sheet_by("ann", room_id: "cellar", date: yesterday))
+    == "allowed"
+}
+
+// ## Who may take each step
 
 test "only a conservator can accept or return a sheet, or take back an acceptance" {
   (from, to): (Status, Status) = each(
     (:waiting, :accepted),
     (:waiting, :returned),
     (:accepted, :returned),
-    (:accepted, :withdrawn),
+    (:returned, :accepted),
   )
-  user_id = each("cora", "ann", "bo")
-  decided = Sheet { ..sheet_by("ann"), status: to }
-  expect is_allowed(user_id, from, db => save(edit db, "first", decided)) == (user_id == "cora")
+  (was, decided) = (sheet_by("ann", from), sheet_by("ann", to))
+  expect verdict_on_step("cora", was, decided) == "allowed"
+  expect verdict_on_step(each("ann", "bo"), was, decided).contains("accept or return")
+}
+
+test "only its guide can correct or withdraw a sheet" {
+  (was, next) =
+    (sheet_by("ann", each(:waiting, :returned)), sheet_by("ann", each(:waiting, :withdrawn)))
+  expect verdict_on_step("ann", was, next) == "allowed"
+  expect verdict_on_step(each("bo", "cora"), was, next).contains("correct or withdraw")
+}
+
+test "nobody can correct or withdraw an accepted sheet, even if it's the conservator's own" {
+  (owner, to): (Str, Status) = (each("ann", "cora"), each(:waiting, :withdrawn))
+  (was, next) = (sheet_by(owner, :accepted), sheet_by(owner, to))
+  expect verdict_on_step("cora", was, next).contains("correct or withdraw")
+  expect verdict_on_step(each("ann", "bo"), was, next).contains("take back an acceptance")
+}
+
+test "a withdrawal is final" {
+  (user_id, to): (Str, Status) =
+    each(("ann", :waiting), ("ann", :withdrawn), ("cora", :accepted), ("cora", :returned))
+  expect verdict_on_step(user_id, sheet_by("ann", :withdrawn), sheet_by("ann", to))
+    == "a withdrawal is final"
 }
 
 test "an accepted sheet's readings can't change, even if it's the conservator's own" {
-  before = house_with(Sheet { ..sheet_by("cora"), status: :accepted })
-  var after = copy before
-  save(edit after, "first", Sheet {
-    ..sheet_by("cora", date: yesterday),
-    status: each(:accepted, :waiting),
-  })
+  (from, to): (Status, Status) =
+    each((:accepted, :accepted), (:accepted, :returned), (:waiting, :accepted))
+  rewritten = sheet_by("cora", to, date: yesterday)
+  expect verdict_on_step("cora", sheet_by("cora", from), rewritten)
+    .contains("readings can't change")
+  expect verdict_on_step("cora", sheet_by("cora", :accepted), sheet_by("cora", date: yesterday))
+    .contains("correct or withdraw")
+}
 
-  expect not keeps_rules("cora", before, after)
+// ## What the history says
+
+const true_history = "a step in a sheet's history says who really took it, when, and what they did"
+
+test "a step can't be put in someone else's name, or at another time" {
+  (accepted, now) = (Sheet { ..sheet_by("ann", :accepted), revision: 1 }, today.start_of_day())
+  forged = each(saved_state.fake_tx("di", now), saved_state.fake_tx("cora", now - 1m))
+  expect verdict("cora", (db, _) => db.record(forged, "first", accepted, :accept, ""))
+    == true_history
+}
+
+test "a step can't be called what it wasn't" {
+  (id, status, true_step): (Str, Status, Step) = each(
+    ("second", :waiting, :hand_in),
+    ("first", :waiting, :correct),
+    ("first", :withdrawn, :withdraw),
+    ("first", :accepted, :accept),
+    ("first", :returned, :send_back),
+  )
+  sheet = Sheet { ..sheet_by("cora", status), revision: if id == "first" { 1 } else { 0 } }
+  for step in Step.all {
+    expect verdict("cora", sheet_by("cora"), (db, tx) => db.record(tx, id, sheet, step, "A remark"))
+      == if step == true_step { "allowed" } else { true_history }
+  }
+}
+
+test "a withdrawal or a return can't hide a correction" {
+  rewritten = sheet_by("cora", each(:withdrawn, :returned), date: yesterday)
+  expect verdict_on_step("cora", sheet_by("cora"), rewritten) == true_history
+}
+
+test "a return has to have a reason" {
+  returned = Sheet { ..sheet_by("ann", :returned), revision: 1 }
+  expect verdict("cora", (db, tx) => db.record(tx, "first", returned, :send_back, each("", " ")))
+    == true_history
+}
+
+test "a step that never happened can't be added to a history" {
+  event = Event { step: :correct, user_id: "ann", at: today.start_of_day(), remark: "" }
+  key: (Text, Int) = each(("first", 0), ("first", 2), ("second", 1))
+  expect verdict("ann", (db, _) => db.history.insert(key, Private("ann", event))) == true_history
+}
+
+test "a step can't be made readable by another guide" {
+  reason = Event { step: :send_back, user_id: "cora", at: today.start_of_day(), remark: "Too dim" }
+  expect verdict("cora", (db, _) => {
+    db.sheets.put("first", Sheet { ..sheet_by("ann", :returned), revision: 2 })
+    db.history.insert(("first", 2), Private("bo", reason))
+  }).contains("each step is added")
 }
