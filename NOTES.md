@@ -14,7 +14,7 @@ The brief is silent on these. Each has the answer that the app gives today.
 - A visitor sees only the sign-in form. Nobody joins without a conservator's invitation.
 - A **guide** sees every room's figures, and the times and readings on every sheet. They hand in sheets, and correct or withdraw their own.
 - A **conservator** can do all that. They also accept and return sheets, look after the rooms, the season and the house's clock, and invite, promote and disable people.
-- Only a conservator can change an allowance. Each change is kept, with who made it and why.
+- Only a conservator can change an allowance. Each change is kept, with who really made it, on what day, and why.
 - Only a conservator can accept or return a sheet, and only as it was when they saw it.
 - Nobody hands in a sheet in someone else's name, or changes what someone else wrote.
 - A guide's notes on a sheet, and the reasons for returning it, are read only by that guide and the conservators.
@@ -38,7 +38,7 @@ The brief is silent on these. Each has the answer that the app gives today.
 - The house's clock is UTC until a conservator sets its time zone. Times on a sheet are read off the wall clock, with no allowance for the night when the clocks change.
 - Light on a day when the house is closed counts like any other.
 - Light is rounded up to a whole lux-hour to be shown, and what's left is rounded down. The daily hours come from the exact figures.
-- A new allowance applies to the whole of this year and to later ones. A past year keeps the one that it ended with.
+- A new allowance applies to the whole of this year and to later ones. A past year keeps the one that it ended with. That goes by the house's clock, so a change of time zone around midnight on New Year's Eve can reopen the old year for a day or so.
 - A sheet is for one room and one day, this year or last, and has up to 48 readings of 1 to 150,000 lux. Its times are to the minute, and any seconds are dropped. Closing at 00:00 means at the end of the day. A sheet with no readings says that the shutters stayed closed.
 - A guide can correct or withdraw a sheet that's waiting or returned. A correction waits for the conservator again.
 - Returning a sheet needs a reason. A conservator can return one that they've accepted, or accept one that they've returned.

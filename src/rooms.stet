@@ -1,7 +1,7 @@
 // Listing the rooms, and the conservator's changes to them.
 import calls { Edit }
 import unicode
-import server/backend { Now, Staff, Tx, User }
+import server/backend { Staff, Tx, User }
 import ../share/units { LuxHours }
 import ./access
 import ./room { Allowance, Remark, Room, RoomDetails }
@@ -24,7 +24,7 @@ export query list(_: User, db: State) -> List<ListedRoom> {
 }
 
 export mutation add(
-  conservator: Staff,
+  _: Staff,
   edit db: State,
   edit tx: Tx,
   details: RoomDetails,
@@ -35,7 +35,7 @@ export mutation add(
   first = Allowance {
     lux_hours: allowance,
     set_on: db.today(tx.now),
-    set_by: conservator.id,
+    set_by: tx.user_id,
     reason: "",
   }
 
@@ -58,13 +58,23 @@ export mutation set_details(
 
 // The new allowance is for the whole of this year, and for the years after it.
 export mutation set_allowance(
-  conservator: Staff,
+  _: Staff,
   edit db: State,
-  now: Now,
+  edit tx: Tx,
   id: Text,
   change: Edit<LuxHours>,
   reason: Remark,
 ) -> LuxHours {
+  // A different amount applies from the start of this year, and to no earlier one.
+  claim if succeeds
+      and (old db).rooms.row(id) is some(previous)
+      and result != previous.allowance() {
+    every year: Int {
+      db.rooms.row(id)?.allowance_in(year)
+        == if year < (old db).today(tx.now).year { previous.allowance_in(year) } else { result }
+    }
+  }
+
   var saved = access.room(db, id)
   lux_hours = change.over(saved.allowance())
   if lux_hours == saved.allowance() { return lux_hours }
@@ -74,8 +84,8 @@ export mutation set_allowance(
 
   saved.allowances.push(Allowance {
     lux_hours,
-    set_on: db.today(now),
-    set_by: conservator.id,
+    set_on: db.today(tx.now),
+    set_by: tx.user_id,
     reason,
   })
 

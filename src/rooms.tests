@@ -1,11 +1,13 @@
 import test_tabs { css }
-import server/scenarios { TestClient, anonymous }
+import server/scenarios { TestClient, anonymous, kill, start, wait }
 import ./account { joined, signed_in }
 import ./board { before_march_weekends }
 import ./main { play }
 import ./people { invited }
 import ./review { correction }
 import ./sheets { hand_in_as }
+import ./calendar
+import ./room_year
 
 with scenarios
 
@@ -77,6 +79,31 @@ test "one conservator's allowance doesn't overwrite another's unseen" {
     expect cora.send(Server.rooms.set_allowance(id, Edit.of(6_000, 7_000), "New blinds")) fails e
       and e.code == "changed_elsewhere"
     expect cora.send(Server.rooms.list())[0].allowance == 3_000
+  })
+}
+
+test "the house's clock says which year an allowance is for, even if it's put back over New Year" {
+  play(() => {
+    id = add_room(signed_in("admin"), "Library", 200, 6_000)
+    kill()
+    wait(24h * 305 + 16h)  // That's 01:00 on January 1 in UTC.
+    start([])
+    cora = signed_in("admin")
+    _ = cora.send(Server.rooms.set_allowance(id, Edit.of(6_000, 5_000), "Fading"))
+    expect allowances_by_year(cora, id) == [(2027, 6_000), (2028, 5_000)]
+
+    to_honolulu: Edit<Text?> = Edit.of(some("UTC"), some("Pacific/Honolulu"))
+    _ = cora.send(Server.calendar.set_time_zone(to_honolulu))
+    expect allowances_by_year(cora, id) == [(2027, 6_000)]
+    _ = cora.send(Server.rooms.set_allowance(id, Edit.of(5_000, 4_000), "Worse than I thought"))
+    wait(10h)
+    expect allowances_by_year(signed_in("admin"), id) == [(2027, 4_000), (2028, 4_000)]
+  })
+}
+
+fn allowances_by_year(reader: TestClient, id: Str) -> List<(Int, Int)> {
+  reader.send(Server.room_year.get(id, none)).years.map(year => {
+    (year, Int(reader.send(Server.room_year.get(id, year)).ledger.budget.allowance))
   })
 }
 

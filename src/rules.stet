@@ -1,6 +1,8 @@
 // What has to be true of every change, from the State `before` it to the State `after`. state.stet
 // enforces these. Each looks only at the rows that changed.
+import time { Date }
 import server/private_rows
+import ./room { Room }
 import ./sheet { Event, Sheet }
 import ./state { State }
 
@@ -16,9 +18,35 @@ pub fn calendar_is_untouched(before: State, after: State) -> Bool {
 pub fn earlier_allowances_are_kept(before: State, after: State) -> Bool {
   after.rooms.all_changes(before.rooms, (_, old_room, new_room) => {
     (some(previous), some(room)) = (old_room, new_room) else return true
-    count = previous.allowances.size
-    room.allowances.size >= count and room.allowances[..count] == previous.allowances
+    keeps_allowances(previous, room)
   })
+}
+
+fn keeps_allowances(previous: Room, room: Room) -> Bool {
+  count = previous.allowances.size
+  room.allowances.size >= count and room.allowances[..count] == previous.allowances
+}
+
+pub fn new_allowances_are_true(before: State, after: State, user_id: Str, now: Moment) -> Bool {
+  after.rooms.all_changes(before.rooms, (_, old_room, new_room) => {
+    room = new_room else return true
+    are_signed(room, old_room?.allowances.size else 0, user_id, before.today(now))
+  })
+}
+
+// The allowances from this position on have the user's name and today's date. Each has a reason
+// too, apart from a room's first.
+fn are_signed(room: Room, from: Size, user_id: Str, today: Date) -> Bool {
+  every i, allowance in room.allowances {
+    i < from or (allowance.set_by == user_id and allowance.set_on == today and (i == 0 or not allowance.reason.is_blank()))
+  }
+}
+
+// The harm that those two rules are there to prevent. A year that's over was rationed by its
+// allowance, so a later change mustn't make it look overspent, or hide that it was.
+pub proof fn past_years_keep_their_allowances(previous: Room, room: Room, user_id: Str, today: Date, year: Int) {
+  require keeps_allowances(previous, room) and are_signed(room, previous.allowances.size, user_id, today)
+  claim if year < today.year { room.allowance_in(year) == previous.allowance_in(year) }
 }
 
 pub fn writes_only_on_own_sheets(before: State, after: State, user_id: Str) -> Bool {

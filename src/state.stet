@@ -100,6 +100,12 @@ pub State is saved_state.Stored {
     )
     proved require kept_allowances
 
+    kept_signatures = tx.keeps_rule(
+      "a new allowance says who really set it, on what day, and why",
+      rules.new_allowances_are_true(before, after, tx.user_id, tx.now),
+    )
+    proved require kept_signatures
+
     kept_calendar = tx.keeps_rule(
       "only a conservator can change the season or the clock",
       is_conservator or rules.calendar_is_untouched(before, after),

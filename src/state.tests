@@ -18,7 +18,7 @@ fn room_allowed(amounts: [Int]) -> Room {
       lux_hours,
       set_on: today,
       set_by: "cora",
-      reason: "",
+      reason: "The silk is splitting.",
     }),
   }
 }
@@ -83,6 +83,27 @@ test "only a conservator can change a room or its allowance" {
 test "a room's earlier allowances are kept" {
   room = each(room_allowed([2_000]), room_allowed([2_000, 1_000]))
   expect verdict("cora", (db, _) => db.rooms.put("library", room)).contains("earlier allowances")
+}
+
+test "a new allowance says who really set it, on what day, and why" {
+  (id, position) = each(("library", 1), ("hall", 0), ("hall", 1))
+  var room = room_allowed([1_000, 2_000])
+  true_one = copy room.allowances[position]
+  room.allowances[position] = each(
+    Allowance { ..true_one, set_by: "di" },
+    Allowance { ..true_one, set_on: yesterday },
+    Allowance { ..true_one, set_on: tomorrow },
+    Allowance { ..true_one, set_on: time.Date { year: 2026, month: 12, day: 31 } },
+  )
+  expect verdict("cora", (db, _) => db.rooms.put(id, room)).contains("who really set it")
+}
+
+test "only a room's first allowance may have no reason" {
+  var unexplained = room_allowed([1_000, 2_000]), first = room_allowed([1_000])
+  unexplained.allowances[1].reason = each("", " ")
+  first.allowances[0].reason = ""
+  expect verdict("cora", (db, _) => db.rooms.put("library", unexplained)).contains("and why")
+  expect verdict("cora", (db, _) => db.rooms.put("hall", first)) == "allowed"
 }
 
 test "only a conservator can change the season or the clock" {
