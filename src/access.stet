@@ -17,9 +17,22 @@ pub fn sheet(db: State, id: Str) -> Sheet {
   db.sheets.get(id) else fail calls.not_found("There's no such sheet.")
 }
 
+// Who may take each step, as NOTES.md puts it. The table below is proved to agree.
+pub spec fn may_take(user: User, saved: Sheet, step: Step) -> Bool {
+  is_conservator = user.role >= roles.Role.conservator.rank()
+  match step {
+    :hand_in => false
+    :correct | :withdraw => saved.guide_id == user.id and saved.status is :waiting | :returned
+    :accept => is_conservator and saved.status is :waiting | :returned
+    :send_back => is_conservator and saved.status is :waiting | :accepted
+  }
+}
+
 // Returns why `user` may not take this step with a sheet, or none if they may. The screens ask this
 // too, so they offer only what the server would allow.
 pub fn refusal(user: User, saved: Sheet, step: Step) -> Str? {
+  claim (result is none) == may_take(user, saved, step)
+
   is_conservator = roles.is_conservator(user.role)
   step_rules(step, saved.status, is_own: saved.guide_id == user.id, is_conservator: is_conservator)
 }

@@ -12,6 +12,13 @@ import ./state { State }
 // of an id, and a decision is refused if anything has happened to the sheet since.
 pub data Version { id: Text, revision: Int }
 
+// The sheet is still as it was seen, and the user may take this step with it.
+pub spec fn may_decide(db: State, user: User, seen: Version, step: Step) -> Bool {
+  db.sheets.row(seen.id) is some(saved)
+    and saved.revision == seen.revision
+    and access.may_take(user, saved, step)
+}
+
 pub fn sheet_as_seen(db: State, user: User, seen: Seen<Version>, step: Step) -> Sheet {
   id = seen.value.id
   saved = access.sheet_for(db, user, id, step)

@@ -67,6 +67,12 @@ fn waiting_sheet(db: State, user: User, id: Str, saved: Sheet, overspent: [Text]
 }
 
 export mutation accept(conservator: Staff, edit db: State, edit tx: Tx, seen: Seen<Version>) {
+  spec id = seen.value.id
+  claim succeeds == register.may_decide(old db, User.of_staff(conservator), seen.value, :accept)
+  claim if succeeds {
+    db.has_changed_only(old db, id, (old db).sheets.row(id)?.report, :accepted)
+  }
+
   saved = register.sheet_as_seen(db, User.of_staff(conservator), seen, :accept)
   db.record(tx, seen.value.id, Sheet { ..saved, status: :accepted }, :accept, "")
 }
@@ -78,7 +84,24 @@ export mutation accept_all(
   edit tx: Tx,
   seen: Seen<List<Version>>,
 ) -> Int {
-  for version in seen.value {
+  // It accepts just the sheets that were listed, and each only as it was seen.
+  claim if succeeds {
+    every version in seen.value {
+      (old db).sheets.row(version.id)?.revision == version.revision
+        and db.sheets.row(version.id)?.status == :accepted
+    }
+  }
+
+  claim every id: Text {
+    seen.value.any(it => it.id == id) or identical(db.sheets.row(id), (old db).sheets.row(id))
+  }
+
+  for done, version in seen.value {
+    invariant every earlier in seen.value[..done] {
+      (old db).sheets.row(earlier.id)?.revision == earlier.revision
+        and db.sheets.row(earlier.id)?.status == :accepted
+    }
+
     // A sheet that's listed twice is refused the second time, so none takes more than one step.
     invariant every id: Text {
       identical(db.sheets.row(id), (old db).sheets.row(id))
@@ -130,6 +153,14 @@ export mutation send_back(
   seen: Seen<Version>,
   reason: Remark,
 ) {
+  spec id = seen.value.id
+  claim succeeds
+    == (not reason.is_blank()
+      and register.may_decide(old db, User.of_staff(conservator), seen.value, :send_back))
+  claim if succeeds {
+    db.has_changed_only(old db, id, (old db).sheets.row(id)?.report, :returned)
+  }
+
   if reason.is_blank() {
     fail calls.invalid("Tell the guide what to put right.", field: "reason")
   }

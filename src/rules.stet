@@ -38,14 +38,24 @@ pub fn new_allowances_are_true(before: State, after: State, user_id: Str, now: M
 // too, apart from a room's first.
 fn are_signed(room: Room, from: Size, user_id: Str, today: Date) -> Bool {
   every i, allowance in room.allowances {
-    i < from or (allowance.set_by == user_id and allowance.set_on == today and (i == 0 or not allowance.reason.is_blank()))
+    i < from
+      or (allowance.set_by == user_id
+        and allowance.set_on == today
+        and (i == 0 or not allowance.reason.is_blank()))
   }
 }
 
 // The harm that those two rules are there to prevent. A year that's over was rationed by its
 // allowance, so a later change mustn't make it look overspent, or hide that it was.
-pub proof fn past_years_keep_their_allowances(previous: Room, room: Room, user_id: Str, today: Date, year: Int) {
-  require keeps_allowances(previous, room) and are_signed(room, previous.allowances.size, user_id, today)
+pub proof fn past_years_keep_their_allowances(
+  previous: Room,
+  room: Room,
+  user_id: Str,
+  today: Date,
+  year: Int,
+) {
+  require keeps_allowances(previous, room)
+    and are_signed(room, previous.allowances.size, user_id, today)
   claim if year < today.year { room.allowance_in(year) == previous.allowance_in(year) }
 }
 

@@ -16,6 +16,15 @@ export mutation hand_in(
   report: Report,
   note: Remark,
 ) -> Text {
+  spec today = (old db).today((old tx).now)
+  claim succeeds
+    == ((old db).rooms.row(report.room_id)?.is_retired == false
+      and today.year - 1 <= report.date.year
+      and report.date <= today)
+  claim if succeeds {
+    (old db).sheets.row(result) is none and db.has_changed_only(old db, result, report, :waiting)
+  }
+
   check_room(db, report.room_id)
   check_date(report.date, db.today(tx.now))
   id = tx.new_id()
@@ -35,6 +44,8 @@ export mutation correct(
   change: Edit<Report>,
   note: Remark,
 ) -> Report {
+  claim if succeeds { db.has_changed_only(old db, id, result, :waiting) }
+
   saved = access.sheet_for(db, user, id, :correct)
   report = change.over(saved.report)
   if report.room_id != saved.report.room_id { check_room(db, report.room_id) }
@@ -44,6 +55,12 @@ export mutation correct(
 }
 
 export mutation withdraw(user: User, edit db: State, edit tx: Tx, seen: Seen<Version>) {
+  spec id = seen.value.id
+  claim succeeds == register.may_decide(old db, user, seen.value, :withdraw)
+  claim if succeeds {
+    db.has_changed_only(old db, id, (old db).sheets.row(id)?.report, :withdrawn)
+  }
+
   saved = register.sheet_as_seen(db, user, seen, :withdraw)
   db.record(tx, seen.value.id, Sheet { ..saved, status: :withdrawn }, :withdraw, "")
 }

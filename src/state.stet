@@ -6,7 +6,7 @@ import server/members
 import server/private_rows { Private }
 import server/saved_state
 import server/store
-import ../share/report { Step }
+import ../share/report { Report, Status, Step }
 import ../share/season { Season }
 import ./roles { Role }
 import ./room { Remark, Room }
@@ -57,6 +57,22 @@ pub fn State.record(
   event = Event { step, user_id: tx.user_id, at: tx.now, remark }
   @history.insert((id, revision), Private(sheet.guide_id, event))
   @sheets.put(id, Sheet { ..sheet, revision })
+}
+
+// Since `before`, this sheet has been given that report and status. Nothing else has changed but
+// the history, so a remark can't have been copied to where another guide would read it.
+pub spec fn State.has_changed_only(
+  self,
+  before: State,
+  id: Str,
+  report: Report?,
+  status: Status,
+) -> Bool {
+  @sheets.row(id) is some(sheet)
+    and sheet.report == report
+    and sheet.status == status
+    and @sheets.differs_only_at(before.sheets, id)
+    and identical(self, State { ..before, sheets: @sheets, history: @history })
 }
 
 pub State is store.Tables
