@@ -6,11 +6,12 @@ import ../share/season { day }
 import ./account { joined, signed_in }
 import ./main { play }
 import ./people { invited }
-import ./review { withdraw_as }
+import ./review { as_seen, return_as, withdraw_as }
 import ./rooms { add_room }
 import ./sheets { hand_in_as, report_of }
 import ./register
 import ./calendar
+import ./review
 
 // This fails if a guide can see or change what's another's, or use what's only for conservators. It
 // finds each export by itself. What the whole house shares is listed here.
@@ -58,6 +59,46 @@ test "nothing that one guide can call tells them what another wrote in a note" w
       outsiders: [bo, anonymous()],
       () => ann.post_call(Server.sheets.hand_in(report, "I forgot")),
       () => ann.post_call(Server.sheets.hand_in(report, "Bo forgot")),
+    )
+
+    try_the_rest(bo, library)
+  })
+}
+
+// two_worlds tries each value of a scene in every query. With a reading or a longer remark, this
+// one would be too large to run.
+test "nothing that one guide can call tells them whether another's correction has a note"
+    with scenarios {
+  set_time_limit(5m)
+  two_worlds.run(play, worlds => {
+    (cora, ann, bo) = (signed_in("admin"), joined("ann"), joined("bo"))
+    library = add_room(cora, "Library", 200, 150_000)
+    report = report_of(library, "2027-03-01", [])
+    id = ann.send(Server.sheets.hand_in(report, ""))
+    return_as(cora, id, reason: "Dim")
+    _ = worlds.secretly_either(
+      owner: ann,
+      outsiders: [bo, anonymous()],
+      () => ann.post_call(Server.sheets.correct(id, Edit.of(report, report), "Sorry")),
+      () => ann.post_call(Server.sheets.correct(id, Edit.of(report, report), "")),
+    )
+
+    try_the_rest(bo, library)
+  })
+}
+
+test "nothing that one guide can call tells them why another's sheet was returned" with scenarios {
+  set_time_limit(5m)
+  two_worlds.run(play, worlds => {
+    (cora, ann, bo) = (signed_in("admin"), joined("ann"), joined("bo"))
+    library = add_room(cora, "Library", 200, 150_000)
+    id = hand_in_as(ann, library, "2027-03-01", [("10:00", "12:00", 180)])
+    seen = as_seen(cora, id)
+    _ = worlds.secretly_either(
+      owner: cora,
+      outsiders: [bo, anonymous()],
+      () => cora.post_call(Server.review.send_back(seen, "Careless")),
+      () => cora.post_call(Server.review.send_back(seen, "Dim")),
     )
 
     try_the_rest(bo, library)
