@@ -68,7 +68,14 @@ pub fn event(user: User, stored: Private<Event>) -> read Event? {
   stored.read(private_rows.read_as(reader_id))
 }
 
-// The events of a sheet that this user may read, oldest first.
+// The events of a sheet that this user may read, oldest first. The proof in privacy.stet can follow
+// a `map` over the revisions, but not a walk of the table.
 pub fn history(db: State, user: User, sheet_id: Str) -> List<Event> {
-  db.history.all().under(sheet_id).values().filter_map(stored => copy event(user, stored))
+  revisions = List.filled_by(db.sheets.get(sheet_id)?.revision else 0, i => i + 1)
+  revisions.map(revision => event_at(db, user, sheet_id, revision)).filter_map(found => copy found)
+}
+
+fn event_at(db: State, user: User, sheet_id: Str, revision: Int) -> Event? {
+  stored = try db.history.get((sheet_id, revision))
+  copy event(user, stored)
 }
