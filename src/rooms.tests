@@ -31,6 +31,25 @@ test "a conservator adds a room, but not a second with the same name" with test_
   })
 }
 
+test "a room can be renamed, but not to another's name" {
+  play(() => {
+    cora = signed_in("admin")
+    (id, _) = (add_room(cora, "Library", 200, 6_000), add_room(cora, "Hall", 200, 6_000))
+    saved = cora.send(Server.rooms.list())[0].details
+    expect cora.send(Server.rooms.set_details(id, Edit.of(saved, RoomDetails {
+      ..saved,
+      name: "HALL",
+    }))) fails e and e.field == "name"
+
+    _ = cora.send(Server.rooms.set_details(id, Edit.of(saved, RoomDetails {
+      ..saved,
+      name: "LIBRARY",
+    })))
+
+    expect cora.send(Server.rooms.list()).map(room => room.details.name) == ["LIBRARY", "Hall"]
+  })
+}
+
 test "a guide can't add or change a room or its allowance, and a visitor can't see any" {
   play(() => {
     (id, ann) = (add_room(signed_in("admin"), "Library", 200, 6_000), joined("ann"))

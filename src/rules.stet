@@ -1,6 +1,7 @@
 // What has to be true of every change, from the State `before` it to the State `after`. state.stet
 // enforces these. Each looks only at the rows that changed.
 import time { Date }
+import unicode
 import server/private_rows
 import ./room { Room }
 import ./sheet { Event, Sheet }
@@ -8,6 +9,17 @@ import ./state { State }
 
 pub fn rooms_are_untouched(before: State, after: State) -> Bool {
   after.rooms.all_changes(before.rooms, (_, _, _) => false)
+}
+
+pub fn room_names_differ(before: State, after: State) -> Bool {
+  after.rooms.all_changes(before.rooms, (id, old_room, new_room) => {
+    room = new_room else return true
+    old_room?.details.name == room.details.name
+      or after.rooms.all().to_list().all(((other_id, other)) => {
+        other_id == id
+          or unicode.name_key(other.details.name) != unicode.name_key(room.details.name)
+      })
+  })
 }
 
 pub fn calendar_is_untouched(before: State, after: State) -> Bool {

@@ -102,13 +102,21 @@ pub State is saved_state.Stored {
     is_conservator = roles.is_conservator(tx.role)
 
     only_own_name = names.all_changes(before.names, (member_id, _, _) => member_id == tx.user_id)
-    tx.guard_rule("only a conservator can set someone else's name", only_own_name or is_conservator)
+    kept_own_name = tx.keeps_rule(
+      "only a conservator can set someone else's name",
+      only_own_name or is_conservator,
+    )
+    proved require kept_own_name
 
     kept_rooms = tx.keeps_rule(
       "only a conservator can change a room or its allowance",
       is_conservator or rules.rooms_are_untouched(before, after),
     )
     proved require kept_rooms
+
+    kept_names =
+      tx.keeps_rule("no two rooms have the same name", rules.room_names_differ(before, after))
+    proved require kept_names
 
     kept_allowances = tx.keeps_rule(
       "a room's earlier allowances are kept",

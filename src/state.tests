@@ -11,9 +11,9 @@ const yesterday = time.Date { year: 2027, month: 6, day: 1 }
 const today = time.Date { year: 2027, month: 6, day: 2 }
 const tomorrow = time.Date { year: 2027, month: 6, day: 3 }
 
-fn room_allowed(amounts: [Int]) -> Room {
+fn room_allowed(amounts: [Int], name: Str = "Library") -> Room {
   Room {
-    details: RoomDetails { name: "Library", fabrics: "", usual_lux: 200 },
+    details: RoomDetails { name, fabrics: "", usual_lux: 200 },
     allowances: amounts.map(lux_hours => Allowance {
       lux_hours,
       set_on: today,
@@ -56,7 +56,7 @@ fn save(edit db: State, tx: Tx, id: Str, sheet: Sheet) {
 fn verdict(user_id: Str, first: Sheet = sheet_by("ann"), make_edit: fn(edit State, Tx)) -> Text {
   var before = State {}, tx = tx_of(user_id)
   before.rooms.insert("library", room_allowed([1_000]))
-  before.rooms.insert("cellar", Room { ..room_allowed([1_000]), is_retired: true })
+  before.rooms.insert("cellar", Room { ..room_allowed([1_000], name: "Cellar"), is_retired: true })
   save(edit before, tx_of(first.guide_id), "first", first)
   var after = copy before
   make_edit(edit after, tx)
@@ -75,9 +75,16 @@ test "only a conservator can set someone else's name" {
 }
 
 test "only a conservator can change a room or its allowance" {
-  (id, room) = (each("library", "hall"), room_allowed([1_000, 2_000]))
+  id = each("library", "hall")
+  room = room_allowed([1_000, 2_000], name: id)
   expect verdict("cora", (db, _) => db.rooms.put(id, room)) == "allowed"
   expect verdict(each("ann", ""), (db, _) => db.rooms.put(id, room)).contains("change a room")
+}
+
+test "no two rooms have the same name, even if one is retired" {
+  (id, name) = each(("hall", " library"), ("hall", "Cellar"), ("library", "CELLAR"))
+  expect verdict("cora", (db, _) => db.rooms.put(id, room_allowed([1_000], name: name)))
+    == "no two rooms have the same name"
 }
 
 test "a room's earlier allowances are kept" {
@@ -87,7 +94,7 @@ test "a room's earlier allowances are kept" {
 
 test "a new allowance says who really set it, on what day, and why" {
   (id, position) = each(("library", 1), ("hall", 0), ("hall", 1))
-  var room = room_allowed([1_000, 2_000])
+  var room = room_allowed([1_000, 2_000], name: id)
   true_one = copy room.allowances[position]
   room.allowances[position] = each(
     Allowance { ..true_one, set_by: "di" },
@@ -99,7 +106,7 @@ test "a new allowance says who really set it, on what day, and why" {
 }
 
 test "only a room's first allowance may have no reason" {
-  var unexplained = room_allowed([1_000, 2_000]), first = room_allowed([1_000])
+  var unexplained = room_allowed([1_000, 2_000]), first = room_allowed([1_000], name: "Hall")
   unexplained.allowances[1].reason = each("", " ")
   first.allowances[0].reason = ""
   expect verdict("cora", (db, _) => db.rooms.put("library", unexplained)).contains("and why")
