@@ -3,6 +3,10 @@ import server/scenarios { TestClient, wait }
 import ../share/season { clock, day, march_weekends }
 import ./account { joined, signed_in }
 import ./main { play }
+import ./review { accept_as }
+import ./rooms { add_room }
+import ./sheets { hand_in_as }
+import ./board
 
 with scenarios
 
@@ -74,5 +78,19 @@ test "today is the date in the house's time zone" with test_tabs {
 
     unknown: Edit<Text?> = Edit.of(some("Pacific/Honolulu"), some("Mars/Olympus"))
     expect cora.send(Server.calendar.set_time_zone(unknown)) fails e and e.kind is :invalid
+  })
+}
+
+test "a sheet still counts if the clock is put back to before its day" {
+  play(() => {
+    cora = signed_in("admin")
+    library = add_room(cora, "Library", 200, 6_000)
+    id = hand_in_as(cora, library, "2027-03-01", [("07:00", "08:00", 100)])
+    to_honolulu: Edit<Text?> = Edit.of(some("UTC"), some("Pacific/Honolulu"))
+    _ = cora.send(Server.calendar.set_time_zone(to_honolulu))
+    accept_as(cora, id)
+    shown = cora.send(Server.board.today())
+    expect shown.today == day("2027-02-28") and shown.rooms[0].budget.accepted == 100 * 60
+    expect hand_in_as(cora, library, "2027-03-01", []) fails e and e.field == "date"
   })
 }

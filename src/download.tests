@@ -23,3 +23,26 @@ test "the spreadsheet has each accepted minute once, and isn't for visitors"
     expect anonymous().get(address).status() == 401
   })
 }
+
+test "the spreadsheet's rows are in order, and are just that year's, whenever they were handed in"
+    with scenarios {
+  play(() => {
+    cora = signed_in("admin")
+    id = add_room(cora, "Library", 200, 9_000)
+    for (date, reading) in [
+      ("2026-12-31", ("22:00", "00:00", 30)),
+      ("2027-01-01", ("00:00", "01:00", 30)),
+      ("2026-01-01", ("12:00", "13:00", 300)),
+      ("2026-01-01", ("10:00", "15:00", 60)),
+    ] {
+      accept_as(cora, hand_in_as(cora, id, date, [reading]))
+    }
+
+    expect cora.get("/downloads/{id}/2026").body.lines()[1..] == [
+      "Library,2026-01-01,10:00,12:00,60,120,120.00",
+      "Library,2026-01-01,12:00,13:00,300,60,300.00",
+      "Library,2026-01-01,13:00,15:00,60,120,120.00",
+      "Library,2026-12-31,22:00,24:00,30,120,60.00",
+    ]
+  })
+}

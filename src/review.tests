@@ -3,6 +3,7 @@ import tasks
 import test_tabs { css }
 import server/scenarios { TestClient }
 import ../share/report { Status, Step }
+import ../share/season { day }
 import ./account { joined, signed_in }
 import ./main { play }
 import ./rooms { add_room }
@@ -126,6 +127,48 @@ test "if a correction and an acceptance race, exactly one of them happens" {
   })
 }
 
+test "if a withdrawal and a decision race, the history has just the one that happened" {
+  play(() => {
+    (cora, ann, id) = with_one_sheet()
+    seen = as_seen(cora, id)
+    decision = each(Step.accept, :send_back)
+    replies = simulate(only: [], () => tasks.map_index(2, i => {
+      if i == 0 { return ann.post_call(Server.sheets.withdraw(seen)) }
+      if decision is :accept { return cora.post_call(Server.review.accept(seen)) }
+      cora.post_call(Server.review.send_back(seen, "Too dim."))
+    }))
+
+    expect replies.count(reply => reply.status() == 200) == 1
+    winner: (Text, Step) = if replies[0].status() == 200 {
+      ("ann", :withdraw)
+    } else {
+      ("Conservator", decision)
+    }
+
+    expect ann.send(Server.register.one(id)).history[1..].map(it => (it.name, it.step)) == [winner]
+  })
+}
+
+test "accepting a list that has a sheet twice accepts none" {
+  play(() => {
+    (cora, _, id) = with_one_sheet()
+    twice = [Version { id, revision: 1 }, Version { id, revision: each(1, 2) }]
+    expect cora.send(Server.review.accept_all(Seen.of(twice))) fails e and e.kind is :forbidden
+    expect cora.send(Server.review.waiting_count()) == 1
+  })
+}
+
+test "the pile has the 60 sheets with the oldest dates, and counts them all" {
+  play(() => {
+    (cora, _, _) = with_one_sheet()
+    hall = add_room(cora, "Hall", 200, 9_000)
+    dates = day("2026-12-01").through(day("2027-01-29"))
+    for date in dates.reversed() { _ = hand_in_as(cora, hall, "{date}", []) }
+    shown = cora.send(Server.review.pile())
+    expect shown.count == 61 and shown.oldest.map(it => it.sheet.report.date) == dates
+  })
+}
+
 test "accepting several sheets accepts none if one of them has changed" {
   play(() => {
     (cora, ann, first) = with_one_sheet()
@@ -199,6 +242,7 @@ test "Accept is stopped once if the sheet was corrected while the pile was open"
     (cora, ann, id) = with_one_sheet()
     _ = ann.send(correction(ann, id, 90))
     tab = cora.open_tab("/review")
+    expect tab.texts(css("#flagged .badge")) == ["Corrected"]
     tab.hide()
     _ = ann.send(correction(ann, id, 390))
     tab.show()

@@ -55,6 +55,38 @@ test "a sheet is refused for tomorrow, for a year long gone, or for a room that 
   })
 }
 
+test "a correction can't move a sheet to a day or a room that a new one couldn't have" {
+  play(() => {
+    (cora, ann) = (signed_in("admin"), joined("ann"))
+    (library, cellar) = (add_room(cora, "Library", 200, 9_000), add_room(cora, "Cellar", 50, 9_000))
+    cora.send(Server.rooms.set_retired(cellar, true))
+    saved = report_of(library, "2027-03-01", [])
+    id = ann.send(Server.sheets.hand_in(saved, ""))
+    for (moved, field) in [
+      (report_of(library, "2027-03-02", []), "date"),
+      (report_of(library, "2025-12-31", []), "date"),
+      (report_of("attic", "2027-03-01", []), "room_id"),
+      (report_of(cellar, "2027-03-01", []), "room_id"),
+    ] {
+      expect ann.send(Server.sheets.correct(id, Edit.of(saved, moved), "")) fails e
+        and e.field == field
+    }
+  })
+}
+
+test "a correction from an old screen doesn't overwrite a newer one" {
+  play(() => {
+    (library, ann) = (add_room(signed_in("admin"), "Library", 200, 9_000), joined("ann"))
+    versions =
+      [100, 200, 300].map(lux => report_of(library, "2027-03-01", [("10:00", "11:00", lux)]))
+    id = ann.send(Server.sheets.hand_in(versions[0], ""))
+    _ = ann.send(Server.sheets.correct(id, Edit.of(versions[0], versions[1]), ""))
+    expect ann.send(Server.sheets.correct(id, Edit.of(versions[0], versions[2]), "")) fails e
+      and e.code == "changed_elsewhere"
+    expect ann.send(Server.register.one(id)).sheet.report == versions[1]
+  })
+}
+
 test "a note is read by its guide and the conservator, and not by another guide" {
   play(() => {
     (cora, ann, bo) = (signed_in("admin"), joined("ann"), joined("bo"))
