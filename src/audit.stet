@@ -68,8 +68,19 @@ pub spec fn open_days_left(db: State, year: time.Year, today: Date) -> Int {
   dates_in(year).count(date => date >= today and is_open(db, date))
 }
 
-pub spec fn is_missing(db: State, room_id: Str, date: Date, today: Date) -> Bool {
-  date < today and is_open(db, date) and not has_sheet(db, room_id, date)
+// By this date, the room had been added, or had had its first sheet of that year.
+pub spec fn has_begun(db: State, room_id: Str, room: Room, date: Date) -> Bool {
+  room.added_on() <= date or any earlier: Date {
+    earlier.year == date.year and earlier <= date and has_sheet(db, room_id, earlier)
+  }
+}
+
+// Once the season is set, a room that's in use owes a sheet for each past open day.
+pub spec fn is_missing(db: State, room_id: Str, room: Room, date: Date, today: Date) -> Bool {
+  is_due = db.seasons.row(date.year) is not none
+    and not room.is_retired
+    and has_begun(db, room_id, room, date)
+  is_due and date < today and is_open(db, date) and not has_sheet(db, room_id, date)
 }
 
 pub spec fn is_budget_of(

@@ -40,13 +40,8 @@ pub fn of_room(db: State, id: Str, room: Room, year: time.Year, today: Date) -> 
   claim audit.is_budget_of(result.budget, db, id, room, year, today)
   claim are_days_of(result.days, db, id, year)
 
-  // Only a past open day with no sheet is a gap. If the season is set and the room is in use, then
-  // every such day since it was added is one.
-  claim every date in result.gaps { date.year == year and audit.is_missing(db, id, date, today) }
-  claim if db.seasons.row(year) is not none and not room.is_retired {
-    every date in dates_in(year) {
-      if date >= room.added_on() and audit.is_missing(db, id, date, today) { result.gaps.has(date) }
-    }
+  claim every date: Date {
+    result.gaps.has(date) == (date.year == year and audit.is_missing(db, id, room, date, today))
   }
 
   (days, season) = (days_of(db, id, year), db.season(year))
@@ -66,18 +61,42 @@ pub fn of_room(db: State, id: Str, room: Room, year: time.Year, today: Date) -> 
     == dates_in(year).count(date => date >= today and season.opens(date))
   prove budget.days_left == audit.open_days_left(db, year, today)
 
+  Ledger { budget, days, gaps: gaps_of(db, id, room, year, today, days) }
+}
+
+fn gaps_of(
+  db: State,
+  id: Str,
+  room: Room,
+  year: time.Year,
+  today: Date,
+  days: [Day],
+) -> List<Date> {
+  proved require are_days_of(days, db, id, year)
+  claim every date: Date {
+    result.has(date) == (date.year == year and audit.is_missing(db, id, room, date, today))
+  }
+
   // Until the season has been set, nobody knows on which days a sheet was due.
   is_watched = db.seasons.has(year) and not room.is_retired
   start = min(room.added_on(), days.first()?.date else today)
-  due = season.open_days_from(start).filter(date => is_watched and date < today)
+  due = db.season(year).open_days_from(start).filter(date => is_watched and date < today)
   covered = Set.of(days.map(day => day.date))
-  prove start <= room.added_on()
-  prove every date in dates_in(year) { covered.has(date) == audit.has_sheet(db, id, date) }
-  prove every date in dates_in(year) {
-    due.has(date) == (is_watched and start <= date < today and audit.is_open(db, date))
+  prove every day in days { days[0].date <= day.date }
+  prove every date: Date {
+    if date.year == year and date < today { (start <= date) == audit.has_begun(db, id, room, date) }
   }
 
-  Ledger { budget, days, gaps: due.filter(date => not covered.has(date)) }
+  prove every date: Date {
+    covered.has(date) == (date.year == year and audit.has_sheet(db, id, date))
+  }
+
+  prove every date: Date {
+    due.has(date)
+      == (date.year == year and is_watched and start <= date < today and audit.is_open(db, date))
+  }
+
+  due.filter(date => not covered.has(date))
 }
 
 // The days of one year that have a waiting or an accepted sheet.

@@ -98,6 +98,9 @@ test "one conservator's allowance doesn't overwrite another's unseen" {
     expect cora.send(Server.rooms.set_allowance(id, Edit.of(6_000, 7_000), "New blinds")) fails e
       and e.code == "changed_elsewhere"
     expect cora.send(Server.rooms.list())[0].allowance == 3_000
+    expect cora.send(Server.room_year.get(id, none)).allowances
+        .map(it => "{it.lux_hours} {it.name} {it.set_on} {it.reason}")
+      == ["3000 di 2027-03-01 Fading", "6000 Conservator 2027-03-01 "]
   })
 }
 
