@@ -50,6 +50,9 @@ pub data Figures { used: Int, waiting: Int, left: Int }
 pub fn Budget.figures(self) -> Figures {
   claim result.used + result.waiting + result.left == @allowance
   claim result.used * 60 >= @accepted and result.left * 60 <= @allowance * 60 - @reported
+
+  // Neither is rounded by as much as a whole lux-hour.
+  claim result.used * 60 < @accepted + 60 and result.left * 60 > @allowance * 60 - @reported - 60
   claim (result.left < 0) == (@reported > @allowance * 60)
 
   (used, reported) = (in_lux_hours(@accepted), in_lux_hours(@reported))

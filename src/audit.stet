@@ -1,5 +1,6 @@
 // A room's year, worked out the slow and obvious way from all that's saved. None of this is
-// built. The ledger is proved to agree with it, so don't have either call the other.
+// built. The ledger is proved to agree with it, so don't have this call the ledger, or the sums in
+// light.stet. What it does borrow about seasons and allowances has claims of its own.
 import time { Date }
 import ../share/budget { Budget }
 import ../share/report { Reading }

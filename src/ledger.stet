@@ -39,7 +39,6 @@ pub data Ledger { budget: Budget, days: List<Day>, gaps: List<Date> }
 pub fn of_room(db: State, id: Str, room: Room, year: time.Year, today: Date) -> Ledger {
   claim audit.is_budget_of(result.budget, db, id, room, year, today)
   claim are_days_of(result.days, db, id, year)
-
   claim every date: Date {
     result.gaps.has(date) == (date.year == year and audit.is_missing(db, id, room, date, today))
   }
@@ -158,6 +157,8 @@ fn sheets_on(db: State, room_id: Str, date: Date) -> List<Sheet> {
 
   sheets
 }
+
+// ## For the proofs
 
 spec fn Day.spells(self, tally: Tally) -> [Spell] {
   if tally is :accepted { @accepted } else { @reported }
