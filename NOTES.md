@@ -6,6 +6,7 @@ The brief is silent on these. Each has the answer that the app gives today.
 - **Does a sheet count before it's accepted?** Only accepted sheets count as light *used*. But the light on a waiting sheet has probably fallen already, so it's set aside before the daily hours are worked out. A mistyped reading therefore shortens a room's hours until it's corrected or returned.
 - **What is a room's "usual brightness"?** A figure that the conservator sets. The room's page shows the average of the accepted readings beside it, and warns when they run brighter.
 - **When does the year begin?** On January 1, by the house's clock. A season lies within one year, so a winter opening is entered as part of two. Nothing is carried over, whether it was saved or overspent.
+- **May a change of time zone put the date back?** Yes, and each rule goes by the date as it then is. So a sheet that's already in can be for tomorrow, and it still counts. Around New Year, the old year and its allowance can be reopened for a day or so.
 - **Rounded down to what?** To a quarter of an hour.
 - **May a conservator accept their own sheet?** Yes, since a house may have only one.
 
@@ -38,11 +39,11 @@ The brief is silent on these. Each has the answer that the app gives today.
 - The house's clock is UTC until a conservator sets its time zone. Times on a sheet are read off the wall clock, with no allowance for the night when the clocks change.
 - Light on a day when the house is closed counts like any other.
 - Light is rounded up to a whole lux-hour to be shown, and what's left is rounded down. The daily hours come from the exact figures.
-- A new allowance applies to the whole of this year and to later ones. A past year keeps the one that it ended with. That goes by the house's clock, so a change of time zone around midnight on New Year's Eve can reopen the old year for a day or so.
+- A new allowance applies to the whole of this year and to later ones. A past year keeps the one that it ended with.
 - A sheet is for one room and one day, this year or last, and has up to 48 readings of 1 to 150,000 lux. Its times are to the minute, and any seconds are dropped. Closing at 00:00 means at the end of the day. A sheet with no readings says that the shutters stayed closed.
 - A guide can correct or withdraw a sheet that's waiting or returned. A correction waits for the conservator again.
 - Returning a sheet needs a reason. A conservator can return one that they've accepted, or accept one that they've returned.
-- Review shows the oldest 60 waiting sheets. "Accept all" leaves out any that has a note, was corrected, overlaps another, reads over twice the usual brightness or lets light into an overspent room. If one of the rest has changed meanwhile, it accepts none.
+- Review shows the oldest 60 waiting sheets. "Accept all" leaves out any that has a note, was corrected, overlaps another, reads over twice the usual brightness or lets light into a room that's overspent this year. If one of the rest has changed meanwhile, it accepts none.
 - Once the season is set, a past open day with no waiting or accepted sheet is listed as missing, from the day that the room was added or its first sheet that year. No light is assumed for it.
 - A room's page warns when its accepted readings average more than a tenth above its usual brightness.
 - No two rooms have the same name. A retired room leaves the first screen and takes no new sheets, but keeps its record and can be brought back.
