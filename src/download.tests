@@ -24,8 +24,7 @@ test "the spreadsheet has each accepted minute once, and isn't for visitors"
   })
 }
 
-test "the spreadsheet's rows are in order, and are just that year's, whenever they were handed in"
-    with scenarios {
+test "the spreadsheet's rows are just that year's, in order, and have no notes" with scenarios {
   play(() => {
     cora = signed_in("admin")
     id = add_room(cora, "Library", 200, 9_000)
@@ -35,10 +34,10 @@ test "the spreadsheet's rows are in order, and are just that year's, whenever th
       ("2026-01-01", ("12:00", "13:00", 300)),
       ("2026-01-01", ("10:00", "15:00", 60)),
     ] {
-      accept_as(cora, hand_in_as(cora, id, date, [reading]))
+      accept_as(cora, hand_in_as(cora, id, date, [reading], note: "Not for the guides"))
     }
 
-    expect cora.get("/downloads/{id}/2026").body.lines()[1..] == [
+    expect joined("bo").get("/downloads/{id}/2026").body.lines()[1..] == [
       "Library,2026-01-01,10:00,12:00,60,120,120.00",
       "Library,2026-01-01,12:00,13:00,300,60,300.00",
       "Library,2026-01-01,13:00,15:00,60,120,120.00",
