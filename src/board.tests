@@ -71,6 +71,23 @@ test "a waiting sheet is set aside at once, and given back to the room if it's r
   })
 }
 
+test "the light of a day whose sheet is late or returned isn't offered again" {
+  play(() => {
+    library = add_room(before_march_weekends().0, "Library", 200, 6_400)
+    kill()
+    wait(24h * 6)
+    start([])
+
+    // Yesterday was the first of eight open days, and the guides kept to its four hours.
+    (cora, ann) = (signed_in("admin"), signed_in("ann"))
+    if each(false, true) {
+      return_as(cora, hand_in_as(ann, library, "2027-03-06", [("11:00", "15:00", 2_000)]))
+    }
+
+    expect ann.send(Server.board.today()).rooms[0].budget.daily_minutes() == 240
+  })
+}
+
 test "the hours follow the days that are left, through a restart, until the season is over" {
   play(() => {
     (cora, _) = before_march_weekends()
