@@ -84,6 +84,10 @@ pub spec fn is_missing(db: State, room_id: Str, room: Room, date: Date, today: D
   is_due and date < today and is_open(db, date) and not has_sheet(db, room_id, date)
 }
 
+pub spec fn days_missing(db: State, room_id: Str, room: Room, year: time.Year, today: Date) -> Int {
+  dates_in(year).count(date => is_missing(db, room_id, room, date, today))
+}
+
 pub spec fn is_budget_of(
   budget: Budget,
   db: State,
@@ -102,7 +106,7 @@ pub spec fn is_budget_of(
 
 // The rule in the brief, about what's saved. Either the hours that `budget` suggests are none at
 // all, or the room stays within the year's allowance if it keeps to them on every open day that's
-// left.
+// left, and was open as long on each day whose sheet is missing.
 pub spec fn never_overspends(
   budget: Budget,
   db: State,
@@ -112,7 +116,8 @@ pub spec fn never_overspends(
 ) -> Bool {
   room = db.rooms.row(room_id) else return false
   minutes = budget.daily_minutes() else 0
-  to_come = minutes * room.details.usual_lux * open_days_left(db, year, today)
+  days = open_days_left(db, year, today) + days_missing(db, room_id, room, year, today)
+  to_come = minutes * room.details.usual_lux * days
   minutes == 0
     or light_in_year(db, room_id, year, :reported) + to_come <= room.allowance_in(year) * 60
 }

@@ -1,3 +1,4 @@
+import time
 import ../share/report { Status }
 import ../share/season { day, march_weekends, new_year }
 import ./room { Allowance, RoomDetails }
@@ -72,12 +73,54 @@ test "guides who keep to each day's suggestion never overspend" (lux_hours: u16,
     minutes =
       of_room(db, "library", room, 2027, date).budget.daily_minutes() else panic("it's open")
     if minutes == 0 { continue }
-    closed: Text = "{10 + minutes / 60}:{(minutes % 60).zero_pad(2)}"
-    add_sheet(edit db, "library", "{date}", :waiting, [("10:00", closed, room.details.usual_lux)])
+    add_day(edit db, date, :waiting, minutes, room.details.usual_lux)
     spent += minutes * room.details.usual_lux
   }
 
   expect spent <= room.allowance() * 60
+}
+
+// The shutters are open for `share` thirds of the suggested hours. The sheet comes in `delay` days
+// later, and is returned `return_delay` days after that, if it ever is.
+data Habit { share: Thirds, delay: Days, return_delay: Days? }
+type Thirds = Int where 0 <= it <= 3
+type Days = Int where 0 <= it <= 23
+
+// This adds up the light that really falls, which the app may not hear of until it's too late.
+test "they don't overspend even if their sheets are late or returned" (
+  lux_hours: u16,
+  usual_lux: u8,
+  habits: List<Habit>,
+) {
+  var room = library(), minutes_open = List<Int>()
+  room.allowances = [allowance(lux_hours / 8, "2027-01-01")]
+  room.details.usual_lux = Int(usual_lux) + 1
+  dates = march_weekends().open_days_from(new_year(2027))
+  forgetful = Habit { share: 3, delay: 23, return_delay: none }
+  for n, today in dates {
+    var db = State {}
+    db.seasons.put(2027, march_weekends())
+    for earlier, minutes in minutes_open {
+      habit = habits.get(earlier) else forgetful
+      days_in = time.days_between(dates[earlier], today) - habit.delay
+      if days_in < 0 { continue }
+      is_returned = habit.return_delay is some(delay) and days_in >= delay
+      status: Status = if is_returned { :returned } else { :waiting }
+      add_day(edit db, dates[earlier], status, minutes, room.details.usual_lux)
+    }
+
+    suggested =
+      of_room(db, "library", room, 2027, today).budget.daily_minutes() else panic("it's open")
+    minutes_open.push(suggested * (habits.get(n) else forgetful).share / 3)
+  }
+
+  expect minutes_open.sum() * room.details.usual_lux <= room.allowances[0].lux_hours * 60
+}
+
+fn add_day(edit db: State, date: Date, status: Status, minutes: Int, lux: Int) {
+  closed: Text = "{10 + minutes / 60}:{(minutes % 60).zero_pad(2)}"
+  readings: List<(Str, Str, Int)> = if minutes == 0 { [] } else { [("10:00", closed[..], lux)] }
+  add_sheet(edit db, "library", "{date}", status, readings)
 }
 
 test "on New Year's Day a room starts afresh, with the same allowance and every day open" {
