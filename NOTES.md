@@ -4,6 +4,8 @@
 The brief is silent on these. Each has the answer that the app gives today.
 
 - **Does a sheet count before it's accepted?** Only accepted sheets count as light *used*. But the light on a waiting sheet has probably fallen already, so it's set aside before the daily hours are worked out. A mistyped reading therefore shortens a room's hours until it's corrected or returned.
+- **What about a day whose sheet is late, or has been returned?** If it's listed as missing, it keeps a day's share of the light until a sheet counts for it. Otherwise guides who kept to the hours would overspend. The price is shorter hours until someone hands in a sheet, even one that says that the shutters stayed closed.
+- **Should more be set aside than that?** Nothing is, for a returned or late sheet on a day that has another, or for any past day until the season is set. So the hours can still be too long then. A returned sheet could be counted until it's corrected, but a mistyped reading would then keep a room shut.
 - **What is a room's "usual brightness"?** A figure that the conservator sets. The room's page shows the average of the accepted readings beside it, and warns when they run brighter.
 - **When does the year begin?** On January 1, by the house's clock. A season lies within one year, so a winter opening is entered as part of two. Nothing is carried over, whether it was saved or overspent.
 - **May a change of time zone put the date back?** Yes, and each rule goes by the date as it then is. So a sheet that's already in can be for tomorrow, and it still counts. Around New Year, the old year and its allowance can be reopened for a day or so.
@@ -24,7 +26,7 @@ The brief is silent on these. Each has the answer that the app gives today.
 - Light is brightness multiplied by time, in lux-hours.
 - Where reported times overlap in one room, those minutes count once, at the brighter reading.
 - A returned or withdrawn sheet counts for nothing.
-- The suggested daily hours are rounded down. Kept to on every open day that's left, at the room's usual brightness, they never overspend the allowance.
+- The suggested daily hours are rounded down. Kept to on every open day that's left, at the room's usual brightness, they never overspend the allowance, even if the shutters were open as long on each missing day.
 
 ### The record
 - The times and readings on an accepted sheet can't change. A conservator has to return it first.
@@ -44,7 +46,7 @@ The brief is silent on these. Each has the answer that the app gives today.
 - A guide can correct or withdraw a sheet that's waiting or returned. A correction waits for the conservator again.
 - Returning a sheet needs a reason. A conservator can return one that they've accepted, or accept one that they've returned.
 - Review shows the oldest 60 waiting sheets. "Accept all" leaves out any that has a note, was corrected, overlaps another, reads over twice the usual brightness or lets light into a room that's overspent this year. If one of the rest has changed meanwhile, it accepts none.
-- Once the season is set, a past open day with no waiting or accepted sheet is listed as missing, from the day that the room was added or its first sheet that year. No light is assumed for it.
+- Once the season is set, a past open day with no waiting or accepted sheet is listed as missing, from the day that the room was added or its first sheet that year. That includes days while a room was retired, once it's brought back.
 - A room's page warns when its accepted readings average more than a tenth above its usual brightness.
 - No two rooms have the same name. A retired room leaves the first screen and takes no new sheets, but keeps its record and can be brought back.
 - A room's spreadsheet has its accepted light, with the overlaps settled.

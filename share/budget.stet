@@ -6,18 +6,21 @@ const quarter_hour = 15
 
 // `accepted` is the light on the accepted sheets, in lux-minutes. `reported` is the light on those
 // and the waiting ones together, which is less than their sum wherever they overlap.
+// `days_missing` are the past open days that have no such sheet.
 pub data Budget {
   allowance: LuxHours,
   accepted: Int,
   reported: Int,
   usual_lux: Lux,
   days_left: Size,
+  days_missing: Size,
   visiting_minutes: Minute,
 }
 
-// The year's light, if the shutters are open this long on each day that's left.
+// The year's light, if the shutters are open this long on each day that's left, and were on each
+// that's missing.
 spec fn Budget.total_with(self, minutes: Int) -> Int {
-  @reported + minutes * @usual_lux * @days_left
+  @reported + minutes * @usual_lux * (@days_left + @days_missing)
 }
 
 // How long the shutters may be open on each day that's left, or none once the season is over.
@@ -36,7 +39,9 @@ pub fn Budget.daily_minutes(self) -> Minute? {
 
   if @days_left == 0 { return none }
   left = max(0, @allowance * 60 - @reported)
-  affordable = left / (@usual_lux * @days_left)
+
+  // A missing day's light has probably fallen already, so it keeps its share until its sheet is in.
+  affordable = left / (@usual_lux * (@days_left + @days_missing))
   if affordable >= @visiting_minutes { return @visiting_minutes }
   affordable - affordable % quarter_hour
 }

@@ -1,6 +1,14 @@
 // A room at 200 lux, with ten open days of seven hours to go.
 fn budget(allowance: Int, reported: Int = 0) -> Budget {
-  Budget { allowance, accepted: 0, reported, usual_lux: 200, days_left: 10, visiting_minutes: 420 }
+  Budget {
+    allowance,
+    accepted: 0,
+    reported,
+    usual_lux: 200,
+    days_left: 10,
+    days_missing: 0,
+    visiting_minutes: 420,
+  }
 }
 
 test "the hours are rounded down to a quarter, even when they're a single lux-minute short" {
@@ -21,8 +29,12 @@ test "the hours are never longer than the visiting day, which needn't be whole q
   expect Budget { ..budget(12_600), visiting_minutes: 380 }.daily_minutes() == 375
 }
 
+test "a day without a sheet keeps its share" {
+  expect Budget { ..budget(6_000), days_missing: 5 }.daily_minutes() == 120
+}
+
 test "there are no hours to suggest once the season is over" {
-  expect Budget { ..budget(6_000), days_left: 0 }.daily_minutes() is none
+  expect Budget { ..budget(6_000), days_left: 0, days_missing: each(0, 3) }.daily_minutes() is none
 }
 
 test "the figures round light up and what's left down" {

@@ -101,6 +101,7 @@ pub spec fn is_budget_of(
     and budget.reported == light_in_year(db, room_id, year, :reported)
     and budget.usual_lux == room.details.usual_lux
     and budget.days_left == open_days_left(db, year, today)
+    and budget.days_missing == days_missing(db, room_id, room, year, today)
     and budget.visiting_minutes == (db.seasons.row(year)?.visiting_minutes() else (7 * 60))
 }
 

@@ -10,13 +10,7 @@ import ./room { Room, RoomDetails }
 import ./state { State }
 
 // `minutes_today` is how long the shutters were open, or none if there's no sheet for today yet.
-pub data RoomToday {
-  key id: Text,
-  details: RoomDetails,
-  budget: Budget,
-  minutes_today: Int?,
-  gap_count: Int,
-}
+pub data RoomToday { key id: Text, details: RoomDetails, budget: Budget, minutes_today: Int? }
 
 // `open_days` are those that are left, and `returned` are the user's own sheets.
 pub data Board {
@@ -68,6 +62,5 @@ fn room_today(db: State, id: Str, room: Room, date: Date) -> RoomToday {
     details: room.details,
     budget: year.budget,
     minutes_today: so_far.map(day => light.minutes_open(day.reported)),
-    gap_count: year.gaps.size,
   }
 }

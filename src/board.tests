@@ -91,14 +91,22 @@ test "the light of a day whose sheet is late or returned isn't offered again" {
 test "the hours follow the days that are left, through a restart, until the season is over" {
   play(() => {
     (cora, _) = before_march_weekends()
-    _ = add_room(cora, "Library", 200, 800)
+    library = add_room(cora, "Library", 200, 800)
     kill()
     wait(24h * 26)
     start([])
-    tab = signed_in("ann").open_tab("/")
-    expect tab.is_visible("2 h") and tab.is_visible("6 days without a sheet")
+    ann = signed_in("ann")
+    tab = ann.open_tab("/")
+    expect tab.is_visible("30 min") and tab.is_visible("6 days without a sheet")
     expect tab.is_visible("No sheet yet today")
     expect tab.has_text(css("hgroup"), "2 open days left, counting today.")
+
+    // Sheets that say that the shutters stayed closed give those days' shares to the rest.
+    for day in [6, 7, 13, 14, 20, 21, 27] {
+      _ = hand_in_as(ann, library, "2027-03-{day.zero_pad(2)}", [])
+    }
+
+    expect becomes_true(15s, () => tab.is_visible("2 h"))
 
     // A page that's left open overnight catches up by itself.
     wait(16h)

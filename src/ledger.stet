@@ -44,12 +44,14 @@ pub fn of_room(db: State, id: Str, room: Room, year: time.Year, today: Date) -> 
   }
 
   (days, season) = (days_of(db, id, year), db.season(year))
+  gaps = gaps_of(db, id, room, year, today, days)
   budget = Budget {
     allowance: room.allowance_in(year),
     accepted: days.sum(day => light.dose(day.accepted)),
     reported: days.sum(day => light.dose(day.reported)),
     usual_lux: room.details.usual_lux,
     days_left: season.open_days_from(today).size,
+    days_missing: gaps.size,
     visiting_minutes: season.visiting_minutes(),
   }
 
@@ -60,7 +62,7 @@ pub fn of_room(db: State, id: Str, room: Room, year: time.Year, today: Date) -> 
     == dates_in(year).count(date => date >= today and season.opens(date))
   prove budget.days_left == audit.open_days_left(db, year, today)
 
-  Ledger { budget, days, gaps: gaps_of(db, id, room, year, today, days) }
+  Ledger { budget, days, gaps }
 }
 
 fn gaps_of(
@@ -76,10 +78,12 @@ fn gaps_of(
     result.has(date) == (date.year == year and audit.is_missing(db, id, room, date, today))
   }
 
+  claim result.size == audit.days_missing(db, id, room, year, today)
+
   // Until the season has been set, nobody knows on which days a sheet was due.
   is_watched = db.seasons.has(year) and not room.is_retired
   start = min(room.added_on(), days.first()?.date else today)
-  due = db.season(year).open_days_from(start).filter(date => is_watched and date < today)
+  season = db.season(year)
   covered = Set.of(days.map(day => day.date))
   prove every day in days { days[0].date <= day.date }
   prove every date: Date {
@@ -90,12 +94,15 @@ fn gaps_of(
     covered.has(date) == (date.year == year and audit.has_sheet(db, id, date))
   }
 
-  prove every date: Date {
-    due.has(date)
-      == (date.year == year and is_watched and start <= date < today and audit.is_open(db, date))
+  prove every date in dates_in(year) { season.opens(date) == audit.is_open(db, date) }
+  prove every date in dates_in(year) {
+    audit.is_missing(db, id, room, date, today)
+      == (is_watched and start <= date < today and season.opens(date) and not covered.has(date))
   }
 
-  due.filter(date => not covered.has(date))
+  dates_in(year).filter(date => {
+    is_watched and start <= date < today and season.opens(date) and not covered.has(date)
+  })
 }
 
 // The days of one year that have a waiting or an accepted sheet.

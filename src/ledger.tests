@@ -42,8 +42,8 @@ test "a year has only its own room's accepted and waiting light, with each minut
   budget = of_room(house(), "library", library(), 2027, day("2027-03-20")).budget
   expect budget.accepted == (50 + 200 + 600) * 60 and budget.reported == (850 + 200) * 60
 
-  // That leaves 3,950 lux-hours for four days at 200 lux, which is 4 h 56 min a day.
-  expect budget.days_left == 4 and budget.daily_minutes() == 285
+  // That leaves 3,950 lux-hours for six days at 200 lux, which is 3 h 17 min a day.
+  expect budget.days_left == 4 and budget.days_missing == 2 and budget.daily_minutes() == 195
 }
 
 test "a past year keeps the allowance that it ended with, and has no days left" {

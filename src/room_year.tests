@@ -45,6 +45,7 @@ test "a day without a sheet leads to a form for that room and day" {
     start([])
     tab = signed_in("ann").open_tab("/rooms/{library}")
     expect tab.texts(css(".gaps a")) == ["Sun, Mar 7", "Sat, Mar 6"]
+    expect tab.has_text(css(".working"), "over 6 open days and the 2 without a sheet, at 200 lux")
     expect tab.count(css("rect.gap[x='64'], rect.gap[x='65']")) == 2
     tab.click("Sat, Mar 6")
     tab.click("They stayed closed")

@@ -100,8 +100,10 @@ view RoomCard(room: RoomToday, is_open_day: Bool) {
             some(minutes) => "Open {words.duration(minutes)} today"
           }
         </small>
-        if room.gap_count > 0 {
-          <small class="warning">"{room.gap_count.with_noun("day", "days")} without a sheet"</small>
+        if room.budget.days_missing > 0 {
+          <small class="warning">
+            "{room.budget.days_missing.with_noun("day", "days")} without a sheet"
+          </small>
         }
       </div>
       <a class="button" href="/hand-in?room={room.id}" aria-label="Hand in a sheet for {@name}">

@@ -65,6 +65,7 @@ view Advice(budget: Budget, days: List<Day>) {
       if budget.days_left > 0 and @left >= 0 {
         <p>
           "That's the {words.lux_hours(@left)} left, shared over {budget.days_left.with_noun("open day", "open days")} "
+          if budget.days_missing > 0 { "and the {budget.days_missing} without a sheet, " }
           "at {words.lux(budget.usual_lux)}, "
           if budget.daily_minutes() == budget.visiting_minutes {
             "with enough to open for as long as the house does."
