@@ -1,11 +1,20 @@
 // What has to be true of every change, from the State `before` it to the State `after`. state.stet
 // enforces these. Each looks only at the rows that changed.
 import time { Date }
-import unicode
 import server/private_rows
+import ./name_key { name_key }
 import ./room { Room }
 import ./sheet { Event, Sheet }
 import ./state { State }
+
+pub fn peoples_names_differ(before: State, after: State) -> Bool {
+  after.names.all_changes(before.names, (id, _, new_name) => {
+    name = new_name else return true
+    after.names.all().to_list().all(((other_id, other)) => {
+      other_id == id or name_key(other) != name_key(name)
+    })
+  })
+}
 
 pub fn rooms_are_untouched(before: State, after: State) -> Bool {
   after.rooms.all_changes(before.rooms, (_, _, _) => false)
@@ -17,7 +26,7 @@ pub fn room_names_differ(before: State, after: State) -> Bool {
     old_room?.details.name == room.details.name
       or after.rooms.all().to_list().all(((other_id, other)) => {
         other_id == id
-          or unicode.name_key(other.details.name) != unicode.name_key(room.details.name)
+          or name_key(other.details.name) != name_key(room.details.name)
       })
   })
 }

@@ -108,6 +108,10 @@ pub State is saved_state.Stored {
     )
     proved require kept_own_name
 
+    kept_people_apart =
+      tx.keeps_rule("nobody is given another's name", rules.peoples_names_differ(before, after))
+    proved require kept_people_apart
+
     kept_rooms = tx.keeps_rule(
       "only a conservator can change a room or its allowance",
       is_conservator or rules.rooms_are_untouched(before, after),

@@ -74,6 +74,13 @@ test "only a conservator can set someone else's name" {
   expect verdict("bo", (db, _) => db.names.put("ann", "Ann")).contains("someone else's name")
 }
 
+test "nobody is given another's name" {
+  expect verdict("cora", (db, _) => {
+    db.names.put("ann", "Ann Okafor")
+    db.names.put("bo", "ann  okafor")
+  }) == "nobody is given another's name"
+}
+
 test "only a conservator can change a room or its allowance" {
   id = each("library", "hall")
   room = room_allowed([1_000, 2_000], name: id)
@@ -82,7 +89,8 @@ test "only a conservator can change a room or its allowance" {
 }
 
 test "no two rooms have the same name, even if one is retired" {
-  (id, name) = each(("hall", " library"), ("hall", "Cellar"), ("library", "CELLAR"))
+  (id, name) =
+    each(("hall", " library"), ("hall", "Cellar"), ("hall", "Cel\u{ad}lar"), ("library", "CELLAR"))
   expect verdict("cora", (db, _) => db.rooms.put(id, room_allowed([1_000], name: name)))
     == "no two rooms have the same name"
 }
