@@ -20,6 +20,7 @@ The brief is silent on these. Each has the answer that the app gives today.
 - Only a conservator can change an allowance. Each change is kept, with who really made it, on what day, and why.
 - Only a conservator can accept or return a sheet, and only as it was when they saw it.
 - Nobody hands in a sheet in someone else's name, or changes what someone else wrote.
+- Nobody can take or be given a name that someone else has, even someone who's disabled.
 - A guide's notes on a sheet, and the reasons for returning it, are read only by that guide and the conservators.
 
 ### Counting the light
@@ -48,5 +49,7 @@ The brief is silent on these. Each has the answer that the app gives today.
 - Review shows the oldest 60 waiting sheets. "Accept all" leaves out any that has a note, was corrected, overlaps another, reads over twice the usual brightness or lets light into a room that's overspent this year. If one of the rest has changed meanwhile, it accepts none.
 - Once the season is set, a past open day with no waiting or accepted sheet is listed as missing, from the day that the room was added or its first sheet that year. That includes days while a room was retired, once it's brought back.
 - A room's page warns when its accepted readings average more than a tenth above its usual brightness.
+- Two names are the same if they differ only in case, spacing or invisible characters. A look-alike letter from another alphabet makes a different name.
+- A conservator who's added by ADMIN_EMAIL is called "Conservator", with a number if that's taken.
 - No two rooms have the same name. A retired room leaves the first screen and takes no new sheets, but keeps its record and can be brought back.
 - A room's spreadsheet has its accepted light, with the overlaps settled.

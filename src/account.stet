@@ -1,14 +1,32 @@
 // Joining, signing in, and a user's own account.
 import calls { Edit }
+import error
 import server/backend { Password, Session, User }
 import ../share/joining { anyone_may_join }
 import ./account_mail
+import ./name_key { name_key }
 import ./roles
 import ./state { database, State }
 
 pub type UserName = state.UserName
 
 pub fn name_of(db: State, user_id: Str) -> Text { db.names.get(user_id) else "" }
+
+pub fn is_name_free(db: State, user_id: Str, name: Str) -> Bool {
+  wanted = name_key(name)
+  db.names.all().to_list().all(((id, other)) => id == user_id or name_key(other) != wanted)
+}
+
+// A sheet shows only its guide's name, so someone with another's could pass for them.
+pub fn set_name(edit db: State, user_id: Str, name: UserName) {
+  if not is_name_free(db, user_id, name) {
+    fail error.bad_request(
+      "Someone else here has that name. Add an initial, to tell the two apart."
+    )
+  }
+
+  db.names.put(user_id, name)
+}
 
 pub data Me { name: UserName, is_conservator: Bool }
 
@@ -19,7 +37,7 @@ export query me(user: User, db: State) -> Me {
 
 export mutation rename(user: User, edit db: State, change: Edit<UserName>) -> UserName {
   name = change.over(me(user, db).name)
-  db.names.put(user.id, name)
+  set_name(edit db, user.id, name)
   name
 }
 
@@ -39,7 +57,7 @@ export mutation join(
   if not anyone_may_join { fail calls.forbidden("You need an invitation to join.") }
   account_mail.check_can_send()
   backend.sign_up_with_code(edit session, email, password, code, database, (draft, user) => {
-    draft.state.names.insert(user.id, name)
+    set_name(edit draft.state, user.id, name)
   })
 }
 

@@ -22,8 +22,23 @@ pub fn add_first_conservator() {
     "ADMIN_PASSWORD",
     database,
     Role.conservator.rank(),
-    (draft, first) => { draft.state.names.insert(first.id, "Conservator") },
+    (draft, first) => {
+      draft.state.names.insert(first.id, stand_in_name(draft.state, first.id))
+    },
   )
+}
+
+// This can't refuse, since it may be the only way back into the app.
+fn stand_in_name(db: State, id: Str) -> UserName {
+  claim account.is_name_free(db, id, result)
+
+  var name: UserName = "Conservator", number = 1
+  while not account.is_name_free(db, id, name) {
+    number += 1
+    name = "Conservator {number}"
+  }
+
+  name
 }
 
 pub data Person {
@@ -64,7 +79,7 @@ Invitation is backend.Change {
   fn save(self, staff: Staff, edit db: State, edit tx: Tx) {
     member = password_reset.invite(edit tx, @email, members.as_staff(staff), database)
     members.set_role(edit tx, member.id, @role.rank(), members.as_staff(staff), database)
-    db.names.put(member.id, @name)
+    account.set_name(edit db, member.id, @name)
   }
 }
 

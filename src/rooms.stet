@@ -1,9 +1,9 @@
 // Listing the rooms, and the conservator's changes to them.
 import calls { Edit }
-import unicode
 import server/backend { Staff, Tx, User }
 import ../share/units { LuxHours }
 import ./access
+import ./name_key { name_key }
 import ./room { Allowance, Remark, Room, RoomDetails }
 import ./state { State }
 
@@ -99,9 +99,9 @@ export mutation set_retired(_: Staff, edit db: State, id: Text, is_retired: Bool
 
 // Guides choose a room by its name, so two with the same one would split its light between them.
 fn check_name_is_free(db: State, id: Str, name: Str) {
-  wanted = unicode.name_key(name)
+  wanted = name_key(name)
   for row in db.rooms.all() {
-    if row.key() != id and unicode.name_key(row.value().details.name) == wanted {
+    if row.key() != id and name_key(row.value().details.name) == wanted {
       fail calls.invalid("There's already a room with that name.", field: "name")
     }
   }

@@ -18,7 +18,7 @@ pub fn add_room(conservator: TestClient, name: Str, usual_lux: Int, allowance: I
 test "a conservator adds a room, but not a second with the same name" with test_tabs {
   play(() => {
     tab = signed_in("admin").open_tab("/")
-    for name in ["Library", " library"] {
+    for name in ["Long Gallery", " long  gallery"] {
       tab.click("Add a room")
       tab.type("Name", name)
       tab.type("Usual brightness, in lux", "200")
