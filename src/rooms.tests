@@ -123,6 +123,29 @@ test "the house's clock says which year an allowance is for, even if it's put ba
   })
 }
 
+test "once the clock is put back over New Year, the form changes the allowance that's in force"
+    with test_tabs {
+  play(() => {
+    id = add_room(signed_in("admin"), "Library", 200, 6_000)
+    kill()
+    wait(24h * 305 + 16h)
+    start([])
+    cora = signed_in("admin")
+    _ = cora.send(Server.rooms.set_allowance(id, Edit.of(6_000, 5_000), "Fading"))
+    to_honolulu: Edit<Text?> = Edit.of(some("UTC"), some("Pacific/Honolulu"))
+    _ = cora.send(Server.calendar.set_time_zone(to_honolulu))
+
+    office = cora.open_tab("/rooms/{id}")
+    office.click("Change")
+    office.click("Allowance…")
+    offered = office.value("Yearly allowance, in lux-hours")
+    office.type("Yearly allowance, in lux-hours", "5000")
+    office.type("Reason", "That was meant for this year too.")
+    office.click("Save")
+    expect allowances_by_year(cora, id) == [(2027, 5_000)] and offered == "6000"
+  })
+}
+
 fn allowances_by_year(reader: TestClient, id: Str) -> List<(Int, Int)> {
   reader.send(Server.room_year.get(id, none)).years.map(year => {
     (year, Int(reader.send(Server.room_year.get(id, year)).ledger.budget.allowance))
