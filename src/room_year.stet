@@ -36,6 +36,11 @@ export query get(_: User, db: State, now: Now, id: Text, asked: time.Year?) -> R
     audit.is_budget_of(result.ledger.budget, db, id, room, result.year, result.today)
   }
 
+  // The allowance that the conservator's form offers is the one that the hours come from.
+  claim if succeeds and result.year == result.today.year {
+    result.room.allowance == result.ledger.budget.allowance
+  }
+
   (saved, today) = (access.room(db, id), db.today(now))
   year = min(asked else today.year, today.year)
   earliest = db.sheets.all_by(it => it.room_day).under(id).limit(1).values()

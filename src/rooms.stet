@@ -65,6 +65,11 @@ export mutation set_allowance(
   change: Edit<LuxHours>,
   reason: Remark,
 ) -> LuxHours {
+  // Whatever was saved before, the hours now come from the amount that's returned.
+  claim if succeeds {
+    db.rooms.row(id)?.allowance_in((old db).today(tx.now).year) == result
+  }
+
   // A different amount applies from the start of this year, and to no earlier one.
   claim if succeeds
       and (old db).rooms.row(id) is some(previous)

@@ -10,9 +10,9 @@ import ./state { State }
 pub fn peoples_names_differ(before: State, after: State) -> Bool {
   after.names.all_changes(before.names, (id, _, new_name) => {
     name = new_name else return true
-    after.names.all().to_list().all(((other_id, other)) => {
-      other_id == id or name_key(other) != name_key(name)
-    })
+    after.names.all()
+      .to_list()
+      .all(((other_id, other)) => { other_id == id or name_key(other) != name_key(name) })
   })
 }
 
@@ -25,8 +25,7 @@ pub fn room_names_differ(before: State, after: State) -> Bool {
     room = new_room else return true
     old_room?.details.name == room.details.name
       or after.rooms.all().to_list().all(((other_id, other)) => {
-        other_id == id
-          or name_key(other.details.name) != name_key(room.details.name)
+        other_id == id or name_key(other.details.name) != name_key(room.details.name)
       })
   })
 }
