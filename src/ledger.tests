@@ -77,7 +77,7 @@ test "guides who keep to each day's suggestion never overspend" (lux_hours: u16,
     spent += minutes * room.details.usual_lux
   }
 
-  expect spent <= room.allowance() * 60
+  expect spent <= room.allowances[0].lux_hours * 60
 }
 
 // The shutters are open for `share` thirds of the suggested hours. The sheet comes in `delay` days

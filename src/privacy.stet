@@ -54,7 +54,7 @@ pub fn others_histories_change_no_reply(
     agree(db, other, it => register.on_day(user, it, id, date)),
     agree(db, other, it => register.one(user, it, id)),
     agree(db, other, it => room_year.get(user, it, now, id, year)),
-    agree(db, other, it => rooms.list(user, it)),
+    agree(db, other, it => rooms.list(user, it, now)),
     agree(db, other, it => sheet_list.find(user, it, search)),
   ]
   proof_only(every answer in answers { answer })

@@ -17,15 +17,6 @@ pub data Allowance { lux_hours: LuxHours, set_on: time.Date, set_by: Text, reaso
 pub data Room { details: RoomDetails, allowances: List<Allowance>, is_retired: Bool = false }
   where allowances.size > 0
 
-pub fn Room.allowance(self) -> LuxHours {
-  // The figure that the conservator edits is the one that the hours come from, in any year since.
-  claim every year: Int {
-    if @allowances.all(it => it.set_on.year <= year) { result == @allowance_in(year) }
-  }
-
-  @allowances[@allowances.size - 1].lux_hours
-}
-
 pub fn Room.added_on(self) -> time.Date { @allowances[0].set_on }
 
 // A year keeps the allowance that it ended with. One from before the room was added has its first.

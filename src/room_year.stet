@@ -48,7 +48,7 @@ export query get(_: User, db: State, now: Now, id: Text, asked: time.Year?) -> R
   var years = List<Int>()
   for past in first_year..=today.year { years.push(past) }
   RoomYear {
-    room: rooms.listed(id, saved),
+    room: rooms.listed(id, saved, today.year),
     year,
     years,
     today,

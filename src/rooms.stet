@@ -1,26 +1,28 @@
 // Listing the rooms, and the conservator's changes to them.
 import calls { Edit }
-import server/backend { Staff, Tx, User }
+import server/backend { Now, Staff, Tx, User }
 import ../share/units { LuxHours }
 import ./access
 import ./name_key { name_key }
 import ./room { Allowance, Remark, Room, RoomDetails }
 import ./state { State }
 
+// `allowance` is this year's.
 pub data ListedRoom { key id: Text, details: RoomDetails, allowance: LuxHours, is_retired: Bool }
 
-pub fn listed(id: Str, saved: Room) -> ListedRoom {
+pub fn listed(id: Str, saved: Room, this_year: Int) -> ListedRoom {
   ListedRoom {
     id,
     details: saved.details,
-    allowance: saved.allowance(),
+    allowance: saved.allowance_in(this_year),
     is_retired: saved.is_retired,
   }
 }
 
 // Gives the rooms in the order that they were added.
-export query list(_: User, db: State) -> List<ListedRoom> {
-  db.rooms.all().map(row => listed(row.key(), row.value()))
+export query list(_: User, db: State, now: Now) -> List<ListedRoom> {
+  this_year = db.today(now).year
+  db.rooms.all().map(row => listed(row.key(), row.value(), this_year))
 }
 
 export mutation add(
@@ -65,34 +67,31 @@ export mutation set_allowance(
   change: Edit<LuxHours>,
   reason: Remark,
 ) -> LuxHours {
+  spec this_year = (old db).today((old tx).now).year
+
   // Whatever was saved before, the hours now come from the amount that's returned.
-  claim if succeeds {
-    db.rooms.row(id)?.allowance_in((old db).today(tx.now).year) == result
-  }
+  claim if succeeds { db.rooms.row(id)?.allowance_in(this_year) == result }
 
   // A different amount applies from the start of this year, and to no earlier one.
   claim if succeeds
       and (old db).rooms.row(id) is some(previous)
-      and result != previous.allowance() {
+      and result != previous.allowance_in(this_year) {
     every year: Int {
       db.rooms.row(id)?.allowance_in(year)
-        == if year < (old db).today(tx.now).year { previous.allowance_in(year) } else { result }
+        == if year < this_year { previous.allowance_in(year) } else { result }
     }
   }
 
   var saved = access.room(db, id)
-  lux_hours = change.over(saved.allowance())
-  if lux_hours == saved.allowance() { return lux_hours }
+  today = db.today(tx.now)
+  in_force = saved.allowance_in(today.year)
+  lux_hours = change.over(in_force)
+  if lux_hours == in_force { return lux_hours }
   if reason.is_blank() {
     fail calls.invalid("Say why, for the record.", field: "reason")
   }
 
-  saved.allowances.push(Allowance {
-    lux_hours,
-    set_on: db.today(tx.now),
-    set_by: tx.user_id,
-    reason,
-  })
+  saved.allowances.push(Allowance { lux_hours, set_on: today, set_by: tx.user_id, reason })
 
   db.rooms.put(id, saved)
   lux_hours

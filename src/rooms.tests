@@ -117,7 +117,7 @@ test "the house's clock says which year an allowance is for, even if it's put ba
     to_honolulu: Edit<Text?> = Edit.of(some("UTC"), some("Pacific/Honolulu"))
     _ = cora.send(Server.calendar.set_time_zone(to_honolulu))
     expect allowances_by_year(cora, id) == [(2027, 6_000)]
-    _ = cora.send(Server.rooms.set_allowance(id, Edit.of(5_000, 4_000), "Worse than I thought"))
+    _ = cora.send(Server.rooms.set_allowance(id, Edit.of(6_000, 4_000), "Worse than I thought"))
     wait(10h)
     expect allowances_by_year(signed_in("admin"), id) == [(2027, 4_000), (2028, 4_000)]
   })
