@@ -8,7 +8,7 @@ import ./sheets { hand_in_as }
 
 with scenarios, test_tabs
 
-const anns_sheet = "ann's sheet for Library, Mon, Mar 1"
+const anns_sheet = "ann's sheet for Library, Mon, Mar 1, 2027"
 
 test "a sheet goes back with a reason, is corrected, and is accepted" {
   play(() => {

@@ -231,7 +231,7 @@ test "the pile says what each sheet adds, and Accept all leaves those that are u
     expect tab.texts(css(".remark")) == ["Snow outside"]
 
     tab.click("Accept all 2")
-    tab.click("Accept ann's sheet for Library, Sat, Feb 27")
+    tab.click("Accept ann's sheet for Library, Sat, Feb 27, 2027")
     expect tab.is_visible("1 sheet is waiting.")
       and tab.texts(css(".adds")) == ["Adds 500 lux-hours"]
   })
@@ -246,9 +246,9 @@ test "Accept is stopped once if the sheet was corrected while the pile was open"
     tab.hide()
     _ = ann.send(correction(ann, id, 390))
     tab.show()
-    tab.click("Accept ann's sheet for Library, Mon, Mar 1")
+    tab.click("Accept ann's sheet for Library, Mon, Mar 1, 2027")
     expect tab.has_text(css("body"), "has changed since") and tab.is_visible("Adds 780 lux-hours")
-    tab.click("Accept ann's sheet for Library, Mon, Mar 1")
+    tab.click("Accept ann's sheet for Library, Mon, Mar 1, 2027")
     expect tab.is_visible("Sheets will appear here as the guides hand them in.")
   })
 }

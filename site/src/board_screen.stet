@@ -72,7 +72,7 @@ view Notices(shown: Board, is_conservator: Bool) {
   for sheet in shown.returned {
     <div class="alert danger screen-only">
       <p>
-        "Your sheet for {sheet.room}, {words.day(sheet.report.date)} was returned. "
+        "Your sheet for {sheet.room}, {words.day_and_year(sheet.report.date)} was returned. "
         <a href="/sheets/{sheet.id}">"See why"</a>
       </p>
     </div>

@@ -100,7 +100,7 @@ view Card(waiting: WaitingSheet) {
     <div>
       <h3><a href="/sheets/{@sheet.id}">{@sheet.room}</a></h3>
       <small class="muted">
-        "{words.day(@sheet.report.date)} · {@sheet.guide} · usually {words.lux(waiting.usual_lux)}"
+        "{words.day_and_year(@sheet.report.date)} · {@sheet.guide} · usually {words.lux(waiting.usual_lux)}"
       </small>
     </div>
     if not cautions(waiting).is_empty() {

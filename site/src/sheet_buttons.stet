@@ -23,7 +23,7 @@ pub view StatusBadge(status: Status) {
 // `steps` are those that the server has offered this person.
 pub view SheetButtons(sheet: ShownSheet, steps: List<Step>) {
   live decision = calls.deciding_on(Version { id: sheet.id, revision: sheet.revision })
-  live which = "{sheet.guide}'s sheet for {sheet.room}, {words.day(sheet.report.date)}"
+  live which = "{sheet.guide}'s sheet for {sheet.room}, {words.day_and_year(sheet.report.date)}"
   var is_returning = false
 
   <div class="row">

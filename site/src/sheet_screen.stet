@@ -18,7 +18,7 @@ view SheetScreen(id: Text) at "/sheets/{id}" in Shell {
   live sheet = @page.sheet
   live spells = @sheet.report.spells()
 
-  <title>"{@sheet.room}, {words.day(@sheet.report.date)}"</title>
+  <title>"{@sheet.room}, {words.day_and_year(@sheet.report.date)}"</title>
   <header>
     <hgroup>
       <h1><a href="/rooms/{@sheet.report.room_id}">{@sheet.room}</a></h1>

@@ -33,6 +33,11 @@ pub fn day(date: Date) -> Text {
   "{locale.date(date, :short_weekday)}, {locale.date(date, :month_and_day)}"
 }
 
+// As in "Mon, Mar 1, 2027". A sheet may be for last year, so its date is always written like this.
+pub fn day_and_year(date: Date) -> Text {
+  "{locale.date(date, :short_weekday)}, {locale.date(date)}"
+}
+
 pub table status(shown: Status) -> Str {
   :waiting   => "Waiting"
   :accepted  => "Accepted"
