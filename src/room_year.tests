@@ -107,3 +107,20 @@ test "the year of light draws each counted spell at its day, time and brightness
       == ["800 lux-hours used by Mon, Jan 11.", "Mon, Jan 11: open 4 h, for 800 lux-hours."]
   })
 }
+
+test "either chart can be read a day at a time with just the keyboard" {
+  play(() => {
+    tab = charted_library()
+    chart = each(css("[aria-label^='Running total']"), css("[aria-label^='When the shutters']"))
+    expect tab.attribute(chart, "tabindex") == "0"
+    tab.press_in(chart, "left")
+    expect tab.texts(css(".readout"))[0] == "2,000 lux-hours used by Mon, Mar 1."
+    for _ in 0..7 { tab.press("shift+left") }
+    expect tab.texts(css(".readout"))
+      == ["800 lux-hours used by Mon, Jan 11.", "Mon, Jan 11: open 4 h, for 800 lux-hours."]
+
+    // It stops at the start of the year.
+    for key in ["shift+left", "shift+left", "right"] { tab.press(key) }
+    expect tab.texts(css(".readout"))[0] == "0 lux-hours used by Sat, Jan 2."
+  })
+}
