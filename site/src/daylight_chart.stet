@@ -15,6 +15,7 @@ pub view DaylightChart(shown: RoomYear, edit pointed: Date?) {
 
   <YearPlot
     year={shown.year}
+    today={shown.today}
     label="When the shutters were open on each day"
     rules={@rules}
     pointed={edit @pointed}

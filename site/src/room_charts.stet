@@ -20,7 +20,7 @@ pub view RoomCharts(shown: RoomYear) {
       if @pointed is some(date) {
         "{total_on(date, shown)}"
       } else {
-        "The year's running total, in lux-hours."
+        "The year's running total, in lux-hours. Point at a day, or use the arrow keys."
       }
     </p>
     <SpendingChart shown={shown} pointed={edit @pointed}/>

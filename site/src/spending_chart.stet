@@ -79,6 +79,7 @@ pub view SpendingChart(shown: RoomYear, edit pointed: Date?) {
 
   <YearPlot
     year={shown.year}
+    today={shown.today}
     label="Running total: {words.light(@budget.accepted)} used of {@budget.allowance.with_commas()}"
     rules={@rules}
     pointed={edit @pointed}

@@ -10,9 +10,10 @@ pub data Rule { y: F64, label: Text }
 // A day takes up the width from `left_of(date)` to one more than that.
 pub fn left_of(date: Date) -> Int { date.day_of_year() - 1 }
 
-// `pointed` is the day under the pointer, which the charts share.
+// `pointed` is the day that the pointer or the arrow keys have chosen, which the charts share.
 pub view YearPlot(
   year: time.Year,
+  today: Date,
   label: Str,
   rules: List<Rule>,
   edit pointed: Date?,
@@ -24,12 +25,30 @@ pub view YearPlot(
     @pointed = new_year(year).plus_days((share * F64(@width)).floor().to_int_clamped(0, @width - 1))
   }
 
+  // The first press chooses today, or the end of a past year.
+  fn move_by(days: Int) {
+    wanted = if @pointed is some(date) { left_of(date) + days } else { left_of(min(today, year_end(year))) }
+    @pointed = new_year(year).plus_days(wanted.clamp(0, @width - 1))
+  }
+
   <div class="plot">
     <svg
       viewBox="0 0 {@width} 100"
       preserveAspectRatio="none"
       role="img"
       aria-label={label}
+      tabindex="0"
+      on.keydown={
+        if event.alt or event.ctrl or event.meta { return }
+        days = if event.shift { 7 } else { 1 }
+        match event.key {
+          "ArrowLeft" => move_by(-days)
+          "ArrowRight" => move_by(days)
+          else => return
+        }
+        event.prevent_default()
+      }
+      on.blur={@pointed = none}
       on.pointermove={point_at(event.x / event.width)}
       on.pointerdown={point_at(event.x / event.width)}
       on.pointerleave={@pointed = none}
