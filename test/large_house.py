@@ -4,56 +4,16 @@
 Each room's total is then compared with one that's painted here, minute by minute.
 """
 import datetime
-import http.client
-import json
-import os
 import random
-import subprocess
 import time
-import uuid
 from concurrent.futures import ThreadPoolExecutor
+
+from built_server import Client, clock, start_server
 
 ROOMS = 20
 YEAR = datetime.date.today().year - 1
-EMAIL, PASSWORD = "cora@example.com", uuid.uuid4().hex
-cookie = ""
-
-
-def call(path, **arguments):
-    global cookie
-    connection = http.client.HTTPConnection("127.0.0.1", int(os.environ["PORT"]), timeout=30)
-    headers = {
-        "Content-Type": "application/json",
-        "Idempotency-Key": uuid.uuid4().hex,
-        "Origin": os.environ["URL"],
-        "Cookie": cookie,
-    }
-    connection.request("POST", f"/_calls/{path}", json.dumps(arguments), headers)
-    reply = connection.getresponse()
-    body = reply.read()
-    connection.close()
-    assert reply.status == 200, (path, reply.status, body)
-    cookie = cookie or reply.getheader("Set-Cookie").split(";")[0]
-    return json.loads(body)
-
-
-def start_server():
-    settings = {**os.environ, "ADMIN_EMAIL": EMAIL, "ADMIN_PASSWORD": PASSWORD}
-    with open("server.log", "a") as log:
-        return subprocess.Popen([os.environ["PROGRAM"]], env=settings, stdout=log, stderr=log)
-
-
-def sign_in():
-    for _ in range(300):
-        try:
-            return call("account/sign_in", email=EMAIL, password=PASSWORD)
-        except ConnectionRefusedError:
-            time.sleep(0.1)
-    raise SystemExit("the server didn't start")
-
-
-def clock(minute):
-    return f"{minute // 60:02}:{minute % 60:02}"
+cora = Client("cora")
+call = cora.call
 
 
 def fill_room(number):
@@ -86,14 +46,14 @@ def timed(path, **arguments):
 
 server = start_server()
 try:
-    sign_in()
+    cora.sign_in()
     with ThreadPoolExecutor(ROOMS) as pool:
         totals = dict(pool.map(fill_room, range(ROOMS)))
 
     server.kill()
     server.wait()
     server = start_server()
-    sign_in()
+    cora.sign_in()
     for room_id, total in totals.items():
         budget = call("room_year/get", id=room_id, asked=YEAR)["ledger"]["budget"]
         assert budget["accepted"] == budget["reported"] == total, (budget, total)
