@@ -44,6 +44,7 @@ The brief is silent on these. Each has the answer that the app gives today.
 - Light is rounded up to a whole lux-hour to be shown, and what's left is rounded down. The daily hours come from the exact figures.
 - A new allowance applies to the whole of this year and to later ones. A past year keeps the one that it ended with.
 - A sheet is for one room and one day, this year or last, and has up to 48 readings of 1 to 150,000 lux. Its times are to the minute, and any seconds are dropped. Closing at 00:00 means at the end of the day. A sheet with no readings says that the shutters stayed closed.
+- A guide can have up to 24 sheets waiting for one room and day, and 2,000 for one year that haven't been accepted, counting the returned and withdrawn ones. They can't correct a sheet once its history has 50 steps. A conservator has no such limits.
 - A guide can correct or withdraw a sheet that's waiting or returned. A correction waits for the conservator again.
 - Returning a sheet needs a reason. A conservator can return one that they've accepted, or accept one that they've returned.
 - Review shows the oldest 60 waiting sheets. "Accept all" leaves out any that has a note, was corrected, overlaps another, reads over twice the usual brightness or lets light into a room that's overspent this year. If one of the rest has changed meanwhile, it accepts none.

@@ -11,13 +11,23 @@ pub data SheetIndexes {
   room_day: store.Index<(Text, time.Date)>,
   waiting: store.Index<time.Date>,
   returned_to: store.Index<Text>,
+
+  // These two are for limits.stet. Each begins with the guide's id.
+  guides_waiting: store.Index<(Text, Text, time.Date)>,  // then the room's, and the day
+  guides_unaccepted: store.Index<(Text, Int)>,           // then the year
 }
 
 pub SheetIndexes is store.Indexes<Text, Sheet> {
   fn add_keys(edit self, _id: Text, sheet: Sheet) {
-    @room_day.add((sheet.report.room_id, sheet.report.date))
-    if sheet.status is :waiting { @waiting.add(sheet.report.date) }
+    Report { room_id, date, .. } = sheet.report
+    @room_day.add((room_id, date))
+    if sheet.status is :waiting {
+      @waiting.add(date)
+      @guides_waiting.add((sheet.guide_id, room_id, date))
+    }
+
     if sheet.status is :returned { @returned_to.add(sheet.guide_id) }
+    if sheet.status is not :accepted { @guides_unaccepted.add((sheet.guide_id, date.year)) }
   }
 }
 

@@ -157,6 +157,17 @@ test "each mistake on a sheet is explained, and what was typed stays" with test_
   })
 }
 
+test "a guide who has reached a limit is told so, and what was typed stays" with test_tabs {
+  play(() => {
+    (library, ann) = (add_room(signed_in("admin"), "Library", 200, 150_000), joined("ann"))
+    for _ in 0..24 { _ = hand_in_as(ann, library, "2027-03-01", []) }
+    tab = ann.open_tab("/hand-in?room={library}")
+    type_reading(tab, 1, ("10:00", "11:00", "90"))
+    tab.click("Hand it in")
+    expect tab.has_text(css("main"), "You have 24 sheets waiting") and tab.value("Lux") == "90"
+  })
+}
+
 test "a sheet for a closed day is saved once, whatever the network does" with test_tabs {
   play(() => {
     (library, ann) = (add_room(signed_in("admin"), "Library", 200, 150_000), joined("ann"))

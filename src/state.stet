@@ -8,6 +8,7 @@ import server/saved_state
 import server/store
 import ../share/report { Report, Status, Step }
 import ../share/season { Season }
+import ./limits
 import ./roles { Role }
 import ./room { Remark, Room }
 import ./rules
@@ -197,6 +198,8 @@ pub State is saved_state.Stored {
       history.all_old_rows(before.history, _ => false),
     )
     proved require kept_history
+
+    if not is_conservator { limits.guard(before, after, edit tx) }
   }
 
   // This is also tested on all the rows that a new release starts with.

@@ -54,11 +54,15 @@ fn save(edit db: State, tx: Tx, id: Str, sheet: Sheet) {
 // Makes an edit as `user_id`, in a house with one sheet. Returns the name of the first rule that it
 // breaks, or "allowed".
 fn verdict(user_id: Str, first: Sheet = sheet_by("ann"), make_edit: fn(edit State, Tx)) -> Text {
-  var before = State {}, tx = tx_of(user_id)
+  var before = State {}
   before.rooms.insert("library", room_allowed([1_000]))
   before.rooms.insert("cellar", Room { ..room_allowed([1_000], name: "Cellar"), is_retired: true })
   save(edit before, tx_of(first.guide_id), "first", first)
-  var after = copy before
+  verdict_from(before, user_id, make_edit)
+}
+
+fn verdict_from(before: State, user_id: Str, make_edit: fn(edit State, Tx)) -> Text {
+  var after = copy before, tx = tx_of(user_id)
   make_edit(edit after, tx)
   saved_state.run_rules(before, after, edit tx)
   if tx.broken_rule is some(rule) { "{rule.text()}" } else { "allowed" }
@@ -226,6 +230,38 @@ test "an accepted sheet's readings can't change, even if it's the conservator's 
     .contains("readings can't change")
   expect verdict_on_step("cora", sheet_by("cora", :accepted), sheet_by("cora", date: yesterday))
     .contains("correct or withdraw")
+}
+
+// ## Limits
+
+// The verdict on its guide saving `next`, in a house that has `count` copies of `earlier`. Their
+// ids are "0", "1" and so on.
+fn verdict_after(count: Int, earlier: Sheet, id: Str, next: Sheet) -> Text {
+  var before = State {}
+  before.rooms.insert("library", room_allowed([1_000]))
+  for i in 0..count { save(edit before, tx_of(earlier.guide_id), "{i}", earlier) }
+  verdict_from(before, next.guide_id, (db, tx) => save(edit db, tx, id, next))
+}
+
+test "a guide can only have so many sheets waiting for one room and day" {
+  anns = sheet_by("ann")
+  expect verdict_after(23, anns, "new", anns) == "allowed"
+  expect verdict_after(24, anns, "new", anns).contains("24 sheets waiting")
+  expect verdict_after(24, sheet_by("ann", :accepted), "new", anns) == "allowed"
+  expect verdict_after(24, anns, "new", each(sheet_by("bo"), sheet_by("ann", date: yesterday)))
+    == "allowed"
+}
+
+test "a guide can only have so many sheets for a year that haven't been accepted" {
+  (anns, earlier) = (sheet_by("ann"), sheet_by("ann", each(:returned, :withdrawn)))
+  expect verdict_after(2_000, earlier, "new", anns).contains("haven't been accepted")
+  expect verdict_after(2_000, sheet_by("ann", :accepted), "new", anns) == "allowed"
+}
+
+test "a guide who is over the limits can still correct or withdraw, and a conservator has none" {
+  expect verdict_after(2_001, sheet_by("ann"), "0", sheet_by("ann", each(:waiting, :withdrawn)))
+    == "allowed"
+  expect verdict_after(2_001, sheet_by("cora"), "new", sheet_by("cora")) == "allowed"
 }
 
 // ## What the history says
