@@ -40,3 +40,18 @@ test "the table lists the newest day first, and can be sorted, searched and filt
     expect lux_hours_column(tab) == ["0"]
   })
 }
+
+// Reading a query takes time that grows as the square of its length.
+test "a query that no screen would send is refused, but one with 250 rooms ticked isn't" {
+  play(() => {
+    (library, ann) = (add_room(signed_in("admin"), "Library", 200, 9_000), joined("ann"))
+    _ = hand_in_as(ann, library, "2027-03-01", [])
+    ticked = List.filled_by(249, i => "room:{i.zero_pad(library.size)},").join("")
+    longest = Query { filter: "{ticked}room:{library}", search: "ann library ".repeat(40) }
+    expect ann.send(Server.sheet_list.find(longest)).total == 1
+
+    long = List.filled_by(2_000, i => "room:{i}").join(",")
+    query = each(Query { filter: long }, Query { search: long }, Query { sort: long })
+    expect ann.send(Server.sheet_list.find(query)) fails e and e.kind is :invalid
+  })
+}
