@@ -53,5 +53,6 @@ The brief is silent on these. Each has the answer that the app gives today.
 - Two names are the same if they differ only in case, spacing or invisible characters. A look-alike letter from another alphabet makes a different name.
 - A conservator who's added by ADMIN_EMAIL is called "Conservator", with a number if that's taken.
 - No two rooms have the same name. A retired room leaves the first screen and takes no new sheets, but keeps its record and can be brought back.
+- A search of the sheets can be up to 500 bytes long.
 - In a chart, the left and right arrow keys move by a day, or with Shift by a week.
 - A room's spreadsheet has its accepted light, with the overlaps settled.

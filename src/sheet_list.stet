@@ -1,4 +1,5 @@
 // Every sheet, to be searched, filtered and sorted a page at a time.
+import calls
 import fields
 import text_search
 import time { Date }
@@ -26,6 +27,7 @@ pub data SheetRow {
 pub SheetRow is fields.Fields
 
 export query find(user: User, db: State, query: Query) -> ServerPage<SheetRow> {
+  check_length(query)
   (room_ids, statuses) = (query.filter_values("room"), query.filter_values("status"))
   (only_mine, words) = (query.filter_value("whose") == "mine", query.search_words())
   var found = List<SheetRow>()
@@ -46,6 +48,14 @@ export query find(user: User, db: State, query: Query) -> ServerPage<SheetRow> {
   sort(edit found, order.field)
   if order.is_descending { found.reverse() }
   query.page_of(found)
+}
+
+// Reading a query takes time that grows as the square of its length. This has room for 400 rooms to
+// be ticked.
+fn check_length(query: Query) {
+  if query.search.size > 500 or query.sort.size > 500 or query.filter.size > 16_000 {
+    fail calls.invalid("That search is too long.")
+  }
 }
 
 // A filter with nothing ticked lets everything through.
