@@ -9,6 +9,7 @@ The brief is silent on these. Each has the answer that the app gives today.
 - **What is a room's "usual brightness"?** A figure that the conservator sets. The room's page shows the average of the accepted readings beside it, and warns when they run brighter.
 - **When does the year begin?** On January 1, by the house's clock. A season lies within one year, so a winter opening is entered as part of two. Nothing is carried over, whether it was saved or overspent.
 - **May a change of time zone put the date back?** Yes, and each rule goes by the date as it then is. So a sheet that's already in can be for tomorrow, and it still counts. Around New Year, the old year and its allowance can be reopened for a day or so.
+- **Do a conservator's invitations end when they're disabled or demoted?** No. They stay listed on People, where another conservator can withdraw them.
 - **Rounded down to what?** To a quarter of an hour.
 - **May a conservator accept their own sheet?** Yes, since a house may have only one.
 
