@@ -27,7 +27,8 @@ pub fn guard(before: State, after: State, edit tx: Tx) {
   fits_year = all_handed_in(before, after, sheet => {
     key = (sheet.guide_id, Int(sheet.report.date.year))
     count = after.sheets.count_by(it => it.guides_unaccepted, key)
-    count <= max(most_unaccepted_for_a_year, before.sheets.count_by(it => it.guides_unaccepted, key))
+    count
+      <= max(most_unaccepted_for_a_year, before.sheets.count_by(it => it.guides_unaccepted, key))
   })
 
   tx.guard_rule(

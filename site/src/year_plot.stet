@@ -27,7 +27,12 @@ pub view YearPlot(
 
   // The first press chooses today, or the end of a past year.
   fn move_by(days: Int) {
-    wanted = if @pointed is some(date) { left_of(date) + days } else { left_of(min(today, year_end(year))) }
+    wanted = if @pointed is some(date) {
+      left_of(date) + days
+    } else {
+      left_of(min(today, year_end(year)))
+    }
+
     @pointed = new_year(year).plus_days(wanted.clamp(0, @width - 1))
   }
 
