@@ -1,6 +1,6 @@
 import test_tabs { css }
 import server/scenarios { TestClient, becomes_true, kill, start, wait }
-import ../share/season { march_weekends }
+import ../share/season { clock, day, march_weekends, Season, Weekday }
 import ./account { joined, signed_in }
 import ./calendar { save_season }
 import ./main { play }
@@ -15,6 +15,17 @@ pub fn before_march_weekends() -> (TestClient, TestClient) {
   cora = signed_in("admin")
   save_season(cora, march_weekends())
   (cora, joined("ann"))
+}
+
+// Opens the house from 10:00 to 17:00 on every day from March 1, which is when a scene starts.
+pub fn open_daily_until(conservator: TestClient, last_day: Str) {
+  save_season(conservator, Season {
+    first_day: day("2027-03-01"),
+    last_day: day(last_day),
+    weekdays: Weekday.all,
+    doors_open: clock("10:00"),
+    doors_close: clock("17:00"),
+  })
 }
 
 test "each room shows the hours that it can afford, and the light that it has used" {
@@ -102,8 +113,8 @@ test "the hours follow the days that are left, through a restart, until the seas
     expect tab.has_text(css("hgroup"), "2 open days left, counting today.")
 
     // Sheets that say that the shutters stayed closed give those days' shares to the rest.
-    for day in [6, 7, 13, 14, 20, 21, 27] {
-      _ = hand_in_as(ann, library, "2027-03-{day.zero_pad(2)}", [])
+    for date in [6, 7, 13, 14, 20, 21, 27] {
+      _ = hand_in_as(ann, library, "2027-03-{date.zero_pad(2)}", [])
     }
 
     expect becomes_true(15s, () => tab.is_visible("2 h"))

@@ -14,3 +14,10 @@ pub fn play(scene: fn()) {
 
   scenarios.run(main, settings: settings, scene)
 }
+
+// The server is stopped meanwhile, which is quicker to simulate.
+pub fn skip_days(count: Int) {
+  scenarios.kill()
+  scenarios.wait(24h * count)
+  scenarios.start([])
+}
