@@ -88,6 +88,31 @@ pub spec fn days_missing(db: State, room_id: Str, room: Room, year: time.Year, t
   dates_in(year).count(date => is_missing(db, room_id, room, date, today))
 }
 
+// A returned sheet says that the shutters were open then, and no waiting or accepted one does.
+pub spec fn is_only_returned(db: State, room_id: Str, date: Date, minute: Int) -> Bool {
+  lux_at(readings_on(db, room_id, date, :reported), minute) == 0
+    and any sheet in sheets_on(db, room_id, date) {
+      sheet.status is :returned and sheet.report.readings.any(reading => reading.covers(minute))
+    }
+}
+
+pub spec fn minutes_returned_on(db: State, room_id: Str, date: Date) -> Int {
+  range_list(0, 24 * 60).count(minute => is_only_returned(db, room_id, date, minute))
+}
+
+// A missing day is left out, since it keeps a whole day's share.
+pub spec fn minutes_returned(
+  db: State,
+  room_id: Str,
+  room: Room,
+  year: time.Year,
+  today: Date,
+) -> Int {
+  dates_in(year).sum(date => {
+    if is_missing(db, room_id, room, date, today) { 0 } else { minutes_returned_on(db, room_id, date) }
+  })
+}
+
 pub spec fn is_budget_of(
   budget: Budget,
   db: State,
@@ -107,7 +132,8 @@ pub spec fn is_budget_of(
 
 // The rule in the brief, about what's saved. Either the hours that `budget` suggests are none at
 // all, or the room stays within the year's allowance if it keeps to them on every open day that's
-// left, and was open as long on each day whose sheet is missing.
+// left, was open as long on each day whose sheet is missing, and was open at the times on the other
+// days' returned sheets.
 pub spec fn never_overspends(
   budget: Budget,
   db: State,
@@ -119,6 +145,7 @@ pub spec fn never_overspends(
   minutes = budget.daily_minutes() else 0
   days = open_days_left(db, year, today) + days_missing(db, room_id, room, year, today)
   to_come = minutes * room.details.usual_lux * days
+  returned = minutes_returned(db, room_id, room, year, today) * room.details.usual_lux
   minutes == 0
-    or light_in_year(db, room_id, year, :reported) + to_come <= room.allowance_in(year) * 60
+    or light_in_year(db, room_id, year, :reported) + returned + to_come <= room.allowance_in(year) * 60
 }

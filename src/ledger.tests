@@ -1,6 +1,7 @@
 import time
 import ../share/report { Status }
-import ../share/season { day, march_weekends, new_year }
+import ../share/season { day, march_weekends, new_year, Season }
+import ../share/units { Lux }
 import ./room { Allowance, RoomDetails }
 import ./sheets { report_of }
 
@@ -117,11 +118,62 @@ test "they don't overspend even if their sheets are late or returned" (
   expect minutes_open.sum() * room.details.usual_lux <= room.allowances[0].lux_hours * 60
 }
 
-fn add_day(edit db: State, date: Date, status: Status, minutes: Int, lux: Int) {
-  closed: Text = "{10 + minutes / 60}:{(minutes % 60).zero_pad(2)}"
-  readings: List<(Str, Str, Int)> = if minutes == 0 { [] } else { [("10:00", closed[..], lux)] }
+// The first guide writes down the first `first_share` thirds of the suggested hours, and the second
+// the last `second_share`, or more if that would leave some out. Each sheet comes in that day, and
+// is returned with a wild reading this many days later, if it ever is.
+data SharedDay {
+  first_share: Thirds,
+  second_share: Thirds,
+  first_return: Days?,
+  second_return: Days?,
+}
+
+test "nor if they share each day, and either sheet is returned, whether or not the season is set" (
+  lux_hours: u16,
+  usual_lux: u8,
+  is_season_set: Bool,
+  wild_lux: Lux,
+  shared_days: List<SharedDay>,
+) {
+  var room = library(), minutes_open = List<Int>()
+  room.allowances = [allowance(lux_hours / 8, "2027-12-24")]
+  room.details.usual_lux = Int(usual_lux) + 1
+  dates = day("2027-12-24").through(day("2027-12-31"))
+  careless = SharedDay { first_share: 1, second_share: 2, first_return: none, second_return: 0 }
+  for today in dates {
+    var db = State {}
+    if is_season_set { db.seasons.put(2027, Season.all_year(2027)) }
+    for earlier, minutes in minutes_open {
+      shared = shared_days.get(earlier) else careless
+      handover = minutes * shared.first_share / 3
+      for (from, to, return_delay) in [
+        (0, handover, shared.first_return),
+        (min(handover, minutes * (3 - shared.second_share) / 3), minutes, shared.second_return),
+      ] {
+        if return_delay is some(delay) and time.days_between(dates[earlier], today) >= delay {
+          add_day(edit db, dates[earlier], :returned, to, wild_lux, from: from)
+        } else {
+          add_day(edit db, dates[earlier], :accepted, to, room.details.usual_lux, from: from)
+        }
+      }
+    }
+
+    minutes_open.push(
+      of_room(db, "library", room, 2027, today).budget.daily_minutes() else panic("it's open")
+    )
+  }
+
+  expect minutes_open.sum() * room.details.usual_lux <= room.allowances[0].lux_hours * 60
+}
+
+// `from` and `to` are in minutes after 10:00.
+fn add_day(edit db: State, date: Date, status: Status, to: Int, lux: Int, from: Int = 0) {
+  (opened, closed) = (after_ten(from), after_ten(to))
+  readings: List<(Str, Str, Int)> = if from == to { [] } else { [(opened[..], closed[..], lux)] }
   add_sheet(edit db, "library", "{date}", status, readings)
 }
+
+fn after_ten(minutes: Int) -> Text { "{10 + minutes / 60}:{(minutes % 60).zero_pad(2)}" }
 
 test "on New Year's Day a room starts afresh, with the same allowance and every day open" {
   budget = of_room(house(), "library", library(), 2028, day("2028-01-01")).budget
