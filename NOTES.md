@@ -5,7 +5,6 @@ The brief is silent on these. Each has the answer that the app gives today.
 
 - **Does a sheet count before it's accepted?** Only accepted sheets count as light *used*. But the light on a waiting sheet has probably fallen already, so it's set aside before the daily hours are worked out. A mistyped reading therefore shortens a room's hours until it's corrected or returned.
 - **What about a day whose sheet is late, or has been returned?** If it's listed as missing, it keeps a day's share of the light until a sheet counts for it. Otherwise guides who kept to the hours would overspend. The price is shorter hours until someone hands in a sheet, even one that says that the shutters stayed closed.
-- **Should more be set aside than that?** Nothing is, for a returned or late sheet on a day that has another, or for any past day until the season is set. So the hours can still be too long then. A returned sheet could be counted until it's corrected, but a mistyped reading would then keep a room shut.
 - **What is a room's "usual brightness"?** A figure that the conservator sets. The room's page shows the average of the accepted readings beside it, and warns when they run brighter.
 - **When does the year begin?** On January 1, by the house's clock. A season lies within one year, so a winter opening is entered as part of two. Nothing is carried over, whether it was saved or overspent.
 - **May a change of time zone put the date back?** Yes, and each rule goes by the date as it then is. So a sheet that's already in can be for tomorrow, and it still counts. Around New Year, the old year and its allowance can be reopened for a day or so.
@@ -27,8 +26,9 @@ The brief is silent on these. Each has the answer that the app gives today.
 ### Counting the light
 - Light is brightness multiplied by time, in lux-hours.
 - Where reported times overlap in one room, those minutes count once, at the brighter reading.
-- A returned or withdrawn sheet counts for nothing.
-- The suggested daily hours are rounded down. Kept to on every open day that's left, at the room's usual brightness, they never overspend the allowance, even if the shutters were open as long on each missing day.
+- A withdrawn sheet counts for nothing, and nor does the reading on a returned one.
+- Each minute that a returned sheet covers, and no waiting or accepted one does, is set aside once, at the room's usual brightness, before the daily hours are worked out. That goes for every day of the year that isn't listed as missing, including today and before the season is set.
+- The suggested daily hours are rounded down. Kept to on every open day that's left, at the room's usual brightness, they never overspend the allowance, even if the shutters were open as long on each missing day, and at the times on the other days' returned sheets.
 
 ### The record
 - The times and readings on an accepted sheet can't change. A conservator has to return it first.
@@ -39,6 +39,7 @@ The brief is silent on these. Each has the answer that the app gives today.
 
 ## Other rules that people will notice
 - The daily hours are never longer than the visiting day. An open day counts as one that's left until midnight, even once its sheet is in.
+- A room's page says how much is set aside for returned sheets, beside its daily hours. That isn't part of the light that's shown as used, waiting or left, or in the charts or the spreadsheet.
 - Until a year's season is set, every day counts as open, from 10:00 to 17:00. The seasons of last year, this year and next year can be set.
 - The house's clock is UTC until a conservator sets its time zone. Times on a sheet are read off the wall clock, with no allowance for the night when the clocks change.
 - Light on a day when the house is closed counts like any other.

@@ -6,7 +6,8 @@ const quarter_hour = 15
 
 // `accepted` is the light on the accepted sheets, in lux-minutes. `reported` is the light on those
 // and the waiting ones together, which is less than their sum wherever they overlap.
-// `days_missing` are the past open days that have no such sheet.
+// `days_missing` are the past open days that have no such sheet. `minutes_returned` are the minutes
+// of the other days that only returned sheets cover.
 pub data Budget {
   allowance: LuxHours,
   accepted: Int,
@@ -14,14 +15,18 @@ pub data Budget {
   usual_lux: Lux,
   days_left: Size,
   days_missing: Size,
+  minutes_returned: Int,
   visiting_minutes: Minute,
 }
 
 // The year's light, if the shutters are open this long on each day that's left, and were on each
-// that's missing.
+// that's missing, and at the times on the returned sheets.
 spec fn Budget.total_with(self, minutes: Int) -> Int {
-  @reported + minutes * @usual_lux * (@days_left + @days_missing)
+  @reported + @minutes_returned * @usual_lux + minutes * @usual_lux * (@days_left + @days_missing)
 }
+
+// In lux-minutes. A returned sheet's reading may be mistyped, so the usual one stands in for it.
+pub fn Budget.set_aside(self) -> Int { @minutes_returned * @usual_lux }
 
 // How long the shutters may be open on each day that's left, or none once the season is over.
 pub fn Budget.daily_minutes(self) -> Minute? {
@@ -38,7 +43,7 @@ pub fn Budget.daily_minutes(self) -> Minute? {
   }
 
   if @days_left == 0 { return none }
-  left = max(0, @allowance * 60 - @reported)
+  left = max(0, @allowance * 60 - @reported - @set_aside())
 
   // A missing day's light has probably fallen already, so it keeps its share until its sheet is in.
   affordable = left / (@usual_lux * (@days_left + @days_missing))

@@ -7,6 +7,7 @@ fn budget(allowance: Int, reported: Int = 0) -> Budget {
     usual_lux: 200,
     days_left: 10,
     days_missing: 0,
+    minutes_returned: 0,
     visiting_minutes: 420,
   }
 }
@@ -31,6 +32,13 @@ test "the hours are never longer than the visiting day, which needn't be whole q
 
 test "a day without a sheet keeps its share" {
   expect Budget { ..budget(6_000), days_missing: 5 }.daily_minutes() == 120
+}
+
+test "a returned minute is set aside at the usual brightness, but isn't shown as spent" {
+  expect Budget { ..budget(6_000), minutes_returned: 150 }.daily_minutes() == 165
+  expect Budget { ..budget(6_000), minutes_returned: 151 }.daily_minutes() == 150
+  too_many = Budget { ..budget(6_000), minutes_returned: 9_000 }
+  expect too_many.daily_minutes() == 0 and too_many.figures() == budget(6_000).figures()
 }
 
 test "there are no hours to suggest once the season is over" {

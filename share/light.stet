@@ -151,6 +151,14 @@ pub fn minutes_open(spells: [Spell]) -> Int {
   merged(spells).sum(spell => spell.minutes())
 }
 
+// How many minutes `spells` cover that `others` don't.
+pub fn minutes_beyond(spells: [Spell], others: [Spell]) -> Int {
+  claim result == range_list(0, minutes_in_day)
+    .count(minute => brightest(spells, minute) > 0 and brightest(others, minute) == 0)
+
+  minutes_open(spells + others) - minutes_open(others)
+}
+
 // No report can hide light that another has reported, and one that repeats what's known adds
 // nothing. That also means that the order of the reports makes no difference.
 pub proof fn more_reports_never_mean_less_light(some_spells: [Spell], all_spells: [Spell]) {

@@ -109,7 +109,11 @@ pub spec fn minutes_returned(
   today: Date,
 ) -> Int {
   dates_in(year).sum(date => {
-    if is_missing(db, room_id, room, date, today) { 0 } else { minutes_returned_on(db, room_id, date) }
+    if is_missing(db, room_id, room, date, today) {
+      0
+    } else {
+      minutes_returned_on(db, room_id, date)
+    }
   })
 }
 
@@ -127,6 +131,7 @@ pub spec fn is_budget_of(
     and budget.usual_lux == room.details.usual_lux
     and budget.days_left == open_days_left(db, year, today)
     and budget.days_missing == days_missing(db, room_id, room, year, today)
+    and budget.minutes_returned == minutes_returned(db, room_id, room, year, today)
     and budget.visiting_minutes == (db.seasons.row(year)?.visiting_minutes() else (7 * 60))
 }
 
@@ -147,5 +152,6 @@ pub spec fn never_overspends(
   to_come = minutes * room.details.usual_lux * days
   returned = minutes_returned(db, room_id, room, year, today) * room.details.usual_lux
   minutes == 0
-    or light_in_year(db, room_id, year, :reported) + returned + to_come <= room.allowance_in(year) * 60
+    or light_in_year(db, room_id, year, :reported) + returned + to_come
+      <= room.allowance_in(year) * 60
 }

@@ -66,7 +66,7 @@ test "each room shows the hours that it can afford, and the light that it has us
   })
 }
 
-test "a waiting sheet is set aside at once, and given back to the room if it's returned" {
+test "a waiting sheet is set aside at once, and at the usual brightness once it's returned" {
   play(() => {
     (cora, ann) = before_march_weekends()
     library = add_room(cora, "Library", 200, 6_400)
@@ -75,7 +75,7 @@ test "a waiting sheet is set aside at once, and given back to the room if it's r
     id = hand_in_as(ann, library, "2027-03-01", [("10:00", "11:00", 3_200)])
     expect becomes_true(15s, () => tab.is_visible("2 h"))
     return_as(cora, id)
-    expect becomes_true(15s, () => tab.is_visible("4 h") and other.is_visible("4 h"))
+    expect becomes_true(15s, () => tab.is_visible("3 h 45 min") and other.is_visible("3 h 45 min"))
     expect not other.is_visible("See why")
     tab.click("See why")
     expect tab.is_visible("Check the meter.")

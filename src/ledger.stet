@@ -52,6 +52,7 @@ pub fn of_room(db: State, id: Str, room: Room, year: time.Year, today: Date) -> 
     usual_lux: room.details.usual_lux,
     days_left: season.open_days_from(today).size,
     days_missing: gaps.size,
+    minutes_returned: minutes_returned(db, id, year, gaps),
     visiting_minutes: season.visiting_minutes(),
   }
 
@@ -61,6 +62,11 @@ pub fn of_room(db: State, id: Str, room: Room, year: time.Year, today: Date) -> 
   prove season.open_days_from(today).size
     == dates_in(year).count(date => date >= today and season.opens(date))
   prove budget.days_left == audit.open_days_left(db, year, today)
+  prove every date in dates_in(year) {
+    gaps.has(date) == audit.is_missing(db, id, room, date, today)
+  }
+
+  prove budget.minutes_returned == audit.minutes_returned(db, id, room, year, today)
 
   Ledger { budget, days, gaps }
 }
@@ -149,6 +155,70 @@ fn day_of(db: State, room_id: Str, date: Date) -> Day? {
   proof same_light(sheets, :accepted, audit.readings_on(db, room_id, date, :accepted), day.accepted)
   proof same_light(sheets, :reported, audit.readings_on(db, room_id, date, :reported), day.reported)
   day
+}
+
+// The minutes that a returned sheet covers, and no sheet that counts, on the days that aren't gaps.
+fn minutes_returned(db: State, room_id: Str, year: time.Year, gaps: [Date]) -> Int {
+  claim result == dates_in(year).sum(date => {
+    if gaps.has(date) { 0 } else { audit.minutes_returned_on(db, room_id, date) }
+  })
+
+  // Few days have a returned sheet, so this saves looking up all the others again.
+  returned = db.sheets.all_with_key(it => it.returned_in, (room_id, Int(year))).values()
+  dates = Set.of(returned.map(sheet => sheet.report.date))
+  prove every (_, sheet) in db.sheets.entries() {
+    if sheet.status is :returned
+        and sheet.report.room_id == room_id
+        and sheet.report.date.year == year {
+      returned.has(sheet)
+    }
+  }
+
+  prove every date in dates_in(year) {
+    every sheet in audit.sheets_on(db, room_id, date) {
+      if sheet.status is :returned { returned.has(sheet) }
+    }
+  }
+
+  prove every date in dates_in(year) {
+    dates.has(date) or audit.minutes_returned_on(db, room_id, date) == 0
+  }
+
+  dates_in(year).sum(date => {
+    if dates.has(date) and not gaps.has(date) { minutes_returned_on(db, room_id, date) } else { 0 }
+  })
+}
+
+fn minutes_returned_on(db: State, room_id: Str, date: Date) -> Int {
+  claim result == audit.minutes_returned_on(db, room_id, date)
+
+  sheets = sheets_on(db, room_id, date)
+  returned = sheets.filter(it => it.status is :returned).flat_map(it => it.report.spells())
+  reported = day_of(db, room_id, date)?.reported else []
+  prove every minute: Int {
+    brightest(reported, minute)
+      == audit.lux_at(audit.readings_on(db, room_id, date, :reported), minute)
+  }
+
+  prove every sheet in sheets {
+    if sheet.status is :returned {
+      every reading in sheet.report.readings { returned.has(reading.spell()) }
+    }
+  }
+
+  prove every spell in returned {
+    any sheet in sheets {
+      sheet.status is :returned
+        and any reading in sheet.report.readings { reading.spell() == spell }
+    }
+  }
+
+  prove every minute: Int {
+    audit.is_only_returned(db, room_id, date, minute)
+      == (brightest(returned, minute) > 0 and brightest(reported, minute) == 0)
+  }
+
+  light.minutes_beyond(returned, reported)
 }
 
 // The index finds just the sheets that a look at every one would.

@@ -83,6 +83,26 @@ fn lux_hours(sheets: [ModelSheet], place: Place, year: Int, statuses: [Status]) 
   total
 }
 
+// The hours that a returned sheet covers, and no waiting or accepted one. No season is set here, so
+// no day is missing.
+fn hours_returned(sheets: [ModelSheet], place: Place, year: Int) -> Int {
+  var total = 0
+  for pick, date in dates {
+    if not date.starts_with("{year}") { continue }
+    for hour in 0..24 {
+      covering = sheets.filter(it => {
+        (from, to) = spans[it.entry.hours]
+        it.entry.place == place and it.entry.date == pick and from <= hour < to
+      })
+
+      is_counted = covering.any(it => it.status is :waiting | :accepted)
+      if covering.any(it => it.status is :returned) and not is_counted { total += 1 }
+    }
+  }
+
+  total
+}
+
 fn expect_same_light(cora: TestClient, sheets: [ModelSheet], room_ids: [Text]) {
   for place in Place.all {
     for year in 2026..=2027 {
@@ -91,6 +111,7 @@ fn expect_same_light(cora: TestClient, sheets: [ModelSheet], room_ids: [Text]) {
       budget = cora.send(Server.room_year.get(id, year)).ledger.budget
       expect budget.accepted == used * 60
       expect budget.reported == lux_hours(sheets, place, year, [:accepted, :waiting]) * 60
+      expect budget.minutes_returned == hours_returned(sheets, place, year) * 60
       rows = cora.get("/downloads/{id}/{year}").body
         .lines()[1..]
         .map(row => row.cut_last(',').1?.to_float() else panic("a row ends with its light"))

@@ -11,6 +11,7 @@ pub data SheetIndexes {
   room_day: store.Index<(Text, time.Date)>,
   waiting: store.Index<time.Date>,
   returned_to: store.Index<Text>,
+  returned_in: store.Index<(Text, Int)>,  // the room's id, and the year
 
   // These two are for limits.stet. Each begins with the guide's id.
   guides_waiting: store.Index<(Text, Text, time.Date)>,  // then the room's, and the day
@@ -26,7 +27,11 @@ pub SheetIndexes is store.Indexes<Text, Sheet> {
       @guides_waiting.add((sheet.guide_id, room_id, date))
     }
 
-    if sheet.status is :returned { @returned_to.add(sheet.guide_id) }
+    if sheet.status is :returned {
+      @returned_to.add(sheet.guide_id)
+      @returned_in.add((room_id, date.year))
+    }
+
     if sheet.status is not :accepted { @guides_unaccepted.add((sheet.guide_id, date.year)) }
   }
 }

@@ -1,7 +1,7 @@
 // One room's year: what it has used, and how its daily hours come about.
 import locale
 import time { Date }
-import ../../share/budget { Budget }
+import ../../share/budget { Budget, in_lux_hours }
 import ../../share/light
 import ../../src/account
 import ../../src/ledger { Day }
@@ -64,7 +64,9 @@ view Advice(budget: Budget, days: List<Day>) {
     <div class="working">
       if budget.days_left > 0 and @left >= 0 {
         <p>
-          "That's the {words.lux_hours(@left)} left, shared over {budget.days_left.with_noun("open day", "open days")} "
+          "That's the {words.lux_hours(@left)} left, "
+          if budget.set_aside() > 0 { "less what's set aside, " }
+          "shared over {budget.days_left.with_noun("open day", "open days")} "
           if budget.days_missing > 0 { "and the {budget.days_missing} without a sheet, " }
           "at {words.lux(budget.usual_lux)}, "
           if budget.daily_minutes() == budget.visiting_minutes {
@@ -72,6 +74,11 @@ view Advice(budget: Budget, days: List<Day>) {
           } else {
             "and rounded down to a quarter of an hour."
           }
+        </p>
+      }
+      if budget.set_aside() > 0 {
+        <p class="set-aside">
+          "{in_lux_hours(budget.set_aside()).with_noun("lux-hour is", "lux-hours are")} set aside for returned sheets."
         </p>
       }
       if measured_lux(budget, days) is some(lux) {
