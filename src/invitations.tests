@@ -1,8 +1,8 @@
 // What becomes of the invitations of a conservator who's disabled or demoted.
-import server/scenarios { TestClient, anonymous, checkpoint }
+import server/scenarios { TestClient, anonymous, checkpoint, kill, start }
 import ./account { mailed_code, signed_in }
 import ./main { play }
-import ./people { invited }
+import ./people { id_of, invited }
 import ./reset
 import ./roles { Role }
 
@@ -34,5 +34,123 @@ test "a conservator who's disabled or demoted can't get back in by their own inv
     code = invite_as(dan, "dan.again", :conservator)
     dismiss(cora, dan_id, each(:disabled, :demoted))
     expect join_with(code) fails e and e.code == "bad-link"
+  })
+}
+
+// ## Against a plain list of people
+// The model is written from NOTES.md. The first conservator isn't in it, and is never changed.
+
+type Who = dan | eve | fay | gus
+
+// An invitation with no sender is the first conservator's, and so is one whose sender can't invite.
+type Action =
+  | invite(Who, Role, sender: Who?)
+  | join(Who)
+  | withdraw(Who)
+  | set_role(Who, Role)
+  | set_disabled(Who, Bool)
+  | crash
+
+type Actions = List<Action> where it.size <= 8
+
+type Standing = absent | invited(sender: Who?) | joined
+
+// `code` is from the last link that they were sent. Disabling someone ends theirs.
+data Account {
+  standing: Standing = :absent,
+  role: Role = :guide,
+  is_disabled: Bool = false,
+  code: Text? = none,
+}
+
+fn Account.may_invite(self) -> Bool {
+  @standing is :joined and @role is :conservator and not @is_disabled
+}
+
+fn Account.remove(edit self) { self = Account { code: @code } }
+
+fn take_action(cora: TestClient, edit accounts: List<Account>, action: Action) {
+  match action {
+    :invite(who, role, wanted) => {
+      if accounts[Int(who)].standing is :joined or accounts[Int(who)].is_disabled { return }
+      sender = if wanted is some(other) and accounts[Int(other)].may_invite() {
+        wanted
+      } else {
+        none
+      }
+
+      code = invite_as(signed_in(sender?.name else "admin"), who.name, role)
+      accounts[Int(who)] = Account { standing: :invited(sender), role, code }
+    }
+    :join(who) => {
+      edit account = accounts[Int(who)]
+      code = account.code.take() else return
+      if account.standing is :invited(_) {
+        join_with(code)
+        account.standing = :joined
+      } else {
+        expect join_with(code) fails e and e.code == "bad-link"
+      }
+    }
+    :withdraw(who) => {
+      if accounts[Int(who)].standing is not :invited(_) { return }
+      cora.send(Server.people.withdraw(id_of(cora, who.name)))
+      accounts[Int(who)].remove()
+    }
+    :set_role(who, role) => {
+      if accounts[Int(who)].standing is :absent { return }
+      cora.send(Server.people.set_role(id_of(cora, who.name), role))
+      accounts[Int(who)].role = role
+    }
+    :set_disabled(who, is_disabled) => {
+      if accounts[Int(who)].standing is :absent { return }
+      cora.send(Server.people.set_disabled(id_of(cora, who.name), is_disabled))
+      accounts[Int(who)].is_disabled = is_disabled
+      if is_disabled { accounts[Int(who)].code = none }
+    }
+    :crash => {
+      kill()
+      start([])
+    }
+  }
+}
+
+test "an invitation lasts just while whoever last sent it is a conservator, and isn't disabled" (
+  early: Actions,
+  how: Dismissal,
+  late: Actions,
+) {
+  set_time_limit(3m)
+  play(() => {
+    cora = signed_in("admin")
+    opening: List<Action> = [
+      :invite(:dan, :conservator, none),
+      :join(:dan),
+      :invite(:eve, :conservator, :dan),
+      :invite(:fay, :guide, :dan),
+    ]
+
+    dismissal: Action = if how is :disabled {
+      :set_disabled(:dan, true)
+    } else {
+      :set_role(:dan, :guide)
+    }
+
+    var accounts = Who.all.map(_ => Account {})
+    for action in opening + early + [dismissal] + late + Who.all.map(who => Action.join(who)) {
+      take_action(cora, edit accounts, action)
+      for i in 0..accounts.size {
+        if accounts[i].standing is :invited(some(sender))
+            and not accounts[Int(sender)].may_invite() {
+          accounts[i].remove()
+        }
+      }
+
+      listed = cora.send(Server.people.list()).filter(person => person.may_change)
+      expect listed.map(it => (it.name, it.is_invited)).sorted()
+        == Who.all
+          .filter(who => accounts[Int(who)].standing is not :absent)
+          .map(who => (Text(who.name), accounts[Int(who)].standing is not :joined))
+    }
   })
 }
