@@ -8,13 +8,13 @@ The brief is silent on these. Each has the answer that the app gives today.
 - **What is a room's "usual brightness"?** A figure that the conservator sets. The room's page shows the average of the accepted readings beside it, and warns when they run brighter.
 - **When does the year begin?** On January 1, by the house's clock. A season lies within one year, so a winter opening is entered as part of two. Nothing is carried over, whether it was saved or overspent.
 - **May a change of time zone put the date back?** Yes, and each rule goes by the date as it then is. So a sheet that's already in can be for tomorrow, and it still counts. Around New Year, the old year and its allowance can be reopened for a day or so.
-- **Do a conservator's invitations end when they're disabled or demoted?** No. They stay listed on People, where another conservator can withdraw them.
 - **Rounded down to what?** To a quarter of an hour.
 - **May a conservator accept their own sheet?** Yes, since a house may have only one.
 
 ## Rules that must always hold
 ### Who may see and do what
 - A visitor sees only the sign-in form. Nobody joins without a conservator's invitation.
+- Nobody joins on the invitation of someone who is no longer a conservator, or is disabled. An invitation belongs to whoever last sent it.
 - A **guide** sees every room's figures, and the times and readings on every sheet. They hand in sheets, and correct or withdraw their own.
 - A **conservator** can do all that. They also accept and return sheets, look after the rooms, the season and the house's clock, and invite, promote and disable people.
 - Only a conservator can change an allowance. Each change is kept, with who really made it, on what day, and why.
@@ -53,6 +53,7 @@ The brief is silent on these. Each has the answer that the app gives today.
 - Once the season is set, a past open day with no waiting or accepted sheet is listed as missing, from the day that the room was added or its first sheet that year. That includes days while a room was retired, once it's brought back.
 - A room's page warns when its accepted readings average more than a tenth above its usual brightness.
 - Two names are the same if they differ only in case, spacing or invisible characters. A look-alike letter from another alphabet makes a different name.
+- Disabling or demoting a conservator withdraws every invitation of theirs that hasn't been taken up, whatever its role. Enabling or promoting them again doesn't revive it, and people who have joined stay. A link that the invitee asks to have sent again is still the same invitation.
 - A conservator who's added by ADMIN_EMAIL is called "Conservator", with a number if that's taken.
 - No two rooms have the same name. A retired room leaves the first screen and takes no new sheets, but keeps its record and can be brought back.
 - A search of the sheets can be up to 500 bytes long.

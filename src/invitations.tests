@@ -1,5 +1,7 @@
 // What becomes of the invitations of a conservator who's disabled or demoted.
-import server/scenarios { TestClient, anonymous, checkpoint, kill, start }
+import tasks
+import test_tabs { css }
+import server/scenarios { TestClient, anonymous, checkpoint, kill, start, wait }
 import ./account { mailed_code, signed_in }
 import ./main { play }
 import ./people { id_of, invited }
@@ -34,6 +36,65 @@ test "a conservator who's disabled or demoted can't get back in by their own inv
     code = invite_as(dan, "dan.again", :conservator)
     dismiss(cora, dan_id, each(:disabled, :demoted))
     expect join_with(code) fails e and e.code == "bad-link"
+  })
+}
+
+test "just their own open invitations end, for good, and those people can be invited afresh"
+    with test_tabs {
+  play(() => {
+    (dan, _) = invited("dan", :conservator)
+    (eves, fays) = (invite_as(dan, "eve", :conservator), invite_as(dan, "fay", :guide))
+    _ = invite_as(dan, "gus", :guide)
+    join_with(invite_as(dan, "hal", :guide))
+    guss = invite_as(signed_in("admin"), "gus", :guide)
+    kill()
+    start([])
+
+    cora = signed_in("admin")
+    office = cora.open_tab("/people")
+    (dismissing, restoring) = each(("Disable", "Enable"), ("Make a guide", "Make a conservator"))
+    for choice in [dismissing, restoring] {
+      office.click("Change dan@example.com")
+      office.click(choice)
+      expect office.texts(css("tbody tr > :first-child")) == ["Conservator", "dan", "gus", "hal"]
+      for code in [eves, fays] { expect join_with(code) fails e and e.code == "bad-link" }
+    }
+
+    join_with(guss)
+    join_with(invite_as(cora, "eve", :guide))
+    join_with(invite_as(cora, "fay", :guide))
+    for name in ["eve", "fay", "gus", "hal"] {
+      expect not signed_in(name).send(Server.account.me()).is_conservator
+    }
+  })
+}
+
+test "a link that the invitee asked to have sent again ends too" {
+  play(() => {
+    (cora, (dan, dan_id)) = (signed_in("admin"), invited("dan", :conservator))
+    _ = invite_as(dan, "eve", :conservator)
+    wait(11m)
+    since = checkpoint()
+    anonymous().send(Server.reset.send_link("eve@example.com"))
+    code = mailed_code("eve", since)
+    dismiss(cora, dan_id, each(:disabled, :demoted))
+    expect join_with(code) fails e and e.code == "bad-link"
+  })
+}
+
+test "if a dismissal races with a joining and a new invitation, none is left open" {
+  play(() => {
+    (cora, (dan, dan_id)) = (signed_in("admin"), invited("dan", :conservator))
+    (code, how) = (invite_as(dan, "eve", :conservator), each(Dismissal.disabled, :demoted))
+    _ = simulate(only: [], () => tasks.map_index(3, i => {
+      match i {
+        0 => dismiss(cora, dan_id, how)
+        1 => _ = dan.post_call(Server.people.invite("fay", "fay@example.com", :conservator))
+        else => _ = anonymous().post_call(Server.reset.set_password(code, "a-password"))
+      }
+    }))
+
+    expect not cora.send(Server.people.list()).any(person => person.is_invited)
   })
 }
 

@@ -1,8 +1,10 @@
 // What has to be true of every change, from the State `before` it to the State `after`. state.stet
-// enforces these. Each looks only at the rows that changed.
+// enforces these. Unless it says otherwise, each looks only at the rows that changed.
 import time { Date }
+import server/members { Members }
 import server/private_rows
 import ./name_key { name_key }
+import ./roles
 import ./room { Room }
 import ./sheet { Event, Sheet }
 import ./state { State }
@@ -13,6 +15,14 @@ pub fn peoples_names_differ(before: State, after: State) -> Bool {
     after.names.all()
       .to_list()
       .all(((other_id, other)) => { other_id == id or name_key(other) != name_key(name) })
+  })
+}
+
+// This looks at every open invitation, since a change to its sender's account edits no row here.
+pub fn invitations_are_backed(after: State, accounts: Members) -> Bool {
+  after.invited_by.all().to_list().all(((id, sender_id)) => {
+    (some(invitee), some(sender)) = (accounts.get(id), accounts.get(sender_id)) else return false
+    invitee.invited and roles.is_conservator(sender.role) and not sender.disabled
   })
 }
 

@@ -28,6 +28,10 @@ pub type State {
   pub history: store.Table<(Text, Int), Private<Event>> = store.Table(),
   pub seasons: store.Table<Int, Season> = store.Table(),  // by year
   pub time_zone: Text = "UTC",
+
+  // Who last sent each invitation that hasn't been taken up, by the invitee's id. One from before
+  // this was saved has no row.
+  pub invited_by: store.Table<Text, Text> = store.Table(),
 }
 
 // The date by the house's own clock.
@@ -99,7 +103,7 @@ pub State is saved_state.Stored {
   // nothing is saved. Each `proved require` has `stet prove` show that no mutation breaks its rule.
   fn rules(before: State, after: State, edit tx: saved_state.Tx) {
     // A new table won't compile until it's listed here, which is a reminder to give it a rule.
-    State { names, history, rooms: _, sheets: _, seasons: _, time_zone: _ } = after
+    State { names, history, rooms: _, sheets: _, seasons: _, time_zone: _, invited_by: _ } = after
     is_conservator = roles.is_conservator(tx.role)
 
     only_own_name = names.all_changes(before.names, (member_id, _, _) => member_id == tx.user_id)
@@ -112,6 +116,12 @@ pub State is saved_state.Stored {
     kept_people_apart =
       tx.keeps_rule("nobody is given another's name", rules.peoples_names_differ(before, after))
     proved require kept_people_apart
+
+    // The accounts are Stet's, so this one is only checked.
+    tx.guard_rule(
+      "an invitation is only open while its sender is a conservator, and isn't disabled",
+      rules.invitations_are_backed(after, tx.members),
+    )
 
     kept_rooms = tx.keeps_rule(
       "only a conservator can change a room or its allowance",

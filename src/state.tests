@@ -85,6 +85,30 @@ test "nobody is given another's name" {
   }) == "nobody is given another's name"
 }
 
+test "an invitation is only open while its sender is a conservator, and isn't disabled" {
+  (role, is_disabled, is_withdrawn) = (each(Role.all), each(false, true), each(false, true))
+  var after = State {}, tx = tx_of("cora")
+  dan = members.add_account(edit tx, "dan@example.com", members.no_password(), database)
+  eve = members.add_account(edit tx, "eve@example.com", members.no_password(), database)
+  members.set_role(edit tx, dan.id, role.rank(), members.allowed_by_app(), database)
+  if is_disabled {
+    members.disable(edit tx, dan.id, members.allowed_by_app(), database)
+  }
+
+  if is_withdrawn {
+    members.withdraw_invitation(edit tx, eve.id, members.allowed_by_app(), database)
+  }
+
+  after.invited_by.put(eve.id, dan.id)
+  saved_state.run_rules(after, after, edit tx)
+  if role is :conservator and not is_disabled and not is_withdrawn {
+    expect tx.broken_rule is none
+  } else {
+    expect tx.broken_rule is some(rule)
+      and "{rule.text()}".starts_with("an invitation is only open")
+  }
+}
+
 test "only a conservator can change a room or its allowance" {
   id = each("library", "hall")
   room = room_allowed([1_000, 2_000], name: id)
