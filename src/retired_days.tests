@@ -7,6 +7,7 @@ import ./main { play, skip_days }
 import ./review { accept_as }
 import ./rooms { add_room }
 import ./sheets { hand_in_as }
+import ./room_year
 
 with scenarios
 
@@ -25,11 +26,63 @@ fn retire_for(conservator: TestClient, id: Str, days: Int) {
   conservator.send(Server.rooms.set_retired(id, false))
 }
 
+// As days of the month.
+fn missing_days(reader: TestClient, id: Str) -> List<Int> {
+  reader.send(Server.room_year.get(id, none)).ledger.gaps.map(date => Int(date.day))
+}
+
 test "a room that's brought back owes no sheets for the days that it was retired" with test_tabs {
   play(() => {
     (cora, library) = library_in_use()
     retire_for(cora, library, 10)
     tab = cora.open_tab("/")
     expect tab.texts(css(".daily-hours strong, .news")) == ["3 h 45 min", "No sheet yet today"]
+  })
+}
+
+// `hand_in` is for this many days ago, and is skipped if the room is retired.
+type Action = retire | bring_back | wait(Days) | hand_in(Days)
+type Days = Int where 0 <= it <= 3
+type Actions = List<Action> where it.size <= 6
+
+// The model only notes each day of March on which the room was in use, however briefly.
+test "a day is missing just if it has no sheet, and the room was in use for some of it" (
+  early: Actions,
+  late: Actions,
+) {
+  set_time_limit(3m)
+  play(() => {
+    (cora, library) = library_in_use()
+    var today = 1, is_retired = false, in_use = Set.of([1]), with_sheets = Set.of([1])
+    (repairs, reopening): (List<Action>, List<Action>) =
+      ([:retire, :wait(2)], [:bring_back, :wait(1)])
+    for action in early + repairs + late + reopening {
+      match action {
+        :retire | :bring_back => {
+          is_retired = action is :retire
+          cora.send(Server.rooms.set_retired(library, is_retired))
+        }
+        :wait(days) => {
+          if today + days > 20 { continue }
+          skip_days(days)
+          if not is_retired {
+            for date in today..today + days { in_use.add(date) }
+          }
+
+          today += days
+        }
+        :hand_in(days_ago) => {
+          if is_retired or days_ago >= today { continue }
+          _ = hand_in_as(cora, library, "2027-03-{(today - days_ago).zero_pad(2)}", [])
+          with_sheets.add(today - days_ago)
+        }
+      }
+
+      if is_retired { continue }
+      in_use.add(today)
+      expect missing_days(cora, library) == List
+        .filled_by(today - 1, i => i + 1)
+        .filter(date => in_use.has(date) and not with_sheets.has(date))
+    }
   })
 }
