@@ -76,11 +76,20 @@ pub spec fn has_begun(db: State, room_id: Str, room: Room, date: Date) -> Bool {
   }
 }
 
-// Once the season is set, a room that's in use owes a sheet for each past open day.
+// The room was retired before this day and came back after it, and did neither on it.
+pub spec fn is_excused(room: Room, date: Date) -> Bool {
+  retired_on = room.past_retirements.map(it => it.retired_on)
+  back_on = room.past_retirements.map(it => it.back_on)
+  not retired_on.has(date) and not back_on.has(date) and any it in room.past_retirements { it.retired_on <= date <= it.back_on }
+}
+
+// Once the season is set, a room that's in use owes a sheet for each past open day that it didn't
+// spend retired.
 pub spec fn is_missing(db: State, room_id: Str, room: Room, date: Date, today: Date) -> Bool {
   is_due = db.seasons.row(date.year) is not none
     and not room.is_retired
     and has_begun(db, room_id, room, date)
+    and not is_excused(room, date)
   is_due and date < today and is_open(db, date) and not has_sheet(db, room_id, date)
 }
 

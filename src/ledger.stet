@@ -103,11 +103,19 @@ fn gaps_of(
   prove every date in dates_in(year) { season.opens(date) == audit.is_open(db, date) }
   prove every date in dates_in(year) {
     audit.is_missing(db, id, room, date, today)
-      == (is_watched and start <= date < today and season.opens(date) and not covered.has(date))
+      == (is_watched
+        and start <= date < today
+        and season.opens(date)
+        and not covered.has(date)
+        and not room.was_retired_all_day(date))
   }
 
   dates_in(year).filter(date => {
-    is_watched and start <= date < today and season.opens(date) and not covered.has(date)
+    is_watched
+      and start <= date < today
+      and season.opens(date)
+      and not covered.has(date)
+      and not room.was_retired_all_day(date)
   })
 }
 

@@ -63,6 +63,15 @@ test "a past open day is a gap unless a sheet counts for it, even one that says 
   expect of_room(house(), "attic", newer, 2027, today).gaps == [day("2027-03-14")]
 }
 
+test "a retirement whose first day wasn't saved excuses no days, though a later one does" {
+  var room = Room { ..library(), is_retired: true }
+  room.set_retired(true, day("2027-03-01"))
+  room.set_retired(false, day("2027-03-10"))
+  room.set_retired(true, day("2027-03-11"))
+  room.set_retired(false, day("2027-03-20"))
+  expect of_room(house(), "library", room, 2027, day("2027-03-20")).gaps == [day("2027-03-07")]
+}
+
 // This plays a season through, so it would notice a mistake in the days, the sums or the units.
 test "guides who keep to each day's suggestion never overspend" (lux_hours: u16, usual_lux: u8) {
   var db = State {}, room = library()

@@ -1,12 +1,14 @@
 // Which days a room owes a sheet for, once it has been retired and brought back.
+import calls { Edit }
 import test_tabs { css }
 import server/scenarios { TestClient }
 import ./account { signed_in }
 import ./board { open_daily_until }
 import ./main { play, skip_days }
-import ./review { accept_as }
+import ./review { accept_as, return_as }
 import ./rooms { add_room }
 import ./sheets { hand_in_as }
+import ./calendar
 import ./room_year
 
 with scenarios
@@ -37,6 +39,49 @@ test "a room that's brought back owes no sheets for the days that it was retired
     retire_for(cora, library, 10)
     tab = cora.open_tab("/")
     expect tab.texts(css(".daily-hours strong, .news")) == ["3 h 45 min", "No sheet yet today"]
+  })
+}
+
+test "the day that it was retired and the day that it came back still need a sheet, each time"
+    with test_tabs {
+  play(() => {
+    (cora, library) = library_in_use()
+    skip_days(2)
+    retire_for(cora, library, 8)
+    tab = cora.open_tab("/rooms/{library}")
+    expect tab.texts(css(".daily-hours strong, .gaps a")) == ["3 h", "Wed, Mar 3", "Tue, Mar 2"]
+    tab.close()
+
+    skip_days(1)
+    retire_for(cora, library, 3)
+    expect missing_days(cora, library) == [2, 3, 11, 12]
+    expect cora.open_tab("/").texts(css(".daily-hours strong")) == ["3 h 45 min"]
+  })
+}
+
+test "a sheet that's handed in afterward for a retired day counts like any other" {
+  play(() => {
+    (cora, library) = library_in_use()
+    retire_for(cora, library, 10)
+    id = hand_in_as(cora, library, "2027-03-05", [("10:00", "13:00", 200)])
+    expect cora.send(Server.board.today()).rooms[0].budget.daily_minutes() == 3 * 60
+    return_as(cora, id)
+    expect cora.send(Server.board.today()).rooms[0].budget.daily_minutes() == 3 * 60 + 30
+    expect missing_days(cora, library).is_empty()
+  })
+}
+
+test "the house's clock says which days those were, even if it's put back between two retirements" {
+  play(() => {
+    (cora, library) = library_in_use()
+    retire_for(cora, library, 4)
+
+    // It's 09:00 on March 5 in UTC, and still March 4 in Honolulu.
+    to_honolulu: Edit<Text?> = Edit.of(some("UTC"), some("Pacific/Honolulu"))
+    _ = cora.send(Server.calendar.set_time_zone(to_honolulu))
+    retire_for(cora, library, 4)
+    skip_days(1)
+    expect missing_days(cora, library) == [4, 5, 8]
   })
 }
 

@@ -12,12 +12,45 @@ pub data RoomDetails { name: RoomName, fabrics: Remark, usual_lux: Lux }
 
 pub data Allowance { lux_hours: LuxHours, set_on: time.Date, set_by: Text, reason: Remark }
 
+pub data Retirement { retired_on: time.Date, back_on: time.Date }
+
 // A room keeps every allowance that it has had, oldest first. One that's retired takes no more
-// sheets.
-pub data Room { details: RoomDetails, allowances: List<Allowance>, is_retired: Bool = false }
+// sheets, and has a `retired_on` unless an earlier release retired it.
+pub data Room {
+  details: RoomDetails,
+  allowances: List<Allowance>,
+  is_retired: Bool = false,
+  retired_on: time.Date? = none,
+  past_retirements: List<Retirement> = [],
+}
   where allowances.size > 0
 
 pub fn Room.added_on(self) -> time.Date { @allowances[0].set_on }
+
+pub fn Room.set_retired(edit self, is_retired: Bool, today: time.Date) {
+  // A day that's wrongly excused could hide light, so only those since it was retired ever are.
+  claim every date: time.Date {
+    if @was_retired_all_day(date) and not (old self).was_retired_all_day(date) {
+      old @retired_on is some(retired_on) and retired_on < date < today
+    }
+  }
+
+  // A screen that's out of date may ask again, which mustn't move the day that it was retired.
+  if @is_retired == is_retired { return }
+  @is_retired = is_retired
+  if is_retired {
+    @retired_on = today
+  } else if @retired_on.take() is some(retired_on) {
+    @past_retirements.push(Retirement { retired_on, back_on: today })
+  }
+}
+
+// The room was in use for part of a day on which it was retired or came back. A change of time zone
+// can put such a day inside another retirement.
+pub fn Room.was_retired_all_day(self, date: time.Date) -> Bool {
+  @past_retirements.any(it => it.retired_on < date < it.back_on)
+    and @past_retirements.all(it => date != it.retired_on and date != it.back_on)
+}
 
 // A year keeps the allowance that it ended with. One from before the room was added has its first.
 pub fn Room.allowance_in(self, year: Int) -> LuxHours {

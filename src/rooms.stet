@@ -97,8 +97,10 @@ export mutation set_allowance(
   lux_hours
 }
 
-export mutation set_retired(_: Staff, edit db: State, id: Text, is_retired: Bool) {
-  db.rooms.put(id, Room { ..access.room(db, id), is_retired })
+export mutation set_retired(_: Staff, edit db: State, now: Now, id: Text, is_retired: Bool) {
+  var saved = access.room(db, id)
+  saved.set_retired(is_retired, db.today(now))
+  db.rooms.put(id, saved)
 }
 
 // Guides choose a room by its name, so two with the same one would split its light between them.
