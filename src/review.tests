@@ -292,3 +292,20 @@ test "a sheet's year is shown wherever it's decided on, so that a slip in it can
     expect ann.open_tab("/").has_text(css(".alert.danger"), "Library, Sun, Mar 1, 2026")
   })
 }
+
+test "Accept all leaves a sheet for last year, which can be accepted on its own" with test_tabs {
+  play(() => {
+    (cora, ann) = (signed_in("admin"), joined("ann"))
+    library = add_room(cora, "Library", 100, 400_000)
+    for date in ["2026-03-01", "2027-02-27", "2027-02-28"] {
+      _ = hand_in_as(ann, library, date, [("10:00", "12:00", 100)])
+    }
+
+    tab = cora.open_tab("/review")
+    expect tab.texts(css("#flagged .badge")) == ["For an earlier year"]
+    tab.click("Accept all 2")
+    expect tab.is_visible("1 sheet is waiting.") and tab.has_text(css("#flagged"), "Mar 1, 2026")
+    tab.click("Accept ann's sheet for Library, Sun, Mar 1, 2026")
+    expect tab.is_visible("0 sheets are waiting.")
+  })
+}
