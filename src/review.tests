@@ -1,14 +1,15 @@
 import calls { Edit, ExportCall }
 import tasks
 import test_tabs { css }
-import server/scenarios { TestClient }
+import server/scenarios { TestClient, wait }
 import ../share/report { Status, Step }
 import ../share/season { day }
 import ./account { joined, signed_in }
-import ./main { play }
+import ./main { play, skip_days }
 import ./rooms { add_room }
 import ./sheets { hand_in_as, report_of }
 import ./board
+import ./calendar
 
 with scenarios
 
@@ -307,5 +308,33 @@ test "Accept all leaves a sheet for last year, which can be accepted on its own"
     expect tab.is_visible("1 sheet is waiting.") and tab.has_text(css("#flagged"), "Mar 1, 2026")
     tab.click("Accept ann's sheet for Library, Sun, Mar 1, 2026")
     expect tab.is_visible("0 sheets are waiting.")
+  })
+}
+
+test "a sheet is flagged once the house's clock is past its year, however little or long ago"
+    with test_tabs {
+  play(() => {
+    cora = signed_in("admin")
+    library = add_room(cora, "Library", 100, 400_000)
+    readings: List<(Str, Str, Int)> = if each(false, true) { [("10:00", "12:00", 100)] } else { [] }
+    for date in ["2026-12-31", "2027-01-01"] { _ = hand_in_as(cora, library, date, readings) }
+
+    // It's 09:00 on December 31 in UTC, 23:00 at Kiritimati, and a day earlier in Honolulu.
+    skip_days(305)
+    _ = hand_in_as(signed_in("admin"), library, "2027-12-31", readings)
+    (zone, hours, flagged): (Text, Int, Int) = each(
+      ("UTC", 14, 1),
+      ("UTC", 15, 3),
+      ("Pacific/Kiritimati", 1, 3),
+      ("Pacific/Honolulu", 24, 1),
+    )
+
+    change: Edit<Text?> = Edit.of(some("UTC"), some(zone))
+    _ = signed_in("admin").send(Server.calendar.set_time_zone(change))
+    wait(1h * hours)
+    tab = signed_in("admin").open_tab("/review")
+    expect tab.texts(css("#flagged .badge")) == List.filled(flagged, Text("For an earlier year"))
+    expect tab.has_text(css("#flagged"), "Dec 31, 2026")
+    expect tab.count(css("#routine .card")) == 3 - flagged
   })
 }
