@@ -49,7 +49,7 @@ The brief is silent on these. Each has the answer that the app gives today.
 - A guide can have up to 24 sheets waiting for one room and day, and 2,000 for one year that haven't been accepted, counting the returned and withdrawn ones. They can't correct a sheet once its history has 50 steps. A conservator has no such limits.
 - A guide can correct or withdraw a sheet that's waiting or returned. A correction waits for the conservator again.
 - Returning a sheet needs a reason. A conservator can return one that they've accepted, or accept one that they've returned.
-- Review shows the oldest 60 waiting sheets. "Accept all" leaves out any that has a note, was corrected, overlaps another, reads over twice the usual brightness or lets light into a room that's overspent this year. If one of the rest has changed meanwhile, it accepts none.
+- Review shows the oldest 60 waiting sheets. "Accept all" leaves out any that is for an earlier year by the house's clock, has a note, was corrected, overlaps another, reads over twice the usual brightness or lets light into a room that's overspent this year. Those are under "Worth a closer look", and can be accepted one at a time. If one of the rest has changed meanwhile, it accepts none.
 - Once the season is set, a past open day with no waiting or accepted sheet is listed as missing, from the day that the room was added or its first sheet that year.
 - A day that a room spent wholly retired is never missing. The day that it was retired and the day that it came back, by the house's clock at the time, still need a sheet. One that's handed in afterward for a retired day counts like any other.
 - A room's page warns when its accepted readings average more than a tenth above its usual brightness.

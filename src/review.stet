@@ -17,6 +17,7 @@ pub data WaitingSheet {
   sheet: ShownSheet,
   usual_lux: Int,
   others: List<ShownSheet>,
+  is_for_earlier_year: Bool,
   is_overspent: Bool,
   adds: Int,
   notes: List<Text>,
@@ -33,10 +34,11 @@ export query waiting_count(_: Staff, db: State) -> Int {
 export query pile(conservator: Staff, db: State, now: Now) -> Pile {
   user = User.of_staff(conservator)
   oldest = db.sheets.all_by(it => it.waiting).limit(most_shown).to_list()
-  overspent = overspent_rooms(db, db.today(now))
+  today = db.today(now)
+  overspent = overspent_rooms(db, today)
   Pile {
     count: db.sheets.all_by(it => it.waiting).count(),
-    oldest: oldest.map(((id, saved)) => waiting_sheet(db, user, id, saved, overspent)),
+    oldest: oldest.map(((id, saved)) => waiting_sheet(db, user, id, saved, today, overspent)),
   }
 }
 
@@ -51,7 +53,14 @@ fn overspent_rooms(db: State, today: time.Date) -> List<Text> {
   })
 }
 
-fn waiting_sheet(db: State, user: User, id: Str, saved: Sheet, overspent: [Text]) -> WaitingSheet {
+fn waiting_sheet(
+  db: State,
+  user: User,
+  id: Str,
+  saved: Sheet,
+  today: time.Date,
+  overspent: [Text],
+) -> WaitingSheet {
   others = register.counted_with(db, id, saved)
   accepted = others.filter(it => it.status is :accepted).flat_map(it => it.report.spells())
   history = access.history(db, user, id)
@@ -60,6 +69,7 @@ fn waiting_sheet(db: State, user: User, id: Str, saved: Sheet, overspent: [Text]
     sheet: register.shown(db, id, saved),
     usual_lux: db.room_of(saved).details.usual_lux,
     others,
+    is_for_earlier_year: saved.report.date.year < today.year,
     is_overspent: overspent.has(saved.report.room_id),
     adds: light.dose(accepted + saved.report.spells()) - light.dose(accepted),
     notes: unread.filter(it => not it.remark.is_blank()).map(it => Text(it.remark)),

@@ -285,7 +285,7 @@ test "a sheet's year is shown wherever it's decided on, so that a slip in it can
     library = add_room(cora, "Library", 200, 9_000)
     _ = hand_in_as(ann, library, "2026-03-01", [("10:00", "12:00", 200)])
     office = cora.open_tab("/review")
-    expect office.has_text(css("#routine .card"), "Sun, Mar 1, 2026")
+    expect office.has_text(css("#flagged .card"), "Sun, Mar 1, 2026")
     office.click(css("button", text: "Return…"))
     expect office.has_text(css("dialog"), "ann's sheet for Library, Sun, Mar 1, 2026")
     office.type("What needs putting right?", "Was this last year?")

@@ -12,6 +12,7 @@ import ./words
 
 // A reason to read a sheet before accepting it.
 table Caution | label: Str {
+  earlier     | "For an earlier year"
   glaring     | "Over twice the usual brightness"
   overlap     | "Overlaps another sheet"
   overspent   | "Room is over its allowance"
@@ -24,6 +25,7 @@ fn overlap(a: Spell, b: Spell) -> Bool { a.from < b.to and b.from < a.to }
 fn applies(caution: Caution, waiting: WaitingSheet) -> Bool {
   spells = waiting.sheet.report.spells()
   match caution {
+    :earlier => waiting.is_for_earlier_year
     :glaring => spells.any(spell => brightness.shade(spell.lux, waiting.usual_lux) is :glaring)
     :overlap => waiting.others
       .flat_map(it => it.report.spells())
