@@ -1,20 +1,12 @@
 # Notes
 
 ## Open questions
-The brief is silent on these. Each has the answer that the app gives today.
-
-- **Does a sheet count before it's accepted?** Only accepted sheets count as light *used*. But the light on a waiting sheet has probably fallen already, so it's set aside before the daily hours are worked out. A mistyped reading therefore shortens a room's hours until it's corrected or returned.
-- **What about a day whose sheet is late, or has been returned?** If it's listed as missing, it keeps a day's share of the light until a sheet counts for it. Otherwise guides who kept to the hours would overspend. The price is shorter hours until someone hands in a sheet, even one that says that the shutters stayed closed.
-- **What is a room's "usual brightness"?** A figure that the conservator sets. The room's page shows the average of the accepted readings beside it, and warns when they run brighter.
-- **When does the year begin?** On January 1, by the house's clock. A season lies within one year, so a winter opening is entered as part of two. Nothing is carried over, whether it was saved or overspent.
-- **May a change of time zone put the date back?** Yes, and each rule goes by the date as it then is. So a sheet that's already in can be for tomorrow, and it still counts. Around New Year, the old year and its allowance can be reopened for a day or so.
-- **Rounded down to what?** To a quarter of an hour.
-- **May a conservator accept their own sheet?** Yes, since a house may have only one.
+There are none.
 
 ## Rules that must always hold
 ### Who may see and do what
 - A visitor sees only the sign-in form. Nobody joins without a conservator's invitation.
-- Nobody joins on the invitation of someone who is no longer a conservator, or is disabled. An invitation belongs to whoever last sent it.
+- Nobody joins on the invitation of someone who is no longer a conservator, or is disabled. An invitation belongs to whoever last sent it. README.md has the exception, for one that was saved without its sender.
 - A **guide** sees every room's figures, and the times and readings on every sheet. They hand in sheets, and correct or withdraw their own.
 - A **conservator** can do all that. They also accept and return sheets, look after the rooms, the season and the house's clock, and invite, promote and disable people.
 - Only a conservator can change an allowance. Each change is kept, with who really made it, on what day, and why.
@@ -26,9 +18,11 @@ The brief is silent on these. Each has the answer that the app gives today.
 ### Counting the light
 - Light is brightness multiplied by time, in lux-hours.
 - Where reported times overlap in one room, those minutes count once, at the brighter reading.
+- Only accepted sheets count as light *used*. A waiting sheet's light has probably fallen already, so it's set aside before the daily hours are worked out. A mistyped reading therefore shortens a room's hours until it's corrected or returned.
+- A day that's listed as missing keeps a day's share of the light until it has a waiting or accepted sheet, even one that says that the shutters stayed closed.
 - A withdrawn sheet counts for nothing, and nor does the reading on a returned one.
 - Each minute that a returned sheet covers, and no waiting or accepted one does, is set aside once, at the room's usual brightness, before the daily hours are worked out. That goes for every day of the year that isn't listed as missing, including today and before the season is set.
-- The suggested daily hours are rounded down. Kept to on every open day that's left, at the room's usual brightness, they never overspend the allowance, even if the shutters were open as long on each missing day, and at the times on the other days' returned sheets.
+- The suggested daily hours are rounded down to a quarter of an hour. Kept to on every open day that's left, at the room's usual brightness, they never overspend the allowance, even if the shutters were open as long on each missing day, and at the times on the other days' returned sheets.
 
 ### The record
 - The times and readings on an accepted sheet can't change. A conservator has to return it first.
@@ -38,21 +32,23 @@ The brief is silent on these. Each has the answer that the app gives today.
 - Each change to a sheet adds one step to its history, which says who really made it, when, and what they did. Nothing else is added there.
 
 ## Other rules that people will notice
+- A room's usual brightness is a figure that the conservator sets. The room's page shows the average of the accepted readings beside it, and warns when that's more than a tenth higher.
+- The year begins on January 1, by the house's clock. A season lies within one year, so a winter opening is entered as part of two. Nothing is carried over, whether it was saved or overspent.
 - The daily hours are never longer than the visiting day. An open day counts as one that's left until midnight, even once its sheet is in.
 - A room's page says how much is set aside for returned sheets, beside its daily hours. That isn't part of the light that's shown as used, waiting or left, or in the charts or the spreadsheet.
 - Until a year's season is set, every day counts as open, from 10:00 to 17:00. The seasons of last year, this year and next year can be set.
 - The house's clock is UTC until a conservator sets its time zone. Times on a sheet are read off the wall clock, with no allowance for the night when the clocks change.
+- A change of time zone may put the date back, and each rule goes by the date as it then is. So a sheet that's already in can be for tomorrow, and it still counts. Around New Year, the old year and its allowance can be reopened for a day or so.
 - Light on a day when the house is closed counts like any other.
 - Light is rounded up to a whole lux-hour to be shown, and what's left is rounded down. The daily hours come from the exact figures.
 - A new allowance applies to the whole of this year and to later ones. A past year keeps the one that it ended with.
 - A sheet is for one room and one day, this year or last, and has up to 48 readings of 1 to 150,000 lux. Its times are to the minute, and any seconds are dropped. Closing at 00:00 means at the end of the day. A sheet with no readings says that the shutters stayed closed.
 - A guide can have up to 24 sheets waiting for one room and day, and 2,000 for one year that haven't been accepted, counting the returned and withdrawn ones. They can't correct a sheet once its history has 50 steps. A conservator has no such limits.
 - A guide can correct or withdraw a sheet that's waiting or returned. A correction waits for the conservator again.
-- Returning a sheet needs a reason. A conservator can return one that they've accepted, or accept one that they've returned.
+- Returning a sheet needs a reason. A conservator can return one that they've accepted, or accept one that they've returned. They may accept their own, since a house may have only one conservator.
 - Review shows the oldest 60 waiting sheets. "Accept all" leaves out any that is for an earlier year by the house's clock, has a note, was corrected, overlaps another, reads over twice the usual brightness or lets light into a room that's overspent this year. Those are under "Worth a closer look", and can be accepted one at a time. If one of the rest has changed meanwhile, it accepts none.
 - Once the season is set, a past open day with no waiting or accepted sheet is listed as missing, from the day that the room was added or its first sheet that year.
 - A day that a room spent wholly retired is never missing. The day that it was retired and the day that it came back, by the house's clock at the time, still need a sheet. One that's handed in afterward for a retired day counts like any other.
-- A room's page warns when its accepted readings average more than a tenth above its usual brightness.
 - Two names are the same if they differ only in case, spacing or invisible characters. A look-alike letter from another alphabet makes a different name.
 - Disabling or demoting a conservator withdraws every invitation of theirs that hasn't been taken up, whatever its role. Enabling or promoting them again doesn't revive it, and people who have joined stay. A link that the invitee asks to have sent again is still the same invitation.
 - A conservator who's added by ADMIN_EMAIL is called "Conservator", with a number if that's taken.
