@@ -80,7 +80,9 @@ pub spec fn has_begun(db: State, room_id: Str, room: Room, date: Date) -> Bool {
 pub spec fn is_excused(room: Room, date: Date) -> Bool {
   retired_on = room.past_retirements.map(it => it.retired_on)
   back_on = room.past_retirements.map(it => it.back_on)
-  not retired_on.has(date) and not back_on.has(date) and any it in room.past_retirements { it.retired_on <= date <= it.back_on }
+  not retired_on.has(date)
+    and not back_on.has(date)
+    and any it in room.past_retirements { it.retired_on <= date <= it.back_on }
 }
 
 // Once the season is set, a room that's in use owes a sheet for each past open day that it didn't

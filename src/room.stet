@@ -22,8 +22,7 @@ pub data Room {
   is_retired: Bool = false,
   retired_on: time.Date? = none,
   past_retirements: List<Retirement> = [],
-}
-  where allowances.size > 0
+} where allowances.size > 0
 
 pub fn Room.added_on(self) -> time.Date { @allowances[0].set_on }
 
