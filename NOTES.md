@@ -1,15 +1,17 @@
 # Notes
 
 ## Open questions
-There are none.
+- Which comes first on a rest day in a room that's overspent or short: "Resting" or "Keep shut"? For now the headline is "Resting", and the line under it says "Keep shut" and the amount.
+- Should a retired room's bookings go on holding light? For now they do, and since its plans can't be changed, the room has to be brought back to cancel one.
 
 ## Rules that must always hold
 ### Who may see and do what
 - A visitor sees only the sign-in form. Nobody joins without a conservator's invitation.
 - Nobody joins on the invitation of someone who is no longer a conservator, or is disabled. An invitation belongs to whoever last sent it. README.md has the exception, for one that was saved without its sender.
-- A **guide** sees every room's figures, and the times and readings on every sheet. They hand in sheets, and correct or withdraw their own.
+- A **guide** sees every room's figures and plans, and the times and readings on every sheet. They hand in sheets, and correct or withdraw their own.
 - A **conservator** can do all that. They also accept and return sheets, look after the rooms, the season and the house's clock, and invite, promote and disable people.
 - Only a conservator can change an allowance. Each change is kept, with who really made it, on what day, and why.
+- Only a conservator can make, change or cancel a plan, and only as it was when they saw it. Nobody can for a retired room, or once the plan's year is over.
 - Only a conservator can accept or return a sheet, and only as it was when they saw it.
 - Nobody hands in a sheet in someone else's name, or changes what someone else wrote.
 - Nobody can take or be given a name that someone else has, even someone who's disabled.
@@ -21,8 +23,11 @@ There are none.
 - Only accepted sheets count as light *used*. A waiting sheet's light has probably fallen already, so it's set aside before the daily hours are worked out. A mistyped reading therefore shortens a room's hours until it's corrected or returned.
 - A day that's listed as missing keeps a day's share of the light until it has a waiting or accepted sheet, even one that says that the shutters stayed closed.
 - A withdrawn sheet counts for nothing, and nor does the reading on a returned one.
-- Each minute that a returned sheet covers, and no waiting or accepted one does, is set aside once, at the room's usual brightness, before the daily hours are worked out. That goes for every day of the year that isn't listed as missing, including today and before the season is set.
-- The suggested daily hours are rounded down to a quarter of an hour. Kept to on every open day that's left, at the room's usual brightness, they never overspend the allowance, even if the shutters were open as long on each missing day, and at the times on the other days' returned sheets.
+- Each booked minute that no waiting or accepted sheet covers is *held*, once, at the brightest booking that covers it, even after its day. If it's on a returned sheet too, it's held at the room's usual brightness if that's brighter. Held light comes off that year's allowance before the daily hours are worked out.
+- Each minute that a returned sheet covers, and no booking or waiting or accepted sheet does, is set aside once, at the room's usual brightness, before the daily hours are worked out. That goes for every day of the year that isn't listed as missing, including today and before the season is set.
+- A rest day isn't one of that room's open days left, and is never missing. Bookings and sheets on it count as on any other day.
+- The suggested daily hours are rounded down to a quarter of an hour. Kept to on every open day that's left, at the room's usual brightness, they never overspend the allowance, even if the shutters were open as long on each missing day, and at the times on the other days' returned sheets, and all the held light falls too.
+- Nobody can book light that the room can't afford, even when two conservators book at once. Making or changing a booking is refused if that would raise its year's total of used, waiting, set-aside and held light, and leave it over the allowance. Sheets and allowances are never refused because of a booking.
 
 ### The record
 - The times and readings on an accepted sheet can't change. A conservator has to return it first.
@@ -30,9 +35,10 @@ There are none.
 - Only its guide can correct or withdraw a sheet, and a withdrawal is final.
 - No room or sheet is ever deleted, and a sheet's history is never rewritten.
 - Each change to a sheet adds one step to its history, which says who really made it, when, and what they did. Nothing else is added there.
+- No plan is ever deleted or moved to another room, and each says who really last changed it, and when. Cancelling is final, and a cancelled plan counts for nothing.
 
 ## Other rules that people will notice
-- A room's usual brightness is a figure that the conservator sets. The room's page shows the average of the accepted readings beside it, and warns when that's more than a tenth higher.
+- A room's usual brightness is a figure that the conservator sets. The room's page shows the average of the accepted readings beside it. When that's more than a tenth higher, the page and the room's card warn of it, but only while their headline is hours above zero.
 - The year begins on January 1, by the house's clock. A season lies within one year, so a winter opening is entered as part of two. Nothing is carried over, whether it was saved or overspent.
 - The daily hours are never longer than the visiting day. An open day counts as one that's left until midnight, even once its sheet is in.
 - A room's page says how much is set aside for returned sheets, beside its daily hours. That isn't part of the light that's shown as used, waiting or left, or in the charts or the spreadsheet.
@@ -46,8 +52,8 @@ There are none.
 - A guide can have up to 24 sheets waiting for one room and day, and 2,000 for one year that haven't been accepted, counting the returned and withdrawn ones. They can't correct a sheet once its history has 50 steps. A conservator has no such limits.
 - A guide can correct or withdraw a sheet that's waiting or returned. A correction waits for the conservator again.
 - Returning a sheet needs a reason. A conservator can return one that they've accepted, or accept one that they've returned. They may accept their own, since a house may have only one conservator.
-- Review shows the oldest 60 waiting sheets. "Accept all" leaves out any that is for an earlier year by the house's clock, has a note, was corrected, overlaps another, reads over twice the usual brightness or lets light into a room that's overspent this year. Those are under "Worth a closer look", and can be accepted one at a time. If one of the rest has changed meanwhile, it accepts none.
-- Once the season is set, a past open day with no waiting or accepted sheet is listed as missing, from the day that the room was added or its first sheet that year.
+- Review shows the oldest 60 waiting sheets. "Accept all" leaves out any that is for an earlier year by the house's clock, has a note, was corrected, overlaps another, reads over twice the usual brightness, lets light into a room that's overspent this year, or lets it in on a rest day outside the booked times ("Room was resting"). Those are under "Worth a closer look", and can be accepted one at a time. If one of the rest has changed meanwhile, it accepts none.
+- Once the season is set, a past open day with no waiting or accepted sheet is listed as missing unless it's a rest day, from the day that the room was added or its first sheet that year.
 - A day that a room spent wholly retired is never missing. The day that it was retired and the day that it came back, by the house's clock at the time, still need a sheet. One that's handed in afterward for a retired day counts like any other.
 - Two names are the same if they differ only in case, spacing or invisible characters. A look-alike letter from another alphabet makes a different name.
 - Disabling or demoting a conservator withdraws every invitation of theirs that hasn't been taken up, whatever its role. Enabling or promoting them again doesn't revive it, and people who have joined stay. A link that the invitee asks to have sent again is still the same invitation.
@@ -56,3 +62,16 @@ There are none.
 - A search of the sheets can be up to 500 bytes long.
 - In a chart, the left and right arrow keys move by a day, or with Shift by a week.
 - A room's spreadsheet has its accepted light, with the overlaps settled.
+
+### Plans
+- A plan is a booking or a rest, for one room. It has a title of up to 60 characters that isn't blank, and a first and last day, both in this year or both in next. It covers every day from the first through the last, open or not, and they may be past. Plans may overlap, and a change may move one between this year and next.
+- A booking has daily times and an expected brightness, which are entered like one reading on a sheet. A booked day keeps its ordinary hours as well, or its share if it's missing.
+- A sheet that says that the shutters stayed closed covers no minutes, so it releases no held light. A booking that didn't happen has to be changed or cancelled.
+- A booking is marked "Waiting for its sheet" while any of its minutes on a past day is held, even at a brighter booking's figure.
+- A refused booking is told how far over the allowance it would leave its year, rounded up. Next year goes by the allowance as it now stands. A rest is never refused for the light.
+- A room that holds light and isn't overspent, but whose total is over the allowance, says "Keep shut" and how much it's short, rounded up.
+- On a rest day, or when the season has only rest days left, the headline on the room's card and page is "Resting".
+- A room's card shows today's bookings, earliest first.
+- A room's page lists its plans for the year shown by first day, with the cancelled ones, and this year's page lists next year's too. It says how much is held in the year shown, rounded up. That isn't part of the light that's shown as used, waiting or left, or in the spreadsheet.
+- The chart's line ahead skips rest days, and climbs by each day's held light. Light that's held on a past day is added at today.
+- Before a plan for this year is saved, its form shows the daily hours as they are and as they would be.
