@@ -1,9 +1,10 @@
-// Who may see and do what. Everyone who is signed in may read the rooms, and the times and readings
-// on the sheets. An export that's only for conservators says so by taking `Staff`.
+// Who may see and do what. Everyone who is signed in may read the rooms, their plans, and the times
+// and readings on the sheets. An export that's only for conservators says so by taking `Staff`.
 import calls
 import server/backend { User }
 import server/private_rows { Private }
 import ../share/report { Status, Step }
+import ./plan { Plan }
 import ./roles
 import ./room { Room }
 import ./sheet { Event, Sheet }
@@ -11,6 +12,10 @@ import ./state { State }
 
 pub fn room(db: State, id: Str) -> Room {
   db.rooms.get(id) else fail calls.not_found("There's no such room.")
+}
+
+pub fn plan(db: State, id: Str) -> Plan {
+  db.plans.get(id) else fail calls.not_found("There's no such plan.")
 }
 
 pub fn sheet(db: State, id: Str) -> Sheet {

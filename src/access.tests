@@ -1,4 +1,4 @@
-import calls { Edit }
+import calls { Edit, Seen }
 import server/access_test { Customer }
 import server/scenarios { TestClient, anonymous }
 import server/two_worlds
@@ -6,10 +6,11 @@ import ../share/season { day }
 import ./account { joined, signed_in }
 import ./main { play }
 import ./people { invited }
+import ./plans { rest }
 import ./review { as_seen, return_as, withdraw_as }
 import ./rooms { add_room }
 import ./sheets { hand_in_as, report_of }
-import ./register
+import ./register { Version }
 import ./calendar
 import ./review
 
@@ -108,9 +109,11 @@ test "nothing that one guide can call tells them why another's sheet was returne
 // These are the calls whose arguments two_worlds can't find by itself.
 fn try_the_rest(guide: TestClient, room_id: Str) {
   new_zone: Edit<Text?> = Edit.of(some("UTC"), some("Europe/London"))
+  seen = Seen.of(Version { id: room_id, revision: 1 })
   for outsider in [copy guide, anonymous()] {
     _ = outsider.post_call(Server.register.on_day(room_id, day("2027-03-01")))
     _ = outsider.post_call(Server.calendar.set_time_zone(new_zone))
+    _ = outsider.post_call(Server.plans.change(seen, rest("2027-03-01", "2027-03-01")))
     _ = outsider.get("/downloads/{room_id}/2027")
   }
 }
@@ -129,6 +132,7 @@ fn set_up_users(name: Str) -> Customer {
     staff: [copy admin],  // They may see every user's data.
     staff_only: [
       "/_calls/people/*",
+      "/_calls/plans/*",
       "/_calls/review/*",
       "/_calls/rooms/* except /_calls/rooms/list",
       "/_calls/calendar/* except /_calls/calendar/of_year",

@@ -5,12 +5,13 @@ import ./access
 import ./account
 import ./audit
 import ./ledger { Ledger }
+import ./plans { ShownPlan }
 import ./rooms { ListedRoom }
 import ./state { State }
 
 pub data ShownAllowance { lux_hours: Int, set_on: Date, name: Text, reason: Text }
 
-// `open_days` are all of that year's, and `allowances` are newest first.
+// `open_days` are all of that year's, and `allowances` are newest first. This year's `plans` are followed by next year's.
 pub data RoomYear {
   room: ListedRoom,
   year: time.Year,
@@ -19,6 +20,7 @@ pub data RoomYear {
   ledger: Ledger,
   open_days: List<Date>,
   allowances: List<ShownAllowance>,
+  plans: List<ShownPlan>,
 }
 
 export query get(_: User, db: State, now: Now, id: Text, asked: time.Year?) -> RoomYear {
@@ -47,6 +49,8 @@ export query get(_: User, db: State, now: Now, id: Text, asked: time.Year?) -> R
   first_year = min(saved.added_on().year, earliest.first()?.report.date.year else today.year)
   var years = List<Int>()
   for past in first_year..=today.year { years.push(past) }
+  var listed_plans = plans.listed(db, id, year)
+  if year == today.year { listed_plans.append(plans.listed(db, id, year + 1)) }
   RoomYear {
     room: rooms.listed(id, saved, today.year),
     year,
@@ -60,5 +64,6 @@ export query get(_: User, db: State, now: Now, id: Text, asked: time.Year?) -> R
       name: account.name_of(db, it.set_by),
       reason: it.reason,
     }),
+    plans: listed_plans,
   }
 }

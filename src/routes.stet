@@ -7,6 +7,7 @@ import ./board
 import ./calendar
 import ./download
 import ./people
+import ./plans
 import ./register
 import ./reset
 import ./review
@@ -29,6 +30,7 @@ pub fn add(edit router: backend.Router) {
   calendar.add_routes(edit router)
   download.add(edit router)
   people.add_routes(edit router)
+  plans.add_routes(edit router)
   register.add_routes(edit router)
   reset.add_routes(edit router)
   review.add_routes(edit router)

@@ -180,6 +180,37 @@ fn describes(event: Event, previous: Sheet?, sheet: Sheet) -> Bool {
   }
 }
 
+pub fn plans_are_untouched(before: State, after: State) -> Bool {
+  after.plans.all_changes(before.plans, (_, _, _) => false)
+}
+
+pub fn closed_plans_are_untouched(before: State, after: State, now: Moment) -> Bool {
+  after.plans.all_old_rows(before.plans, plan => {
+    not plan.is_cancelled and plan.details.schedule.last_day.year >= before.today(now).year
+  })
+}
+
+// A change of time zone can leave a plan two years ahead, so only a new year is tested.
+pub fn plans_are_in_reach(before: State, after: State, now: Moment) -> Bool {
+  after.plans.all_changes(before.plans, (_, old_plan, new_plan) => {
+    plan = new_plan else return true
+    (year, this_year) = (plan.details.schedule.first_day.year, before.today(now).year)
+    after.rooms.get(plan.room_id)?.is_retired == false
+      and (this_year <= year <= this_year + 1 or old_plan?.details.schedule.first_day.year == year)
+  })
+}
+
+// A plan's revision is the next, so it can't be mistaken for a version that someone saw earlier.
+pub fn plan_changes_are_signed(before: State, after: State, user_id: Str, now: Moment) -> Bool {
+  after.plans.all_changes(before.plans, (_, old_plan, new_plan) => {
+    new_plan is some(plan)
+      and (old_plan is none or old_plan?.room_id == plan.room_id)
+      and plan.revision == (old_plan?.revision else 0) + 1
+      and plan.changed_by == user_id
+      and plan.changed_at == now
+  })
+}
+
 pub fn rooms_exist(before: State, after: State) -> Bool {
   after.sheets.all_new_values(
     before.sheets,

@@ -9,6 +9,7 @@ import server/store
 import ../share/report { Report, Status, Step }
 import ../share/season { Season }
 import ./limits
+import ./plan { Plan, PlanIndexes }
 import ./roles { Role }
 import ./room { Remark, Room }
 import ./rules
@@ -32,6 +33,7 @@ pub type State {
   // Who last sent each invitation that hasn't been taken up, by the invitee's id. One from before
   // this was saved has no row.
   pub invited_by: store.Table<Text, Text> = store.Table(),
+  pub plans: store.Table<Text, Plan, store.InMemory, PlanIndexes> = store.Table(),  // by id
 }
 
 // The date by the house's own clock.
@@ -103,7 +105,17 @@ pub State is saved_state.Stored {
   // nothing is saved. Each `proved require` has `stet prove` show that no mutation breaks its rule.
   fn rules(before: State, after: State, edit tx: saved_state.Tx) {
     // A new table won't compile until it's listed here, which is a reminder to give it a rule.
-    State { names, history, rooms: _, sheets: _, seasons: _, time_zone: _, invited_by: _ } = after
+    State {
+      names,
+      history,
+      rooms: _,
+      sheets: _,
+      seasons: _,
+      time_zone: _,
+      invited_by: _,
+      plans: _,
+    } = after
+
     is_conservator = roles.is_conservator(tx.role)
 
     only_own_name = names.all_changes(before.names, (member_id, _, _) => member_id == tx.user_id)
@@ -208,6 +220,30 @@ pub State is saved_state.Stored {
       history.all_old_rows(before.history, _ => false),
     )
     proved require kept_history
+
+    kept_plans = tx.keeps_rule(
+      "only a conservator can make, change or cancel a plan",
+      is_conservator or rules.plans_are_untouched(before, after),
+    )
+    proved require kept_plans
+
+    kept_closed_plans = tx.keeps_rule(
+      "a plan can't change once it's cancelled or its year is over",
+      rules.closed_plans_are_untouched(before, after, tx.now),
+    )
+    proved require kept_closed_plans
+
+    kept_plans_in_reach = tx.keeps_rule(
+      "a plan is for this year or next, and for a room that's in use",
+      rules.plans_are_in_reach(before, after, tx.now),
+    )
+    proved require kept_plans_in_reach
+
+    kept_plan_record = tx.keeps_rule(
+      "a plan is never deleted or moved, and says who really last changed it, and when",
+      rules.plan_changes_are_signed(before, after, tx.user_id, tx.now),
+    )
+    proved require kept_plan_record
 
     if not is_conservator { limits.guard(before, after, edit tx) }
   }

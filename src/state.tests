@@ -5,6 +5,7 @@ import time
 import server/saved_state { Tx }
 import ../share/report { Report, Status }
 import ../share/season { Exception }
+import ./plans { rest }
 import ./room { Allowance, RoomDetails }
 
 const yesterday = time.Date { year: 2027, month: 6, day: 1 }
@@ -337,4 +338,67 @@ test "a step can't be made readable by another guide" {
     db.sheets.put("first", Sheet { ..sheet_by("ann", :returned), revision: 2 })
     db.history.insert(("first", 2), Private("bo", reason))
   }).contains("each step is added")
+}
+
+// ## Plans
+
+fn plan_by(user_id: Str, revision: Int, year: Int = 2027) -> Plan {
+  Plan {
+    room_id: "library",
+    details: rest("{year}-07-01", "{year}-07-02"),
+    is_cancelled: false,
+    revision,
+    changed_by: user_id,
+    changed_at: today.start_of_day(),
+  }
+}
+
+// The verdict on replacing a plan. It's none before it's made, and after it's deleted.
+fn verdict_on_plan(user_id: Str, from: Plan?, to: Plan?) -> Text {
+  var before = State {}
+  before.rooms.insert("library", room_allowed([1_000]))
+  before.rooms.insert("hall", room_allowed([1_000], name: "Hall"))
+  before.rooms.insert("cellar", Room { ..room_allowed([1_000], name: "Cellar"), is_retired: true })
+  if from is some(saved) { before.plans.insert("plan", saved) }
+  verdict_from(before, user_id, (db, _) => {
+    if to is some(saved) { db.plans.put("plan", saved) } else { db.plans.remove("plan") }
+  })
+}
+
+test "only a conservator can make, change or cancel a plan" {
+  (user_id, from) = (each("cora", "ann", ""), each(none, some(plan_by("cora", 1))))
+  to = Plan { ..plan_by(user_id, (from?.revision else 0) + 1), is_cancelled: each(false, true) }
+  expect verdict_on_plan(user_id, from, to)
+    == if user_id == "cora" {
+      "allowed"
+    } else {
+      "only a conservator can make, change or cancel a plan"
+    }
+}
+
+test "a plan can't change once it's cancelled or its year is over" {
+  from = each(Plan { ..plan_by("cora", 1), is_cancelled: true }, plan_by("cora", 1, year: 2026))
+  expect verdict_on_plan("cora", from, plan_by("cora", 2)).contains("once it's cancelled")
+}
+
+test "a plan is for this year or next, and for a room that's in use" {
+  expect verdict_on_plan("cora", none, plan_by("cora", 1, year: 2028)) == "allowed"
+  to = each(
+    plan_by("cora", 1, year: 2026),
+    plan_by("cora", 1, year: 2029),
+    Plan { ..plan_by("cora", 1), room_id: "cellar" },
+    Plan { ..plan_by("cora", 1), room_id: "nowhere" },
+  )
+  expect verdict_on_plan("cora", none, to).contains("this year or next")
+}
+
+test "a plan is never deleted or moved, and says who really last changed it, and when" {
+  to: Plan? = each(
+    none,
+    some(Plan { ..plan_by("cora", 2), room_id: "hall" }),
+    some(Plan { ..plan_by("cora", 2), changed_at: yesterday.start_of_day() }),
+    some(plan_by("dan", 2)),
+    some(plan_by("cora", 1, year: 2028)),
+  )
+  expect verdict_on_plan("cora", plan_by("cora", 1), to).contains("never deleted or moved")
 }
