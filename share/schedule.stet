@@ -10,3 +10,7 @@ pub data Schedule { first_day: Date, last_day: Date, booking: Reading? }
 pub fn Schedule.year(self) -> time.Year { @first_day.year }
 
 pub fn Schedule.covers(self, date: Date) -> Bool { @first_day <= date <= @last_day }
+
+pub fn is_rest_day(schedules: [Schedule], date: Date) -> Bool {
+  schedules.any(it => it.booking is none and it.covers(date))
+}

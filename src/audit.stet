@@ -4,6 +4,7 @@
 import time { Date }
 import ../share/budget { Budget }
 import ../share/report { Reading }
+import ../share/schedule { Schedule }
 import ../share/season { dates_in }
 import ./room { Room }
 import ./sheet { Sheet }
@@ -64,9 +65,24 @@ pub spec fn is_open(db: State, date: Date) -> Bool {
   db.seasons.row(date.year)?.opens(date) else true
 }
 
+// The room's plans that cover this day and haven't been cancelled.
+pub spec fn plans_on(db: State, room_id: Str, date: Date) -> [Schedule] {
+  db.plans.entries()
+    .map(((_, plan)) => plan)
+    .filter(plan => plan.room_id == room_id and not plan.is_cancelled)
+    .map(plan => plan.details.schedule)
+    .filter(schedule => schedule.first_day <= date and date <= schedule.last_day)
+}
+
+pub spec fn is_rest_day(db: State, room_id: Str, date: Date) -> Bool {
+  plans_on(db, room_id, date).any(schedule => schedule.booking is none)
+}
+
 // Today counts as one that's left.
-pub spec fn open_days_left(db: State, year: time.Year, today: Date) -> Int {
-  dates_in(year).count(date => date >= today and is_open(db, date))
+pub spec fn open_days_left(db: State, room_id: Str, year: time.Year, today: Date) -> Int {
+  dates_in(year).count(date => {
+    date >= today and is_open(db, date) and not is_rest_day(db, room_id, date)
+  })
 }
 
 // By this date, the room had been added, or had had its first sheet of that year.
@@ -86,12 +102,13 @@ pub spec fn is_excused(room: Room, date: Date) -> Bool {
 }
 
 // Once the season is set, a room that's in use owes a sheet for each past open day that it didn't
-// spend retired.
+// spend retired or resting.
 pub spec fn is_missing(db: State, room_id: Str, room: Room, date: Date, today: Date) -> Bool {
   is_due = db.seasons.row(date.year) is not none
     and not room.is_retired
     and has_begun(db, room_id, room, date)
     and not is_excused(room, date)
+    and not is_rest_day(db, room_id, date)
   is_due and date < today and is_open(db, date) and not has_sheet(db, room_id, date)
 }
 
@@ -140,7 +157,7 @@ pub spec fn is_budget_of(
     and budget.accepted == light_in_year(db, room_id, year, :accepted)
     and budget.reported == light_in_year(db, room_id, year, :reported)
     and budget.usual_lux == room.details.usual_lux
-    and budget.days_left == open_days_left(db, year, today)
+    and budget.days_left == open_days_left(db, room_id, year, today)
     and budget.days_missing == days_missing(db, room_id, room, year, today)
     and budget.minutes_returned == minutes_returned(db, room_id, room, year, today)
     and budget.visiting_minutes == (db.seasons.row(year)?.visiting_minutes() else (7 * 60))
@@ -159,7 +176,7 @@ pub spec fn never_overspends(
 ) -> Bool {
   room = db.rooms.row(room_id) else return false
   minutes = budget.daily_minutes() else 0
-  days = open_days_left(db, year, today) + days_missing(db, room_id, room, year, today)
+  days = open_days_left(db, room_id, year, today) + days_missing(db, room_id, room, year, today)
   to_come = minutes * room.details.usual_lux * days
   returned = minutes_returned(db, room_id, room, year, today) * room.details.usual_lux
   minutes == 0

@@ -1,8 +1,10 @@
-// Adds up a room's year from its sheets. Nothing here is saved, so no total can go out of date.
+// Adds up a room's year from its sheets and plans. Nothing here is saved, so no total can go out of
+// date.
 import time { Date }
 import ../share/budget { Budget }
 import ../share/light { brightest, light_before, minutes_in_day, Spell }
 import ../share/report { Reading }
+import ../share/schedule { is_rest_day, Schedule }
 import ../share/season { are_in_order, dates_in }
 import ./audit { Tally }
 import ./room { Room }
@@ -33,8 +35,16 @@ fn Day.from_sheets(date: Date, sheets: [Sheet]) -> Day {
 }
 
 // `days` are those that have a sheet that counts, in order. `gaps` are the past open days that
-// don't, and so may hide light that nobody has reported.
-pub data Ledger { budget: Budget, days: List<Day>, gaps: List<Date> }
+// don't, and so may hide light that nobody has reported. `days_left` are the open days to come that
+// aren't rest days. The room `is_resting` on a rest day, and when the season has only rest days
+// left.
+pub data Ledger {
+  budget: Budget,
+  days: List<Day>,
+  gaps: List<Date>,
+  days_left: List<Date>,
+  is_resting: Bool,
+}
 
 pub fn of_room(db: State, id: Str, room: Room, year: time.Year, today: Date) -> Ledger {
   claim audit.is_budget_of(result.budget, db, id, room, year, today)
@@ -44,13 +54,16 @@ pub fn of_room(db: State, id: Str, room: Room, year: time.Year, today: Date) -> 
   }
 
   (days, season) = (days_of(db, id, year), db.season(year))
-  gaps = gaps_of(db, id, room, year, today, days)
+  schedules = schedules_of(db, id, year)
+  gaps = gaps_of(db, id, room, year, today, days, schedules)
+  open_days = season.open_days_from(today)
+  days_left = open_days.filter(date => not is_rest_day(schedules, date))
   budget = Budget {
     allowance: room.allowance_in(year),
     accepted: days.sum(day => light.dose(day.accepted)),
     reported: days.sum(day => light.dose(day.reported)),
     usual_lux: room.details.usual_lux,
-    days_left: season.open_days_from(today).size,
+    days_left: days_left.size,
     days_missing: gaps.size,
     minutes_returned: minutes_returned(db, id, year, gaps),
     visiting_minutes: season.visiting_minutes(),
@@ -59,16 +72,28 @@ pub fn of_room(db: State, id: Str, room: Room, year: time.Year, today: Date) -> 
   prove days.sum(day => light.dose(day.accepted)) == days.sum(day => day.light(:accepted))
   prove days.sum(day => light.dose(day.reported)) == days.sum(day => day.light(:reported))
   prove every date in dates_in(year) { season.opens(date) == audit.is_open(db, date) }
-  prove season.open_days_from(today).size
-    == dates_in(year).count(date => date >= today and season.opens(date))
-  prove budget.days_left == audit.open_days_left(db, year, today)
+  prove days_left.size == dates_in(year)
+    .count(date => date >= today and season.opens(date) and not is_rest_day(schedules, date))
+  prove budget.days_left == audit.open_days_left(db, id, year, today)
   prove every date in dates_in(year) {
     gaps.has(date) == audit.is_missing(db, id, room, date, today)
   }
 
   prove budget.minutes_returned == audit.minutes_returned(db, id, room, year, today)
 
-  Ledger { budget, days, gaps }
+  is_resting = is_rest_day(schedules, today) or (days_left.is_empty() and not open_days.is_empty())
+  Ledger { budget, days, gaps, days_left, is_resting }
+}
+
+// The room's plans for one year, apart from those that have been cancelled.
+pub fn schedules_of(db: State, room_id: Str, year: time.Year) -> List<Schedule> {
+  claim are_schedules_of(result, db, room_id, year)
+
+  db.plans
+    .all_with_key(it => it.room_year, (room_id, Int(year)))
+    .values()
+    .filter(plan => not plan.is_cancelled)
+    .map(plan => plan.details.schedule)
 }
 
 fn gaps_of(
@@ -78,8 +103,10 @@ fn gaps_of(
   year: time.Year,
   today: Date,
   days: [Day],
+  schedules: [Schedule],
 ) -> List<Date> {
   proved require are_days_of(days, db, id, year)
+  proved require are_schedules_of(schedules, db, id, year)
   claim every date: Date {
     result.has(date) == (date.year == year and audit.is_missing(db, id, room, date, today))
   }
@@ -107,7 +134,8 @@ fn gaps_of(
         and start <= date < today
         and season.opens(date)
         and not covered.has(date)
-        and not room.was_retired_all_day(date))
+        and not room.was_retired_all_day(date)
+        and not is_rest_day(schedules, date))
   }
 
   dates_in(year).filter(date => {
@@ -116,6 +144,7 @@ fn gaps_of(
       and season.opens(date)
       and not covered.has(date)
       and not room.was_retired_all_day(date)
+      and not is_rest_day(schedules, date)
   })
 }
 
@@ -259,6 +288,16 @@ pub spec fn are_days_of(days: [Day], db: State, room_id: Str, year: time.Year) -
       days.any(day => day.date == date)
         == (date.year == year and audit.has_sheet(db, room_id, date))
     }
+}
+
+// On each day of the year, the ones that cover it are just that day's plans.
+spec fn are_schedules_of(schedules: [Schedule], db: State, room_id: Str, year: time.Year) -> Bool {
+  every date: Date {
+    every schedule: Schedule {
+      (schedules.has(schedule) and schedule.covers(date))
+        == (date.year == year and audit.plans_on(db, room_id, date).has(schedule))
+    }
+  }
 }
 
 // Each of its minutes is as bright as the saved sheets say.

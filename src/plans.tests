@@ -5,6 +5,7 @@ import ../share/schedule { Schedule }
 import ../share/season { clock, day }
 import ./account { joined, signed_in }
 import ./board { open_daily_until }
+import ./ledger { Ledger }
 import ./main { play, skip_days }
 import ./people { invited }
 import ./rooms { add_room }
@@ -40,6 +41,16 @@ pub fn library_on_march(date: Int) -> Library {
 
 // These are as a guide sees them.
 pub fn Library.plans(self) -> List<ShownPlan> { @ann.send(Server.room_year.get(@id, none)).plans }
+
+pub fn Library.ledger(self) -> Ledger { @ann.send(Server.room_year.get(@id, none)).ledger }
+
+// The daily hours, as in "2:15". The board has to agree.
+pub fn Library.hours(self) -> Text {
+  budget = @ledger().budget
+  expect @ann.send(Server.board.today()).rooms[0].budget == budget
+  minutes = budget.daily_minutes() else return "none"
+  "{minutes / 60}:{(minutes % 60).zero_pad(2)}"
+}
 
 pub fn Library.seen(self, plan_id: Str) -> Seen<Version> {
   shown = @plans().first_where(it => it.id == plan_id) else panic("the plan is listed")
