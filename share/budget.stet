@@ -7,7 +7,8 @@ const quarter_hour = 15
 // `accepted` is the light on the accepted sheets, in lux-minutes. `reported` is the light on those
 // and the waiting ones together, which is less than their sum wherever they overlap.
 // `days_missing` are the past open days that have no such sheet. `minutes_returned` are the minutes
-// of the other days that only returned sheets cover.
+// of the other days that only returned sheets cover. `held` is the light that's booked, and on no
+// sheet that counts.
 pub data Budget {
   allowance: LuxHours,
   accepted: Int,
@@ -16,17 +17,24 @@ pub data Budget {
   days_left: Size,
   days_missing: Size,
   minutes_returned: Int,
+  held: Int,
   visiting_minutes: Minute,
 }
 
 // The year's light, if the shutters are open this long on each day that's left, and were on each
-// that's missing, and at the times on the returned sheets.
+// that's missing, and at the times on the returned sheets, and all the held light falls.
 spec fn Budget.total_with(self, minutes: Int) -> Int {
-  @reported + @minutes_returned * @usual_lux + minutes * @usual_lux * (@days_left + @days_missing)
+  @reported
+    + @held
+    + @minutes_returned * @usual_lux
+    + minutes * @usual_lux * (@days_left + @days_missing)
 }
 
 // In lux-minutes. A returned sheet's reading may be mistyped, so the usual one stands in for it.
 pub fn Budget.set_aside(self) -> Int { @minutes_returned * @usual_lux }
+
+// The light that isn't free for the daily hours, in lux-minutes.
+pub fn Budget.committed(self) -> Int { @reported + @set_aside() + @held }
 
 // How long the shutters may be open on each day that's left, or none once the season is over.
 pub fn Budget.daily_minutes(self) -> Minute? {
@@ -43,7 +51,7 @@ pub fn Budget.daily_minutes(self) -> Minute? {
   }
 
   if @days_left == 0 { return none }
-  left = max(0, @allowance * 60 - @reported - @set_aside())
+  left = max(0, @allowance * 60 - @committed())
 
   // A missing day's light has probably fallen already, so it keeps its share until its sheet is in.
   affordable = left / (@usual_lux * (@days_left + @days_missing))

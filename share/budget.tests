@@ -8,6 +8,7 @@ fn budget(allowance: Int, reported: Int = 0) -> Budget {
     days_left: 10,
     days_missing: 0,
     minutes_returned: 0,
+    held: 0,
     visiting_minutes: 420,
   }
 }
@@ -39,6 +40,13 @@ test "a returned minute is set aside at the usual brightness, but isn't shown as
   expect Budget { ..budget(6_000), minutes_returned: 151 }.daily_minutes() == 150
   too_many = Budget { ..budget(6_000), minutes_returned: 9_000 }
   expect too_many.daily_minutes() == 0 and too_many.figures() == budget(6_000).figures()
+}
+
+test "held light comes off the hours, but isn't shown as spent" {
+  expect Budget { ..budget(6_000), held: 30_000 }.daily_minutes() == 165
+  expect Budget { ..budget(6_000), held: 30_001 }.daily_minutes() == 150
+  too_much = Budget { ..budget(6_000), held: 900_000 }
+  expect too_much.daily_minutes() == 0 and too_much.figures() == budget(6_000).figures()
 }
 
 test "there are no hours to suggest once the season is over" {

@@ -159,6 +159,54 @@ pub fn minutes_beyond(spells: [Spell], others: [Spell]) -> Int {
   minutes_open(spells + others) - minutes_open(others)
 }
 
+// A day's spells, by where they come from. `reported` are on its waiting and accepted sheets.
+pub data BookedDay { booked: List<Spell>, reported: List<Spell>, returned: List<Spell> }
+
+// The brightness at which a minute is held, or 0 if it isn't.
+pub fn BookedDay.held_at(self, minute: Int, usual_lux: Lux) -> Int {
+  lux = brightest(@booked, minute)
+  if lux == 0 or brightest(@reported, minute) > 0 { return 0 }
+  if brightest(@returned, minute) > 0 { max(lux, usual_lux) } else { lux }
+}
+
+spec fn BookedDay.held_before(self, end: Int, usual_lux: Lux) -> Int {
+  range_list(0, end).sum(minute => @held_at(minute, usual_lux))
+}
+
+// The day's held light, in lux-minutes.
+pub fn BookedDay.held(self, usual_lux: Lux) -> Int {
+  claim result == range_list(0, minutes_in_day).sum(minute => @held_at(minute, usual_lux))
+
+  spells = @booked + @reported + @returned
+  var total = 0, from: Minute = 0
+  while from < minutes_in_day {
+    invariant total == @held_before(from, usual_lux)
+
+    to = next_change(spells, from)
+    proof steady_hold(self, usual_lux, from, to)
+    total += @held_at(from, usual_lux) * (to - from)
+    from = to
+  }
+
+  total
+}
+
+// While no spell begins or ends, every minute is held at the same brightness as the first.
+proof fn steady_hold(day: BookedDay, usual_lux: Lux, from: Int, to: Int) {
+  require 0 <= from <= to <= minutes_in_day
+  require every spell in day.booked + day.reported + day.returned {
+    not (from < spell.from < to) and not (from < spell.to < to)
+  }
+
+  claim day.held_before(to, usual_lux)
+    == day.held_before(from, usual_lux) + day.held_at(from, usual_lux) * (to - from)
+
+  steady_light(day.booked, from, to)
+  steady_light(day.reported, from, to)
+  steady_light(day.returned, from, to)
+  if from < to { steady_hold(day, usual_lux, from, to - 1) }
+}
+
 // No report can hide light that another has reported, and one that repeats what's known adds
 // nothing. That also means that the order of the reports makes no difference.
 pub proof fn more_reports_never_mean_less_light(some_spells: [Spell], all_spells: [Spell]) {

@@ -1,5 +1,6 @@
 // When a plan applies, and the light that it books.
 import time { Date }
+import ./light { Spell }
 import ./report { Reading }
 
 // `booking` has the daily times and the expected brightness. A plan that has none is a rest.
@@ -13,4 +14,8 @@ pub fn Schedule.covers(self, date: Date) -> Bool { @first_day <= date <= @last_d
 
 pub fn is_rest_day(schedules: [Schedule], date: Date) -> Bool {
   schedules.any(it => it.booking is none and it.covers(date))
+}
+
+pub fn booked_on(schedules: [Schedule], date: Date) -> List<Spell> {
+  schedules.filter(it => it.covers(date)).filter_map(it => it.booking?.spell())
 }

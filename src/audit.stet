@@ -116,12 +116,40 @@ pub spec fn days_missing(db: State, room_id: Str, room: Room, year: time.Year, t
   dates_in(year).count(date => is_missing(db, room_id, room, date, today))
 }
 
-// A returned sheet says that the shutters were open then, and no waiting or accepted one does.
+pub spec fn is_returned(db: State, room_id: Str, date: Date, minute: Int) -> Bool {
+  any sheet in sheets_on(db, room_id, date) {
+    sheet.status is :returned and sheet.report.readings.any(reading => reading.covers(minute))
+  }
+}
+
+pub spec fn bookings_on(db: State, room_id: Str, date: Date) -> [Reading] {
+  plans_on(db, room_id, date).filter_map(schedule => schedule.booking)
+}
+
+// A booked minute that no waiting or accepted sheet covers is held at its brightest booking. If
+// it's on a returned sheet too, it's held at the usual brightness if that's brighter.
+pub spec fn held_at(db: State, room_id: Str, room: Room, date: Date, minute: Int) -> Int {
+  booked = lux_at(bookings_on(db, room_id, date), minute)
+  is_held = booked > 0 and lux_at(readings_on(db, room_id, date, :reported), minute) == 0
+  if not is_held { return 0 }
+  is_raised = is_returned(db, room_id, date, minute) and room.details.usual_lux > booked
+  if is_raised { room.details.usual_lux } else { booked }
+}
+
+pub spec fn held_on(db: State, room_id: Str, room: Room, date: Date) -> Int {
+  range_list(0, 24 * 60).sum(minute => held_at(db, room_id, room, date, minute))
+}
+
+pub spec fn held_in_year(db: State, room_id: Str, room: Room, year: time.Year) -> Int {
+  dates_in(year).sum(date => held_on(db, room_id, room, date))
+}
+
+// A returned sheet says that the shutters were open then, and no booking or waiting or accepted
+// sheet does.
 pub spec fn is_only_returned(db: State, room_id: Str, date: Date, minute: Int) -> Bool {
   lux_at(readings_on(db, room_id, date, :reported), minute) == 0
-    and any sheet in sheets_on(db, room_id, date) {
-      sheet.status is :returned and sheet.report.readings.any(reading => reading.covers(minute))
-    }
+    and lux_at(bookings_on(db, room_id, date), minute) == 0
+    and is_returned(db, room_id, date, minute)
 }
 
 pub spec fn minutes_returned_on(db: State, room_id: Str, date: Date) -> Int {
@@ -160,13 +188,14 @@ pub spec fn is_budget_of(
     and budget.days_left == open_days_left(db, room_id, year, today)
     and budget.days_missing == days_missing(db, room_id, room, year, today)
     and budget.minutes_returned == minutes_returned(db, room_id, room, year, today)
+    and budget.held == held_in_year(db, room_id, room, year)
     and budget.visiting_minutes == (db.seasons.row(year)?.visiting_minutes() else (7 * 60))
 }
 
 // The rule in the brief, about what's saved. Either the hours that `budget` suggests are none at
 // all, or the room stays within the year's allowance if it keeps to them on every open day that's
 // left, was open as long on each day whose sheet is missing, and was open at the times on the other
-// days' returned sheets.
+// days' returned sheets, and all the held light falls too.
 pub spec fn never_overspends(
   budget: Budget,
   db: State,
@@ -180,6 +209,9 @@ pub spec fn never_overspends(
   to_come = minutes * room.details.usual_lux * days
   returned = minutes_returned(db, room_id, room, year, today) * room.details.usual_lux
   minutes == 0
-    or light_in_year(db, room_id, year, :reported) + returned + to_come
+    or light_in_year(db, room_id, year, :reported)
+        + returned
+        + held_in_year(db, room_id, room, year)
+        + to_come
       <= room.allowance_in(year) * 60
 }

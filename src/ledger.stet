@@ -2,9 +2,9 @@
 // date.
 import time { Date }
 import ../share/budget { Budget }
-import ../share/light { brightest, light_before, minutes_in_day, Spell }
+import ../share/light { BookedDay, brightest, light_before, minutes_in_day, Spell }
 import ../share/report { Reading }
-import ../share/schedule { is_rest_day, Schedule }
+import ../share/schedule { booked_on, is_rest_day, Schedule }
 import ../share/season { are_in_order, dates_in }
 import ./audit { Tally }
 import ./room { Room }
@@ -34,6 +34,9 @@ fn Day.from_sheets(date: Date, sheets: [Sheet]) -> Day {
   }
 }
 
+// `light` is in lux-minutes.
+pub data HeldDay { date: Date, light: Int }
+
 // `days` are those that have a sheet that counts, in order. `gaps` are the past open days that
 // don't, and so may hide light that nobody has reported. `days_left` are the open days to come that
 // aren't rest days. The room `is_resting` on a rest day, and when the season has only rest days
@@ -43,6 +46,7 @@ pub data Ledger {
   days: List<Day>,
   gaps: List<Date>,
   days_left: List<Date>,
+  held_days: List<HeldDay>,
   is_resting: Bool,
 }
 
@@ -58,6 +62,7 @@ pub fn of_room(db: State, id: Str, room: Room, year: time.Year, today: Date) -> 
   gaps = gaps_of(db, id, room, year, today, days, schedules)
   open_days = season.open_days_from(today)
   days_left = open_days.filter(date => not is_rest_day(schedules, date))
+  held_days = held_days_of(db, id, room, year, schedules)
   budget = Budget {
     allowance: room.allowance_in(year),
     accepted: days.sum(day => light.dose(day.accepted)),
@@ -65,7 +70,8 @@ pub fn of_room(db: State, id: Str, room: Room, year: time.Year, today: Date) -> 
     usual_lux: room.details.usual_lux,
     days_left: days_left.size,
     days_missing: gaps.size,
-    minutes_returned: minutes_returned(db, id, year, gaps),
+    minutes_returned: minutes_returned(db, id, year, gaps, schedules),
+    held: held_days.sum(day => day.light),
     visiting_minutes: season.visiting_minutes(),
   }
 
@@ -82,7 +88,7 @@ pub fn of_room(db: State, id: Str, room: Room, year: time.Year, today: Date) -> 
   prove budget.minutes_returned == audit.minutes_returned(db, id, room, year, today)
 
   is_resting = is_rest_day(schedules, today) or (days_left.is_empty() and not open_days.is_empty())
-  Ledger { budget, days, gaps, days_left, is_resting }
+  Ledger { budget, days, gaps, days_left, held_days, is_resting }
 }
 
 // The room's plans for one year, apart from those that have been cancelled.
@@ -194,8 +200,16 @@ fn day_of(db: State, room_id: Str, date: Date) -> Day? {
   day
 }
 
-// The minutes that a returned sheet covers, and no sheet that counts, on the days that aren't gaps.
-fn minutes_returned(db: State, room_id: Str, year: time.Year, gaps: [Date]) -> Int {
+// The minutes that a returned sheet covers, and no booking or sheet that counts, on the days that
+// aren't gaps.
+fn minutes_returned(
+  db: State,
+  room_id: Str,
+  year: time.Year,
+  gaps: [Date],
+  schedules: [Schedule],
+) -> Int {
+  proved require are_schedules_of(schedules, db, room_id, year)
   claim result == dates_in(year).sum(date => {
     if gaps.has(date) { 0 } else { audit.minutes_returned_on(db, room_id, date) }
   })
@@ -222,21 +236,76 @@ fn minutes_returned(db: State, room_id: Str, year: time.Year, gaps: [Date]) -> I
   }
 
   dates_in(year).sum(date => {
-    if dates.has(date) and not gaps.has(date) { minutes_returned_on(db, room_id, date) } else { 0 }
+    if dates.has(date) and not gaps.has(date) {
+      minutes_returned_on(db, room_id, date, schedules)
+    } else {
+      0
+    }
   })
 }
 
-fn minutes_returned_on(db: State, room_id: Str, date: Date) -> Int {
+fn minutes_returned_on(db: State, room_id: Str, date: Date, schedules: [Schedule]) -> Int {
+  proved require are_schedules_of(schedules, db, room_id, date.year)
   claim result == audit.minutes_returned_on(db, room_id, date)
+
+  day = booked_day(db, room_id, date, schedules)
+  light.minutes_beyond(day.returned, day.reported + day.booked)
+}
+
+// The days of one year that hold light, in order.
+fn held_days_of(
+  db: State,
+  id: Str,
+  room: Room,
+  year: time.Year,
+  schedules: [Schedule],
+) -> List<HeldDay> {
+  proved require are_schedules_of(schedules, db, id, year)
+  claim result.sum(day => day.light) == audit.held_in_year(db, id, room, year)
+
+  dates_in(year)
+    .map(date => HeldDay { date, light: held_on(db, id, room, date, schedules) })
+    .filter(day => day.light != 0)
+}
+
+fn held_on(db: State, id: Str, room: Room, date: Date, schedules: [Schedule]) -> Int {
+  proved require are_schedules_of(schedules, db, id, date.year)
+  claim result == audit.held_on(db, id, room, date)
+
+  // Few days are booked, so this saves looking up the others' sheets again.
+  if not schedules.any(it => it.booking is not none and it.covers(date)) { return 0 }
+  booked_day(db, id, date, schedules).held(room.details.usual_lux)
+}
+
+// Whether a booking still holds light on a past day. `days` are those of its year that have a
+// sheet.
+pub fn awaits_sheet(schedule: Schedule, days: [Day], today: Date) -> Bool {
+  spell = schedule.booking?.spell() else return false
+  schedule.first_day.through(schedule.last_day).any(date => {
+    date < today
+      and light.minutes_beyond([spell], days.first_where(day => day.date == date)?.reported else [])
+        > 0
+  })
+}
+
+fn booked_day(db: State, room_id: Str, date: Date, schedules: [Schedule]) -> BookedDay {
+  proved require are_schedules_of(schedules, db, room_id, date.year)
+  claim every minute: Int {
+    brightest(result.booked, minute) == audit.lux_at(audit.bookings_on(db, room_id, date), minute)
+  }
+
+  claim every minute: Int {
+    brightest(result.reported, minute)
+      == audit.lux_at(audit.readings_on(db, room_id, date, :reported), minute)
+  }
+
+  claim every minute: Int {
+    (brightest(result.returned, minute) > 0) == audit.is_returned(db, room_id, date, minute)
+  }
 
   sheets = sheets_on(db, room_id, date)
   returned = sheets.filter(it => it.status is :returned).flat_map(it => it.report.spells())
   reported = day_of(db, room_id, date)?.reported else []
-  prove every minute: Int {
-    brightest(reported, minute)
-      == audit.lux_at(audit.readings_on(db, room_id, date, :reported), minute)
-  }
-
   prove every sheet in sheets {
     if sheet.status is :returned {
       every reading in sheet.report.readings { returned.has(reading.spell()) }
@@ -250,12 +319,7 @@ fn minutes_returned_on(db: State, room_id: Str, date: Date) -> Int {
     }
   }
 
-  prove every minute: Int {
-    audit.is_only_returned(db, room_id, date, minute)
-      == (brightest(returned, minute) > 0 and brightest(reported, minute) == 0)
-  }
-
-  light.minutes_beyond(returned, reported)
+  BookedDay { booked: booked_on(schedules, date), reported, returned }
 }
 
 // The index finds just the sheets that a look at every one would.

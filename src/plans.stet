@@ -4,6 +4,7 @@ import time { Date }
 import server/backend { Staff, Tx }
 import ./access
 import ./account
+import ./ledger { Day }
 import ./plan { Plan, PlanDetails }
 import ./register { Version }
 import ./state { State }
@@ -14,12 +15,14 @@ pub data ShownPlan {
   revision: Int,
   details: PlanDetails,
   is_cancelled: Bool,
+  awaits_sheet: Bool,
   name: Text,
   changed_at: Moment,
 }
 
-// A room's plans for one year, by first day and then oldest first.
-pub fn listed(db: State, room_id: Str, year: Int) -> List<ShownPlan> {
+// A room's plans for one year, by first day and then oldest first. `days` are those that have a
+// sheet.
+pub fn listed(db: State, room_id: Str, year: Int, days: [Day], today: Date) -> List<ShownPlan> {
   db.plans
     .all_with_key(it => it.room_year, (room_id, year))
     .to_list()
@@ -28,6 +31,8 @@ pub fn listed(db: State, room_id: Str, year: Int) -> List<ShownPlan> {
       revision: saved.revision,
       details: saved.details,
       is_cancelled: saved.is_cancelled,
+      awaits_sheet: not saved.is_cancelled
+        and ledger.awaits_sheet(saved.details.schedule, days, today),
       name: account.name_of(db, saved.changed_by),
       changed_at: saved.changed_at,
     })

@@ -8,8 +8,8 @@ import ./account
 import ./sheet { Sheet }
 import ./state { State }
 
-// A sheet or a plan as someone saw it. Their screen may be out of date, so the page passes this back
-// in place of an id, and a decision is refused if anything has happened to it since.
+// A sheet or a plan as someone saw it. Their screen may be out of date, so the page passes this
+// back in place of an id, and a decision is refused if anything has happened to it since.
 pub data Version { id: Text, revision: Int }
 
 // The sheet is still as it was seen, and the user may take this step with it.

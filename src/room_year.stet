@@ -11,7 +11,8 @@ import ./state { State }
 
 pub data ShownAllowance { lux_hours: Int, set_on: Date, name: Text, reason: Text }
 
-// `open_days` are all of that year's, and `allowances` are newest first. This year's `plans` are followed by next year's.
+// `open_days` are all of that year's, and `allowances` are newest first. This year's `plans` are
+// followed by next year's.
 pub data RoomYear {
   room: ListedRoom,
   year: time.Year,
@@ -49,14 +50,18 @@ export query get(_: User, db: State, now: Now, id: Text, asked: time.Year?) -> R
   first_year = min(saved.added_on().year, earliest.first()?.report.date.year else today.year)
   var years = List<Int>()
   for past in first_year..=today.year { years.push(past) }
-  var listed_plans = plans.listed(db, id, year)
-  if year == today.year { listed_plans.append(plans.listed(db, id, year + 1)) }
+  summed = ledger.of_room(db, id, saved, year, today)
+  var listed_plans = plans.listed(db, id, year, summed.days, today)
+  if year == today.year {
+    listed_plans.append(plans.listed(db, id, year + 1, [], today))
+  }
+
   RoomYear {
     room: rooms.listed(id, saved, today.year),
     year,
     years,
     today,
-    ledger: ledger.of_room(db, id, saved, year, today),
+    ledger: summed,
     open_days: db.season(year).open_days_from(Date { year, month: 1, day: 1 }),
     allowances: saved.allowances.reversed().map(it => ShownAllowance {
       lux_hours: it.lux_hours,
