@@ -36,6 +36,14 @@ pub fn Budget.set_aside(self) -> Int { @minutes_returned * @usual_lux }
 // The light that isn't free for the daily hours, in lux-minutes.
 pub fn Budget.committed(self) -> Int { @reported + @set_aside() + @held }
 
+// How far that's over the allowance, in whole lux-hours.
+pub fn Budget.shortfall(self) -> Int {
+  claim (result == 0) == (@total_with(0) <= @allowance * 60)
+  claim if result != 0 { 0 <= result * 60 - (@total_with(0) - @allowance * 60) < 60 }
+
+  in_lux_hours(max(0, @committed() - @allowance * 60))
+}
+
 // How long the shutters may be open on each day that's left, or none once the season is over.
 pub fn Budget.daily_minutes(self) -> Minute? {
   claim (result is none) == (@days_left == 0)

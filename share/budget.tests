@@ -49,6 +49,12 @@ test "held light comes off the hours, but isn't shown as spent" {
   expect too_much.daily_minutes() == 0 and too_much.figures() == budget(6_000).figures()
 }
 
+test "a shortfall counts the reported, set-aside and held light, and is rounded up" {
+  full = Budget { ..budget(100, reported: 1_000), minutes_returned: 10, held: 3_000 }
+  expect [2_999, 3_000, 3_001, 3_060, 3_061].map(held => Budget { ..full, held }.shortfall())
+    == [0, 0, 1, 1, 2]
+}
+
 test "there are no hours to suggest once the season is over" {
   expect Budget { ..budget(6_000), days_left: 0, days_missing: each(0, 3) }.daily_minutes() is none
 }

@@ -215,3 +215,23 @@ pub spec fn never_overspends(
         + to_come
       <= room.allowance_in(year) * 60
 }
+
+// A year's total of used, waiting, set-aside and held light.
+pub spec fn committed(db: State, room_id: Str, room: Room, year: time.Year, today: Date) -> Int {
+  light_in_year(db, room_id, year, :reported)
+    + minutes_returned(db, room_id, room, year, today) * room.details.usual_lux
+    + held_in_year(db, room_id, room, year)
+}
+
+// A change has raised that total, and left it over the allowance.
+pub spec fn overbooks(
+  before: State,
+  after: State,
+  room_id: Str,
+  year: time.Year,
+  today: Date,
+) -> Bool {
+  room = before.rooms.row(room_id) else return false
+  total = committed(after, room_id, room, year, today)
+  total > committed(before, room_id, room, year, today) and total > room.allowance_in(year) * 60
+}

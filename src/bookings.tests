@@ -1,10 +1,14 @@
 // The light that's held for bookings.
+import calls { Edit }
+import tasks
 import server/scenarios { kill, start }
 import ./main { play, skip_days }
+import ./people { invited }
 import ./plans { booking, Library, library_on_march, rest }
 import ./review { accept_as, return_as, withdraw_as }
 import ./sheets { hand_in_as }
-import ./plan
+import ./plan { PlanDetails }
+import ./rooms
 
 with scenarios
 
@@ -32,7 +36,7 @@ test "a booked minute is held once, at the brightest booking, until that's cance
   })
 }
 
-fn wedding(until: Str, lux: Int) -> plan.PlanDetails {
+fn wedding(until: Str, lux: Int) -> PlanDetails {
   booking("Wedding", "2027-03-02", "2027-03-02", ("17:00", until, lux))
 }
 
@@ -88,5 +92,79 @@ test "a booking waits for its sheet from the next day, unless it's cancelled" {
     expect held(library).0 == 190 and awaiting(library) == [true, true, false]
     library.cancel(id)
     expect awaiting(library) == [false, true, false]
+  })
+}
+
+// ## What a room can afford
+
+pub fn filming(date: Str, until: Str = "13:00", lux: Int = 1_000) -> PlanDetails {
+  booking("Filming", date, date, ("10:00", until, lux))
+}
+
+test "a booking is refused if it raises the year's total and leaves it over the allowance" {
+  play(() => {
+    library = library_on_march(1)
+    _ = hand_in_as(library.ann, library.id, "2027-03-01", [("10:00", "12:00", 500)])
+    expect library.make(filming("2027-03-20", lux: 1_001)) fails e
+      and e.message == "That would leave this room 3 lux-hours over its allowance for 2027."
+    expect library.plans().is_empty()
+    id = library.make(filming("2027-03-20"))
+    expect library.hours() == "0:00" and library.ledger().budget.shortfall() == 0
+    _ = library.cora.send(Server.rooms.set_allowance(library.id, Edit.of(4_000, 3_500), "Faded"))
+    expect library.ledger().budget.shortfall() == 500
+    shorter = filming("2027-03-20", until: "12:45")
+    library.change(id, shorter)
+    expect library.ledger().budget.shortfall() == 250
+    library.change(id, PlanDetails { ..shorter, title: "Period drama" })
+    expect library.change(id, filming("2027-03-20")) fails e
+      and e.message.contains(" 500 lux-hours")
+    expect library.plans().map(it => it.details.title) == ["Period drama"]
+
+    // A sheet and a rest are still taken.
+    _ = hand_in_as(library.ann, library.id, "2027-03-01", [("12:00", "13:00", 100)])
+    _ = library.make(rest("2027-03-02", "2027-03-03"))
+    expect library.ledger().budget.shortfall() == 350
+  })
+}
+
+test "set-aside light isn't free to book, and a booking that's moved has to fit its new year" {
+  play(() => {
+    library = library_on_march(1)
+    returned = hand_in_as(library.ann, library.id, "2027-03-01", [("00:00", "10:01", 5)])
+    return_as(library.cora, returned)
+    id = library.make(filming("2028-03-20"))
+    expect library.change(id, filming("2027-03-20")) fails e
+      and e.message.ends_with(" 2 lux-hours over its allowance for 2027.")
+    withdraw_as(library.ann, returned)
+    library.change(id, filming("2027-03-20"))
+    _ = library.make(filming("2028-03-21"))
+    expect held(library) == (3_000, "1:00")
+  })
+}
+
+test "if two conservators book at once and only one fits, just one is saved" {
+  play(() => {
+    library = library_on_march(1)
+    conservators = [copy library.cora, invited("dan", :conservator).0]
+    replies = simulate(only: [], () => tasks.map_index(2, i => {
+      conservators[i].post_call(Server.plans.make(library.id, filming("2027-03-2{i}")))
+    }))
+
+    expect replies.map(it => it.status()).sorted() == [200, 400]
+    _ = library.make(filming("2028-03-20"))
+    expect library.plans().size == 2 and held(library) == (3_000, "1:00")
+    expect library.make(filming("2028-03-21")) fails e
+      and e.message.ends_with(" 2,000 lux-hours over its allowance for 2028.")
+  })
+}
+
+test "a booking is made once, even if the server crashes or its disk fails" {
+  play(() => {
+    library = library_on_march(1)
+    same_call = library.cora.with_header("idempotency-key", "book")
+    making = Server.plans.make(library.id, filming("2027-03-20"))
+    _ = simulate(() => same_call.post_call(making))
+    id = same_call.send(making)
+    expect library.plans().map(it => it.id) == [id] and held(library).0 == 3_000
   })
 }

@@ -4,6 +4,7 @@ import time { Date }
 import server/backend { Staff, Tx }
 import ./access
 import ./account
+import ./audit
 import ./ledger { Day }
 import ./plan { Plan, PlanDetails }
 import ./register { Version }
@@ -50,11 +51,16 @@ export mutation make(
     (old db).plans.row(result) is none and has_saved(db, old db, result, room_id, details, false)
   }
 
+  claim if succeeds {
+    is_affordable(old db, db, room_id, details, (old db).today((old tx).now))
+  }
+
+  today = db.today(tx.now)
   check_room(db, room_id)
-  check_year(details, db.today(tx.now))
+  check_year(details, today)
   id = tx.new_id()
   if db.plans.has(id) { panic("a new id isn't in use") }
-  save(edit db, tx, id, room_id, details, is_cancelled: false)
+  save_if_affordable(edit db, tx, id, room_id, details, today)
   id
 }
 
@@ -69,12 +75,13 @@ export mutation change(
   claim if succeeds { may_change(old db, seen.value, (old db).today((old tx).now)) }
   claim if succeeds and (old db).plans.row(id) is some(previous) {
     has_saved(db, old db, id, previous.room_id, details, false)
+      and is_affordable(old db, db, previous.room_id, details, (old db).today((old tx).now))
   }
 
   today = db.today(tx.now)
   saved = plan_as_seen(db, seen, today)
   check_year(details, today)
-  save(edit db, tx, seen.value.id, saved.room_id, details, is_cancelled: false)
+  save_if_affordable(edit db, tx, seen.value.id, saved.room_id, details, today)
 }
 
 export mutation cancel(_: Staff, edit db: State, edit tx: Tx, seen: Seen<Version>) {
@@ -86,6 +93,30 @@ export mutation cancel(_: Staff, edit db: State, edit tx: Tx, seen: Seen<Version
 
   saved = plan_as_seen(db, seen, db.today(tx.now))
   save(edit db, tx, seen.value.id, saved.room_id, saved.details, is_cancelled: true)
+}
+
+// This saves the plan and then adds up its year. If that fails, the store undoes the change.
+fn save_if_affordable(
+  edit db: State,
+  tx: Tx,
+  id: Str,
+  room_id: Str,
+  details: PlanDetails,
+  today: Date,
+) {
+  claim if (old db).rooms.row(room_id) is not none {
+    succeeds == is_affordable(old db, db, room_id, details, today)
+  }
+
+  (room, year) = (access.room(db, room_id), details.schedule.year())
+  before = ledger.of_room(db, room_id, room, year, today).budget
+  save(edit db, tx, id, room_id, details, is_cancelled: false)
+  if details.schedule.booking is none { return }
+  after = ledger.of_room(db, room_id, room, year, today).budget
+  if after.committed() > before.committed() and after.shortfall() > 0 {
+    over = after.shortfall().with_noun("lux-hour", "lux-hours")
+    fail calls.invalid("That would leave this room {over} over its allowance for {year}.")
+  }
 }
 
 fn save(edit db: State, tx: Tx, id: Str, room_id: Str, details: PlanDetails, is_cancelled: Bool) {
@@ -137,6 +168,18 @@ spec fn may_change(db: State, seen: Version, today: Date) -> Bool {
     and not saved.is_cancelled
     and db.rooms.row(saved.room_id)?.is_retired == false
     and saved.details.schedule.last_day.year >= today.year
+}
+
+// A rest is never refused for the light.
+spec fn is_affordable(
+  before: State,
+  after: State,
+  room_id: Str,
+  details: PlanDetails,
+  today: Date,
+) -> Bool {
+  details.schedule.booking is none
+    or not audit.overbooks(before, after, room_id, details.schedule.first_day.year, today)
 }
 
 // Since `before`, this plan has been saved like this, and nothing else has changed.

@@ -3,6 +3,7 @@
 import time { Date }
 import server/members { Members }
 import server/private_rows
+import ./ledger
 import ./name_key { name_key }
 import ./roles
 import ./room { Room }
@@ -197,6 +198,20 @@ pub fn plans_are_in_reach(before: State, after: State, now: Moment) -> Bool {
     (year, this_year) = (plan.details.schedule.first_day.year, before.today(now).year)
     after.rooms.get(plan.room_id)?.is_retired == false
       and (this_year <= year <= this_year + 1 or old_plan?.details.schedule.first_day.year == year)
+  })
+}
+
+// This looks only at a year in which a booking has been made or changed, so it never refuses a
+// sheet or an allowance.
+pub fn bookings_are_affordable(before: State, after: State, now: Moment) -> Bool {
+  after.plans.all_changes(before.plans, (_, _, new_plan) => {
+    plan = new_plan else return true
+    if plan.is_cancelled or plan.details.schedule.booking is none { return true }
+    room = after.rooms.get(plan.room_id) else return false
+    (year, today) = (plan.details.schedule.year(), before.today(now))
+    total = ledger.of_room(after, plan.room_id, room, year, today).budget.committed()
+    total <= room.allowance_in(year) * 60
+      or total <= ledger.of_room(before, plan.room_id, room, year, today).budget.committed()
   })
 }
 

@@ -245,6 +245,12 @@ pub State is saved_state.Stored {
     )
     proved require kept_plan_record
 
+    // plans.stet proves this of its own mutations. The check is for any that's added later.
+    tx.guard_rule(
+      "nobody books light that the room can't afford",
+      rules.bookings_are_affordable(before, after, tx.now),
+    )
+
     if not is_conservator { limits.guard(before, after, edit tx) }
   }
 

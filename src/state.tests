@@ -5,7 +5,7 @@ import time
 import server/saved_state { Tx }
 import ../share/report { Report, Status }
 import ../share/season { Exception }
-import ./plans { rest }
+import ./plans { booking, rest }
 import ./room { Allowance, RoomDetails }
 
 const yesterday = time.Date { year: 2027, month: 6, day: 1 }
@@ -401,4 +401,16 @@ test "a plan is never deleted or moved, and says who really last changed it, and
     some(plan_by("cora", 1, year: 2028)),
   )
   expect verdict_on_plan("cora", plan_by("cora", 1), to).contains("never deleted or moved")
+}
+
+test "nobody books light that the room can't afford" {
+  expect verdict_on_plan("cora", none, booked_at(1_000, 1)) == "allowed"
+  expect verdict_on_plan("cora", none, booked_at(1_001, 1)).contains("can't afford")
+  expect verdict_on_plan("cora", booked_at(2_000, 1), booked_at(2_000, 2)) == "allowed"
+  expect verdict_on_plan("cora", booked_at(2_000, 1), booked_at(2_001, 2)).contains("can't afford")
+}
+
+fn booked_at(lux: Int, revision: Int) -> Plan {
+  details = booking("Filming", "2027-07-01", "2027-07-01", ("10:00", "11:00", lux))
+  Plan { ..plan_by("cora", revision), details }
 }
