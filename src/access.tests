@@ -110,10 +110,11 @@ test "nothing that one guide can call tells them why another's sheet was returne
 fn try_the_rest(guide: TestClient, room_id: Str) {
   new_zone: Edit<Text?> = Edit.of(some("UTC"), some("Europe/London"))
   seen = Seen.of(Version { id: room_id, revision: 1 })
+  plan = rest("2027-03-01", "2027-03-01")
   for outsider in [copy guide, anonymous()] {
     _ = outsider.post_call(Server.register.on_day(room_id, day("2027-03-01")))
     _ = outsider.post_call(Server.calendar.set_time_zone(new_zone))
-    _ = outsider.post_call(Server.plans.change(seen, rest("2027-03-01", "2027-03-01")))
+    _ = outsider.post_call(Server.plans.change(seen, Edit.of(plan, plan)))
     _ = outsider.get("/downloads/{room_id}/2027")
   }
 }

@@ -1,5 +1,5 @@
 // Listing a room's bookings and rests, and the conservator's changes to them.
-import calls { Seen }
+import calls { Edit, Seen }
 import time { Date }
 import server/backend { Staff, Tx }
 import ./access
@@ -64,24 +64,27 @@ export mutation make(
   id
 }
 
+// The Edit lets the form show someone else's change. `seen` also catches one that has been undone.
 export mutation change(
   _: Staff,
   edit db: State,
   edit tx: Tx,
   seen: Seen<Version>,
-  details: PlanDetails,
-) {
+  change: Edit<PlanDetails>,
+) -> PlanDetails {
   spec id = seen.value.id
   claim if succeeds { may_change(old db, seen.value, (old db).today((old tx).now)) }
   claim if succeeds and (old db).plans.row(id) is some(previous) {
-    has_saved(db, old db, id, previous.room_id, details, false)
-      and is_affordable(old db, db, previous.room_id, details, (old db).today((old tx).now))
+    has_saved(db, old db, id, previous.room_id, result, false)
+      and is_affordable(old db, db, previous.room_id, result, (old db).today((old tx).now))
   }
 
   today = db.today(tx.now)
   saved = plan_as_seen(db, seen, today)
+  details = change.over(saved.details)
   check_year(details, today)
   save_if_affordable(edit db, tx, seen.value.id, saved.room_id, details, today)
+  details
 }
 
 export mutation cancel(_: Staff, edit db: State, edit tx: Tx, seen: Seen<Version>) {

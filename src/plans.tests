@@ -1,4 +1,5 @@
 // Making, changing and cancelling plans.
+import calls { ExportCall }
 import server/scenarios { TestClient, anonymous }
 import ../share/report { Reading }
 import ../share/schedule { Schedule }
@@ -52,17 +53,25 @@ pub fn Library.hours(self) -> Text {
   "{minutes / 60}:{(minutes % 60).zero_pad(2)}"
 }
 
-pub fn Library.seen(self, plan_id: Str) -> Seen<Version> {
-  shown = @plans().first_where(it => it.id == plan_id) else panic("the plan is listed")
-  Seen.of(Version { id: plan_id, revision: shown.revision })
+fn Library.shown(self, plan_id: Str) -> ShownPlan {
+  @plans().first_where(it => it.id == plan_id) else panic("the plan is listed")
+}
+
+fn Library.seen(self, plan_id: Str) -> Seen<Version> {
+  Seen.of(Version { id: plan_id, revision: @shown(plan_id).revision })
 }
 
 pub fn Library.make(self, details: PlanDetails) -> Text {
   @cora.send(Server.plans.make(@id, details))
 }
 
+// A call that changes a plan from how it's shown now.
+pub fn Library.changing(self, plan_id: Str, details: PlanDetails) -> ExportCall<PlanDetails> {
+  Server.plans.change(@seen(plan_id), Edit.of(@shown(plan_id).details, details))
+}
+
 pub fn Library.change(self, plan_id: Str, details: PlanDetails) {
-  @cora.send(Server.plans.change(@seen(plan_id), details))
+  _ = @cora.send(@changing(plan_id, details))
 }
 
 pub fn Library.cancel(self, plan_id: Str) { @cora.send(Server.plans.cancel(@seen(plan_id))) }
@@ -79,7 +88,7 @@ test "a room's plans are listed by first day, with next year's, and say who last
 
     skip_days(1)
     dan = invited("dan", :conservator).0
-    dan.send(Server.plans.change(library.seen(past), rest("2027-12-01", "2027-12-02")))
+    _ = dan.send(library.changing(past, rest("2027-12-01", "2027-12-02")))
     library.cancel(cleaning)
     expect library.plans().map(it => {
       "{it.details.title} {it.is_cancelled} {it.name} {time.date(it.changed_at)}"
@@ -95,12 +104,12 @@ test "a room's plans are listed by first day, with next year's, and say who last
 test "a guide or a visitor can't make, change or cancel a plan" {
   play(() => {
     (library, details) = (library_on_march(1), rest("2027-03-04", "2027-03-05"))
-    seen = library.seen(library.make(rest("2027-03-03", "2027-03-04")))
+    id = library.make(rest("2027-03-03", "2027-03-04"))
     before = library.plans()
     for (person, status) in [(copy library.ann, 403), (anonymous(), 401)] {
       expect person.post_call(Server.plans.make(library.id, details)).status() == status
-      expect person.post_call(Server.plans.change(seen, details)).status() == status
-      expect person.post_call(Server.plans.cancel(seen)).status() == status
+      expect person.post_call(library.changing(id, details)).status() == status
+      expect person.post_call(Server.plans.cancel(library.seen(id))).status() == status
     }
 
     expect library.plans() == before
@@ -152,12 +161,11 @@ test "a plan that has changed since it was shown is left alone, even if it was c
   play(() => {
     (library, details) = (library_on_march(1), rest("2027-03-03", "2027-03-04"))
     id = library.make(details)
-    seen = library.seen(id)
+    (seen, changing) = (library.seen(id), library.changing(id, rest("2027-03-01", "2027-03-01")))
     library.change(id, rest("2027-03-03", "2027-03-09"))
     if each(false, true) { library.change(id, details) }
     before = library.plans()
-    expect library.cora.send(Server.plans.change(seen, rest("2027-03-01", "2027-03-01"))) fails e
-      and e.code == "changed_elsewhere"
+    expect library.cora.send(changing) fails e and e.code == "changed_elsewhere"
     expect library.cora.send(Server.plans.cancel(seen)) fails e and e.code == "changed_elsewhere"
     expect library.plans() == before
   })
@@ -171,10 +179,10 @@ test "a cancelled plan can't be changed, and nor can one whose year is over" {
     expect library.change(cancelled, details) fails e and e.message.contains("cancelled")
     expect library.cancel(cancelled) fails e and e.message.contains("cancelled")
 
-    seen = library.seen(past)
+    (seen, changing) = (library.seen(past), library.changing(past, details))
     skip_days(306)
     cora = signed_in("admin")
-    expect cora.send(Server.plans.change(seen, details)) fails e and e.message.contains("is over")
+    expect cora.send(changing) fails e and e.message.contains("is over")
     expect cora.send(Server.plans.cancel(seen)) fails e and e.message.contains("is over")
     expect cora.send(Server.room_year.get(library.id, 2027)).plans.map(it => it.id) == [past]
     expect cora.send(Server.room_year.get(library.id, none)).plans.map(it => it.id) == [cancelled]

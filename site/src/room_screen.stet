@@ -10,6 +10,7 @@ import ./layout { Shell, YearLinks }
 import ./ration { DailyHours, ShutteredWindow }
 import ./room_charts { MonthTable, RoomCharts }
 import ./room_forms { RoomMenu }
+import ./room_plans { RoomPlans }
 import ./words
 
 view RoomScreen(id: Text, year: time.Year? = none) at "/rooms/{id}" in Shell {
@@ -41,6 +42,7 @@ view RoomScreen(id: Text, year: time.Year? = none) at "/rooms/{id}" in Shell {
     <Advice budget={@shown.ledger.budget} days={@shown.ledger.days}/>
   }
   <Figures budget={@shown.ledger.budget} year={@shown.year}/>
+  <RoomPlans shown={@shown} is_conservator={@me.is_conservator}/>
   <RoomCharts shown={@shown} key={@shown.year}/>
   <div class="columns">
     <MonthTable shown={@shown}/>

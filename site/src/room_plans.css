@@ -1,0 +1,5 @@
+.plans > li { flex-wrap: wrap }
+.plans > li > div:first-child { flex: 1 1 18rem }
+.plans .row { --gap: .25rem .5rem }
+strong { overflow-wrap: anywhere }
+.cancelled :is(strong, .when) { color: var(--muted-foreground); text-decoration: line-through }
