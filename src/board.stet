@@ -5,12 +5,20 @@ import ../share/budget { Budget }
 import ../share/light
 import ./audit
 import ./ledger
+import ./plans { BookingToday }
 import ./register { ShownSheet }
 import ./room { Room, RoomDetails }
 import ./state { State }
 
 // `minutes_today` is how long the shutters were open, or none if there's no sheet for today yet.
-pub data RoomToday { key id: Text, details: RoomDetails, budget: Budget, minutes_today: Int? }
+pub data RoomToday {
+  key id: Text,
+  details: RoomDetails,
+  budget: Budget,
+  minutes_today: Int?,
+  is_resting: Bool,
+  bookings: List<BookingToday>,
+}
 
 // `open_days` are those that are left, and `returned` are the user's own sheets.
 pub data Board {
@@ -62,5 +70,7 @@ fn room_today(db: State, id: Str, room: Room, date: Date) -> RoomToday {
     details: room.details,
     budget: year.budget,
     minutes_today: so_far.map(day => light.minutes_open(day.reported)),
+    is_resting: year.is_resting,
+    bookings: plans.bookings_on(db, id, date),
   }
 }

@@ -1,11 +1,13 @@
 // Bookings and rests, through the page.
+import calls { Edit }
 import test_tabs { BrowserTab, css }
 import server/scenarios { wait }
 import ./account { signed_in }
+import ./sheets { hand_in_as }
 import ./bookings { filming }
 import ./main { play, skip_days }
 import ./people { invited }
-import ./plans { booking, library_on_march, rest }
+import ./plans { booking, Library, library_on_march, rest }
 import ./rooms
 
 with scenarios, test_tabs
@@ -36,6 +38,10 @@ test "a conservator books light, rests the room, and changes and cancels a plan"
     expect tab.is_visible("1,000 lux-hours are held for bookings in 2027.")
     expect tab.texts(css(".stats dd:first-of-type")) == ["4,000", "0", "0", "4,000"]
     expect headline(tab)[0] == "3 h"
+    expect tab.has_text(
+      css(".working"),
+      "left, less the 1,000 held for bookings, shared over 10 open",
+    )
 
     tab.click("Rest the room")
     tab.type("Title", "Repairs")
@@ -121,5 +127,61 @@ test "a past year and a retired room list their plans and held light, but offer 
     tab.visit("/rooms/{library.id}")
     expect tab.texts(css(".plans .badge")) == ["Booking"]
     expect tab.texts(css(".held"))[0].starts_with("300 ") and tab.count(css("#plans button")) == 0
+  })
+}
+
+// ## The headline and the board
+
+// The board and the room's page have to agree on it.
+fn shared_headline(library: Library) -> List<Text> {
+  tab = library.ann.open_tab("/")
+  on_board = headline(tab)
+  tab.click("Library")
+  expect headline(tab) == on_board
+  tab.close()
+  on_board
+}
+
+test "a resting room says so, and its card shows just today's bookings" {
+  play(() => {
+    library = library_on_march(1)
+    _ = library.make(rest("2027-03-02", each("2027-03-02", "2027-03-10")))
+    _ = library.make(booking("Party", "2027-03-02", "2027-03-02", ("18:00", "20:00", 20)))
+    _ = library.make(booking("Dusting", "2027-03-02", "2027-03-03", ("08:00", "09:00", 30)))
+    library.cancel(library.make(filming("2027-03-02")))
+    early = library.ann.open_tab("/")
+    expect early.count(css(".bookings")) == 0
+    early.close()
+    skip_days(1)
+    expect shared_headline(library) == ["Resting", "the shutters stay closed to visitors"]
+    tab = library.ann.open_tab("/")
+    expect tab.texts(css(".bookings li > *")) == [
+      "Dusting",
+      "Today, 8:00 AM to 9:00 AM at 30 lux",
+      "Party",
+      "Today, 6:00 PM to 8:00 PM at 20 lux",
+    ]
+    expect tab.is_visible("No visitors today") and tab.count(css(".fanlight.lit")) == 0
+  })
+}
+
+test "a room that can't afford the light that it holds says how much it's short" {
+  play(() => {
+    library = library_on_march(1)
+    _ = hand_in_as(library.ann, library.id, "2027-03-01", [("10:00", "12:00", 500)])
+    id = library.make(filming("2027-03-20"))
+    expect shared_headline(library) == ["Keep shut", "not even 15 min a day at 100 lux"]
+    _ = library.cora.send(Server.rooms.set_allowance(library.id, Edit.of(4_000, 3_500), "Faded"))
+    expect shared_headline(library) == ["Keep shut", "500 lux-hours short for its bookings"]
+    _ = library.make(rest("2027-03-01", "2027-03-01"))
+    expect shared_headline(library)
+      == ["Resting", "Keep shut: 500 lux-hours short for its bookings"]
+    skip_days(10)
+    expect shared_headline(library) == ["Keep shut", "500 lux-hours short for its bookings"]
+    library.change(id, filming("2027-03-20", until: "11:00"))
+    expect shared_headline(library)
+      == ["Season over", "2,500 lux-hours left, with 1,000 lux-hours held"]
+    _ = hand_in_as(library.ann, library.id, "2027-03-02", [("10:00", "11:00", 2_600)])
+    expect shared_headline(library) == ["Keep shut", "100 lux-hours over the allowance"]
   })
 }

@@ -2,6 +2,7 @@
 import calls { Edit, Seen }
 import time { Date }
 import server/backend { Staff, Tx }
+import ../share/light { Spell }
 import ./access
 import ./account
 import ./audit
@@ -38,6 +39,21 @@ pub fn listed(db: State, room_id: Str, year: Int, days: [Day], today: Date) -> L
       changed_at: saved.changed_at,
     })
     .sorted_by(it => it.details.schedule.first_day)
+}
+
+pub data BookingToday { key id: Text, title: Text, spell: Spell }
+
+// A room's bookings for one day, earliest first.
+pub fn bookings_on(db: State, room_id: Str, date: Date) -> List<BookingToday> {
+  db.plans
+    .all_with_key(it => it.room_year, (room_id, Int(date.year)))
+    .to_list()
+    .filter(((_, saved)) => not saved.is_cancelled and saved.details.schedule.covers(date))
+    .filter_map(((id, saved)) => {
+      booking = try saved.details.schedule.booking
+      BookingToday { id, title: saved.details.title, spell: booking.spell() }
+    })
+    .sorted_by(it => it.spell.from)
 }
 
 export mutation make(

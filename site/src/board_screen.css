@@ -1,11 +1,14 @@
 .room-card {
   display: grid;
-  grid-template: auto 1fr auto auto / 4.6rem minmax(0, 1fr);
+  grid-template: auto 1fr / 4.6rem minmax(0, 1fr);
   gap: .5rem 1.1rem;
 }
 .room-card > :global(.window) { grid-row: span 2 }
 .room-card > :global(.daily-hours) { align-self: end }
 .room-card > :global(.meter), footer { grid-column: 1 / -1; margin-top: .4rem }
+
+.bookings { grid-column: 1 / -1; display: grid; gap: .3rem; max-width: none; margin: .4rem 0 0; padding: 0; list-style: none }
+.bookings li { display: grid; margin: 0; padding-inline-start: .75rem; border-inline-start: 3px solid var(--light); overflow-wrap: anywhere }
 
 .heading { overflow-wrap: anywhere }
 .heading h2 { margin: 0; font-size: 1.3rem }

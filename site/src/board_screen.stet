@@ -83,18 +83,27 @@ view RoomCard(room: RoomToday, is_open_day: Bool) {
   live name = room.details.name
 
   <li class="card room-card">
-    <ShutteredWindow open_share={ration.affordable_share(room.budget)}/>
+    <ShutteredWindow open_share={ration.affordable_share(room.budget, room.is_resting)}/>
     <div class="heading">
       <h2><a href="/rooms/{room.id}">{@name}</a></h2>
       <small class="muted">{room.details.fabrics}</small>
     </div>
-    <DailyHours budget={room.budget}/>
+    <DailyHours budget={room.budget} is_resting={room.is_resting}/>
+    if not room.bookings.is_empty() {
+      <ul class="bookings" aria-label="Booked today">
+        for booking in room.bookings {
+          <li>
+            <strong>{booking.title}</strong> <small>"Today, {words.spell(booking.spell)}"</small>
+          </li>
+        }
+      </ul>
+    }
     <Meter budget={room.budget}/>
     <footer class="screen-only">
       <div class="news">
         <small>
           match room.minutes_today {
-            none if is_open_day => "No sheet yet today"
+            none if is_open_day and not room.is_resting => "No sheet yet today"
             none => "No visitors today"
             some(0) => "Closed all day today"
             some(minutes) => "Open {words.duration(minutes)} today"

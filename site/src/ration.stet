@@ -2,14 +2,30 @@
 import ../../share/budget { Budget }
 import ./words
 
-// The headline, and the small print under it.
-fn advice(budget: Budget) -> (Text, Text) {
+// Why a room has to stay shut whatever the day, if it's overspent or can't afford the light it
+// holds.
+fn excess(budget: Budget) -> Text? {
   left = budget.figures().left
-  if left < 0 {
-    return ("Keep shut", "{words.lux_hours(-left)} over the allowance")
+  if left < 0 { return "{words.lux_hours(-left)} over the allowance" }
+  if not is_short(budget) { return none }
+  "{words.lux_hours(budget.shortfall())} short for its bookings"
+}
+
+pub fn is_short(budget: Budget) -> Bool { budget.held > 0 and budget.shortfall() > 0 }
+
+// The headline, and the small print under it.
+fn advice(budget: Budget, is_resting: Bool) -> (Text, Text) {
+  if excess(budget) is some(reason) {
+    return if is_resting { ("Resting", "Keep shut: {reason}") } else { ("Keep shut", copy reason) }
   }
 
-  minutes = budget.daily_minutes() else return ("Season over", "{words.lux_hours(left)} to spare")
+  if is_resting { return ("Resting", "the shutters stay closed to visitors") }
+  left = words.lux_hours(budget.figures().left)
+  minutes = budget.daily_minutes() else {
+    if budget.held == 0 { return ("Season over", "{left} to spare") }
+    return ("Season over", "{left} left, with {words.light(budget.held)} held")
+  }
+
   usual = words.lux(budget.usual_lux)
   if minutes == 0 { return ("Keep shut", "not even 15 min a day at {usual}") }
   if minutes == budget.visiting_minutes {
@@ -19,17 +35,21 @@ fn advice(budget: Budget) -> (Text, Text) {
   (words.duration(minutes), "a day, at {usual}")
 }
 
-pub view DailyHours(budget: Budget) {
-  live text = advice(budget)
+pub view DailyHours(budget: Budget, is_resting: Bool) {
+  live text = advice(budget, is_resting)
 
-  <p class="daily-hours" class.shut={budget.daily_minutes() == 0 or budget.figures().left < 0}>
+  <p
+    class="daily-hours"
+    class.shut={excess(budget) is not none or (budget.daily_minutes() == 0 and not is_resting)}
+  >
     <strong>{@text.0}</strong>
     <span>{@text.1}</span>
   </p>
 }
 
-// The share of the visiting day that a room can afford, from 0 to 1.
-pub fn affordable_share(budget: Budget) -> F64 {
+// The share of the visiting day that a room can afford, from 0 to 1. It's 0 while the room rests.
+pub fn affordable_share(budget: Budget, is_resting: Bool) -> F64 {
+  if is_resting { return 0.0 }
   F64(budget.daily_minutes() else 0) / F64(budget.visiting_minutes)
 }
 

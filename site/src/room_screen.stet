@@ -39,7 +39,11 @@ view RoomScreen(id: Text, year: time.Year? = none) at "/rooms/{id}" in Shell {
       "This room has been retired. Its record is kept, but it takes no more sheets."
     </p>
   } else if @shown.year == @shown.today.year {
-    <Advice budget={@shown.ledger.budget} days={@shown.ledger.days}/>
+    <Advice
+      budget={@shown.ledger.budget}
+      days={@shown.ledger.days}
+      is_resting={@shown.ledger.is_resting}
+    />
   }
   <Figures budget={@shown.ledger.budget} year={@shown.year}/>
   <RoomPlans shown={@shown} is_conservator={@me.is_conservator}/>
@@ -57,16 +61,20 @@ fn measured_lux(budget: Budget, days: [Day]) -> Int? {
   if minutes == 0 { none } else { (budget.accepted + minutes / 2) / minutes }
 }
 
-view Advice(budget: Budget, days: List<Day>) {
+view Advice(budget: Budget, days: List<Day>, is_resting: Bool) {
   live left = budget.figures().left
 
   <div class="card advice">
-    <ShutteredWindow open_share={ration.affordable_share(budget)}/>
-    <DailyHours budget={budget}/>
+    <ShutteredWindow open_share={ration.affordable_share(budget, is_resting)}/>
+    <DailyHours budget={budget} is_resting={is_resting}/>
     <div class="working">
-      if budget.days_left > 0 and @left >= 0 {
+      if budget.daily_minutes() is some(minutes) and @left >= 0 and not ration.is_short(budget) {
         <p>
+          if is_resting { "After its rest it has {words.duration(minutes)} a day. " }
           "That's the {words.lux_hours(@left)} left, "
+          if budget.held > 0 {
+            "less the {in_lux_hours(budget.held).with_commas()} held for bookings, "
+          }
           if budget.set_aside() > 0 { "less what's set aside, " }
           "shared over {budget.days_left.with_noun("open day", "open days")} "
           if budget.days_missing > 0 { "and the {budget.days_missing} without a sheet, " }
