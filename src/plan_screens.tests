@@ -72,6 +72,35 @@ test "a conservator books light, rests the room, and changes and cancels a plan"
   })
 }
 
+test "a form shows what its plan would do to the hours, and saves nothing by that" {
+  play(() => {
+    library = library_on_march(1)
+    tab = library.cora.open_tab("/rooms/{library.id}")
+    tab.click("Book light")
+    type_days(tab, "2027-03-20", "2027-03-20")
+    expect tab.count(css(".preview")) == 0
+    type_times(tab, "09:00", "11:00", "500")
+    expect tab.is_visible("Daily hours: 4 h now, and 3 h once this is saved.")
+    expect library.plans().is_empty() and library.hours() == "4:00"
+    tab.type("Title", "Filming")
+    tab.click("Save")
+
+    // A change takes the place of the saved plan, even if it moves to next year.
+    tab.click("Change Filming")
+    type_times(tab, "12:00", "13:00", "500")
+    expect tab.is_visible("Daily hours: 3 h now, and 3 h 30 min once this is saved.")
+    type_days(tab, "2028-03-20", "2028-03-20")
+    expect tab.is_visible("Daily hours: 3 h now, and 4 h once this is saved.")
+    tab.click("Cancel")
+
+    tab.click("Rest the room")
+    type_days(tab, "2027-03-01", "2027-03-10")
+    expect tab.is_visible("Daily hours: 3 h now, and no open days left once this is saved.")
+    type_days(tab, "2028-03-01", "2028-03-10")
+    expect tab.count(css(".preview")) == 0 and library.hours() == "3:00"
+  })
+}
+
 test "the form says why a plan is refused" {
   play(() => {
     library = library_on_march(1)

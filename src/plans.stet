@@ -1,8 +1,10 @@
 // Listing a room's bookings and rests, and the conservator's changes to them.
 import calls { Edit, Seen }
 import time { Date }
-import server/backend { Staff, Tx }
+import server/backend { Now, Staff, Tx }
+import ../share/budget { Budget }
 import ../share/light { Spell }
+import ../share/schedule { Schedule }
 import ./access
 import ./account
 import ./audit
@@ -54,6 +56,37 @@ pub fn bookings_on(db: State, room_id: Str, date: Date) -> List<BookingToday> {
       BookingToday { id, title: saved.details.title, spell: booking.spell() }
     })
     .sorted_by(it => it.spell.from)
+}
+
+// This year's budget as it is, and as it would be.
+pub data Preview { before: Budget, after: Budget }
+
+// `id` is that of the plan that's being changed, or "" for a new one.
+export query preview(
+  _: Staff,
+  db: State,
+  now: Now,
+  room_id: Text,
+  id: Text,
+  schedule: Schedule,
+) -> Preview {
+  (room, today) = (access.room(db, room_id), db.today(now))
+  var trial = copy db
+
+  // allow(lost-edit): This copy is only for adding up.
+  trial.plans.put(id, Plan {
+    room_id,
+    details: PlanDetails { title: "Preview", schedule },
+    is_cancelled: false,
+    revision: 0,
+    changed_by: "",
+    changed_at: now,
+  })
+
+  Preview {
+    before: ledger.of_room(db, room_id, room, today.year, today).budget,
+    after: ledger.of_room(trial, room_id, room, today.year, today).budget,
+  }
 }
 
 export mutation make(

@@ -1,19 +1,21 @@
-// The conservator's forms for a booking or a rest.
+// The conservator's forms for a booking or a rest. Each is given this `year`.
 import calls { Seen }
 import editing { Draft }
 import widgets/dialog
+import ../../share/budget { Budget }
 import ../../share/schedule { Schedule }
 import ../../src/plan { PlanDetails }
 import ../../src/plans { ShownPlan }
 import ../../src/register { Version }
 import ./layout { DialogButtons, Field }
+import ./words
 
 pub table PlanKind | heading: Str    | hint: Str {
   booking          | "Book light"    | "Its light is held from the allowance until a sheet covers those times."
   rest             | "Rest the room" | "The shutters stay closed to visitors, and those days need no sheet."
 }
 
-pub view NewPlanDialog(room_id: Str, kind: PlanKind, on.close) {
+pub view NewPlanDialog(room_id: Str, year: Int, kind: PlanKind, on.close) {
   var draft = Draft<PlanDetails>.blank().preset((edit new) => {
     if kind is :booking { new.schedule.booking.id.set(0) }
     new.schedule.booking.switch(kind is :booking)
@@ -31,13 +33,13 @@ pub view NewPlanDialog(room_id: Str, kind: PlanKind, on.close) {
         await on.close()
       }
     >
-      <PlanFields draft={edit @draft}/>
+      <PlanFields draft={edit @draft} room_id={room_id} year={year}/>
       <DialogButtons label="Save" on.cancel={on.close()}/>
     </form>
   </dialog.Dialog>
 }
 
-pub view PlanButtons(plan: ShownPlan) {
+pub view PlanButtons(room_id: Str, year: Int, plan: ShownPlan) {
   live decision = calls.deciding_on(Version { id: plan.id, revision: plan.revision })
   var is_changing = false
 
@@ -64,11 +66,11 @@ pub view PlanButtons(plan: ShownPlan) {
     </button>
   </div>
   if @is_changing {
-    <ChangePlanDialog plan={plan} on.close={@is_changing = false}/>
+    <ChangePlanDialog room_id={room_id} year={year} plan={plan} on.close={@is_changing = false}/>
   }
 }
 
-view ChangePlanDialog(plan: ShownPlan, on.close) {
+view ChangePlanDialog(room_id: Str, year: Int, plan: ShownPlan, on.close) {
   var draft = Draft.of(plan.details)
 
   <dialog.Dialog aria-label="Change the plan" on.close={on.close()}>
@@ -82,13 +84,14 @@ view ChangePlanDialog(plan: ShownPlan, on.close) {
         await on.close()
       }
     >
-      <PlanFields draft={edit @draft}/>
+      <PlanFields draft={edit @draft} room_id={room_id} year={year} plan={plan}/>
       <DialogButtons label="Save" on.cancel={on.close()}/>
     </form>
   </dialog.Dialog>
 }
 
-view PlanFields(edit draft: Draft<PlanDetails>) {
+// `plan` is the one that's being changed, if any.
+view PlanFields(edit draft: Draft<PlanDetails>, room_id: Str, year: Int, plan: ShownPlan? = none) {
   <Field label="Title" value={edit @draft.title} required autofocus/>
   <div class="fields">
     <Field label="First day" type="date" value={edit @draft.schedule.first_day} required/>
@@ -116,4 +119,24 @@ view PlanFields(edit draft: Draft<PlanDetails>) {
       required
     />
   }
+  if @draft.schedule.value() is some(schedule)
+      and (schedule.year() == year or plan?.details.schedule.year() == year) {
+    <HoursPreview room_id={room_id} id={plan?.id else ""} schedule={schedule}/>
+  }
+}
+
+fn hours(budget: Budget) -> Text {
+  words.duration(budget.daily_minutes() else return "no open days left")
+}
+
+view HoursPreview(room_id: Str, id: Str, schedule: Schedule) {
+  live preview = Server.plans.preview(room_id, id, schedule)
+
+  <p class="alert preview" role="status">
+    if @preview is some(budgets) {
+      "Daily hours: {hours(budgets.before)} now, and {hours(budgets.after)} once this is saved."
+    } else {
+      "Working out the daily hours…"
+    }
+  </p>
 }

@@ -32,12 +32,18 @@ pub view RoomPlans(shown: RoomYear, is_conservator: Bool) {
       <p class="muted">"There are no bookings or rests."</p>
     } else {
       <ol class="list plans" tabindex="-1">
-        for plan in shown.plans { <PlanRow plan={plan} may_plan={@may_plan}/> }
+        for plan in shown.plans {
+          <PlanRow plan={plan}>
+            if @may_plan and not plan.is_cancelled {
+              <PlanButtons room_id={shown.room.id} year={shown.year} plan={plan}/>
+            }
+          </PlanRow>
+        }
       </ol>
     }
   </section>
   if @adding is some(kind) {
-    <NewPlanDialog room_id={shown.room.id} kind={kind} on.close={@adding = none}/>
+    <NewPlanDialog room_id={shown.room.id} year={shown.year} kind={kind} on.close={@adding = none}/>
   }
 }
 
@@ -53,7 +59,7 @@ fn summary(schedule: Schedule) -> Text {
   "{days} · {words.spell(booking.spell())}"
 }
 
-view PlanRow(plan: ShownPlan, may_plan: Bool) {
+view PlanRow(plan: ShownPlan, children: view()) {
   <li class.cancelled={plan.is_cancelled}>
     <div>
       <p class="row">
@@ -67,6 +73,6 @@ view PlanRow(plan: ShownPlan, may_plan: Bool) {
       <p class="when">{summary(plan.details.schedule)}</p>
       <small>"Last changed by {plan.name}, {locale.date_time(plan.changed_at)}"</small>
     </div>
-    if may_plan and not plan.is_cancelled { <PlanButtons plan={plan}/> }
+    children()
   </li>
 }
