@@ -1,8 +1,10 @@
+import calls { Edit }
 import test_tabs { BrowserTab, css }
 import server/scenarios { kill, start, wait }
 import ./account { signed_in }
 import ./board { before_march_weekends }
-import ./main { play }
+import ./main { play, skip_days }
+import ./plans { booking, library_on_march, rest }
 import ./review { accept_as }
 import ./rooms { add_room }
 import ./sheets { hand_in_as }
@@ -86,6 +88,28 @@ test "the running total climbs on the right days, and the suggested hours end at
     expect tab.attribute(css("line.limit"), "y1") == "0.0"
     expect tab.texts(css("tbody td, tbody th"))
       == ["January", "4 h", "800", "February", "2 h", "1,200"]
+  })
+}
+
+test "the line ahead skips rest days, and climbs by the held light, even past the allowance" {
+  play(() => {
+    library = library_on_march(1)
+    _ = library.make(rest("2027-03-02", "2027-03-09"))
+    for date in ["2027-02-01", "2027-03-10", "2027-03-20"] {
+      _ = library.make(booking("Filming", date, date, ("08:00", "09:00", 1_000)))
+    }
+
+    // March 1 and 10 each get 5 h, which is 500 lux-hours. February's light is added to March 1.
+    tab = library.ann.open_tab("/rooms/{library.id}")
+    expect points_of(tab, "ahead")
+      == "59,100.0 59,100.0 60,62.5 68,62.5 69,25.0 78,25.0 79,0.0 79,0.0"
+    tab.close()
+
+    _ = library.cora.send(Server.rooms.set_allowance(library.id, Edit.of(4_000, 1_500), "Faded"))
+    skip_days(11)
+    later = library.ann.open_tab("/rooms/{library.id}")
+    expect points_of(later, "ahead") == "70,100.0 70,100.0 71,33.3 78,33.3 79,0.0 79,0.0"
+    expect later.attribute(css("line.limit"), "y1") == "50.0"
   })
 }
 

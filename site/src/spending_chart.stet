@@ -44,21 +44,27 @@ fn path(points: [Point], top: Int) -> Text {
 
 data Lines { used: List<Point>, reported: List<Point>, ahead: List<Point>, even: List<Point> }
 
+// The days of this year that have the suggested hours or hold light, and how much each adds. What's
+// held on a past day is added to today.
+fn light_ahead(shown: RoomYear) -> List<(Date, Int)> {
+  ledger = shown.ledger
+  ration = (ledger.budget.daily_minutes() else 0) * ledger.budget.usual_lux
+  shown.today.through(season.year_end(shown.year)).filter_map(date => {
+    is_open = ledger.days_left.has(date) and not shown.room.is_retired
+    held = ledger.held_days.filter(day => max(day.date, shown.today) == date).sum(day => day.light)
+    if is_open { (date, ration + held) } else if held > 0 { (date, held) } else { none }
+  })
+}
+
 fn lines_of(shown: RoomYear) -> Lines {
   (budget, days, origin) = (shown.ledger.budget, shown.ledger.days, Point { x: 0, total: 0 })
   year_end = season.year_end(shown.year)
   now = left_of(min(shown.today, year_end)) + 1
-  ration = (budget.daily_minutes() else 0) * budget.usual_lux
-  days_left = shown.open_days.filter(date => date >= shown.today and not shown.room.is_retired)
   even_share = budget.allowance * 60 / max(1, shown.open_days.size)
   Lines {
     used: climb(origin, days.map(day => (day.date, light.dose(day.accepted))), now),
     reported: climb(origin, days.map(day => (day.date, light.dose(day.reported))), now),
-    ahead: climb(
-      Point { x: now - 1, total: budget.reported },
-      days_left.map(date => (date, ration)),
-      now,
-    ),
+    ahead: climb(Point { x: now - 1, total: budget.reported }, light_ahead(shown), now),
     even: climb(origin, shown.open_days.map(date => (date, even_share)), left_of(year_end) + 1),
   }
 }
@@ -66,7 +72,8 @@ fn lines_of(shown: RoomYear) -> Lines {
 pub view SpendingChart(shown: RoomYear, edit pointed: Date?) {
   live budget = shown.ledger.budget
   live lines = lines_of(shown)
-  live most = max(1, max(@budget.allowance, @budget.reported.ceil_div(60)))
+  live highest = @lines.ahead[@lines.ahead.size - 1].total
+  live most = max(1, max(@budget.allowance, @highest.ceil_div(60)))
   live step = round_step(@most)
   live top = @most.ceil_div(@step) * @step
   live rules = List.filled_by(@top / @step + 1, i => Rule {
@@ -75,7 +82,7 @@ pub view SpendingChart(shown: RoomYear, edit pointed: Date?) {
   })
 
   live limit = y_of(@budget.allowance * 60, @top).to_fixed(1)
-  live has_days_ahead = @budget.days_left > 0 and not shown.room.is_retired
+  live has_days_ahead = not light_ahead(shown).is_empty()
 
   <YearPlot
     year={shown.year}
@@ -101,7 +108,16 @@ pub view SpendingChart(shown: RoomYear, edit pointed: Date?) {
     if @budget.reported > @budget.accepted {
       <li><i class="reported"></i>"With the waiting sheets"</li>
     }
-    if @has_days_ahead { <li><i class="ahead"></i>"At the suggested hours"</li> }
+    if @has_days_ahead {
+      <li>
+        <i class="ahead"></i>
+        if @budget.held > 0 {
+          "At the suggested hours, with the held light"
+        } else {
+          "At the suggested hours"
+        }
+      </li>
+    }
     <li><i class="even"></i>"An even pace"</li>
     <li><i class="limit"></i>"Allowance"</li>
   </ul>
