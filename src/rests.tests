@@ -1,9 +1,10 @@
 // What a rest does to a room's days and hours.
+import test_tabs { css }
 import server/scenarios
 import ../share/season { day, march_weekends }
 import ./calendar { save_season }
 import ./main { play, skip_days }
-import ./plans { library_on_march, rest }
+import ./plans { booking, library_on_march, rest }
 import ./review { accept_as, return_as }
 import ./rooms { add_room }
 import ./sheets { hand_in_as }
@@ -77,5 +78,33 @@ test "a rest day keeps no share, so a returned sheet on it is set aside" {
     expect library.ledger().budget.minutes_returned == 0
     _ = library.make(rest("2027-03-01", "2027-03-01"))
     expect library.ledger().budget.minutes_returned == 120
+  })
+}
+
+test "Accept all leaves a sheet that lets in light on a rest day, outside the booked times"
+    with test_tabs {
+  play(() => {
+    library = library_on_march(6)
+    _ = library.make(rest("2027-03-02", "2027-03-04"))
+    library.cancel(library.make(rest("2027-03-05", "2027-03-05")))
+    _ = library.make(booking("Dusting", "2027-03-04", "2027-03-04", ("09:00", "10:00", 10)))
+    _ = library.make(booking("Stills", "2027-03-04", "2027-03-04", ("10:00", "11:00", 10)))
+    library.cancel(library.make(booking("Tea", "2027-03-03", "2027-03-03", ("10:00", "11:00", 10))))
+    _ = hand_in_as(library.ann, library.id, "2027-03-02", [])
+    _ = hand_in_as(library.ann, add_room(library.cora, "Hall", 100, 900), "2027-03-03", [
+      ("10:00", "11:00", 100),
+    ])
+    for (date, opened, closed) in [
+      ("03", "10:00", "11:00"), ("04", "09:00", "10:30"), ("04", "10:30", "11:01"),
+      ("05", "10:00", "11:00"),
+    ] {
+      _ = hand_in_as(library.ann, library.id, "2027-03-{date}", [(opened, closed, 100)])
+    }
+
+    tab = library.cora.open_tab("/review")
+    expect tab.texts(css("#flagged .badge")) == ["Room was resting", "Room was resting"]
+    tab.click("Accept all 4")
+    expect tab.texts(css(".spells li"))
+      == ["10:00 AM to 11:00 AM at 100 lux", "10:30 AM to 11:01 AM at 100 lux"]
   })
 }

@@ -4,6 +4,8 @@ import time
 import server/backend { Now, Staff, Tx, User }
 import server/private_rows { Private }
 import ../share/light
+import ../share/report { Report }
+import ../share/schedule { booked_on, is_rest_day }
 import ./access
 import ./ledger
 import ./register { ShownSheet, Version }
@@ -19,6 +21,7 @@ pub data WaitingSheet {
   others: List<ShownSheet>,
   is_for_earlier_year: Bool,
   is_overspent: Bool,
+  breaks_rest: Bool,
   adds: Int,
   notes: List<Text>,
 }
@@ -71,9 +74,17 @@ fn waiting_sheet(
     others,
     is_for_earlier_year: saved.report.date.year < today.year,
     is_overspent: overspent.has(saved.report.room_id),
+    breaks_rest: breaks_rest(db, saved.report),
     adds: light.dose(accepted + saved.report.spells()) - light.dose(accepted),
     notes: unread.filter(it => not it.remark.is_blank()).map(it => Text(it.remark)),
   }
+}
+
+// Whether a sheet lets in light on a rest day, outside the booked times.
+fn breaks_rest(db: State, report: Report) -> Bool {
+  schedules = ledger.schedules_of(db, report.room_id, report.date.year)
+  is_rest_day(schedules, report.date)
+    and light.minutes_beyond(report.spells(), booked_on(schedules, report.date)) > 0
 }
 
 export mutation accept(conservator: Staff, edit db: State, edit tx: Tx, seen: Seen<Version>) {

@@ -30,7 +30,7 @@ pub fn withdraw_as(guide: TestClient, id: Str) {
 }
 
 // A call that changes a sheet to one reading, from 10:00 to 12:00.
-pub fn correction(guide: TestClient, id: Str, lux: Int) -> ExportCall<report.Report> {
+pub fn correction(guide: TestClient, id: Str, lux: Int) -> ExportCall<Report> {
   saved = guide.send(Server.register.one(id)).sheet.report
   corrected = report_of(saved.room_id, "{saved.date}", [("10:00", "12:00", lux)])
   Server.sheets.correct(id, Edit.of(saved, corrected), "")

@@ -16,6 +16,7 @@ table Caution | label: Str {
   glaring     | "Over twice the usual brightness"
   overlap     | "Overlaps another sheet"
   overspent   | "Room is over its allowance"
+  resting     | "Room was resting"
   note        | "Has a note"
   corrected   | "Corrected"
 }
@@ -31,6 +32,7 @@ fn applies(caution: Caution, waiting: WaitingSheet) -> Bool {
       .flat_map(it => it.report.spells())
       .any(other => spells.any(spell => overlap(spell, other)))
     :overspent => waiting.is_overspent and not spells.is_empty()
+    :resting => waiting.breaks_rest
     :note => not waiting.notes.is_empty()
     :corrected => waiting.sheet.revision > 1
   }
