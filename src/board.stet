@@ -16,6 +16,7 @@ pub data RoomToday {
   details: RoomDetails,
   budget: Budget,
   minutes_today: Int?,
+  measured_lux: Int?,
   is_resting: Bool,
   bookings: List<BookingToday>,
 }
@@ -70,6 +71,7 @@ fn room_today(db: State, id: Str, room: Room, date: Date) -> RoomToday {
     details: room.details,
     budget: year.budget,
     minutes_today: so_far.map(day => light.minutes_open(day.reported)),
+    measured_lux: year.measured_lux(),
     is_resting: year.is_resting,
     bookings: plans.bookings_on(db, id, date),
   }

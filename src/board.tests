@@ -3,7 +3,8 @@ import server/scenarios { TestClient, becomes_true, kill, start, wait }
 import ../share/season { clock, day, march_weekends, Season, Weekday }
 import ./account { joined, signed_in }
 import ./calendar { save_season }
-import ./main { play }
+import ./main { play, skip_days }
+import ./plans { booking, library_on_march, rest }
 import ./review { accept_as, return_as }
 import ./rooms { add_room }
 import ./sheets { hand_in_as }
@@ -124,6 +125,38 @@ test "the hours follow the days that are left, through a restart, until the seas
     expect tab.is_visible("4 h")
     wait(24h)
     expect tab.is_visible("Season over") and tab.is_visible("800 lux-hours to spare")
+  })
+}
+
+test "both screens warn that readings run bright, but only beside hours above zero" {
+  play(() => {
+    library = library_on_march(1)
+    (lux, situation, warnings) = each(
+      (111, "open", 1),
+      (110, "open", 0),
+      (111, "resting", 0),
+      (111, "shut", 0),
+      (111, "season over", 0),
+      (4_001, "overspent", 0),
+    )
+    accept_as(library.cora, hand_in_as(library.ann, library.id, "2027-03-01", [
+      ("10:00", "11:00", lux),
+    ]))
+    match situation {
+      "resting" => _ = library.make(rest("2027-03-01", "2027-03-01"))
+      "shut" =>
+        _ = library.make(booking("Film", "2027-03-20", "2027-03-20", ("10:00", "11:00", 3_800)))
+      "season over" => skip_days(10)
+      else => {}
+    }
+
+    tab = library.ann.open_tab("/")
+    expect tab.count(css(".brighter")) == warnings
+    expect tab.has_text(css(".room-card"), "Readings average 111 lux.") == (warnings == 1)
+    tab.click("Library")
+    expect tab.has_text(css(".working"), "readings average {lux.with_commas()} lux.")
+    expect tab.count(css(".working .warning")) == warnings
+    expect tab.has_text(css(".working"), "brighter than the usual") == (warnings == 1)
   })
 }
 

@@ -50,6 +50,12 @@ pub data Ledger {
   is_resting: Bool,
 }
 
+// The average of the accepted readings, weighted by how long each lasted.
+pub fn Ledger.measured_lux(self) -> Int? {
+  minutes = @days.sum(day => light.minutes_open(day.accepted))
+  if minutes == 0 { none } else { (@budget.accepted + minutes / 2) / minutes }
+}
+
 pub fn of_room(db: State, id: Str, room: Room, year: time.Year, today: Date) -> Ledger {
   claim audit.is_budget_of(result.budget, db, id, room, year, today)
   claim are_days_of(result.days, db, id, year)

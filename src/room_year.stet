@@ -19,6 +19,7 @@ pub data RoomYear {
   years: List<Int>,
   today: Date,
   ledger: Ledger,
+  measured_lux: Int?,
   open_days: List<Date>,
   allowances: List<ShownAllowance>,
   plans: List<ShownPlan>,
@@ -61,6 +62,7 @@ export query get(_: User, db: State, now: Now, id: Text, asked: time.Year?) -> R
     year,
     years,
     today,
+    measured_lux: summed.measured_lux(),
     ledger: summed,
     open_days: db.season(year).open_days_from(Date { year, month: 1, day: 1 }),
     allowances: saved.allowances.reversed().map(it => ShownAllowance {

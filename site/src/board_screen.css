@@ -7,6 +7,7 @@
 .room-card > :global(.daily-hours) { align-self: end }
 .room-card > :global(.meter), footer { grid-column: 1 / -1; margin-top: .4rem }
 
+.brighter { grid-column: 1 / -1 }
 .bookings { grid-column: 1 / -1; display: grid; gap: .3rem; max-width: none; margin: .4rem 0 0; padding: 0; list-style: none }
 .bookings li { display: grid; margin: 0; padding-inline-start: .75rem; border-inline-start: 3px solid var(--light); overflow-wrap: anywhere }
 

@@ -89,6 +89,11 @@ view RoomCard(room: RoomToday, is_open_day: Bool) {
       <small class="muted">{room.details.fabrics}</small>
     </div>
     <DailyHours budget={room.budget} is_resting={room.is_resting}/>
+    if room.measured_lux is some(lux) and ration.runs_brighter(room.budget, room.is_resting, lux) {
+      <small class="warning brighter">
+        "Readings average {words.lux(lux)}. That's brighter than usual, so the light will run out sooner than these hours suggest."
+      </small>
+    }
     if not room.bookings.is_empty() {
       <ul class="bookings" aria-label="Booked today">
         for booking in room.bookings {

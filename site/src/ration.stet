@@ -47,6 +47,12 @@ pub view DailyHours(budget: Budget, is_resting: Bool) {
   </p>
 }
 
+// Whether to warn that the light will run out sooner than the headline's hours suggest.
+pub fn runs_brighter(budget: Budget, is_resting: Bool, measured_lux: Int) -> Bool {
+  has_hours = not is_resting and (budget.daily_minutes() else 0) > 0
+  has_hours and measured_lux * 10 > budget.usual_lux * 11
+}
+
 // The share of the visiting day that a room can afford, from 0 to 1. It's 0 while the room rests.
 pub fn affordable_share(budget: Budget, is_resting: Bool) -> F64 {
   if is_resting { return 0.0 }

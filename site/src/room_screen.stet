@@ -2,9 +2,7 @@
 import locale
 import time { Date }
 import ../../share/budget { Budget, in_lux_hours }
-import ../../share/light
 import ../../src/account
-import ../../src/ledger { Day }
 import ../../src/room_year { ShownAllowance }
 import ./layout { Shell, YearLinks }
 import ./ration { DailyHours, ShutteredWindow }
@@ -41,7 +39,7 @@ view RoomScreen(id: Text, year: time.Year? = none) at "/rooms/{id}" in Shell {
   } else if @shown.year == @shown.today.year {
     <Advice
       budget={@shown.ledger.budget}
-      days={@shown.ledger.days}
+      measured_lux={@shown.measured_lux}
       is_resting={@shown.ledger.is_resting}
     />
   }
@@ -55,13 +53,7 @@ view RoomScreen(id: Text, year: time.Year? = none) at "/rooms/{id}" in Shell {
   </div>
 }
 
-// The average of the accepted readings, weighted by how long each lasted.
-fn measured_lux(budget: Budget, days: [Day]) -> Int? {
-  minutes = days.sum(day => light.minutes_open(day.accepted))
-  if minutes == 0 { none } else { (budget.accepted + minutes / 2) / minutes }
-}
-
-view Advice(budget: Budget, days: List<Day>, is_resting: Bool) {
+view Advice(budget: Budget, measured_lux: Int?, is_resting: Bool) {
   live left = budget.figures().left
 
   <div class="card advice">
@@ -91,8 +83,8 @@ view Advice(budget: Budget, days: List<Day>, is_resting: Bool) {
           "{in_lux_hours(budget.set_aside()).with_noun("lux-hour is", "lux-hours are")} set aside for returned sheets."
         </p>
       }
-      if measured_lux(budget, days) is some(lux) {
-        is_brighter = lux * 10 > budget.usual_lux * 11
+      if measured_lux is some(lux) {
+        is_brighter = ration.runs_brighter(budget, is_resting, lux)
         <p class.warning={is_brighter}>
           "This year's accepted readings average {words.lux(lux)}."
           if is_brighter {
