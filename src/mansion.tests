@@ -7,6 +7,7 @@ import ../share/season { clock, day, Season }
 import ./account { joined, signed_in }
 import ./calendar { save_season }
 import ./main { play }
+import ./plans { booking, rest }
 import ./review { accept_as, return_as }
 import ./room { RoomDetails }
 import ./sheets { hand_in_as }
@@ -52,6 +53,15 @@ pub fn on(today: Str) -> Mansion {
   start([])
 
   (conservator, guides) = (signed_in("admin"), [signed_in("ann.okafor"), signed_in("tom.whitlock")])
+  for (room, details) in [
+    (3, rest(today, max(today, "2027-07-31"), title: "Resting the silk")),
+    (2, booking("Photography for the new guidebook", today, today, ("08:00", "09:30", 300))),
+    (3, booking("Wedding", "2027-03-20", "2027-03-20", ("18:00", "21:00", 60))),
+    (1, booking("Winter cleaning", "2027-11-08", "2027-11-12", ("09:00", "15:00", 300))),
+  ] {
+    _ = conservator.send(Server.plans.make(room_ids[room], details))
+  }
+
   dates = season.open_days_from(season.first_day).filter(date => date < day(today))
   var rng = random.new(7), last_sheet = ""
   for n, date in dates {
@@ -103,5 +113,6 @@ test "no screen breaks when people press things at random" with scenarios, test_
     house = on("2027-03-25")
     house.guide.open_tab("/hand-in?room={house.room_ids[1]}").run_random_steps(40)
     house.conservator.open_tab("/review").run_random_steps(40)
+    house.conservator.open_tab("/rooms/{house.room_ids[3]}").run_random_steps(40)
   })
 }
