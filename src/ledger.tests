@@ -2,6 +2,8 @@ import time
 import ../share/report { Status }
 import ../share/season { day, march_weekends, new_year, Season }
 import ../share/units { Lux }
+import ./plan { Plan, PlanDetails }
+import ./plans { booking, rest }
 import ./room { Allowance, RoomDetails }
 import ./sheets { report_of }
 
@@ -173,6 +175,64 @@ test "nor if they share each day, and either sheet is returned, whether or not t
   }
 
   expect minutes_open.sum() * room.details.usual_lux <= room.allowances[0].lux_hours * 60
+}
+
+// What's planned for one open day. Its evening is booked at `lux` for an hour, unless that's 0.
+data PlannedDay { is_rest: Bool, lux: u8, evening_sheet: Status? }
+
+fn add_plan(edit db: State, details: PlanDetails) {
+  db.plans.insert("{db.plans.size()}", Plan {
+    room_id: "library",
+    details,
+    is_cancelled: false,
+    revision: 1,
+    changed_by: "cora",
+    changed_at: new_year(2027).start_of_day(),
+  })
+}
+
+// This too adds up the light that really falls, whatever becomes of the evenings' sheets.
+test "nor if they keep to the rests, and all the booked light falls, in the season and after it" (
+  spare: u16,
+  usual_lux: u8,
+  november_lux: Lux,
+  planned: List<PlannedDay>,
+) {
+  var db = State {}, room = library(), fallen = november_lux * 5 * 60
+  db.seasons.put(2027, march_weekends())
+  add_plan(
+    edit db,
+    booking("Cleaning", "2027-11-01", "2027-11-05", ("09:00", "10:00", november_lux)),
+  )
+  dates = march_weekends().open_days_from(new_year(2027))
+  for n, date in dates {
+    PlannedDay { is_rest, lux, .. } = planned.get(n) else continue
+    if is_rest { add_plan(edit db, rest("{date}", "{date}")) }
+    if lux > 0 {
+      add_plan(edit db, booking("Party", "{date}", "{date}", ("19:00", "20:00", lux)))
+    }
+
+    fallen += Int(lux) * 60
+  }
+
+  room.allowances = [allowance(fallen / 60 + spare / 8, "2027-01-01")]
+  room.details.usual_lux = Int(usual_lux) + 1
+  for n, today in dates {
+    ledger = of_room(db, "library", room, 2027, today)
+    if not ledger.is_resting {
+      minutes = ledger.budget.daily_minutes() else panic("it's open")
+      add_day(edit db, today, :waiting, minutes, room.details.usual_lux)
+      fallen += minutes * room.details.usual_lux
+    }
+
+    if planned.get(n) is some(day_plan)
+        and day_plan.lux > 0
+        and day_plan.evening_sheet is some(status) {
+      add_sheet(edit db, "library", "{today}", status, [("19:00", "20:00", day_plan.lux)])
+    }
+  }
+
+  expect fallen <= room.allowances[0].lux_hours * 60
 }
 
 // `from` and `to` are in minutes after 10:00.

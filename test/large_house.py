@@ -1,7 +1,8 @@
 #!/usr/bin/env python3
 """Gives the built server a year of sheets for a large house, and restarts it.
 
-Each room's total is then compared with one that's painted here, minute by minute.
+Each room's total is then compared with one that's painted here, minute by minute. So is the
+light that's held in a room with several hundred bookings, some of which last all year.
 """
 import datetime
 import random
@@ -11,6 +12,7 @@ from concurrent.futures import ThreadPoolExecutor
 from built_server import Client, clock, start_server
 
 ROOMS = 20
+BOOKINGS = 400
 YEAR = datetime.date.today().year - 1
 cora = Client("cora")
 call = cora.call
@@ -37,6 +39,27 @@ def fill_room(number):
     return room_id, total
 
 
+def book_room(room_id, count):
+    """Books this year, which has no sheets, and returns the lux-minutes that are held."""
+    dice = random.Random(count)
+    new_year = datetime.date(YEAR + 1, 1, 1)
+    painted = [[0] * 1440 for _ in range(365)]
+    for number in range(count):
+        first = dice.randrange(360) if number % 10 else 0
+        last = first + dice.randrange(5) if number % 10 else 364
+        opened, lux = dice.randrange(1200), dice.randrange(1, 40)
+        closed = opened + dice.randrange(1, 240)
+        for minutes in painted[first : last + 1]:
+            minutes[opened:closed] = [max(lux, earlier) for earlier in minutes[opened:closed]]
+        schedule = {
+            "first_day": str(new_year + datetime.timedelta(first)),
+            "last_day": str(new_year + datetime.timedelta(last)),
+            "booking": {"id": 0, "opened": clock(opened), "closed": clock(closed), "lux": lux},
+        }
+        call("plans/make", room_id=room_id, details={"title": "x" * 60, "schedule": schedule})
+    return schedule, sum(map(sum, painted))
+
+
 def timed(path, **arguments):
     began = time.monotonic()
     result = call(path, **arguments)
@@ -49,6 +72,8 @@ try:
     cora.sign_in()
     with ThreadPoolExecutor(ROOMS) as pool:
         totals = dict(pool.map(fill_room, range(ROOMS)))
+    booked_id = next(iter(totals))
+    schedule, held = book_room(booked_id, BOOKINGS)
 
     server.kill()
     server.wait()
@@ -59,6 +84,9 @@ try:
         assert budget["accepted"] == budget["reported"] == total, (budget, total)
 
     timed("room_year/get", id=room_id, asked=YEAR)
+    booked = timed("room_year/get", id=booked_id, asked=YEAR + 1)
+    assert len(booked["plans"]) == BOOKINGS and booked["ledger"]["budget"]["held"] == held
+    assert timed("plans/preview", room_id=booked_id, id="", schedule=schedule)["after"]["held"] == held
     assert len(timed("board/today")["rooms"]) == ROOMS
     assert timed("sheet_list/find", query={"search": "room", "sort": "room"})["total"] == ROOMS * 500
 finally:
