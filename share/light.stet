@@ -164,6 +164,14 @@ pub data BookedDay { booked: List<Spell>, reported: List<Spell>, returned: List<
 
 // The brightness at which a minute is held, or 0 if it isn't.
 pub fn BookedDay.held_at(self, minute: Int, usual_lux: Lux) -> Int {
+  // Until a sheet covers it, no booked minute is allowed less than was booked, and booking one
+  // can't free the light that a returned sheet had set aside.
+  claim every spell in @booked {
+    if spell.covers(minute) and not @reported.any(it => it.covers(minute)) {
+      result >= spell.lux and (result >= usual_lux or not @returned.any(it => it.covers(minute)))
+    }
+  }
+
   lux = brightest(@booked, minute)
   if lux == 0 or brightest(@reported, minute) > 0 { return 0 }
   if brightest(@returned, minute) > 0 { max(lux, usual_lux) } else { lux }

@@ -12,10 +12,17 @@ pub fn Schedule.year(self) -> time.Year { @first_day.year }
 
 pub fn Schedule.covers(self, date: Date) -> Bool { @first_day <= date <= @last_day }
 
+// Its booking, or nothing for a rest.
+pub fn Schedule.readings(self) -> List<Reading> {
+  claim every reading: Reading { result.has(reading) == (@booking == reading) }
+
+  if @booking is some(booking) { [booking] } else { [] }
+}
+
 pub fn is_rest_day(schedules: [Schedule], date: Date) -> Bool {
   schedules.any(it => it.booking is none and it.covers(date))
 }
 
 pub fn booked_on(schedules: [Schedule], date: Date) -> List<Spell> {
-  schedules.filter(it => it.covers(date)).filter_map(it => it.booking?.spell())
+  schedules.filter(it => it.covers(date)).flat_map(it => it.readings()).map(it => it.spell())
 }

@@ -1,11 +1,12 @@
 // A room's year, worked out the slow and obvious way from all that's saved. None of this is
 // built. The ledger is proved to agree with it, so don't have this call the ledger, or the sums in
-// light.stet. What it does borrow about seasons and allowances has claims of its own.
+// light.stet. What it does borrow about seasons, allowances and plans has claims of its own.
 import time { Date }
 import ../share/budget { Budget }
 import ../share/report { Reading }
 import ../share/schedule { Schedule }
 import ../share/season { dates_in }
+import ./plan { Plan }
 import ./room { Room }
 import ./sheet { Sheet }
 import ./state { State }
@@ -65,12 +66,17 @@ pub spec fn is_open(db: State, date: Date) -> Bool {
   db.seasons.row(date.year)?.opens(date) else true
 }
 
-// The room's plans that cover this day and haven't been cancelled.
-pub spec fn plans_on(db: State, room_id: Str, date: Date) -> [Schedule] {
-  db.plans.entries()
-    .map(((_, plan)) => plan)
+pub spec fn all_plans(db: State) -> [Plan] { db.plans.entries().map(((_, plan)) => plan) }
+
+// Those of the room's plans that haven't been cancelled.
+pub spec fn schedules(db: State, room_id: Str) -> [Schedule] {
+  all_plans(db)
     .filter(plan => plan.room_id == room_id and not plan.is_cancelled)
     .map(plan => plan.details.schedule)
+}
+
+pub spec fn plans_on(db: State, room_id: Str, date: Date) -> [Schedule] {
+  schedules(db, room_id)
     .filter(schedule => schedule.first_day <= date and date <= schedule.last_day)
 }
 
@@ -123,7 +129,7 @@ pub spec fn is_returned(db: State, room_id: Str, date: Date, minute: Int) -> Boo
 }
 
 pub spec fn bookings_on(db: State, room_id: Str, date: Date) -> [Reading] {
-  plans_on(db, room_id, date).filter_map(schedule => schedule.booking)
+  plans_on(db, room_id, date).flat_map(schedule => schedule.readings())
 }
 
 // A booked minute that no waiting or accepted sheet covers is held at its brightest booking. If

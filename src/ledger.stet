@@ -66,8 +66,7 @@ pub fn of_room(db: State, id: Str, room: Room, year: time.Year, today: Date) -> 
   (days, season) = (days_of(db, id, year), db.season(year))
   schedules = schedules_of(db, id, year)
   gaps = gaps_of(db, id, room, year, today, days, schedules)
-  open_days = season.open_days_from(today)
-  days_left = open_days.filter(date => not is_rest_day(schedules, date))
+  days_left = days_left_of(db, id, year, today, schedules)
   held_days = held_days_of(db, id, room, year, schedules)
   budget = Budget {
     allowance: room.allowance_in(year),
@@ -83,17 +82,14 @@ pub fn of_room(db: State, id: Str, room: Room, year: time.Year, today: Date) -> 
 
   prove days.sum(day => light.dose(day.accepted)) == days.sum(day => day.light(:accepted))
   prove days.sum(day => light.dose(day.reported)) == days.sum(day => day.light(:reported))
-  prove every date in dates_in(year) { season.opens(date) == audit.is_open(db, date) }
-  prove days_left.size == dates_in(year)
-    .count(date => date >= today and season.opens(date) and not is_rest_day(schedules, date))
-  prove budget.days_left == audit.open_days_left(db, id, year, today)
   prove every date in dates_in(year) {
     gaps.has(date) == audit.is_missing(db, id, room, date, today)
   }
 
   prove budget.minutes_returned == audit.minutes_returned(db, id, room, year, today)
 
-  is_resting = is_rest_day(schedules, today) or (days_left.is_empty() and not open_days.is_empty())
+  is_resting = is_rest_day(schedules, today)
+    or (days_left.is_empty() and not season.open_days_from(today).is_empty())
   Ledger { budget, days, gaps, days_left, held_days, is_resting }
 }
 
@@ -101,11 +97,48 @@ pub fn of_room(db: State, id: Str, room: Room, year: time.Year, today: Date) -> 
 pub fn schedules_of(db: State, room_id: Str, year: time.Year) -> List<Schedule> {
   claim are_schedules_of(result, db, room_id, year)
 
-  db.plans
-    .all_with_key(it => it.room_year, (room_id, Int(year)))
-    .values()
-    .filter(plan => not plan.is_cancelled)
-    .map(plan => plan.details.schedule)
+  plans = db.plans.all_with_key(it => it.room_year, (room_id, Int(year))).values()
+  prove every plan in plans {
+    any id: Text { db.plans.row(id) == plan }
+  }
+
+  prove every plan in plans { plan.room_id == room_id and audit.all_plans(db).has(plan) }
+  prove every plan in audit.all_plans(db) {
+    if plan.room_id == room_id and plan.details.schedule.first_day.year == year { plans.has(plan) }
+  }
+
+  schedules = plans.filter(plan => not plan.is_cancelled).map(plan => plan.details.schedule)
+  prove every schedule in schedules { audit.schedules(db, room_id).has(schedule) }
+  prove every schedule in audit.schedules(db, room_id) {
+    if schedule.first_day.year == year { schedules.has(schedule) }
+  }
+
+  prove every schedule in audit.schedules(db, room_id) {
+    every date: Date {
+      if schedule.covers(date) { schedule.first_day.year == date.year }
+    }
+  }
+
+  schedules
+}
+
+// The open days that are left, apart from the rest days.
+fn days_left_of(
+  db: State,
+  id: Str,
+  year: time.Year,
+  today: Date,
+  schedules: [Schedule],
+) -> List<Date> {
+  proved require are_schedules_of(schedules, db, id, year)
+  claim result.size == audit.open_days_left(db, id, year, today)
+
+  season = db.season(year)
+  prove every date in dates_in(year) { season.opens(date) == audit.is_open(db, date) }
+  proof same_rest_days(schedules, db, id, year)
+  dates_in(year).filter(date => {
+    date >= today and season.opens(date) and not is_rest_day(schedules, date)
+  })
 }
 
 fn gaps_of(
@@ -130,6 +163,7 @@ fn gaps_of(
   start = min(room.added_on(), days.first()?.date else today)
   season = db.season(year)
   covered = Set.of(days.map(day => day.date))
+  proof same_rest_days(schedules, db, id, year)
   prove every day in days { days[0].date <= day.date }
   prove every date: Date {
     if date.year == year and date < today { (start <= date) == audit.has_begun(db, id, room, date) }
@@ -150,7 +184,7 @@ fn gaps_of(
         and not is_rest_day(schedules, date))
   }
 
-  dates_in(year).filter(date => {
+  gaps = dates_in(year).filter(date => {
     is_watched
       and start <= date < today
       and season.opens(date)
@@ -158,6 +192,14 @@ fn gaps_of(
       and not room.was_retired_all_day(date)
       and not is_rest_day(schedules, date)
   })
+
+  prove gaps.size == dates_in(year).count(date => gaps.has(date))
+  proof count_same(
+    dates_in(year),
+    date => gaps.has(date),
+    date => audit.is_missing(db, id, room, date, today),
+  )
+  gaps
 }
 
 // The days of one year that have a waiting or an accepted sheet.
@@ -279,8 +321,17 @@ fn held_on(db: State, id: Str, room: Room, date: Date, schedules: [Schedule]) ->
   claim result == audit.held_on(db, id, room, date)
 
   // Few days are booked, so this saves looking up the others' sheets again.
-  if not schedules.any(it => it.booking is not none and it.covers(date)) { return 0 }
-  booked_day(db, id, date, schedules).held(room.details.usual_lux)
+  if booked_spells(db, id, date, schedules).is_empty() {
+    prove every minute: Int { audit.held_at(db, id, room, date, minute) == 0 }
+    return 0
+  }
+
+  day = booked_day(db, id, date, schedules)
+  prove every minute: Int {
+    day.held_at(minute, room.details.usual_lux) == audit.held_at(db, id, room, date, minute)
+  }
+
+  day.held(room.details.usual_lux)
 }
 
 // Whether a booking still holds light on a past day. `days` are those of its year that have a
@@ -292,6 +343,29 @@ pub fn awaits_sheet(schedule: Schedule, days: [Day], today: Date) -> Bool {
       and light.minutes_beyond([spell], days.first_where(day => day.date == date)?.reported else [])
         > 0
   })
+}
+
+fn booked_spells(db: State, room_id: Str, date: Date, schedules: [Schedule]) -> List<Spell> {
+  proved require are_schedules_of(schedules, db, room_id, date.year)
+  claim every minute: Int {
+    brightest(result, minute) == audit.lux_at(audit.bookings_on(db, room_id, date), minute)
+  }
+
+  spec readings = audit.bookings_on(db, room_id, date)
+  spells = booked_on(schedules, date)
+  spec covering = schedules.filter(it => it.covers(date))
+  prove every schedule in covering { audit.plans_on(db, room_id, date).has(schedule) }
+  prove every schedule in audit.plans_on(db, room_id, date) { covering.has(schedule) }
+  prove every reading: Reading {
+    readings.has(reading) == covering.flat_map(it => it.readings()).has(reading)
+  }
+
+  prove every reading in readings { spells.has(reading.spell()) }
+  prove every spell in spells {
+    any reading in readings { reading.spell() == spell }
+  }
+
+  spells
 }
 
 fn booked_day(db: State, room_id: Str, date: Date, schedules: [Schedule]) -> BookedDay {
@@ -325,7 +399,11 @@ fn booked_day(db: State, room_id: Str, date: Date, schedules: [Schedule]) -> Boo
     }
   }
 
-  BookedDay { booked: booked_on(schedules, date), reported, returned }
+  prove every minute: Int {
+    (brightest(returned, minute) > 0) == audit.is_returned(db, room_id, date, minute)
+  }
+
+  BookedDay { booked: booked_spells(db, room_id, date, schedules), reported, returned }
 }
 
 // The index finds just the sheets that a look at every one would.
@@ -363,10 +441,19 @@ pub spec fn are_days_of(days: [Day], db: State, room_id: Str, year: time.Year) -
 // On each day of the year, the ones that cover it are just that day's plans.
 spec fn are_schedules_of(schedules: [Schedule], db: State, room_id: Str, year: time.Year) -> Bool {
   every date: Date {
-    every schedule: Schedule {
-      (schedules.has(schedule) and schedule.covers(date))
-        == (date.year == year and audit.plans_on(db, room_id, date).has(schedule))
+    if date.year == year {
+      every schedule: Schedule {
+        (schedules.has(schedule) and schedule.covers(date))
+          == audit.plans_on(db, room_id, date).has(schedule)
+      }
     }
+  }
+}
+
+proof fn same_rest_days(schedules: [Schedule], db: State, room_id: Str, year: time.Year) {
+  require schedules.size <= Size.max_items() and are_schedules_of(schedules, db, room_id, year)
+  claim every date in dates_in(year) {
+    is_rest_day(schedules, date) == audit.is_rest_day(db, room_id, date)
   }
 }
 

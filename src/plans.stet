@@ -157,7 +157,8 @@ fn save_if_affordable(
   today: Date,
 ) {
   claim if (old db).rooms.row(room_id) is not none {
-    succeeds == is_affordable(old db, db, room_id, details, today)
+    has_saved(db, old db, id, room_id, details, false)
+      and succeeds == is_affordable(old db, db, room_id, details, today)
   }
 
   (room, year) = (access.room(db, room_id), details.schedule.year())
