@@ -71,6 +71,7 @@
 - A refused booking is told how far over the allowance it would leave its year, rounded up. Next year goes by the allowance as it now stands. A rest is never refused for the light.
 - A room that holds light and isn't overspent, but whose total is over the allowance, says "Keep shut" and how much it's short, rounded up.
 - On a rest day, or when the season has only rest days left, the headline on the room's card and page is "Resting".
+- Once the season is over, a room that holds light says what's left and what's held, and doesn't call it spare.
 - A room's card shows today's bookings, earliest first.
 - A room's page lists its plans for the year shown by first day, with the cancelled ones, and this year's page lists next year's too. It says how much is held in the year shown, rounded up. That isn't part of the light that's shown as used, waiting or left, or in the spreadsheet.
 - The chart's line ahead skips rest days, and climbs by each day's held light. Light that's held on a past day is added at today.
