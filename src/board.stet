@@ -48,11 +48,18 @@ export query today(user: User, db: State, now: Now) -> Board {
 
   date = db.today(now)
   in_use = db.rooms.all().to_list().filter(((_, room)) => not room.is_retired)
+  shown_rooms = in_use.map(((id, room)) => room_today(db, id, room, date))
+  prove every (id, _) in in_use { shown_rooms.any(shown => shown.id == id) }
+  prove every shown in shown_rooms { db.rooms.row(shown.id)?.is_retired == false }
+  prove every id: Text {
+    if db.rooms.row(id) is some(room) and not room.is_retired { in_use.has((id, room)) }
+  }
+
   Board {
     today: date,
     open_days: db.season(date.year).open_days_from(date),
     is_season_set: db.seasons.has(date.year),
-    rooms: in_use.map(((id, room)) => room_today(db, id, room, date)),
+    rooms: shown_rooms,
     returned: db.sheets
       .all_with_key(it => it.returned_to, user.id)
       .map(row => register.shown(db, row.key(), row.value())),

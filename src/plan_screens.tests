@@ -174,7 +174,8 @@ fn shared_headline(library: Library) -> List<Text> {
 test "a resting room says so, and its card shows just today's bookings" {
   play(() => {
     library = library_on_march(1)
-    _ = library.make(rest("2027-03-02", each("2027-03-02", "2027-03-10")))
+    last_day = each("2027-03-02", "2027-03-10")
+    _ = library.make(rest("2027-03-02", last_day))
     _ = library.make(booking("Party", "2027-03-02", "2027-03-02", ("18:00", "20:00", 20)))
     _ = library.make(booking("Dusting", "2027-03-02", "2027-03-03", ("08:00", "09:00", 30)))
     library.cancel(library.make(filming("2027-03-02")))
@@ -183,6 +184,9 @@ test "a resting room says so, and its card shows just today's bookings" {
     early.close()
     skip_days(1)
     expect shared_headline(library) == ["Resting", "the shutters stay closed to visitors"]
+    page = library.ann.open_tab("/rooms/{library.id}")
+    expect page.has_text(css(".working"), "After its rest it has 4 h 15 min a day.")
+      == (last_day == "2027-03-02")
     tab = library.ann.open_tab("/")
     expect tab.texts(css(".bookings li > *")) == [
       "Dusting",
