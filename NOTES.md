@@ -1,8 +1,7 @@
 # Notes
 
 ## Open questions
-- Which comes first on a rest day in a room that's overspent or short: "Resting" or "Keep shut"? For now the headline is "Resting", and the line under it says "Keep shut" and the amount.
-- Should a retired room's bookings go on holding light? For now they do, and since its plans can't be changed, the room has to be brought back to cancel one.
+- Should the hours stay steady even when that would overspend the allowance? Today's sheets can be brighter than usual or than was booked, or run past the hours. For now the brief's rule that the hours never overspend comes first, so in just that case they drop at once. With 4,000 lux-hours for ten days at 100 lux, an hour at 200 lux today turns 4 h into 3 h 45 min, with 2 h 45 min left.
 
 ## Rules that must always hold
 ### Who may see and do what
@@ -20,14 +19,21 @@
 ### Counting the light
 - Light is brightness multiplied by time, in lux-hours.
 - Where reported times overlap in one room, those minutes count once, at the brighter reading.
-- Only accepted sheets count as light *used*. A waiting sheet's light has probably fallen already, so it's set aside before the daily hours are worked out. A mistyped reading therefore shortens a room's hours until it's corrected or returned.
+- Only accepted sheets count as light *used*. A waiting sheet's light has probably fallen already, so it's set aside before the daily hours are worked out. A mistyped reading therefore shortens a room's hours until it's corrected or returned. "Today's hours" below says when today's sheets are left out.
 - A day that's listed as missing keeps a day's share of the light until it has a waiting or accepted sheet, even one that says that the shutters stayed closed.
 - A withdrawn sheet counts for nothing, and nor does the reading on a returned one.
 - Each booked minute that no waiting or accepted sheet covers is *held*, once, at the brightest booking that covers it, even after its day. If it's on a returned sheet too, it's held at the room's usual brightness if that's brighter. Held light comes off that year's allowance before the daily hours are worked out.
 - Each minute that a returned sheet covers, and no booking or waiting or accepted sheet does, is set aside once, at the room's usual brightness, before the daily hours are worked out. That goes for every day of the year that isn't listed as missing, including today and before the season is set.
 - A rest day isn't one of that room's open days left, and is never missing. Bookings and sheets on it count as on any other day.
-- The suggested daily hours are rounded down to a quarter of an hour. Kept to on every open day that's left, at the room's usual brightness, they never overspend the allowance, even if the shutters were open as long on each missing day, and at the times on the other days' returned sheets, and all the held light falls too.
+- The suggested daily hours are rounded down to a quarter of an hour. Kept to on every open day that's left, which today means for the time that's left, at the room's usual brightness, they never overspend the allowance, even if the shutters were open as long on each missing day, and at the times on the other days' returned sheets, and all the held light falls too.
 - Nobody can book light that the room can't afford, even when two conservators book at once. Making or changing a booking is refused if that would raise its year's total of used, waiting, set-aside and held light, and leave it over the allowance. Sheets and allowances are never refused because of a booking.
+
+### Today's hours
+These apply on a day that's one of the room's open days left. On a closed day or a rest day, today's sheets count at once, and no time is said to be left.
+- The daily hours are worked out as if the room had no sheets for today, so today's bookings are taken at their full light. Any other change shows at once.
+- The exception is when keeping to those hours would overspend the allowance, given what's really on today's sheets. They're then the most quarters of an hour that wouldn't. Today's sheets never raise them.
+- Each minute on today's waiting, accepted or returned sheets comes off today's hours, unless it's booked. A minute that's on several sheets comes off only once.
+- The time left today is never more than the daily hours, and never below zero.
 
 ### The record
 - The times and readings on an accepted sheet can't change. A conservator has to return it first.
@@ -41,6 +47,9 @@
 - A room's usual brightness is a figure that the conservator sets. The room's page shows the average of the accepted readings beside it. When that's more than a tenth higher, the page and the room's card warn of it, but only while their headline is hours above zero.
 - The year begins on January 1, by the house's clock. A season lies within one year, so a winter opening is entered as part of two. Nothing is carried over, whether it was saved or overspent.
 - The daily hours are never longer than the visiting day. An open day counts as one that's left until midnight, even once its sheet is in.
+- Once any time has come off today's hours, the room's card and page say what remains, to the minute, as in "1 h 10 min left today" or "None left today". That's only beside hours above zero, and the time of day makes no difference.
+- Today's sheets show at once in the light that's used, waiting, left, set aside and held, and in whether a room is overspent or short, or can afford a booking.
+- A room's page explains its hours by the figures that leave out today's sheets, and says so. If those sheets have cut the hours, it says that too.
 - A room's page says how much is set aside for returned sheets, beside its daily hours. That isn't part of the light that's shown as used, waiting or left, or in the charts or the spreadsheet.
 - Until a year's season is set, every day counts as open, from 10:00 to 17:00. The seasons of last year, this year and next year can be set.
 - The house's clock is UTC until a conservator sets its time zone. Times on a sheet are read off the wall clock, with no allowance for the night when the clocks change.
@@ -70,9 +79,10 @@
 - A booking is marked "Waiting for its sheet" while any of its minutes on a past day is held, even at a brighter booking's figure.
 - A refused booking is told how far over the allowance it would leave its year, rounded up. Next year goes by the allowance as it now stands. A rest is never refused for the light.
 - A room that holds light and isn't overspent, but whose total is over the allowance, says "Keep shut" and how much it's short, rounded up.
-- On a rest day, or when the season has only rest days left, the headline on the room's card and page is "Resting".
+- On a rest day, or when the season has only rest days left, the headline on the room's card and page is "Resting". If the room is also overspent or short, the line under it says "Keep shut" and the amount.
+- A retired room's bookings go on holding light. It has to be brought back to cancel one.
 - Once the season is over, a room that holds light says what's left and what's held, and doesn't call it spare.
 - A room's card shows today's bookings, earliest first.
 - A room's page lists its plans for the year shown by first day, with the cancelled ones, and this year's page lists next year's too. It says how much is held in the year shown, rounded up. That isn't part of the light that's shown as used, waiting or left, or in the spreadsheet.
-- The chart's line ahead skips rest days, and climbs by each day's held light. Light that's held on a past day is added at today.
+- The chart's line ahead skips rest days, and climbs by each day's held light. Of today's hours, it adds just the time that's left. Light that's held on a past day is added at today.
 - Before a plan for this year is saved, its form shows the daily hours as they are and as they would be.
