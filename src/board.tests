@@ -160,6 +160,22 @@ test "both screens warn that readings run bright, but only beside hours above ze
   })
 }
 
+test "a card's hours stay just under its name when its neighbor has bookings" {
+  play(() => {
+    library = library_on_march(1)
+    _ = add_room(library.cora, "Hall", 100, 4_000)
+    for title in ["Dusting", "Filming"] {
+      _ = library.make(booking(title, "2027-03-01", "2027-03-01", ("08:00", "09:00", 50)))
+    }
+
+    tab = library.ann.open_tab("/")
+    tab.resize(1_200, 800)
+    (names, hours) = (tab.bounding_boxes(css(".heading")), tab.bounding_boxes(css(".daily-hours")))
+    expect names[0].y == names[1].y and hours[0].y == hours[1].y
+    expect 0.0 <= hours[1].y - (names[1].y + names[1].height) < 10.0
+  })
+}
+
 test "a new house says what to do first" {
   play(() => {
     (office, tab) = (signed_in("admin").open_tab("/"), joined("ann").open_tab("/"))

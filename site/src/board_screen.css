@@ -4,7 +4,7 @@
   gap: .5rem 1.1rem;
 }
 .room-card > :global(.window) { grid-row: span 2 }
-.room-card > :global(.daily-hours) { align-self: end }
+.room-card > :global(.daily-hours) { align-self: start }
 .room-card > :global(.meter), footer { grid-column: 1 / -1; margin-top: .4rem }
 
 .brighter { grid-column: 1 / -1 }
