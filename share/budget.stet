@@ -4,11 +4,22 @@ import ./units { Lux, LuxHours }
 
 const quarter_hour = 15
 
+// What today's sheets have done to a Budget. `minutes_spent` have come off today's hours, and
+// `released` is the held light that the sheets have freed. The others are their parts of the
+// Budget's own figures.
+pub data TodaysSheets {
+  minutes_spent: Minute = 0,
+  accepted: Int = 0,
+  reported: Int = 0,
+  minutes_returned: Int = 0,
+  released: Int = 0,
+}
+
 // `accepted` is the light on the accepted sheets, in lux-minutes. `reported` is the light on those
 // and the waiting ones together, which is less than their sum wherever they overlap.
 // `days_missing` are the past open days that have no such sheet. `minutes_returned` are the minutes
 // of the other days that only returned sheets cover. `held` is the light that's booked, and on no
-// sheet that counts.
+// sheet that counts. `today` is all zeros unless today is one of the days left.
 pub data Budget {
   allowance: LuxHours,
   accepted: Int,
@@ -19,15 +30,28 @@ pub data Budget {
   minutes_returned: Int,
   held: Int,
   visiting_minutes: Minute,
+  today: TodaysSheets,
+}
+
+pub fn Budget.without_todays_sheets(self) -> Budget {
+  Budget {
+    ..self,
+    accepted: @accepted - @today.accepted,
+    reported: @reported - @today.reported,
+    minutes_returned: @minutes_returned - @today.minutes_returned,
+    held: @held + @today.released,
+    today: TodaysSheets {},
+  }
 }
 
 // The year's light, if the shutters are open this long on each day that's left, and were on each
-// that's missing, and at the times on the returned sheets, and all the held light falls.
+// that's missing, and at the times on the returned sheets, and all the held light falls. The time
+// that's been spent today is part of today's hours, and its light is in the other figures already.
 spec fn Budget.total_with(self, minutes: Int) -> Int {
   @reported
     + @held
     + @minutes_returned * @usual_lux
-    + minutes * @usual_lux * (@days_left + @days_missing)
+    + (minutes * (@days_left + @days_missing) - min(minutes, @today.minutes_spent)) * @usual_lux
 }
 
 // In lux-minutes. A returned sheet's reading may be mistyped, so the usual one stands in for it.
@@ -45,26 +69,59 @@ pub fn Budget.shortfall(self) -> Int {
 }
 
 // How long the shutters may be open on each day that's left, or none once the season is over.
+// Today's sheets don't change that, unless keeping to it would then overspend the allowance.
 pub fn Budget.daily_minutes(self) -> Minute? {
+  spec morning = @without_todays_sheets()
   claim (result is none) == (@days_left == 0)
 
   // Keeping to it never overspends the allowance, and a room that's already over gets nothing.
   claim if result is some(minutes) { minutes == 0 or @total_with(minutes) <= @allowance * 60 }
 
-  // It's the whole visiting day, or else the most quarters of an hour that the room can afford.
+  // Today's sheets never raise it.
+  claim if result is some(minutes) {
+    minutes == 0 or morning.total_with(minutes) <= @allowance * 60
+  }
+
+  // It's the whole visiting day, or else the most quarters of an hour that the room can afford,
+  // both with today's sheets and without them.
   claim if result is some(minutes) and minutes != @visiting_minutes {
     minutes < @visiting_minutes
       and minutes % 15 == 0
-      and @total_with(minutes + 15) > @allowance * 60
+      and max(@total_with(minutes + 15), morning.total_with(minutes + 15)) > @allowance * 60
   }
 
   if @days_left == 0 { return none }
-  left = max(0, @allowance * 60 - @committed())
+  min(@without_todays_sheets().affordable_minutes(), @affordable_minutes())
+}
+
+// The longest daily hours that don't overspend the allowance.
+fn Budget.affordable_minutes(self) -> Minute {
+  require @days_left > 0
+
+  left = @allowance * 60 - @committed()
+  if left < 0 { return 0 }
 
   // A missing day's light has probably fallen already, so it keeps its share until its sheet is in.
-  affordable = left / (@usual_lux * (@days_left + @days_missing))
+  (spare, days) = (left / @usual_lux, @days_left + @days_missing)
+  var affordable = (spare + @today.minutes_spent) / days
+
+  // Time that today has spent beyond its hours can't be given to the other days.
+  if days > 1 { affordable = min(affordable, spare / (days - 1)) }
   if affordable >= @visiting_minutes { return @visiting_minutes }
   affordable - affordable % quarter_hour
+}
+
+// What remains of today's hours, on a day that's one of those left.
+pub fn Budget.minutes_left_today(self) -> Minute {
+  spec hours = @daily_minutes() else 0
+  claim 0 <= result <= hours
+  claim if @today.minutes_spent < hours {
+    result + @today.minutes_spent == hours
+  } else {
+    result == 0
+  }
+
+  max(0, (@daily_minutes() else 0) - @today.minutes_spent)
 }
 
 // Light is rounded up to be shown, so that no figure makes a room look safer than it is.

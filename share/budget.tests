@@ -10,6 +10,7 @@ fn budget(allowance: Int, reported: Int = 0) -> Budget {
     minutes_returned: 0,
     held: 0,
     visiting_minutes: 420,
+    today: TodaysSheets {},
   }
 }
 
@@ -53,6 +54,39 @@ test "a shortfall counts the reported, set-aside and held light, and is rounded 
   full = Budget { ..budget(100, reported: 1_000), minutes_returned: 10, held: 3_000 }
   expect [2_999, 3_000, 3_001, 3_060, 3_061].map(held => Budget { ..full, held }.shortfall())
     == [0, 0, 1, 1, 2]
+}
+
+// The same room with 3 h a day, once today's sheets have this many minutes at this brightness.
+fn after_today(minutes: Minute, lux: Int, days_left: Size = 10) -> Budget {
+  Budget {
+    ..budget(600 * days_left, reported: minutes * lux),
+    days_left,
+    today: TodaysSheets { minutes_spent: minutes, reported: minutes * lux },
+  }
+}
+
+fn hours_and_left(budget: Budget) -> (Int, Int) {
+  (budget.daily_minutes() else panic("it's open"), budget.minutes_left_today())
+}
+
+test "today's sheets come off today's hours, and leave the daily hours as they were" {
+  days_left: Size = each(1, 2, 10)
+  expect hours_and_left(after_today(61, 200, days_left: days_left)) == (180, 119)
+  expect hours_and_left(after_today(180, 200, days_left: days_left)) == (180, 0)
+  expect hours_and_left(after_today(120, 1, days_left: days_left)) == (180, 60)
+  expect hours_and_left(after_today(360, 100, days_left: days_left)) == (180, 0)
+}
+
+test "they cut the hours just as far as is needed not to overspend" {
+  expect hours_and_left(after_today(60, 201)) == (165, 105)
+  expect hours_and_left(after_today(181, 200)) == (165, 0)
+  expect hours_and_left(after_today(1_440, 200)) == (30, 0)
+  expect hours_and_left(after_today(60, 400, days_left: 1)) == (120, 60)
+  expect hours_and_left(after_today(60, 600, days_left: 1)) == (60, 0)
+  expect hours_and_left(after_today(60, 601, days_left: 1)) == (0, 0)
+
+  // What the rounding had left over is used up first.
+  expect hours_and_left(Budget { ..after_today(60, 699), allowance: 6_499 }) == (180, 120)
 }
 
 test "there are no hours to suggest once the season is over" {

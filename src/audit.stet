@@ -2,7 +2,7 @@
 // built. The ledger is proved to agree with it, so don't have this call the ledger, or the sums in
 // light.stet. What it does borrow about seasons, allowances and plans has claims of its own.
 import time { Date }
-import ../share/budget { Budget }
+import ../share/budget { Budget, TodaysSheets }
 import ../share/report { Reading }
 import ../share/schedule { Schedule }
 import ../share/season { dates_in }
@@ -179,6 +179,39 @@ pub spec fn minutes_returned(
   })
 }
 
+pub spec fn is_day_left(db: State, room_id: Str, year: time.Year, today: Date) -> Bool {
+  today.year == year and is_open(db, today) and not is_rest_day(db, room_id, today)
+}
+
+// The minutes that come off a day's hours: those on a waiting, accepted or returned sheet that
+// aren't booked. Each counts once, however many sheets it's on.
+pub spec fn minutes_spent_on(db: State, room_id: Str, date: Date) -> Int {
+  range_list(0, 24 * 60).count(minute => {
+    is_reported = lux_at(readings_on(db, room_id, date, :reported), minute) > 0
+    (is_reported or is_returned(db, room_id, date, minute))
+      and lux_at(bookings_on(db, room_id, date), minute) == 0
+  })
+}
+
+// The light that a day would hold if it had no sheets.
+pub spec fn booked_light_on(db: State, room_id: Str, date: Date) -> Int {
+  range_list(0, 24 * 60).sum(minute => lux_at(bookings_on(db, room_id, date), minute))
+}
+
+pub spec fn are_sheets_on(
+  sheets: TodaysSheets,
+  db: State,
+  room_id: Str,
+  room: Room,
+  date: Date,
+) -> Bool {
+  sheets.minutes_spent == minutes_spent_on(db, room_id, date)
+    and sheets.accepted == light_on(db, room_id, date, :accepted)
+    and sheets.reported == light_on(db, room_id, date, :reported)
+    and sheets.minutes_returned == minutes_returned_on(db, room_id, date)
+    and sheets.released == booked_light_on(db, room_id, date) - held_on(db, room_id, room, date)
+}
+
 pub spec fn is_budget_of(
   budget: Budget,
   db: State,
@@ -196,12 +229,18 @@ pub spec fn is_budget_of(
     and budget.minutes_returned == minutes_returned(db, room_id, room, year, today)
     and budget.held == held_in_year(db, room_id, room, year)
     and budget.visiting_minutes == (db.seasons.row(year)?.visiting_minutes() else (7 * 60))
+    and if is_day_left(db, room_id, year, today) {
+      are_sheets_on(budget.today, db, room_id, room, today)
+    } else {
+      budget.today == TodaysSheets {}
+    }
 }
 
 // The rule in the brief, about what's saved. Either the hours that `budget` suggests are none at
 // all, or the room stays within the year's allowance if it keeps to them on every open day that's
 // left, was open as long on each day whose sheet is missing, and was open at the times on the other
-// days' returned sheets, and all the held light falls too.
+// days' returned sheets, and all the held light falls too. Today, keeping to them means opening for
+// the time that's said to be left.
 pub spec fn never_overspends(
   budget: Budget,
   db: State,
@@ -212,7 +251,13 @@ pub spec fn never_overspends(
   room = db.rooms.row(room_id) else return false
   minutes = budget.daily_minutes() else 0
   days = open_days_left(db, room_id, year, today) + days_missing(db, room_id, room, year, today)
-  to_come = minutes * room.details.usual_lux * days
+  minutes_to_come = if is_day_left(db, room_id, year, today) {
+    budget.minutes_left_today() + minutes * (days - 1)
+  } else {
+    minutes * days
+  }
+
+  to_come = minutes_to_come * room.details.usual_lux
   returned = minutes_returned(db, room_id, room, year, today) * room.details.usual_lux
   minutes == 0
     or light_in_year(db, room_id, year, :reported)

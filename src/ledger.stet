@@ -1,7 +1,7 @@
 // Adds up a room's year from its sheets and plans. Nothing here is saved, so no total can go out of
 // date.
 import time { Date }
-import ../share/budget { Budget }
+import ../share/budget { Budget, TodaysSheets }
 import ../share/light { BookedDay, brightest, light_before, minutes_in_day, Spell }
 import ../share/report { Reading }
 import ../share/schedule { booked_on, is_rest_day, Schedule }
@@ -78,6 +78,11 @@ pub fn of_room(db: State, id: Str, room: Room, year: time.Year, today: Date) -> 
     minutes_returned: minutes_returned(db, id, year, gaps, schedules),
     held: held_days.sum(day => day.light),
     visiting_minutes: season.visiting_minutes(),
+    today: if days_left.has(today) {
+      todays_sheets(db, id, room, today, schedules)
+    } else {
+      TodaysSheets {}
+    },
   }
 
   prove days.sum(day => light.dose(day.accepted)) == days.sum(day => day.light(:accepted))
@@ -91,6 +96,26 @@ pub fn of_room(db: State, id: Str, room: Room, year: time.Year, today: Date) -> 
   is_resting = is_rest_day(schedules, today)
     or (days_left.is_empty() and not season.open_days_from(today).is_empty())
   Ledger { budget, days, gaps, days_left, held_days, is_resting }
+}
+
+fn todays_sheets(
+  db: State,
+  id: Str,
+  room: Room,
+  today: Date,
+  schedules: [Schedule],
+) -> TodaysSheets {
+  proved require are_schedules_of(schedules, db, id, today.year)
+  claim audit.are_sheets_on(result, db, id, room, today)
+
+  day = booked_day(db, id, today, schedules)
+  TodaysSheets {
+    minutes_spent: light.minutes_beyond(day.reported + day.returned, day.booked),
+    accepted: light.dose(day_of(db, id, today)?.accepted else []),
+    reported: light.dose(day.reported),
+    minutes_returned: minutes_returned_on(db, id, today, schedules),
+    released: light.dose(day.booked) - held_on(db, id, room, today, schedules),
+  }
 }
 
 // The room's plans for one year, apart from those that have been cancelled.

@@ -235,6 +235,65 @@ test "nor if they keep to the rests, and all the booked light falls, in the seas
   expect fallen <= room.allowances[0].lux_hours * 60
 }
 
+// Some whole hours from 10:00 on.
+data Stint { from: Hour, hours: Hour, lux: u8 }
+type Hour = Int where 0 <= it <= 5
+
+fn Stint.reading(self) -> (Text, Text, Int) {
+  (after_ten(@from * 60), after_ten((@from + @hours + 1) * 60), Int(@lux) * 2 + 1)
+}
+
+test "the daily hours are those of a room with no sheets for today, unless they'd overspend" (
+  lux_hours: u16,
+  is_last_day: Bool,
+  booked: Stint?,
+  sheets: List<(Stint, Status)>,
+) {
+  var db = house(), room = library()
+  today = day(if is_last_day { "2027-03-28" } else { "2027-03-20" })
+  room.allowances = [allowance(lux_hours / 2, "2027-01-01")]
+  if booked?.reading() is some((opened, closed, lux)) {
+    add_plan(edit db, booking("Film", "{today}", "{today}", (opened, closed, lux)))
+  }
+
+  morning = of_room(db, "library", room, 2027, today).budget
+  hours = morning.daily_minutes() else panic("it's open")
+  for (stint, status) in sheets {
+    (opened, closed, lux) = stint.reading()
+    add_sheet(edit db, "library", "{today}", status, [(opened, closed, lux)])
+    now = of_room(db, "library", room, 2027, today).budget
+    expect now.without_todays_sheets() == morning
+    minutes_to_come =
+      max(0, hours - now.today.minutes_spent) + hours * (now.days_left - 1 + now.days_missing)
+    would_overspend = now.committed() + minutes_to_come * 200 > now.allowance * 60
+    shown = now.daily_minutes() else panic("it's open")
+    expect if would_overspend and hours > 0 { shown < hours } else { shown == hours }
+  }
+}
+
+// Each morning's guide opens for some thirds of the hours, and hands in a sheet that may be
+// returned.
+test "afternoon guides who open for the time that's left never overspend, and waste none of it" (
+  lux_hours: u16,
+  mornings: List<(Thirds, Bool)>,
+) {
+  var db = State {}, room = library(), minutes_open = 0
+  db.seasons.put(2027, march_weekends())
+  room.allowances = [allowance(lux_hours / 8, "2027-01-01")]
+  for n, today in march_weekends().open_days_from(new_year(2027)) {
+    (share, is_returned) = mornings.get(n) else (1, false)
+    hours = of_room(db, "library", room, 2027, today).budget.daily_minutes() else panic("it's open")
+    handover = hours * share / 3
+    add_day(edit db, today, if is_returned { :returned } else { :waiting }, handover, 200)
+    closing = handover + of_room(db, "library", room, 2027, today).budget.minutes_left_today()
+    add_day(edit db, today, :waiting, closing, 200, from: handover)
+    expect closing == hours
+    minutes_open += closing
+  }
+
+  expect minutes_open * 200 <= room.allowances[0].lux_hours * 60
+}
+
 // `from` and `to` are in minutes after 10:00.
 fn add_day(edit db: State, date: Date, status: Status, to: Int, lux: Int, from: Int = 0) {
   (opened, closed) = (after_ten(from), after_ten(to))

@@ -72,13 +72,35 @@ fn Model.totals(self) -> Totals {
   totals
 }
 
-fn Model.hours(self) -> Text {
-  days = List.filled_by(10, i => i + 1)
-  sharing = days.count(day => @is_missing(day) or (day >= today and not @rests_on(day)))
-  spare = 4_000 - @totals().sum()
+// The hours on today's sheets that aren't booked. Nothing comes off a rest day.
+fn Model.hours_spent(self) -> Int {
+  if @rests_on(today) { return 0 }
+  bookings = @plans.filter(it => it.covers(today)).filter_map(it => it.light)
+  sheets = @sheets_on(today, false) + @sheets_on(today, true)
+  List.filled_by(24, hour => hour).count(hour => {
+    brightest(sheets, hour) > 0 and brightest(bookings, hour) == 0
+  })
+}
+
+// Whether the room can open for this many quarters of an hour a day, each of which is 25 lux-hours.
+fn Model.affords(self, quarters: Int) -> Bool {
+  var total = @totals().sum()
+  for day in 1..=10 {
+    if @is_missing(day) or (day >= today and not @rests_on(day)) {
+      total += 25 * if day == today { max(0, quarters - @hours_spent() * 4) } else { quarters }
+    }
+  }
+
+  total <= 4_000
+}
+
+// The daily hours, in quarters.
+fn Model.quarters(self) -> Int {
+  morning = Model { ..self, sheets: @sheets.filter(it => it.days_ago > 0 or @rests_on(today)) }
   var quarters = 0
-  while quarters < 28 and (quarters + 1) * 25 * sharing <= spare { quarters += 1 }
-  "{quarters / 4}:{(quarters % 4 * 15).zero_pad(2)}"
+  while quarters < 28 and morning.affords(quarters + 1) { quarters += 1 }
+  while quarters > 0 and not @affords(quarters) { quarters -= 1 }
+  quarters
 }
 
 fn Model.awaits_sheet(self, plan: ModelPlan) -> Bool {
@@ -110,7 +132,8 @@ fn save(library: Library, edit model: Model, edit ids: List<Text>, at: Int, plan
   if is_new { next.plans.push(plan) } else { next.plans[at] = plan }
   total = next.totals().sum()
   preview = Server.plans.preview(library.id, ids.get(at) else "", details.schedule)
-  expect library.cora.send(preview).after.committed() == total * 60
+  foreseen = library.cora.send(preview).after
+  expect foreseen.committed() == total * 60 and foreseen.daily_minutes() == next.quarters() * 15
 
   if plan.light is not none and total > model.totals().sum() and total > 4_000 {
     over: Text = " {(total - 4_000).with_commas()} lux-hours over"
@@ -142,7 +165,10 @@ fn expect_same(library: Library, model: Model, ids: [Text]) {
   (budget, totals) = (library.ledger().budget, model.totals())
   expect [budget.reported, budget.set_aside(), budget.held]
     == [totals.reported * 60, totals.set_aside * 60, totals.held * 60]
-  expect library.hours() == model.hours()
+  quarters = model.quarters()
+  expect library.hours() == "{quarters / 4}:{(quarters % 4 * 15).zero_pad(2)}"
+  expect budget.today.minutes_spent == model.hours_spent() * 60
+  expect budget.minutes_left_today() == max(0, quarters * 15 - model.hours_spent() * 60)
   expect library.ledger().is_resting == model.rests_on(today)
   for shown in library.plans() {
     at = ids.find(shown.id)

@@ -111,12 +111,12 @@ test "a day whose only sheet is returned is missing, and keeps just its share" {
   })
 }
 
-test "today's returned sheet is set aside too, and what's shown is rounded up" {
+test "today's returned sheet is set aside too, rounded up, but leaves the hours as they were" {
   play(() => {
     house = on_march_2()
     house.accept_anns_morning()
     _ = house.return_bos(("10:00", "10:02", 1_000), date: "2027-03-02")
-    expect house.set_aside().starts_with("4 lux-hours ") and house.hours() == "4 h 15 min"
+    expect house.set_aside().starts_with("4 lux-hours ") and house.hours() == "4 h 30 min"
     expect house.ann.open_tab("/").is_visible("No sheet yet today")
   })
 }
