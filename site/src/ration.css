@@ -1,6 +1,7 @@
 .daily-hours { display: grid; margin: 0 }
 .daily-hours strong { font: 600 1.9rem / 1.15 var(--font-heading); color: var(--primary-text) }
 .daily-hours span { color: var(--muted-foreground); font-size: .9rem }
+.left-today { margin-top: .3rem; font-weight: 600 }
 .shut strong { color: var(--destructive) }
 
 .window { width: 100%; height: auto }

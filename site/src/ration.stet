@@ -35,6 +35,13 @@ fn advice(budget: Budget, is_resting: Bool) -> (Text, Text) {
   (words.duration(minutes), "a day, at {usual}")
 }
 
+// What remains of today's hours, once any time has come off them.
+fn left_today(budget: Budget) -> Text? {
+  if budget.today.minutes_spent == 0 or budget.daily_minutes() == 0 { return none }
+  minutes = budget.minutes_left_today()
+  if minutes == 0 { "None left today" } else { "{words.duration(minutes)} left today" }
+}
+
 pub view DailyHours(budget: Budget, is_resting: Bool) {
   live text = advice(budget, is_resting)
 
@@ -44,6 +51,7 @@ pub view DailyHours(budget: Budget, is_resting: Bool) {
   >
     <strong>{@text.0}</strong>
     <span>{@text.1}</span>
+    if left_today(budget) is some(left) { <b class="left-today">{left}</b> }
   </p>
 }
 

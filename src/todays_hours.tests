@@ -1,0 +1,170 @@
+// The daily hours stay steady through the day, and the screens say what's left of them.
+import test_tabs { css }
+import server/scenarios { kill, start, wait }
+import ../share/season { clock, day, Season, Weekday }
+import ./account { joined }
+import ./calendar { save_season }
+import ./main { play, skip_days }
+import ./plans { booking, Library, library_on_march, rest }
+import ./review { accept_as, return_as, withdraw_as }
+import ./sheets { hand_in_as }
+
+with scenarios, test_tabs
+
+// The headline and any "left today" line, which the card and the room's page have to agree on.
+fn hours(library: Library) -> List<Text> {
+  lines = css(".daily-hours strong, .left-today")
+  tab = library.ann.open_tab("/")
+  on_card = tab.texts(lines)
+  tab.click("Library")
+  expect tab.texts(lines) == on_card
+  tab.close()
+  on_card
+}
+
+// Hands in Ann's sheet for this day of March.
+fn hand_in(library: Library, date: Int, reading: (Str, Str, Int)) -> Text {
+  hand_in_as(library.ann, library.id, "2027-03-{date.zero_pad(2)}", [reading])
+}
+
+test "a sheet for today comes off today's hours, and counts as usual from tomorrow" {
+  play(() => {
+    library = library_on_march(1)
+    expect hours(library) == ["4 h"]
+    sheet = hand_in(library, 1, ("10:00", "11:00", 100))
+    expect hours(library) == ["4 h", "3 h left today"]
+    tab = library.ann.open_tab("/rooms/{library.id}")
+    expect tab.texts(css(".stats dd:first-of-type")) == ["4,000", "0", "100", "3,900"]
+    tab.close()
+    accept_as(library.cora, sheet)
+    expect hours(library) == ["4 h", "3 h left today"]
+
+    // The time of day makes no difference, even after the doors have closed.
+    kill()
+    wait(14h)
+    start([])
+    expect hours(library) == ["4 h", "3 h left today"]
+    wait(1h)
+    expect hours(library) == ["4 h 15 min"]
+  })
+}
+
+test "a minute on two sheets comes off once, and stays off unless both are withdrawn" {
+  play(() => {
+    (library, tom) = (library_on_march(1), joined("tom"))
+    anns = hand_in(library, 1, ("10:00", "12:00", 100))
+    toms = hand_in_as(tom, library.id, "2027-03-01", [("11:00", "12:50", 80)])
+    expect hours(library) == ["4 h", "1 h 10 min left today"]
+    withdraw_as(tom, toms)
+    expect hours(library) == ["4 h", "2 h left today"]
+    return_as(library.cora, anns)
+    expect hours(library) == ["4 h", "2 h left today"]
+    again = hand_in_as(tom, library.id, "2027-03-01", [("11:00", "12:50", 80)])
+    expect hours(library) == ["4 h", "1 h 10 min left today"]
+    withdraw_as(tom, again)
+    withdraw_as(library.ann, anns)
+    _ = hand_in_as(tom, library.id, "2027-03-01", [])
+    expect hours(library) == ["4 h"]
+  })
+}
+
+// It's March 10, and the room has had its 4 h on each earlier day.
+fn library_on_last_day() -> Library {
+  library = library_on_march(10)
+  for date in 1..=9 {
+    accept_as(library.cora, hand_in(library, date, ("10:00", "14:00", 100)))
+  }
+
+  library
+}
+
+test "on the season's last day, the afternoon guide can use what the morning left" {
+  play(() => {
+    library = library_on_last_day()
+    _ = hand_in(library, 10, ("10:00", "12:00", 100))
+    expect hours(library) == ["4 h", "2 h left today"]
+    _ = hand_in_as(joined("tom"), library.id, "2027-03-10", [("12:00", "14:00", 100)])
+    expect hours(library) == ["4 h", "None left today"]
+  })
+}
+
+test "booked time doesn't come off today's hours, and a dim sheet for it doesn't raise them" {
+  play(() => {
+    library = library_on_march(1)
+    _ = library.make(booking("Filming", "2027-03-01", "2027-03-01", ("08:00", "10:00", 500)))
+    expect hours(library) == ["3 h"]
+    _ = hand_in(library, 1, ("08:00", "10:00", each(500, 50)))
+    expect hours(library) == ["3 h"] and library.ledger().budget.held == 0
+    _ = hand_in_as(joined("tom"), library.id, "2027-03-01", [("10:00", "11:00", 100)])
+    expect hours(library) == ["3 h", "2 h left today"]
+  })
+}
+
+test "an earlier day's sheet changes the hours and the time left at once" {
+  play(() => {
+    library = library_on_march(2)
+    _ = hand_in(library, 2, ("10:00", "12:00", 100))
+    expect hours(library) == ["4 h", "2 h left today"]
+    _ = hand_in_as(joined("tom"), library.id, "2027-03-01", [("10:00", "17:00", 100)])
+    expect hours(library) == ["3 h 30 min", "1 h 30 min left today"]
+  })
+}
+
+test "on a closed day, today's sheets count at once" {
+  play(() => {
+    library = library_on_march(1)
+    save_season(library.cora, Season {
+      first_day: day("2027-03-02"),
+      last_day: day("2027-03-11"),
+      weekdays: Weekday.all,
+      doors_open: clock("10:00"),
+      doors_close: clock("17:00"),
+    })
+
+    expect hours(library) == ["4 h"]
+    _ = hand_in(library, 1, ("10:00", "12:00", 100))
+    expect hours(library) == ["3 h 45 min"]
+  })
+}
+
+test "so they do on a rest day" {
+  play(() => {
+    library = library_on_march(1)
+    _ = library.make(rest("2027-03-01", "2027-03-01"))
+    expect library.hours() == "4:15"
+    _ = hand_in(library, 1, ("10:00", "12:00", 100))
+    expect hours(library) == ["Resting"] and library.hours() == "4:00"
+  })
+}
+
+test "a sheet cuts today's hours only if keeping to them would now overspend" {
+  play(() => {
+    library = library_on_march(1)
+    (closed, lux, shown): (Str, Int, List<Text>) = each(
+      ("17:00", 50, ["4 h", "None left today"]),
+      ("17:00", 100, ["3 h 30 min", "None left today"]),
+      ("11:00", 200, ["3 h 45 min", "2 h 45 min left today"]),
+      ("11:00", 3_900, ["Keep shut"]),
+      ("11:00", 4_001, ["Keep shut"]),
+    )
+    sheet = hand_in(library, 1, ("10:00", closed, lux))
+    expect hours(library) == shown
+
+    // A returned sheet's reading counts for nothing, but its time is still spent.
+    return_as(library.cora, sheet)
+    expect hours(library)
+      == if closed == "11:00" {
+        ["4 h", "3 h left today"]
+      } else {
+        ["3 h 30 min", "None left today"]
+      }
+  })
+}
+
+test "after a bright morning on the last day, the time left is what the allowance still has" {
+  play(() => {
+    library = library_on_last_day()
+    _ = hand_in(library, 10, ("10:00", "11:00", 300))
+    expect hours(library) == ["2 h", "1 h left today"]
+  })
+}
