@@ -12,12 +12,12 @@ import ./rooms
 
 with scenarios, test_tabs
 
-fn type_days(tab: BrowserTab, first_day: Str, last_day: Str) {
+pub fn type_days(tab: BrowserTab, first_day: Str, last_day: Str) {
   tab.type("First day", first_day)
   tab.type("Last day", last_day)
 }
 
-fn type_times(tab: BrowserTab, opened: Str, closed: Str, lux: Str) {
+pub fn type_times(tab: BrowserTab, opened: Str, closed: Str, lux: Str) {
   tab.type("Shutters open", opened)
   tab.type("Shutters close", closed)
   tab.type("Expected brightness, in lux", lux)

@@ -71,7 +71,7 @@ fn charted_library() -> BrowserTab {
   ann.open_tab("/rooms/{library}")
 }
 
-fn points_of(tab: BrowserTab, line: Str) -> Text {
+pub fn points_of(tab: BrowserTab, line: Str) -> Text {
   tab.attribute(css("polyline.{line}"), "points") else ""
 }
 

@@ -5,8 +5,10 @@ import ../share/season { clock, day, Season, Weekday }
 import ./account { joined }
 import ./calendar { save_season }
 import ./main { play, skip_days }
+import ./plan_screens { type_days, type_times }
 import ./plans { booking, Library, library_on_march, rest }
 import ./review { accept_as, return_as, withdraw_as }
+import ./room_year { points_of }
 import ./sheets { hand_in_as }
 
 with scenarios, test_tabs
@@ -166,5 +168,74 @@ test "after a bright morning on the last day, the time left is what the allowanc
     library = library_on_last_day()
     _ = hand_in(library, 10, ("10:00", "11:00", 300))
     expect hours(library) == ["2 h", "1 h left today"]
+  })
+}
+
+// ## The form, the chart and the explanation
+
+test "a plan's form and the chart's line ahead agree with the hours and the time left" {
+  play(() => {
+    library = library_on_march(1)
+    _ = hand_in(library, 1, ("10:00", "11:00", 100))
+    tab = library.cora.open_tab("/rooms/{library.id}")
+    tab.click("Book light")
+    tab.type("Title", "Filming")
+    type_days(tab, "2027-03-20", "2027-03-20")
+    type_times(tab, "09:00", "11:00", "500")
+    expect tab.is_visible("Daily hours: 4 h now, and 3 h once this is saved.")
+    tab.click("Save")
+    expect hours(library) == ["3 h", "2 h left today"]
+
+    // The line begins at 100 lux-hours, climbs by 200 today and 300 tomorrow, and ends at 4,000.
+    expect tab.texts(css(".rule"))[..5] == ["0", "1,000", "2,000", "3,000", "4,000"]
+    expect points_of(tab, "ahead").starts_with("59,97.5 59,97.5 60,92.5 60,92.5 61,85.0 ")
+    expect points_of(tab, "ahead").ends_with(" 69,25.0 78,25.0 79,0.0 79,0.0")
+
+    // Resting today makes its sheet count at once, which leaves 2,900 lux-hours for five days.
+    tab.click("Rest the room")
+    type_days(tab, "2027-03-01", "2027-03-05")
+    expect tab.is_visible("Daily hours: 3 h now, and 5 h 45 min once this is saved.")
+  })
+}
+
+fn working(library: Library) -> List<Text> {
+  tab = library.ann.open_tab("/rooms/{library.id}")
+  said = tab.texts(css(".working p"))
+  tab.close()
+  said
+}
+
+test "the page explains the hours by the figures that leave out today's sheets" {
+  play(() => {
+    library = library_on_march(2)
+    _ = hand_in(library, 1, ("10:00", "12:00", 100))
+    return_as(library.cora, hand_in(library, 1, ("12:00", "13:00", 100)))
+    _ = library.make(booking("Filming", "2027-03-02", "2027-03-02", ("08:00", "10:00", 500)))
+    rest_of_it = "shared over 9 open days at 100 lux, and rounded down to a quarter of an hour."
+    expect working(library) == [
+      "That's the 3,800 lux-hours left, less the 1,000 held for bookings, less what's set aside, {rest_of_it}",
+      "100 lux-hours are set aside for returned sheets.",
+    ]
+
+    _ = hand_in(library, 2, ("08:00", "10:00", 500))
+    return_as(library.cora, hand_in(library, 2, ("09:00", "12:00", 100)))
+    expect hours(library) == ["3 h", "1 h left today"]
+    expect working(library) == [
+      "Leaving out today's sheets, that's the 3,800 lux-hours left, less the 1,000 held for bookings, less the 100 set aside for other days, {rest_of_it}",
+      "Today's sheets have 2 h that isn't booked, which comes off today's hours.",
+      "300 lux-hours are set aside for returned sheets.",
+    ]
+  })
+}
+
+test "the page says when today's sheets have cut the hours" {
+  play(() => {
+    library = library_on_march(1)
+    _ = hand_in(library, 1, ("10:00", "11:00", 200))
+    expect working(library) == [
+      "Without today's sheets it would have 4 h a day. That's the 4,000 lux-hours left, shared over 10 open days at 100 lux, and rounded down to a quarter of an hour.",
+      "With today's sheets, that would overspend the allowance, so the hours are cut to the most that won't.",
+      "Today's sheets have 1 h that isn't booked, which comes off today's hours.",
+    ]
   })
 }

@@ -1,7 +1,7 @@
 // One room's year: what it has used, and how its daily hours come about.
 import locale
 import time { Date }
-import ../../share/budget { Budget, in_lux_hours }
+import ../../share/budget { Budget, in_lux_hours, TodaysSheets }
 import ../../src/account
 import ../../src/room_year { ShownAllowance }
 import ./layout { Shell, YearLinks }
@@ -61,22 +61,7 @@ view Advice(budget: Budget, measured_lux: Int?, is_resting: Bool) {
     <DailyHours budget={budget} is_resting={is_resting}/>
     <div class="working">
       if budget.daily_minutes() is some(minutes) and @left >= 0 and not ration.is_short(budget) {
-        <p>
-          if is_resting { "After its rest it has {words.duration(minutes)} a day. " }
-          "That's the {words.lux_hours(@left)} left, "
-          if budget.held > 0 {
-            "less the {in_lux_hours(budget.held).with_commas()} held for bookings, "
-          }
-          if budget.set_aside() > 0 { "less what's set aside, " }
-          "shared over {budget.days_left.with_noun("open day", "open days")} "
-          if budget.days_missing > 0 { "and the {budget.days_missing} without a sheet, " }
-          "at {words.lux(budget.usual_lux)}, "
-          if budget.daily_minutes() == budget.visiting_minutes {
-            "with enough to open for as long as the house does."
-          } else {
-            "and rounded down to a quarter of an hour."
-          }
-        </p>
+        <Working budget={budget} minutes={minutes} is_resting={is_resting}/>
       }
       if budget.set_aside() > 0 {
         <p class="set-aside">
@@ -94,6 +79,53 @@ view Advice(budget: Budget, measured_lux: Int?, is_resting: Bool) {
       }
     </div>
   </div>
+}
+
+// How the daily hours of `minutes` come about.
+view Working(budget: Budget, minutes: Int, is_resting: Bool) {
+  live morning = budget.without_todays_sheets()
+  live morning_minutes = @morning.daily_minutes() else panic("it has the same days left")
+  live is_cut = minutes < @morning_minutes
+
+  <p>
+    if is_resting { "After its rest it has {words.duration(minutes)} a day. " }
+    if @is_cut {
+      "Without today's sheets it would have {words.duration(@morning_minutes)} a day. That's "
+    } else if budget.today != TodaysSheets {} {
+      "Leaving out today's sheets, that's "
+    } else {
+      "That's "
+    }
+    "the {words.lux_hours(@morning.figures().left)} left, "
+    if @morning.held > 0 {
+      "less the {in_lux_hours(@morning.held).with_commas()} held for bookings, "
+    }
+    if @morning.set_aside() > 0 {
+      if budget.today.minutes_returned > 0 {
+        "less the {in_lux_hours(@morning.set_aside()).with_commas()} set aside for other days, "
+      } else {
+        "less what's set aside, "
+      }
+    }
+    "shared over {budget.days_left.with_noun("open day", "open days")} "
+    if budget.days_missing > 0 { "and the {budget.days_missing} without a sheet, " }
+    "at {words.lux(budget.usual_lux)}, "
+    if @morning_minutes == budget.visiting_minutes {
+      "with enough to open for as long as the house does."
+    } else {
+      "and rounded down to a quarter of an hour."
+    }
+  </p>
+  if @is_cut {
+    <p>
+      "With today's sheets, that would overspend the allowance, so the hours are cut to the most that won't."
+    </p>
+  }
+  if budget.today.minutes_spent > 0 and minutes > 0 {
+    <p>
+      "Today's sheets have {words.duration(budget.today.minutes_spent)} that isn't booked, which comes off today's hours."
+    </p>
+  }
 }
 
 view Figures(budget: Budget, year: Int) {

@@ -44,12 +44,13 @@ fn path(points: [Point], top: Int) -> Text {
 
 data Lines { used: List<Point>, reported: List<Point>, ahead: List<Point>, even: List<Point> }
 
-// The days of this year that have the suggested hours or hold light, and how much each adds. What's
-// held on a past day is added to today.
+// The days of this year that have the suggested hours or hold light, and how much each adds. Today
+// has just the time that's left of its hours, and what's held on a past day is added to it.
 fn light_ahead(shown: RoomYear) -> List<(Date, Int)> {
   ledger = shown.ledger
-  ration = (ledger.budget.daily_minutes() else 0) * ledger.budget.usual_lux
+  (daily, left_today) = (ledger.budget.daily_minutes() else 0, ledger.budget.minutes_left_today())
   shown.today.through(season.year_end(shown.year)).filter_map(date => {
+    ration = (if date == shown.today { left_today } else { daily }) * ledger.budget.usual_lux
     is_open = ledger.days_left.has(date) and not shown.room.is_retired
     held = ledger.held_days.filter(day => max(day.date, shown.today) == date).sum(day => day.light)
     if is_open { (date, ration + held) } else if held > 0 { (date, held) } else { none }
