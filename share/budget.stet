@@ -54,6 +54,25 @@ spec fn Budget.total_with(self, minutes: Int) -> Int {
     + (minutes * (@days_left + @days_missing) - min(minutes, @today.minutes_spent)) * @usual_lux
 }
 
+// These hours are the whole visiting day, or else the most quarters of an hour that don't
+// overspend.
+spec fn Budget.is_most_affordable(self, minutes: Int) -> Bool {
+  is_longest = minutes < @visiting_minutes
+    and minutes % 15 == 0
+    and @total_with(min(minutes + 15, @visiting_minutes)) > @allowance * 60
+  (minutes == 0 or @total_with(minutes) <= @allowance * 60)
+    and (minutes == @visiting_minutes or is_longest)
+}
+
+proof fn longer_hours_take_more_light(budget: Budget) {
+  require budget.days_left > 0
+  claim every shorter: Int {
+    every longer: Int {
+      if shorter <= longer { budget.total_with(shorter) <= budget.total_with(longer) }
+    }
+  }
+}
+
 // In lux-minutes. A returned sheet's reading may be mistyped, so the usual one stands in for it.
 pub fn Budget.set_aside(self) -> Int { @minutes_returned * @usual_lux }
 
@@ -90,25 +109,51 @@ pub fn Budget.daily_minutes(self) -> Minute? {
       and max(@total_with(minutes + 15), morning.total_with(minutes + 15)) > @allowance * 60
   }
 
+  // The hours that the guides read in the morning stand for as long as the room can afford them.
+  // It always can if today's sheets keep to them, and add no more light than that time usually
+  // does.
+  claim every hours: Minute {
+    is_kept_to = @today.minutes_spent <= hours
+      and @total_with(0) - morning.total_with(0) <= @today.minutes_spent * @usual_lux
+    if @days_left > 0
+        and morning.is_most_affordable(hours)
+        and (is_kept_to or @total_with(hours) <= @allowance * 60) {
+      result == hours
+    }
+  }
+
   if @days_left == 0 { return none }
-  min(@without_todays_sheets().affordable_minutes(), @affordable_minutes())
+  without_sheets = @without_todays_sheets()
+  proof longer_hours_take_more_light(self)
+  proof longer_hours_take_more_light(without_sheets)
+  min(without_sheets.affordable_minutes(), @affordable_minutes())
 }
 
-// The longest daily hours that don't overspend the allowance.
 fn Budget.affordable_minutes(self) -> Minute {
   require @days_left > 0
+  claim @is_most_affordable(result)
 
   left = @allowance * 60 - @committed()
   if left < 0 { return 0 }
 
   // A missing day's light has probably fallen already, so it keeps its share until its sheet is in.
-  (spare, days) = (left / @usual_lux, @days_left + @days_missing)
-  var affordable = (spare + @today.minutes_spent) / days
-
-  // Time that today has spent beyond its hours can't be given to the other days.
-  if days > 1 { affordable = min(affordable, spare / (days - 1)) }
+  affordable = daily_share(left / @usual_lux, @days_left + @days_missing, @today.minutes_spent)
+  prove @total_with(affordable) <= @allowance * 60 < @total_with(affordable + 1)
+  proof longer_hours_take_more_light(self)
   if affordable >= @visiting_minutes { return @visiting_minutes }
   affordable - affordable % quarter_hour
+}
+
+// The most minutes that each of `days` can have out of `spare`, if one has had `spent` of its own.
+fn daily_share(spare: Int, days: Int, spent: Minute) -> Int {
+  require spare >= 0 and days > 0
+  claim result >= 0 and result * days - min(result, spent) <= spare
+  claim (result + 1) * days - min(result + 1, spent) > spare
+
+  even = (spare + spent) / days
+
+  // If that day has already had more than an even share, the others divide what's spare.
+  if even >= spent { even } else { spare / (days - 1) }
 }
 
 // What remains of today's hours, on a day that's one of those left.
@@ -120,6 +165,10 @@ pub fn Budget.minutes_left_today(self) -> Minute {
   } else {
     result == 0
   }
+
+  // Opening for that long, and for the daily hours on each of the other days, never overspends.
+  spec other_days = @days_left + @days_missing - 1
+  claim hours == 0 or @total_with(0) + (result + hours * other_days) * @usual_lux <= @allowance * 60
 
   max(0, (@daily_minutes() else 0) - @today.minutes_spent)
 }

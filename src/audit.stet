@@ -267,6 +267,18 @@ pub spec fn never_overspends(
       <= room.allowance_in(year) * 60
 }
 
+pub proof fn true_budgets_never_overspend(
+  budget: Budget,
+  db: State,
+  room_id: Str,
+  room: Room,
+  year: time.Year,
+  today: Date,
+) {
+  require is_budget_of(budget, db, room_id, room, year, today)
+  claim if db.rooms.row(room_id) == room { never_overspends(budget, db, room_id, year, today) }
+}
+
 // A year's total of used, waiting, set-aside and held light.
 pub spec fn committed(db: State, room_id: Str, room: Room, year: time.Year, today: Date) -> Int {
   light_in_year(db, room_id, year, :reported)

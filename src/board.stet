@@ -68,10 +68,15 @@ export query today(user: User, db: State, now: Now) -> Board {
 
 fn room_today(db: State, id: Str, room: Room, date: Date) -> RoomToday {
   claim result.id == id and audit.is_budget_of(result.budget, db, id, room, date.year, date)
+  claim if db.rooms.row(id) == room {
+    audit.never_overspends(result.budget, db, id, date.year, date)
+  }
+
   claim (result.minutes_today is not none) == audit.has_sheet(db, id, date)
   claim if result.minutes_today is some(minutes) { minutes == audit.minutes_open_on(db, id, date) }
 
   year = ledger.of_room(db, id, room, date.year, date)
+  proof audit.true_budgets_never_overspend(year.budget, db, id, room, date.year, date)
   so_far = year.days.last_where(day => day.date == date)
   RoomToday {
     id,

@@ -108,13 +108,15 @@ fn todays_sheets(
   proved require are_schedules_of(schedules, db, id, today.year)
   claim audit.are_sheets_on(result, db, id, room, today)
 
-  day = booked_day(db, id, today, schedules)
+  (day, counted) = (booked_day(db, id, today, schedules), day_of(db, id, today))
+  booked = light.dose(day.booked)
+  prove booked == audit.booked_light_on(db, id, today)
   TodaysSheets {
     minutes_spent: light.minutes_beyond(day.reported + day.returned, day.booked),
-    accepted: light.dose(day_of(db, id, today)?.accepted else []),
-    reported: light.dose(day.reported),
+    accepted: counted.map(it => light.dose(it.accepted)) else 0,
+    reported: counted.map(it => light.dose(it.reported)) else 0,
     minutes_returned: minutes_returned_on(db, id, today, schedules),
-    released: light.dose(day.booked) - held_on(db, id, room, today, schedules),
+    released: booked - held_on(db, id, room, today, schedules),
   }
 }
 
@@ -157,6 +159,7 @@ fn days_left_of(
 ) -> List<Date> {
   proved require are_schedules_of(schedules, db, id, year)
   claim result.size == audit.open_days_left(db, id, year, today)
+  claim result.has(today) == audit.is_day_left(db, id, year, today)
 
   season = db.season(year)
   prove every date in dates_in(year) { season.opens(date) == audit.is_open(db, date) }

@@ -52,6 +52,7 @@ export query get(_: User, db: State, now: Now, id: Text, asked: time.Year?) -> R
   var years = List<Int>()
   for past in first_year..=today.year { years.push(past) }
   summed = ledger.of_room(db, id, saved, year, today)
+  proof audit.true_budgets_never_overspend(summed.budget, db, id, saved, year, today)
   var listed_plans = plans.listed(db, id, year, summed.days, today)
   if year == today.year {
     listed_plans.append(plans.listed(db, id, year + 1, [], today))
