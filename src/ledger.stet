@@ -98,6 +98,7 @@ pub fn of_room(db: State, id: Str, room: Room, year: time.Year, today: Date) -> 
   Ledger { budget, days, gaps, days_left, held_days, is_resting }
 }
 
+// Few days have a returned sheet, so this only looks for those minutes if today does.
 fn todays_sheets(
   db: State,
   id: Str,
@@ -115,7 +116,11 @@ fn todays_sheets(
     minutes_spent: light.minutes_beyond(day.reported + day.returned, day.booked),
     accepted: counted.map(it => light.dose(it.accepted)) else 0,
     reported: counted.map(it => light.dose(it.reported)) else 0,
-    minutes_returned: minutes_returned_on(db, id, today, schedules),
+    minutes_returned: if day.returned.is_empty() {
+      0
+    } else {
+      minutes_returned_on(db, id, today, schedules)
+    },
     released: booked - held_on(db, id, room, today, schedules),
   }
 }

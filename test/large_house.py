@@ -2,7 +2,8 @@
 """Gives the built server a year of sheets for a large house, and restarts it.
 
 Each room's total is then compared with one that's painted here, minute by minute. So is the
-light that's held in a room with several hundred bookings, some of which last all year.
+light that's held in a room with several hundred bookings, some of which last all year, and
+the time that comes off today's hours in a room with several hundred full sheets for today.
 """
 import datetime
 import random
@@ -13,6 +14,7 @@ from built_server import Client, clock, start_server
 
 ROOMS = 20
 BOOKINGS = 400
+SHEETS_TODAY = 200
 YEAR = datetime.date.today().year - 1
 cora = Client("cora")
 call = cora.call
@@ -60,6 +62,20 @@ def book_room(room_id, count):
     return schedule, sum(map(sum, painted))
 
 
+def fill_today(room_id, count):
+    """Hands in sheets of 48 readings, and returns their date and how many minutes they cover."""
+    dice, date, covered = random.Random(count), call("board/today")["today"], set()
+    for _ in range(count):
+        minutes = [dice.randrange(0, 1438, 2) for _ in range(48)]
+        covered.update(minutes)
+        readings = [
+            {"id": n, "opened": clock(at), "closed": clock(at + 1), "lux": dice.randrange(20, 200)}
+            for n, at in enumerate(minutes)
+        ]
+        call("sheets/hand_in", report={"room_id": room_id, "date": date, "readings": readings}, note="")
+    return date, len(covered)
+
+
 def timed(path, **arguments):
     began = time.monotonic()
     result = call(path, **arguments)
@@ -89,6 +105,13 @@ try:
     assert timed("plans/preview", room_id=booked_id, id="", schedule=schedule)["after"]["held"] == held
     assert len(timed("board/today")["rooms"]) == ROOMS
     assert timed("sheet_list/find", query={"search": "room", "sort": "room"})["total"] == ROOMS * 500
+
+    date, covered = fill_today(room_id, SHEETS_TODAY)
+    busy = timed("room_year/get", id=room_id, asked=None)
+    spent = busy["ledger"]["budget"]["today"]["minutes_spent"]
+    assert spent == (covered if busy["today"] == date else 0), (spent, covered)
+    timed("plans/preview", room_id=room_id, id="", schedule=schedule)
+    timed("board/today")
 finally:
     server.kill()
     server.wait()
