@@ -23,7 +23,7 @@
 - A day that's listed as missing keeps a day's share of the light until it has a waiting or accepted sheet, even one that says that the shutters stayed closed.
 - A withdrawn sheet counts for nothing, and nor does the reading on a returned one.
 - Each booked minute that no waiting or accepted sheet covers is *held*, once, at the brightest booking that covers it, even after its day. If it's on a returned sheet too, it's held at the room's usual brightness if that's brighter. Held light comes off that year's allowance before the daily hours are worked out.
-- Each minute that a returned sheet covers, and no booking or waiting or accepted sheet does, is set aside once, at the room's usual brightness, before the daily hours are worked out. That goes for every day of the year that isn't listed as missing, including today and before the season is set.
+- Each minute that a returned sheet covers, and no booking or waiting or accepted sheet does, is set aside once, at the room's usual brightness, before the daily hours are worked out. That goes for every day of the year that isn't listed as missing, including today and before the season is set, though "Today's hours" below says when the hours leave today's out.
 - A rest day isn't one of that room's open days left, and is never missing. Bookings and sheets on it count as on any other day.
 - The suggested daily hours are rounded down to a quarter of an hour. Kept to on every open day that's left, which today means for the time that's left, at the room's usual brightness, they never overspend the allowance, even if the shutters were open as long on each missing day, and at the times on the other days' returned sheets, and all the held light falls too.
 - Nobody can book light that the room can't afford, even when two conservators book at once. Making or changing a booking is refused if that would raise its year's total of used, waiting, set-aside and held light, and leave it over the allowance. Sheets and allowances are never refused because of a booking.
