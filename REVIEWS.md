@@ -42,3 +42,36 @@ The open question in NOTES.md stands too. An hour at just 101 lux today turns 4 
 - If today has a returned sheet and one that says that the shutters stayed closed, the card says both "2 h left today" and "Closed all day today".
 - Sheets shows a date as "Mar 3, 2027", but a search for that, or for "Mar 3", finds nothing. Only "2027-03-03" does.
 - In Review, an open Return dialog closes if another guide hands in an overlapping sheet. The reason is quoted on the page, but has to be entered again.
+
+## January 9, 2027, at 6c8a3ee
+A second look, at what the review above left out. One more bug was found, and it can lead to a room being overspent. The code is the same, so the findings above stand. The cases use the same house and Library.
+
+### What was tried
+- **Damaged data:** each file cut short, altered and removed, the log replaced while in use, and the folder reached through a link. The server kept every sheet or refused to start, unless its log was cut short after a kill. It then started with the sheets before the cut, and logged a warning.
+- **Mail:** a relay on this machine that was down, slow or refused an address, a kill with mail queued, and missing or wrong settings.
+- **Accounts:** two conservators demoting each other at once, inviting a member or a disabled invitee, inviting again after 40 days, ADMIN_EMAIL set to a leaver, a guide or an invitee, and a demotion with a private note on the screen.
+- **In Chromium, by key and pointer:** the season, time zone, booking, sheet and correction forms, a double press on "Accept all" with more sheets behind it, a held Enter, Back after signing out, eight languages, dark mode, the board's print layout, and the longest names at phone widths.
+- **Also:** a lost reply followed by a restart or an edit, a retirement that was saved without its date, and 48,000 sheets in 80 rooms (the slowest query took 0.3 s).
+- **Not tried:** a relay with TLS or a login, a full disk, restoring a backup, and any other browser.
+
+### Bugs
+**1. Returning a room's first sheet can take other days off its missing list, and give their light away.**
+- Input: the Library is added on March 5, partway through the season. A guide starts on the backlog, and hands in 10:00 to 14:00 for March 1. March 2, 3 and 4 are now missing, and the hours are 4 h. The conservator returns that sheet.
+- Right answer: those three days are still missing, and the hours are still 4 h. NOTES.md lists days as missing "from the day that the room was added or its first sheet that year", and each keeps its share until it has a sheet. The returned sheet is still the room's first, since NOTES.md discounts only its reading, and nothing has changed about the other three days.
+- What it did: "Open days without a sheet" says "There are none.", and the hours rise to 6 h, though 400 lux-hours are set aside for that very sheet. It's the same if the sheet was accepted first. Guides who kept to 6 h each day ended 1,200 lux-hours over, once the backlog came in at 4 h a day.
+- If "first sheet" was meant as the first that's waiting or accepted, NOTES.md should say so, and this becomes a question for the owner.
+
+### For the owner to decide
+Each of these was seen, and NOTES.md or README.md allows it or is silent. The first four can lead to a room being overspent.
+1. **Should an ordinary sheet release a much brighter booking?** Filming is booked for March 1, 11:00 to 13:00 at 1,000 lux, which leaves 2 h a day. A guide hands in 10:00 to 13:00 at the usual 100 lux. All 2,000 held lux-hours are freed, and on March 2 the hours are 4 h. Review lists the sheet under "Nothing unusual" and doesn't mention the booking, which no longer waits for a sheet. If the lamps were as bright as booked, keeping to 4 h ends at 5,700.
+2. **Should a room that's added partway through the season be offered its whole allowance?** Added on March 6, the Library gets 7 h, and nothing says that five open days went unrecorded. Every room is in this position when a house starts using the app in mid-season.
+3. **Should a change to the season apply to days that are past?** On March 8, with seven days missing, the hours are 4 h. The conservator changes to opening on Monday to Wednesday, which leaves the same three days to come. March 4 to 7 stop being missing, and the hours rise to 6 h 30 min, with no warning. A rest over past days clears them too.
+4. **Should a change to the usual brightness be recorded, as an allowance's is?** A slip from 100 lux to 10 turns 4 h into 7 h. It needs no reason, and the room's page doesn't say who changed it or what it was.
+5. **Should "Accept all" take a sheet for a room that's short for its bookings?** With all 4,000 lux-hours booked, the hours are zero. A sheet of 10:00 to 17:00 at 200 lux leaves the room 1,400 short, and is listed under "Nothing unusual".
+6. **Should a conservator be told when an invitation can't be delivered?** If the relay refuses the address, only the server's log says so. People goes on listing them as invited.
+
+### Smaller things
+- A booking's readings count toward the room's average. After two hours' filming at the 500 lux that was booked, and three at the usual 100, the card warns that "the light will run out sooner than these hours suggest", though the hours allow for all of it.
+- A number in a search of Sheets also matches the date, so "Room 1 ann" finds Ann's January sheets for Room 0 to Room 14 alike.
+- "They stayed closed" is next to "Add a reading", and wipes the readings that were typed, with no way back.
+- Very long names with no spaces run over the neighboring cards in Review, and make a room's page and the Hand in form scroll sideways.
