@@ -24,6 +24,19 @@ pub spec fn sheets_on(db: State, room_id: Str, date: Date) -> [Sheet] {
     .filter(sheet => sheet.report.room_id == room_id and sheet.report.date == date)
 }
 
+proof fn sheets_on_are_rows(db: State) {
+  claim every room_id: Text {
+    every date: Date {
+      every sheet: Sheet {
+        sheets_on(db, room_id, date).has(sheet)
+          == (sheet.report.room_id == room_id
+            and sheet.report.date == date
+            and any id: Text { db.sheets.row(id) == sheet })
+      }
+    }
+  }
+}
+
 // A sheet that says that the shutters stayed closed is still a sheet.
 pub spec fn has_sheet(db: State, room_id: Str, date: Date) -> Bool {
   sheets_on(db, room_id, date).any(sheet => Tally.reported.includes(sheet))
@@ -120,6 +133,42 @@ pub spec fn is_missing(db: State, room_id: Str, room: Room, date: Date, today: D
 
 pub spec fn days_missing(db: State, room_id: Str, room: Room, year: time.Year, today: Date) -> Int {
   dates_in(year).count(date => is_missing(db, room_id, room, date, today))
+}
+
+// Each of the room's days that was missing before a change still is. A day that wrongly left the
+// list would have its share of the light given away, and nobody would be asked for its sheet.
+pub spec fn keeps_missing_days(before: State, after: State, room_id: Str, today: Date) -> Bool {
+  room = before.rooms.row(room_id) else return true
+  after.rooms.row(room_id) is some(changed) and every date: Date {
+    if is_missing(before, room_id, room, date, today) {
+      is_missing(after, room_id, changed, date, today)
+    }
+  }
+}
+
+pub proof fn returning_keeps_missing_days(before: State, after: State, id: Str) {
+  require before.sheets.row(id) is some(previous)
+    and previous.status is :waiting | :accepted
+    and after.has_changed_only(before, id, previous.report, :returned)
+  claim every room_id: Text {
+    every today: Date { keeps_missing_days(before, after, room_id, today) }
+  }
+
+  sheets_on_are_rows(before)
+  sheets_on_are_rows(after)
+  prove every room_id: Text {
+    every date: Date {
+      if has_sheet(after, room_id, date) { has_sheet(before, room_id, date) }
+    }
+  }
+
+  prove every room_id: Text {
+    every date: Date {
+      if sheets_on(before, room_id, date).any(it => it.status is not :withdrawn) {
+        sheets_on(after, room_id, date).any(it => it.status is not :withdrawn)
+      }
+    }
+  }
 }
 
 pub spec fn is_returned(db: State, room_id: Str, date: Date, minute: Int) -> Bool {

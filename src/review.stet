@@ -7,6 +7,7 @@ import ../share/light
 import ../share/report { Report }
 import ../share/schedule { booked_on, is_rest_day }
 import ./access
+import ./audit
 import ./ledger
 import ./register { ShownSheet, Version }
 import ./room { Remark }
@@ -182,10 +183,16 @@ export mutation send_back(
     db.has_changed_only(old db, id, (old db).sheets.row(id)?.report, :returned)
   }
 
+  // Returning a sheet never takes a day off a missing list.
+  claim every room_id: Text {
+    every today: time.Date { audit.keeps_missing_days(old db, db, room_id, today) }
+  }
+
   if reason.is_blank() {
     fail calls.invalid("Tell the guide what to put right.", field: "reason")
   }
 
   saved = register.sheet_as_seen(db, User.of_staff(conservator), seen, :send_back)
   db.record(tx, seen.value.id, Sheet { ..saved, status: :returned }, :send_back, reason)
+  proof audit.returning_keeps_missing_days(old db, db, id)
 }
