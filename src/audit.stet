@@ -104,10 +104,12 @@ pub spec fn open_days_left(db: State, room_id: Str, year: time.Year, today: Date
   })
 }
 
-// By this date, the room had been added, or had had its first sheet of that year.
+// By this date, the room had been added, or had had a sheet that year that isn't withdrawn.
 pub spec fn has_begun(db: State, room_id: Str, room: Room, date: Date) -> Bool {
   room.added_on() <= date or any earlier: Date {
-    earlier.year == date.year and earlier <= date and has_sheet(db, room_id, earlier)
+    earlier.year == date.year
+      and earlier <= date
+      and sheets_on(db, room_id, earlier).any(sheet => sheet.status is not :withdrawn)
   }
 }
 

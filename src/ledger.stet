@@ -64,8 +64,8 @@ pub fn of_room(db: State, id: Str, room: Room, year: time.Year, today: Date) -> 
   }
 
   (days, season) = (days_of(db, id, year), db.season(year))
-  schedules = schedules_of(db, id, year)
-  gaps = gaps_of(db, id, room, year, today, days, schedules)
+  (schedules, returned) = (schedules_of(db, id, year), returned_dates(db, id, year))
+  gaps = gaps_of(db, id, room, year, today, days, returned, schedules)
   days_left = days_left_of(db, id, year, today, schedules)
   held_days = held_days_of(db, id, room, year, schedules)
   budget = Budget {
@@ -75,7 +75,7 @@ pub fn of_room(db: State, id: Str, room: Room, year: time.Year, today: Date) -> 
     usual_lux: room.details.usual_lux,
     days_left: days_left.size,
     days_missing: gaps.size,
-    minutes_returned: minutes_returned(db, id, year, gaps, schedules),
+    minutes_returned: minutes_returned(db, id, year, gaps, returned, schedules),
     held: held_days.sum(day => day.light),
     visiting_minutes: season.visiting_minutes(),
     today: if days_left.has(today) {
@@ -181,9 +181,11 @@ fn gaps_of(
   year: time.Year,
   today: Date,
   days: [Day],
+  returned: Set<Date>,
   schedules: [Schedule],
 ) -> List<Date> {
   proved require are_days_of(days, db, id, year)
+  proved require are_returned_dates(returned, db, id, year)
   proved require are_schedules_of(schedules, db, id, year)
   claim every date: Date {
     result.has(date) == (date.year == year and audit.is_missing(db, id, room, date, today))
@@ -193,15 +195,10 @@ fn gaps_of(
 
   // Until the season has been set, nobody knows on which days a sheet was due.
   is_watched = db.seasons.has(year) and not room.is_retired
-  start = min(room.added_on(), days.first()?.date else today)
+  start = start_of(db, id, room, year, days, returned)
   season = db.season(year)
   covered = Set.of(days.map(day => day.date))
   proof same_rest_days(schedules, db, id, year)
-  prove every day in days { days[0].date <= day.date }
-  prove every date: Date {
-    if date.year == year and date < today { (start <= date) == audit.has_begun(db, id, room, date) }
-  }
-
   prove every date: Date {
     covered.has(date) == (date.year == year and audit.has_sheet(db, id, date))
   }
@@ -233,6 +230,31 @@ fn gaps_of(
     date => audit.is_missing(db, id, room, date, today),
   )
   gaps
+}
+
+// The day that the room was added, or that of its first sheet of the year if that's earlier.
+fn start_of(
+  db: State,
+  id: Str,
+  room: Room,
+  year: time.Year,
+  days: [Day],
+  returned: Set<Date>,
+) -> Date {
+  proved require are_days_of(days, db, id, year)
+  proved require are_returned_dates(returned, db, id, year)
+  claim every date in dates_in(year) { (result <= date) == audit.has_begun(db, id, room, date) }
+
+  dates = days.map(day => day.date) + dates_in(year).filter(date => returned.has(date))
+  prove every date: Date {
+    dates.has(date)
+      == (date.year == year
+        and audit.sheets_on(db, id, date).any(it => it.status is not :withdrawn))
+  }
+
+  first_sheet = dates.min() else return room.added_on()
+  prove dates.has(first_sheet) and every date in dates { first_sheet <= date }
+  min(room.added_on(), first_sheet)
 }
 
 // The days of one year that have a waiting or an accepted sheet.
@@ -281,23 +303,21 @@ fn day_of(db: State, room_id: Str, date: Date) -> Day? {
   day
 }
 
-// The minutes that a returned sheet covers, and no booking or sheet that counts, on the days that
-// aren't gaps.
-fn minutes_returned(
-  db: State,
-  room_id: Str,
-  year: time.Year,
-  gaps: [Date],
-  schedules: [Schedule],
-) -> Int {
-  proved require are_schedules_of(schedules, db, room_id, year)
-  claim result == dates_in(year).sum(date => {
-    if gaps.has(date) { 0 } else { audit.minutes_returned_on(db, room_id, date) }
-  })
+// The days of one year that have a returned sheet.
+fn returned_dates(db: State, room_id: Str, year: time.Year) -> Set<Date> {
+  claim are_returned_dates(result, db, room_id, year)
 
-  // Few days have a returned sheet, so this saves looking up all the others again.
   returned = db.sheets.all_with_key(it => it.returned_in, (room_id, Int(year))).values()
-  dates = Set.of(returned.map(sheet => sheet.report.date))
+  prove every sheet in returned {
+    any id: Text { db.sheets.row(id) == sheet }
+  }
+
+  prove every sheet in returned {
+    sheet.status is :returned
+      and sheet.report.date.year == year
+      and audit.sheets_on(db, room_id, sheet.report.date).has(sheet)
+  }
+
   prove every (_, sheet) in db.sheets.entries() {
     if sheet.status is :returned
         and sheet.report.room_id == room_id
@@ -312,12 +332,32 @@ fn minutes_returned(
     }
   }
 
+  Set.of(returned.map(sheet => sheet.report.date))
+}
+
+// The minutes that a returned sheet covers, and no booking or sheet that counts, on the days that
+// aren't gaps.
+fn minutes_returned(
+  db: State,
+  room_id: Str,
+  year: time.Year,
+  gaps: [Date],
+  returned: Set<Date>,
+  schedules: [Schedule],
+) -> Int {
+  proved require are_returned_dates(returned, db, room_id, year)
+  proved require are_schedules_of(schedules, db, room_id, year)
+  claim result == dates_in(year).sum(date => {
+    if gaps.has(date) { 0 } else { audit.minutes_returned_on(db, room_id, date) }
+  })
+
   prove every date in dates_in(year) {
-    dates.has(date) or audit.minutes_returned_on(db, room_id, date) == 0
+    returned.has(date) or audit.minutes_returned_on(db, room_id, date) == 0
   }
 
+  // Few days have a returned sheet, so this saves looking up all the others again.
   dates_in(year).sum(date => {
-    if dates.has(date) and not gaps.has(date) {
+    if returned.has(date) and not gaps.has(date) {
       minutes_returned_on(db, room_id, date, schedules)
     } else {
       0
@@ -469,6 +509,14 @@ pub spec fn are_days_of(days: [Day], db: State, room_id: Str, year: time.Year) -
       days.any(day => day.date == date)
         == (date.year == year and audit.has_sheet(db, room_id, date))
     }
+}
+
+spec fn are_returned_dates(dates: Set<Date>, db: State, room_id: Str, year: time.Year) -> Bool {
+  every date: Date {
+    dates.has(date)
+      == (date.year == year
+        and audit.sheets_on(db, room_id, date).any(it => it.status is :returned))
+  }
 }
 
 // On each day of the year, the ones that cover it are just that day's plans.
