@@ -1,10 +1,11 @@
-// Which days a room owes a sheet for, once it has been retired and brought back.
+// Which days a room owes a sheet for, while it's retired and once it has been brought back.
 import calls { Edit }
 import test_tabs { css }
 import server/scenarios { TestClient }
 import ./account { signed_in }
 import ./board { open_daily_until }
 import ./main { play, skip_days }
+import ./plans { library_on_march }
 import ./review { accept_as, return_as }
 import ./rooms { add_room }
 import ./sheets { hand_in_as }
@@ -82,6 +83,40 @@ test "the house's clock says which days those were, even if it's put back betwee
     retire_for(cora, library, 4)
     skip_days(1)
     expect missing_days(cora, library) == [4, 5, 8]
+  })
+}
+
+test "a retired room lists its missing days, which can't be handed in until it's brought back"
+    with test_tabs {
+  play(() => {
+    library = library_on_march(5)
+    library.cora.send(Server.rooms.set_retired(library.id, true))
+    tab = library.ann.open_tab("/rooms/{library.id}")
+    expect tab.texts(css(".gaps > *")) == ["Thu, Mar 4", "Wed, Mar 3", "Tue, Mar 2", "Mon, Mar 1"]
+    expect tab.has_text(css("main"), "bring it back first") and tab.count(css(".gaps a")) == 0
+    tab.close()
+
+    skip_days(3)
+    office = library.cora.open_tab("/rooms/{library.id}")
+    listed = office.texts(css(".gaps > *"))
+    expect listed == ["Fri, Mar 5", "Thu, Mar 4", "Wed, Mar 3", "Tue, Mar 2", "Mon, Mar 1"]
+    office.click("Change")
+    office.click("Bring this room back")
+    expect office.texts(css(".gaps a")) == listed and library.hours() == "5:00"
+    expect not office.has_text(css("main"), "bring it back first")
+  })
+}
+
+test "a retired room's earlier years keep their missing days" with test_tabs {
+  play(() => {
+    library = library_on_march(1)
+    skip_days(310)  // That's January 5, 2028.
+    cora = signed_in("admin")
+    cora.send(Server.rooms.set_retired(library.id, true))
+    expect cora.open_tab("/rooms/{library.id}?year=2027")
+        .texts(css(".gaps > *"))
+        .map(it => Text(it["Mon, ".size..]))
+      == List.filled_by(10, i => Text("Mar {10 - i}"))
   })
 }
 
