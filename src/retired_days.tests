@@ -158,8 +158,7 @@ test "a day is missing just if it has no sheet, and the room was in use for some
         }
       }
 
-      if is_retired { continue }
-      in_use.add(today)
+      if not is_retired { in_use.add(today) }
       expect missing_days(cora, library) == List
         .filled_by(today - 1, i => i + 1)
         .filter(date => in_use.has(date) and not with_sheets.has(date))

@@ -3,6 +3,7 @@ import calls { Edit }
 import server/backend { Now, Staff, Tx, User }
 import ../share/units { LuxHours }
 import ./access
+import ./audit
 import ./name_key { name_key }
 import ./room { Allowance, Remark, Room, RoomDetails }
 import ./state { State }
@@ -98,6 +99,11 @@ export mutation set_allowance(
 }
 
 export mutation set_retired(_: Staff, edit db: State, now: Now, id: Text, is_retired: Bool) {
+  // Neither retiring a room nor bringing it back changes its missing days, in any year.
+  spec today = (old db).today(now)
+  claim audit.keeps_missing_days(old db, db, id, today)
+    and audit.keeps_missing_days(db, old db, id, today)
+
   var saved = access.room(db, id)
   saved.set_retired(is_retired, db.today(now))
   db.rooms.put(id, saved)
