@@ -21,7 +21,7 @@
 - Where reported times overlap in one room, those minutes count once, at the brighter reading.
 - Only accepted sheets count as light *used*. A waiting sheet's light has probably fallen already, so it's set aside before the daily hours are worked out. A mistyped reading therefore shortens a room's hours until it's corrected or returned. "Today's hours" below says when today's sheets are left out.
 - A day that's listed as missing keeps a day's share of the light until it has a waiting or accepted sheet, even one that says that the shutters stayed closed.
-- Returning a sheet never takes a day off the missing list.
+- Returning a sheet never takes a day off the missing list, and nor does retiring a room.
 - A withdrawn sheet counts for nothing, and nor does the reading on a returned one.
 - Each booked minute that no waiting or accepted sheet covers is *held*, once, at the brightest booking that covers it, even after its day. If it's on a returned sheet too, it's held at the room's usual brightness if that's brighter. Held light comes off that year's allowance before the daily hours are worked out.
 - Each minute that a returned sheet covers, and no booking or waiting or accepted sheet does, is set aside once, at the room's usual brightness, before the daily hours are worked out. That goes for every day of the year that isn't listed as missing, including today and before the season is set, though "Today's hours" below says when the hours leave today's out.
@@ -65,6 +65,7 @@ These apply on a day that's one of the room's open days left. On a closed day or
 - Review shows the oldest 60 waiting sheets. "Accept all" leaves out any that is for an earlier year by the house's clock, has a note, was corrected, overlaps another, reads over twice the usual brightness, lets light into a room that's overspent this year, or lets it in on a rest day outside the booked times ("Room was resting"). Those are under "Worth a closer look", and can be accepted one at a time. If one of the rest has changed meanwhile, it accepts none.
 - Once the season is set, a past open day with no waiting or accepted sheet is listed as missing unless it's a rest day, from the day that the room was added or its first sheet that year. That's its earliest sheet that isn't withdrawn, so it may be a returned one.
 - A day that a room spent wholly retired is never missing. The day that it was retired and the day that it came back, by the house's clock at the time, still need a sheet. One that's handed in afterward for a retired day counts like any other.
+- In every year, a retired room lists just the missing days that it would if it were brought back today. Its page doesn't offer them for handing in, and says to bring it back first.
 - Two names are the same if they differ only in case, spacing or invisible characters. A look-alike letter from another alphabet makes a different name.
 - Disabling or demoting a conservator withdraws every invitation of theirs that hasn't been taken up, whatever its role. Enabling or promoting them again doesn't revive it, and people who have joined stay. A link that the invitee asks to have sent again is still the same invitation.
 - A conservator who's added by ADMIN_EMAIL is called "Conservator", with a number if that's taken.

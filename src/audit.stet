@@ -113,20 +113,21 @@ pub spec fn has_begun(db: State, room_id: Str, room: Room, date: Date) -> Bool {
   }
 }
 
-// The room was retired before this day and came back after it, and did neither on it.
+// The room was retired before this day, and came back after it or still hasn't, and did neither on
+// it.
 pub spec fn is_excused(room: Room, date: Date) -> Bool {
-  retired_on = room.past_retirements.map(it => it.retired_on)
-  back_on = room.past_retirements.map(it => it.back_on)
-  not retired_on.has(date)
-    and not back_on.has(date)
-    and any it in room.past_retirements { it.retired_on <= date <= it.back_on }
+  since = if room.is_retired { room.retired_on } else { none }
+  is_within = (since is some(day) and day <= date)
+    or any it in room.past_retirements { it.retired_on <= date <= it.back_on }
+  is_an_end = since == date
+    or any it in room.past_retirements { it.retired_on == date or it.back_on == date }
+  is_within and not is_an_end
 }
 
-// Once the season is set, a room that's in use owes a sheet for each past open day that it didn't
+// Once the season is set, a room owes a sheet for each past open day that it didn't
 // spend retired or resting.
 pub spec fn is_missing(db: State, room_id: Str, room: Room, date: Date, today: Date) -> Bool {
   is_due = db.seasons.row(date.year) is not none
-    and not room.is_retired
     and has_begun(db, room_id, room, date)
     and not is_excused(room, date)
     and not is_rest_day(db, room_id, date)
@@ -170,6 +171,26 @@ pub proof fn returning_keeps_missing_days(before: State, after: State, id: Str) 
         sheets_on(after, room_id, date).any(it => it.status is not :withdrawn)
       }
     }
+  }
+}
+
+// Only a room has changed, and not when it was added or which of its past days are excused.
+pub proof fn same_missing_days(
+  before: State,
+  after: State,
+  id: Str,
+  previous: Room,
+  room: Room,
+  today: Date,
+) {
+  require identical(after, State { ..before, rooms: after.rooms })
+  require room.added_on() == previous.added_on()
+  require every date: Date {
+    if date < today { is_excused(room, date) == is_excused(previous, date) }
+  }
+
+  claim every date: Date {
+    is_missing(after, id, room, date, today) == is_missing(before, id, previous, date, today)
   }
 }
 

@@ -194,7 +194,8 @@ fn gaps_of(
   claim result.size == audit.days_missing(db, id, room, year, today)
 
   // Until the season has been set, nobody knows on which days a sheet was due.
-  is_watched = db.seasons.has(year) and not room.is_retired
+  is_watched = db.seasons.has(year)
+  in_use = room.brought_back(today)
   start = start_of(db, id, room, year, days, returned)
   season = db.season(year)
   covered = Set.of(days.map(day => day.date))
@@ -210,7 +211,7 @@ fn gaps_of(
         and start <= date < today
         and season.opens(date)
         and not covered.has(date)
-        and not room.was_retired_all_day(date)
+        and not in_use.was_retired_all_day(date)
         and not is_rest_day(schedules, date))
   }
 
@@ -219,7 +220,7 @@ fn gaps_of(
       and start <= date < today
       and season.opens(date)
       and not covered.has(date)
-      and not room.was_retired_all_day(date)
+      and not in_use.was_retired_all_day(date)
       and not is_rest_day(schedules, date)
   })
 

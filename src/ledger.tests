@@ -68,6 +68,7 @@ test "a past open day is a gap unless a sheet counts for it, even one that says 
 test "a retirement whose first day wasn't saved excuses no days, though a later one does" {
   var room = Room { ..library(), is_retired: true }
   room.set_retired(true, day("2027-03-01"))
+  expect of_room(house(), "library", room, 2027, day("2027-03-10")).gaps == [day("2027-03-07")]
   room.set_retired(false, day("2027-03-10"))
   room.set_retired(true, day("2027-03-11"))
   room.set_retired(false, day("2027-03-20"))

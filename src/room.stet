@@ -44,6 +44,13 @@ pub fn Room.set_retired(edit self, is_retired: Bool, today: time.Date) {
   }
 }
 
+// The room as it would be if it came back today. One that's in use stays as it is.
+pub fn Room.brought_back(self, today: time.Date) -> Room {
+  var room = copy self
+  room.set_retired(false, today)
+  room
+}
+
 // The room was in use for part of a day on which it was retired or came back. A change of time zone
 // can put such a day inside another retirement.
 pub fn Room.was_retired_all_day(self, date: time.Date) -> Bool {

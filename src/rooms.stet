@@ -1,5 +1,6 @@
 // Listing the rooms, and the conservator's changes to them.
 import calls { Edit }
+import time
 import server/backend { Now, Staff, Tx, User }
 import ../share/units { LuxHours }
 import ./access
@@ -105,8 +106,17 @@ export mutation set_retired(_: Staff, edit db: State, now: Now, id: Text, is_ret
     and audit.keeps_missing_days(db, old db, id, today)
 
   var saved = access.room(db, id)
+  spec previous = saved
   saved.set_retired(is_retired, db.today(now))
+  prove every date: time.Date {
+    if date < today {
+      audit.is_excused(saved, date) == audit.is_excused(previous, date)
+    }
+  }
+
+  spec changed = saved
   db.rooms.put(id, saved)
+  proof audit.same_missing_days(old db, db, id, previous, changed, today)
 }
 
 // Guides choose a room by its name, so two with the same one would split its light between them.

@@ -48,7 +48,7 @@ view RoomScreen(id: Text, year: time.Year? = none) at "/rooms/{id}" in Shell {
   <RoomCharts shown={@shown} key={@shown.year}/>
   <div class="columns">
     <MonthTable shown={@shown}/>
-    <Gaps room_id={id} gaps={@shown.ledger.gaps}/>
+    <Gaps room_id={id} gaps={@shown.ledger.gaps} is_retired={@room.is_retired}/>
     <Allowances allowances={@shown.allowances}/>
   </div>
 }
@@ -149,18 +149,27 @@ view Figure(label: Str, amount: Int, ...dd) {
 
 const most_gaps_shown = 24
 
-view Gaps(room_id: Str, gaps: List<Date>) {
+view Gaps(room_id: Str, gaps: List<Date>, is_retired: Bool) {
   <section>
     <h2>"Open days without a sheet"</h2>
     if gaps.is_empty() {
       <p class="muted">"There are none."</p>
     } else {
       <p class="muted">
-        "Any light on these days hasn't been counted. Choose one to hand in its sheet."
+        "Any light on these days hasn't been counted. "
+        if is_retired {
+          "This room is retired, so bring it back first to hand in their sheets."
+        } else {
+          "Choose one to hand in its sheet."
+        }
       </p>
       <div class="row gaps">
         for date in gaps[max(0, gaps.size - most_gaps_shown)..].reversed() key date {
-          <a class="button small" href="/hand-in?room={room_id}&date={date}">{words.day(date)}</a>
+          if is_retired {
+            <span class="badge">{words.day(date)}</span>
+          } else {
+            <a class="button small" href="/hand-in?room={room_id}&date={date}">{words.day(date)}</a>
+          }
         }
         if gaps.size > most_gaps_shown {
           <span class="muted">"and {gaps.size - most_gaps_shown} earlier"</span>
