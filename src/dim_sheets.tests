@@ -1,7 +1,8 @@
 // Sheets that are much dimmer than a booking whose held light they free.
 import test_tabs { css }
 import server/scenarios
-import ./main { play, skip_days }
+import ./account { signed_in }
+import ./main { play }
 import ./plans { booking, Library, library_on_march }
 import ./review { return_as }
 import ./rooms { add_room }
@@ -65,5 +66,77 @@ test "a cancelled booking flags nothing" {
     library.cancel(filming)
     tab = library.cora.open_tab("/review")
     expect tab.texts(css("#routine h3")) == ["Library"] and tab.count(css(".booked")) == 0
+  })
+}
+
+// These choose from the lists below, which are short so that times often overlap or just meet, and
+// readings are often just either side of half a booking.
+type Pick = Int where 0 <= it <= 3
+const spans: [(Int, Int)] = [(540, 780), (600, 661), (660, 720), (720, 1_440)]
+const levels: [Int] = [50, 100, 101, 200]
+
+data Light { times: Pick, lux: Pick }
+type Lights = List<Light> where it.size <= 3
+type Fate = stands | cancelled | on_another_day | in_another_room
+type Bookings = List<(Light, Fate)> where it.size <= 4
+
+fn Light.lux_at(self, minute: Int) -> Int {
+  if spans[@times].0 <= minute < spans[@times].1 { levels[@lux] } else { 0 }
+}
+
+fn Light.reading(self) -> (Text, Text, Int) {
+  (clock_at(spans[@times].0), clock_at(spans[@times].1), levels[@lux])
+}
+
+fn clock_at(minute: Int) -> Text {
+  "{(minute / 60 % 24).zero_pad(2)}:{(minute % 60).zero_pad(2)}"
+}
+
+fn frees_over_half(sheet: [Light], booked: Light) -> Bool {
+  List.filled_by(1_440, minute => minute).any(minute => {
+    lux = sheet.map(it => it.lux_at(minute)).max() else 0
+    lux > 0 and booked.lux_at(minute) - lux > lux
+  })
+}
+
+// Each sheet is for a day of its own, so that nothing else can flag it.
+test "Review flags just the sheets that free over half of a booked minute's light, and says whose" (
+  first: Light,
+  others: Bookings,
+  sheets: (Lights, Lights, Lights),
+) {
+  set_time_limit(3m)
+  play(() => {
+    hall = Library { ..library_on_march(3), id: add_room(signed_in("admin"), "Hall", 100, 100_000) }
+    attic = Library { ..hall, id: add_room(hall.cora, "Attic", 100, 100_000) }
+    var standing = List<(Text, Light)>()
+    for n, (light, fate) in [(first, Fate.stands)] + others {
+      (title, month): (Text, Text) =
+        ("Booking {n}", if fate is :on_another_day { "04" } else { "03" })
+      (opened, closed, lux) = light.reading()
+      details = booking(title, "2027-{month}-01", "2027-{month}-03", (opened, closed, lux))
+      id = (if fate is :in_another_room { attic } else { hall }).make(details)
+      if fate is :cancelled { hall.cancel(id) }
+      if fate is :stands { standing.push((title, light)) }
+    }
+
+    var freed = List<(Text, List<Text>)>()
+    for n, sheet in [sheets.0, sheets.1, sheets.2] {
+      readings = sheet.map(it => it.reading())
+      id = hand_in_as(
+        hall.ann,
+        hall.id,
+        "2027-03-0{n + 1}",
+        readings.map(it => (it.0[..], it.1[..], it.2)),
+      )
+      freed.push((id, standing.filter(it => frees_over_half(sheet, it.1)).map(it => it.0)))
+    }
+
+    tab = hall.cora.open_tab("/review")
+    for (id, titles) in freed {
+      card: Text = ".card:has([href='/sheets/{id}'])"
+      expect tab.count(css("#routine {card}")) == if titles.is_empty() { 1 } else { 0 }
+      expect tab.texts(css("{card} .booked strong")).sorted() == titles
+    }
   })
 }
