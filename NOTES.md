@@ -62,7 +62,8 @@ These apply on a day that's one of the room's open days left. On a closed day or
 - A guide can have up to 24 sheets waiting for one room and day, and 2,000 for one year that haven't been accepted, counting the returned and withdrawn ones. They can't correct a sheet once its history has 50 steps. A conservator has no such limits.
 - A guide can correct or withdraw a sheet that's waiting or returned. A correction waits for the conservator again.
 - Returning a sheet needs a reason. A conservator can return one that they've accepted, or accept one that they've returned. They may accept their own, since a house may have only one conservator.
-- Review shows the oldest 60 waiting sheets. "Accept all" leaves out any that is for an earlier year by the house's clock, has a note, was corrected, overlaps another, reads over twice the usual brightness, lets light into a room that's overspent this year, or lets it in on a rest day outside the booked times ("Room was resting"). Those are under "Worth a closer look", and can be accepted one at a time. If one of the rest has changed meanwhile, it accepts none.
+- Review shows the oldest 60 waiting sheets. "Accept all" leaves out any that is for an earlier year by the house's clock, has a note, was corrected, overlaps another, reads over twice the usual brightness, is "Dimmer than booked", lets light into a room that's overspent this year, or lets it in on a rest day outside the booked times ("Room was resting"). Those are under "Worth a closer look", and can be accepted one at a time. If one of the rest has changed meanwhile, it accepts none.
+- A sheet is "Dimmer than booked" if, at any minute that it covers, its own brightest reading is under half the brightness of a booking that covers that minute and isn't cancelled. Its card in Review gives each such booking's title, times and brightness, earliest first. It frees their held light like any other sheet.
 - Once the season is set, a past open day with no waiting or accepted sheet is listed as missing unless it's a rest day, from the day that the room was added or its first sheet that year. That's its earliest sheet that isn't withdrawn, so it may be a returned one.
 - A day that a room spent wholly retired is never missing. The day that it was retired and the day that it came back, by the house's clock at the time, still need a sheet. One that's handed in afterward for a retired day counts like any other.
 - In every year, a retired room lists just the missing days that it would if it were brought back today. Its page doesn't offer them for handing in, and says to bring it back first.

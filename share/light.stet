@@ -16,6 +16,8 @@ pub fn Spell.lux_minutes(self) -> Int { @lux * @minutes() }
 
 pub spec fn Spell.covers(self, minute: Int) -> Bool { @from <= minute < @to }
 
+pub fn Spell.overlaps(self, other: Spell) -> Bool { @from < other.to and other.from < @to }
+
 // The highest reading for this minute, or 0 if nobody reported the shutters open.
 pub fn brightest(spells: [Spell], minute: Int) -> Int {
   claim every spell in spells {

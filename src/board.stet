@@ -5,7 +5,7 @@ import ../share/budget { Budget }
 import ../share/light
 import ./audit
 import ./ledger
-import ./plans { BookingToday }
+import ./plans { DayBooking }
 import ./register { ShownSheet }
 import ./room { Room, RoomDetails }
 import ./state { State }
@@ -18,7 +18,7 @@ pub data RoomToday {
   minutes_today: Int?,
   measured_lux: Int?,
   is_resting: Bool,
-  bookings: List<BookingToday>,
+  bookings: List<DayBooking>,
 }
 
 // `open_days` are those that are left, and `returned` are the user's own sheets.

@@ -43,17 +43,17 @@ pub fn listed(db: State, room_id: Str, year: Int, days: [Day], today: Date) -> L
     .sorted_by(it => it.details.schedule.first_day)
 }
 
-pub data BookingToday { key id: Text, title: Text, spell: Spell }
+pub data DayBooking { key id: Text, title: Text, spell: Spell }
 
 // A room's bookings for one day, earliest first.
-pub fn bookings_on(db: State, room_id: Str, date: Date) -> List<BookingToday> {
+pub fn bookings_on(db: State, room_id: Str, date: Date) -> List<DayBooking> {
   db.plans
     .all_with_key(it => it.room_year, (room_id, Int(date.year)))
     .to_list()
     .filter(((_, saved)) => not saved.is_cancelled and saved.details.schedule.covers(date))
     .filter_map(((id, saved)) => {
       booking = try saved.details.schedule.booking
-      BookingToday { id, title: saved.details.title, spell: booking.spell() }
+      DayBooking { id, title: saved.details.title, spell: booking.spell() }
     })
     .sorted_by(it => it.spell.from)
 }

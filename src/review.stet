@@ -3,19 +3,21 @@ import calls { Seen }
 import time
 import server/backend { Now, Staff, Tx, User }
 import server/private_rows { Private }
-import ../share/light
+import ../share/light { brightest, Spell }
 import ../share/report { Report }
 import ../share/schedule { booked_on, is_rest_day }
 import ./access
 import ./audit
 import ./ledger
+import ./plans { DayBooking }
 import ./register { ShownSheet, Version }
 import ./room { Remark }
 import ./sheet { Event, Sheet }
 import ./state { State }
 
 // `adds` is the light that accepting it would add to what's been used, in lux-minutes. `notes` are
-// the guide's, since it was last returned.
+// the guide's, since it was last returned. `dimmer_than` are the bookings that it falls far short
+// of.
 pub data WaitingSheet {
   sheet: ShownSheet,
   usual_lux: Int,
@@ -23,6 +25,7 @@ pub data WaitingSheet {
   is_for_earlier_year: Bool,
   is_overspent: Bool,
   breaks_rest: Bool,
+  dimmer_than: List<DayBooking>,
   adds: Int,
   notes: List<Text>,
 }
@@ -76,6 +79,10 @@ fn waiting_sheet(
     is_for_earlier_year: saved.report.date.year < today.year,
     is_overspent: overspent.has(saved.report.room_id),
     breaks_rest: breaks_rest(db, saved.report),
+    dimmer_than: dimmer_than(
+      saved.report.spells(),
+      plans.bookings_on(db, saved.report.room_id, saved.report.date),
+    ),
     adds: light.dose(accepted + saved.report.spells()) - light.dose(accepted),
     notes: unread.filter(it => not it.remark.is_blank()).map(it => Text(it.remark)),
   }
@@ -86,6 +93,22 @@ fn breaks_rest(db: State, report: Report) -> Bool {
   schedules = ledger.schedules_of(db, report.room_id, report.date.year)
   is_rest_day(schedules, report.date)
     and light.minutes_beyond(report.spells(), booked_on(schedules, report.date)) > 0
+}
+
+// The bookings that are over twice as bright as a sheet, at some minute that both cover. The sheet
+// frees the light that they held there, whatever it reads.
+fn dimmer_than(spells: [Spell], bookings: [DayBooking]) -> List<DayBooking> {
+  claim every booking: DayBooking {
+    result.has(booking)
+      == (bookings.has(booking) and any minute in booking.spell.from..booking.spell.to {
+        0 < brightest(spells, minute) * 2 < booking.spell.lux
+      })
+  }
+
+  counted = light.merged(spells)
+  bookings.filter(
+    booking => counted.any(it => it.overlaps(booking.spell) and it.lux * 2 < booking.spell.lux)
+  )
 }
 
 export mutation accept(conservator: Staff, edit db: State, edit tx: Tx, seen: Seen<Version>) {

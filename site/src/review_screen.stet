@@ -1,7 +1,6 @@
 // The conservator's pile of waiting sheets.
 import calls
 import widgets/toasts
-import ../../share/light { Spell }
 import ../../src/register { Version }
 import ../../src/review { WaitingSheet }
 import ./brightness
@@ -14,6 +13,7 @@ import ./words
 table Caution | label: Str {
   earlier     | "For an earlier year"
   glaring     | "Over twice the usual brightness"
+  dimmer      | "Dimmer than booked"
   overlap     | "Overlaps another sheet"
   overspent   | "Room is over its allowance"
   resting     | "Room was resting"
@@ -21,16 +21,15 @@ table Caution | label: Str {
   corrected   | "Corrected"
 }
 
-fn overlap(a: Spell, b: Spell) -> Bool { a.from < b.to and b.from < a.to }
-
 fn applies(caution: Caution, waiting: WaitingSheet) -> Bool {
   spells = waiting.sheet.report.spells()
   match caution {
     :earlier => waiting.is_for_earlier_year
     :glaring => spells.any(spell => brightness.shade(spell.lux, waiting.usual_lux) is :glaring)
+    :dimmer => not waiting.dimmer_than.is_empty()
     :overlap => waiting.others
       .flat_map(it => it.report.spells())
-      .any(other => spells.any(spell => overlap(spell, other)))
+      .any(other => spells.any(spell => spell.overlaps(other)))
     :overspent => waiting.is_overspent and not spells.is_empty()
     :resting => waiting.breaks_rest
     :note => not waiting.notes.is_empty()
@@ -124,6 +123,13 @@ view Card(waiting: WaitingSheet) {
       for i, spell in @spells key i { <li>{words.spell(spell)}</li> }
       if @spells.is_empty() { <li>"The shutters stayed closed all day."</li> }
     </ul>
+    if not waiting.dimmer_than.is_empty() {
+      <ul class="booked" aria-label="Brighter bookings">
+        for booking in waiting.dimmer_than {
+          <li><strong>{booking.title}</strong>", booked for {words.spell(booking.spell)}"</li>
+        }
+      </ul>
+    }
     for i, note in waiting.notes key i { <blockquote class="remark">{note}</blockquote> }
     <footer>
       <p class="adds">"Adds {words.light(waiting.adds)}"</p>
