@@ -1,0 +1,71 @@
+// A room's average reading, and the warning that it's brighter than usual.
+import test_tabs { css }
+import server/scenarios
+import ./main { play }
+import ./plans { booking, Library, library_on_march, rest }
+import ./review { accept_as }
+import ./sheets { hand_in_as }
+
+with scenarios, test_tabs
+
+fn accept(library: Library, readings: [(Str, Str, Int)]) {
+  accept_as(library.cora, hand_in_as(library.ann, library.id, "2027-03-01", readings))
+}
+
+// What the room's card says of its average, and then what its page does.
+fn said(library: Library) -> List<Text> {
+  tab = library.ann.open_tab("/")
+  on_card = tab.texts(css(".brighter"))
+  tab.click("Library")
+  on_page = tab.texts(css(".working p")).filter(it => it.contains("average"))
+  tab.close()
+  on_card + on_page
+}
+
+fn warnings(lux: Int) -> List<Text> {
+  sooner = "so the light will run out sooner than these hours suggest."
+  [
+    "Readings average {lux} lux. That's brighter than usual, {sooner}",
+    "This year's accepted readings average {lux} lux. That's brighter than the usual figure, {sooner}",
+  ]
+}
+
+const left_out = "Booked times are left out of that average."
+
+test "a bright booking doesn't raise the average, unless it's cancelled" {
+  play(() => {
+    library = library_on_march(2)
+    filming = library.make(booking("Filming", "2027-03-01", "2027-03-01", ("08:00", "10:00", 500)))
+    expect said(library).is_empty()
+
+    accept(library, [("08:00", "10:00", 500)])
+    expect said(library) == ["Booked times are left out, so there's nothing to average yet."]
+
+    accept(library, [("10:00", "13:00", 100)])
+    expect said(library) == ["This year's accepted readings average 100 lux.", left_out]
+    expect library.ledger().budget.figures().used == 1_300 and library.hours() == "3:00"
+
+    library.cancel(filming)
+    expect said(library) == warnings(260)
+  })
+}
+
+test "a dim booking doesn't hide bright visiting hours" {
+  play(() => {
+    library = library_on_march(2)
+    _ = library.make(booking("Cleaning", "2027-03-01", "2027-03-01", ("06:00", "10:00", 20)))
+    accept(library, [("06:00", "10:00", 20), ("10:00", "13:00", 200)])
+    expect said(library) == warnings(200) + [Text(left_out)] and library.hours() == "3:30"
+  })
+}
+
+test "a booking that no accepted reading falls in leaves nothing out, and nor does a rest" {
+  play(() => {
+    library = library_on_march(2)
+    _ = library.make(booking("Cleaning", "2027-03-01", "2027-03-01", ("06:00", "10:00", 20)))
+    _ = library.make(rest("2027-03-01", "2027-03-01"))
+    _ = hand_in_as(library.ann, library.id, "2027-03-01", [("06:00", "10:00", 20)])
+    accept(library, [("10:00", "13:00", 100)])
+    expect said(library) == ["This year's accepted readings average 100 lux."]
+  })
+}
