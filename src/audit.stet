@@ -222,6 +222,57 @@ pub spec fn held_in_year(db: State, room_id: Str, room: Room, year: time.Year) -
   dates_in(year).sum(date => held_on(db, room_id, room, date))
 }
 
+// The accepted reading for a minute, or 0 if there's none or the minute is booked.
+pub spec fn unbooked_lux_at(db: State, room_id: Str, date: Date, minute: Int) -> Int {
+  is_booked = lux_at(bookings_on(db, room_id, date), minute) > 0
+  if is_booked { 0 } else { lux_at(readings_on(db, room_id, date, :accepted), minute) }
+}
+
+pub spec fn unbooked_light_on(db: State, room_id: Str, date: Date) -> Int {
+  range_list(0, 24 * 60).sum(minute => unbooked_lux_at(db, room_id, date, minute))
+}
+
+pub spec fn unbooked_minutes_on(db: State, room_id: Str, date: Date) -> Int {
+  range_list(0, 24 * 60).count(minute => unbooked_lux_at(db, room_id, date, minute) > 0)
+}
+
+// The average over the year's accepted minutes that aren't booked, to the nearest lux.
+pub spec fn average_lux(db: State, room_id: Str, year: time.Year) -> Int? {
+  minutes = dates_in(year).sum(date => unbooked_minutes_on(db, room_id, date))
+  light = dates_in(year).sum(date => unbooked_light_on(db, room_id, date))
+  if minutes == 0 { none } else { (light + minutes / 2) / minutes }
+}
+
+// The hours already allow for a booking, so its readings mustn't raise a warning or hide one.
+pub proof fn booked_readings_change_no_average(
+  db: State,
+  other: State,
+  room_id: Str,
+  year: time.Year,
+) {
+  require identical(other.plans, db.plans)
+  require every date: Date {
+    every minute: Int {
+      bookings_on(db, room_id, date).any(booking => booking.covers(minute))
+        or lux_at(readings_on(other, room_id, date, :accepted), minute)
+          == lux_at(readings_on(db, room_id, date, :accepted), minute)
+    }
+  }
+
+  claim average_lux(other, room_id, year) == average_lux(db, room_id, year)
+
+  prove every date: Date {
+    every minute: Int {
+      unbooked_lux_at(other, room_id, date, minute) == unbooked_lux_at(db, room_id, date, minute)
+    }
+  }
+
+  prove every date: Date {
+    unbooked_light_on(other, room_id, date) == unbooked_light_on(db, room_id, date)
+      and unbooked_minutes_on(other, room_id, date) == unbooked_minutes_on(db, room_id, date)
+  }
+}
+
 // A returned sheet says that the shutters were open then, and no booking or waiting or accepted
 // sheet does.
 pub spec fn is_only_returned(db: State, room_id: Str, date: Date, minute: Int) -> Bool {

@@ -41,6 +41,10 @@ export query today(user: User, db: State, now: Now) -> Board {
       and audit.is_budget_of(shown.budget, db, shown.id, room, result.today.year, result.today)
   }
 
+  claim succeeds and every shown in result.rooms {
+    shown.measured_lux == audit.average_lux(db, shown.id, result.today.year)
+  }
+
   // It has just the rooms that are in use.
   claim succeeds and every id: Text {
     result.rooms.any(shown => shown.id == id) == (db.rooms.row(id)?.is_retired == false)
@@ -72,6 +76,7 @@ fn room_today(db: State, id: Str, room: Room, date: Date) -> RoomToday {
     audit.never_overspends(result.budget, db, id, date.year, date)
   }
 
+  claim result.measured_lux == audit.average_lux(db, id, date.year)
   claim (result.minutes_today is not none) == audit.has_sheet(db, id, date)
   claim if result.minutes_today is some(minutes) { minutes == audit.minutes_open_on(db, id, date) }
 

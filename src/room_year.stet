@@ -40,6 +40,10 @@ export query get(_: User, db: State, now: Now, id: Text, asked: time.Year?) -> R
     audit.is_budget_of(result.ledger.budget, db, id, room, result.year, result.today)
   }
 
+  claim if succeeds {
+    result.measured_lux == audit.average_lux(db, id, result.year)
+  }
+
   // The allowance that the conservator's form offers is the one that the hours come from.
   claim if succeeds and result.year == result.today.year {
     result.room.allowance == result.ledger.budget.allowance
