@@ -25,6 +25,7 @@
 - A withdrawn sheet counts for nothing, and nor does the reading on a returned one.
 - Each booked minute that no waiting or accepted sheet covers is *held*, once, at the brightest booking that covers it, even after its day. If it's on a returned sheet too, it's held at the room's usual brightness if that's brighter. Held light comes off that year's allowance before the daily hours are worked out.
 - Each minute that a returned sheet covers, and no booking or waiting or accepted sheet does, is set aside once, at the room's usual brightness, before the daily hours are worked out. That goes for every day of the year that isn't listed as missing, including today and before the season is set, though "Today's hours" below says when the hours leave today's out.
+- Readings at booked minutes never change a room's average.
 - A rest day isn't one of that room's open days left, and is never missing. Bookings and sheets on it count as on any other day.
 - The suggested daily hours are rounded down to a quarter of an hour. Kept to on every open day that's left, which today means for the time that's left, at the room's usual brightness, they never overspend the allowance, even if the shutters were open as long on each missing day, and at the times on the other days' returned sheets, and all the held light falls too.
 - Nobody can book light that the room can't afford, even when two conservators book at once. Making or changing a booking is refused if that would raise its year's total of used, waiting, set-aside and held light, and leave it over the allowance. Sheets and allowances are never refused because of a booking.
@@ -45,7 +46,8 @@ These apply on a day that's one of the room's open days left. On a closed day or
 - No plan is ever deleted or moved to another room, and each says who really last changed it, and when. Cancelling is final, and a cancelled plan counts for nothing.
 
 ## Other rules that people will notice
-- A room's usual brightness is a figure that the conservator sets. The room's page shows the average of the accepted readings beside it. When that's more than a tenth higher, the page and the room's card warn of it, but only while their headline is hours above zero.
+- A room's usual brightness is a figure that the conservator sets. The room's page shows the year's average beside it, to the nearest lux. When that's more than a tenth higher, the page and the room's card warn of it, but only while their headline is hours above zero.
+- The average goes by just the accepted minutes that no booking covers, ignoring cancelled bookings. With no such minutes, there's no average or warning. Where accepted minutes were left out, the room's page says so, even if they all were.
 - The year begins on January 1, by the house's clock. A season lies within one year, so a winter opening is entered as part of two. Nothing is carried over, whether it was saved or overspent.
 - The daily hours are never longer than the visiting day. An open day counts as one that's left until midnight, even once its sheet is in.
 - Once any time has come off today's hours, the room's card and page say what remains, to the minute, as in "1 h 10 min left today" or "None left today". That's only beside hours above zero, and the time of day makes no difference.

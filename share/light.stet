@@ -161,6 +161,66 @@ pub fn minutes_beyond(spells: [Spell], others: [Spell]) -> Int {
   minutes_open(spells + others) - minutes_open(others)
 }
 
+// Some minutes for which the shutters were open, and the light that fell in them.
+pub data Exposure { minutes: Int, lux_minutes: Int }
+
+// To the nearest lux.
+pub fn Exposure.average_lux(self) -> Int? {
+  if @minutes == 0 { none } else { (@lux_minutes + @minutes / 2) / @minutes }
+}
+
+// The brightest of `spells` at this minute, or 0 if any of `others` covers it.
+pub fn lux_beyond(spells: [Spell], others: [Spell], minute: Int) -> Int {
+  if brightest(others, minute) > 0 { 0 } else { brightest(spells, minute) }
+}
+
+spec fn light_beyond_before(spells: [Spell], others: [Spell], end: Int) -> Int {
+  range_list(0, end).sum(minute => lux_beyond(spells, others, minute))
+}
+
+spec fn minutes_beyond_before(spells: [Spell], others: [Spell], end: Int) -> Int {
+  range_list(0, end).count(minute => lux_beyond(spells, others, minute) > 0)
+}
+
+// The minutes that `spells` cover and `others` don't, each at its brightest reading.
+pub fn exposure_beyond(spells: [Spell], others: [Spell]) -> Exposure {
+  claim result.minutes == minutes_beyond_before(spells, others, minutes_in_day)
+  claim result.lux_minutes == light_beyond_before(spells, others, minutes_in_day)
+
+  both = spells + others
+  var minutes = 0, lux_minutes = 0, from: Minute = 0
+  while from < minutes_in_day {
+    invariant minutes == minutes_beyond_before(spells, others, from)
+    invariant lux_minutes == light_beyond_before(spells, others, from)
+
+    (to, lux) = (next_change(both, from), lux_beyond(spells, others, from))
+    proof steady_beyond(spells, others, from, to)
+    if lux > 0 { minutes += to - from }
+    lux_minutes += lux * (to - from)
+    from = to
+  }
+
+  Exposure { minutes, lux_minutes }
+}
+
+// While no spell begins or ends, every minute adds as much as the first.
+proof fn steady_beyond(spells: [Spell], others: [Spell], from: Int, to: Int) {
+  require 0 <= from <= to <= minutes_in_day
+  require every spell in spells + others {
+    not (from < spell.from < to) and not (from < spell.to < to)
+  }
+
+  spec lux = lux_beyond(spells, others, from)
+  claim light_beyond_before(spells, others, to)
+    == light_beyond_before(spells, others, from) + lux * (to - from)
+  claim minutes_beyond_before(spells, others, to)
+    == minutes_beyond_before(spells, others, from) + if lux > 0 { to - from } else { 0 }
+
+  steady_light(spells, from, to)
+  steady_light(others, from, to)
+  if from < to { steady_beyond(spells, others, from, to - 1) }
+}
+
 // A day's spells, by where they come from. `reported` are on its waiting and accepted sheets.
 pub data BookedDay { booked: List<Spell>, reported: List<Spell>, returned: List<Spell> }
 

@@ -2,7 +2,7 @@
 // date.
 import time { Date }
 import ../share/budget { Budget, TodaysSheets }
-import ../share/light { BookedDay, brightest, light_before, minutes_in_day, Spell }
+import ../share/light { BookedDay, brightest, Exposure, light_before, minutes_in_day, Spell }
 import ../share/report { Reading }
 import ../share/schedule { booked_on, is_rest_day, Schedule }
 import ../share/season { are_in_order, dates_in }
@@ -48,12 +48,6 @@ pub data Ledger {
   days_left: List<Date>,
   held_days: List<HeldDay>,
   is_resting: Bool,
-}
-
-// The average of the accepted readings, weighted by how long each lasted.
-pub fn Ledger.measured_lux(self) -> Int? {
-  minutes = @days.sum(day => light.minutes_open(day.accepted))
-  if minutes == 0 { none } else { (@budget.accepted + minutes / 2) / minutes }
 }
 
 pub fn of_room(db: State, id: Str, room: Room, year: time.Year, today: Date) -> Ledger {
@@ -406,6 +400,35 @@ fn held_on(db: State, id: Str, room: Room, date: Date, schedules: [Schedule]) ->
   }
 
   day.held(room.details.usual_lux)
+}
+
+// The year's accepted minutes that no booking covers, which are what the room's average goes by.
+pub fn unbooked(db: State, id: Str, year: time.Year, days: [Day]) -> Exposure {
+  proved require are_days_of(days, db, id, year)
+  claim result.average_lux() == audit.average_lux(db, id, year)
+
+  schedules = schedules_of(db, id, year)
+  by_day = dates_in(year).map(date => unbooked_on(db, id, date, days, schedules))
+  Exposure { minutes: by_day.sum(it => it.minutes), lux_minutes: by_day.sum(it => it.lux_minutes) }
+}
+
+fn unbooked_on(db: State, id: Str, date: Date, days: [Day], schedules: [Schedule]) -> Exposure {
+  proved require are_days_of(days, db, id, date.year)
+  proved require are_schedules_of(schedules, db, id, date.year)
+  claim result.minutes == audit.unbooked_minutes_on(db, id, date)
+  claim result.lux_minutes == audit.unbooked_light_on(db, id, date)
+
+  day = days.first_where(it => it.date == date) else {
+    prove every minute: Int { audit.unbooked_lux_at(db, id, date, minute) == 0 }
+    return Exposure { minutes: 0, lux_minutes: 0 }
+  }
+
+  booked = booked_spells(db, id, date, schedules)
+  prove every minute: Int {
+    light.lux_beyond(day.accepted, booked, minute) == audit.unbooked_lux_at(db, id, date, minute)
+  }
+
+  light.exposure_beyond(day.accepted, booked)
 }
 
 // Whether a booking still holds light on a past day. `days` are those of its year that have a

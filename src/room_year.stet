@@ -12,7 +12,8 @@ import ./state { State }
 pub data ShownAllowance { lux_hours: Int, set_on: Date, name: Text, reason: Text }
 
 // `open_days` are all of that year's, and `allowances` are newest first. This year's `plans` are
-// followed by next year's.
+// followed by next year's. `leaves_out_bookings` says that some accepted minutes are booked, and so
+// aren't part of `measured_lux`.
 pub data RoomYear {
   room: ListedRoom,
   year: time.Year,
@@ -20,6 +21,7 @@ pub data RoomYear {
   today: Date,
   ledger: Ledger,
   measured_lux: Int?,
+  leaves_out_bookings: Bool,
   open_days: List<Date>,
   allowances: List<ShownAllowance>,
   plans: List<ShownPlan>,
@@ -57,6 +59,7 @@ export query get(_: User, db: State, now: Now, id: Text, asked: time.Year?) -> R
   for past in first_year..=today.year { years.push(past) }
   summed = ledger.of_room(db, id, saved, year, today)
   proof audit.true_budgets_never_overspend(summed.budget, db, id, saved, year, today)
+  unbooked = ledger.unbooked(db, id, year, summed.days)
   var listed_plans = plans.listed(db, id, year, summed.days, today)
   if year == today.year {
     listed_plans.append(plans.listed(db, id, year + 1, [], today))
@@ -67,7 +70,8 @@ export query get(_: User, db: State, now: Now, id: Text, asked: time.Year?) -> R
     year,
     years,
     today,
-    measured_lux: summed.measured_lux(),
+    measured_lux: unbooked.average_lux(),
+    leaves_out_bookings: unbooked.lux_minutes < summed.budget.accepted,
     ledger: summed,
     open_days: db.season(year).open_days_from(Date { year, month: 1, day: 1 }),
     allowances: saved.allowances.reversed().map(it => ShownAllowance {

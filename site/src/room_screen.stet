@@ -40,6 +40,7 @@ view RoomScreen(id: Text, year: time.Year? = none) at "/rooms/{id}" in Shell {
     <Advice
       budget={@shown.ledger.budget}
       measured_lux={@shown.measured_lux}
+      leaves_out_bookings={@shown.leaves_out_bookings}
       is_resting={@shown.ledger.is_resting}
     />
   }
@@ -53,7 +54,7 @@ view RoomScreen(id: Text, year: time.Year? = none) at "/rooms/{id}" in Shell {
   </div>
 }
 
-view Advice(budget: Budget, measured_lux: Int?, is_resting: Bool) {
+view Advice(budget: Budget, measured_lux: Int?, leaves_out_bookings: Bool, is_resting: Bool) {
   live left = budget.figures().left
 
   <div class="card advice">
@@ -74,6 +75,15 @@ view Advice(budget: Budget, measured_lux: Int?, is_resting: Bool) {
           "This year's accepted readings average {words.lux(lux)}."
           if is_brighter {
             " That's brighter than the usual figure, so the light will run out sooner than these hours suggest."
+          }
+        </p>
+      }
+      if leaves_out_bookings {
+        <p>
+          if measured_lux is none {
+            "Booked times are left out, so there's nothing to average yet."
+          } else {
+            "Booked times are left out of that average."
           }
         </p>
       }
