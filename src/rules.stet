@@ -4,7 +4,7 @@ import time { Date }
 import server/members { Members }
 import server/private_rows
 import ./ledger
-import ./name_key { name_key }
+import ./name_key { name_key, refusal }
 import ./roles
 import ./room { Room }
 import ./sheet { Event, Sheet }
@@ -17,6 +17,15 @@ pub fn peoples_names_differ(before: State, after: State) -> Bool {
       .to_list()
       .all(((other_id, other)) => { other_id == id or name_key(other) != name_key(name) })
   })
+}
+
+pub fn new_names_are_legible(before: State, after: State) -> Bool {
+  after.names.all_new_values(before.names, name => name, name => refusal(name) is none)
+    and after.rooms.all_new_values(
+      before.rooms,
+      room => room.details.name,
+      name => refusal(name) is none,
+    )
 }
 
 // This looks at every open invitation, since a change to its sender's account edits no row here.

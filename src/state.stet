@@ -129,6 +129,12 @@ pub State is saved_state.Stored {
       tx.keeps_rule("nobody is given another's name", rules.peoples_names_differ(before, after))
     proved require kept_people_apart
 
+    kept_legible = tx.keeps_rule(
+      "no new or changed name is blank, or has a direction control",
+      rules.new_names_are_legible(before, after),
+    )
+    proved require kept_legible
+
     // The accounts are Stet's, so this one is only checked.
     tx.guard_rule(
       "an invitation is only open while its sender is a conservator, and isn't disabled",

@@ -86,6 +86,13 @@ test "nobody is given another's name" {
   }) == "nobody is given another's name"
 }
 
+test "no new or changed name is blank, or has a direction control" {
+  (name, id) = (each("\u{2800}", "\u{202e}nna"), each("library", "hall"))
+  expect verdict("cora", (db, _) => db.names.put("bo", name)).starts_with("no new or changed name")
+  expect verdict("cora", (db, _) => db.rooms.put(id, room_allowed([1_000], name: name)))
+    .starts_with("no new or changed name")
+}
+
 test "an invitation is only open while its sender is a conservator, and isn't disabled" {
   (role, is_disabled, is_withdrawn) = (each(Role.all), each(false, true), each(false, true))
   var after = State {}, tx = tx_of("cora")
