@@ -14,6 +14,7 @@
 - Only a conservator can accept or return a sheet, and only as it was when they saw it.
 - Nobody hands in a sheet in someone else's name, or changes what someone else wrote.
 - Nobody can take or be given a name that someone else has, even someone who's disabled.
+- No new or changed name of a person or a room is blank, or has a direction control, U+202A to U+202E or U+2066 to U+2069.
 - A guide's notes on a sheet, and the reasons for returning it, are read only by that guide and the conservators.
 
 ### Counting the light
@@ -69,7 +70,8 @@ These apply on a day that's one of the room's open days left. On a closed day or
 - Once the season is set, a past open day with no waiting or accepted sheet is listed as missing unless it's a rest day, from the day that the room was added or its first sheet that year. That's its earliest sheet that isn't withdrawn, so it may be a returned one.
 - A day that a room spent wholly retired is never missing. The day that it was retired and the day that it came back, by the house's clock at the time, still need a sheet. One that's handed in afterward for a retired day counts like any other.
 - In every year, a retired room lists just the missing days that it would if it were brought back today. Its page doesn't offer them for handing in, and says to bring it back first.
-- Two names are the same if they differ only in case, spacing or invisible characters. A look-alike letter from another alphabet makes a different name.
+- Two names are the same if they differ only in case, spacing or invisible characters. In a name, U+2800, the blank Braille pattern, counts as a space. A look-alike letter from another alphabet makes a different name.
+- A name that's already saved stays, even if it couldn't be given now, and blocks nothing else that its person or room does. Any change to it, even of its case, has to pass the rules for a new name.
 - Disabling or demoting a conservator withdraws every invitation of theirs that hasn't been taken up, whatever its role. Enabling or promoting them again doesn't revive it, and people who have joined stay. A link that the invitee asks to have sent again is still the same invitation.
 - A conservator who's added by ADMIN_EMAIL is called "Conservator", with a number if that's taken.
 - No two rooms have the same name. A retired room leaves the first screen and takes no new sheets, but keeps its record and can be brought back.

@@ -4,7 +4,7 @@ import error
 import server/backend { Password, Session, User }
 import ../share/joining { anyone_may_join }
 import ./account_mail
-import ./name_key { name_key }
+import ./name_key { name_key, refusal }
 import ./roles
 import ./state { database, State }
 
@@ -18,13 +18,16 @@ pub fn is_name_free(db: State, user_id: Str, name: Str) -> Bool {
 }
 
 // A sheet shows only its guide's name, so someone with another's could pass for them.
-pub fn set_name(edit db: State, user_id: Str, name: UserName) {
-  if not is_name_free(db, user_id, name) {
-    fail error.bad_request(
-      "Someone else here has that name. Add an initial, to tell the two apart."
-    )
-  }
+pub fn name_refusal(db: State, user_id: Str, name: Str) -> error.Sentence? {
+  if refusal(name) is some(reason) { return reason }
+  if is_name_free(db, user_id, name) { return none }
+  "Someone else here has that name. Add an initial, to tell the two apart."
+}
 
+pub fn set_name(edit db: State, user_id: Str, name: UserName) {
+  // A name that an earlier release saved can be kept, even if it couldn't be given now.
+  if db.names.get(user_id) == name { return }
+  if name_refusal(db, user_id, name) is some(reason) { fail error.bad_request(reason) }
   db.names.put(user_id, name)
 }
 

@@ -1,11 +1,12 @@
 // People tell rooms and each other apart by name, so two names mustn't read the same.
+import error
 import unicode
 
 // Names with the same key differ only in case, spacing, invisible characters or how a letter is
 // encoded. A letter from another alphabet that looks alike still makes a different key.
 pub fn name_key(name: Str) -> Text {
   var visible = ""
-  for character in name.chars {
+  for character in with_plain_spaces(name).chars {
     if not unicode.is_default_ignorable(character) { visible.push_char(character) }
   }
 
@@ -14,7 +15,7 @@ pub fn name_key(name: Str) -> Text {
 
 // Why nobody, and no room, may be given this name, or none if they may. It isn't a `where` on the
 // saved types, since a name that an earlier release saved has to stay.
-pub fn refusal(name: Str) -> Str? {
+pub fn refusal(name: Str) -> error.Sentence? {
   if with_plain_spaces(name).is_blank() { return "Enter a name that isn't blank." }
   if name.chars.any(is_direction_control) {
     return "That name has a hidden character that changes the direction of text. Type it again without it."

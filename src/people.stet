@@ -10,6 +10,7 @@ import server/password_reset
 import ./account
 import ./account { UserName }
 import ./account_mail
+import ./name_key
 import ./roles
 import ./roles { Role }
 import ./state { database, State }
@@ -30,10 +31,10 @@ pub fn add_first_conservator() {
 
 // This can't refuse, since it may be the only way back into the app.
 fn stand_in_name(db: State, id: Str) -> UserName {
-  claim account.is_name_free(db, id, result)
+  claim account.is_name_free(db, id, result) and name_key.refusal(result) is none
 
   var name: UserName = "Conservator", number = 1
-  while not account.is_name_free(db, id, name) {
+  while account.name_refusal(db, id, name) is not none {
     number += 1
     name = "Conservator {number}"
   }
@@ -94,6 +95,10 @@ export mutation withdraw(staff: Staff, edit db: State, edit tx: Tx, id: Text) {
 // Otherwise a conservator who's removed could get back in, by inviting another address of theirs.
 fn withdraw_all_from(staff: Staff, edit db: State, edit tx: Tx, sender_id: Str) {
   for (id, sent_by) in db.invited_by.all().to_list() {
+    invariant every other: Text {
+      db.names.row(other) is none or db.names.row(other) == (old db).names.row(other)
+    }
+
     if sent_by == sender_id { withdraw(staff, edit db, edit tx, id) }
   }
 }

@@ -5,7 +5,7 @@ import server/backend { Now, Staff, Tx, User }
 import ../share/units { LuxHours }
 import ./access
 import ./audit
-import ./name_key { name_key }
+import ./name_key { name_key, refusal }
 import ./room { Allowance, Remark, Room, RoomDetails }
 import ./state { State }
 
@@ -35,7 +35,7 @@ export mutation add(
   allowance: LuxHours,
 ) -> Text {
   id = tx.new_id()
-  check_name_is_free(db, id, details.name)
+  check_name(db, id, details.name)
   first = Allowance {
     lux_hours: allowance,
     set_on: db.today(tx.now),
@@ -55,7 +55,7 @@ export mutation set_details(
 ) -> RoomDetails {
   saved = access.room(db, id)
   details = change.over(saved.details)
-  check_name_is_free(db, id, details.name)
+  check_name(db, id, details.name)
   db.rooms.put(id, Room { ..saved, details })
   details
 }
@@ -120,7 +120,10 @@ export mutation set_retired(_: Staff, edit db: State, now: Now, id: Text, is_ret
 }
 
 // Guides choose a room by its name, so two with the same one would split its light between them.
-fn check_name_is_free(db: State, id: Str, name: Str) {
+pub fn check_name(db: State, id: Str, name: Str) {
+  // A name that an earlier release saved can be kept, even if it couldn't be given now.
+  if db.rooms.get(id)?.details.name == name { return }
+  if refusal(name) is some(reason) { fail calls.invalid(reason.text(), field: "name") }
   wanted = name_key(name)
   for row in db.rooms.all() {
     if row.key() != id and name_key(row.value().details.name) == wanted {

@@ -20,7 +20,10 @@ pub fn peoples_names_differ(before: State, after: State) -> Bool {
 }
 
 pub fn new_names_are_legible(before: State, after: State) -> Bool {
-  after.names.all_new_values(before.names, name => name, name => refusal(name) is none)
+  after.names.all_changes(before.names, (_, old_name, new_name) => {
+    name = new_name else return true
+    old_name == name or refusal(name) is none
+  })
     and after.rooms.all_new_values(
       before.rooms,
       room => room.details.name,

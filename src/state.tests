@@ -1,10 +1,15 @@
 // These tests break each rule in `State.rules` on purpose. The mutations never do, so nothing else
 // would notice if a rule were weakened or removed. Each says which rule has to refuse the change,
 // since another might hide that this one is gone.
+import calls { Edit }
 import time
+import server/backend
 import server/saved_state { Tx }
 import ../share/report { Report, Status }
 import ../share/season { Exception }
+import ./account
+import ./rooms
+import ./sheets
 import ./plans { booking, rest }
 import ./room { Allowance, RoomDetails }
 
@@ -91,6 +96,34 @@ test "no new or changed name is blank, or has a direction control" {
   expect verdict("cora", (db, _) => db.names.put("bo", name)).starts_with("no new or changed name")
   expect verdict("cora", (db, _) => db.rooms.put(id, room_allowed([1_000], name: name)))
     .starts_with("no new or changed name")
+}
+
+// The names of guides and of rooms, which are also their ids.
+const earlier_names: [Str] = ["ann", "ann\u{2800}", "\u{202e}nna", "\u{2800}"]
+
+fn from_an_earlier_release() -> State {
+  var db = State {}
+  for name in earlier_names {
+    db.names.put(name, name)
+    db.rooms.put(name, room_allowed([1_000], name: name))
+  }
+
+  db
+}
+
+test "a name that's already saved can be kept, and doesn't block its guide or its room" {
+  (before, name) = (from_an_earlier_release(), each(earlier_names))
+  expect verdict_from(before, name, (db, tx) => {
+    var own = copy tx
+    user = backend.fake_user(name)
+    _ = sheets.hand_in(user, edit db, edit own, sheet_by(name, room_id: name).report, "")
+    _ = account.rename(user, edit db, Edit.of(name, name))
+  }) == "allowed"
+
+  expect verdict_from(before, "cora", (db, _) => {
+    rooms.check_name(db, name, name)
+    _ = db.rooms.update(name, room => { room.details.usual_lux = 50 })
+  }) == "allowed"
 }
 
 test "an invitation is only open while its sender is a conservator, and isn't disabled" {
