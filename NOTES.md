@@ -1,7 +1,7 @@
 # Notes
 
 ## Open questions
-- Should the hours stay steady even when that would overspend the allowance? Today's sheets can be brighter than usual or than was booked, or run past the hours. For now the brief's rule that the hours never overspend comes first, so in just that case they drop at once. With 4,000 lux-hours for ten days at 100 lux, an hour at 200 lux today turns 4 h into 3 h 45 min, with 2 h 45 min left.
+There are none.
 
 ## Rules that must always hold
 ### Who may see and do what
@@ -73,6 +73,7 @@ These apply on a day that's one of the room's open days left. On a closed day or
 - Two names are the same if they differ only in case, spacing or invisible characters. In a name, U+2800, the blank Braille pattern, counts as a space. A look-alike letter from another alphabet makes a different name.
 - A name that's already saved stays, even if it couldn't be given now, and blocks nothing else that its person or room does. Any change to it, even of its case, has to pass the rules for a new name.
 - Disabling or demoting a conservator withdraws every invitation of theirs that hasn't been taken up, whatever its role. Enabling or promoting them again doesn't revive it, and people who have joined stay. A link that the invitee asks to have sent again is still the same invitation.
+- If an invitation can't be delivered, only the server's log says so, and People still lists them as invited.
 - A conservator who's added by ADMIN_EMAIL is called "Conservator", with a number if that's taken.
 - No two rooms have the same name. A retired room leaves the first screen and takes no new sheets, but keeps its record and can be brought back.
 - A search of the sheets can be up to 500 bytes long.

@@ -1,4 +1,5 @@
 # Reviews
+The three bugs below have been fixed. So have the second review's first question, about a sheet that's dimmer than was booked, and its first smaller thing, about the average. The owner has settled the other questions as they stand, along with the one that was open in NOTES.md. README.md's limits list those that can let a room be overspent.
 
 ## January 9, 2027, at 8b3bd25
 Two bugs were found, and neither changes the light or the hours of a room that's in use.
