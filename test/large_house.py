@@ -4,6 +4,7 @@
 Each room's total is then compared with one that's painted here, minute by minute. So is the
 light that's held in a room with several hundred bookings, some of which last all year, and
 the time that comes off today's hours in a room with several hundred full sheets for today.
+The booked room also gets a full pile of sheets, for Review's flags and the room's average.
 """
 import datetime
 import random
@@ -42,7 +43,7 @@ def fill_room(number):
 
 
 def book_room(room_id, count):
-    """Books this year, which has no sheets, and returns the lux-minutes that are held."""
+    """Books this year, which has no sheets, and returns the last schedule and each day's booked minutes."""
     dice = random.Random(count)
     new_year = datetime.date(YEAR + 1, 1, 1)
     painted = [[0] * 1440 for _ in range(365)]
@@ -59,7 +60,7 @@ def book_room(room_id, count):
             "booking": {"id": 0, "opened": clock(opened), "closed": clock(closed), "lux": lux},
         }
         call("plans/make", room_id=room_id, details={"title": "x" * 60, "schedule": schedule})
-    return schedule, sum(map(sum, painted))
+    return schedule, painted
 
 
 def fill_today(room_id, count):
@@ -76,6 +77,28 @@ def fill_today(room_id, count):
     return date, len(covered)
 
 
+def check_booked_pile(room_id, booked):
+    """Hands in and accepts 60 full sheets for January 1, whose booked minutes are given."""
+    dice, painted, is_dimmer = random.Random(60), [0] * 1440, {}
+    for number in range(60):
+        rows = [(at, dice.randrange(1 + number % 2 * 20, 300)) for at in dice.sample(range(1439), 48)]
+        readings = [
+            {"id": n, "opened": clock(at), "closed": clock(at + 1), "lux": lux}
+            for n, (at, lux) in enumerate(rows)
+        ]
+        report = {"room_id": room_id, "date": f"{YEAR + 1}-01-01", "readings": readings}
+        sheet_id = call("sheets/hand_in", report=report, note="")
+        is_dimmer[sheet_id] = any(lux * 2 < booked[at] for at, lux in rows)
+        for at, lux in rows:
+            painted[at] = max(painted[at], lux)
+    pile = timed("review/pile")["oldest"]
+    assert {it["sheet"]["id"]: bool(it["dimmer_than"]) for it in pile} == is_dimmer
+    call("review/accept_all", seen=[{"id": sheet_id, "revision": 1} for sheet_id in is_dimmer])
+    unbooked = [lux for lux, booked_lux in zip(painted, booked) if lux and not booked_lux]
+    average = timed("room_year/get", id=room_id, asked=YEAR + 1)["measured_lux"]
+    assert abs(average - sum(unbooked) / len(unbooked)) <= 0.5, average
+
+
 def timed(path, **arguments):
     began = time.monotonic()
     result = call(path, **arguments)
@@ -89,7 +112,8 @@ try:
     with ThreadPoolExecutor(ROOMS) as pool:
         totals = dict(pool.map(fill_room, range(ROOMS)))
     booked_id = next(iter(totals))
-    schedule, held = book_room(booked_id, BOOKINGS)
+    schedule, booked_days = book_room(booked_id, BOOKINGS)
+    held = sum(map(sum, booked_days))
 
     server.kill()
     server.wait()
@@ -105,6 +129,7 @@ try:
     assert timed("plans/preview", room_id=booked_id, id="", schedule=schedule)["after"]["held"] == held
     assert len(timed("board/today")["rooms"]) == ROOMS
     assert timed("sheet_list/find", query={"search": "room", "sort": "room"})["total"] == ROOMS * 500
+    check_booked_pile(booked_id, booked_days[0])
 
     date, covered = fill_today(room_id, SHEETS_TODAY)
     busy = timed("room_year/get", id=room_id, asked=None)
