@@ -1,16 +1,4 @@
-pub fn day(text: Str) -> Date { Date.parse(text) else panic("that isn't a date") }
-pub fn clock(text: Str) -> TimeOfDay { TimeOfDay.parse(text) else panic("that isn't a time") }
-
-// The weekends of March 2027 are the 6th and 7th, and so on to the 27th and 28th.
-pub fn march_weekends() -> Season {
-  Season {
-    first_day: day("2027-03-06"),
-    last_day: day("2027-03-28"),
-    weekdays: [:saturday, :sunday],
-    doors_open: clock("10:30"),
-    doors_close: clock("16:00"),
-  }
-}
+import ../src/helpers { clock, day, march_weekends }
 
 test "the days left include today and the last day, and only the weekdays that open" {
   season = march_weekends()

@@ -2,17 +2,17 @@ import calls { Edit, Seen }
 import server/access_test { Customer }
 import server/scenarios { TestClient, anonymous }
 import server/two_worlds
-import ../share/season { day }
-import ./account { joined, signed_in }
-import ./main { play }
-import ./people { invited }
-import ./plans { rest }
-import ./review { as_seen, return_as, withdraw_as }
-import ./rooms { add_room }
-import ./sheets { hand_in_as, report_of }
-import ./register { Version }
 import ./calendar
+import ./helpers {
+  add_room, as_seen, day, hand_in_as, invited, joined, Library, report_of, rest, return_as,
+  signed_in, withdraw_as,
+}
+import ./main { play }
+import ./people
+import ./plans
+import ./register { Version }
 import ./review
+import ./sheets
 
 // This fails if a guide can see or change what's another's, or use what's only for conservators. It
 // finds each export by itself. What the whole house shares is listed here.

@@ -1,10 +1,8 @@
 // A room's average reading, and the warning that it's brighter than usual.
 import test_tabs { css }
 import server/scenarios
+import ./helpers { accept_as, booking, hand_in_as, Library, library_on_march, rest }
 import ./main { play }
-import ./plans { booking, Library, library_on_march, rest }
-import ./review { accept_as }
-import ./sheets { hand_in_as }
 
 with scenarios, test_tabs
 

@@ -1,33 +1,12 @@
 import test_tabs { css }
-import server/scenarios { TestClient, becomes_true, kill, start, wait }
-import ../share/season { clock, day, march_weekends, Season, Weekday }
-import ./account { joined, signed_in }
-import ./calendar { save_season }
-import ./main { play, skip_days }
-import ./plans { booking, library_on_march, rest }
-import ./review { accept_as, return_as }
-import ./rooms { add_room }
-import ./sheets { hand_in_as }
+import server/scenarios { becomes_true, kill, start, wait }
+import ./helpers {
+  accept_as, add_room, before_march_weekends, booking, hand_in_as, joined, Library,
+  library_on_march, rest, return_as, signed_in, skip_days,
+}
+import ./main { play }
 
 with scenarios, test_tabs
-
-// Returns the conservator and a guide, with eight open days of 5 h 30 min to come.
-pub fn before_march_weekends() -> (TestClient, TestClient) {
-  cora = signed_in("admin")
-  save_season(cora, march_weekends())
-  (cora, joined("ann"))
-}
-
-// Opens the house from 10:00 to 17:00 on every day from March 1, which is when a scene starts.
-pub fn open_daily_until(conservator: TestClient, last_day: Str) {
-  save_season(conservator, Season {
-    first_day: day("2027-03-01"),
-    last_day: day(last_day),
-    weekdays: Weekday.all,
-    doors_open: clock("10:00"),
-    doors_close: clock("17:00"),
-  })
-}
 
 test "each room shows the hours that it can afford, and the light that it has used" {
   play(() => {

@@ -2,12 +2,13 @@
 import calls { Edit }
 import tasks
 import server/scenarios { kill, start }
-import ./main { play, skip_days }
-import ./people { invited }
-import ./plans { booking, Library, library_on_march, rest }
-import ./review { accept_as, return_as, withdraw_as }
-import ./sheets { hand_in_as }
+import ./helpers {
+  accept_as, booking, filming, hand_in_as, invited, Library, library_on_march, rest, return_as,
+  skip_days, withdraw_as,
+}
+import ./main { play }
 import ./plan { PlanDetails }
+import ./plans
 import ./rooms
 
 with scenarios
@@ -96,10 +97,6 @@ test "a booking waits for its sheet from the next day, unless it's cancelled" {
 }
 
 // ## What a room can afford
-
-pub fn filming(date: Str, until: Str = "13:00", lux: Int = 1_000) -> PlanDetails {
-  booking("Filming", date, date, ("10:00", until, lux))
-}
 
 test "a booking is refused if it raises the year's total and leaves it over the allowance" {
   play(() => {

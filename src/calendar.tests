@@ -1,20 +1,13 @@
 import test_tabs { css }
-import server/scenarios { TestClient, wait }
-import ../share/season { clock, day, march_weekends }
-import ./account { joined, signed_in }
-import ./main { play }
-import ./review { accept_as }
-import ./rooms { add_room }
-import ./sheets { hand_in_as }
+import server/scenarios { wait }
 import ./board
+import ./helpers {
+  accept_as, add_room, clock, day, hand_in_as, joined, Library, march_weekends, save_season,
+  signed_in,
+}
+import ./main { play }
 
 with scenarios
-
-pub fn save_season(conservator: TestClient, season: Season) {
-  year = season.first_day.year
-  saved = conservator.send(Server.calendar.of_year(year)).season
-  _ = conservator.send(Server.calendar.set_season(year, Edit.of(saved, season)))
-}
 
 test "a conservator sets the season with a holiday, and a guide sees its days" with test_tabs {
   play(() => {

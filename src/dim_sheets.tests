@@ -1,12 +1,8 @@
 // Sheets that are much dimmer than a booking whose held light they free.
 import test_tabs { css }
 import server/scenarios
-import ./account { signed_in }
+import ./helpers { add_room, booking, hand_in_as, Library, library_on_march, return_as, signed_in }
 import ./main { play }
-import ./plans { booking, Library, library_on_march }
-import ./review { return_as }
-import ./rooms { add_room }
-import ./sheets { hand_in_as }
 
 with scenarios, test_tabs
 

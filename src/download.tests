@@ -1,10 +1,7 @@
 import test_tabs { css }
 import server/scenarios { anonymous }
-import ./account { joined, signed_in }
+import ./helpers { accept_as, add_room, hand_in_as, joined, Library, signed_in }
 import ./main { play }
-import ./review { accept_as }
-import ./rooms { add_room }
-import ./sheets { hand_in_as }
 
 test "the spreadsheet has each accepted minute once, and isn't for visitors"
     with scenarios, test_tabs {

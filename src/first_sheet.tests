@@ -2,13 +2,12 @@
 import calls { Edit }
 import test_tabs { css }
 import server/scenarios
-import ./account { joined, signed_in }
-import ./board { open_daily_until }
-import ./main { play, skip_days }
-import ./plans { Library }
-import ./review { accept_as, return_as, withdraw_as }
-import ./rooms { add_room }
-import ./sheets { hand_in_as, report_of }
+import ./helpers {
+  accept_as, add_room, joined, Library, open_daily_until, report_of, return_as, signed_in,
+  skip_days, withdraw_as,
+}
+import ./main { play }
+import ./sheets
 
 with scenarios, test_tabs
 

@@ -1,11 +1,10 @@
 import time
 import ../share/report { Status }
-import ../share/season { day, march_weekends, new_year, Season }
+import ../share/season { new_year, Season }
 import ../share/units { Lux }
+import ./helpers { booking, day, Library, march_weekends, report_of, rest }
 import ./plan { Plan, PlanDetails }
-import ./plans { booking, rest }
 import ./room { Allowance, RoomDetails }
-import ./sheets { report_of }
 
 fn allowance(lux_hours: Int, set_on: Str) -> Allowance {
   Allowance { lux_hours, set_on: day(set_on), set_by: "cora", reason: "" }

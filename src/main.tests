@@ -1,6 +1,6 @@
 // Scenes run the real main on a simulated network, disk and clock.
 import server/scenarios
-import ./account { joined }  // so that stet eval has it
+import ./helpers { joined }  // so that stet eval has it
 
 // Starts the server and runs a scene. Put any settings that the server needs here, as in "LIMIT=5".
 pub fn play(scene: fn()) {
@@ -13,11 +13,4 @@ pub fn play(scene: fn()) {
   ]
 
   scenarios.run(main, settings: settings, scene)
-}
-
-// The server is stopped meanwhile, which is quicker to simulate.
-pub fn skip_days(count: Int) {
-  scenarios.kill()
-  scenarios.wait(24h * count)
-  scenarios.start([])
 }

@@ -3,14 +3,14 @@ import random
 import test_tabs { css }
 import time
 import server/scenarios { TestClient, kill, start, wait }
-import ../share/season { clock, day, Season }
-import ./account { joined, signed_in }
-import ./calendar { save_season }
+import ../share/season { Season }
+import ./helpers {
+  accept_as, booking, clock, day, hand_in_as, joined, Library, rest, return_as, save_season,
+  signed_in,
+}
 import ./main { play }
-import ./plans { booking, rest }
-import ./review { accept_as, return_as }
+import ./plans
 import ./room { RoomDetails }
-import ./sheets { hand_in_as }
 import ./rooms
 
 // Each has a name, its fabrics, its usual lux, its allowance, and the hours that it's usually open.

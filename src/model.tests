@@ -4,12 +4,13 @@
 import calls { Edit }
 import server/scenarios { TestClient, kill, start }
 import ../share/report { Report, Status }
-import ./account { joined, signed_in }
+import ./helpers {
+  accept_as, add_room, joined, Library, report_of, return_as, signed_in, withdraw_as,
+}
 import ./main { play }
-import ./review { accept_as, return_as, withdraw_as }
-import ./rooms { add_room }
-import ./sheets { report_of }
+import ./review
 import ./room_year
+import ./sheets
 
 type Who = cora | ann | bo
 type Place = library | hall

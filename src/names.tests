@@ -1,11 +1,12 @@
 // Names of people and rooms that would read as someone else's, or as nothing.
 import calls { Edit }
 import server/scenarios
-import ./account { joined, signed_in }
+import ./account
+import ./helpers { add_room, joined, Library, signed_in }
 import ./main { play }
-import ./rooms { add_room }
 import ./people
 import ./room { RoomDetails }
+import ./rooms
 
 test "nobody can take, or be invited under, a name with a blank or a turn that hides a copy"
     with scenarios {

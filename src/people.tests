@@ -1,25 +1,10 @@
-import test_tabs { css, open_tab }
-import server/scenarios { TestClient, anonymous, checkpoint, kill, start }
-import ./account { mailed_code, signed_in }
-import ./main { play }
+import test_tabs { css }
+import server/scenarios { anonymous, checkpoint, kill, start }
 import ./account
+import ./helpers { id_of, invited, mailed_code, signed_in }
+import ./main { play }
 import ./people
 import ./reset
-import ./roles { Role }
-
-// Returns someone whom the first conservator has invited, and their account's id.
-pub fn invited(name: Str, role: Role = :guide) -> (TestClient, Text) {
-  (admin, since) = (signed_in("admin"), checkpoint())
-  login = name.replace(" ", ".").lower_ascii()
-  admin.send(Server.people.invite(name, "{login}@example.com", role))
-  anonymous().send(Server.reset.set_password(mailed_code(login, since), "a-password"))
-  (signed_in(login), id_of(admin, login))
-}
-
-pub fn id_of(staff: TestClient, name: Str) -> Text {
-  everyone = staff.send(Server.people.list())
-  copy (everyone.first_where(it => it.email == "{name}@example.com") else panic("not listed")).id
-}
 
 test "a conservator invites another, makes them a guide, and disables them"
     with scenarios, test_tabs {

@@ -2,26 +2,14 @@
 import calls { Edit }
 import test_tabs { BrowserTab, css }
 import server/scenarios { wait }
-import ./account { signed_in }
-import ./sheets { hand_in_as }
-import ./bookings { filming }
-import ./main { play, skip_days }
-import ./people { invited }
-import ./plans { booking, Library, library_on_march, rest }
+import ./helpers {
+  booking, filming, hand_in_as, invited, Library, library_on_march, rest, signed_in, skip_days,
+  type_days, type_times,
+}
+import ./main { play }
 import ./rooms
 
 with scenarios, test_tabs
-
-pub fn type_days(tab: BrowserTab, first_day: Str, last_day: Str) {
-  tab.type("First day", first_day)
-  tab.type("Last day", last_day)
-}
-
-pub fn type_times(tab: BrowserTab, opened: Str, closed: Str, lux: Str) {
-  tab.type("Shutters open", opened)
-  tab.type("Shutters close", closed)
-  tab.type("Expected brightness, in lux", lux)
-}
 
 fn headline(tab: BrowserTab) -> List<Text> { tab.texts(css(".daily-hours > *")) }
 

@@ -1,80 +1,12 @@
 // Making, changing and cancelling plans.
-import calls { ExportCall }
-import server/scenarios { TestClient, anonymous }
-import ../share/report { Reading }
-import ../share/schedule { Schedule }
-import ../share/season { clock, day }
-import ./account { joined, signed_in }
-import ./board { open_daily_until }
-import ./ledger { Ledger }
-import ./main { play, skip_days }
-import ./people { invited }
-import ./rooms { add_room }
+import calls
+import server/scenarios { anonymous }
+import ./helpers { add_room, booking, invited, library_on_march, rest, signed_in, skip_days }
+import ./main { play }
 import ./room_year
+import ./rooms
 
 with scenarios
-
-pub fn rest(first_day: Str, last_day: Str, title: Str = "Rest") -> PlanDetails {
-  PlanDetails {
-    title,
-    schedule: Schedule { first_day: day(first_day), last_day: day(last_day), booking: none },
-  }
-}
-
-// `reading` is when the shutters open, when they close, and the lux.
-pub fn booking(title: Str, first_day: Str, last_day: Str, reading: (Str, Str, Int)) -> PlanDetails {
-  (opened, closed, lux) = reading
-  var details = rest(first_day, last_day, title: title)
-  details.schedule.booking = Reading { id: 0, opened: clock(opened), closed: clock(closed), lux }
-  details
-}
-
-pub data Library { cora: TestClient, ann: TestClient, id: Text }
-
-// The Library has 4,000 lux-hours at 100 lux, for March 1 to 10. That's 4 h a day on March 1.
-pub fn library_on_march(date: Int) -> Library {
-  cora = signed_in("admin")
-  open_daily_until(cora, "2027-03-10")
-  library = Library { id: add_room(cora, "Library", 100, 4_000), cora, ann: joined("ann") }
-  if date > 1 { skip_days(date - 1) }
-  library
-}
-
-// These are as a guide sees them.
-pub fn Library.plans(self) -> List<ShownPlan> { @ann.send(Server.room_year.get(@id, none)).plans }
-
-pub fn Library.ledger(self) -> Ledger { @ann.send(Server.room_year.get(@id, none)).ledger }
-
-// The daily hours, as in "2:15". The board has to agree.
-pub fn Library.hours(self) -> Text {
-  budget = @ledger().budget
-  expect @ann.send(Server.board.today()).rooms[0].budget == budget
-  minutes = budget.daily_minutes() else return "none"
-  "{minutes / 60}:{(minutes % 60).zero_pad(2)}"
-}
-
-fn Library.shown(self, plan_id: Str) -> ShownPlan {
-  @plans().first_where(it => it.id == plan_id) else panic("the plan is listed")
-}
-
-fn Library.seen(self, plan_id: Str) -> Seen<Version> {
-  Seen.of(Version { id: plan_id, revision: @shown(plan_id).revision })
-}
-
-pub fn Library.make(self, details: PlanDetails) -> Text {
-  @cora.send(Server.plans.make(@id, details))
-}
-
-// A call that changes a plan from how it's shown now.
-pub fn Library.changing(self, plan_id: Str, details: PlanDetails) -> ExportCall<PlanDetails> {
-  Server.plans.change(@seen(plan_id), Edit.of(@shown(plan_id).details, details))
-}
-
-pub fn Library.change(self, plan_id: Str, details: PlanDetails) {
-  _ = @cora.send(@changing(plan_id, details))
-}
-
-pub fn Library.cancel(self, plan_id: Str) { @cora.send(Server.plans.cancel(@seen(plan_id))) }
 
 test "a room's plans are listed by first day, with next year's, and say who last changed them" {
   play(() => {

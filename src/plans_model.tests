@@ -1,11 +1,10 @@
 // Plays generated plans and sheets on the real server and on plain lists, an hour at a time. The
 // model is written from NOTES.md, so don't have it call the program's code.
 import server/scenarios { kill, start }
+import ./helpers { accept_as, booking, hand_in_as, Library, library_on_march, rest, return_as }
 import ./main { play }
 import ./plan { PlanDetails }
-import ./plans { booking, Library, library_on_march, rest }
-import ./review { accept_as, return_as }
-import ./sheets { hand_in_as }
+import ./plans
 
 // The season is March 1 to 10, and the room has 4,000 lux-hours at 100 lux.
 const today = 4

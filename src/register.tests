@@ -1,10 +1,7 @@
 import test_tabs { css }
 import server/scenarios { becomes_true }
-import ./account { joined, signed_in }
+import ./helpers { accept_as, add_room, hand_in_as, joined, Library, return_as, signed_in }
 import ./main { play }
-import ./review { accept_as, return_as }
-import ./rooms { add_room }
-import ./sheets { hand_in_as }
 
 with scenarios, test_tabs
 

@@ -1,14 +1,12 @@
 // What a rest does to a room's days and hours.
 import test_tabs { css }
 import server/scenarios
-import ../share/season { day, march_weekends }
-import ./calendar { save_season }
-import ./main { play, skip_days }
-import ./plans { booking, library_on_march, rest }
-import ./review { accept_as, return_as }
-import ./rooms { add_room }
-import ./sheets { hand_in_as }
 import ./board
+import ./helpers {
+  accept_as, add_room, booking, day, hand_in_as, library_on_march, march_weekends, rest, return_as,
+  save_season, skip_days,
+}
+import ./main { play }
 
 with scenarios
 

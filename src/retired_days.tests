@@ -2,15 +2,15 @@
 import calls { Edit }
 import test_tabs { css }
 import server/scenarios { TestClient }
-import ./account { signed_in }
-import ./board { open_daily_until }
-import ./main { play, skip_days }
-import ./plans { library_on_march }
-import ./review { accept_as, return_as }
-import ./rooms { add_room }
-import ./sheets { hand_in_as }
+import ./board
 import ./calendar
+import ./helpers {
+  accept_as, add_room, hand_in_as, Library, library_on_march, open_daily_until, return_as,
+  signed_in, skip_days,
+}
+import ./main { play }
 import ./room_year
+import ./rooms
 
 with scenarios
 

@@ -1,40 +1,18 @@
-import calls { Edit, ExportCall }
+import calls { Edit }
 import tasks
 import test_tabs { css }
 import server/scenarios { TestClient, wait }
 import ../share/report { Status, Step }
-import ../share/season { day }
-import ./account { joined, signed_in }
-import ./main { play, skip_days }
-import ./rooms { add_room }
-import ./sheets { hand_in_as, report_of }
 import ./board
 import ./calendar
+import ./helpers {
+  accept_as, add_room, as_seen, correction, day, hand_in_as, joined, Library, report_of, return_as,
+  signed_in, skip_days, withdraw_as,
+}
+import ./main { play }
+import ./sheets
 
 with scenarios
-
-pub fn as_seen(reader: TestClient, id: Str) -> Seen<Version> {
-  Seen.of(Version { id, revision: reader.send(Server.register.one(id)).sheet.revision })
-}
-
-pub fn accept_as(conservator: TestClient, id: Str) {
-  conservator.send(Server.review.accept(as_seen(conservator, id)))
-}
-
-pub fn return_as(conservator: TestClient, id: Str, reason: Str = "Check the meter.") {
-  conservator.send(Server.review.send_back(as_seen(conservator, id), reason))
-}
-
-pub fn withdraw_as(guide: TestClient, id: Str) {
-  guide.send(Server.sheets.withdraw(as_seen(guide, id)))
-}
-
-// A call that changes a sheet to one reading, from 10:00 to 12:00.
-pub fn correction(guide: TestClient, id: Str, lux: Int) -> ExportCall<Report> {
-  saved = guide.send(Server.register.one(id)).sheet.report
-  corrected = report_of(saved.room_id, "{saved.date}", [("10:00", "12:00", lux)])
-  Server.sheets.correct(id, Edit.of(saved, corrected), "")
-}
 
 // Returns the conservator, Ann, and the id of a sheet of hers that's waiting.
 fn with_one_sheet() -> (TestClient, TestClient, Text) {

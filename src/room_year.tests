@@ -1,13 +1,11 @@
 import calls { Edit }
 import test_tabs { BrowserTab, css }
 import server/scenarios { kill, start, wait }
-import ./account { signed_in }
-import ./board { before_march_weekends }
-import ./main { play, skip_days }
-import ./plans { booking, library_on_march, rest }
-import ./review { accept_as }
-import ./rooms { add_room }
-import ./sheets { hand_in_as }
+import ./helpers {
+  accept_as, add_room, before_march_weekends, booking, hand_in_as, Library, library_on_march,
+  points_of, rest, signed_in, skip_days,
+}
+import ./main { play }
 
 with scenarios, test_tabs
 
@@ -69,10 +67,6 @@ fn charted_library() -> BrowserTab {
   accept_as(cora, hand_in_as(ann, library, "2027-02-01", [("15:00", "17:00", 600)]))
   _ = hand_in_as(ann, library, "2027-02-02", [("10:00", "12:00", 200)])
   ann.open_tab("/rooms/{library}")
-}
-
-pub fn points_of(tab: BrowserTab, line: Str) -> Text {
-  tab.attribute(css("polyline.{line}"), "points") else ""
 }
 
 test "the running total climbs on the right days, and the suggested hours end at the allowance" {

@@ -1,19 +1,13 @@
 import test_tabs { css }
 import server/scenarios { TestClient, anonymous, kill, start, wait }
-import ./account { joined, signed_in }
-import ./board { before_march_weekends }
-import ./main { play }
-import ./people { invited }
-import ./review { correction }
-import ./sheets { hand_in_as }
 import ./calendar
+import ./helpers {
+  add_room, before_march_weekends, correction, hand_in_as, invited, joined, Library, signed_in,
+}
+import ./main { play }
 import ./room_year
 
 with scenarios
-
-pub fn add_room(conservator: TestClient, name: Str, usual_lux: Int, allowance: Int) -> Text {
-  conservator.send(Server.rooms.add(RoomDetails { name, fabrics: "", usual_lux }, allowance))
-}
 
 test "a conservator adds a room, but not a second with the same name" with test_tabs {
   play(() => {

@@ -1,10 +1,7 @@
 import test_tabs { BrowserTab, css }
 import server/scenarios { wait }
-import ./account { joined, signed_in }
+import ./helpers { accept_as, add_room, hand_in_as, joined, Library, signed_in }
 import ./main { play }
-import ./review { accept_as }
-import ./rooms { add_room }
-import ./sheets { hand_in_as }
 
 with scenarios, test_tabs
 

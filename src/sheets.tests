@@ -1,34 +1,11 @@
 import test_tabs { BrowserTab, css }
-import server/scenarios { TestClient, anonymous, kill, start, wait }
-import ../share/report { Reading }
-import ../share/season { clock, day }
-import ./account { joined, signed_in }
+import server/scenarios { anonymous, kill, start, wait }
+import ./helpers { add_room, day, hand_in_as, joined, Library, report_of, signed_in }
 import ./main { play }
-import ./rooms { add_room }
 import ./register
+import ./rooms
 
 with scenarios
-
-// Each reading is when the shutters opened, when they closed, and the lux.
-pub fn report_of(room_id: Str, date: Str, readings: [(Str, Str, Int)]) -> Report {
-  var rows = List<Reading>()
-  for id, reading in readings {
-    (opened, closed, lux) = reading
-    rows.push(Reading { id, opened: clock(opened), closed: clock(closed), lux })
-  }
-
-  Report { room_id, date: day(date), readings: rows }
-}
-
-pub fn hand_in_as(
-  guide: TestClient,
-  room_id: Str,
-  date: Str,
-  readings: [(Str, Str, Int)],
-  note: Str = "",
-) -> Text {
-  guide.send(Server.sheets.hand_in(report_of(room_id, date, readings), note))
-}
 
 test "a sheet is handed in once, even if it's sent again after the server is killed" {
   play(() => {
@@ -111,7 +88,7 @@ test "seconds are dropped from a reading's times" {
 
 // ## Through the page
 
-pub fn type_reading(tab: BrowserTab, number: Int, reading: (Str, Str, Str)) {
+fn type_reading(tab: BrowserTab, number: Int, reading: (Str, Str, Str)) {
   row: Text = "[aria-label='Reading {number}']"
   for i, typed in [reading.0, reading.1, reading.2] {
     tab.type(css("{row} > div:nth-of-type({i + 1}) input"), typed)

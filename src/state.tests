@@ -8,10 +8,10 @@ import server/saved_state { Tx }
 import ../share/report { Report, Status }
 import ../share/season { Exception }
 import ./account
+import ./helpers { booking, Library, rest }
+import ./room { Allowance, RoomDetails }
 import ./rooms
 import ./sheets
-import ./plans { booking, rest }
-import ./room { Allowance, RoomDetails }
 
 const yesterday = time.Date { year: 2027, month: 6, day: 1 }
 const today = time.Date { year: 2027, month: 6, day: 2 }

@@ -1,15 +1,12 @@
 // The daily hours stay steady through the day, and the screens say what's left of them.
 import test_tabs { css }
 import server/scenarios { kill, start, wait }
-import ../share/season { clock, day, Season, Weekday }
-import ./account { joined }
-import ./calendar { save_season }
-import ./main { play, skip_days }
-import ./plan_screens { type_days, type_times }
-import ./plans { booking, Library, library_on_march, rest }
-import ./review { accept_as, return_as, withdraw_as }
-import ./room_year { points_of }
-import ./sheets { hand_in_as }
+import ../share/season { Season, Weekday }
+import ./helpers {
+  accept_as, booking, clock, day, hand_in_as, joined, Library, library_on_march, points_of, rest,
+  return_as, save_season, type_days, type_times, withdraw_as,
+}
+import ./main { play }
 
 with scenarios, test_tabs
 

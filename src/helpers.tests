@@ -1,0 +1,251 @@
+// The helpers that more than one file of tests uses. `play`, which runs a scene, is in main.tests.
+//
+// `Server.FILE.NAME(…)` makes the call that the page would. A client's `send` sends it and returns
+// the result, or fails as it would on the page. `post_call` returns the whole reply.
+import calls { Edit, ExportCall, Seen }
+import test_tabs { BrowserTab, css }
+import time { Date, TimeOfDay }
+import server/scenarios {
+  Checkpoint, TestClient, anonymous, as_user, becomes_true, checkpoint, last_as_reply,
+}
+import ../share/report { Reading, Report }
+import ../share/schedule { Schedule }
+import ../share/season { Season, Weekday }
+import ./account
+import ./board
+import ./calendar
+import ./ledger { Ledger }
+import ./people
+import ./plan { PlanDetails }
+import ./plans { ShownPlan }
+import ./register { Version }
+import ./reset
+import ./review
+import ./roles { Role }
+import ./room { RoomDetails }
+import ./room_year
+import ./rooms
+import ./sheets
+
+// ## Dates and seasons
+
+pub fn day(text: Str) -> Date { Date.parse(text) else panic("that isn't a date") }
+
+pub fn clock(text: Str) -> TimeOfDay { TimeOfDay.parse(text) else panic("that isn't a time") }
+
+// The weekends of March 2027 are the 6th and 7th, and so on to the 27th and 28th.
+pub fn march_weekends() -> Season {
+  Season {
+    first_day: day("2027-03-06"),
+    last_day: day("2027-03-28"),
+    weekdays: [:saturday, :sunday],
+    doors_open: clock("10:30"),
+    doors_close: clock("16:00"),
+  }
+}
+
+// The server is stopped meanwhile, which is quicker to simulate.
+pub fn skip_days(count: Int) {
+  scenarios.kill()
+  scenarios.wait(24h * count)
+  scenarios.start([])
+}
+
+pub fn save_season(conservator: TestClient, season: Season) {
+  year = season.first_day.year
+  saved = conservator.send(Server.calendar.of_year(year)).season
+  _ = conservator.send(Server.calendar.set_season(year, Edit.of(saved, season)))
+}
+
+// Opens the house from 10:00 to 17:00 on every day from March 1, which is when a scene starts.
+pub fn open_daily_until(conservator: TestClient, last_day: Str) {
+  save_season(conservator, Season {
+    first_day: day("2027-03-01"),
+    last_day: day(last_day),
+    weekdays: Weekday.all,
+    doors_open: clock("10:00"),
+    doors_close: clock("17:00"),
+  })
+}
+
+// Returns the conservator and a guide, with eight open days of 5 h 30 min to come.
+pub fn before_march_weekends() -> (TestClient, TestClient) {
+  cora = signed_in("admin")
+  save_season(cora, march_weekends())
+  (cora, joined("ann"))
+}
+
+// ## People
+
+// The settings in `play` add a conservator, who is `signed_in("admin")`.
+pub fn signed_in(name: Str) -> TestClient {
+  signing_in = Server.account.sign_in("{name}@example.com", "a-password")
+  as_user(name).with_login(anonymous().post_call(signing_in))
+}
+
+// A guide who has taken up an invitation.
+pub fn joined(name: Str) -> TestClient { invited(name).0 }
+
+// Returns someone whom the first conservator has invited, and their account's id.
+pub fn invited(name: Str, role: Role = :guide) -> (TestClient, Text) {
+  (admin, since) = (signed_in("admin"), checkpoint())
+  login = name.replace(" ", ".").lower_ascii()
+  admin.send(Server.people.invite(name, "{login}@example.com", role))
+  anonymous().send(Server.reset.set_password(mailed_code(login, since), "a-password"))
+  (signed_in(login), id_of(admin, login))
+}
+
+pub fn id_of(staff: TestClient, name: Str) -> Text {
+  everyone = staff.send(Server.people.list())
+  copy (everyone.first_where(it => it.email == "{name}@example.com") else panic("not listed")).id
+}
+
+// Returns the code in the newest mail to them, which starts with that or with a link that ends in
+// it.
+pub fn mailed_code(name: Str, since: Checkpoint) -> Text {
+  to_them: Text = "MAIL {name.lower_ascii()}@example.com"
+  expect becomes_true(20s, () => not since.outgoing_calls(to_them).is_empty())
+  line = copy last_as_reply(since.outgoing_calls(to_them)).body.lines()[0]
+  Text(line.cut('#').1 else line)
+}
+
+pub fn sign_in_by_form(tab: BrowserTab, name: Str, password: Str) {
+  tab.type("Email", "{name}@example.com")
+  tab.type("Password", password)
+  tab.click("Sign in")
+}
+
+// ## Sheets
+
+// Each reading is when the shutters opened, when they closed, and the lux.
+pub fn report_of(room_id: Str, date: Str, readings: [(Str, Str, Int)]) -> Report {
+  var rows = List<Reading>()
+  for id, reading in readings {
+    (opened, closed, lux) = reading
+    rows.push(Reading { id, opened: clock(opened), closed: clock(closed), lux })
+  }
+
+  Report { room_id, date: day(date), readings: rows }
+}
+
+pub fn hand_in_as(
+  guide: TestClient,
+  room_id: Str,
+  date: Str,
+  readings: [(Str, Str, Int)],
+  note: Str = "",
+) -> Text {
+  guide.send(Server.sheets.hand_in(report_of(room_id, date, readings), note))
+}
+
+pub fn as_seen(reader: TestClient, id: Str) -> Seen<Version> {
+  Seen.of(Version { id, revision: reader.send(Server.register.one(id)).sheet.revision })
+}
+
+pub fn accept_as(conservator: TestClient, id: Str) {
+  conservator.send(Server.review.accept(as_seen(conservator, id)))
+}
+
+pub fn return_as(conservator: TestClient, id: Str, reason: Str = "Check the meter.") {
+  conservator.send(Server.review.send_back(as_seen(conservator, id), reason))
+}
+
+pub fn withdraw_as(guide: TestClient, id: Str) {
+  guide.send(Server.sheets.withdraw(as_seen(guide, id)))
+}
+
+// A call that changes a sheet to one reading, from 10:00 to 12:00.
+pub fn correction(guide: TestClient, id: Str, lux: Int) -> ExportCall<Report> {
+  saved = guide.send(Server.register.one(id)).sheet.report
+  corrected = report_of(saved.room_id, "{saved.date}", [("10:00", "12:00", lux)])
+  Server.sheets.correct(id, Edit.of(saved, corrected), "")
+}
+
+// ## Plans
+
+pub fn rest(first_day: Str, last_day: Str, title: Str = "Rest") -> PlanDetails {
+  PlanDetails {
+    title,
+    schedule: Schedule { first_day: day(first_day), last_day: day(last_day), booking: none },
+  }
+}
+
+// `reading` is when the shutters open, when they close, and the lux.
+pub fn booking(title: Str, first_day: Str, last_day: Str, reading: (Str, Str, Int)) -> PlanDetails {
+  (opened, closed, lux) = reading
+  var details = rest(first_day, last_day, title: title)
+  details.schedule.booking = Reading { id: 0, opened: clock(opened), closed: clock(closed), lux }
+  details
+}
+
+pub fn filming(date: Str, until: Str = "13:00", lux: Int = 1_000) -> PlanDetails {
+  booking("Filming", date, date, ("10:00", until, lux))
+}
+
+pub fn type_days(tab: BrowserTab, first_day: Str, last_day: Str) {
+  tab.type("First day", first_day)
+  tab.type("Last day", last_day)
+}
+
+pub fn type_times(tab: BrowserTab, opened: Str, closed: Str, lux: Str) {
+  tab.type("Shutters open", opened)
+  tab.type("Shutters close", closed)
+  tab.type("Expected brightness, in lux", lux)
+}
+
+// ## Rooms
+
+pub fn add_room(conservator: TestClient, name: Str, usual_lux: Int, allowance: Int) -> Text {
+  conservator.send(Server.rooms.add(RoomDetails { name, fabrics: "", usual_lux }, allowance))
+}
+
+pub data Library { cora: TestClient, ann: TestClient, id: Text }
+
+// The Library has 4,000 lux-hours at 100 lux, for March 1 to 10. That's 4 h a day on March 1.
+pub fn library_on_march(date: Int) -> Library {
+  cora = signed_in("admin")
+  open_daily_until(cora, "2027-03-10")
+  library = Library { id: add_room(cora, "Library", 100, 4_000), cora, ann: joined("ann") }
+  if date > 1 { skip_days(date - 1) }
+  library
+}
+
+// These are as a guide sees them.
+pub fn Library.plans(self) -> List<ShownPlan> { @ann.send(Server.room_year.get(@id, none)).plans }
+
+pub fn Library.ledger(self) -> Ledger { @ann.send(Server.room_year.get(@id, none)).ledger }
+
+// The daily hours, as in "2:15". The board has to agree.
+pub fn Library.hours(self) -> Text {
+  budget = @ledger().budget
+  expect @ann.send(Server.board.today()).rooms[0].budget == budget
+  minutes = budget.daily_minutes() else return "none"
+  "{minutes / 60}:{(minutes % 60).zero_pad(2)}"
+}
+
+fn Library.shown(self, plan_id: Str) -> ShownPlan {
+  @plans().first_where(it => it.id == plan_id) else panic("the plan is listed")
+}
+
+pub fn Library.seen(self, plan_id: Str) -> Seen<Version> {
+  Seen.of(Version { id: plan_id, revision: @shown(plan_id).revision })
+}
+
+pub fn Library.make(self, details: PlanDetails) -> Text {
+  @cora.send(Server.plans.make(@id, details))
+}
+
+// A call that changes a plan from how it's shown now.
+pub fn Library.changing(self, plan_id: Str, details: PlanDetails) -> ExportCall<PlanDetails> {
+  Server.plans.change(@seen(plan_id), Edit.of(@shown(plan_id).details, details))
+}
+
+pub fn Library.change(self, plan_id: Str, details: PlanDetails) {
+  _ = @cora.send(@changing(plan_id, details))
+}
+
+pub fn Library.cancel(self, plan_id: Str) { @cora.send(Server.plans.cancel(@seen(plan_id))) }
+
+pub fn points_of(tab: BrowserTab, line: Str) -> Text {
+  tab.attribute(css("polyline.{line}"), "points") else ""
+}
