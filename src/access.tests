@@ -4,8 +4,8 @@ import server/scenarios { TestClient, anonymous }
 import server/two_worlds
 import ./calendar
 import ./helpers {
-  add_room, as_seen, day, hand_in_as, invited, joined, Library, report_of, rest, return_as,
-  signed_in, withdraw_as,
+  add_room, as_seen, day, hand_in_as, invited, joined, report_of, rest, return_as, signed_in,
+  withdraw_as,
 }
 import ./main { play }
 import ./people

@@ -1,17 +1,13 @@
 // A room's average reading, and the warning that it's brighter than usual.
 import test_tabs { css }
 import server/scenarios
-import ./helpers { accept_as, booking, hand_in_as, Library, library_on_march, rest }
+import ./helpers { booking, library_on_march, rest, TestRoom }
 import ./main { play }
 
 with scenarios, test_tabs
 
-fn accept(library: Library, readings: [(Str, Str, Int)]) {
-  accept_as(library.cora, hand_in_as(library.ann, library.id, "2027-03-01", readings))
-}
-
 // What the room's card says of its average, and then what its page does.
-fn said(library: Library) -> List<Text> {
+fn said(library: TestRoom) -> List<Text> {
   tab = library.ann.open_tab("/")
   on_card = tab.texts(css(".brighter"))
   tab.click("Library")
@@ -36,10 +32,10 @@ test "a bright booking doesn't raise the average, unless it's cancelled" {
     filming = library.make(booking("Filming", "2027-03-01", "2027-03-01", ("08:00", "10:00", 500)))
     expect said(library).is_empty()
 
-    accept(library, [("08:00", "10:00", 500)])
+    library.hand_in_and_accept(1, [("08:00", "10:00", 500)])
     expect said(library) == ["Booked times are left out, so there's nothing to average yet."]
 
-    accept(library, [("10:00", "13:00", 100)])
+    library.hand_in_and_accept(1, [("10:00", "13:00", 100)])
     expect said(library) == ["This year's accepted readings average 100 lux.", left_out]
     expect library.ledger().budget.figures().used == 1_300 and library.hours() == "3:00"
 
@@ -52,7 +48,7 @@ test "a dim booking doesn't hide bright visiting hours" {
   play(() => {
     library = library_on_march(2)
     _ = library.make(booking("Cleaning", "2027-03-01", "2027-03-01", ("06:00", "10:00", 20)))
-    accept(library, [("06:00", "10:00", 20), ("10:00", "13:00", 200)])
+    library.hand_in_and_accept(1, [("06:00", "10:00", 20), ("10:00", "13:00", 200)])
     expect said(library) == warnings(200) + [Text(left_out)] and library.hours() == "3:30"
   })
 }
@@ -62,8 +58,8 @@ test "a booking that no accepted reading falls in leaves nothing out, and nor do
     library = library_on_march(2)
     _ = library.make(booking("Cleaning", "2027-03-01", "2027-03-01", ("06:00", "10:00", 20)))
     _ = library.make(rest("2027-03-01", "2027-03-01"))
-    _ = hand_in_as(library.ann, library.id, "2027-03-01", [("06:00", "10:00", 20)])
-    accept(library, [("10:00", "13:00", 100)])
+    _ = library.hand_in(1, [("06:00", "10:00", 20)])
+    library.hand_in_and_accept(1, [("10:00", "13:00", 100)])
     expect said(library) == ["This year's accepted readings average 100 lux."]
   })
 }

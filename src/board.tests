@@ -1,8 +1,8 @@
 import test_tabs { css }
-import server/scenarios { becomes_true, kill, start, wait }
+import server/scenarios { becomes_true, wait }
 import ./helpers {
-  accept_as, add_room, before_march_weekends, booking, hand_in_as, joined, Library,
-  library_on_march, rest, return_as, signed_in, skip_days,
+  accept_as, add_room, before_march_weekends, booking, hand_in_as, joined, library_on_march, rest,
+  return_as, signed_in, skip_days,
 }
 import ./main { play }
 
@@ -65,9 +65,7 @@ test "a waiting sheet is set aside at once, and at the usual brightness once it'
 test "the light of a day whose sheet is late or returned isn't offered again" {
   play(() => {
     library = add_room(before_march_weekends().0, "Library", 200, 6_400)
-    kill()
-    wait(24h * 6)
-    start([])
+    skip_days(6)
 
     // Yesterday was the first of eight open days, and the guides kept to its four hours.
     (cora, ann) = (signed_in("admin"), signed_in("ann"))
@@ -83,9 +81,7 @@ test "the hours follow the days that are left, through a restart, until the seas
   play(() => {
     (cora, _) = before_march_weekends()
     library = add_room(cora, "Library", 200, 800)
-    kill()
-    wait(24h * 26)
-    start([])
+    skip_days(26)
     ann = signed_in("ann")
     tab = ann.open_tab("/")
     expect tab.is_visible("30 min") and tab.is_visible("6 days without a sheet")
@@ -118,9 +114,7 @@ test "both screens warn that readings run bright, but only beside hours above ze
       (111, "season over", 0),
       (4_001, "overspent", 0),
     )
-    accept_as(library.cora, hand_in_as(library.ann, library.id, "2027-03-01", [
-      ("10:00", "11:00", lux),
-    ]))
+    library.hand_in_and_accept(1, [("10:00", "11:00", lux)])
     match situation {
       "resting" => _ = library.make(rest("2027-03-01", "2027-03-01"))
       "shut" =>

@@ -3,8 +3,7 @@ import calls { Edit }
 import tasks
 import server/scenarios { kill, start }
 import ./helpers {
-  accept_as, booking, filming, hand_in_as, invited, Library, library_on_march, rest, return_as,
-  skip_days, withdraw_as,
+  booking, filming, invited, library_on_march, rest, return_as, skip_days, TestRoom, withdraw_as,
 }
 import ./main { play }
 import ./plan { PlanDetails }
@@ -14,13 +13,13 @@ import ./rooms
 with scenarios
 
 // The lux-hours that are held, and the daily hours.
-fn held(library: Library) -> (Int, Text) {
+fn held(library: TestRoom) -> (Int, Text) {
   lux_minutes = library.ledger().budget.held
   expect lux_minutes % 60 == 0
   (lux_minutes / 60, library.hours())
 }
 
-fn awaiting(library: Library) -> List<Bool> { library.plans().map(it => it.awaits_sheet) }
+fn awaiting(library: TestRoom) -> List<Bool> { library.plans().map(it => it.awaits_sheet) }
 
 test "a booked minute is held once, at the brightest booking, until that's cancelled" {
   play(() => {
@@ -42,12 +41,9 @@ fn wedding(until: Str, lux: Int) -> PlanDetails {
 }
 
 // It's March 3, and the sheets for the first two mornings have been accepted.
-fn after_two_mornings() -> Library {
+fn after_two_mornings() -> TestRoom {
   library = library_on_march(3)
-  for date in ["2027-03-01", "2027-03-02"] {
-    accept_as(library.cora, hand_in_as(library.ann, library.id, date, [("10:00", "12:00", 100)]))
-  }
-
+  for date in 1..=2 { library.hand_in_and_accept(date, [("10:00", "12:00", 100)]) }
   library
 }
 
@@ -56,7 +52,7 @@ test "light stays held after its day, until a sheet covers its times" {
     library = after_two_mornings()
     id = library.make(wedding("21:00", 300))
     expect held(library) == (1_200, "3:00") and awaiting(library) == [true]
-    _ = hand_in_as(library.ann, library.id, "2027-03-02", [("17:00", "20:00", 400)])
+    _ = library.hand_in(2, [("17:00", "20:00", 400)])
     expect held(library) == (300, "2:30") and awaiting(library) == [true]
     library.change(id, wedding("20:00", 300))
     expect held(library) == (0, "3:00") and awaiting(library) == [false]
@@ -67,7 +63,7 @@ test "a held minute on a returned sheet is at least as bright as usual, and isn'
   play(() => {
     library = after_two_mornings()
     id = library.make(wedding("21:00", 300))
-    sheet = hand_in_as(library.ann, library.id, "2027-03-02", [("17:00", "20:00", 400)])
+    sheet = library.hand_in(2, [("17:00", "20:00", 400)])
     return_as(library.cora, sheet)
     expect held(library) == (1_200, "3:00") and library.ledger().budget.set_aside() == 0
     library.change(id, wedding("21:00", 50))
@@ -89,7 +85,7 @@ test "a booking waits for its sheet from the next day, unless it's cancelled" {
     skip_days(1)
 
     // A sheet that says that the shutters stayed closed covers no minutes.
-    _ = hand_in_as(library.ann, library.id, "2027-03-01", [])
+    _ = library.hand_in(1, [])
     expect held(library).0 == 190 and awaiting(library) == [true, true, false]
     library.cancel(id)
     expect awaiting(library) == [false, true, false]
@@ -101,7 +97,7 @@ test "a booking waits for its sheet from the next day, unless it's cancelled" {
 test "a booking is refused if it raises the year's total and leaves it over the allowance" {
   play(() => {
     library = library_on_march(1)
-    _ = hand_in_as(library.ann, library.id, "2027-03-01", [("10:00", "12:00", 500)])
+    _ = library.hand_in(1, [("10:00", "12:00", 500)])
     expect library.make(filming("2027-03-20", lux: 1_001)) fails e
       and e.message == "That would leave this room 3 lux-hours over its allowance for 2027."
     expect library.plans().is_empty()
@@ -118,7 +114,7 @@ test "a booking is refused if it raises the year's total and leaves it over the 
     expect library.plans().map(it => it.details.title) == ["Period drama"]
 
     // A sheet and a rest are still taken.
-    _ = hand_in_as(library.ann, library.id, "2027-03-01", [("12:00", "13:00", 100)])
+    _ = library.hand_in(1, [("12:00", "13:00", 100)])
     _ = library.make(rest("2027-03-02", "2027-03-03"))
     expect library.ledger().budget.shortfall() == 350
   })
@@ -127,7 +123,7 @@ test "a booking is refused if it raises the year's total and leaves it over the 
 test "set-aside light isn't free to book, and a booking that's moved has to fit its new year" {
   play(() => {
     library = library_on_march(1)
-    returned = hand_in_as(library.ann, library.id, "2027-03-01", [("00:00", "10:01", 5)])
+    returned = library.hand_in(1, [("00:00", "10:01", 5)])
     return_as(library.cora, returned)
     id = library.make(filming("2028-03-20"))
     expect library.change(id, filming("2027-03-20")) fails e

@@ -2,8 +2,7 @@ import test_tabs { css }
 import server/scenarios { wait }
 import ./board
 import ./helpers {
-  accept_as, add_room, clock, day, hand_in_as, joined, Library, march_weekends, save_season,
-  signed_in,
+  accept_as, add_room, clock, day, hand_in_as, joined, march_weekends, save_season, signed_in,
 }
 import ./main { play }
 

@@ -1,25 +1,21 @@
 // Sheets that are much dimmer than a booking whose held light they free.
 import test_tabs { css }
 import server/scenarios
-import ./helpers { add_room, booking, hand_in_as, Library, library_on_march, return_as, signed_in }
+import ./helpers { add_room, booking, hand_in_as, library_on_march, return_as, TestRoom }
 import ./main { play }
 
 with scenarios, test_tabs
 
 // It's March 2. Also returns the id of yesterday's booking.
-fn after_filming() -> (Library, Text) {
+fn after_filming() -> (TestRoom, Text) {
   library = library_on_march(2)
   (library, library.make(booking("Filming", "2027-03-01", "2027-03-01", ("11:00", "13:00", 1_000))))
-}
-
-fn hand_in(library: Library, readings: [(Str, Str, Int)]) -> Text {
-  hand_in_as(library.ann, library.id, "2027-03-01", readings)
 }
 
 test "a sheet that's far dimmer than was booked is flagged, and Accept all leaves it" {
   play(() => {
     (library, _) = after_filming()
-    id = hand_in(library, [("10:00", "13:00", 100)])
+    id = library.hand_in(1, [("10:00", "13:00", 100)])
     hall = add_room(library.cora, "Hall", 100, 4_000)
     for date in ["2027-03-01", "2027-03-02"] {
       _ = hand_in_as(library.ann, hall, date, [("10:00", "13:00", 100)])
@@ -50,7 +46,7 @@ test "that takes a booked minute at which its brightest reading is under half th
       ([("11:00", "13:00", 100), ("11:00", "13:00", 1_000)], false),
     )
 
-    _ = hand_in(library, readings)
+    _ = library.hand_in(1, readings)
     expect library.cora.open_tab("/review").is_visible("Dimmer than booked") == is_dimmer
   })
 }
@@ -58,7 +54,7 @@ test "that takes a booked minute at which its brightest reading is under half th
 test "a cancelled booking flags nothing" {
   play(() => {
     (library, filming) = after_filming()
-    _ = hand_in(library, [("10:00", "13:00", 100)])
+    _ = library.hand_in(1, [("10:00", "13:00", 100)])
     library.cancel(filming)
     tab = library.cora.open_tab("/review")
     expect tab.texts(css("#routine h3")) == ["Library"] and tab.count(css(".booked")) == 0
@@ -103,8 +99,8 @@ test "Review flags just the sheets that free over half of a booked minute's ligh
 ) {
   set_time_limit(3m)
   play(() => {
-    hall = Library { ..library_on_march(3), id: add_room(signed_in("admin"), "Hall", 100, 100_000) }
-    attic = Library { ..hall, id: add_room(hall.cora, "Attic", 100, 100_000) }
+    hall = library_on_march(3).add_another("Hall", 100_000)
+    attic = hall.add_another("Attic", 100_000)
     var standing = List<(Text, Light)>()
     for n, (light, fate) in [(first, Fate.stands)] + others {
       (title, month): (Text, Text) =
@@ -119,12 +115,7 @@ test "Review flags just the sheets that free over half of a booked minute's ligh
     var freed = List<(Text, List<Text>)>()
     for n, sheet in [sheets.0, sheets.1, sheets.2] {
       readings = sheet.map(it => it.reading())
-      id = hand_in_as(
-        hall.ann,
-        hall.id,
-        "2027-03-0{n + 1}",
-        readings.map(it => (it.0[..], it.1[..], it.2)),
-      )
+      id = hall.hand_in(n + 1, readings.map(it => (it.0[..], it.1[..], it.2)))
       freed.push((id, standing.filter(it => frees_over_half(sheet, it.1)).map(it => it.0)))
     }
 

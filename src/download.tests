@@ -1,6 +1,6 @@
 import test_tabs { css }
 import server/scenarios { anonymous }
-import ./helpers { accept_as, add_room, hand_in_as, joined, Library, signed_in }
+import ./helpers { accept_as, add_room, hand_in_as, joined, signed_in }
 import ./main { play }
 
 test "the spreadsheet has each accepted minute once, and isn't for visitors"

@@ -33,6 +33,8 @@ pub fn day(text: Str) -> Date { Date.parse(text) else panic("that isn't a date")
 
 pub fn clock(text: Str) -> TimeOfDay { TimeOfDay.parse(text) else panic("that isn't a time") }
 
+pub fn march(date: Int) -> Text { "2027-03-{date.zero_pad(2)}" }
+
 // The weekends of March 2027 are the 6th and 7th, and so on to the 27th and 28th.
 pub fn march_weekends() -> Season {
   Season {
@@ -55,17 +57,6 @@ pub fn save_season(conservator: TestClient, season: Season) {
   year = season.first_day.year
   saved = conservator.send(Server.calendar.of_year(year)).season
   _ = conservator.send(Server.calendar.set_season(year, Edit.of(saved, season)))
-}
-
-// Opens the house from 10:00 to 17:00 on every day from March 1, which is when a scene starts.
-pub fn open_daily_until(conservator: TestClient, last_day: Str) {
-  save_season(conservator, Season {
-    first_day: day("2027-03-01"),
-    last_day: day(last_day),
-    weekdays: Weekday.all,
-    doors_open: clock("10:00"),
-    doors_close: clock("17:00"),
-  })
 }
 
 // Returns the conservator and a guide, with eight open days of 5 h 30 min to come.
@@ -199,53 +190,112 @@ pub fn add_room(conservator: TestClient, name: Str, usual_lux: Int, allowance: I
   conservator.send(Server.rooms.add(RoomDetails { name, fabrics: "", usual_lux }, allowance))
 }
 
-pub data Library { cora: TestClient, ann: TestClient, id: Text }
+// A room, with the conservator and a guide.
+pub data TestRoom { cora: TestClient, ann: TestClient, id: Text }
 
-// The Library has 4,000 lux-hours at 100 lux, for March 1 to 10. That's 4 h a day on March 1.
-pub fn library_on_march(date: Int) -> Library {
-  cora = signed_in("admin")
-  open_daily_until(cora, "2027-03-10")
-  library = Library { id: add_room(cora, "Library", 100, 4_000), cora, ann: joined("ann") }
-  if date > 1 { skip_days(date - 1) }
-  library
+// The house opens daily from 10:00 to 17:00, from March 1, which is when a scene starts. The
+// Library is usually at 100 lux, so the defaults give it 4 h a day. Each date is a day of March.
+pub fn library_on_march(
+  today: Int,
+  added_on: Int = 1,
+  last_day: Int = 10,
+  allowance: Int = 4_000,
+) -> TestRoom {
+  (cora, ann) = (signed_in("admin"), joined("ann"))
+  save_season(cora, Season {
+    first_day: day(march(1)),
+    last_day: day(march(last_day)),
+    weekdays: Weekday.all,
+    doors_open: clock("10:00"),
+    doors_close: clock("17:00"),
+  })
+
+  if added_on > 1 { skip_days(added_on - 1) }
+  id = add_room(cora, "Library", 100, allowance)
+  if today > added_on { skip_days(today - added_on) }
+  TestRoom { cora, ann, id }
 }
 
-// These are as a guide sees them.
-pub fn Library.plans(self) -> List<ShownPlan> { @ann.send(Server.room_year.get(@id, none)).plans }
+// Adds a second room to the house, which is usually at 100 lux too.
+pub fn TestRoom.add_another(self, name: Str, allowance: Int) -> TestRoom {
+  TestRoom { ..self, id: add_room(@cora, name, 100, allowance) }
+}
 
-pub fn Library.ledger(self) -> Ledger { @ann.send(Server.room_year.get(@id, none)).ledger }
+// Hands in Ann's sheet for this day of March.
+pub fn TestRoom.hand_in(self, date: Int, readings: [(Str, Str, Int)]) -> Text {
+  hand_in_as(@ann, @id, march(date), readings)
+}
+
+pub fn TestRoom.hand_in_and_accept(self, date: Int, readings: [(Str, Str, Int)]) {
+  accept_as(@cora, @hand_in(date, readings))
+}
+
+// ## What a guide sees of a room
+
+// The text of whatever matches `selector` on the room's page.
+pub fn TestRoom.on_page(self, selector: Str) -> List<Text> {
+  tab = @ann.open_tab("/rooms/{@id}")
+  shown = tab.texts(css(selector))
+  tab.close()
+  shown
+}
+
+// The headline, the small print and any time left today, which the card and the page have to agree
+// on. It has to be the house's only room.
+pub fn TestRoom.headline(self) -> List<Text> {
+  lines = css(".daily-hours > *")
+  tab = @ann.open_tab("/")
+  on_card = tab.texts(lines)
+  tab.click(css(".room-card h2 a"))
+  expect tab.address() == "/rooms/{@id}" and tab.texts(lines) == on_card
+  tab.close()
+  on_card
+}
+
+// The same, without the small print.
+pub fn TestRoom.hours_shown(self) -> List<Text> {
+  var lines = @headline()
+  _ = lines.remove(1)
+  lines
+}
+
+pub fn TestRoom.plans(self) -> List<ShownPlan> { @ann.send(Server.room_year.get(@id, none)).plans }
+
+pub fn TestRoom.ledger(self) -> Ledger { @ann.send(Server.room_year.get(@id, none)).ledger }
 
 // The daily hours, as in "2:15". The board has to agree.
-pub fn Library.hours(self) -> Text {
+pub fn TestRoom.hours(self) -> Text {
   budget = @ledger().budget
   expect @ann.send(Server.board.today()).rooms[0].budget == budget
   minutes = budget.daily_minutes() else return "none"
   "{minutes / 60}:{(minutes % 60).zero_pad(2)}"
 }
 
-fn Library.shown(self, plan_id: Str) -> ShownPlan {
+pub fn points_of(tab: BrowserTab, line: Str) -> Text {
+  tab.attribute(css("polyline.{line}"), "points") else ""
+}
+
+// ## Changing a room's plans
+
+fn TestRoom.shown(self, plan_id: Str) -> ShownPlan {
   @plans().first_where(it => it.id == plan_id) else panic("the plan is listed")
 }
 
-pub fn Library.seen(self, plan_id: Str) -> Seen<Version> {
+pub fn TestRoom.seen(self, plan_id: Str) -> Seen<Version> {
   Seen.of(Version { id: plan_id, revision: @shown(plan_id).revision })
 }
 
-pub fn Library.make(self, details: PlanDetails) -> Text {
+pub fn TestRoom.make(self, details: PlanDetails) -> Text {
   @cora.send(Server.plans.make(@id, details))
 }
 
 // A call that changes a plan from how it's shown now.
-pub fn Library.changing(self, plan_id: Str, details: PlanDetails) -> ExportCall<PlanDetails> {
+pub fn TestRoom.changing(self, plan_id: Str, details: PlanDetails) -> ExportCall<PlanDetails> {
   Server.plans.change(@seen(plan_id), Edit.of(@shown(plan_id).details, details))
 }
 
-pub fn Library.change(self, plan_id: Str, details: PlanDetails) {
+pub fn TestRoom.change(self, plan_id: Str, details: PlanDetails) {
   _ = @cora.send(@changing(plan_id, details))
 }
 
-pub fn Library.cancel(self, plan_id: Str) { @cora.send(Server.plans.cancel(@seen(plan_id))) }
-
-pub fn points_of(tab: BrowserTab, line: Str) -> Text {
-  tab.attribute(css("polyline.{line}"), "points") else ""
-}
+pub fn TestRoom.cancel(self, plan_id: Str) { @cora.send(Server.plans.cancel(@seen(plan_id))) }

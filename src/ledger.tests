@@ -2,7 +2,7 @@ import time
 import ../share/report { Status }
 import ../share/season { new_year, Season }
 import ../share/units { Lux }
-import ./helpers { booking, day, Library, march_weekends, report_of, rest }
+import ./helpers { booking, day, march_weekends, report_of, rest }
 import ./plan { Plan, PlanDetails }
 import ./room { Allowance, RoomDetails }
 

@@ -2,11 +2,11 @@
 import random
 import test_tabs { css }
 import time
-import server/scenarios { TestClient, kill, start, wait }
+import server/scenarios { TestClient }
 import ../share/season { Season }
 import ./helpers {
-  accept_as, booking, clock, day, hand_in_as, joined, Library, rest, return_as, save_season,
-  signed_in,
+  accept_as, booking, clock, day, hand_in_as, joined, rest, return_as, save_season, signed_in,
+  skip_days,
 }
 import ./main { play }
 import ./plans
@@ -48,9 +48,7 @@ pub fn on(today: Str) -> Mansion {
   }
 
   _ = (joined("Ann Okafor"), joined("Tom Whitlock"))
-  kill()
-  wait(24h * time.days_between(day("2027-03-01"), day(today)))
-  start([])
+  skip_days(time.days_between(day("2027-03-01"), day(today)))
 
   (conservator, guides) = (signed_in("admin"), [signed_in("ann.okafor"), signed_in("tom.whitlock")])
   for (room, details) in [

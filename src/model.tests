@@ -4,9 +4,7 @@
 import calls { Edit }
 import server/scenarios { TestClient, kill, start }
 import ../share/report { Report, Status }
-import ./helpers {
-  accept_as, add_room, joined, Library, report_of, return_as, signed_in, withdraw_as,
-}
+import ./helpers { accept_as, add_room, joined, report_of, return_as, signed_in, withdraw_as }
 import ./main { play }
 import ./review
 import ./room_year

@@ -2,7 +2,7 @@
 import calls { Edit }
 import server/scenarios
 import ./account
-import ./helpers { add_room, joined, Library, signed_in }
+import ./helpers { add_room, joined, signed_in }
 import ./main { play }
 import ./people
 import ./room { RoomDetails }

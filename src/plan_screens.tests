@@ -1,17 +1,14 @@
 // Bookings and rests, through the page.
 import calls { Edit }
-import test_tabs { BrowserTab, css }
+import test_tabs { css }
 import server/scenarios { wait }
 import ./helpers {
-  booking, filming, hand_in_as, invited, Library, library_on_march, rest, signed_in, skip_days,
-  type_days, type_times,
+  booking, filming, invited, library_on_march, rest, signed_in, skip_days, type_days, type_times,
 }
 import ./main { play }
 import ./rooms
 
 with scenarios, test_tabs
-
-fn headline(tab: BrowserTab) -> List<Text> { tab.texts(css(".daily-hours > *")) }
 
 test "a conservator books light, rests the room, and changes and cancels a plan" {
   play(() => {
@@ -25,7 +22,7 @@ test "a conservator books light, rests the room, and changes and cancels a plan"
     tab.click("Save")
     expect tab.is_visible("1,000 lux-hours are held for bookings in 2027.")
     expect tab.texts(css(".stats dd:first-of-type")) == ["4,000", "0", "0", "4,000"]
-    expect headline(tab)[0] == "3 h"
+    expect tab.texts(css(".daily-hours strong")) == ["3 h"]
     expect tab.has_text(
       css(".working"),
       "left, less the 1,000 held for bookings, shared over 10 open",
@@ -35,14 +32,14 @@ test "a conservator books light, rests the room, and changes and cancels a plan"
     tab.type("Title", "Repairs")
     type_days(tab, "2027-03-03", "2027-03-04")
     tab.click("Save")
-    expect headline(tab)[0] == "3 h 45 min"
+    expect tab.texts(css(".daily-hours strong")) == ["3 h 45 min"]
     tab.click("Change Filming")
     type_times(tab, "09:00", "09:01", "61")
     tab.click("Save")
     expect tab.is_visible("2 lux-hours are held for bookings in 2027.")
     tab.click("Cancel Filming")
     tab.click("Cancel the plan")
-    expect headline(tab)[0] == "5 h" and not tab.is_visible("Change Filming")
+    expect tab.texts(css(".daily-hours strong")) == ["5 h"] and not tab.is_visible("Change Filming")
 
     guide = library.ann.open_tab("/rooms/{library.id}")
     expect guide.texts(css(".plans strong, .plans .badge, .plans .when")) == [
@@ -149,16 +146,6 @@ test "a past year and a retired room list their plans and held light, but offer 
 
 // ## The headline and the board
 
-// The board and the room's page have to agree on it.
-fn shared_headline(library: Library) -> List<Text> {
-  tab = library.ann.open_tab("/")
-  on_board = headline(tab)
-  tab.click("Library")
-  expect headline(tab) == on_board
-  tab.close()
-  on_board
-}
-
 test "a resting room says so, and its card shows just today's bookings" {
   play(() => {
     library = library_on_march(1)
@@ -171,7 +158,7 @@ test "a resting room says so, and its card shows just today's bookings" {
     expect early.count(css(".bookings")) == 0
     early.close()
     skip_days(1)
-    expect shared_headline(library) == ["Resting", "the shutters stay closed to visitors"]
+    expect library.headline() == ["Resting", "the shutters stay closed to visitors"]
     page = library.ann.open_tab("/rooms/{library.id}")
     expect page.has_text(css(".working"), "After its rest it has 4 h 15 min a day.")
       == (last_day == "2027-03-02")
@@ -189,20 +176,18 @@ test "a resting room says so, and its card shows just today's bookings" {
 test "a room that can't afford the light that it holds says how much it's short" {
   play(() => {
     library = library_on_march(1)
-    _ = hand_in_as(library.ann, library.id, "2027-03-01", [("10:00", "12:00", 500)])
+    _ = library.hand_in(1, [("10:00", "12:00", 500)])
     id = library.make(filming("2027-03-20"))
-    expect shared_headline(library) == ["Keep shut", "not even 15 min a day at 100 lux"]
+    expect library.headline() == ["Keep shut", "not even 15 min a day at 100 lux"]
     _ = library.cora.send(Server.rooms.set_allowance(library.id, Edit.of(4_000, 3_500), "Faded"))
-    expect shared_headline(library) == ["Keep shut", "500 lux-hours short for its bookings"]
+    expect library.headline() == ["Keep shut", "500 lux-hours short for its bookings"]
     _ = library.make(rest("2027-03-01", "2027-03-01"))
-    expect shared_headline(library)
-      == ["Resting", "Keep shut: 500 lux-hours short for its bookings"]
+    expect library.headline() == ["Resting", "Keep shut: 500 lux-hours short for its bookings"]
     skip_days(10)
-    expect shared_headline(library) == ["Keep shut", "500 lux-hours short for its bookings"]
+    expect library.headline() == ["Keep shut", "500 lux-hours short for its bookings"]
     library.change(id, filming("2027-03-20", until: "11:00"))
-    expect shared_headline(library)
-      == ["Season over", "2,500 lux-hours left, with 1,000 lux-hours held"]
-    _ = hand_in_as(library.ann, library.id, "2027-03-02", [("10:00", "11:00", 2_600)])
-    expect shared_headline(library) == ["Keep shut", "100 lux-hours over the allowance"]
+    expect library.headline() == ["Season over", "2,500 lux-hours left, with 1,000 lux-hours held"]
+    _ = library.hand_in(2, [("10:00", "11:00", 2_600)])
+    expect library.headline() == ["Keep shut", "100 lux-hours over the allowance"]
   })
 }

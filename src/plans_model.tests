@@ -1,7 +1,9 @@
 // Plays generated plans and sheets on the real server and on plain lists, an hour at a time. The
 // model is written from NOTES.md, so don't have it call the program's code.
 import server/scenarios { kill, start }
-import ./helpers { accept_as, booking, hand_in_as, Library, library_on_march, rest, return_as }
+import ./helpers {
+  accept_as, booking, hand_in_as, library_on_march, march, rest, return_as, TestRoom,
+}
 import ./main { play }
 import ./plan { PlanDetails }
 import ./plans
@@ -114,7 +116,6 @@ fn Model.awaits_sheet(self, plan: ModelPlan) -> Bool {
   false
 }
 
-fn march(day: Int) -> Text { "2027-03-{day.zero_pad(2)}" }
 fn on_the_hour(hour: Int) -> Text { "{(hour % 24).zero_pad(2)}:00" }
 
 fn details_of(plan: ModelPlan) -> PlanDetails {
@@ -125,7 +126,7 @@ fn details_of(plan: ModelPlan) -> PlanDetails {
 }
 
 // Saves `plan` at this position, which is the end for a new one, unless it should be refused.
-fn save(library: Library, edit model: Model, edit ids: List<Text>, at: Int, plan: ModelPlan) {
+fn save(library: TestRoom, edit model: Model, edit ids: List<Text>, at: Int, plan: ModelPlan) {
   (details, is_new) = (details_of(plan), at == ids.size)
   var next = copy model
   if is_new { next.plans.push(plan) } else { next.plans[at] = plan }
@@ -149,7 +150,7 @@ fn save(library: Library, edit model: Model, edit ids: List<Text>, at: Int, plan
   model = next
 }
 
-fn hand_in(library: Library, sheet: ModelSheet) {
+fn hand_in(library: TestRoom, sheet: ModelSheet) {
   (opened, closed) =
     (on_the_hour(spans[sheet.light.hours].0), on_the_hour(spans[sheet.light.hours].1))
   id = hand_in_as(library.ann, library.id, march(today - sheet.days_ago), [
@@ -160,7 +161,7 @@ fn hand_in(library: Library, sheet: ModelSheet) {
   if sheet.status is :returned { return_as(library.cora, id) }
 }
 
-fn expect_same(library: Library, model: Model, ids: [Text]) {
+fn expect_same(library: TestRoom, model: Model, ids: [Text]) {
   (budget, totals) = (library.ledger().budget, model.totals())
   expect [budget.reported, budget.set_aside(), budget.held]
     == [totals.reported * 60, totals.set_aside * 60, totals.held * 60]

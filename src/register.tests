@@ -1,6 +1,6 @@
 import test_tabs { css }
 import server/scenarios { becomes_true }
-import ./helpers { accept_as, add_room, hand_in_as, joined, Library, return_as, signed_in }
+import ./helpers { accept_as, add_room, hand_in_as, joined, return_as, signed_in }
 import ./main { play }
 
 with scenarios, test_tabs

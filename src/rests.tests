@@ -70,9 +70,7 @@ test "a rest day is never missing, and a sheet on it counts" {
 test "a rest day keeps no share, so a returned sheet on it is set aside" {
   play(() => {
     library = library_on_march(2)
-    return_as(library.cora, hand_in_as(library.ann, library.id, "2027-03-01", [
-      ("10:00", "12:00", 9),
-    ]))
+    return_as(library.cora, library.hand_in(1, [("10:00", "12:00", 9)]))
     expect library.ledger().budget.minutes_returned == 0
     _ = library.make(rest("2027-03-01", "2027-03-01"))
     expect library.ledger().budget.minutes_returned == 120
@@ -88,7 +86,7 @@ test "Accept all leaves a sheet that lets in light on a rest day, outside the bo
     _ = library.make(booking("Dusting", "2027-03-04", "2027-03-04", ("09:00", "10:00", 10)))
     _ = library.make(booking("Stills", "2027-03-04", "2027-03-04", ("10:00", "11:00", 10)))
     library.cancel(library.make(booking("Tea", "2027-03-03", "2027-03-03", ("10:00", "11:00", 10))))
-    _ = hand_in_as(library.ann, library.id, "2027-03-02", [])
+    _ = library.hand_in(2, [])
     _ = hand_in_as(library.ann, add_room(library.cora, "Hall", 100, 900), "2027-03-03", [
       ("10:00", "11:00", 100),
     ])

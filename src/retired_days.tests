@@ -1,44 +1,36 @@
 // Which days a room owes a sheet for, while it's retired and once it has been brought back.
 import calls { Edit }
 import test_tabs { css }
-import server/scenarios { TestClient }
+import server/scenarios
 import ./board
 import ./calendar
-import ./helpers {
-  accept_as, add_room, hand_in_as, Library, library_on_march, open_daily_until, return_as,
-  signed_in, skip_days,
-}
+import ./helpers { library_on_march, return_as, signed_in, skip_days, TestRoom }
 import ./main { play }
-import ./room_year
 import ./rooms
 
 with scenarios
 
-// It's March 1. The Library has 3,800 lux-hours left at 100 lux, for every day until March 20.
-fn library_in_use() -> (TestClient, Text) {
-  cora = signed_in("admin")
-  open_daily_until(cora, "2027-03-20")
-  library = add_room(cora, "Library", 100, 4_000)
-  accept_as(cora, hand_in_as(cora, library, "2027-03-01", [("10:00", "12:00", 100)]))
-  (cora, library)
+// It's March 1, and the day's sheet is in. That leaves 3,800 lux-hours, for every day to March 20.
+fn after_first_day() -> TestRoom {
+  library = library_on_march(1, last_day: 20)
+  library.hand_in_and_accept(1, [("10:00", "12:00", 100)])
+  library
 }
 
-fn retire_for(conservator: TestClient, id: Str, days: Int) {
-  conservator.send(Server.rooms.set_retired(id, true))
+fn retire_for(room: TestRoom, days: Int) {
+  room.cora.send(Server.rooms.set_retired(room.id, true))
   skip_days(days)
-  conservator.send(Server.rooms.set_retired(id, false))
+  room.cora.send(Server.rooms.set_retired(room.id, false))
 }
 
 // As days of the month.
-fn missing_days(reader: TestClient, id: Str) -> List<Int> {
-  reader.send(Server.room_year.get(id, none)).ledger.gaps.map(date => Int(date.day))
-}
+fn days_missing(room: TestRoom) -> List<Int> { room.ledger().gaps.map(date => Int(date.day)) }
 
 test "a room that's brought back owes no sheets for the days that it was retired" with test_tabs {
   play(() => {
-    (cora, library) = library_in_use()
-    retire_for(cora, library, 10)
-    tab = cora.open_tab("/")
+    library = after_first_day()
+    retire_for(library, 10)
+    tab = library.cora.open_tab("/")
     expect tab.texts(css(".daily-hours strong, .news")) == ["3 h 45 min", "No sheet yet today"]
   })
 }
@@ -46,43 +38,43 @@ test "a room that's brought back owes no sheets for the days that it was retired
 test "the day that it was retired and the day that it came back still need a sheet, each time"
     with test_tabs {
   play(() => {
-    (cora, library) = library_in_use()
+    library = after_first_day()
     skip_days(2)
-    retire_for(cora, library, 8)
-    tab = cora.open_tab("/rooms/{library}")
+    retire_for(library, 8)
+    tab = library.cora.open_tab("/rooms/{library.id}")
     expect tab.texts(css(".daily-hours strong, .gaps a")) == ["3 h", "Wed, Mar 3", "Tue, Mar 2"]
     tab.close()
 
     skip_days(1)
-    retire_for(cora, library, 3)
-    expect missing_days(cora, library) == [2, 3, 11, 12]
-    expect cora.open_tab("/").texts(css(".daily-hours strong")) == ["3 h 45 min"]
+    retire_for(library, 3)
+    expect days_missing(library) == [2, 3, 11, 12]
+    expect library.cora.open_tab("/").texts(css(".daily-hours strong")) == ["3 h 45 min"]
   })
 }
 
 test "a sheet that's handed in afterward for a retired day counts like any other" {
   play(() => {
-    (cora, library) = library_in_use()
-    retire_for(cora, library, 10)
-    id = hand_in_as(cora, library, "2027-03-05", [("10:00", "13:00", 200)])
-    expect cora.send(Server.board.today()).rooms[0].budget.daily_minutes() == 3 * 60
-    return_as(cora, id)
-    expect cora.send(Server.board.today()).rooms[0].budget.daily_minutes() == 3 * 60 + 30
-    expect missing_days(cora, library).is_empty()
+    library = after_first_day()
+    retire_for(library, 10)
+    id = library.hand_in(5, [("10:00", "13:00", 200)])
+    expect library.cora.send(Server.board.today()).rooms[0].budget.daily_minutes() == 3 * 60
+    return_as(library.cora, id)
+    expect library.cora.send(Server.board.today()).rooms[0].budget.daily_minutes() == 3 * 60 + 30
+    expect days_missing(library).is_empty()
   })
 }
 
 test "the house's clock says which days those were, even if it's put back between two retirements" {
   play(() => {
-    (cora, library) = library_in_use()
-    retire_for(cora, library, 4)
+    library = after_first_day()
+    retire_for(library, 4)
 
     // It's 09:00 on March 5 in UTC, and still March 4 in Honolulu.
     to_honolulu: Edit<Text?> = Edit.of(some("UTC"), some("Pacific/Honolulu"))
-    _ = cora.send(Server.calendar.set_time_zone(to_honolulu))
-    retire_for(cora, library, 4)
+    _ = library.cora.send(Server.calendar.set_time_zone(to_honolulu))
+    retire_for(library, 4)
     skip_days(1)
-    expect missing_days(cora, library) == [4, 5, 8]
+    expect days_missing(library) == [4, 5, 8]
   })
 }
 
@@ -132,7 +124,7 @@ test "a day is missing just if it has no sheet, and the room was in use for some
 ) {
   set_time_limit(3m)
   play(() => {
-    (cora, library) = library_in_use()
+    library = after_first_day()
     var today = 1, is_retired = false, in_use = Set.of([1]), with_sheets = Set.of([1])
     (repairs, reopening): (List<Action>, List<Action>) =
       ([:retire, :wait(2)], [:bring_back, :wait(1)])
@@ -140,7 +132,7 @@ test "a day is missing just if it has no sheet, and the room was in use for some
       match action {
         :retire | :bring_back => {
           is_retired = action is :retire
-          cora.send(Server.rooms.set_retired(library, is_retired))
+          library.cora.send(Server.rooms.set_retired(library.id, is_retired))
         }
         :wait(days) => {
           if today + days > 20 { continue }
@@ -153,13 +145,13 @@ test "a day is missing just if it has no sheet, and the room was in use for some
         }
         :hand_in(days_ago) => {
           if is_retired or days_ago >= today { continue }
-          _ = hand_in_as(cora, library, "2027-03-{(today - days_ago).zero_pad(2)}", [])
+          _ = library.hand_in(today - days_ago, [])
           with_sheets.add(today - days_ago)
         }
       }
 
       if not is_retired { in_use.add(today) }
-      expect missing_days(cora, library) == List
+      expect days_missing(library) == List
         .filled_by(today - 1, i => i + 1)
         .filter(date => in_use.has(date) and not with_sheets.has(date))
     }

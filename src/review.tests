@@ -6,7 +6,7 @@ import ../share/report { Status, Step }
 import ./board
 import ./calendar
 import ./helpers {
-  accept_as, add_room, as_seen, correction, day, hand_in_as, joined, Library, report_of, return_as,
+  accept_as, add_room, as_seen, correction, day, hand_in_as, joined, report_of, return_as,
   signed_in, skip_days, withdraw_as,
 }
 import ./main { play }

@@ -1,9 +1,9 @@
 import calls { Edit }
 import test_tabs { BrowserTab, css }
-import server/scenarios { kill, start, wait }
+import server/scenarios
 import ./helpers {
-  accept_as, add_room, before_march_weekends, booking, hand_in_as, Library, library_on_march,
-  points_of, rest, signed_in, skip_days,
+  accept_as, add_room, before_march_weekends, booking, hand_in_as, library_on_march, points_of,
+  rest, signed_in, skip_days,
 }
 import ./main { play }
 
@@ -40,9 +40,7 @@ test "a room's screen shows its figures and its working, and last year's apart" 
 test "a day without a sheet leads to a form for that room and day" {
   play(() => {
     library = add_room(before_march_weekends().0, "Library", 200, 6_000)
-    kill()
-    wait(24h * 12)
-    start([])
+    skip_days(12)
     tab = signed_in("ann").open_tab("/rooms/{library}")
     expect tab.texts(css(".gaps a")) == ["Sun, Mar 7", "Sat, Mar 6"]
     expect tab.has_text(css(".working"), "over 6 open days and the 2 without a sheet, at 200 lux")

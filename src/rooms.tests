@@ -2,7 +2,7 @@ import test_tabs { css }
 import server/scenarios { TestClient, anonymous, kill, start, wait }
 import ./calendar
 import ./helpers {
-  add_room, before_march_weekends, correction, hand_in_as, invited, joined, Library, signed_in,
+  add_room, before_march_weekends, correction, hand_in_as, invited, joined, signed_in,
 }
 import ./main { play }
 import ./room_year

@@ -1,6 +1,6 @@
 import test_tabs { BrowserTab, css }
 import server/scenarios { wait }
-import ./helpers { accept_as, add_room, hand_in_as, joined, Library, signed_in }
+import ./helpers { accept_as, add_room, hand_in_as, joined, signed_in }
 import ./main { play }
 
 with scenarios, test_tabs

@@ -1,6 +1,6 @@
 import test_tabs { BrowserTab, css }
 import server/scenarios { anonymous, kill, start, wait }
-import ./helpers { add_room, day, hand_in_as, joined, Library, report_of, signed_in }
+import ./helpers { add_room, day, hand_in_as, joined, report_of, signed_in }
 import ./main { play }
 import ./register
 import ./rooms

@@ -8,7 +8,7 @@ import server/saved_state { Tx }
 import ../share/report { Report, Status }
 import ../share/season { Exception }
 import ./account
-import ./helpers { booking, Library, rest }
+import ./helpers { booking, rest }
 import ./room { Allowance, RoomDetails }
 import ./rooms
 import ./sheets

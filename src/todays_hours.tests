@@ -3,76 +3,58 @@ import test_tabs { css }
 import server/scenarios { kill, start, wait }
 import ../share/season { Season, Weekday }
 import ./helpers {
-  accept_as, booking, clock, day, hand_in_as, joined, Library, library_on_march, points_of, rest,
-  return_as, save_season, type_days, type_times, withdraw_as,
+  accept_as, booking, clock, day, hand_in_as, joined, library_on_march, points_of, rest, return_as,
+  save_season, TestRoom, type_days, type_times, withdraw_as,
 }
 import ./main { play }
 
 with scenarios, test_tabs
 
-// The headline and any "left today" line, which the card and the room's page have to agree on.
-fn hours(library: Library) -> List<Text> {
-  lines = css(".daily-hours strong, .left-today")
-  tab = library.ann.open_tab("/")
-  on_card = tab.texts(lines)
-  tab.click("Library")
-  expect tab.texts(lines) == on_card
-  tab.close()
-  on_card
-}
-
-// Hands in Ann's sheet for this day of March.
-fn hand_in(library: Library, date: Int, reading: (Str, Str, Int)) -> Text {
-  hand_in_as(library.ann, library.id, "2027-03-{date.zero_pad(2)}", [reading])
-}
-
 test "a sheet for today comes off today's hours, and counts as usual from tomorrow" {
   play(() => {
     library = library_on_march(1)
-    expect hours(library) == ["4 h"]
-    sheet = hand_in(library, 1, ("10:00", "11:00", 100))
-    expect hours(library) == ["4 h", "3 h left today"]
+    expect library.hours_shown() == ["4 h"]
+    sheet = library.hand_in(1, [("10:00", "11:00", 100)])
+    expect library.hours_shown() == ["4 h", "3 h left today"]
     tab = library.ann.open_tab("/rooms/{library.id}")
     expect tab.texts(css(".stats dd:first-of-type")) == ["4,000", "0", "100", "3,900"]
     tab.close()
     accept_as(library.cora, sheet)
-    expect hours(library) == ["4 h", "3 h left today"]
+    expect library.hours_shown() == ["4 h", "3 h left today"]
 
     // The time of day makes no difference, even after the doors have closed.
     kill()
     wait(14h)
     start([])
-    expect hours(library) == ["4 h", "3 h left today"]
+    expect library.hours_shown() == ["4 h", "3 h left today"]
     wait(1h)
-    expect hours(library) == ["4 h 15 min"]
+    expect library.hours_shown() == ["4 h 15 min"]
   })
 }
 
 test "a minute on two sheets comes off once, and stays off unless both are withdrawn" {
   play(() => {
     (library, tom) = (library_on_march(1), joined("tom"))
-    anns = hand_in(library, 1, ("10:00", "12:00", 100))
+    anns = library.hand_in(1, [("10:00", "12:00", 100)])
     toms = hand_in_as(tom, library.id, "2027-03-01", [("11:00", "12:50", 80)])
-    expect hours(library) == ["4 h", "1 h 10 min left today"]
+    expect library.hours_shown() == ["4 h", "1 h 10 min left today"]
     withdraw_as(tom, toms)
-    expect hours(library) == ["4 h", "2 h left today"]
+    expect library.hours_shown() == ["4 h", "2 h left today"]
     return_as(library.cora, anns)
-    expect hours(library) == ["4 h", "2 h left today"]
+    expect library.hours_shown() == ["4 h", "2 h left today"]
     again = hand_in_as(tom, library.id, "2027-03-01", [("11:00", "12:50", 80)])
-    expect hours(library) == ["4 h", "1 h 10 min left today"]
+    expect library.hours_shown() == ["4 h", "1 h 10 min left today"]
     withdraw_as(tom, again)
     withdraw_as(library.ann, anns)
     _ = hand_in_as(tom, library.id, "2027-03-01", [])
-    expect hours(library) == ["4 h"]
+    expect library.hours_shown() == ["4 h"]
   })
 }
 
 // It's March 10, and the room has had its 4 h on each earlier day.
-fn library_on_last_day() -> Library {
+fn library_on_last_day() -> TestRoom {
   library = library_on_march(10)
-  for date in 1..=9 {
-    accept_as(library.cora, hand_in(library, date, ("10:00", "14:00", 100)))
-  }
+  for date in 1..=9 { library.hand_in_and_accept(date, [("10:00", "14:00", 100)]) }
 
   library
 }
@@ -80,10 +62,10 @@ fn library_on_last_day() -> Library {
 test "on the season's last day, the afternoon guide can use what the morning left" {
   play(() => {
     library = library_on_last_day()
-    _ = hand_in(library, 10, ("10:00", "12:00", 100))
-    expect hours(library) == ["4 h", "2 h left today"]
+    _ = library.hand_in(10, [("10:00", "12:00", 100)])
+    expect library.hours_shown() == ["4 h", "2 h left today"]
     _ = hand_in_as(joined("tom"), library.id, "2027-03-10", [("12:00", "14:00", 100)])
-    expect hours(library) == ["4 h", "None left today"]
+    expect library.hours_shown() == ["4 h", "None left today"]
   })
 }
 
@@ -91,21 +73,21 @@ test "booked time doesn't come off today's hours, and a dim sheet for it doesn't
   play(() => {
     library = library_on_march(1)
     _ = library.make(booking("Filming", "2027-03-01", "2027-03-01", ("08:00", "10:00", 500)))
-    expect hours(library) == ["3 h"]
-    _ = hand_in(library, 1, ("08:00", "10:00", each(500, 50)))
-    expect hours(library) == ["3 h"] and library.ledger().budget.held == 0
+    expect library.hours_shown() == ["3 h"]
+    _ = library.hand_in(1, [("08:00", "10:00", each(500, 50))])
+    expect library.hours_shown() == ["3 h"] and library.ledger().budget.held == 0
     _ = hand_in_as(joined("tom"), library.id, "2027-03-01", [("10:00", "11:00", 100)])
-    expect hours(library) == ["3 h", "2 h left today"]
+    expect library.hours_shown() == ["3 h", "2 h left today"]
   })
 }
 
 test "an earlier day's sheet changes the hours and the time left at once" {
   play(() => {
     library = library_on_march(2)
-    _ = hand_in(library, 2, ("10:00", "12:00", 100))
-    expect hours(library) == ["4 h", "2 h left today"]
+    _ = library.hand_in(2, [("10:00", "12:00", 100)])
+    expect library.hours_shown() == ["4 h", "2 h left today"]
     _ = hand_in_as(joined("tom"), library.id, "2027-03-01", [("10:00", "17:00", 100)])
-    expect hours(library) == ["3 h 30 min", "1 h 30 min left today"]
+    expect library.hours_shown() == ["3 h 30 min", "1 h 30 min left today"]
   })
 }
 
@@ -120,9 +102,9 @@ test "on a closed day, today's sheets count at once" {
       doors_close: clock("17:00"),
     })
 
-    expect hours(library) == ["4 h"]
-    _ = hand_in(library, 1, ("10:00", "12:00", 100))
-    expect hours(library) == ["3 h 45 min"]
+    expect library.hours_shown() == ["4 h"]
+    _ = library.hand_in(1, [("10:00", "12:00", 100)])
+    expect library.hours_shown() == ["3 h 45 min"]
   })
 }
 
@@ -131,8 +113,8 @@ test "so they do on a rest day" {
     library = library_on_march(1)
     _ = library.make(rest("2027-03-01", "2027-03-01"))
     expect library.hours() == "4:15"
-    _ = hand_in(library, 1, ("10:00", "12:00", 100))
-    expect hours(library) == ["Resting"] and library.hours() == "4:00"
+    _ = library.hand_in(1, [("10:00", "12:00", 100)])
+    expect library.hours_shown() == ["Resting"] and library.hours() == "4:00"
   })
 }
 
@@ -146,12 +128,12 @@ test "a sheet cuts today's hours only if keeping to them would now overspend" {
       ("11:00", 3_900, ["Keep shut"]),
       ("11:00", 4_001, ["Keep shut"]),
     )
-    sheet = hand_in(library, 1, ("10:00", closed, lux))
-    expect hours(library) == shown
+    sheet = library.hand_in(1, [("10:00", closed, lux)])
+    expect library.hours_shown() == shown
 
     // A returned sheet's reading counts for nothing, but its time is still spent.
     return_as(library.cora, sheet)
-    expect hours(library)
+    expect library.hours_shown()
       == if closed == "11:00" {
         ["4 h", "3 h left today"]
       } else {
@@ -163,8 +145,8 @@ test "a sheet cuts today's hours only if keeping to them would now overspend" {
 test "after a bright morning on the last day, the time left is what the allowance still has" {
   play(() => {
     library = library_on_last_day()
-    _ = hand_in(library, 10, ("10:00", "11:00", 300))
-    expect hours(library) == ["2 h", "1 h left today"]
+    _ = library.hand_in(10, [("10:00", "11:00", 300)])
+    expect library.hours_shown() == ["2 h", "1 h left today"]
   })
 }
 
@@ -173,7 +155,7 @@ test "after a bright morning on the last day, the time left is what the allowanc
 test "a plan's form and the chart's line ahead agree with the hours and the time left" {
   play(() => {
     library = library_on_march(1)
-    _ = hand_in(library, 1, ("10:00", "11:00", 100))
+    _ = library.hand_in(1, [("10:00", "11:00", 100)])
     tab = library.cora.open_tab("/rooms/{library.id}")
     tab.click("Book light")
     tab.type("Title", "Filming")
@@ -181,7 +163,7 @@ test "a plan's form and the chart's line ahead agree with the hours and the time
     type_times(tab, "09:00", "11:00", "500")
     expect tab.is_visible("Daily hours: 4 h now, and 3 h once this is saved.")
     tab.click("Save")
-    expect hours(library) == ["3 h", "2 h left today"]
+    expect library.hours_shown() == ["3 h", "2 h left today"]
 
     // The line begins at 100 lux-hours, climbs by 200 today and 300 tomorrow, and ends at 4,000.
     expect tab.texts(css(".rule"))[..5] == ["0", "1,000", "2,000", "3,000", "4,000"]
@@ -195,29 +177,22 @@ test "a plan's form and the chart's line ahead agree with the hours and the time
   })
 }
 
-fn working(library: Library) -> List<Text> {
-  tab = library.ann.open_tab("/rooms/{library.id}")
-  said = tab.texts(css(".working p"))
-  tab.close()
-  said
-}
-
 test "the page explains the hours by the figures that leave out today's sheets" {
   play(() => {
     library = library_on_march(2)
-    _ = hand_in(library, 1, ("10:00", "12:00", 100))
-    return_as(library.cora, hand_in(library, 1, ("12:00", "13:00", 100)))
+    _ = library.hand_in(1, [("10:00", "12:00", 100)])
+    return_as(library.cora, library.hand_in(1, [("12:00", "13:00", 100)]))
     _ = library.make(booking("Filming", "2027-03-02", "2027-03-02", ("08:00", "10:00", 500)))
     rest_of_it = "shared over 9 open days at 100 lux, and rounded down to a quarter of an hour."
-    expect working(library) == [
+    expect library.on_page(".working p") == [
       "That's the 3,800 lux-hours left, less the 1,000 held for bookings, less what's set aside, {rest_of_it}",
       "100 lux-hours are set aside for returned sheets.",
     ]
 
-    _ = hand_in(library, 2, ("08:00", "10:00", 500))
-    return_as(library.cora, hand_in(library, 2, ("09:00", "12:00", 100)))
-    expect hours(library) == ["3 h", "1 h left today"]
-    expect working(library) == [
+    _ = library.hand_in(2, [("08:00", "10:00", 500)])
+    return_as(library.cora, library.hand_in(2, [("09:00", "12:00", 100)]))
+    expect library.hours_shown() == ["3 h", "1 h left today"]
+    expect library.on_page(".working p") == [
       "Leaving out today's sheets, that's the 3,800 lux-hours left, less the 1,000 held for bookings, less the 100 set aside for other days, {rest_of_it}",
       "Today's sheets have 2 h that isn't booked, which comes off today's hours.",
       "300 lux-hours are set aside for returned sheets.",
@@ -228,8 +203,8 @@ test "the page explains the hours by the figures that leave out today's sheets" 
 test "the page says when today's sheets have cut the hours" {
   play(() => {
     library = library_on_march(1)
-    _ = hand_in(library, 1, ("10:00", "11:00", 200))
-    expect working(library) == [
+    _ = library.hand_in(1, [("10:00", "11:00", 200)])
+    expect library.on_page(".working p") == [
       "Without today's sheets it would have 4 h a day. That's the 4,000 lux-hours left, shared over 10 open days at 100 lux, and rounded down to a quarter of an hour.",
       "With today's sheets, that would overspend the allowance, so the hours are cut to the most that won't.",
       "Today's sheets have 1 h that isn't booked, which comes off today's hours.",
