@@ -1,8 +1,8 @@
 import test_tabs { css }
 import server/scenarios { becomes_true, wait }
 import ./helpers {
-  accept_as, add_room, before_march_weekends, booking, hand_in_as, joined, library_on_march, rest,
-  return_as, signed_in, skip_days,
+  accept_as, add_room, before_march_weekends, booking, hand_in_as, joined, library_on_march,
+  signed_in, skip_days,
 }
 import ./main { play }
 
@@ -46,37 +46,6 @@ test "each room shows the hours that it can afford, and the light that it has us
   })
 }
 
-test "a waiting sheet is set aside at once, and at the usual brightness once it's returned" {
-  play(() => {
-    (cora, ann) = before_march_weekends()
-    library = add_room(cora, "Library", 200, 6_400)
-    (tab, other) = (ann.open_tab("/"), joined("bo").open_tab("/"))
-    expect tab.is_visible("4 h")
-    id = hand_in_as(ann, library, "2027-03-01", [("10:00", "11:00", 3_200)])
-    expect becomes_true(15s, () => tab.is_visible("2 h"))
-    return_as(cora, id)
-    expect becomes_true(15s, () => tab.is_visible("3 h 45 min") and other.is_visible("3 h 45 min"))
-    expect not other.is_visible("See why")
-    tab.click("See why")
-    expect tab.is_visible("Check the meter.")
-  })
-}
-
-test "the light of a day whose sheet is late or returned isn't offered again" {
-  play(() => {
-    library = add_room(before_march_weekends().0, "Library", 200, 6_400)
-    skip_days(6)
-
-    // Yesterday was the first of eight open days, and the guides kept to its four hours.
-    (cora, ann) = (signed_in("admin"), signed_in("ann"))
-    if each(false, true) {
-      return_as(cora, hand_in_as(ann, library, "2027-03-06", [("11:00", "15:00", 2_000)]))
-    }
-
-    expect ann.send(Server.board.today()).rooms[0].budget.daily_minutes() == 240
-  })
-}
-
 test "the hours follow the days that are left, through a restart, until the season is over" {
   play(() => {
     (cora, _) = before_march_weekends()
@@ -100,36 +69,6 @@ test "the hours follow the days that are left, through a restart, until the seas
     expect tab.is_visible("4 h")
     wait(24h)
     expect tab.is_visible("Season over") and tab.is_visible("800 lux-hours to spare")
-  })
-}
-
-test "both screens warn that readings run bright, but only beside hours above zero" {
-  play(() => {
-    library = library_on_march(1)
-    (lux, situation, warnings) = each(
-      (111, "open", 1),
-      (110, "open", 0),
-      (111, "resting", 0),
-      (111, "shut", 0),
-      (111, "season over", 0),
-      (4_001, "overspent", 0),
-    )
-    library.hand_in_and_accept(1, [("10:00", "11:00", lux)])
-    match situation {
-      "resting" => _ = library.make(rest("2027-03-01", "2027-03-01"))
-      "shut" =>
-        _ = library.make(booking("Film", "2027-03-20", "2027-03-20", ("10:00", "11:00", 3_800)))
-      "season over" => skip_days(10)
-      else => {}
-    }
-
-    tab = library.ann.open_tab("/")
-    expect tab.count(css(".brighter")) == warnings
-    expect tab.has_text(css(".room-card"), "Readings average 111 lux.") == (warnings == 1)
-    tab.click("Library")
-    expect tab.has_text(css(".working"), "readings average {lux.with_commas()} lux.")
-    expect tab.count(css(".working .warning")) == warnings
-    expect tab.has_text(css(".working"), "brighter than the usual") == (warnings == 1)
   })
 }
 

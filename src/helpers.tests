@@ -8,24 +8,26 @@ import time { Date, TimeOfDay }
 import server/scenarios {
   Checkpoint, TestClient, anonymous, as_user, becomes_true, checkpoint, last_as_reply,
 }
-import ../share/report { Reading, Report }
+import ../share/report { Reading, Report, Status }
 import ../share/schedule { Schedule }
-import ../share/season { Season, Weekday }
+import ../share/season { new_year, Season, Weekday }
 import ./account
 import ./board
 import ./calendar
 import ./ledger { Ledger }
 import ./people
-import ./plan { PlanDetails }
+import ./plan { Plan, PlanDetails }
 import ./plans { ShownPlan }
 import ./register { Version }
 import ./reset
 import ./review
 import ./roles { Role }
-import ./room { RoomDetails }
+import ./room { Allowance, Room, RoomDetails }
 import ./room_year
 import ./rooms
+import ./sheet { Sheet }
 import ./sheets
+import ./state { State }
 
 // ## Dates and seasons
 
@@ -275,6 +277,13 @@ pub fn points_of(tab: BrowserTab, line: Str) -> Text {
   tab.attribute(css("polyline.{line}"), "points") else ""
 }
 
+// The lux-hours that are held, and the daily hours.
+pub fn TestRoom.held_and_hours(self) -> (Int, Text) {
+  lux_minutes = @ledger().budget.held
+  expect lux_minutes % 60 == 0
+  (lux_minutes / 60, @hours())
+}
+
 // ## Changing a room's plans
 
 fn TestRoom.shown(self, plan_id: Str) -> ShownPlan {
@@ -299,3 +308,58 @@ pub fn TestRoom.change(self, plan_id: Str, details: PlanDetails) {
 }
 
 pub fn TestRoom.cancel(self, plan_id: Str) { @cora.send(Server.plans.cancel(@seen(plan_id))) }
+
+// ## Saved rows, for the tests that need no server
+
+pub fn allowance(lux_hours: Int, set_on: Str) -> Allowance {
+  Allowance { lux_hours, set_on: day(set_on), set_by: "cora", reason: "" }
+}
+
+pub fn saved_library() -> Room {
+  Room {
+    details: RoomDetails { name: "Library", fabrics: "", usual_lux: 200 },
+    allowances: [
+      allowance(9_000, "2026-05-01"), allowance(8_000, "2026-12-31"),
+      allowance(5_000, "2027-01-01"),
+    ],
+  }
+}
+
+pub fn saved_house() -> State {
+  var db = State {}
+  db.seasons.put(2027, march_weekends())
+  add_sheet(edit db, "library", "2026-12-31", :accepted, [("10:00", "11:00", 70)])
+  add_sheet(edit db, "library", "2027-01-01", :accepted, [("10:00", "11:00", 50)])
+  add_sheet(edit db, "library", "2027-03-06", :accepted, [("10:00", "13:00", 100)])
+  add_sheet(edit db, "library", "2027-03-06", :accepted, [("12:00", "14:00", 300)])
+  add_sheet(edit db, "library", "2027-03-06", :waiting, [("13:00", "15:00", 200)])
+  add_sheet(edit db, "library", "2027-03-07", :returned, [("10:00", "16:00", 9_000)])
+  add_sheet(edit db, "library", "2027-03-07", :withdrawn, [("10:00", "16:00", 9_000)])
+  add_sheet(edit db, "library", "2027-03-13", :waiting, [])
+  add_sheet(edit db, "hall", "2027-03-06", :accepted, [("10:00", "16:00", 9_000)])
+  db
+}
+
+pub fn add_sheet(
+  edit db: State,
+  room_id: Str,
+  date: Str,
+  status: Status,
+  readings: [(Str, Str, Int)],
+) {
+  report = report_of(room_id, date, readings)
+  db.sheets.insert("{db.sheets.size()}", Sheet { report, guide_id: "ann", status, revision: 1 })
+}
+
+pub fn add_plan(edit db: State, details: PlanDetails) {
+  db.plans.insert("{db.plans.size()}", Plan {
+    room_id: "library",
+    details,
+    is_cancelled: false,
+    revision: 1,
+    changed_by: "cora",
+    changed_at: new_year(2027).start_of_day(),
+  })
+}
+
+pub fn after_ten(minutes: Int) -> Text { "{10 + minutes / 60}:{(minutes % 60).zero_pad(2)}" }

@@ -2,46 +2,13 @@ import time
 import ../share/report { Status }
 import ../share/season { new_year, Season }
 import ../share/units { Lux }
-import ./helpers { booking, day, march_weekends, report_of, rest }
-import ./plan { Plan, PlanDetails }
-import ./room { Allowance, RoomDetails }
-
-fn allowance(lux_hours: Int, set_on: Str) -> Allowance {
-  Allowance { lux_hours, set_on: day(set_on), set_by: "cora", reason: "" }
-}
-
-fn library() -> Room {
-  Room {
-    details: RoomDetails { name: "Library", fabrics: "", usual_lux: 200 },
-    allowances: [
-      allowance(9_000, "2026-05-01"), allowance(8_000, "2026-12-31"),
-      allowance(5_000, "2027-01-01"),
-    ],
-  }
-}
-
-fn add_sheet(edit db: State, room_id: Str, date: Str, status: Status, readings: [(Str, Str, Int)]) {
-  report = report_of(room_id, date, readings)
-  db.sheets.insert("{db.sheets.size()}", Sheet { report, guide_id: "ann", status, revision: 1 })
-}
-
-fn house() -> State {
-  var db = State {}
-  db.seasons.put(2027, march_weekends())
-  add_sheet(edit db, "library", "2026-12-31", :accepted, [("10:00", "11:00", 70)])
-  add_sheet(edit db, "library", "2027-01-01", :accepted, [("10:00", "11:00", 50)])
-  add_sheet(edit db, "library", "2027-03-06", :accepted, [("10:00", "13:00", 100)])
-  add_sheet(edit db, "library", "2027-03-06", :accepted, [("12:00", "14:00", 300)])
-  add_sheet(edit db, "library", "2027-03-06", :waiting, [("13:00", "15:00", 200)])
-  add_sheet(edit db, "library", "2027-03-07", :returned, [("10:00", "16:00", 9_000)])
-  add_sheet(edit db, "library", "2027-03-07", :withdrawn, [("10:00", "16:00", 9_000)])
-  add_sheet(edit db, "library", "2027-03-13", :waiting, [])
-  add_sheet(edit db, "hall", "2027-03-06", :accepted, [("10:00", "16:00", 9_000)])
-  db
+import ./helpers {
+  add_plan, add_sheet, after_ten, allowance, booking, day, march_weekends, rest, saved_house,
+  saved_library,
 }
 
 test "a year has only its own room's accepted and waiting light, with each minute counted once" {
-  budget = of_room(house(), "library", library(), 2027, day("2027-03-20")).budget
+  budget = of_room(saved_house(), "library", saved_library(), 2027, day("2027-03-20")).budget
   expect budget.accepted == (50 + 200 + 600) * 60 and budget.reported == (850 + 200) * 60
 
   // That leaves 3,950 lux-hours for six days at 200 lux, which is 3 h 17 min a day.
@@ -49,34 +16,14 @@ test "a year has only its own room's accepted and waiting light, with each minut
 }
 
 test "a past year keeps the allowance that it ended with, and has no days left" {
-  budget = of_room(house(), "library", library(), 2026, day("2027-03-20")).budget
+  budget = of_room(saved_house(), "library", saved_library(), 2026, day("2027-03-20")).budget
   expect budget.allowance == 8_000 and budget.accepted == 70 * 60 and budget.days_left == 0
-  expect library().allowance_in(2025) == 9_000
-}
-
-test "a past open day is a gap unless a sheet counts for it, even one that says it stayed shut" {
-  today = day("2027-03-20")
-  expect of_room(house(), "library", library(), 2027, today).gaps
-    == [day("2027-03-07"), day("2027-03-14")]
-  expect of_room(house(), "library", library(), 2026, today).gaps.is_empty()
-
-  newer = Room { ..library(), allowances: [allowance(5_000, "2027-03-14")] }
-  expect of_room(house(), "attic", newer, 2027, today).gaps == [day("2027-03-14")]
-}
-
-test "a retirement whose first day wasn't saved excuses no days, though a later one does" {
-  var room = Room { ..library(), is_retired: true }
-  room.set_retired(true, day("2027-03-01"))
-  expect of_room(house(), "library", room, 2027, day("2027-03-10")).gaps == [day("2027-03-07")]
-  room.set_retired(false, day("2027-03-10"))
-  room.set_retired(true, day("2027-03-11"))
-  room.set_retired(false, day("2027-03-20"))
-  expect of_room(house(), "library", room, 2027, day("2027-03-20")).gaps == [day("2027-03-07")]
+  expect saved_library().allowance_in(2025) == 9_000
 }
 
 // This plays a season through, so it would notice a mistake in the days, the sums or the units.
 test "guides who keep to each day's suggestion never overspend" (lux_hours: u16, usual_lux: u8) {
-  var db = State {}, room = library()
+  var db = State {}, room = saved_library()
   db.seasons.put(2027, march_weekends())
   room.allowances = [allowance(lux_hours / 8, "2027-01-01")]
   room.details.usual_lux = Int(usual_lux) + 1
@@ -104,7 +51,7 @@ test "they don't overspend even if their sheets are late or returned" (
   usual_lux: u8,
   habits: List<Habit>,
 ) {
-  var room = library(), minutes_open = List<Int>()
+  var room = saved_library(), minutes_open = List<Int>()
   room.allowances = [allowance(lux_hours / 8, "2027-01-01")]
   room.details.usual_lux = Int(usual_lux) + 1
   dates = march_weekends().open_days_from(new_year(2027))
@@ -146,7 +93,7 @@ test "nor if they share each day, and either sheet is returned, whether or not t
   wild_lux: Lux,
   shared_days: List<SharedDay>,
 ) {
-  var room = library(), minutes_open = List<Int>()
+  var room = saved_library(), minutes_open = List<Int>()
   room.allowances = [allowance(lux_hours / 8, "2027-12-24")]
   room.details.usual_lux = Int(usual_lux) + 1
   dates = day("2027-12-24").through(day("2027-12-31"))
@@ -180,17 +127,6 @@ test "nor if they share each day, and either sheet is returned, whether or not t
 // What's planned for one open day. Its evening is booked at `lux` for an hour, unless that's 0.
 data PlannedDay { is_rest: Bool, lux: u8, evening_sheet: Status? }
 
-fn add_plan(edit db: State, details: PlanDetails) {
-  db.plans.insert("{db.plans.size()}", Plan {
-    room_id: "library",
-    details,
-    is_cancelled: false,
-    revision: 1,
-    changed_by: "cora",
-    changed_at: new_year(2027).start_of_day(),
-  })
-}
-
 // This too adds up the light that really falls, whatever becomes of the evenings' sheets.
 test "nor if they keep to the rests, and all the booked light falls, in the season and after it" (
   spare: u16,
@@ -198,7 +134,7 @@ test "nor if they keep to the rests, and all the booked light falls, in the seas
   november_lux: Lux,
   planned: List<PlannedDay>,
 ) {
-  var db = State {}, room = library(), fallen = november_lux * 5 * 60
+  var db = State {}, room = saved_library(), fallen = november_lux * 5 * 60
   db.seasons.put(2027, march_weekends())
   add_plan(
     edit db,
@@ -235,49 +171,13 @@ test "nor if they keep to the rests, and all the booked light falls, in the seas
   expect fallen <= room.allowances[0].lux_hours * 60
 }
 
-// Some whole hours from 10:00 on.
-data Stint { from: Hour, hours: Hour, lux: u8 }
-type Hour = Int where 0 <= it <= 5
-
-fn Stint.reading(self) -> (Text, Text, Int) {
-  (after_ten(@from * 60), after_ten((@from + @hours + 1) * 60), Int(@lux) * 2 + 1)
-}
-
-test "the daily hours are those of a room with no sheets for today, unless they'd overspend" (
-  lux_hours: u16,
-  is_last_day: Bool,
-  booked: Stint?,
-  sheets: List<(Stint, Status)>,
-) {
-  var db = house(), room = library()
-  today = day(if is_last_day { "2027-03-28" } else { "2027-03-20" })
-  room.allowances = [allowance(lux_hours / 2, "2027-01-01")]
-  if booked?.reading() is some((opened, closed, lux)) {
-    add_plan(edit db, booking("Film", "{today}", "{today}", (opened, closed, lux)))
-  }
-
-  morning = of_room(db, "library", room, 2027, today).budget
-  hours = morning.daily_minutes() else panic("it's open")
-  for (stint, status) in sheets {
-    (opened, closed, lux) = stint.reading()
-    add_sheet(edit db, "library", "{today}", status, [(opened, closed, lux)])
-    now = of_room(db, "library", room, 2027, today).budget
-    expect now.without_todays_sheets() == morning
-    minutes_to_come =
-      max(0, hours - now.today.minutes_spent) + hours * (now.days_left - 1 + now.days_missing)
-    would_overspend = now.committed() + minutes_to_come * 200 > now.allowance * 60
-    shown = now.daily_minutes() else panic("it's open")
-    expect if would_overspend and hours > 0 { shown < hours } else { shown == hours }
-  }
-}
-
 // Each morning's guide opens for some thirds of the hours, and hands in a sheet that may be
 // returned.
 test "afternoon guides who open for the time that's left never overspend, and waste none of it" (
   lux_hours: u16,
   mornings: List<(Thirds, Bool)>,
 ) {
-  var db = State {}, room = library(), minutes_open = 0
+  var db = State {}, room = saved_library(), minutes_open = 0
   db.seasons.put(2027, march_weekends())
   room.allowances = [allowance(lux_hours / 8, "2027-01-01")]
   for n, today in march_weekends().open_days_from(new_year(2027)) {
@@ -301,9 +201,7 @@ fn add_day(edit db: State, date: Date, status: Status, to: Int, lux: Int, from: 
   add_sheet(edit db, "library", "{date}", status, readings)
 }
 
-fn after_ten(minutes: Int) -> Text { "{10 + minutes / 60}:{(minutes % 60).zero_pad(2)}" }
-
 test "on New Year's Day a room starts afresh, with the same allowance and every day open" {
-  budget = of_room(house(), "library", library(), 2028, day("2028-01-01")).budget
+  budget = of_room(saved_house(), "library", saved_library(), 2028, day("2028-01-01")).budget
   expect budget.reported == 0 and budget.allowance == 5_000 and budget.days_left == 366
 }

@@ -1,7 +1,11 @@
 // Making, changing and cancelling plans.
 import calls
+import tasks
 import server/scenarios { anonymous }
-import ./helpers { add_room, booking, invited, library_on_march, rest, signed_in, skip_days }
+import ./helpers {
+  add_room, booking, filming, invited, library_on_march, rest, return_as, signed_in, skip_days,
+  withdraw_as,
+}
 import ./main { play }
 import ./room_year
 import ./rooms
@@ -118,5 +122,75 @@ test "a cancelled plan can't be changed, and nor can one whose year is over" {
     expect cora.send(Server.plans.cancel(seen)) fails e and e.message.contains("is over")
     expect cora.send(Server.room_year.get(library.id, 2027)).plans.map(it => it.id) == [past]
     expect cora.send(Server.room_year.get(library.id, none)).plans.map(it => it.id) == [cancelled]
+  })
+}
+
+// ## What a room can afford
+
+test "a booking is refused if it raises the year's total and leaves it over the allowance" {
+  play(() => {
+    library = library_on_march(1)
+    _ = library.hand_in(1, [("10:00", "12:00", 500)])
+    expect library.make(filming("2027-03-20", lux: 1_001)) fails e
+      and e.message == "That would leave this room 3 lux-hours over its allowance for 2027."
+    expect library.plans().is_empty()
+    id = library.make(filming("2027-03-20"))
+    expect library.hours() == "0:00" and library.ledger().budget.shortfall() == 0
+    _ = library.cora.send(Server.rooms.set_allowance(library.id, Edit.of(4_000, 3_500), "Faded"))
+    expect library.ledger().budget.shortfall() == 500
+    shorter = filming("2027-03-20", until: "12:45")
+    library.change(id, shorter)
+    expect library.ledger().budget.shortfall() == 250
+    library.change(id, PlanDetails { ..shorter, title: "Period drama" })
+    expect library.change(id, filming("2027-03-20")) fails e
+      and e.message.contains(" 500 lux-hours")
+    expect library.plans().map(it => it.details.title) == ["Period drama"]
+
+    // A sheet and a rest are still taken.
+    _ = library.hand_in(1, [("12:00", "13:00", 100)])
+    _ = library.make(rest("2027-03-02", "2027-03-03"))
+    expect library.ledger().budget.shortfall() == 350
+  })
+}
+
+test "set-aside light isn't free to book, and a booking that's moved has to fit its new year" {
+  play(() => {
+    library = library_on_march(1)
+    returned = library.hand_in(1, [("00:00", "10:01", 5)])
+    return_as(library.cora, returned)
+    id = library.make(filming("2028-03-20"))
+    expect library.change(id, filming("2027-03-20")) fails e
+      and e.message.ends_with(" 2 lux-hours over its allowance for 2027.")
+    withdraw_as(library.ann, returned)
+    library.change(id, filming("2027-03-20"))
+    _ = library.make(filming("2028-03-21"))
+    expect library.held_and_hours() == (3_000, "1:00")
+  })
+}
+
+test "if two conservators book at once and only one fits, just one is saved" {
+  play(() => {
+    library = library_on_march(1)
+    conservators = [copy library.cora, invited("dan", :conservator).0]
+    replies = simulate(only: [], () => tasks.map_index(2, i => {
+      conservators[i].post_call(Server.plans.make(library.id, filming("2027-03-2{i}")))
+    }))
+
+    expect replies.map(it => it.status()).sorted() == [200, 400]
+    _ = library.make(filming("2028-03-20"))
+    expect library.plans().size == 2 and library.held_and_hours() == (3_000, "1:00")
+    expect library.make(filming("2028-03-21")) fails e
+      and e.message.ends_with(" 2,000 lux-hours over its allowance for 2028.")
+  })
+}
+
+test "a booking is made once, even if the server crashes or its disk fails" {
+  play(() => {
+    library = library_on_march(1)
+    same_call = library.cora.with_header("idempotency-key", "book")
+    making = Server.plans.make(library.id, filming("2027-03-20"))
+    _ = simulate(() => same_call.post_call(making))
+    id = same_call.send(making)
+    expect library.plans().map(it => it.id) == [id] and library.held_and_hours().0 == 3_000
   })
 }

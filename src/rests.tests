@@ -3,8 +3,7 @@ import test_tabs { css }
 import server/scenarios
 import ./board
 import ./helpers {
-  accept_as, add_room, booking, day, hand_in_as, library_on_march, march_weekends, rest, return_as,
-  save_season, skip_days,
+  add_room, booking, hand_in_as, library_on_march, march_weekends, rest, save_season, skip_days,
 }
 import ./main { play }
 
@@ -49,31 +48,6 @@ test "it's resting on a closed day too, if every open day that's left is a rest 
     expect not library.ledger().is_resting
     _ = library.make(rest("2027-03-28", "2027-03-28"))
     expect library.ledger().is_resting
-  })
-}
-
-test "a rest day is never missing, and a sheet on it counts" {
-  play(() => {
-    library = library_on_march(6)
-    (ann, cora) = (library.ann, library.cora)
-    accept_as(cora, hand_in_as(ann, library.id, "2027-03-01", [("10:00", "12:00", 100)]))
-    expect library.ledger().gaps.size == 4 and library.hours() == "4:00"
-    id = library.make(rest("2027-03-02", "2027-03-04"))
-    expect library.ledger().gaps == [day("2027-03-05")] and library.hours() == "6:15"
-    _ = hand_in_as(ann, library.id, "2027-03-03", [("10:00", "11:00", 100)])
-    expect library.hours() == "6:00"
-    library.cancel(id)
-    expect library.ledger().gaps.map(it => it.day) == [2, 4, 5] and library.hours() == "4:30"
-  })
-}
-
-test "a rest day keeps no share, so a returned sheet on it is set aside" {
-  play(() => {
-    library = library_on_march(2)
-    return_as(library.cora, library.hand_in(1, [("10:00", "12:00", 9)]))
-    expect library.ledger().budget.minutes_returned == 0
-    _ = library.make(rest("2027-03-01", "2027-03-01"))
-    expect library.ledger().budget.minutes_returned == 120
   })
 }
 

@@ -3,7 +3,7 @@ import test_tabs { BrowserTab, css }
 import server/scenarios
 import ./helpers {
   accept_as, add_room, before_march_weekends, booking, hand_in_as, library_on_march, points_of,
-  rest, signed_in, skip_days,
+  rest, skip_days,
 }
 import ./main { play }
 
@@ -34,22 +34,6 @@ test "a room's screen shows its figures and its working, and last year's apart" 
     tab.click("2026")
     expect tab.texts(css(".stats dd:first-of-type")) == ["6,000", "7,000", "0", "1,000"]
     expect tab.is_visible("Overspent") and tab.count(css(".daily-hours")) == 0
-  })
-}
-
-test "a day without a sheet leads to a form for that room and day" {
-  play(() => {
-    library = add_room(before_march_weekends().0, "Library", 200, 6_000)
-    skip_days(12)
-    tab = signed_in("ann").open_tab("/rooms/{library}")
-    expect tab.texts(css(".gaps a")) == ["Sun, Mar 7", "Sat, Mar 6"]
-    expect tab.has_text(css(".working"), "over 6 open days and the 2 without a sheet, at 200 lux")
-    expect tab.count(css("rect.gap[x='64'], rect.gap[x='65']")) == 2
-    tab.click("Sat, Mar 6")
-    tab.click("They stayed closed")
-    tab.click("Hand it in")
-    tab.click("Library")
-    expect tab.texts(css(".gaps a")) == ["Sun, Mar 7"]
   })
 }
 

@@ -1,8 +1,8 @@
 // A room's average reading, and the warning that it's brighter than usual.
 import test_tabs { css }
 import server/scenarios
-import ./helpers { booking, library_on_march, rest, TestRoom }
-import ./main { play }
+import ../helpers { booking, library_on_march, rest, skip_days, TestRoom }
+import ../main { play }
 
 with scenarios, test_tabs
 
@@ -61,5 +61,35 @@ test "a booking that no accepted reading falls in leaves nothing out, and nor do
     _ = library.hand_in(1, [("06:00", "10:00", 20)])
     library.hand_in_and_accept(1, [("10:00", "13:00", 100)])
     expect said(library) == ["This year's accepted readings average 100 lux."]
+  })
+}
+
+test "both screens warn that readings run bright, but only beside hours above zero" {
+  play(() => {
+    library = library_on_march(1)
+    (lux, situation, warnings) = each(
+      (111, "open", 1),
+      (110, "open", 0),
+      (111, "resting", 0),
+      (111, "shut", 0),
+      (111, "season over", 0),
+      (4_001, "overspent", 0),
+    )
+    library.hand_in_and_accept(1, [("10:00", "11:00", lux)])
+    match situation {
+      "resting" => _ = library.make(rest("2027-03-01", "2027-03-01"))
+      "shut" =>
+        _ = library.make(booking("Film", "2027-03-20", "2027-03-20", ("10:00", "11:00", 3_800)))
+      "season over" => skip_days(10)
+      else => {}
+    }
+
+    tab = library.ann.open_tab("/")
+    expect tab.count(css(".brighter")) == warnings
+    expect tab.has_text(css(".room-card"), "Readings average 111 lux.") == (warnings == 1)
+    tab.click("Library")
+    expect tab.has_text(css(".working"), "readings average {lux.with_commas()} lux.")
+    expect tab.count(css(".working .warning")) == warnings
+    expect tab.has_text(css(".working"), "brighter than the usual") == (warnings == 1)
   })
 }

@@ -1,12 +1,15 @@
 // The daily hours stay steady through the day, and the screens say what's left of them.
 import test_tabs { css }
 import server/scenarios { kill, start, wait }
-import ../share/season { Season, Weekday }
-import ./helpers {
-  accept_as, booking, clock, day, hand_in_as, joined, library_on_march, points_of, rest, return_as,
-  save_season, TestRoom, type_days, type_times, withdraw_as,
+import ../../share/report { Status }
+import ../../share/season { Season, Weekday }
+import ../helpers {
+  accept_as, add_plan, add_sheet, after_ten, allowance, booking, clock, day, hand_in_as, joined,
+  library_on_march, points_of, rest, return_as, save_season, saved_house, saved_library, TestRoom,
+  type_days, type_times, withdraw_as,
 }
-import ./main { play }
+import ../ledger { of_room }
+import ../main { play }
 
 with scenarios, test_tabs
 
@@ -210,4 +213,42 @@ test "the page says when today's sheets have cut the hours" {
       "Today's sheets have 1 h that isn't booked, which comes off today's hours.",
     ]
   })
+}
+
+// ## Against a room that has no sheets for today
+
+// Some whole hours from 10:00 on.
+data Stint { from: Hour, hours: Hour, lux: u8 }
+type Hour = Int where 0 <= it <= 5
+
+fn Stint.reading(self) -> (Text, Text, Int) {
+  (after_ten(@from * 60), after_ten((@from + @hours + 1) * 60), Int(@lux) * 2 + 1)
+}
+
+test "the daily hours are those of a room with no sheets for today, unless they'd overspend" (
+  lux_hours: u16,
+  is_last_day: Bool,
+  booked: Stint?,
+  sheets: List<(Stint, Status)>,
+) {
+  var db = saved_house(), room = saved_library()
+  today = day(if is_last_day { "2027-03-28" } else { "2027-03-20" })
+  room.allowances = [allowance(lux_hours / 2, "2027-01-01")]
+  if booked?.reading() is some((opened, closed, lux)) {
+    add_plan(edit db, booking("Film", "{today}", "{today}", (opened, closed, lux)))
+  }
+
+  morning = of_room(db, "library", room, 2027, today).budget
+  hours = morning.daily_minutes() else panic("it's open")
+  for (stint, status) in sheets {
+    (opened, closed, lux) = stint.reading()
+    add_sheet(edit db, "library", "{today}", status, [(opened, closed, lux)])
+    now = of_room(db, "library", room, 2027, today).budget
+    expect now.without_todays_sheets() == morning
+    minutes_to_come =
+      max(0, hours - now.today.minutes_spent) + hours * (now.days_left - 1 + now.days_missing)
+    would_overspend = now.committed() + minutes_to_come * 200 > now.allowance * 60
+    shown = now.daily_minutes() else panic("it's open")
+    expect if would_overspend and hours > 0 { shown < hours } else { shown == hours }
+  }
 }

@@ -1,14 +1,103 @@
-// Which days a room owes a sheet for, while it's retired and once it has been brought back.
+// Which days a room owes a sheet for.
 import calls { Edit }
 import test_tabs { css }
 import server/scenarios
-import ./board
-import ./calendar
-import ./helpers { library_on_march, return_as, signed_in, skip_days, TestRoom }
-import ./main { play }
-import ./rooms
+import ../board
+import ../calendar
+import ../helpers {
+  accept_as, add_room, allowance, before_march_weekends, day, hand_in_as, library_on_march,
+  report_of, rest, return_as, saved_house, saved_library, signed_in, skip_days, TestRoom,
+  withdraw_as,
+}
+import ../ledger { of_room }
+import ../main { play }
+import ../room { Room }
+import ../rooms
+import ../sheets
 
-with scenarios
+with scenarios, test_tabs
+
+// As days of the month.
+fn days_missing(room: TestRoom) -> List<Int> { room.ledger().gaps.map(date => Int(date.day)) }
+
+test "a past open day is missing unless a sheet counts for it, even one that says it stayed shut" {
+  today = day("2027-03-20")
+  expect of_room(saved_house(), "library", saved_library(), 2027, today).gaps
+    == [day("2027-03-07"), day("2027-03-14")]
+  expect of_room(saved_house(), "library", saved_library(), 2026, today).gaps.is_empty()
+
+  newer = Room { ..saved_library(), allowances: [allowance(5_000, "2027-03-14")] }
+  expect of_room(saved_house(), "attic", newer, 2027, today).gaps == [day("2027-03-14")]
+}
+
+test "the light of a day whose sheet is late or returned isn't offered again" {
+  play(() => {
+    library = add_room(before_march_weekends().0, "Library", 200, 6_400)
+    skip_days(6)
+
+    // Yesterday was the first of eight open days, and the guides kept to its four hours.
+    (cora, ann) = (signed_in("admin"), signed_in("ann"))
+    if each(false, true) {
+      return_as(cora, hand_in_as(ann, library, "2027-03-06", [("11:00", "15:00", 2_000)]))
+    }
+
+    expect ann.send(Server.board.today()).rooms[0].budget.daily_minutes() == 240
+  })
+}
+
+test "a day without a sheet leads to a form for that room and day" {
+  play(() => {
+    library = add_room(before_march_weekends().0, "Library", 200, 6_000)
+    skip_days(12)
+    tab = signed_in("ann").open_tab("/rooms/{library}")
+    expect tab.texts(css(".gaps a")) == ["Sun, Mar 7", "Sat, Mar 6"]
+    expect tab.has_text(css(".working"), "over 6 open days and the 2 without a sheet, at 200 lux")
+    expect tab.count(css("rect.gap[x='64'], rect.gap[x='65']")) == 2
+    tab.click("Sat, Mar 6")
+    tab.click("They stayed closed")
+    tab.click("Hand it in")
+    tab.click("Library")
+    expect tab.texts(css(".gaps a")) == ["Sun, Mar 7"]
+  })
+}
+
+test "a rest day is never missing, and a sheet on it counts" {
+  play(() => {
+    library = library_on_march(6)
+    (ann, cora) = (library.ann, library.cora)
+    accept_as(cora, hand_in_as(ann, library.id, "2027-03-01", [("10:00", "12:00", 100)]))
+    expect library.ledger().gaps.size == 4 and library.hours() == "4:00"
+    id = library.make(rest("2027-03-02", "2027-03-04"))
+    expect library.ledger().gaps == [day("2027-03-05")] and library.hours() == "6:15"
+    _ = hand_in_as(ann, library.id, "2027-03-03", [("10:00", "11:00", 100)])
+    expect library.hours() == "6:00"
+    library.cancel(id)
+    expect library.ledger().gaps.map(it => it.day) == [2, 4, 5] and library.hours() == "4:30"
+  })
+}
+
+test "a room's first sheet is still its first when it's returned, but not once it's withdrawn" {
+  play(() => {
+    library = library_on_march(5, added_on: 5)
+    figures = ".daily-hours strong, .set-aside, .gaps a"
+    expect library.on_page(figures) == ["6 h 30 min"]
+
+    report = report_of(library.id, "2027-03-01", [("10:00", "14:00", 100)])
+    id = library.ann.send(Server.sheets.hand_in(report, ""))
+    accept_as(library.cora, id)
+    return_as(library.cora, id)
+    expect library.on_page(figures)
+      == ["4 h", "Thu, Mar 4", "Wed, Mar 3", "Tue, Mar 2", "Mon, Mar 1"]
+
+    _ = library.ann.send(Server.sheets.correct(id, Edit.of(report, report), ""))
+    expect library.on_page(figures) == ["4 h", "Thu, Mar 4", "Wed, Mar 3", "Tue, Mar 2"]
+
+    withdraw_as(library.ann, id)
+    expect library.on_page(figures) == ["6 h 30 min"]
+  })
+}
+
+// ## Retired rooms
 
 // It's March 1, and the day's sheet is in. That leaves 3,800 lux-hours, for every day to March 20.
 fn after_first_day() -> TestRoom {
@@ -23,10 +112,7 @@ fn retire_for(room: TestRoom, days: Int) {
   room.cora.send(Server.rooms.set_retired(room.id, false))
 }
 
-// As days of the month.
-fn days_missing(room: TestRoom) -> List<Int> { room.ledger().gaps.map(date => Int(date.day)) }
-
-test "a room that's brought back owes no sheets for the days that it was retired" with test_tabs {
+test "a room that's brought back owes no sheets for the days that it was retired" {
   play(() => {
     library = after_first_day()
     retire_for(library, 10)
@@ -35,8 +121,7 @@ test "a room that's brought back owes no sheets for the days that it was retired
   })
 }
 
-test "the day that it was retired and the day that it came back still need a sheet, each time"
-    with test_tabs {
+test "the day that it was retired and the day that it came back still need a sheet, each time" {
   play(() => {
     library = after_first_day()
     skip_days(2)
@@ -78,8 +163,7 @@ test "the house's clock says which days those were, even if it's put back betwee
   })
 }
 
-test "a retired room lists its missing days, which can't be handed in until it's brought back"
-    with test_tabs {
+test "a retired room lists its missing days, which can't be handed in until it's brought back" {
   play(() => {
     library = library_on_march(5)
     library.cora.send(Server.rooms.set_retired(library.id, true))
@@ -99,7 +183,7 @@ test "a retired room lists its missing days, which can't be handed in until it's
   })
 }
 
-test "a retired room's earlier years keep their missing days" with test_tabs {
+test "a retired room's earlier years keep their missing days" {
   play(() => {
     library = library_on_march(1)
     skip_days(310)  // That's January 5, 2028.
@@ -110,6 +194,18 @@ test "a retired room's earlier years keep their missing days" with test_tabs {
         .map(it => Text(it["Mon, ".size..]))
       == List.filled_by(10, i => Text("Mar {10 - i}"))
   })
+}
+
+test "a retirement whose first day wasn't saved excuses no days, though a later one does" {
+  var room = Room { ..saved_library(), is_retired: true }
+  room.set_retired(true, day("2027-03-01"))
+  expect of_room(saved_house(), "library", room, 2027, day("2027-03-10")).gaps
+    == [day("2027-03-07")]
+  room.set_retired(false, day("2027-03-10"))
+  room.set_retired(true, day("2027-03-11"))
+  room.set_retired(false, day("2027-03-20"))
+  expect of_room(saved_house(), "library", room, 2027, day("2027-03-20")).gaps
+    == [day("2027-03-07")]
 }
 
 // `hand_in` is for this many days ago, and is skipped if the room is retired.

@@ -1,13 +1,13 @@
 // The light that's set aside for the times on returned sheets.
 import calls { Edit }
 import test_tabs { css }
-import server/scenarios { TestClient }
-import ./helpers {
-  add_room, hand_in_as, joined, library_on_march, report_of, return_as, signed_in, skip_days,
-  TestRoom, withdraw_as,
+import server/scenarios { TestClient, becomes_true }
+import ../helpers {
+  add_room, before_march_weekends, hand_in_as, joined, library_on_march, report_of, rest, return_as,
+  signed_in, skip_days, TestRoom, withdraw_as,
 }
-import ./main { play }
-import ./sheets
+import ../main { play }
+import ../sheets
 
 with scenarios, test_tabs
 
@@ -102,5 +102,31 @@ test "a returned sheet is set aside before the season is set" {
     (library, bo) = (TestRoom { cora: signed_in("admin"), ann: joined("ann"), id }, joined("bo"))
     _ = returned(library, bo, "2027-12-27", ("10:00", "12:00", 900))
     expect set_aside(library).starts_with("200 lux-hours ") and library.hours_shown() == ["4 h"]
+  })
+}
+
+test "a rest day keeps no share, so a returned sheet on it is set aside" {
+  play(() => {
+    library = library_on_march(2)
+    return_as(library.cora, library.hand_in(1, [("10:00", "12:00", 9)]))
+    expect library.ledger().budget.minutes_returned == 0
+    _ = library.make(rest("2027-03-01", "2027-03-01"))
+    expect library.ledger().budget.minutes_returned == 120
+  })
+}
+
+test "a waiting sheet is set aside at once, and at the usual brightness once it's returned" {
+  play(() => {
+    (cora, ann) = before_march_weekends()
+    library = add_room(cora, "Library", 200, 6_400)
+    (tab, other) = (ann.open_tab("/"), joined("bo").open_tab("/"))
+    expect tab.is_visible("4 h")
+    id = hand_in_as(ann, library, "2027-03-01", [("10:00", "11:00", 3_200)])
+    expect becomes_true(15s, () => tab.is_visible("2 h"))
+    return_as(cora, id)
+    expect becomes_true(15s, () => tab.is_visible("3 h 45 min") and other.is_visible("3 h 45 min"))
+    expect not other.is_visible("See why")
+    tab.click("See why")
+    expect tab.is_visible("Check the meter.")
   })
 }
