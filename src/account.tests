@@ -30,15 +30,6 @@ test "the first conservator can give their own name" with scenarios, test_tabs {
   })
 }
 
-test "a guide can't take another's name, and hand in sheets as them" with scenarios {
-  play(() => {
-    (_, bo) = (joined("Ann Okafor"), joined("bo"))
-    expect bo.send(Server.account.rename(Edit.of("bo", "Ann Okafor"))) fails e
-      and e.kind is :invalid
-    expect bo.send(Server.account.me()).name == "bo"
-  })
-}
-
 test "nobody joins without the code that was mailed to their address" with scenarios {
   play(() => {
     since = checkpoint()

@@ -1,15 +1,56 @@
-// Names of people and rooms that would read as someone else's, or as nothing.
+// The names that people and rooms may be given.
 import calls { Edit }
-import server/scenarios
+import test_tabs { css }
+import server/scenarios { kill, start }
 import ./account
-import ./helpers { add_room, joined, signed_in }
+import ./helpers { add_room, invited, joined, signed_in }
 import ./main { play }
 import ./people
 import ./room { RoomDetails }
 import ./rooms
 
-test "nobody can take, or be invited under, a name with a blank or a turn that hides a copy"
-    with scenarios {
+with scenarios, test_tabs
+
+// ## People
+
+test "a guide can't take another's name, and hand in sheets as them" {
+  play(() => {
+    (_, bo) = (joined("Ann Okafor"), joined("bo"))
+    expect bo.send(Server.account.rename(Edit.of("bo", "Ann Okafor"))) fails e
+      and e.kind is :invalid
+    expect bo.send(Server.account.me()).name == "bo"
+  })
+}
+
+test "nobody is invited under another's name, though they can be again under their own" {
+  play(() => {
+    (cora, _) = (signed_in("admin"), invited("Ann Okafor"))
+    office = cora.open_tab("/people")
+    office.click("Invite someone")
+    office.type("Their name", "ann  okafor")
+    office.type("Their email", "other.ann@example.com")
+    office.click("Invite")
+    expect office.has_text(css("dialog"), "Someone else here has that name.")
+    expect cora.send(Server.people.list()).size == 2
+
+    for _ in 0..2 {
+      cora.send(Server.people.invite("Ann B. Okafor", "b@example.com", :guide))
+    }
+
+    expect cora.send(Server.people.list()).size == 3
+  })
+}
+
+test "a new ADMIN_EMAIL adds a conservator, even if the stand-in name is taken" {
+  play(() => {
+    _ = invited("Conservator 2")
+    kill()
+    start(["ADMIN_EMAIL=di@example.com"])
+    expect signed_in("di").send(Server.account.me()).name == "Conservator 3"
+  })
+}
+
+test "nobody can take, or be invited under, a name with a blank or a turn that hides a copy" {
   play(() => {
     (cora, bo, _, _) = (signed_in("admin"), joined("bo"), joined("ann"), joined("Ann Okafor"))
     for name in [
@@ -30,7 +71,44 @@ test "nobody can take, or be invited under, a name with a blank or a turn that h
   })
 }
 
-test "nor can a room be added or renamed like that" with scenarios {
+// ## Rooms
+
+test "a conservator adds a room, but not a second with the same name" {
+  play(() => {
+    tab = signed_in("admin").open_tab("/")
+    for name in ["Long Gallery", " long  gallery"] {
+      tab.click("Add a room")
+      tab.type("Name", name)
+      tab.type("Usual brightness, in lux", "200")
+      tab.type("Yearly allowance, in lux-hours", "150000")
+      tab.click("Add the room")
+    }
+
+    expect tab.is_visible("There's already a room with that name.")
+    expect tab.texts(css(".meter small")) == ["0 of 150,000 lux-hours used"]
+  })
+}
+
+test "a room can be renamed, but not to another's name" {
+  play(() => {
+    cora = signed_in("admin")
+    (id, _) = (add_room(cora, "Library", 200, 6_000), add_room(cora, "Hall", 200, 6_000))
+    saved = cora.send(Server.rooms.list())[0].details
+    expect cora.send(Server.rooms.set_details(id, Edit.of(saved, RoomDetails {
+      ..saved,
+      name: "HALL",
+    }))) fails e and e.field == "name"
+
+    _ = cora.send(Server.rooms.set_details(id, Edit.of(saved, RoomDetails {
+      ..saved,
+      name: "LIBRARY",
+    })))
+
+    expect cora.send(Server.rooms.list()).map(room => room.details.name) == ["LIBRARY", "Hall"]
+  })
+}
+
+test "no room can be added or renamed with a blank or a turn that hides a copy" {
   play(() => {
     cora = signed_in("admin")
     (_, hall) = (add_room(cora, "Library", 100, 4_000), add_room(cora, "Hall", 100, 4_000))

@@ -1,6 +1,5 @@
-import test_tabs { css }
-import server/scenarios { anonymous, checkpoint, kill, start }
-import ./account
+import test_tabs
+import server/scenarios { anonymous, checkpoint }
 import ./helpers { id_of, invited, mailed_code, signed_in }
 import ./main { play }
 import ./people
@@ -36,35 +35,6 @@ test "a guide can't invite anyone, give a role or disable an account" with scena
     expect ann.send(inviting) fails e and e.kind is :forbidden
     expect ann.send(Server.people.set_role(ann_id, :conservator)) fails e and e.kind is :forbidden
     expect ann.send(Server.people.set_disabled(bo_id, true)) fails e and e.kind is :forbidden
-  })
-}
-
-test "nobody is invited under another's name, though they can be again under their own"
-    with scenarios, test_tabs {
-  play(() => {
-    (cora, _) = (signed_in("admin"), invited("Ann Okafor"))
-    office = cora.open_tab("/people")
-    office.click("Invite someone")
-    office.type("Their name", "ann  okafor")
-    office.type("Their email", "other.ann@example.com")
-    office.click("Invite")
-    expect office.has_text(css("dialog"), "Someone else here has that name.")
-    expect cora.send(Server.people.list()).size == 2
-
-    for _ in 0..2 {
-      cora.send(Server.people.invite("Ann B. Okafor", "b@example.com", :guide))
-    }
-
-    expect cora.send(Server.people.list()).size == 3
-  })
-}
-
-test "a new ADMIN_EMAIL adds a conservator, even if the stand-in name is taken" with scenarios {
-  play(() => {
-    _ = invited("Conservator 2")
-    kill()
-    start(["ADMIN_EMAIL=di@example.com"])
-    expect signed_in("di").send(Server.account.me()).name == "Conservator 3"
   })
 }
 

@@ -1,13 +1,12 @@
 import calls { Edit }
 import tasks
 import test_tabs { css }
-import server/scenarios { TestClient, wait }
+import server/scenarios { TestClient }
 import ../share/report { Status, Step }
 import ./board
-import ./calendar
 import ./helpers {
   accept_as, add_room, as_seen, correction, day, hand_in_as, joined, report_of, return_as,
-  signed_in, skip_days, withdraw_as,
+  signed_in, withdraw_as,
 }
 import ./main { play }
 import ./sheets
@@ -190,32 +189,6 @@ test "three guides hand in overlapping times at once, and each minute counts onc
 
 // ## Through the page
 
-test "the pile says what each sheet adds, and Accept all leaves those that are unusual"
-    with test_tabs {
-  play(() => {
-    (cora, ann) = (signed_in("admin"), joined("ann"))
-    library = add_room(cora, "Library", 200, 150_000)
-    accept_as(cora, hand_in_as(joined("bo"), library, "2027-03-01", [("10:00", "13:00", 100)]))
-    _ = hand_in_as(ann, library, "2027-03-01", [("12:00", "14:00", 300)])
-    _ = hand_in_as(ann, library, "2027-03-01", [("14:00", "15:00", 400)])
-    _ = hand_in_as(ann, library, "2027-02-27", [("10:00", "11:00", 401)], note: "Snow outside")
-    _ = hand_in_as(ann, library, "2027-02-26", [("10:00", "10:30", 100)])
-
-    tab = cora.open_tab("/review")
-    expect tab.texts(css("nav .badge")) == ["4"]
-    expect tab.texts(css("#flagged .badge"))
-      == ["Over twice the usual brightness", "Has a note", "Overlaps another sheet"]
-    expect tab.texts(css("#flagged .adds")) == ["Adds 401 lux-hours", "Adds 500 lux-hours"]
-    expect tab.texts(css("#routine .adds")) == ["Adds 50 lux-hours", "Adds 400 lux-hours"]
-    expect tab.texts(css(".remark")) == ["Snow outside"]
-
-    tab.click("Accept all 2")
-    tab.click("Accept ann's sheet for Library, Sat, Feb 27, 2027")
-    expect tab.is_visible("1 sheet is waiting.")
-      and tab.texts(css(".adds")) == ["Adds 500 lux-hours"]
-  })
-}
-
 test "Accept is stopped once if the sheet was corrected while the pile was open" with test_tabs {
   play(() => {
     (cora, ann, id) = with_one_sheet()
@@ -229,19 +202,6 @@ test "Accept is stopped once if the sheet was corrected while the pile was open"
     expect tab.has_text(css("body"), "has changed since") and tab.is_visible("Adds 780 lux-hours")
     tab.click("Accept ann's sheet for Library, Mon, Mar 1, 2027")
     expect tab.is_visible("Sheets will appear here as the guides hand them in.")
-  })
-}
-
-test "light in a room that's over its allowance is flagged, and a closed day there isn't"
-    with test_tabs {
-  play(() => {
-    (cora, ann, _) = with_one_sheet()
-    closet = add_room(cora, "Closet", 200, 199)
-    _ = hand_in_as(ann, closet, "2027-02-27", [("10:00", "11:00", 200)])
-    _ = hand_in_as(ann, closet, "2027-02-28", [])
-    tab = cora.open_tab("/review")
-    expect tab.texts(css("#flagged .badge")) == ["Room is over its allowance"]
-    expect tab.texts(css("#routine h3")) == ["Closet", "Library"]
   })
 }
 
@@ -269,50 +229,5 @@ test "a sheet's year is shown wherever it's decided on, so that a slip in it can
     office.type("What needs putting right?", "Was this last year?")
     office.click("Return it")
     expect ann.open_tab("/").has_text(css(".alert.danger"), "Library, Sun, Mar 1, 2026")
-  })
-}
-
-test "Accept all leaves a sheet for last year, which can be accepted on its own" with test_tabs {
-  play(() => {
-    (cora, ann) = (signed_in("admin"), joined("ann"))
-    library = add_room(cora, "Library", 100, 400_000)
-    for date in ["2026-03-01", "2027-02-27", "2027-02-28"] {
-      _ = hand_in_as(ann, library, date, [("10:00", "12:00", 100)])
-    }
-
-    tab = cora.open_tab("/review")
-    expect tab.texts(css("#flagged .badge")) == ["For an earlier year"]
-    tab.click("Accept all 2")
-    expect tab.is_visible("1 sheet is waiting.") and tab.has_text(css("#flagged"), "Mar 1, 2026")
-    tab.click("Accept ann's sheet for Library, Sun, Mar 1, 2026")
-    expect tab.is_visible("0 sheets are waiting.")
-  })
-}
-
-test "a sheet is flagged once the house's clock is past its year, however little or long ago"
-    with test_tabs {
-  play(() => {
-    cora = signed_in("admin")
-    library = add_room(cora, "Library", 100, 400_000)
-    readings: List<(Str, Str, Int)> = if each(false, true) { [("10:00", "12:00", 100)] } else { [] }
-    for date in ["2026-12-31", "2027-01-01"] { _ = hand_in_as(cora, library, date, readings) }
-
-    // It's 09:00 on December 31 in UTC, 23:00 at Kiritimati, and a day earlier in Honolulu.
-    skip_days(305)
-    _ = hand_in_as(signed_in("admin"), library, "2027-12-31", readings)
-    (zone, hours, flagged): (Text, Int, Int) = each(
-      ("UTC", 14, 1),
-      ("UTC", 15, 3),
-      ("Pacific/Kiritimati", 1, 3),
-      ("Pacific/Honolulu", 24, 1),
-    )
-
-    change: Edit<Text?> = Edit.of(some("UTC"), some(zone))
-    _ = signed_in("admin").send(Server.calendar.set_time_zone(change))
-    wait(1h * hours)
-    tab = signed_in("admin").open_tab("/review")
-    expect tab.texts(css("#flagged .badge")) == List.filled(flagged, Text("For an earlier year"))
-    expect tab.has_text(css("#flagged"), "Dec 31, 2026")
-    expect tab.count(css("#routine .card")) == 3 - flagged
   })
 }

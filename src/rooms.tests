@@ -9,41 +9,6 @@ import ./room_year
 
 with scenarios
 
-test "a conservator adds a room, but not a second with the same name" with test_tabs {
-  play(() => {
-    tab = signed_in("admin").open_tab("/")
-    for name in ["Long Gallery", " long  gallery"] {
-      tab.click("Add a room")
-      tab.type("Name", name)
-      tab.type("Usual brightness, in lux", "200")
-      tab.type("Yearly allowance, in lux-hours", "150000")
-      tab.click("Add the room")
-    }
-
-    expect tab.is_visible("There's already a room with that name.")
-    expect tab.texts(css(".meter small")) == ["0 of 150,000 lux-hours used"]
-  })
-}
-
-test "a room can be renamed, but not to another's name" {
-  play(() => {
-    cora = signed_in("admin")
-    (id, _) = (add_room(cora, "Library", 200, 6_000), add_room(cora, "Hall", 200, 6_000))
-    saved = cora.send(Server.rooms.list())[0].details
-    expect cora.send(Server.rooms.set_details(id, Edit.of(saved, RoomDetails {
-      ..saved,
-      name: "HALL",
-    }))) fails e and e.field == "name"
-
-    _ = cora.send(Server.rooms.set_details(id, Edit.of(saved, RoomDetails {
-      ..saved,
-      name: "LIBRARY",
-    })))
-
-    expect cora.send(Server.rooms.list()).map(room => room.details.name) == ["LIBRARY", "Hall"]
-  })
-}
-
 test "a guide can't add or change a room or its allowance, and a visitor can't see any" {
   play(() => {
     (id, ann) = (add_room(signed_in("admin"), "Library", 200, 6_000), joined("ann"))

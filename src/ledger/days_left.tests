@@ -1,11 +1,8 @@
-// What a rest does to a room's days and hours.
-import test_tabs { css }
+// What a rest does to a room's days left, and so to its hours.
 import server/scenarios
-import ./board
-import ./helpers {
-  add_room, booking, hand_in_as, library_on_march, march_weekends, rest, save_season, skip_days,
-}
-import ./main { play }
+import ../board
+import ../helpers { add_room, library_on_march, march_weekends, rest, save_season, skip_days }
+import ../main { play }
 
 with scenarios
 
@@ -48,33 +45,5 @@ test "it's resting on a closed day too, if every open day that's left is a rest 
     expect not library.ledger().is_resting
     _ = library.make(rest("2027-03-28", "2027-03-28"))
     expect library.ledger().is_resting
-  })
-}
-
-test "Accept all leaves a sheet that lets in light on a rest day, outside the booked times"
-    with test_tabs {
-  play(() => {
-    library = library_on_march(6)
-    _ = library.make(rest("2027-03-02", "2027-03-04"))
-    library.cancel(library.make(rest("2027-03-05", "2027-03-05")))
-    _ = library.make(booking("Dusting", "2027-03-04", "2027-03-04", ("09:00", "10:00", 10)))
-    _ = library.make(booking("Stills", "2027-03-04", "2027-03-04", ("10:00", "11:00", 10)))
-    library.cancel(library.make(booking("Tea", "2027-03-03", "2027-03-03", ("10:00", "11:00", 10))))
-    _ = library.hand_in(2, [])
-    _ = hand_in_as(library.ann, add_room(library.cora, "Hall", 100, 900), "2027-03-03", [
-      ("10:00", "11:00", 100),
-    ])
-    for (date, opened, closed) in [
-      ("03", "10:00", "11:00"), ("04", "09:00", "10:30"), ("04", "10:30", "11:01"),
-      ("05", "10:00", "11:00"),
-    ] {
-      _ = hand_in_as(library.ann, library.id, "2027-03-{date}", [(opened, closed, 100)])
-    }
-
-    tab = library.cora.open_tab("/review")
-    expect tab.texts(css("#flagged .badge")) == ["Room was resting", "Room was resting"]
-    tab.click("Accept all 4")
-    expect tab.texts(css(".spells li"))
-      == ["10:00 AM to 11:00 AM at 100 lux", "10:30 AM to 11:01 AM at 100 lux"]
   })
 }

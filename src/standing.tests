@@ -1,0 +1,55 @@
+// The headline on a room's card and page.
+import calls { Edit }
+import test_tabs { css }
+import server/scenarios
+import ./helpers { booking, filming, library_on_march, rest, skip_days }
+import ./main { play }
+import ./rooms
+
+with scenarios, test_tabs
+
+test "a resting room says so, and its card shows just today's bookings" {
+  play(() => {
+    library = library_on_march(1)
+    last_day = each("2027-03-02", "2027-03-10")
+    _ = library.make(rest("2027-03-02", last_day))
+    _ = library.make(booking("Party", "2027-03-02", "2027-03-02", ("18:00", "20:00", 20)))
+    _ = library.make(booking("Dusting", "2027-03-02", "2027-03-03", ("08:00", "09:00", 30)))
+    library.cancel(library.make(filming("2027-03-02")))
+    early = library.ann.open_tab("/")
+    expect early.count(css(".bookings")) == 0
+    early.close()
+    skip_days(1)
+    expect library.headline() == ["Resting", "the shutters stay closed to visitors"]
+    page = library.ann.open_tab("/rooms/{library.id}")
+    expect page.has_text(css(".working"), "After its rest it has 4 h 15 min a day.")
+      == (last_day == "2027-03-02")
+    tab = library.ann.open_tab("/")
+    expect tab.texts(css(".bookings li > *")) == [
+      "Dusting",
+      "Today, 8:00 AM to 9:00 AM at 30 lux",
+      "Party",
+      "Today, 6:00 PM to 8:00 PM at 20 lux",
+    ]
+    expect tab.is_visible("No visitors today") and tab.count(css(".fanlight.lit")) == 0
+  })
+}
+
+test "a room that can't afford the light that it holds says how much it's short" {
+  play(() => {
+    library = library_on_march(1)
+    _ = library.hand_in(1, [("10:00", "12:00", 500)])
+    id = library.make(filming("2027-03-20"))
+    expect library.headline() == ["Keep shut", "not even 15 min a day at 100 lux"]
+    _ = library.cora.send(Server.rooms.set_allowance(library.id, Edit.of(4_000, 3_500), "Faded"))
+    expect library.headline() == ["Keep shut", "500 lux-hours short for its bookings"]
+    _ = library.make(rest("2027-03-01", "2027-03-01"))
+    expect library.headline() == ["Resting", "Keep shut: 500 lux-hours short for its bookings"]
+    skip_days(10)
+    expect library.headline() == ["Keep shut", "500 lux-hours short for its bookings"]
+    library.change(id, filming("2027-03-20", until: "11:00"))
+    expect library.headline() == ["Season over", "2,500 lux-hours left, with 1,000 lux-hours held"]
+    _ = library.hand_in(2, [("10:00", "11:00", 2_600)])
+    expect library.headline() == ["Keep shut", "100 lux-hours over the allowance"]
+  })
+}
