@@ -180,6 +180,26 @@ test "a cancelled booking flags nothing" {
   })
 }
 
+test "a card gives just the brighter bookings, earliest first, beside its other flags" {
+  play(() => {
+    library = library_on_march(2)
+    _ = library.make(rest("2027-03-01", "2027-03-01"))
+    for (title, reading) in [
+      ("Stills", ("12:00", "13:00", 300)),
+      ("Filming", ("10:00", "11:00", 1_000)),
+      ("Dusting", ("11:00", "12:00", 200)),
+    ] {
+      _ = library.make(booking(title, "2027-03-01", "2027-03-01", reading))
+    }
+
+    _ = library.hand_in(1, [("10:00", "13:01", 100)])
+    tab = library.cora.open_tab("/review")
+    expect tab.texts(css("#flagged .badge")) == ["Dimmer than booked", "Room was resting"]
+    expect tab.texts(css(".booked strong")) == ["Filming", "Stills"]
+    expect tab.texts(css(".adds")) == ["Adds 302 lux-hours"]
+  })
+}
+
 // These choose from the lists below, which are short so that times often overlap or just meet, and
 // readings are often just either side of half a booking.
 type Pick = Int where 0 <= it <= 3

@@ -37,6 +37,18 @@ test "a room's screen shows its figures and its working, and last year's apart" 
   })
 }
 
+test "the months are rounded so that they add up to the light used" {
+  play(() => {
+    library = library_on_march(1)
+    for date in ["2027-01-11", "2027-02-01"] {
+      accept_as(library.cora, hand_in_as(library.ann, library.id, date, [("10:00", "10:01", 90)]))
+    }
+
+    expect library.on_page(".stats dd:first-of-type")[1] == "3"
+    expect library.on_page("tbody tr > *") == ["January", "1 min", "2", "February", "1 min", "1"]
+  })
+}
+
 // ## The charts
 
 // The library is allowed 8,000 lux-hours. It used 800 on January 11 and 1,200 on February 1, and
@@ -122,5 +134,23 @@ test "either chart can be read a day at a time with just the keyboard" {
     // It stops at the start of the year.
     for key in ["shift+left", "shift+left", "right"] { tab.press(key) }
     expect tab.texts(css(".readout"))[0] == "0 lux-hours used by Sat, Jan 2."
+  })
+}
+
+test "a closed day, a day with no sheet and a day to come are told apart" {
+  play(() => {
+    library = library_on_march(2)
+    _ = library.hand_in(2, [])
+    expect library.hours_shown() == ["4 h"]
+    tab = library.ann.open_tab("/")
+    expect tab.texts(css(".news small")) == ["Closed all day today", "1 day without a sheet"]
+
+    tab.click("Library")
+    tab.press_in(css("[aria-label^='When the shutters']"), "left")
+    expect tab.texts(css(".readout"))[1] == "Tue, Mar 2: closed all day."
+    tab.press("left")
+    expect tab.texts(css(".readout"))[1] == "Mon, Mar 1 has no sheet."
+    for _ in 0..2 { tab.press("right") }
+    expect tab.texts(css(".readout"))[0] == "Wed, Mar 3 is still to come."
   })
 }

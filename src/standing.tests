@@ -2,7 +2,7 @@
 import calls { Edit }
 import test_tabs { css }
 import server/scenarios
-import ./helpers { booking, filming, library_on_march, rest, skip_days }
+import ./helpers { booking, filming, library_on_march, rest, return_as, skip_days }
 import ./main { play }
 import ./rooms
 
@@ -51,5 +51,40 @@ test "a room that can't afford the light that it holds says how much it's short"
     expect library.headline() == ["Season over", "2,500 lux-hours left, with 1,000 lux-hours held"]
     _ = library.hand_in(2, [("10:00", "11:00", 2_600)])
     expect library.headline() == ["Keep shut", "100 lux-hours over the allowance"]
+  })
+}
+
+test "an overspent room that's resting says both, with no warning and no explanation of its hours" {
+  play(() => {
+    library = library_on_march(1)
+    _ = library.make(rest("2027-03-01", "2027-03-01"))
+    library.hand_in_and_accept(1, [("10:00", "11:00", 4_100)])
+    expect library.headline() == ["Resting", "Keep shut: 100 lux-hours over the allowance"]
+    expect library.on_page(".working p") == ["This year's accepted readings average 4,100 lux."]
+    expect library.on_page(".working .warning").is_empty()
+  })
+}
+
+test "a room that holds no light isn't short, even if more is set aside than it has left" {
+  play(() => {
+    library = library_on_march(2)
+    library.hand_in_and_accept(1, [("10:00", "11:00", 3_900)])
+    return_as(library.cora, library.hand_in(1, [("11:00", "14:00", 100)]))
+    expect library.headline() == ["Keep shut", "not even 15 min a day at 100 lux"]
+    working = library.on_page(".working p")
+    expect working[0].starts_with("That's the 100 lux-hours left, less what's set aside, ")
+    expect working[1] == "300 lux-hours are set aside for returned sheets."
+  })
+}
+
+test "a room that can afford the whole visiting day says so, and how much of it is left today" {
+  play(() => {
+    library = library_on_march(1)
+    _ = library.cora.send(Server.rooms.set_allowance(library.id, Edit.of(4_000, 7_000), "Lined"))
+    _ = library.hand_in(1, [("10:00", "12:00", 100)])
+    expect library.headline() == ["7 h", "the whole visiting day, at 100 lux", "5 h left today"]
+    working = library.on_page(".working p")
+    expect working[0].starts_with("Leaving out today's sheets, that's the 7,000 lux-hours left")
+    expect working[0].ends_with("with enough to open for as long as the house does.")
   })
 }

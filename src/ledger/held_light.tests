@@ -1,11 +1,11 @@
 // The light that's held for bookings.
-import calls
+import test_tabs
 import server/scenarios { kill, start }
-import ../helpers { booking, library_on_march, rest, return_as, skip_days, TestRoom, withdraw_as }
+import ../helpers {
+  booking, hand_in_as, joined, library_on_march, rest, return_as, skip_days, TestRoom, withdraw_as,
+}
 import ../main { play }
 import ../plan { PlanDetails }
-import ../plans
-import ../rooms
 
 with scenarios
 
@@ -80,5 +80,23 @@ test "a booking waits for its sheet from the next day, unless it's cancelled" {
     expect library.held_and_hours().0 == 190 and awaiting(library) == [true, true, false]
     library.cancel(id)
     expect awaiting(library) == [false, true, false]
+  })
+}
+
+test "two guides' sheets each free their part of a booking, until one is returned" with test_tabs {
+  play(() => {
+    (library, shown) = (library_on_march(2), ".set-aside, .held, .plans .badge.warning")
+    _ = library.make(booking("Filming", "2027-03-01", "2027-03-01", ("08:00", "10:00", 500)))
+    (held, mark) = ("500 lux-hours are held for bookings in 2027.", "Waiting for its sheet")
+    _ = library.hand_in(1, [("08:00", "09:00", 500)])
+    expect library.on_page(shown) == [held, mark] and library.hours_shown() == ["3 h 15 min"]
+
+    bos = hand_in_as(joined("bo"), library.id, "2027-03-01", [("09:00", "11:00", 500)])
+    expect library.on_page(shown).is_empty() and library.hours_shown() == ["2 h 45 min"]
+
+    return_as(library.cora, bos)
+    expect library.on_page(shown)
+      == ["100 lux-hours are set aside for returned sheets.", held, mark]
+    expect library.hours_shown() == ["3 h"]
   })
 }

@@ -61,6 +61,17 @@ test "a day without a sheet leads to a form for that room and day" {
   })
 }
 
+test "the card counts every missing day, and the page offers the latest 24" {
+  play(() => {
+    library = library_on_march(27, last_day: 31)
+    expect library.hours_shown() == ["1 h 15 min"]
+    expect library.ann.open_tab("/").is_visible("26 days without a sheet")
+    expect library.on_page(".gaps a").map(it => Text(it["Mon, ".size..]))
+      == List.filled_by(24, i => Text("Mar {26 - i}"))
+    expect library.on_page(".gaps .muted") == ["and 2 earlier"]
+  })
+}
+
 test "a rest day is never missing, and a sheet on it counts" {
   play(() => {
     library = library_on_march(6)
