@@ -2,7 +2,7 @@
 import calls { Edit }
 import error
 import server/backend { Password, Session, User }
-import ./name_key { name_key, refusal }
+import ./names
 import ./roles
 import ./state { database, State }
 
@@ -10,23 +10,12 @@ pub type UserName = state.UserName
 
 pub fn name_of(db: State, user_id: Str) -> Text { db.names.get(user_id) else "" }
 
-pub fn is_name_free(db: State, user_id: Str, name: Str) -> Bool {
-  wanted = name_key(name)
-  db.names.all().to_list().all(((id, other)) => id == user_id or name_key(other) != wanted)
-}
-
-// A sheet shows only its guide's name, so someone with another's could pass for them.
-pub fn name_refusal(db: State, user_id: Str, name: Str) -> error.Sentence? {
-  if refusal(name) is some(reason) { return reason }
-  if is_name_free(db, user_id, name) { return none }
-  "Someone else here has that name. Add an initial, to tell the two apart."
-}
-
 pub fn set_name(edit db: State, user_id: Str, name: UserName) {
-  // A name that an earlier release saved can be kept, even if it couldn't be given now.
-  if db.names.get(user_id) == name { return }
-  if name_refusal(db, user_id, name) is some(reason) { fail error.bad_request(reason) }
-  db.names.put(user_id, name)
+  match names.for_person(db, user_id, name) {
+    :unchanged => {}
+    :free => db.names.put(user_id, name)
+    :refused(reason) => fail error.bad_request(reason)
+  }
 }
 
 pub data Me { name: UserName, is_conservator: Bool }

@@ -123,3 +123,34 @@ test "no room can be added or renamed with a blank or a turn that hides a copy" 
     expect cora.send(Server.rooms.list()).map(it => it.details.name) == ["Library", "Hall", "חנה"]
   })
 }
+
+// ## Which names read the same, and which have a flaw
+
+test "names that read the same have the same key, and others don't" {
+  same = each(" ANN OKAFOR ", "Ann  Okafor", "Ann\u{a0}Okafor", "An\u{200b}n Okafor", "Ａnn Okafor")
+  expect name_key(same) == name_key("Ann Okafor")
+  expect name_key(each("Anno Kafor", "Ann Okafór", "Ann Okafor 2")) != name_key("Ann Okafor")
+}
+
+type Blank = space | no_break | wide | braille
+
+fn spaced(blanks: [Blank]) -> Text {
+  blanks.map(it => [" ", "\u{a0}", "\u{3000}", "\u{2800}"][Int(it)]).join("")
+}
+
+test "no run of blanks makes a name another's, or makes a name by itself" (
+  before: List<Blank>,
+  first: Blank,
+  between: List<Blank>,
+  after: List<Blank>,
+) {
+  name: Text = "{spaced(before)}Ann{spaced([first])}{spaced(between)}Okafor{spaced(after)}"
+  expect name_key(name) == name_key("Ann Okafor") and flaw(name) is none
+  expect flaw(spaced(before)) is not none
+}
+
+test "of the characters around them, just the nine direction controls are refused" {
+  refused =
+    List.filled_by(0x100, i => 0x2000 + i).filter(code => flaw("A{Char(code)}nn") is not none)
+  expect refused == [0x202a, 0x202b, 0x202c, 0x202d, 0x202e, 0x2066, 0x2067, 0x2068, 0x2069]
+}

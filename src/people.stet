@@ -10,7 +10,7 @@ import server/password_reset
 import ./account
 import ./account { UserName }
 import ./account_mail
-import ./name_key
+import ./names
 import ./roles
 import ./roles { Role }
 import ./state { database, State }
@@ -31,10 +31,13 @@ pub fn add_first_conservator() {
 
 // This can't refuse, since it may be the only way back into the app.
 fn stand_in_name(db: State, id: Str) -> UserName {
-  claim account.is_name_free(db, id, result) and name_key.refusal(result) is none
+  claim names.flaw(result) is none
+  claim every (other_id, other) in db.names.all().to_list() {
+    other_id == id or names.name_key(other) != names.name_key(result)
+  }
 
   var name: UserName = "Conservator", number = 1
-  while account.name_refusal(db, id, name) is not none {
+  while names.for_person(db, id, name) is not :free {
     number += 1
     name = "Conservator {number}"
   }

@@ -5,7 +5,7 @@ import server/backend { Now, Staff, Tx, User }
 import ../share/units { LuxHours }
 import ./access
 import ./audit
-import ./name_key { name_key, refusal }
+import ./names
 import ./room { Allowance, Remark, Room, RoomDetails }
 import ./state { State }
 
@@ -119,15 +119,8 @@ export mutation set_retired(_: Staff, edit db: State, now: Now, id: Text, is_ret
   proof audit.same_missing_days(old db, db, id, previous, changed, today)
 }
 
-// Guides choose a room by its name, so two with the same one would split its light between them.
 pub fn check_name(db: State, id: Str, name: Str) {
-  // A name that an earlier release saved can be kept, even if it couldn't be given now.
-  if db.rooms.get(id)?.details.name == name { return }
-  if refusal(name) is some(reason) { fail calls.invalid(reason.text(), field: "name") }
-  wanted = name_key(name)
-  for row in db.rooms.all() {
-    if row.key() != id and name_key(row.value().details.name) == wanted {
-      fail calls.invalid("There's already a room with that name.", field: "name")
-    }
+  if names.for_room(db, id, name) is :refused(reason) {
+    fail calls.invalid(reason.text(), field: "name")
   }
 }

@@ -4,7 +4,7 @@ import time { Date }
 import server/members { Members }
 import server/private_rows
 import ./ledger
-import ./name_key { name_key, refusal }
+import ./names { name_key }
 import ./roles
 import ./room { Room }
 import ./sheet { Event, Sheet }
@@ -22,12 +22,12 @@ pub fn peoples_names_differ(before: State, after: State) -> Bool {
 pub fn new_names_are_legible(before: State, after: State) -> Bool {
   after.names.all_changes(before.names, (_, old_name, new_name) => {
     name = new_name else return true
-    old_name == name or refusal(name) is none
+    old_name == name or names.flaw(name) is none
   })
     and after.rooms.all_new_values(
       before.rooms,
       room => room.details.name,
-      name => refusal(name) is none,
+      name => names.flaw(name) is none,
     )
 }
 
