@@ -1,4 +1,4 @@
-// The headline on a room's card and page.
+// What a room's card and page say for each standing in site/src/standing.stet.
 import calls { Edit }
 import test_tabs { css }
 import server/scenarios
@@ -86,5 +86,27 @@ test "a room that can afford the whole visiting day says so, and how much of it 
     working = library.on_page(".working p")
     expect working[0].starts_with("Leaving out today's sheets, that's the 7,000 lux-hours left")
     expect working[0].ends_with("with enough to open for as long as the house does.")
+  })
+}
+
+test "the headline is red just if the room can't afford to open, and the window lit just if it may" {
+  play(() => {
+    library = library_on_march(1)
+    (lux, is_resting, is_season_over, is_red, is_lit) = each(
+      (100, false, false, false, true),
+      (100, true, false, false, false),
+      (100, false, true, false, false),
+      (3_900, false, false, true, false),
+      (3_900, true, false, false, false),
+      (4_001, each(false, true), each(false, true), true, false),
+    )
+    _ = library.hand_in(1, [("10:00", "11:00", lux)])
+    if is_resting { _ = library.make(rest("2027-03-01", "2027-03-01")) }
+    if is_season_over { skip_days(10) }
+    for address in ["/", "/rooms/{library.id}"] {
+      tab = library.ann.open_tab(address)
+      expect (tab.count(css(".daily-hours.shut")) == 1) == is_red
+      expect (tab.count(css(".fanlight.lit")) == 1) == is_lit
+    }
   })
 }

@@ -8,6 +8,7 @@ import ../../src/rooms
 import ./layout { Shell }
 import ./ration { DailyHours, Meter, ShutteredWindow }
 import ./room_forms { NewRoomDialog }
+import ./standing { Standing }
 import ./words
 
 view BoardScreen() at "/" in Shell {
@@ -81,15 +82,16 @@ view Notices(shown: Board, is_conservator: Bool) {
 
 view RoomCard(room: RoomToday, is_open_day: Bool) {
   live name = room.details.name
+  live standing = Standing.of(room.budget, room.is_resting)
 
   <li class="card room-card">
-    <ShutteredWindow open_share={ration.affordable_share(room.budget, room.is_resting)}/>
+    <ShutteredWindow open_share={ration.open_share(@standing, room.budget)}/>
     <div class="heading">
       <h2><a href="/rooms/{room.id}">{@name}</a></h2>
       <small class="muted">{room.details.fabrics}</small>
     </div>
-    <DailyHours budget={room.budget} is_resting={room.is_resting}/>
-    if room.measured_lux is some(lux) and ration.runs_brighter(room.budget, room.is_resting, lux) {
+    <DailyHours standing={@standing} budget={room.budget}/>
+    if room.measured_lux is some(lux) and ration.runs_brighter(@standing, room.budget, lux) {
       <small class="warning brighter">
         "Readings average {words.lux(lux)}. That's brighter than usual, so the light will run out sooner than these hours suggest."
       </small>

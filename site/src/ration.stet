@@ -1,70 +1,60 @@
-// Three ways of showing a room's budget: in words, as a window, and as a bar.
+// What a room's card and page show of its standing and its budget: the headline, the warning that
+// it runs bright, the window and the meter.
 import ../../share/budget { Budget }
+import ./standing { Excess, Standing }
 import ./words
 
-// Why a room has to stay shut whatever the day, if it's overspent or can't afford the light it
-// holds.
-fn excess(budget: Budget) -> Text? {
-  left = budget.figures().left
-  if left < 0 { return "{words.lux_hours(-left)} over the allowance" }
-  if not is_short(budget) { return none }
-  "{words.lux_hours(budget.shortfall())} short for its bookings"
+data Headline { title: Text, small_print: Text }
+
+fn headline_of(standing: Standing, budget: Budget) -> Headline {
+  (left, usual) = (words.lux_hours(budget.figures().left), words.lux(budget.usual_lux))
+  (title, small_print): (Text, Text) = match standing {
+    :over(excess, false) => ("Keep shut", describe(excess))
+    :over(excess, true) => ("Resting", "Keep shut: {describe(excess)}")
+    :resting(_) => ("Resting", "the shutters stay closed to visitors")
+    :season_over if budget.held == 0 => ("Season over", "{left} to spare")
+    :season_over => ("Season over", "{left} left, with {words.light(budget.held)} held")
+    :shut => ("Keep shut", "not even 15 min a day at {usual}")
+    :open(minutes) if minutes == budget.visiting_minutes =>
+      (words.duration(minutes), "the whole visiting day, at {usual}")
+    :open(minutes) => (words.duration(minutes), "a day, at {usual}")
+  }
+
+  Headline { title, small_print }
 }
 
-pub fn is_short(budget: Budget) -> Bool { budget.held > 0 and budget.shortfall() > 0 }
-
-// The headline, and the small print under it.
-fn advice(budget: Budget, is_resting: Bool) -> (Text, Text) {
-  if excess(budget) is some(reason) {
-    return if is_resting { ("Resting", "Keep shut: {reason}") } else { ("Keep shut", copy reason) }
+fn describe(excess: Excess) -> Text {
+  match excess {
+    :overspent(amount) => "{words.lux_hours(amount)} over the allowance"
+    :short(amount) => "{words.lux_hours(amount)} short for its bookings"
   }
-
-  if is_resting { return ("Resting", "the shutters stay closed to visitors") }
-  left = words.lux_hours(budget.figures().left)
-  minutes = budget.daily_minutes() else {
-    if budget.held == 0 { return ("Season over", "{left} to spare") }
-    return ("Season over", "{left} left, with {words.light(budget.held)} held")
-  }
-
-  usual = words.lux(budget.usual_lux)
-  if minutes == 0 { return ("Keep shut", "not even 15 min a day at {usual}") }
-  if minutes == budget.visiting_minutes {
-    return (words.duration(minutes), "the whole visiting day, at {usual}")
-  }
-
-  (words.duration(minutes), "a day, at {usual}")
 }
 
-// What remains of today's hours, once any time has come off them.
-fn left_today(budget: Budget) -> Text? {
-  if budget.today.minutes_spent == 0 or budget.daily_minutes() == 0 { return none }
+fn left_today(budget: Budget) -> Text {
   minutes = budget.minutes_left_today()
   if minutes == 0 { "None left today" } else { "{words.duration(minutes)} left today" }
 }
 
-pub view DailyHours(budget: Budget, is_resting: Bool) {
-  live text = advice(budget, is_resting)
+pub view DailyHours(standing: Standing, budget: Budget) {
+  live headline = headline_of(standing, budget)
 
-  <p
-    class="daily-hours"
-    class.shut={excess(budget) is not none or (budget.daily_minutes() == 0 and not is_resting)}
-  >
-    <strong>{@text.0}</strong>
-    <span>{@text.1}</span>
-    if left_today(budget) is some(left) { <b class="left-today">{left}</b> }
+  <p class="daily-hours" class.shut={standing is :over(_, _) | :shut}>
+    <strong>{@headline.title}</strong>
+    <span>{@headline.small_print}</span>
+    if standing is :open(_) and budget.today.minutes_spent > 0 {
+      <b class="left-today">{left_today(budget)}</b>
+    }
   </p>
 }
 
 // Whether to warn that the light will run out sooner than the headline's hours suggest.
-pub fn runs_brighter(budget: Budget, is_resting: Bool, measured_lux: Int) -> Bool {
-  has_hours = not is_resting and (budget.daily_minutes() else 0) > 0
-  has_hours and measured_lux * 10 > budget.usual_lux * 11
+pub fn runs_brighter(standing: Standing, budget: Budget, measured_lux: Int) -> Bool {
+  standing is :open(_) and measured_lux * 10 > budget.usual_lux * 11
 }
 
-// The share of the visiting day that a room can afford, from 0 to 1. It's 0 while the room rests.
-pub fn affordable_share(budget: Budget, is_resting: Bool) -> F64 {
-  if is_resting { return 0.0 }
-  F64(budget.daily_minutes() else 0) / F64(budget.visiting_minutes)
+// The share of the visiting day for which the shutters may be open, from 0 to 1.
+pub fn open_share(standing: Standing, budget: Budget) -> F64 {
+  if standing is :open(minutes) { F64(minutes) / F64(budget.visiting_minutes) } else { 0.0 }
 }
 
 pub view ShutteredWindow(open_share: F64) {

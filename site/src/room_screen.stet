@@ -9,6 +9,7 @@ import ./ration { DailyHours, ShutteredWindow }
 import ./room_charts { MonthTable, RoomCharts }
 import ./room_forms { RoomMenu }
 import ./room_plans { RoomPlans }
+import ./standing { Standing }
 import ./words
 
 view RoomScreen(id: Text, year: time.Year? = none) at "/rooms/{id}" in Shell {
@@ -38,10 +39,10 @@ view RoomScreen(id: Text, year: time.Year? = none) at "/rooms/{id}" in Shell {
     </p>
   } else if @shown.year == @shown.today.year {
     <Advice
+      standing={Standing.of(@shown.ledger.budget, @shown.ledger.is_resting)}
       budget={@shown.ledger.budget}
       measured_lux={@shown.measured_lux}
       leaves_out_bookings={@shown.leaves_out_bookings}
-      is_resting={@shown.ledger.is_resting}
     />
   }
   <Figures budget={@shown.ledger.budget} year={@shown.year}/>
@@ -54,15 +55,16 @@ view RoomScreen(id: Text, year: time.Year? = none) at "/rooms/{id}" in Shell {
   </div>
 }
 
-view Advice(budget: Budget, measured_lux: Int?, leaves_out_bookings: Bool, is_resting: Bool) {
-  live left = budget.figures().left
-
+view Advice(standing: Standing, budget: Budget, measured_lux: Int?, leaves_out_bookings: Bool) {
   <div class="card advice">
-    <ShutteredWindow open_share={ration.affordable_share(budget, is_resting)}/>
-    <DailyHours budget={budget} is_resting={is_resting}/>
+    <ShutteredWindow open_share={ration.open_share(standing, budget)}/>
+    <DailyHours standing={standing} budget={budget}/>
     <div class="working">
-      if budget.daily_minutes() is some(minutes) and @left >= 0 and not ration.is_short(budget) {
-        <Working budget={budget} minutes={minutes} is_resting={is_resting}/>
+      match standing {
+        :open(minutes) => <Working budget={budget} minutes={minutes}/>
+        :shut => <Working budget={budget} minutes={0}/>
+        :resting(some(minutes)) => <Working budget={budget} minutes={minutes} is_resting={true}/>
+        :resting(none) | :season_over | :over(_, _) => {}
       }
       if budget.set_aside() > 0 {
         <p class="set-aside">
@@ -70,7 +72,7 @@ view Advice(budget: Budget, measured_lux: Int?, leaves_out_bookings: Bool, is_re
         </p>
       }
       if measured_lux is some(lux) {
-        is_brighter = ration.runs_brighter(budget, is_resting, lux)
+        is_brighter = ration.runs_brighter(standing, budget, lux)
         <p class.warning={is_brighter}>
           "This year's accepted readings average {words.lux(lux)}."
           if is_brighter {
@@ -92,7 +94,7 @@ view Advice(budget: Budget, measured_lux: Int?, leaves_out_bookings: Bool, is_re
 }
 
 // How the daily hours of `minutes` come about.
-view Working(budget: Budget, minutes: Int, is_resting: Bool) {
+view Working(budget: Budget, minutes: Int, is_resting: Bool = false) {
   live morning = budget.without_todays_sheets()
   live morning_minutes = @morning.daily_minutes() else panic("it has the same days left")
   live is_cut = minutes < @morning_minutes
