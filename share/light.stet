@@ -40,6 +40,11 @@ pub spec fn light_before(spells: [Spell], end: Int) -> Int {
   range_list(0, end).sum(minute => brightest(spells, minute))
 }
 
+// How many of the minutes before `end` someone reported the shutters open for.
+spec fn minutes_lit_before(spells: [Spell], end: Int) -> Int {
+  range_list(0, end).count(minute => brightest(spells, minute) > 0)
+}
+
 // The first time after `minute` at which a spell begins or ends, or else midnight.
 fn next_change(spells: [Spell], minute: Minute) -> Minute {
   require minute < minutes_in_day
@@ -66,11 +71,6 @@ pub spec fn are_in_order(spells: [Spell]) -> Bool {
   }
 }
 
-// How many of the minutes before `end` someone reported the shutters open for.
-spec fn minutes_lit_before(spells: [Spell], end: Int) -> Int {
-  range_list(0, end).count(minute => brightest(spells, minute) > 0)
-}
-
 // The day as it's counted: spells in order, none overlapping, each at the brightest reading.
 pub fn merged(spells: [Spell]) -> List<Spell> {
   claim result.sum(spell => spell.lux_minutes()) == light_before(spells, minutes_in_day)
@@ -89,28 +89,72 @@ pub fn merged(spells: [Spell]) -> List<Spell> {
     }
   }
 
+  walk(spells, minute => brightest(spells, minute))
+}
+
+// Gives the minutes at which `lux_at` isn't 0, as spells. That may only change where one of
+// `spells` begins or ends, so this looks at just those times.
+pub fn walk(spells: [Spell], lux_at: fn(Int) -> Int) -> List<Spell> {
+  proved require every minute in 0..minutes_in_day { lux_at(minute) >= 0 }
+  proved require every minute in 1..minutes_in_day {
+    lux_at(minute) == lux_at(minute - 1) or changes_at(spells, minute)
+  }
+
+  claim result.sum(spell => spell.lux_minutes()) == range_list(0, minutes_in_day).sum(lux_at)
+  claim result.sum(spell => spell.minutes())
+    == range_list(0, minutes_in_day).count(minute => lux_at(minute) > 0)
+  claim are_in_order(result)
+  claim every spell in result {
+    every minute in spell.from..spell.to { spell.lux == lux_at(minute) }
+  }
+
+  claim every minute in 0..minutes_in_day {
+    if lux_at(minute) > 0 {
+      any spell in result { spell.covers(minute) }
+    }
+  }
+
   var counted = List<Spell>(), from: Minute = 0
   while from < minutes_in_day {
-    invariant counted.sum(spell => spell.lux_minutes()) == light_before(spells, from)
-    invariant counted.sum(spell => spell.minutes()) == minutes_lit_before(spells, from)
+    invariant counted.sum(spell => spell.lux_minutes()) == range_list(0, from).sum(lux_at)
+    invariant counted.sum(spell => spell.minutes())
+      == range_list(0, from).count(minute => lux_at(minute) > 0)
     invariant are_in_order(counted) and every spell in counted { spell.to <= from }
     invariant every spell in counted {
-      every minute in spell.from..spell.to { spell.lux == brightest(spells, minute) }
+      every minute in spell.from..spell.to { spell.lux == lux_at(minute) }
     }
 
     invariant every minute in 0..from {
-      if brightest(spells, minute) > 0 {
+      if lux_at(minute) > 0 {
         any spell in counted { spell.covers(minute) }
       }
     }
 
-    (to, lux) = (next_change(spells, from), brightest(spells, from))
-    proof steady_light(spells, from, to)
+    (to, lux) = (next_change(spells, from), lux_at(from))
+    proof steady_light(lux_at, from, to)
     if lux > 0 { add_spell(edit counted, Spell { from, to, lux }) }
     from = to
   }
 
   counted
+}
+
+pub spec fn changes_at(spells: [Spell], minute: Int) -> Bool {
+  any spell in spells { spell.from == minute or spell.to == minute }
+}
+
+// While the brightness doesn't change, every minute adds as much as the first.
+proof fn steady_light(lux_at: fn(Int) -> Int, from: Int, to: Int) {
+  require 0 <= from <= to <= minutes_in_day
+  require every minute in from + 1..to { lux_at(minute) == lux_at(minute - 1) }
+  claim range_list(0, to).sum(lux_at)
+    == range_list(0, from).sum(lux_at) + lux_at(from) * (to - from)
+  claim range_list(0, to).count(minute => lux_at(minute) > 0)
+    == range_list(0, from).count(minute => lux_at(minute) > 0)
+      + if lux_at(from) > 0 { to - from } else { 0 }
+  claim every minute in from..to { lux_at(minute) == lux_at(from) }
+
+  if from < to { steady_light(lux_at, from, to - 1) }
 }
 
 // A spell that carries on from the last at the same reading is joined to it.
@@ -124,19 +168,6 @@ fn add_spell(edit spells: List<Spell>, next: Spell) {
   } else {
     spells.push(next)
   }
-}
-
-// While no spell begins or ends, every minute is as bright as the first.
-proof fn steady_light(spells: [Spell], from: Int, to: Int) {
-  require 0 <= from <= to <= minutes_in_day
-  require every spell in spells { not (from < spell.from < to) and not (from < spell.to < to) }
-  claim light_before(spells, to)
-    == light_before(spells, from) + brightest(spells, from) * (to - from)
-  claim minutes_lit_before(spells, to)
-    == minutes_lit_before(spells, from) + if brightest(spells, from) > 0 { to - from } else { 0 }
-  claim every minute in from..to { brightest(spells, minute) == brightest(spells, from) }
-
-  if from < to { steady_light(spells, from, to - 1) }
 }
 
 // The day's light, in lux-minutes.
@@ -153,14 +184,6 @@ pub fn minutes_open(spells: [Spell]) -> Int {
   merged(spells).sum(spell => spell.minutes())
 }
 
-// How many minutes `spells` cover that `others` don't.
-pub fn minutes_beyond(spells: [Spell], others: [Spell]) -> Int {
-  claim result == range_list(0, minutes_in_day)
-    .count(minute => brightest(spells, minute) > 0 and brightest(others, minute) == 0)
-
-  minutes_open(spells + others) - minutes_open(others)
-}
-
 // Some minutes for which the shutters were open, and the light that fell in them.
 pub data Exposure { minutes: Int, lux_minutes: Int }
 
@@ -174,51 +197,18 @@ pub fn lux_beyond(spells: [Spell], others: [Spell], minute: Int) -> Int {
   if brightest(others, minute) > 0 { 0 } else { brightest(spells, minute) }
 }
 
-spec fn light_beyond_before(spells: [Spell], others: [Spell], end: Int) -> Int {
-  range_list(0, end).sum(minute => lux_beyond(spells, others, minute))
-}
-
-spec fn minutes_beyond_before(spells: [Spell], others: [Spell], end: Int) -> Int {
-  range_list(0, end).count(minute => lux_beyond(spells, others, minute) > 0)
-}
-
 // The minutes that `spells` cover and `others` don't, each at its brightest reading.
-pub fn exposure_beyond(spells: [Spell], others: [Spell]) -> Exposure {
-  claim result.minutes == minutes_beyond_before(spells, others, minutes_in_day)
-  claim result.lux_minutes == light_beyond_before(spells, others, minutes_in_day)
+pub fn beyond(spells: [Spell], others: [Spell]) -> Exposure {
+  claim result.minutes == range_list(0, minutes_in_day)
+    .count(minute => brightest(spells, minute) > 0 and brightest(others, minute) == 0)
+  claim result.lux_minutes
+    == range_list(0, minutes_in_day).sum(minute => lux_beyond(spells, others, minute))
 
-  both = spells + others
-  var minutes = 0, lux_minutes = 0, from: Minute = 0
-  while from < minutes_in_day {
-    invariant minutes == minutes_beyond_before(spells, others, from)
-    invariant lux_minutes == light_beyond_before(spells, others, from)
-
-    (to, lux) = (next_change(both, from), lux_beyond(spells, others, from))
-    proof steady_beyond(spells, others, from, to)
-    if lux > 0 { minutes += to - from }
-    lux_minutes += lux * (to - from)
-    from = to
+  counted = walk(spells + others, minute => lux_beyond(spells, others, minute))
+  Exposure {
+    minutes: counted.sum(spell => spell.minutes()),
+    lux_minutes: counted.sum(spell => spell.lux_minutes()),
   }
-
-  Exposure { minutes, lux_minutes }
-}
-
-// While no spell begins or ends, every minute adds as much as the first.
-proof fn steady_beyond(spells: [Spell], others: [Spell], from: Int, to: Int) {
-  require 0 <= from <= to <= minutes_in_day
-  require every spell in spells + others {
-    not (from < spell.from < to) and not (from < spell.to < to)
-  }
-
-  spec lux = lux_beyond(spells, others, from)
-  claim light_beyond_before(spells, others, to)
-    == light_beyond_before(spells, others, from) + lux * (to - from)
-  claim minutes_beyond_before(spells, others, to)
-    == minutes_beyond_before(spells, others, from) + if lux > 0 { to - from } else { 0 }
-
-  steady_light(spells, from, to)
-  steady_light(others, from, to)
-  if from < to { steady_beyond(spells, others, from, to - 1) }
 }
 
 // A day's spells, by where they come from. `reported` are on its waiting and accepted sheets.
@@ -239,42 +229,12 @@ pub fn BookedDay.held_at(self, minute: Int, usual_lux: Lux) -> Int {
   if brightest(@returned, minute) > 0 { max(lux, usual_lux) } else { lux }
 }
 
-spec fn BookedDay.held_before(self, end: Int, usual_lux: Lux) -> Int {
-  range_list(0, end).sum(minute => @held_at(minute, usual_lux))
-}
-
 // The day's held light, in lux-minutes.
 pub fn BookedDay.held(self, usual_lux: Lux) -> Int {
   claim result == range_list(0, minutes_in_day).sum(minute => @held_at(minute, usual_lux))
 
-  spells = @booked + @reported + @returned
-  var total = 0, from: Minute = 0
-  while from < minutes_in_day {
-    invariant total == @held_before(from, usual_lux)
-
-    to = next_change(spells, from)
-    proof steady_hold(self, usual_lux, from, to)
-    total += @held_at(from, usual_lux) * (to - from)
-    from = to
-  }
-
-  total
-}
-
-// While no spell begins or ends, every minute is held at the same brightness as the first.
-proof fn steady_hold(day: BookedDay, usual_lux: Lux, from: Int, to: Int) {
-  require 0 <= from <= to <= minutes_in_day
-  require every spell in day.booked + day.reported + day.returned {
-    not (from < spell.from < to) and not (from < spell.to < to)
-  }
-
-  claim day.held_before(to, usual_lux)
-    == day.held_before(from, usual_lux) + day.held_at(from, usual_lux) * (to - from)
-
-  steady_light(day.booked, from, to)
-  steady_light(day.reported, from, to)
-  steady_light(day.returned, from, to)
-  if from < to { steady_hold(day, usual_lux, from, to - 1) }
+  walk(@booked + @reported + @returned, minute => @held_at(minute, usual_lux))
+    .sum(spell => spell.lux_minutes())
 }
 
 // No report can hide light that another has reported, and one that repeats what's known adds

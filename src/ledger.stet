@@ -107,7 +107,7 @@ fn todays_sheets(
   booked = light.dose(day.booked)
   prove booked == audit.booked_light_on(db, id, today)
   TodaysSheets {
-    minutes_spent: light.minutes_beyond(day.reported + day.returned, day.booked),
+    minutes_spent: light.beyond(day.reported + day.returned, day.booked).minutes,
     accepted: counted.map(it => light.dose(it.accepted)) else 0,
     reported: counted.map(it => light.dose(it.reported)) else 0,
     minutes_returned: if day.returned.is_empty() {
@@ -365,7 +365,7 @@ fn minutes_returned_on(db: State, room_id: Str, date: Date, schedules: [Schedule
   claim result == audit.minutes_returned_on(db, room_id, date)
 
   day = booked_day(db, room_id, date, schedules)
-  light.minutes_beyond(day.returned, day.reported + day.booked)
+  light.beyond(day.returned, day.reported + day.booked).minutes
 }
 
 // The days of one year that hold light, in order.
@@ -428,7 +428,7 @@ fn unbooked_on(db: State, id: Str, date: Date, days: [Day], schedules: [Schedule
     light.lux_beyond(day.accepted, booked, minute) == audit.unbooked_lux_at(db, id, date, minute)
   }
 
-  light.exposure_beyond(day.accepted, booked)
+  light.beyond(day.accepted, booked)
 }
 
 // Whether a booking still holds light on a past day. `days` are those of its year that have a
@@ -437,7 +437,7 @@ pub fn awaits_sheet(schedule: Schedule, days: [Day], today: Date) -> Bool {
   spell = schedule.booking?.spell() else return false
   schedule.first_day.through(schedule.last_day).any(date => {
     date < today
-      and light.minutes_beyond([spell], days.first_where(day => day.date == date)?.reported else [])
+      and light.beyond([spell], days.first_where(day => day.date == date)?.reported else []).minutes
         > 0
   })
 }

@@ -92,7 +92,7 @@ fn waiting_sheet(
 fn breaks_rest(db: State, report: Report) -> Bool {
   schedules = ledger.schedules_of(db, report.room_id, report.date.year)
   is_rest_day(schedules, report.date)
-    and light.minutes_beyond(report.spells(), booked_on(schedules, report.date)) > 0
+    and light.beyond(report.spells(), booked_on(schedules, report.date)).minutes > 0
 }
 
 // The bookings that are over twice as bright as a sheet, at some minute that both cover. The sheet
