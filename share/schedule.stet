@@ -1,6 +1,5 @@
 // When a plan applies, and the light that it books.
 import time { Date }
-import ./light { Spell }
 import ./report { Reading }
 
 // `booking` has the daily times and the expected brightness. A plan that has none is a rest.
@@ -17,12 +16,4 @@ pub fn Schedule.readings(self) -> List<Reading> {
   claim every reading: Reading { result.has(reading) == (@booking == reading) }
 
   if @booking is some(booking) { [booking] } else { [] }
-}
-
-pub fn is_rest_day(schedules: [Schedule], date: Date) -> Bool {
-  schedules.any(it => it.booking is none and it.covers(date))
-}
-
-pub fn booked_on(schedules: [Schedule], date: Date) -> List<Spell> {
-  schedules.filter(it => it.covers(date)).flat_map(it => it.readings()).map(it => it.spell())
 }

@@ -5,10 +5,10 @@ import ../share/budget { Budget }
 import ../share/light
 import ./audit
 import ./ledger
-import ./plans { DayBooking }
 import ./register { ShownSheet }
 import ./room { Room, RoomDetails }
 import ./state { State }
+import ./timetable { DayBooking, Timetable }
 
 // `minutes_today` is how long the shutters were open, or none if there's no sheet for today yet.
 pub data RoomToday {
@@ -90,6 +90,6 @@ fn room_today(db: State, id: Str, room: Room, date: Date) -> RoomToday {
     minutes_today: so_far.map(day => light.minutes_open(day.reported)),
     measured_lux: ledger.unbooked(db, id, date.year, year.days).average_lux(),
     is_resting: year.is_resting,
-    bookings: plans.bookings_on(db, id, date),
+    bookings: Timetable.of(db, id, date.year).bookings_on(date),
   }
 }

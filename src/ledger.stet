@@ -4,12 +4,13 @@ import time { Date }
 import ../share/budget { Budget, TodaysSheets }
 import ../share/light { BookedDay, brightest, Exposure, light_before, minutes_in_day, Spell }
 import ../share/report { Reading }
-import ../share/schedule { booked_on, is_rest_day, Schedule }
+import ../share/schedule { Schedule }
 import ../share/season { are_in_order, dates_in }
 import ./audit { Tally }
 import ./room { Room }
 import ./sheet { Sheet }
 import ./state { State }
+import ./timetable { Timetable }
 
 // The spells on one day's accepted sheets, and on those and the waiting ones together.
 pub data Day { date: Date, accepted: List<Spell>, reported: List<Spell> }
@@ -58,10 +59,10 @@ pub fn of_room(db: State, id: Str, room: Room, year: time.Year, today: Date) -> 
   }
 
   (days, season) = (days_of(db, id, year), db.season(year))
-  (schedules, returned) = (schedules_of(db, id, year), returned_dates(db, id, year))
-  gaps = gaps_of(db, id, room, year, today, days, returned, schedules)
-  days_left = days_left_of(db, id, year, today, schedules)
-  held_days = held_days_of(db, id, room, year, schedules)
+  (timetable, returned) = (Timetable.of(db, id, year), returned_dates(db, id, year))
+  gaps = gaps_of(db, id, room, year, today, days, returned, timetable)
+  days_left = days_left_of(db, id, year, today, timetable)
+  held_days = held_days_of(db, id, room, year, timetable)
   budget = Budget {
     allowance: room.allowance_in(year),
     accepted: days.sum(day => light.dose(day.accepted)),
@@ -69,11 +70,11 @@ pub fn of_room(db: State, id: Str, room: Room, year: time.Year, today: Date) -> 
     usual_lux: room.details.usual_lux,
     days_left: days_left.size,
     days_missing: gaps.size,
-    minutes_returned: minutes_returned(db, id, year, gaps, returned, schedules),
+    minutes_returned: minutes_returned(db, id, year, gaps, returned, timetable),
     held: held_days.sum(day => day.light),
     visiting_minutes: season.visiting_minutes(),
     today: if days_left.has(today) {
-      todays_sheets(db, id, room, today, schedules)
+      todays_sheets(db, id, room, today, timetable)
     } else {
       TodaysSheets {}
     },
@@ -87,7 +88,7 @@ pub fn of_room(db: State, id: Str, room: Room, year: time.Year, today: Date) -> 
 
   prove budget.minutes_returned == audit.minutes_returned(db, id, room, year, today)
 
-  is_resting = is_rest_day(schedules, today)
+  is_resting = timetable.is_rest_day(today)
     or (days_left.is_empty() and not season.open_days_from(today).is_empty())
   Ledger { budget, days, gaps, days_left, held_days, is_resting }
 }
@@ -98,12 +99,12 @@ fn todays_sheets(
   id: Str,
   room: Room,
   today: Date,
-  schedules: [Schedule],
+  timetable: Timetable,
 ) -> TodaysSheets {
-  proved require are_schedules_of(schedules, db, id, today.year)
+  proved require timetable.is_of(db, id, today.year)
   claim audit.are_sheets_on(result, db, id, room, today)
 
-  (day, counted) = (booked_day(db, id, today, schedules), day_of(db, id, today))
+  (day, counted) = (booked_day(db, id, today, timetable), day_of(db, id, today))
   booked = light.dose(day.booked)
   prove booked == audit.booked_light_on(db, id, today)
   TodaysSheets {
@@ -113,39 +114,10 @@ fn todays_sheets(
     minutes_returned: if day.returned.is_empty() {
       0
     } else {
-      minutes_returned_on(db, id, today, schedules)
+      minutes_returned_on(db, id, today, timetable)
     },
-    released: booked - held_on(db, id, room, today, schedules),
+    released: booked - held_on(db, id, room, today, timetable),
   }
-}
-
-// The room's plans for one year, apart from those that have been cancelled.
-pub fn schedules_of(db: State, room_id: Str, year: time.Year) -> List<Schedule> {
-  claim are_schedules_of(result, db, room_id, year)
-
-  plans = db.plans.all_with_key(it => it.room_year, (room_id, Int(year))).values()
-  prove every plan in plans {
-    any id: Text { db.plans.row(id) == plan }
-  }
-
-  prove every plan in plans { plan.room_id == room_id and audit.all_plans(db).has(plan) }
-  prove every plan in audit.all_plans(db) {
-    if plan.room_id == room_id and plan.details.schedule.first_day.year == year { plans.has(plan) }
-  }
-
-  schedules = plans.filter(plan => not plan.is_cancelled).map(plan => plan.details.schedule)
-  prove every schedule in schedules { audit.schedules(db, room_id).has(schedule) }
-  prove every schedule in audit.schedules(db, room_id) {
-    if schedule.first_day.year == year { schedules.has(schedule) }
-  }
-
-  prove every schedule in audit.schedules(db, room_id) {
-    every date: Date {
-      if schedule.covers(date) { schedule.first_day.year == date.year }
-    }
-  }
-
-  schedules
 }
 
 // The open days that are left, apart from the rest days.
@@ -154,17 +126,17 @@ fn days_left_of(
   id: Str,
   year: time.Year,
   today: Date,
-  schedules: [Schedule],
+  timetable: Timetable,
 ) -> List<Date> {
-  proved require are_schedules_of(schedules, db, id, year)
+  proved require timetable.is_of(db, id, year)
   claim result.size == audit.open_days_left(db, id, year, today)
   claim result.has(today) == audit.is_day_left(db, id, year, today)
 
   season = db.season(year)
   prove every date in dates_in(year) { season.opens(date) == audit.is_open(db, date) }
-  proof same_rest_days(schedules, db, id, year)
+  proof same_rest_days(timetable, db, id, year)
   dates_in(year).filter(date => {
-    date >= today and season.opens(date) and not is_rest_day(schedules, date)
+    date >= today and season.opens(date) and not timetable.is_rest_day(date)
   })
 }
 
@@ -176,11 +148,11 @@ fn gaps_of(
   today: Date,
   days: [Day],
   returned: Set<Date>,
-  schedules: [Schedule],
+  timetable: Timetable,
 ) -> List<Date> {
   proved require are_days_of(days, db, id, year)
   proved require are_returned_dates(returned, db, id, year)
-  proved require are_schedules_of(schedules, db, id, year)
+  proved require timetable.is_of(db, id, year)
   claim every date: Date {
     result.has(date) == (date.year == year and audit.is_missing(db, id, room, date, today))
   }
@@ -193,7 +165,7 @@ fn gaps_of(
   start = start_of(db, id, room, year, days, returned)
   season = db.season(year)
   covered = Set.of(days.map(day => day.date))
-  proof same_rest_days(schedules, db, id, year)
+  proof same_rest_days(timetable, db, id, year)
   prove every date: Date {
     covered.has(date) == (date.year == year and audit.has_sheet(db, id, date))
   }
@@ -206,7 +178,7 @@ fn gaps_of(
         and season.opens(date)
         and not covered.has(date)
         and not in_use.was_retired_all_day(date)
-        and not is_rest_day(schedules, date))
+        and not timetable.is_rest_day(date))
   }
 
   gaps = dates_in(year).filter(date => {
@@ -215,7 +187,7 @@ fn gaps_of(
       and season.opens(date)
       and not covered.has(date)
       and not in_use.was_retired_all_day(date)
-      and not is_rest_day(schedules, date)
+      and not timetable.is_rest_day(date)
   })
 
   prove gaps.size == dates_in(year).count(date => gaps.has(date))
@@ -338,10 +310,10 @@ fn minutes_returned(
   year: time.Year,
   gaps: [Date],
   returned: Set<Date>,
-  schedules: [Schedule],
+  timetable: Timetable,
 ) -> Int {
   proved require are_returned_dates(returned, db, room_id, year)
-  proved require are_schedules_of(schedules, db, room_id, year)
+  proved require timetable.is_of(db, room_id, year)
   claim result == dates_in(year).sum(date => {
     if gaps.has(date) { 0 } else { audit.minutes_returned_on(db, room_id, date) }
   })
@@ -353,18 +325,18 @@ fn minutes_returned(
   // Few days have a returned sheet, so this saves looking up all the others again.
   dates_in(year).sum(date => {
     if returned.has(date) and not gaps.has(date) {
-      minutes_returned_on(db, room_id, date, schedules)
+      minutes_returned_on(db, room_id, date, timetable)
     } else {
       0
     }
   })
 }
 
-fn minutes_returned_on(db: State, room_id: Str, date: Date, schedules: [Schedule]) -> Int {
-  proved require are_schedules_of(schedules, db, room_id, date.year)
+fn minutes_returned_on(db: State, room_id: Str, date: Date, timetable: Timetable) -> Int {
+  proved require timetable.is_of(db, room_id, date.year)
   claim result == audit.minutes_returned_on(db, room_id, date)
 
-  day = booked_day(db, room_id, date, schedules)
+  day = booked_day(db, room_id, date, timetable)
   light.beyond(day.returned, day.reported + day.booked).minutes
 }
 
@@ -374,27 +346,27 @@ fn held_days_of(
   id: Str,
   room: Room,
   year: time.Year,
-  schedules: [Schedule],
+  timetable: Timetable,
 ) -> List<HeldDay> {
-  proved require are_schedules_of(schedules, db, id, year)
+  proved require timetable.is_of(db, id, year)
   claim result.sum(day => day.light) == audit.held_in_year(db, id, room, year)
 
   dates_in(year)
-    .map(date => HeldDay { date, light: held_on(db, id, room, date, schedules) })
+    .map(date => HeldDay { date, light: held_on(db, id, room, date, timetable) })
     .filter(day => day.light != 0)
 }
 
-fn held_on(db: State, id: Str, room: Room, date: Date, schedules: [Schedule]) -> Int {
-  proved require are_schedules_of(schedules, db, id, date.year)
+fn held_on(db: State, id: Str, room: Room, date: Date, timetable: Timetable) -> Int {
+  proved require timetable.is_of(db, id, date.year)
   claim result == audit.held_on(db, id, room, date)
 
   // Few days are booked, so this saves looking up the others' sheets again.
-  if booked_spells(db, id, date, schedules).is_empty() {
+  if booked_spells(db, id, date, timetable).is_empty() {
     prove every minute: Int { audit.held_at(db, id, room, date, minute) == 0 }
     return 0
   }
 
-  day = booked_day(db, id, date, schedules)
+  day = booked_day(db, id, date, timetable)
   prove every minute: Int {
     day.held_at(minute, room.details.usual_lux) == audit.held_at(db, id, room, date, minute)
   }
@@ -407,14 +379,14 @@ pub fn unbooked(db: State, id: Str, year: time.Year, days: [Day]) -> Exposure {
   proved require are_days_of(days, db, id, year)
   claim result.average_lux() == audit.average_lux(db, id, year)
 
-  schedules = schedules_of(db, id, year)
-  by_day = dates_in(year).map(date => unbooked_on(db, id, date, days, schedules))
+  timetable = Timetable.of(db, id, year)
+  by_day = dates_in(year).map(date => unbooked_on(db, id, date, days, timetable))
   Exposure { minutes: by_day.sum(it => it.minutes), lux_minutes: by_day.sum(it => it.lux_minutes) }
 }
 
-fn unbooked_on(db: State, id: Str, date: Date, days: [Day], schedules: [Schedule]) -> Exposure {
+fn unbooked_on(db: State, id: Str, date: Date, days: [Day], timetable: Timetable) -> Exposure {
   proved require are_days_of(days, db, id, date.year)
-  proved require are_schedules_of(schedules, db, id, date.year)
+  proved require timetable.is_of(db, id, date.year)
   claim result.minutes == audit.unbooked_minutes_on(db, id, date)
   claim result.lux_minutes == audit.unbooked_light_on(db, id, date)
 
@@ -423,7 +395,7 @@ fn unbooked_on(db: State, id: Str, date: Date, days: [Day], schedules: [Schedule
     return Exposure { minutes: 0, lux_minutes: 0 }
   }
 
-  booked = booked_spells(db, id, date, schedules)
+  booked = booked_spells(db, id, date, timetable)
   prove every minute: Int {
     light.lux_beyond(day.accepted, booked, minute) == audit.unbooked_lux_at(db, id, date, minute)
   }
@@ -442,31 +414,17 @@ pub fn awaits_sheet(schedule: Schedule, days: [Day], today: Date) -> Bool {
   })
 }
 
-fn booked_spells(db: State, room_id: Str, date: Date, schedules: [Schedule]) -> List<Spell> {
-  proved require are_schedules_of(schedules, db, room_id, date.year)
+fn booked_spells(db: State, room_id: Str, date: Date, timetable: Timetable) -> List<Spell> {
+  proved require timetable.is_of(db, room_id, date.year)
   claim every minute: Int {
     brightest(result, minute) == audit.lux_at(audit.bookings_on(db, room_id, date), minute)
   }
 
-  spec readings = audit.bookings_on(db, room_id, date)
-  spells = booked_on(schedules, date)
-  spec covering = schedules.filter(it => it.covers(date))
-  prove every schedule in covering { audit.plans_on(db, room_id, date).has(schedule) }
-  prove every schedule in audit.plans_on(db, room_id, date) { covering.has(schedule) }
-  prove every reading: Reading {
-    readings.has(reading) == covering.flat_map(it => it.readings()).has(reading)
-  }
-
-  prove every reading in readings { spells.has(reading.spell()) }
-  prove every spell in spells {
-    any reading in readings { reading.spell() == spell }
-  }
-
-  spells
+  timetable.bookings_on(date).map(it => it.spell)
 }
 
-fn booked_day(db: State, room_id: Str, date: Date, schedules: [Schedule]) -> BookedDay {
-  proved require are_schedules_of(schedules, db, room_id, date.year)
+fn booked_day(db: State, room_id: Str, date: Date, timetable: Timetable) -> BookedDay {
+  proved require timetable.is_of(db, room_id, date.year)
   claim every minute: Int {
     brightest(result.booked, minute) == audit.lux_at(audit.bookings_on(db, room_id, date), minute)
   }
@@ -500,7 +458,7 @@ fn booked_day(db: State, room_id: Str, date: Date, schedules: [Schedule]) -> Boo
     (brightest(returned, minute) > 0) == audit.is_returned(db, room_id, date, minute)
   }
 
-  BookedDay { booked: booked_spells(db, room_id, date, schedules), reported, returned }
+  BookedDay { booked: booked_spells(db, room_id, date, timetable), reported, returned }
 }
 
 // The index finds just the sheets that a look at every one would.
@@ -543,22 +501,10 @@ spec fn are_returned_dates(dates: Set<Date>, db: State, room_id: Str, year: time
   }
 }
 
-// On each day of the year, the ones that cover it are just that day's plans.
-spec fn are_schedules_of(schedules: [Schedule], db: State, room_id: Str, year: time.Year) -> Bool {
-  every date: Date {
-    if date.year == year {
-      every schedule: Schedule {
-        (schedules.has(schedule) and schedule.covers(date))
-          == audit.plans_on(db, room_id, date).has(schedule)
-      }
-    }
-  }
-}
-
-proof fn same_rest_days(schedules: [Schedule], db: State, room_id: Str, year: time.Year) {
-  require schedules.size <= Size.max_items() and are_schedules_of(schedules, db, room_id, year)
+proof fn same_rest_days(timetable: Timetable, db: State, room_id: Str, year: time.Year) {
+  require timetable.is_of(db, room_id, year)
   claim every date in dates_in(year) {
-    is_rest_day(schedules, date) == audit.is_rest_day(db, room_id, date)
+    timetable.is_rest_day(date) == audit.is_rest_day(db, room_id, date)
   }
 }
 

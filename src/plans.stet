@@ -3,7 +3,6 @@ import calls { Edit, Seen }
 import time { Date }
 import server/backend { Now, Staff, Tx }
 import ../share/budget { Budget }
-import ../share/light { Spell }
 import ../share/schedule { Schedule }
 import ./access
 import ./account
@@ -41,21 +40,6 @@ pub fn listed(db: State, room_id: Str, year: Int, days: [Day], today: Date) -> L
       changed_at: saved.changed_at,
     })
     .sorted_by(it => it.details.schedule.first_day)
-}
-
-pub data DayBooking { key id: Text, title: Text, spell: Spell }
-
-// A room's bookings for one day, earliest first.
-pub fn bookings_on(db: State, room_id: Str, date: Date) -> List<DayBooking> {
-  db.plans
-    .all_with_key(it => it.room_year, (room_id, Int(date.year)))
-    .to_list()
-    .filter(((_, saved)) => not saved.is_cancelled and saved.details.schedule.covers(date))
-    .filter_map(((id, saved)) => {
-      booking = try saved.details.schedule.booking
-      DayBooking { id, title: saved.details.title, spell: booking.spell() }
-    })
-    .sorted_by(it => it.spell.from)
 }
 
 // This year's budget as it is, and as it would be.

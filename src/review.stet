@@ -4,20 +4,18 @@ import time
 import server/backend { Now, Staff, Tx, User }
 import server/private_rows { Private }
 import ../share/light { brightest, Spell }
-import ../share/report { Report }
-import ../share/schedule { booked_on, is_rest_day }
 import ./access
 import ./audit
 import ./ledger
-import ./plans { DayBooking }
 import ./register { ShownSheet, Version }
 import ./room { Remark }
 import ./sheet { Event, Sheet }
 import ./state { State }
+import ./timetable { DayBooking, Timetable }
 
 // `adds` is the light that accepting it would add to what's been used, in lux-minutes. `notes` are
-// the guide's, since it was last returned. `dimmer_than` are the bookings that it falls far short
-// of.
+// the guide's, since it was last returned. It `breaks_rest` if it lets in light on a rest day,
+// outside the booked times. `dimmer_than` are the bookings that it falls far short of.
 pub data WaitingSheet {
   sheet: ShownSheet,
   usual_lux: Int,
@@ -68,6 +66,9 @@ fn waiting_sheet(
   today: time.Date,
   overspent: [Text],
 ) -> WaitingSheet {
+  (date, spells) = (saved.report.date, saved.report.spells())
+  timetable = Timetable.of(db, saved.report.room_id, date.year)
+  bookings = timetable.bookings_on(date)
   others = register.counted_with(db, id, saved)
   accepted = others.filter(it => it.status is :accepted).flat_map(it => it.report.spells())
   history = access.history(db, user, id)
@@ -76,23 +77,14 @@ fn waiting_sheet(
     sheet: register.shown(db, id, saved),
     usual_lux: db.room_of(saved).details.usual_lux,
     others,
-    is_for_earlier_year: saved.report.date.year < today.year,
+    is_for_earlier_year: date.year < today.year,
     is_overspent: overspent.has(saved.report.room_id),
-    breaks_rest: breaks_rest(db, saved.report),
-    dimmer_than: dimmer_than(
-      saved.report.spells(),
-      plans.bookings_on(db, saved.report.room_id, saved.report.date),
-    ),
-    adds: light.dose(accepted + saved.report.spells()) - light.dose(accepted),
+    breaks_rest: timetable.is_rest_day(date)
+      and light.beyond(spells, bookings.map(it => it.spell)).minutes > 0,
+    dimmer_than: dimmer_than(spells, bookings),
+    adds: light.dose(accepted + spells) - light.dose(accepted),
     notes: unread.filter(it => not it.remark.is_blank()).map(it => Text(it.remark)),
   }
-}
-
-// Whether a sheet lets in light on a rest day, outside the booked times.
-fn breaks_rest(db: State, report: Report) -> Bool {
-  schedules = ledger.schedules_of(db, report.room_id, report.date.year)
-  is_rest_day(schedules, report.date)
-    and light.beyond(report.spells(), booked_on(schedules, report.date)).minutes > 0
 }
 
 // The bookings that are over twice as bright as a sheet, at some minute that both cover. The sheet
