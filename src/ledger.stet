@@ -38,14 +38,14 @@ fn Day.from_sheets(date: Date, sheets: [Sheet]) -> Day {
 // `light` is in lux-minutes.
 pub data HeldDay { date: Date, light: Int }
 
-// `days` are those that have a sheet that counts, in order. `gaps` are the past open days that
-// don't, and so may hide light that nobody has reported. `days_left` are the open days to come that
-// aren't rest days. The room `is_resting` on a rest day, and when the season has only rest days
-// left.
+// `days` are those that have a sheet that counts, in order. `missing_days` are the past open days
+// that don't, and so may hide light that nobody has reported. `days_left` are the open days to come
+// that aren't rest days. The room `is_resting` on a rest day, and when the season has only rest
+// days left.
 pub data Ledger {
   budget: Budget,
   days: List<Day>,
-  gaps: List<Date>,
+  missing_days: List<Date>,
   days_left: List<Date>,
   held_days: List<HeldDay>,
   is_resting: Bool,
@@ -55,12 +55,13 @@ pub fn of_room(db: State, id: Str, room: Room, year: time.Year, today: Date) -> 
   claim audit.is_budget_of(result.budget, db, id, room, year, today)
   claim are_days_of(result.days, db, id, year)
   claim every date: Date {
-    result.gaps.has(date) == (date.year == year and audit.is_missing(db, id, room, date, today))
+    result.missing_days.has(date)
+      == (date.year == year and audit.is_missing(db, id, room, date, today))
   }
 
   (days, season) = (days_of(db, id, year), db.season(year))
   (timetable, returned) = (Timetable.of(db, id, year), returned_dates(db, id, year))
-  gaps = gaps_of(db, id, room, year, today, days, returned, timetable)
+  missing_days = missing_days_of(db, id, room, year, today, days, returned, timetable)
   days_left = days_left_of(db, id, year, today, timetable)
   held_days = held_days_of(db, id, room, year, timetable)
   budget = Budget {
@@ -69,8 +70,8 @@ pub fn of_room(db: State, id: Str, room: Room, year: time.Year, today: Date) -> 
     reported: days.sum(day => light.dose(day.reported)),
     usual_lux: room.details.usual_lux,
     days_left: days_left.size,
-    days_missing: gaps.size,
-    minutes_returned: minutes_returned(db, id, year, gaps, returned, timetable),
+    days_missing: missing_days.size,
+    minutes_returned: minutes_returned(db, id, year, missing_days, returned, timetable),
     held: held_days.sum(day => day.light),
     visiting_minutes: season.visiting_minutes(),
     today: if days_left.has(today) {
@@ -83,14 +84,14 @@ pub fn of_room(db: State, id: Str, room: Room, year: time.Year, today: Date) -> 
   prove days.sum(day => light.dose(day.accepted)) == days.sum(day => day.light(:accepted))
   prove days.sum(day => light.dose(day.reported)) == days.sum(day => day.light(:reported))
   prove every date in dates_in(year) {
-    gaps.has(date) == audit.is_missing(db, id, room, date, today)
+    missing_days.has(date) == audit.is_missing(db, id, room, date, today)
   }
 
   prove budget.minutes_returned == audit.minutes_returned(db, id, room, year, today)
 
   is_resting = timetable.is_rest_day(today)
     or (days_left.is_empty() and not season.open_days_from(today).is_empty())
-  Ledger { budget, days, gaps, days_left, held_days, is_resting }
+  Ledger { budget, days, missing_days, days_left, held_days, is_resting }
 }
 
 // Few days have a returned sheet, so this only looks for those minutes if today does.
@@ -140,7 +141,7 @@ fn days_left_of(
   })
 }
 
-fn gaps_of(
+fn missing_days_of(
   db: State,
   id: Str,
   room: Room,
@@ -181,7 +182,7 @@ fn gaps_of(
         and not timetable.is_rest_day(date))
   }
 
-  gaps = dates_in(year).filter(date => {
+  missing_days = dates_in(year).filter(date => {
     is_watched
       and start <= date < today
       and season.opens(date)
@@ -190,13 +191,13 @@ fn gaps_of(
       and not timetable.is_rest_day(date)
   })
 
-  prove gaps.size == dates_in(year).count(date => gaps.has(date))
+  prove missing_days.size == dates_in(year).count(date => missing_days.has(date))
   proof count_same(
     dates_in(year),
-    date => gaps.has(date),
+    date => missing_days.has(date),
     date => audit.is_missing(db, id, room, date, today),
   )
-  gaps
+  missing_days
 }
 
 // The day that the room was added, or that of its first sheet of the year if that's earlier.
@@ -303,19 +304,19 @@ fn returned_dates(db: State, room_id: Str, year: time.Year) -> Set<Date> {
 }
 
 // The minutes that a returned sheet covers, and no booking or sheet that counts, on the days that
-// aren't gaps.
+// aren't missing.
 fn minutes_returned(
   db: State,
   room_id: Str,
   year: time.Year,
-  gaps: [Date],
+  missing_days: [Date],
   returned: Set<Date>,
   timetable: Timetable,
 ) -> Int {
   proved require are_returned_dates(returned, db, room_id, year)
   proved require timetable.is_of(db, room_id, year)
   claim result == dates_in(year).sum(date => {
-    if gaps.has(date) { 0 } else { audit.minutes_returned_on(db, room_id, date) }
+    if missing_days.has(date) { 0 } else { audit.minutes_returned_on(db, room_id, date) }
   })
 
   prove every date in dates_in(year) {
@@ -324,7 +325,7 @@ fn minutes_returned(
 
   // Few days have a returned sheet, so this saves looking up all the others again.
   dates_in(year).sum(date => {
-    if returned.has(date) and not gaps.has(date) {
+    if returned.has(date) and not missing_days.has(date) {
       minutes_returned_on(db, room_id, date, timetable)
     } else {
       0

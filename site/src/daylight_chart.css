@@ -1,3 +1,3 @@
 rect { fill: var(--shade); shape-rendering: crispEdges }
 i { width: .8rem; height: .8rem; border-radius: 2px; background: var(--shade) }
-.gap { --shade: light-dark(#c5ccd6, #454d59) }
+.missing { --shade: light-dark(#c5ccd6, #454d59) }

@@ -20,8 +20,8 @@ pub view DaylightChart(shown: RoomYear, edit pointed: Date?) {
     rules={@rules}
     pointed={edit @pointed}
   >
-    for date in @ledger.gaps key date {
-      <rect class="gap" x={left_of(date)} y="0" width="1" height="100"/>
+    for date in @ledger.missing_days key date {
+      <rect class="missing" x={left_of(date)} y="0" width="1" height="100"/>
     }
     for day in @ledger.days key day.date {
       for i, spell in light.merged(day.reported) key i {
@@ -31,7 +31,7 @@ pub view DaylightChart(shown: RoomYear, edit pointed: Date?) {
   </YearPlot>
   <ul class="legend">
     for shade in Shade.all key shade { <li><i class="shade-{shade.name}"></i>{shade.label}</li> }
-    if not @ledger.gaps.is_empty() { <li><i class="gap"></i>"No sheet"</li> }
+    if not @ledger.missing_days.is_empty() { <li><i class="missing"></i>"No sheet"</li> }
   </ul>
 }
 

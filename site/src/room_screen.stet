@@ -50,7 +50,7 @@ view RoomScreen(id: Text, year: time.Year? = none) at "/rooms/{id}" in Shell {
   <RoomCharts shown={@shown} key={@shown.year}/>
   <div class="columns">
     <MonthTable shown={@shown}/>
-    <Gaps room_id={id} gaps={@shown.ledger.gaps} is_retired={@room.is_retired}/>
+    <MissingDays room_id={id} dates={@shown.ledger.missing_days} is_retired={@room.is_retired}/>
     <Allowances allowances={@shown.allowances}/>
   </div>
 }
@@ -159,12 +159,12 @@ view Figure(label: Str, amount: Int, ...dd) {
   <div><dt>{label}</dt><dd ...>{amount.with_commas()}</dd><dd class="muted">"lux-hours"</dd></div>
 }
 
-const most_gaps_shown = 24
+const most_days_shown = 24
 
-view Gaps(room_id: Str, gaps: List<Date>, is_retired: Bool) {
+view MissingDays(room_id: Str, dates: List<Date>, is_retired: Bool) {
   <section>
     <h2>"Open days without a sheet"</h2>
-    if gaps.is_empty() {
+    if dates.is_empty() {
       <p class="muted">"There are none."</p>
     } else {
       <p class="muted">
@@ -175,16 +175,16 @@ view Gaps(room_id: Str, gaps: List<Date>, is_retired: Bool) {
           "Choose one to hand in its sheet."
         }
       </p>
-      <div class="row gaps">
-        for date in gaps[max(0, gaps.size - most_gaps_shown)..].reversed() key date {
+      <div class="row missing-days">
+        for date in dates[max(0, dates.size - most_days_shown)..].reversed() key date {
           if is_retired {
             <span class="badge">{words.day(date)}</span>
           } else {
             <a class="button small" href="/hand-in?room={room_id}&date={date}">{words.day(date)}</a>
           }
         }
-        if gaps.size > most_gaps_shown {
-          <span class="muted">"and {gaps.size - most_gaps_shown} earlier"</span>
+        if dates.size > most_days_shown {
+          <span class="muted">"and {dates.size - most_days_shown} earlier"</span>
         }
       </div>
     }

@@ -18,16 +18,18 @@ import ../sheets
 with scenarios, test_tabs
 
 // As days of the month.
-fn days_missing(room: TestRoom) -> List<Int> { room.ledger().gaps.map(date => Int(date.day)) }
+fn days_missing(room: TestRoom) -> List<Int> {
+  room.ledger().missing_days.map(date => Int(date.day))
+}
 
 test "a past open day is missing unless a sheet counts for it, even one that says it stayed shut" {
   today = day("2027-03-20")
-  expect of_room(saved_house(), "library", saved_library(), 2027, today).gaps
+  expect of_room(saved_house(), "library", saved_library(), 2027, today).missing_days
     == [day("2027-03-07"), day("2027-03-14")]
-  expect of_room(saved_house(), "library", saved_library(), 2026, today).gaps.is_empty()
+  expect of_room(saved_house(), "library", saved_library(), 2026, today).missing_days.is_empty()
 
   newer = Room { ..saved_library(), allowances: [allowance(5_000, "2027-03-14")] }
-  expect of_room(saved_house(), "attic", newer, 2027, today).gaps == [day("2027-03-14")]
+  expect of_room(saved_house(), "attic", newer, 2027, today).missing_days == [day("2027-03-14")]
 }
 
 test "the light of a day whose sheet is late or returned isn't offered again" {
@@ -50,14 +52,14 @@ test "a day without a sheet leads to a form for that room and day" {
     library = add_room(before_march_weekends().0, "Library", 200, 6_000)
     skip_days(12)
     tab = signed_in("ann").open_tab("/rooms/{library}")
-    expect tab.texts(css(".gaps a")) == ["Sun, Mar 7", "Sat, Mar 6"]
+    expect tab.texts(css(".missing-days a")) == ["Sun, Mar 7", "Sat, Mar 6"]
     expect tab.has_text(css(".working"), "over 6 open days and the 2 without a sheet, at 200 lux")
-    expect tab.count(css("rect.gap[x='64'], rect.gap[x='65']")) == 2
+    expect tab.count(css("rect.missing[x='64'], rect.missing[x='65']")) == 2
     tab.click("Sat, Mar 6")
     tab.click("They stayed closed")
     tab.click("Hand it in")
     tab.click("Library")
-    expect tab.texts(css(".gaps a")) == ["Sun, Mar 7"]
+    expect tab.texts(css(".missing-days a")) == ["Sun, Mar 7"]
   })
 }
 
@@ -66,9 +68,9 @@ test "the card counts every missing day, and the page offers the latest 24" {
     library = library_on_march(27, last_day: 31)
     expect library.hours_shown() == ["1 h 15 min"]
     expect library.ann.open_tab("/").is_visible("26 days without a sheet")
-    expect library.on_page(".gaps a").map(it => Text(it["Mon, ".size..]))
+    expect library.on_page(".missing-days a").map(it => Text(it["Mon, ".size..]))
       == List.filled_by(24, i => Text("Mar {26 - i}"))
-    expect library.on_page(".gaps .muted") == ["and 2 earlier"]
+    expect library.on_page(".missing-days .muted") == ["and 2 earlier"]
   })
 }
 
@@ -77,20 +79,21 @@ test "a rest day is never missing, and a sheet on it counts" {
     library = library_on_march(6)
     (ann, cora) = (library.ann, library.cora)
     accept_as(cora, hand_in_as(ann, library.id, "2027-03-01", [("10:00", "12:00", 100)]))
-    expect library.ledger().gaps.size == 4 and library.hours() == "4:00"
+    expect library.ledger().missing_days.size == 4 and library.hours() == "4:00"
     id = library.make(rest("2027-03-02", "2027-03-04"))
-    expect library.ledger().gaps == [day("2027-03-05")] and library.hours() == "6:15"
+    expect library.ledger().missing_days == [day("2027-03-05")] and library.hours() == "6:15"
     _ = hand_in_as(ann, library.id, "2027-03-03", [("10:00", "11:00", 100)])
     expect library.hours() == "6:00"
     library.cancel(id)
-    expect library.ledger().gaps.map(it => it.day) == [2, 4, 5] and library.hours() == "4:30"
+    expect library.ledger().missing_days.map(it => it.day) == [2, 4, 5]
+      and library.hours() == "4:30"
   })
 }
 
 test "a room's first sheet is still its first when it's returned, but not once it's withdrawn" {
   play(() => {
     library = library_on_march(5, added_on: 5)
-    figures = ".daily-hours strong, .set-aside, .gaps a"
+    figures = ".daily-hours strong, .set-aside, .missing-days a"
     expect library.on_page(figures) == ["6 h 30 min"]
 
     report = report_of(library.id, "2027-03-01", [("10:00", "14:00", 100)])
@@ -138,7 +141,8 @@ test "the day that it was retired and the day that it came back still need a she
     skip_days(2)
     retire_for(library, 8)
     tab = library.cora.open_tab("/rooms/{library.id}")
-    expect tab.texts(css(".daily-hours strong, .gaps a")) == ["3 h", "Wed, Mar 3", "Tue, Mar 2"]
+    expect tab.texts(css(".daily-hours strong, .missing-days a"))
+      == ["3 h", "Wed, Mar 3", "Tue, Mar 2"]
     tab.close()
 
     skip_days(1)
@@ -179,17 +183,19 @@ test "a retired room lists its missing days, which can't be handed in until it's
     library = library_on_march(5)
     library.cora.send(Server.rooms.set_retired(library.id, true))
     tab = library.ann.open_tab("/rooms/{library.id}")
-    expect tab.texts(css(".gaps > *")) == ["Thu, Mar 4", "Wed, Mar 3", "Tue, Mar 2", "Mon, Mar 1"]
-    expect tab.has_text(css("main"), "bring it back first") and tab.count(css(".gaps a")) == 0
+    expect tab.texts(css(".missing-days > *"))
+      == ["Thu, Mar 4", "Wed, Mar 3", "Tue, Mar 2", "Mon, Mar 1"]
+    expect tab.has_text(css("main"), "bring it back first")
+      and tab.count(css(".missing-days a")) == 0
     tab.close()
 
     skip_days(3)
     office = library.cora.open_tab("/rooms/{library.id}")
-    listed = office.texts(css(".gaps > *"))
+    listed = office.texts(css(".missing-days > *"))
     expect listed == ["Fri, Mar 5", "Thu, Mar 4", "Wed, Mar 3", "Tue, Mar 2", "Mon, Mar 1"]
     office.click("Change")
     office.click("Bring this room back")
-    expect office.texts(css(".gaps a")) == listed and library.hours() == "5:00"
+    expect office.texts(css(".missing-days a")) == listed and library.hours() == "5:00"
     expect not office.has_text(css("main"), "bring it back first")
   })
 }
@@ -201,7 +207,7 @@ test "a retired room's earlier years keep their missing days" {
     cora = signed_in("admin")
     cora.send(Server.rooms.set_retired(library.id, true))
     expect cora.open_tab("/rooms/{library.id}?year=2027")
-        .texts(css(".gaps > *"))
+        .texts(css(".missing-days > *"))
         .map(it => Text(it["Mon, ".size..]))
       == List.filled_by(10, i => Text("Mar {10 - i}"))
   })
@@ -210,12 +216,12 @@ test "a retired room's earlier years keep their missing days" {
 test "a retirement whose first day wasn't saved excuses no days, though a later one does" {
   var room = Room { ..saved_library(), is_retired: true }
   room.set_retired(true, day("2027-03-01"))
-  expect of_room(saved_house(), "library", room, 2027, day("2027-03-10")).gaps
+  expect of_room(saved_house(), "library", room, 2027, day("2027-03-10")).missing_days
     == [day("2027-03-07")]
   room.set_retired(false, day("2027-03-10"))
   room.set_retired(true, day("2027-03-11"))
   room.set_retired(false, day("2027-03-20"))
-  expect of_room(saved_house(), "library", room, 2027, day("2027-03-20")).gaps
+  expect of_room(saved_house(), "library", room, 2027, day("2027-03-20")).missing_days
     == [day("2027-03-07")]
 }
 

@@ -81,7 +81,8 @@ test "a day whose only sheet is returned is missing, and keeps just its share" {
     (library, bo) = (library_on_march(2, last_day: 5, allowance: 2_000), joined("bo"))
     _ = returned(library, bo, "2027-03-01", ("12:00", "14:00", 1_000))
     expect set_aside(library) == "" and library.hours_shown() == ["4 h"]
-    expect library.ann.open_tab("/rooms/{library.id}").texts(css(".gaps a")) == ["Mon, Mar 1"]
+    expect library.ann.open_tab("/rooms/{library.id}").texts(css(".missing-days a"))
+      == ["Mon, Mar 1"]
   })
 }
 
