@@ -211,32 +211,6 @@ pub fn beyond(spells: [Spell], others: [Spell]) -> Exposure {
   }
 }
 
-// A day's spells, by where they come from. `reported` are on its waiting and accepted sheets.
-pub data BookedDay { booked: List<Spell>, reported: List<Spell>, returned: List<Spell> }
-
-// The brightness at which a minute is held, or 0 if it isn't.
-pub fn BookedDay.held_at(self, minute: Int, usual_lux: Lux) -> Int {
-  // Until a sheet covers it, no booked minute is allowed less than was booked, and booking one
-  // can't free the light that a returned sheet had set aside.
-  claim every spell in @booked {
-    if spell.covers(minute) and not @reported.any(it => it.covers(minute)) {
-      result >= spell.lux and (result >= usual_lux or not @returned.any(it => it.covers(minute)))
-    }
-  }
-
-  lux = brightest(@booked, minute)
-  if lux == 0 or brightest(@reported, minute) > 0 { return 0 }
-  if brightest(@returned, minute) > 0 { max(lux, usual_lux) } else { lux }
-}
-
-// The day's held light, in lux-minutes.
-pub fn BookedDay.held(self, usual_lux: Lux) -> Int {
-  claim result == range_list(0, minutes_in_day).sum(minute => @held_at(minute, usual_lux))
-
-  walk(@booked + @reported + @returned, minute => @held_at(minute, usual_lux))
-    .sum(spell => spell.lux_minutes())
-}
-
 // No report can hide light that another has reported, and one that repeats what's known adds
 // nothing. That also means that the order of the reports makes no difference.
 pub proof fn more_reports_never_mean_less_light(some_spells: [Spell], all_spells: [Spell]) {

@@ -88,7 +88,7 @@ fn room_today(db: State, id: Str, room: Room, date: Date) -> RoomToday {
     details: room.details,
     budget: year.budget,
     minutes_today: so_far.map(day => light.minutes_open(day.reported)),
-    measured_lux: ledger.unbooked(db, id, date.year, year.days).average_lux(),
+    measured_lux: year.unbooked.average_lux(),
     is_resting: year.is_resting,
     bookings: Timetable.of(db, id, date.year).bookings_on(date),
   }

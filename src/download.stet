@@ -7,7 +7,7 @@ import server/http { Request, SignedIn }
 import server/sheets as spreadsheets
 import server/verbs { Verbs }
 import ../share/light
-import ./ledger { Day }
+import ./ledger/logbook { Day }
 import ./state { database }
 
 pub fn add(edit router: backend.Router) { router.read("GET /downloads/:id/:year", room_year) }
@@ -15,7 +15,7 @@ pub fn add(edit router: backend.Router) { router.read("GET /downloads/:id/:year"
 fn room_year(_: SignedIn<Text>, request: Request, id: Str, year: time.Year) -> http.Response {
   database.read(request, db => {
     name = error.found(db.rooms.get(id)).details.name
-    spreadsheets.download("light-{year}.csv", table_of(name, ledger.days_of(db, id, year)))
+    spreadsheets.download("light-{year}.csv", table_of(name, logbook.days_of(db, id, year)))
   })
 }
 

@@ -7,7 +7,8 @@ import ../share/schedule { Schedule }
 import ./access
 import ./account
 import ./audit
-import ./ledger { Day }
+import ./ledger
+import ./ledger/logbook { Day }
 import ./plan { Plan, PlanDetails }
 import ./register { Version }
 import ./state { State }
@@ -68,8 +69,8 @@ export query preview(
   })
 
   Preview {
-    before: ledger.of_room(db, room_id, room, today.year, today).budget,
-    after: ledger.of_room(trial, room_id, room, today.year, today).budget,
+    before: ledger.budget_of(db, room_id, room, today.year, today),
+    after: ledger.budget_of(trial, room_id, room, today.year, today),
   }
 }
 
@@ -146,10 +147,10 @@ fn save_if_affordable(
   }
 
   (room, year) = (access.room(db, room_id), details.schedule.year())
-  before = ledger.of_room(db, room_id, room, year, today).budget
+  before = ledger.budget_of(db, room_id, room, year, today)
   save(edit db, tx, id, room_id, details, is_cancelled: false)
   if details.schedule.booking is none { return }
-  after = ledger.of_room(db, room_id, room, year, today).budget
+  after = ledger.budget_of(db, room_id, room, year, today)
   if after.committed() > before.committed() and after.shortfall() > 0 {
     over = after.shortfall().with_noun("lux-hour", "lux-hours")
     fail calls.invalid("That would leave this room {over} over its allowance for {year}.")

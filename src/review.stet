@@ -50,7 +50,7 @@ export query pile(conservator: Staff, db: State, now: Now) -> Pile {
 // The ids of the rooms that are over this year's allowance, counting the sheets that wait.
 fn overspent_rooms(db: State, today: time.Date) -> List<Text> {
   db.rooms.all().to_list().filter_map(((id, room)) => {
-    if ledger.of_room(db, id, room, today.year, today).budget.figures().left < 0 {
+    if ledger.budget_of(db, id, room, today.year, today).figures().left < 0 {
       copy id
     } else {
       none

@@ -59,7 +59,6 @@ export query get(_: User, db: State, now: Now, id: Text, asked: time.Year?) -> R
   for past in first_year..=today.year { years.push(past) }
   summed = ledger.of_room(db, id, saved, year, today)
   proof audit.true_budgets_never_overspend(summed.budget, db, id, saved, year, today)
-  unbooked = ledger.unbooked(db, id, year, summed.days)
   var listed_plans = plans.listed(db, id, year, summed.days, today)
   if year == today.year {
     listed_plans.append(plans.listed(db, id, year + 1, [], today))
@@ -70,8 +69,8 @@ export query get(_: User, db: State, now: Now, id: Text, asked: time.Year?) -> R
     year,
     years,
     today,
-    measured_lux: unbooked.average_lux(),
-    leaves_out_bookings: unbooked.lux_minutes < summed.budget.accepted,
+    measured_lux: summed.unbooked.average_lux(),
+    leaves_out_bookings: summed.unbooked.lux_minutes < summed.budget.accepted,
     ledger: summed,
     open_days: db.season(year).open_days_from(Date { year, month: 1, day: 1 }),
     allowances: saved.allowances.reversed().map(it => ShownAllowance {

@@ -221,9 +221,9 @@ pub fn bookings_are_affordable(before: State, after: State, now: Moment) -> Bool
     if plan.is_cancelled or plan.details.schedule.booking is none { return true }
     room = after.rooms.get(plan.room_id) else return false
     (year, today) = (plan.details.schedule.year(), before.today(now))
-    total = ledger.of_room(after, plan.room_id, room, year, today).budget.committed()
+    total = ledger.budget_of(after, plan.room_id, room, year, today).committed()
     total <= room.allowance_in(year) * 60
-      or total <= ledger.of_room(before, plan.room_id, room, year, today).budget.committed()
+      or total <= ledger.budget_of(before, plan.room_id, room, year, today).committed()
   })
 }
 

@@ -5,7 +5,7 @@ import time { Date }
 import extra/data_table
 import ../../share/budget { in_lux_hours }
 import ../../share/light
-import ../../src/ledger { Day }
+import ../../src/ledger/logbook { Day }
 import ../../src/room_year { RoomYear }
 import ./daylight_chart { DaylightChart }
 import ./spending_chart { SpendingChart }
