@@ -8,6 +8,7 @@ import ./access
 import ./account
 import ./audit
 import ./ledger
+import ./ledger/held_light
 import ./ledger/logbook { Day }
 import ./plan { Plan, PlanDetails }
 import ./register { Version }
@@ -36,7 +37,7 @@ pub fn listed(db: State, room_id: Str, year: Int, days: [Day], today: Date) -> L
       details: saved.details,
       is_cancelled: saved.is_cancelled,
       awaits_sheet: not saved.is_cancelled
-        and ledger.awaits_sheet(saved.details.schedule, days, today),
+        and held_light.awaits_sheet(saved.details.schedule, days, today),
       name: account.name_of(db, saved.changed_by),
       changed_at: saved.changed_at,
     })

@@ -1,0 +1,27 @@
+// The days on which a room can still open, and whether it's resting.
+import time { Date }
+import ../../share/season { dates_in }
+import ../audit
+import ./logbook { Logbook }
+
+// The open days from today on, apart from the rest days.
+pub fn of(book: Logbook) -> List<Date> {
+  claim are_all_of(result, book)
+
+  season = book.db.season(book.year)
+  prove every date in dates_in(book.year) { season.opens(date) == audit.is_open(book.db, date) }
+  dates_in(book.year).filter(date => {
+    date >= book.today and season.opens(date) and not book.is_rest_day(date)
+  })
+}
+
+// A room rests on a rest day, and when the season has only rest days left.
+pub fn is_resting(book: Logbook, left: [Date]) -> Bool {
+  book.is_rest_day(book.today)
+    or (left.is_empty() and not book.db.season(book.year).open_days_from(book.today).is_empty())
+}
+
+pub spec fn are_all_of(dates: [Date], book: Logbook) -> Bool {
+  dates.size == audit.open_days_left(book.db, book.id, book.year, book.today)
+    and dates.has(book.today) == audit.is_day_left(book.db, book.id, book.year, book.today)
+}
