@@ -37,6 +37,7 @@ pub fn of_room(db: State, id: Str, room: Room, year: time.Year, today: Date) -> 
   claim result.unbooked.average_lux() == audit.average_lux(db, id, year)
 
   book = Logbook.of(db, id, room, year, today)
+  proof same_audit(book, db)
   (missing, left, held) = (missing_days.of(book), days_left.of(book), held_light.by_day(book))
   Ledger {
     budget: add_up(book, missing, left, held),
@@ -54,6 +55,7 @@ pub fn budget_of(db: State, id: Str, room: Room, year: time.Year, today: Date) -
   claim audit.is_budget_of(result, db, id, room, year, today)
 
   book = Logbook.of(db, id, room, year, today)
+  proof same_audit(book, db)
   add_up(book, missing_days.of(book), days_left.of(book), held_light.by_day(book))
 }
 
@@ -63,19 +65,49 @@ fn add_up(book: Logbook, missing: [Date], left: [Date], held: [HeldDay]) -> Budg
     and held_light.are_all_of(held, book)
   claim audit.is_budget_of(result, book.db, book.id, book.room, book.year, book.today)
 
-  days = book.days
-  prove days.sum(day => light.dose(day.accepted)) == days.sum(day => day.light(:accepted))
-  prove days.sum(day => light.dose(day.reported)) == days.sum(day => day.light(:reported))
-  Budget {
+  budget = Budget {
     allowance: book.room.allowance_in(book.year),
-    accepted: days.sum(day => light.dose(day.accepted)),
-    reported: days.sum(day => light.dose(day.reported)),
+    accepted: book.days.sum(day => light.dose(day.accepted)),
+    reported: book.days.sum(day => light.dose(day.reported)),
     usual_lux: book.room.details.usual_lux,
     days_left: left.size,
     days_missing: missing.size,
     minutes_returned: set_aside.minutes(book, missing),
     held: held.sum(day => day.light),
-    visiting_minutes: book.db.season(book.year).visiting_minutes(),
+    visiting_minutes: book.season.visiting_minutes(),
     today: if left.has(book.today) { todays_sheets.of(book) } else { TodaysSheets {} },
   }
+
+  prove budget.accepted == book.days.sum(day => day.light(:accepted))
+  prove budget.reported == book.days.sum(day => day.light(:reported))
+  budget
+}
+
+// ## For the proofs
+
+// A logbook keeps only some of the tables, but they're all that the audit reads.
+proof fn same_audit(book: Logbook, db: State) {
+  require identical(book.db.sheets, db.sheets)
+    and identical(book.db.plans, db.plans)
+    and identical(book.db.seasons, db.seasons)
+
+  spec (kept, id, room, year, today) = (book.db, book.id, book.room, book.year, book.today)
+  claim every budget: Budget {
+    audit.is_budget_of(budget, kept, id, room, year, today)
+      == audit.is_budget_of(budget, db, id, room, year, today)
+  }
+
+  claim every date: Date {
+    audit.is_missing(kept, id, room, date, today) == audit.is_missing(db, id, room, date, today)
+  }
+
+  claim audit.average_lux(kept, id, year) == audit.average_lux(db, id, year)
+  claim are_days_of(book.days, db, id, year)
+
+  prove every date: Date {
+    audit.is_missing(kept, id, room, date, today) == audit.is_missing(db, id, room, date, today)
+  }
+
+  prove audit.minutes_returned(kept, id, room, year, today)
+    == audit.minutes_returned(db, id, room, year, today)
 }

@@ -20,12 +20,18 @@ pub fn by_day(book: Logbook) -> List<HeldDay> {
 }
 
 pub fn on(book: Logbook, date: Date) -> Int {
-  claim if date.year == book.year { result == audit.held_on(book.db, book.id, book.room, date) }
+  proved require date.year == book.year
+  claim result == audit.held_on(book.db, book.id, book.room, date)
 
   booked = book.booked_on(date)
   if booked.is_empty() { return 0 }
   (reported, returned) = (book.reported_on(date), book.returned_on(date))
   usual_lux = book.room.details.usual_lux
+  prove every minute: Int {
+    held_at(minute, booked, reported, returned, usual_lux)
+      == audit.held_at(book.db, book.id, book.room, date, minute)
+  }
+
   light
     .walk(
       booked + reported + returned,

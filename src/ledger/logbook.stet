@@ -2,7 +2,7 @@
 import time { Date }
 import ../../share/light { brightest, light_before, minutes_in_day, Spell }
 import ../../share/report { Reading }
-import ../../share/season { are_in_order, dates_in }
+import ../../share/season { are_in_order, dates_in, Season }
 import ../audit { Tally }
 import ../room { Room }
 import ../sheet { Sheet }
@@ -32,33 +32,41 @@ fn Day.from_sheets(date: Date, sheets: [Sheet]) -> Day {
   }
 }
 
-// One room's year, as of `today`. `days` are those that have a waiting or an accepted sheet.
+// One room's year, as of `today`. `days` are those that have a waiting or an accepted sheet. `db`
+// has the tables that it was read from, and only a proof can look at it.
 pub type Logbook {
-  pub readonly db: read State,
+  pub readonly db: ProofOnly<State>,
   pub readonly id: Str,
   pub readonly room: read Room,
   pub readonly year: time.Year,
   pub readonly today: Date,
+  pub readonly season: Season,
+  pub readonly is_season_set: Bool,
   pub readonly days: List<Day>,
-  returned_dates: Set<Date>,
+  returned: List<Sheet>,
   timetable: Timetable,
 }
+  claim is_season_of(@season, @db, @year) and @is_season_set == (@db.seasons.row(@year) is not none)
   claim are_days_of(@days, @db, @id, @year)
   claim every tally: Tally {
     @days.sum(day => day.light(tally)) == audit.light_in_year(@db, @id, @year, tally)
   }
-  claim are_returned_dates(@returned_dates, @db, @id, @year)
+  claim are_returned_sheets(@returned, @db, @id, @year)
   claim @timetable.is_of(@db, @id, @year)
 
 pub fn Logbook.of(db: State, id: Str, room: Room, year: time.Year, today: Date) -> Logbook {
+  // The other tables are left out, so that privacy.stet can prove that no figure depends on a note.
+  State { sheets, plans, seasons, .. } = db
   Logbook {
-    db,
+    db: proof_only(State { sheets, plans, seasons }),
     id,
     room,
     year,
     today,
+    season: db.season(year),
+    is_season_set: db.seasons.has(year),
     days: days_of(db, id, year),
-    returned_dates: returned_dates(db, id, year),
+    returned: returned_sheets(db, id, year),
     timetable: Timetable.of(db, id, year),
   }
 }
@@ -96,7 +104,7 @@ pub fn Logbook.has_returned_sheet(self, date: Date) -> Bool {
   claim result
     == (date.year == @year and audit.sheets_on(@db, @id, date).any(it => it.status is :returned))
 
-  @returned_dates.has(date)
+  @returned.any(sheet => sheet.report.date == date)
 }
 
 pub fn Logbook.returned_on(self, date: Date) -> List<Spell> {
@@ -106,10 +114,15 @@ pub fn Logbook.returned_on(self, date: Date) -> List<Spell> {
     }
   }
 
-  // Few days have a returned sheet, so this saves looking up all the others again.
-  if not @has_returned_sheet(date) { return [] }
-  sheets = sheets_on(@db, @id, date)
-  returned = sheets.filter(it => it.status is :returned).flat_map(it => it.report.spells())
+  sheets = @returned.filter(sheet => sheet.report.date == date)
+  returned = sheets.flat_map(sheet => sheet.report.spells())
+  prove if date.year == @year {
+    every sheet: Sheet {
+      sheets.has(sheet)
+        == (sheet.status is :returned and audit.sheets_on(@db, @id, date).has(sheet))
+    }
+  }
+
   prove every sheet in sheets {
     if sheet.status is :returned {
       every reading in sheet.report.readings { returned.has(reading.spell()) }
@@ -129,7 +142,9 @@ pub fn Logbook.returned_on(self, date: Date) -> List<Spell> {
 pub fn Logbook.booked_on(self, date: Date) -> List<Spell> {
   claim if date.year == @year { are_as_bright(result, audit.bookings_on(@db, @id, date)) }
 
-  @timetable.bookings_on(date).map(booking => booking.spell)
+  spells = @timetable.bookings_on(date).map(booking => booking.spell)
+  proof same_bookings(@timetable, @db, @id, date, spells)
+  spells
 }
 
 pub fn Logbook.is_rest_day(self, date: Date) -> Bool {
@@ -151,7 +166,7 @@ pub fn Logbook.first_sheet_on(self) -> Date? {
     first.year == @year and audit.sheets_on(@db, @id, first).any(it => it.status is not :withdrawn)
   }
 
-  dates = @days.map(day => day.date) + dates_in(@year).filter(date => @returned_dates.has(date))
+  dates = @days.map(day => day.date) + @returned.map(sheet => sheet.report.date)
   prove every date: Date {
     dates.has(date)
       == (date.year == @year
@@ -209,9 +224,8 @@ fn day_of(db: State, room_id: Str, date: Date) -> Day? {
   day
 }
 
-// The days of one year that have a returned sheet.
-fn returned_dates(db: State, room_id: Str, year: time.Year) -> Set<Date> {
-  claim are_returned_dates(result, db, room_id, year)
+fn returned_sheets(db: State, room_id: Str, year: time.Year) -> List<Sheet> {
+  claim are_returned_sheets(result, db, room_id, year)
 
   returned = db.sheets.all_with_key(it => it.returned_in, (room_id, Int(year))).values()
   prove every sheet in returned {
@@ -238,7 +252,7 @@ fn returned_dates(db: State, room_id: Str, year: time.Year) -> Set<Date> {
     }
   }
 
-  Set.of(returned.map(sheet => sheet.report.date))
+  returned
 }
 
 // The index finds just the sheets that a look at every one would.
@@ -277,12 +291,18 @@ pub spec fn are_days_of(days: [Day], db: State, room_id: Str, year: time.Year) -
     }
 }
 
-spec fn are_returned_dates(dates: Set<Date>, db: State, room_id: Str, year: time.Year) -> Bool {
-  every date: Date {
-    dates.has(date)
-      == (date.year == year
-        and audit.sheets_on(db, room_id, date).any(it => it.status is :returned))
+spec fn are_returned_sheets(sheets: [Sheet], db: State, room_id: Str, year: time.Year) -> Bool {
+  every sheet: Sheet {
+    sheets.has(sheet)
+      == (sheet.status is :returned
+        and sheet.report.date.year == year
+        and audit.sheets_on(db, room_id, sheet.report.date).has(sheet))
   }
+}
+
+spec fn is_season_of(season: Season, db: State, year: time.Year) -> Bool {
+  season.visiting_minutes() == (db.seasons.row(year)?.visiting_minutes() else (7 * 60))
+    and every date in dates_in(year) { season.opens(date) == audit.is_open(db, date) }
 }
 
 // Each of its minutes is as bright as the saved sheets say.
@@ -330,4 +350,28 @@ proof fn same_light(sheets: [Sheet], tally: Tally, readings: [Reading], spells: 
   }
 
   prove every minute: Int { brightest(spells, minute) == audit.lux_at(readings, minute) }
+}
+
+proof fn same_bookings(timetable: Timetable, db: State, room_id: Str, date: Date, spells: [Spell]) {
+  require spells.size <= Size.max_items()
+  require every spell: Spell { spells.has(spell) == timetable.books(date, spell) }
+  claim if timetable.is_of(db, room_id, date.year) {
+    are_as_bright(spells, audit.bookings_on(db, room_id, date))
+  }
+
+  if not timetable.is_of(db, room_id, date.year) { return }
+  (plans, readings) = (audit.plans_on(db, room_id, date), audit.bookings_on(db, room_id, date))
+  prove every spell in spells {
+    any plan in plans { plan.booking?.spell() == spell }
+  }
+
+  prove every plan in plans {
+    if plan.booking is some(reading) { readings.has(reading) }
+  }
+
+  prove every spell in spells {
+    any reading in readings { reading.spell() == spell }
+  }
+
+  prove every reading in readings { spells.has(reading.spell()) }
 }

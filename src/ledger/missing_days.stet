@@ -7,18 +7,15 @@ import ./logbook { Logbook }
 pub fn of(book: Logbook) -> List<Date> {
   claim are_all_of(result, book)
 
-  // Until the season has been set, nobody knows on which days a sheet was due.
-  is_watched = book.db.seasons.has(book.year)
-
   // A retirement only excuses its days once it has ended. Ending one that's still going on, in a
   // copy of the room, gives the same list now as the room will have when it's brought back.
   in_use = book.room.brought_back(book.today)
-  (season, start) = (book.db.season(book.year), start_of(book))
-  prove every date in dates_in(book.year) { season.opens(date) == audit.is_open(book.db, date) }
+  start = start_of(book)
   missing = dates_in(book.year).filter(date => {
-    is_watched
+    // Until the season has been set, nobody knows on which days a sheet was due.
+    book.is_season_set
       and start <= date < book.today
-      and season.opens(date)
+      and book.season.opens(date)
       and book.day(date) is none
       and not in_use.was_retired_all_day(date)
       and not book.is_rest_day(date)
